@@ -1,0 +1,68 @@
+const sample = """
+  # A comment, and then a blank line.
+
+  places: Alder Camp, Bear Hollow
+  places: Col d'Été
+  segment Pine Walk: Alder Camp, Bear Hollow, 3
+  segment  Ferry :Bear Hollow,Alder Camp,0
+  card Round Trip: Col d'Été, Alder Camp, Bear Hollow
+  """
+
+test "a game file is read" {
+  expect Game.parse(sample) == Game {
+    place_names: ["Alder Camp", "Bear Hollow", "Col d'Été"],
+    segment_names: ["Pine Walk", "Ferry"],
+    trails: Trails {
+      place_count: 3,
+      segments: [
+        Segment { id: 0, from: 0, to: 1, cost: 3 },
+        Segment { id: 1, from: 1, to: 0, cost: 0 },
+      ],
+    },
+    cards: [Card { name: "Round Trip", sites: [2, 0, 1] }],
+  }
+}
+
+test "a file from Windows reads the same" {
+  expect Game.parse(concat([byte_order_mark, sample.replace("\n", "\r\n")])) == Game.parse(sample)
+}
+
+fn problem_with(line: [u8]) -> Problem? {
+  _ = Game.parse(concat(["places: A, B\nsegment S: A, B, 1\ncard C: A, B\n", line])) catch e {
+    expect e.number == 4
+    return e.problem
+  }
+
+  none
+}
+
+test "each mistake is refused, with its line" {
+  expect problem_with([0xff]) == :not_utf8
+  expect problem_with(each("A, B", "trail T: A, B, 1", "places here: D")) == :unknown_line
+  expect problem_with(each("places: D,", "card: A, B", "card D: A, , B")) == :empty_name
+  expect problem_with("card D, E: A, B") == :bad_name("D, E")
+  expect problem_with("places: D\u{1b}") == :bad_name("D\u{1b}")
+  expect problem_with("places: D\rE") == :bad_name("D\rE")
+  expect problem_with(each("places: A", "segment T: A, A, 1", "card D: A, B, A")) == :repeated("A")
+  expect problem_with("segment S: A, B, 2") == :repeated("S")
+  expect problem_with("card C: B, A") == :repeated("C")
+  expect problem_with(each("segment T: A, b, 1", "card D: A, b")) == :unknown_place("b")
+  expect problem_with(each("segment T: A, B", "segment T: A, B, 1, 2")) == :bad_segment
+  expect problem_with("card D: A") == :too_few_sites
+}
+
+test "a cost is a whole number that fits in 32 bits" {
+  cost = each("-1", "1.5", "", "4294967296", "99999999999999999999999")
+  expect problem_with("segment T: A, B, {cost}") == :bad_cost(cost)
+  expect problem_with("segment T: A, B, 4294967295") is none
+}
+
+test "a damaged file is refused, or names only places that exist" (position: u16, byte: u8?) {
+  var file = copy sample.bytes
+  at = Int(position) % file.size
+  if byte is some(other) { file[at] = other } else { file.truncate(at) }
+  game = Game.parse(file) catch _ { return }
+  count = game.trails.place_count
+  expect game.trails.segments.all(segment => segment.from < count and segment.to < count)
+  expect game.cards.all(card => card.sites.all(site => site < count))
+}

@@ -1,0 +1,10 @@
+// The map as the solver sees it: numbered places, and the segments that are open between them.
+
+pub type Place = Size
+pub type Cost = u32
+
+// A segment can be hiked both ways. Its id is its position in the game file, and stays the same
+// when other segments are blocked.
+pub data Segment { id: Size, from: Place, to: Place, cost: Cost }
+
+pub data Trails { place_count: Size, segments: List<Segment> }
