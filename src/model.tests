@@ -1,0 +1,53 @@
+// A slow and obvious pricer, written from the spec's words, and small maps to try it on.
+import random
+import ./trails { Place, Segment, Trails }
+
+// Tries every set of segments.
+pub fn cheapest(segments: [Segment], sites: [Place]) -> Int? {
+  var best: Int? = none
+  for choice in 0..1 << segments.size {
+    var chosen = List<Segment>()
+    for i, segment in segments {
+      if (choice >> i) & 1 == 1 { chosen.push(segment) }
+    }
+
+    cost = chosen.sum(segment => Int(segment.cost))
+    if (best is none or cost < (best else 0)) and connects(chosen, sites) { best = cost }
+  }
+
+  best
+}
+
+pub fn connects(segments: [Segment], sites: [Place]) -> Bool {
+  var reached: List<Place> = [sites[0]], known = 0
+  while reached.size > known {
+    known = reached.size
+    for segment in segments {
+      if reached.has(segment.from) { reached.push_unique(segment.to) }
+      if reached.has(segment.to) { reached.push_unique(segment.from) }
+    }
+  }
+
+  sites.all(site => reached.has(site))
+}
+
+pub const place_count = 6
+
+// Generated lists are mostly too short to connect much, so maps are drawn from a seed. They have
+// ties, free segments, parallel segments and places that are cut off.
+pub fn draw_trails(edit rng: random.Rng) -> Trails {
+  var segments = List<Segment>()
+  for id in 0..4 + rng.below(5) {
+    ends = draw_sites(edit rng)
+    segments.push(Segment { id, from: ends[0], to: ends[1], cost: u32(rng.below(6)) })
+  }
+
+  Trails { place_count, segments }
+}
+
+pub fn draw_sites(edit rng: random.Rng, most: Int = place_count) -> List<Place> {
+  var places: List<Place> = List.filled_by(place_count, place => place)
+  rng.shuffle(edit places)
+  places.truncate(2 + rng.below(most - 1))
+  places
+}
