@@ -4,8 +4,9 @@
 //
 // A row is filled when a hand first needs it, and later hands reuse it. A deck may have more sites
 // than any table could cover, so when the bits run out, the table starts afresh.
+import ./network { Network }
 import ./rows { Cell, Rows }
-import ./trails { Place, Trails }
+import ./trails { Place, Segment, Trails }
 
 // Each further site doubles the memory and triples the time, and this many already take minutes.
 pub const max_sites = 24
@@ -15,6 +16,7 @@ pub data TooManySites { count: Int }
 type Subset = Size
 
 pub type Table<T: Cell, lanes> {
+  exits: List<List<Segment>>,  // by place
   distances: Rows<T, lanes>,
   costs: Rows<T, lanes>,
   is_filled: List<Bool>,
@@ -25,6 +27,7 @@ pub type Table<T: Cell, lanes> {
 // Every network without a loop has to cost less than T's infinity.
 pub fn Table.new(trails: Trails, shared_bits: Size) -> Table<T, lanes> {
   Table {
+    exits: trails.exits(),
     distances: find_distances<T, lanes>(trails),
     costs: Rows<T, lanes>.new(trails.place_count),
     is_filled: [],
@@ -51,6 +54,20 @@ fn find_distances<T: Cell, lanes>(trails: Trails) -> Rows<T, lanes> {
 pub fn Table.cost(edit self, sites: [Place]) -> Int? {
   (subset, root) = try @solve(sites)
   @costs.get(subset, root).cost()
+}
+
+// Returns one of the cheapest networks that connect the sites, or none if there isn't one.
+pub fn Table.network(edit self, sites: [Place]) -> Network? {
+  claim if succeeds and result is some(found) {
+    every site in sites { network.visits(found.start, found.segments, site) }
+  }
+
+  (subset, root) = try @solve(sites)
+  var route = List<Segment>()
+  @trace(subset, root, edit route)
+  found = Network.along(root, route, sites) else panic("a traced route reaches every site")
+  if found.cost != @costs.get(subset, root).cost() { panic("a network costs what its cell says") }
+  found
 }
 
 // Returns the row and the column of the sites' cost, or none if they can't be connected. The last
@@ -106,4 +123,53 @@ fn Table.fill(edit self, subset: Subset) {
   }
 
   @is_filled[subset] = true
+}
+
+// Adds the segments behind a filled cell to the route, from the place outward. The table stores no
+// choices, which keeps it narrow, so they're found again from the costs.
+fn Table.trace(self, subset: Subset, place: Place, edit route: List<Segment>) {
+  var seen: List<Place> = [place]
+  if not @trace_walk(subset, place, edit seen, edit route) { panic("every cell has a source") }
+}
+
+// Walks downhill in the subset's row, to its only site or to where its parts join. Free segments
+// are level, so they can lead in a circle or to a dead end, and then this returns false.
+fn Table.trace_walk(
+  self,
+  subset: Subset,
+  place: Place,
+  edit seen: List<Place>,
+  edit route: List<Segment>,
+) -> Bool {
+  if subset.is_power_of_two() and @sites[subset.trailing_zeros()] == place { return true }
+  if @find_split(subset, place) is some(part) {
+    @trace(part, place, edit route)
+    @trace(subset ^ part, place, edit route)
+    return true
+  }
+
+  for segment in @exits[place] {
+    next = segment.other_end(place)
+    through = @costs.get(subset, next).plus(T.from_cost(segment.cost))
+    if through != @costs.get(subset, place) or seen.has(next) { continue }
+    seen.push(next)
+    route.push(segment)
+    if @trace_walk(subset, next, edit seen, edit route) { return true }
+    route.pop()
+  }
+
+  false
+}
+
+// Returns one part of a split whose parts join at the place for just the cell's cost.
+fn Table.find_split(self, subset: Subset, place: Place) -> Subset? {
+  whole = @costs.get(subset, place)
+  movable = subset & (subset - 1)
+  var part = movable
+  while part != 0 {
+    if @costs.get(part, place).plus(@costs.get(subset ^ part, place)) == whole { return part }
+    part = (part - 1) & movable
+  }
+
+  none
 }

@@ -45,3 +45,30 @@ test "too many sites are refused, unless they're plainly impossible" {
   expect costs.cost(sites) fails TooManySites { count: 25 }
   expect costs.cost(sites + [30]) is none
 }
+
+test "a traced network is a cheapest one, and has no segment to spare" (seed: u64, free: Bool) {
+  var rng = random.new(seed)
+  var trails = model.draw_trails(edit rng)
+  if free {
+    for edit segment in trails.segments { segment.cost /= 4 }
+  }
+
+  var costs = Table<u8, 4>.new(trails, rng.below(7))
+  for _ in 0..4 {
+    sites = model.draw_sites(edit rng)
+    found = costs.network(sites)
+    expect found?.cost == model.cheapest(trails.segments, sites)
+    segments = found?.segments else continue
+    expect model.connects(segments, sites)
+    for segment in segments {
+      expect trails.segments.has(segment)
+      expect not model.connects(segments.filter(other => other != segment), sites)
+    }
+  }
+}
+
+test "a trace backs out of a loop of free segments" {
+  trails = trails_of(5, [(0, 1, 0), (1, 2, 0), (2, 0, 0), (0, 3, 0), (3, 4, 2)])
+  var costs = Table<u8, 64>.new(trails, 8)
+  expect costs.network([4, 0])?.segments == trails.segments[3..]
+}

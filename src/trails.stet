@@ -8,3 +8,18 @@ pub type Cost = u32
 pub data Segment { id: Size, from: Place, to: Place, cost: Cost }
 
 pub data Trails { place_count: Size, segments: List<Segment> }
+
+pub fn Segment.other_end(self, place: Place) -> Place {
+  if place == @from { @to } else { @from }
+}
+
+// Lists the segments that end at each place.
+pub fn Trails.exits(self) -> List<List<Segment>> {
+  var exits = List.filled(@place_count, List<Segment>())
+  for segment in @segments {
+    exits[segment.from].push(segment)
+    exits[segment.to].push(segment)
+  }
+
+  exits
+}
