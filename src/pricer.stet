@@ -1,0 +1,61 @@
+// A table whose cells are the narrowest integers that the map's costs allow. Halving their width
+// halves the memory and about doubles the speed.
+import ./network { Network }
+import ./subsets { Table }
+import ./trails { Place, Trails }
+
+pub type Pricer =
+  | bits8(Table<u8, 64>)
+  | bits16(Table<u16, 32>)
+  | bits32(Table<u32, 16>)
+  | bits64(Table<u64, 8>)
+
+const shared_bytes = 64 << 20
+
+pub fn Pricer.new(trails: Trails) -> Pricer {
+  bound = cost_bound(trails)
+  if bound < u8.max_value() {
+    :bits8(Table<u8, 64>.new(trails, shared_bits(trails, 1)))
+  } else if bound < u16.max_value() {
+    :bits16(Table<u16, 32>.new(trails, shared_bits(trails, 2)))
+  } else if bound < u32.max_value() {
+    :bits32(Table<u32, 16>.new(trails, shared_bits(trails, 4)))
+  } else {
+    :bits64(Table<u64, 8>.new(trails, shared_bits(trails, 8)))
+  }
+}
+
+// No network without a loop costs more than this, since it has fewer segments than places.
+fn cost_bound(trails: Trails) -> Int {
+  costs = trails.segments.map(segment => Int(segment.cost)).sorted()
+  costs.last_items(max(trails.place_count - 1, 0)).sum()
+}
+
+fn shared_bits(trails: Trails, cell_bytes: Int) -> Size {
+  row_bytes = max(trails.place_count * cell_bytes, 1).round_up(64)
+  max((shared_bytes / row_bytes).bit_width() - 1, 0)
+}
+
+// Returns none if the sites can't be connected.
+pub fn Pricer.cost(edit self, sites: [Place]) -> Int? {
+  match edit self {
+    :bits8(costs) => costs.cost(sites)
+    :bits16(costs) => costs.cost(sites)
+    :bits32(costs) => costs.cost(sites)
+    :bits64(costs) => costs.cost(sites)
+  }
+}
+
+// Returns none if the sites can't be connected.
+pub fn Pricer.network(edit self, sites: [Place]) -> Network? {
+  claim if succeeds and result is some(found) {
+    every site in sites { network.visits(found.start, found.segments, site) }
+  }
+
+  match edit self {
+    :bits8(costs) => costs.network(sites)
+    :bits16(costs) => costs.network(sites)
+    :bits32(costs) => costs.network(sites)
+    :bits64(costs) => costs.network(sites)
+  }
+}
