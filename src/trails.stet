@@ -23,3 +23,12 @@ pub fn Trails.exits(self) -> List<List<Segment>> {
 
   exits
 }
+
+pub fn Trails.without(self, blocked: [Size]) -> Trails {
+  // Just the blocked segments are gone.
+  claim every segment in result.segments { @segments.has(segment) and not blocked.has(segment.id) }
+  claim every segment in @segments { blocked.has(segment.id) or result.segments.has(segment) }
+  claim result.place_count == @place_count
+
+  Trails { ..self, segments: @segments.filter(segment => not blocked.has(segment.id)) }
+}

@@ -1,0 +1,53 @@
+// The text that each command prints.
+import unicode
+import ./game { Game }
+import ./hands
+import ./network { Network }
+import ./pricer { Pricer }
+
+const impossible = "impossible"
+
+pub fn cards(game: Game) -> Text {
+  var pricer = Pricer.new(game.trails)
+  var rows: List<List<Text>> = [["cost", "card", "network"]]
+  for card in game.cards {
+    found = pricer.network(card.sites)
+    rows.push(
+      if found is some(network) {
+        ["{network.cost}", card.name, sum_text(game, network)]
+      } else {
+        [impossible, card.name]
+      }
+    )
+  }
+
+  unicode.format_table(rows, [:right])
+}
+
+fn sum_text(game: Game, network: Network) -> Text {
+  network.segments.map(segment => "{game.segment_names[segment.id]} {segment.cost}").join(" + ")
+}
+
+pub fn hand(game: Game, held: [Size]) -> Text {
+  var pricer = Pricer.new(game.trails)
+  sites = hands.sites_of(game.cards, held)
+  site_names = sites.map(site => game.place_names[site]).join(", ")
+  heading = "cards: {card_names(game, held)}\nsites: {site_names}\n"
+  network = pricer.network(sites) else return "{heading}cost: {impossible}\n"
+
+  var rows: List<List<Text>> = [["cost", "segment", "from", "to"]]
+  for segment in network.segments {
+    rows.push([
+      "{segment.cost}",
+      game.segment_names[segment.id],
+      game.place_names[segment.from],
+      game.place_names[segment.to],
+    ])
+  }
+
+  "{heading}cost: {network.cost}\n\n{unicode.format_table(rows, [:right])}"
+}
+
+fn card_names(game: Game, held: [Size]) -> Text {
+  held.map(card => game.cards[card].name).join(", ")
+}
