@@ -22,3 +22,24 @@ pub fn sites_of(deck: [Card], hand: [Size]) -> List<Place> {
 
   sites
 }
+
+// Calls `visit` with every hand of `size` different cards, in dictionary order. Neighbors in that
+// order share most of their cards, and so most of the table's rows.
+pub fn each_hand<E>(deck_size: Size, size: Size, visit: fn([Size]) fails E) {
+  require 1 <= size <= deck_size
+
+  var hand: Hand = List.filled_by(size, card => card)
+  loop {
+    visit(hand)
+
+    // Advance the last card that has room to, and put the later ones right after it.
+    var at = size - 1
+    while hand[at] == deck_size - size + at {
+      if at == 0 { return }
+      at -= 1
+    }
+
+    hand[at] += 1
+    for later in at + 1..size { hand[later] = hand[later - 1] + 1 }
+  }
+}

@@ -16,7 +16,13 @@ data Options {
 type Command =
   | cards(file: cli.File)                  // price each card by itself
   | hand(file: cli.File, card: CardNames)  // show the cheapest network for one hand
+  | hands(file: cli.File, Dealing)         // price every possible hand
 
+data Dealing {
+  size: Count = 3,  // cards in a hand
+}
+
+type Count = Size where it >= 1, "must be at least 1"
 type CardNames = List<Text> where it.size > 0
 
 Options is cli.Cli { block as "-b --block SEGMENT", command as "COMMAND" }
@@ -30,6 +36,10 @@ fn run(options: Options, add: fn([u8]) fails io.Error) {
     :hand(file, names) => {
       game = load(file, options.block)
       add(reports.hand(game, find_hand(game, names)))
+    }
+    :hands(file, dealing) => {
+      game = load(file, options.block)
+      reports.all_hands(game, hand_size(game, dealing.size), add)
     }
   }
 }
@@ -57,6 +67,15 @@ fn find_hand(game: Game, names: [Text]) -> Hand {
   }
 
   hand
+}
+
+fn hand_size(game: Game, size: Count) -> Count {
+  if size > game.cards.size {
+    deck = game.cards.size.with_noun("card", "cards")
+    fail BadRequest { message: "--size is {size}, but the deck has {deck}" }
+  }
+
+  size
 }
 
 fn complain(exit_code: u8, message: Str) -> u8 {

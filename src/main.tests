@@ -67,6 +67,21 @@ test "an impossible hand has no price and no network" with scenarios {
   )
 }
 
+test "hands prices every hand of a size" with scenarios {
+  expect_report(
+    "hands valley --size 5 --block Ferry",
+    """
+            cost  cards
+      impossible  Peak Bagger, Lake Day, Hut to Hut, Birdwatcher, Castaway
+              18  Peak Bagger, Lake Day, Hut to Hut, Birdwatcher, High Tour
+      impossible  Peak Bagger, Lake Day, Hut to Hut, Castaway, High Tour
+      impossible  Peak Bagger, Lake Day, Birdwatcher, Castaway, High Tour
+      impossible  Peak Bagger, Hut to Hut, Birdwatcher, Castaway, High Tour
+      impossible  Lake Day, Hut to Hut, Birdwatcher, Castaway, High Tour
+      """,
+  )
+}
+
 test "an empty game has nothing to price" with scenarios {
   expect_report("cards empty", "cost  card  network")
 }
@@ -74,6 +89,7 @@ test "an empty game has nothing to price" with scenarios {
 table Mistake | arguments: Str                  | exit_code: u8 | message: Str {
   typo        | "cards typo"                    | 1             | `line 3: "D" isn't on an earlier "places:" line`
   crowded     | "cards crowded"                 | 1             | "a hand has 25 sites, and at most 24 can be priced"
+  small_deck  | "hands empty"                   | 2             | "--size is 3, but the deck has 0 cards"
   no_file     | "cards x"                       | 2             | `"x": no such file or folder`
   no_segment  | "cards valley -b Tunnel"        | 2             | `no segment is named "Tunnel"`
   no_card     | "hand valley Joker"             | 2             | `no card is named "Joker"`

@@ -1,5 +1,6 @@
 // A slow and obvious pricer, written from the spec's words, and small maps to try it on.
 import random
+import ./game { Card, Game }
 import ./trails { Place, Segment, Trails }
 
 // Tries every set of segments.
@@ -50,4 +51,27 @@ pub fn draw_sites(edit rng: random.Rng, most: Int = place_count) -> List<Place> 
   rng.shuffle(edit places)
   places.truncate(2 + rng.below(most - 1))
   places
+}
+
+pub const deck_size = 4
+
+pub fn draw_game(edit rng: random.Rng) -> Game {
+  trails = draw_trails(edit rng)
+  Game {
+    place_names: List.filled_by(place_count, i => "P{i}"),
+    segment_names: trails.segments.map(segment => "S{segment.id}"),
+    trails,
+    cards: List.filled_by(deck_size, i => Card { name: "C{i}", sites: draw_sites(edit rng, 3) }),
+  }
+}
+
+// Returns them in dictionary order.
+pub fn all_hands(card_count: Size, size: Size) -> List<List<Size>> {
+  var hands: List<List<Size>> = [[]]
+  for card in 0..card_count { hands.append(hands.map(hand => hand + [card])) }
+  hands.filter(hand => hand.size == size).sorted()
+}
+
+pub fn hand_cost(deck: [Card], segments: [Segment], hand: [Size]) -> Int? {
+  cheapest(segments, hand.flat_map(card => copy deck[card].sites))
 }

@@ -48,6 +48,17 @@ pub fn hand(game: Game, held: [Size]) -> Text {
   "{heading}cost: {network.cost}\n\n{unicode.format_table(rows, [:right])}"
 }
 
+// There may be millions of hands, so each line is passed on as it's made.
+pub fn all_hands<E>(game: Game, size: Size, add: fn([u8]) fails E) {
+  var pricer = Pricer.new(game.trails)
+  add("{"cost".pad_start(impossible.size)}  cards\n")
+  hands.each_hand(game.cards.size, size, held => {
+    cost = pricer.cost(hands.sites_of(game.cards, held))
+    price: Text = if cost is some(number) { "{number}" } else { impossible }
+    add("{price.pad_start(impossible.size)}  {card_names(game, held)}\n")
+  })
+}
+
 fn card_names(game: Game, held: [Size]) -> Text {
   held.map(card => game.cards[card].name).join(", ")
 }
