@@ -17,9 +17,15 @@ type Command =
   | cards(file: cli.File)                  // price each card by itself
   | hand(file: cli.File, card: CardNames)  // show the cheapest network for one hand
   | hands(file: cli.File, Dealing)         // price every possible hand
+  | bargains(file: cli.File, Ranking)      // list the hands whose cards share the most
 
 data Dealing {
   size: Count = 3,  // cards in a hand
+}
+
+data Ranking {
+  size: Count = 3,  // cards in a hand
+  top: Count = 10,  // how many lines to list
 }
 
 type Count = Size where it >= 1, "must be at least 1"
@@ -40,6 +46,10 @@ fn run(options: Options, add: fn([u8]) fails io.Error) {
     :hands(file, dealing) => {
       game = load(file, options.block)
       reports.all_hands(game, hand_size(game, dealing.size), add)
+    }
+    :bargains(file, ranking) => {
+      game = load(file, options.block)
+      add(reports.best_bargains(game, hand_size(game, ranking.size), ranking.top))
     }
   }
 }

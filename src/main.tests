@@ -82,6 +82,22 @@ test "hands prices every hand of a size" with scenarios {
   )
 }
 
+test "bargains lists the largest savings" with scenarios {
+  expect_report(
+    "bargains valley --size 2 --top 3",
+    """
+      saving  cost  apart  cards
+           6    15     21  Peak Bagger, Birdwatcher
+           5    13     18  Peak Bagger, High Tour
+           4     7     11  Lake Day, Castaway
+      """,
+  )
+}
+
+test "one card is never a bargain" with scenarios {
+  expect_report("bargains valley --size 1", "No hand costs less than its cards do apart.")
+}
+
 test "an empty game has nothing to price" with scenarios {
   expect_report("cards empty", "cost  card  network")
 }

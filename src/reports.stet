@@ -1,5 +1,6 @@
 // The text that each command prints.
 import unicode
+import ./bargains
 import ./game { Game }
 import ./hands
 import ./network { Network }
@@ -57,6 +58,19 @@ pub fn all_hands<E>(game: Game, size: Size, add: fn([u8]) fails E) {
     price: Text = if cost is some(number) { "{number}" } else { impossible }
     add("{price.pad_start(impossible.size)}  {card_names(game, held)}\n")
   })
+}
+
+pub fn best_bargains(game: Game, size: Size, top: Size) -> Text {
+  found = bargains.best(game, size, top)
+  if found.is_empty() { return "No hand costs less than its cards do apart.\n" }
+
+  var rows: List<List<Text>> = [["saving", "cost", "apart", "cards"]]
+  for bargain in found {
+    names = card_names(game, bargain.hand)
+    rows.push(["{bargain.saving()}", "{bargain.together}", "{bargain.apart}", names])
+  }
+
+  unicode.format_table(rows, [:right, :right, :right])
 }
 
 fn card_names(game: Game, held: [Size]) -> Text {

@@ -1,0 +1,21 @@
+import random
+import ./model
+
+test "the best bargains are the model's" (seed: u64) {
+  var rng = random.new(seed)
+  game = model.draw_game(edit rng)
+  size = 1 + rng.below(model.deck_size)
+  alone = game.cards.map(card => model.cheapest(game.trails.segments, card.sites))
+  var ranked = List<(Int, Int, Hand)>()
+  for hand in model.all_hands(model.deck_size, size) {
+    together = model.hand_cost(game.cards, game.trails.segments, hand) else continue
+    apart = hand.filter_map(card => alone[card]).sum()
+    if together < apart { ranked.push((together - apart, together, hand)) }
+  }
+
+  ranked.sort()
+  for top in [1, 2, 10] {
+    found = best(game, size, top).map(one => (one.together - one.apart, one.together, one.hand))
+    expect found == ranked.first_items(top)
+  }
+}
