@@ -18,6 +18,7 @@ type Command =
   | hand(file: cli.File, card: CardNames)  // show the cheapest network for one hand
   | hands(file: cli.File, Dealing)         // price every possible hand
   | bargains(file: cli.File, Ranking)      // list the hands whose cards share the most
+  | losses(file: cli.File, Ranking)        // list the segments whose loss hurts most
 
 data Dealing {
   size: Count = 3,  // cards in a hand
@@ -50,6 +51,10 @@ fn run(options: Options, add: fn([u8]) fails io.Error) {
     :bargains(file, ranking) => {
       game = load(file, options.block)
       add(reports.best_bargains(game, hand_size(game, ranking.size), ranking.top))
+    }
+    :losses(file, ranking) => {
+      game = load(file, options.block)
+      add(reports.worst_losses(game, hand_size(game, ranking.size), ranking.top))
     }
   }
 }

@@ -98,6 +98,22 @@ test "one card is never a bargain" with scenarios {
   expect_report("bargains valley --size 1", "No hand costs less than its cards do apart.")
 }
 
+test "losses puts impossible hands before dearer ones" with scenarios {
+  expect_report(
+    "losses valley --size 1 --top 3",
+    """
+      impossible  dearer  total extra  worst extra  segment
+               1       0            -            -  Ferry
+               0       3           12            6  Mill Path
+               0       3           12            5  Boardwalk
+      """,
+  )
+}
+
+test "a hand that's already impossible isn't counted as a loss" with scenarios {
+  expect_report("losses valley --size 6 -b Ferry", "No segment's loss changes the price of a hand.")
+}
+
 test "an empty game has nothing to price" with scenarios {
   expect_report("cards empty", "cost  card  network")
 }

@@ -3,6 +3,7 @@ import unicode
 import ./bargains
 import ./game { Game }
 import ./hands
+import ./losses
 import ./network { Network }
 import ./pricer { Pricer }
 
@@ -71,6 +72,26 @@ pub fn best_bargains(game: Game, size: Size, top: Size) -> Text {
   }
 
   unicode.format_table(rows, [:right, :right, :right])
+}
+
+pub fn worst_losses(game: Game, size: Size, top: Size) -> Text {
+  found = losses.ranked(game, size)
+  if found.is_empty() { return "No segment's loss changes the price of a hand.\n" }
+
+  var rows: List<List<Text>> = [["impossible", "dearer", "total extra", "worst extra", "segment"]]
+  for loss in found.first_items(top) {
+    // A 0 here could be read as the price of the impossible hands.
+    (total, worst): (Text, Text) = if loss.dearer == 0 {
+      ("-", "-")
+    } else {
+      ("{loss.total_extra}", "{loss.worst_extra}")
+    }
+
+    name = game.segment_names[loss.segment.id]
+    rows.push(["{loss.impossible}", "{loss.dearer}", total, worst, name])
+  }
+
+  unicode.format_table(rows, [:right, :right, :right, :right])
 }
 
 fn card_names(game: Game, held: [Size]) -> Text {
