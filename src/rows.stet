@@ -1,5 +1,6 @@
-// Rows of costs with one cell for each place, and the two vector loops that do nearly all the work.
-// A row is a run of 64-byte blocks, and all the rows are in one flat list.
+// Rows of costs with one cell for each place, and the vector loops that do nearly all the work.
+// A row is made of blocks of `lanes` cells, and a block is meant to be one 64-byte vector.
+import ./trails { Place, Trails }
 
 // An unsigned integer whose largest value stands for "can't be reached". Sums stop at that value,
 // which loses nothing as long as every cheapest network costs less.
@@ -38,55 +39,83 @@ pub u64 is Cell {
   fn plus(self, other: u64) -> u64 { @saturating_add(other) }
 }
 
-pub type Rows<T: Cell, lanes> { places: Size, blocks_per_row: Size, blocks: List<[T; lanes]> }
+// The cost of the cheapest path between each two places. It's stored as strips that are one block
+// wide and have a block for each place, so that the loops below read straight through memory.
+pub type Distances<T: Cell, lanes> { strips: List<List<[T; lanes]>> }
 
-pub fn Rows.new(places: Size) -> Rows<T, lanes> {
-  Rows { places, blocks_per_row: places.ceil_div(lanes), blocks: [] }
+pub fn Distances.new(trails: Trails) -> Distances<T, lanes> {
+  strip = List.filled(trails.place_count, [T.infinity(); lanes])
+  var distances = Distances { strips: List.filled(trails.place_count.ceil_div(lanes), strip) }
+  for place in 0..trails.place_count { distances.lower(place, place, T.from_cost(0)) }
+  for segment in trails.segments {
+    distances.lower(segment.from, segment.to, T.from_cost(segment.cost))
+    distances.lower(segment.to, segment.from, T.from_cost(segment.cost))
+  }
+
+  // This is the Floyd-Warshall method.
+  for via in 0..trails.place_count {
+    leads = List.filled_by(trails.place_count, from => distances.get(from, via))
+    for edit blocks in distances.strips { allow_detours<T, lanes>(edit blocks, via, leads) }
+  }
+
+  distances
 }
 
-// Adds rows of infinity until there are at least `count`.
+pub inline fn Distances.get(self, from: Place, to: Place) -> T {
+  @strips[to / lanes][from][to % lanes]
+}
+
+fn Distances.lower(edit self, from: Place, to: Place, cost: T) {
+  @strips[to / lanes][from][to % lanes] = min(cost, @get(from, to))
+}
+
+// `leads` has the cost from each place to `via`.
+simd fn allow_detours<T: Cell, lanes>(edit strip: [[T; lanes]], via: Place, leads: [T]) {
+  require leads.size == strip.size
+
+  onward = strip[via]
+  for from, lead in leads {
+    var best = strip[from]
+    for k in 0..lanes { best[k] = min(best[k], lead.plus(onward[k])) }
+    strip[from] = best
+  }
+}
+
+// All the rows are in one flat list, and a row's number is a bitmask of sites.
+pub type Rows<T: Cell, lanes> {
+  places: Size,
+  blocks_per_row: Size,
+  blocks: List<[T; lanes]>,
+  joins: List<T>,  // scratch space for one row
+}
+
+pub fn Rows.new(places: Size) -> Rows<T, lanes> {
+  blocks_per_row = places.ceil_div(lanes)
+  joins = List.filled(blocks_per_row * lanes, T.infinity())
+  Rows { places, blocks_per_row, blocks: [], joins }
+}
+
 pub fn Rows.grow_to(edit self, count: Size) {
   @blocks.grow_to(count * @blocks_per_row, [T.infinity(); lanes])
 }
 
-pub inline fn Rows.get(self, row: Size, place: Size) -> T {
-  @blocks[row * @blocks_per_row + place / lanes][place % lanes]
+pub inline fn Rows.get(self, subset: Size, place: Place) -> T {
+  @blocks[subset * @blocks_per_row + place / lanes][place % lanes]
 }
 
-pub inline fn Rows.set(edit self, row: Size, place: Size, cell: T) {
-  @blocks[row * @blocks_per_row + place / lanes][place % lanes] = cell
+// Fills the row of a subset that has just one site.
+pub fn Rows.fill_single(edit self, subset: Size, site: Place, distances: Distances<T, lanes>) {
+  for block, strip in distances.strips { @blocks[subset * @blocks_per_row + block] = strip[site] }
 }
 
-pub fn Rows.copy_row(edit self, row: Size, source: Rows<T, lanes>, source_row: Size) {
-  for block in 0..@blocks_per_row {
-    @blocks[row * @blocks_per_row + block] = source.blocks[source_row * @blocks_per_row + block]
-  }
-}
-
-// Turns the costs of single segments into the costs of cheapest paths, by Floyd-Warshall. There has
-// to be a row for each place.
-pub simd fn Rows.close_paths(edit self) {
-  for via in 0..@places {
-    for from in 0..@places {
-      lead = @get(from, via)
-      if lead == T.infinity() { continue }
-      for block in 0..@blocks_per_row {
-        onward = @blocks[via * @blocks_per_row + block]
-        var best = @blocks[from * @blocks_per_row + block]
-        for k in 0..lanes { best[k] = min(best[k], lead.plus(onward[k])) }
-        @blocks[from * @blocks_per_row + block] = best
-      }
-    }
-  }
-}
-
-// The first half of a Dreyfus-Wagner step, for rows that are indexed by bitmask. For each place, it
-// finds the cheapest way to split the subset in two and join both parts there.
-pub simd fn Rows.join_parts(edit self, subset: Size) {
-  // The lowest bit always stays in the other part, so that each split is tried once.
-  movable = subset & (subset - 1)
+// Fills the row of a larger subset from those of its parts, which is the Dreyfus-Wagner step.
+pub simd fn Rows.fill_from_parts(edit self, subset: Size, distances: Distances<T, lanes>) {
   stride = @blocks_per_row
   edit blocks = @blocks[..]
+
+  // For each place, find the cheapest way to split the subset in two and join both parts there. The
+  // lowest bit always stays in the other part, so that each split is tried once.
+  movable = subset & (subset - 1)
   for block in 0..stride {
     var best = [T.infinity(); lanes], part = movable
     while part != 0 {
@@ -96,25 +125,19 @@ pub simd fn Rows.join_parts(edit self, subset: Size) {
       part = (part - 1) & movable
     }
 
-    blocks[subset * stride + block] = best
+    @joins[block * lanes..(block + 1) * lanes].copy_from(best)
   }
-}
 
-// The second half. Each place may instead walk to another one, and meet the parts there.
-pub simd fn Rows.walk_to_joins(edit self, row: Size, distances: Rows<T, lanes>) {
-  stride = @blocks_per_row
-  edit own = @blocks[row * stride..(row + 1) * stride]
-
-  // This reads blocks that it has already lowered. That's harmless, since two walks in a row are
-  // never cheaper than the cheapest single one.
-  for block in 0..stride {
-    var best = own[block]
-    for join in 0..@places {
-      joined = own[join / lanes][join % lanes]
-      walk = distances.blocks[join * stride + block]
-      for k in 0..lanes { best[k] = min(best[k], joined.plus(walk[k])) }
+  // Then let each place walk to whichever join is cheapest for it, which may be its own.
+  joins = @joins[..@places]
+  for block, strip in distances.strips {
+    walks = strip[..joins.size]
+    var best = [T.infinity(); lanes]
+    for place, join in joins {
+      walk = walks[place]
+      for k in 0..lanes { best[k] = min(best[k], join.plus(walk[k])) }
     }
 
-    own[block] = best
+    blocks[subset * stride + block] = best
   }
 }

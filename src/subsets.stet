@@ -5,7 +5,7 @@
 // A row is filled when a hand first needs it, and later hands reuse it. A deck may have more sites
 // than any table could cover, so when the bits run out, the table starts afresh.
 import ./network { Network }
-import ./rows { Cell, Rows }
+import ./rows { Cell, Distances, Rows }
 import ./trails { Place, Segment, Trails }
 
 // Each further site doubles the memory and triples the time, and this many already take minutes.
@@ -17,7 +17,7 @@ type Subset = Size
 
 pub type Table<T: Cell, lanes> {
   exits: List<List<Segment>>,  // by place
-  distances: Rows<T, lanes>,
+  distances: Distances<T, lanes>,
   costs: Rows<T, lanes>,
   is_filled: List<Bool>,
   sites: List<Place>,  // sites[i] has bit i.
@@ -28,26 +28,12 @@ pub type Table<T: Cell, lanes> {
 pub fn Table.new(trails: Trails, shared_bits: Size) -> Table<T, lanes> {
   Table {
     exits: trails.exits(),
-    distances: find_distances<T, lanes>(trails),
+    distances: Distances<T, lanes>.new(trails),
     costs: Rows<T, lanes>.new(trails.place_count),
     is_filled: [],
     sites: [],
     shared_bits,
   }
-}
-
-fn find_distances<T: Cell, lanes>(trails: Trails) -> Rows<T, lanes> {
-  var distances = Rows<T, lanes>.new(trails.place_count)
-  distances.grow_to(trails.place_count)
-  for place in 0..trails.place_count { distances.set(place, place, T.from_cost(0)) }
-  for segment in trails.segments {
-    cost = min(T.from_cost(segment.cost), distances.get(segment.from, segment.to))
-    distances.set(segment.from, segment.to, cost)
-    distances.set(segment.to, segment.from, cost)
-  }
-
-  distances.close_paths()
-  distances
 }
 
 // Returns the cost of the cheapest network that connects the sites, or none if there isn't one.
@@ -108,7 +94,7 @@ fn Table.fill(edit self, subset: Subset) {
   if @is_filled[subset] { return }
 
   if subset.is_power_of_two() {
-    @costs.copy_row(subset, @distances, @sites[subset.trailing_zeros()])
+    @costs.fill_single(subset, @sites[subset.trailing_zeros()], @distances)
   } else {
     var bits = subset
     while bits != 0 {
@@ -118,8 +104,7 @@ fn Table.fill(edit self, subset: Subset) {
       bits = higher
     }
 
-    @costs.join_parts(subset)
-    @costs.walk_to_joins(subset, @distances)
+    @costs.fill_from_parts(subset, @distances)
   }
 
   @is_filled[subset] = true
