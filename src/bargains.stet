@@ -9,7 +9,7 @@ pub fn Bargain.saving(self) -> Int { @apart - @together }
 
 // Returns at most `top` bargains. The largest saving is first, then the cheaper hand, and then the
 // one that's dealt first.
-pub fn best(game: Game, size: Size, top: Size) -> List<Bargain> {
+pub fn best(game: Game, size: Size, top: Int) -> List<Bargain> {
   var pricer = Pricer.new(game.trails), kept = List<Bargain>()
   alone = game.cards.map(card => pricer.cost(card.sites))
   hands.each_hand(game.cards.size, size, hand => {
@@ -23,7 +23,7 @@ pub fn best(game: Game, size: Size, top: Size) -> List<Bargain> {
   kept
 }
 
-fn keep_best(edit bargains: List<Bargain>, top: Size) {
+fn keep_best(edit bargains: List<Bargain>, top: Int) {
   bargains.sort_by(bargain => (-bargain.saving(), bargain.together))
   bargains.truncate(top)
 }

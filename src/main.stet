@@ -29,7 +29,7 @@ data Ranking {
   top: Count = 10,  // how many lines to list
 }
 
-type Count = Size where it >= 1, "must be at least 1"
+type Count = Int where 1 <= it
 type CardNames = List<Text> where it.size > 0
 
 Options is cli.Cli { block as "-b --block SEGMENT", command as "COMMAND" }
@@ -84,7 +84,7 @@ fn find_hand(game: Game, names: [Text]) -> Hand {
   hand
 }
 
-fn hand_size(game: Game, size: Count) -> Count {
+fn hand_size(game: Game, size: Count) -> Size {
   if size > game.cards.size {
     deck = game.cards.size.with_noun("card", "cards")
     fail BadRequest { message: "--size is {size}, but the deck has {deck}" }

@@ -135,3 +135,13 @@ test "each mistake has its message and exit code" with scenarios {
       == CommandResult { exit_code: mistake.exit_code, stderr: "trailcards: {mistake.message}\n" }
   })
 }
+
+test "a count below 1 is refused, and a huge --top lists everything" with scenarios {
+  with_files(() => {
+    refused = run_command("bargains valley {each("--size", "--top")} 0")
+    expect refused.exit_code == 2 and refused.stdout == ""
+    command = each("bargains", "losses")
+    expect run_command("{command} valley --top {Int.max_value()}")
+      == run_command("{command} valley --top 100")
+  })
+}

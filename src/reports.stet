@@ -61,7 +61,7 @@ pub fn all_hands<E>(game: Game, size: Size, add: fn([u8]) fails E) {
   })
 }
 
-pub fn best_bargains(game: Game, size: Size, top: Size) -> Text {
+pub fn best_bargains(game: Game, size: Size, top: Int) -> Text {
   found = bargains.best(game, size, top)
   if found.is_empty() { return "No hand costs less than its cards do apart.\n" }
 
@@ -74,7 +74,7 @@ pub fn best_bargains(game: Game, size: Size, top: Size) -> Text {
   unicode.format_table(rows, [:right, :right, :right])
 }
 
-pub fn worst_losses(game: Game, size: Size, top: Size) -> Text {
+pub fn worst_losses(game: Game, size: Size, top: Int) -> Text {
   found = losses.ranked(game, size)
   if found.is_empty() { return "No segment's loss changes the price of a hand.\n" }
 
