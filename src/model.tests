@@ -46,6 +46,17 @@ pub fn draw_trails(edit rng: random.Rng) -> Trails {
   Trails { place_count, segments }
 }
 
+// Multiplies each place's number, so that a row has several blocks.
+pub fn spread_out(take trails: Trails, spread: Int) -> Trails {
+  trails.place_count *= spread
+  for edit segment in trails.segments {
+    segment.from *= spread
+    segment.to *= spread
+  }
+
+  trails
+}
+
 pub fn draw_sites(edit rng: random.Rng, most: Int = place_count) -> List<Place> {
   var places: List<Place> = List.filled_by(place_count, place => place)
   rng.shuffle(edit places)
