@@ -7,7 +7,8 @@ pub const max_places = 256
 // The distance between places that no path joins. Every network on the map has to cost less.
 pub const unreachable = u16.max_value()
 
-// A row has a cell for each place, in blocks of 64. A table is a flat list of rows.
+// A row has a cell for each place, in blocks of 64. A table is a flat list of rows, and the
+// distances have a row for every cell, even the spare ones.
 pub type Block<T> = [T; 64]
 
 // A cheapest path, known by its ends.
@@ -26,7 +27,7 @@ pub fn Atlas.new(take trails: Trails) -> Atlas {
 
   places = trails.place_count
   blocks: Size = if places <= 64 { 1 } else if places <= 128 { 2 } else { 4 }
-  var distances = List.filled(places * blocks, [unreachable; 64])
+  var distances = List.filled(64 * blocks * blocks, [unreachable; 64])
   var first_steps = List.filled(places * blocks, [u16(0); 64])
   for place in 0..places { distances[place * blocks + place / 64][place % 64] = 0 }
   for segment in trails.segments {

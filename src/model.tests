@@ -58,10 +58,30 @@ pub fn spread_out(take trails: Trails, spread: Int) -> Trails {
 }
 
 pub fn draw_sites(edit rng: random.Rng, most: Int = place_count) -> List<Place> {
-  var places: List<Place> = List.filled_by(place_count, place => place)
-  rng.shuffle(edit places)
-  places.truncate(2 + rng.below(most - 1))
-  places
+  count = 2 + rng.below(most - 1)
+  draw_places(edit rng, place_count, count)
+}
+
+// Draws a map that's too large for brute force, and is in one piece. Each place is joined to a few
+// of those just before it. Costs are below `cost_limit`, so a small one makes many ties and free
+// segments.
+pub fn draw_board(edit rng: random.Rng, places: Size, cost_limit: Int) -> Trails {
+  var segments = List<Segment>()
+  for to in 1..places {
+    for _ in 0..1 + rng.below(3) {
+      from = to - 1 - rng.below(min(to, 5))
+      segments.push(Segment { id: segments.size, from, to, cost: u32(rng.below(cost_limit)) })
+    }
+  }
+
+  Trails { place_count: places, segments }
+}
+
+pub fn draw_places(edit rng: random.Rng, places: Size, count: Size) -> List<Place> {
+  var drawn: List<Place> = List.filled_by(places, place => place)
+  rng.shuffle(edit drawn)
+  drawn.truncate(count)
+  drawn
 }
 
 pub const deck_size = 4

@@ -6,35 +6,45 @@ import ./trails { Place, Trails }
 // which loses nothing as long as every cheapest network costs less.
 pub trait Cell: Plain + Ordered {
   infinity() -> Self
+  largest() -> Self  // one less
   from_cost(cost: u32) -> Self
+  capped(cost: u16) -> Self  // infinity, if it doesn't fit
   cost(self) -> Int
   plus(self, other: Self) -> Self
 }
 
 pub u8 is Cell {
   fn infinity() -> u8 { u8.max_value() }
+  fn largest() -> u8 { u8.max_value() - 1 }
   fn from_cost(cost: u32) -> u8 { u8(cost) }
+  fn capped(cost: u16) -> u8 { u8(min(cost, 255)) }
   fn cost(self) -> Int { Int(self) }
   fn plus(self, other: u8) -> u8 { @saturating_add(other) }
 }
 
 pub u16 is Cell {
   fn infinity() -> u16 { u16.max_value() }
+  fn largest() -> u16 { u16.max_value() - 1 }
   fn from_cost(cost: u32) -> u16 { u16(cost) }
+  fn capped(cost: u16) -> u16 { cost }
   fn cost(self) -> Int { Int(self) }
   fn plus(self, other: u16) -> u16 { @saturating_add(other) }
 }
 
 pub u32 is Cell {
   fn infinity() -> u32 { u32.max_value() }
+  fn largest() -> u32 { u32.max_value() - 1 }
   fn from_cost(cost: u32) -> u32 { cost }
+  fn capped(cost: u16) -> u32 { u32(cost) }
   fn cost(self) -> Int { Int(self) }
   fn plus(self, other: u32) -> u32 { @saturating_add(other) }
 }
 
 pub u64 is Cell {
   fn infinity() -> u64 { u64.max_value() }
+  fn largest() -> u64 { u64.max_value() - 1 }
   fn from_cost(cost: u32) -> u64 { u64(cost) }
+  fn capped(cost: u16) -> u64 { u64(cost) }
   fn cost(self) -> Int { Int(self) }
   fn plus(self, other: u64) -> u64 { @saturating_add(other) }
 }
