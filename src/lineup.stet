@@ -1,5 +1,6 @@
 // A hand's sites in the order of their bits, and a quick ceiling on what any subset of them costs.
-import ./atlas { Atlas, Block, unreachable }
+import ./atlas { Atlas, Block, max_places, unreachable }
+import ./game { Card }
 import ./rows { Cell }
 import ./trails { Place }
 
@@ -39,6 +40,23 @@ pub fn Lineup.new(atlas: Atlas, places: [Place]) -> Lineup {
 
   Lineup { size: places.size, sites, links }
 }
+
+pub fn Lineup.of_hand(atlas: Atlas, deck: [Card], hand: [Size]) -> Lineup {
+  var places = [Place(0); max_sites + 1], count = 0, is_seen = [false; max_places]
+  for card in hand {
+    for site in deck[card].sites {
+      places[count] = site
+      count += Int(not is_seen[site])
+      is_seen[site] = true
+    }
+  }
+
+  Lineup.new(atlas, places[..count])
+}
+
+pub inline fn Lineup.root(self) -> u8 { @sites[@size - 1] }
+
+pub fn Lineup.places(self) -> List<Place> { @sites[..@size].map(site => Size(site)) }
 
 // Works out, for each subset of the first `bits` sites, the least that it costs to tie its sites to
 // the others by paths that only run from site to site. The chain makes that easy: each run of the

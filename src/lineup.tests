@@ -24,7 +24,7 @@ test "a ceiling is the cheapest way to tie a subset to the other sites" (seed: u
   count = 2 + rng.below(8)
   places = model.draw_places(edit rng, 14, count)
   lineup = Lineup.new(atlas, places)
-  sites: List<Place> = lineup.sites[..lineup.size].map(site => Size(site))
+  sites = lineup.places()
   expect sites.sorted() == places.sorted()
 
   var ceilings = List.filled(8, [u16(0); 64]), scratch = List.filled(8, [u16(0); 64])

@@ -10,28 +10,27 @@ pub type Pricer =
   | bits32(Table<u32, 16>)
   | bits64(Table<u64, 8>)
 
-const shared_bytes = 64 << 20
-
-pub fn Pricer.new(trails: Trails) -> Pricer {
+// The table only grows past `shared_bytes` for a single hand that needs more.
+pub fn Pricer.new(trails: Trails, shared_bytes: Size = 64 << 20) -> Pricer {
   bound = cost_bound(trails)
   if bound < u8.max_value() {
-    :bits8(Table<u8, 64>.new(trails, shared_bits(trails, 1)))
+    :bits8(Table<u8, 64>.new(trails, shared_bits(trails, 1, shared_bytes)))
   } else if bound < u16.max_value() {
-    :bits16(Table<u16, 32>.new(trails, shared_bits(trails, 2)))
+    :bits16(Table<u16, 32>.new(trails, shared_bits(trails, 2, shared_bytes)))
   } else if bound < u32.max_value() {
-    :bits32(Table<u32, 16>.new(trails, shared_bits(trails, 4)))
+    :bits32(Table<u32, 16>.new(trails, shared_bits(trails, 4, shared_bytes)))
   } else {
-    :bits64(Table<u64, 8>.new(trails, shared_bits(trails, 8)))
+    :bits64(Table<u64, 8>.new(trails, shared_bits(trails, 8, shared_bytes)))
   }
 }
 
 // No network without a loop costs more than this, since it has fewer segments than places.
-fn cost_bound(trails: Trails) -> Int {
+pub fn cost_bound(trails: Trails) -> Int {
   costs = trails.segments.map(segment => Int(segment.cost)).sorted()
   costs.last_items(max(trails.place_count - 1, 0)).sum()
 }
 
-fn shared_bits(trails: Trails, cell_bytes: Int) -> Size {
+fn shared_bits(trails: Trails, cell_bytes: Int, shared_bytes: Size) -> Size {
   row_bytes = max(trails.place_count * cell_bytes, 1).round_up(64)
   max((shared_bytes / row_bytes).bit_width() - 1, 0)
 }

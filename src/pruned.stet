@@ -11,7 +11,7 @@
 //
 // A subset gets a row only if two of its parts both have a cell at some place.
 import masks
-import ./atlas { Block }
+import ./atlas { Block, Path }
 import ./ledger { Ledger, Subset }
 import ./lineup { Lineup, max_sites }
 import ./rows { Cell }
@@ -94,6 +94,62 @@ fn Pruned.make_room(edit self, size: Size) {
   @last_splits.grow_to(size, 0)
   @ceilings.grow_to(size.ceil_div(64), [T.infinity(); 64])
   @scratch.grow_to(size.ceil_div(64), [T.infinity(); 64])
+}
+
+// Adds the paths of a cheapest network for the lineup that was filled last, whose cost is finite.
+pub simd fn Pruned.trace(self, distances: [Block<T>], lineup: Lineup, edit paths: List<Path>) {
+  // These are the branches with several sites that are still to trace, and the places they end at.
+  var subsets = [@whole; max_sites + 1], ends = [lineup.root(); max_sites + 1]
+  var found = [Path { from: 0, to: 0 }; 2 * max_sites], found_count = 0, count = 1
+  if @whole == 1 {
+    paths.push(Path { from: lineup.sites[0], to: lineup.root() })
+    return
+  }
+
+  var next = 0
+  while next < count {
+    (one, other, fork) = @find_fork(distances, subsets[next], Size(ends[next]))
+    found[found_count] = Path { from: ends[next], to: fork }
+    found_count += Int(ends[next] != fork)
+    next += 1
+    for part in [one, other] {
+      site = lineup.sites[part.trailing_zeros()]
+      is_single = part.count_ones() == 1
+      found[found_count] = Path { from: fork, to: site }
+      found_count += Int(is_single & (site != fork))
+      (subsets[count], ends[count]) = (part, fork)
+      count += Int(not is_single)
+    }
+  }
+
+  paths.extend(found[..found_count])
+}
+
+// Returns the two parts behind a cell, and the place where they join.
+inline fn Pruned.find_fork(
+  self,
+  distances: [Block<T>],
+  subset: Subset,
+  end: Place,
+) -> (Subset, Subset, u8) {
+  cost = @rows[subset][end]
+  walks = row_of<T, blocks>(distances, end)
+  var split = Size(@last_splits[subset])
+  while split != 0 {
+    (one, other) = @ledger.parts(split)
+    for block in 0..blocks {
+      at = block * 64
+      forks = masks.bitmask_x64(k => {
+        @rows[one][at + k].plus(@rows[other][at + k]).plus(walks[at + k]) == cost
+      })
+
+      if forks != 0 { return (one, other, u8(at + masks.first_set_bit(forks))) }
+    }
+
+    split = @ledger.previous_split(split)
+  }
+
+  panic("every cell has a source")
 }
 
 inline fn row_of<T: Cell, blocks>(distances: [Block<T>], place: Place) -> [T; 64 * blocks] {

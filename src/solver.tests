@@ -1,0 +1,71 @@
+import random
+import ./game { Card }
+import ./model
+import ./trails { Place, Segment, Trails }
+
+fn expect_cheapest(trails: Trails, hands: [List<Place>]) {
+  map = Atlas.new(trails)
+  lineups = hands.map(sites => Lineup.new(map, sites))
+  found = networks(map, lineups)
+  expect costs(map, lineups) == found.costs
+  var plain = Pricer.new(trails)
+  for i, sites in hands {
+    paths = found.paths_of(i).map(path => {
+      (from, to) = (Size(path.from), Size(path.to))
+      Segment { id: 0, from, to, cost: map.distance(from, to) }
+    })
+
+    expect Int(found.costs[i]) == plain.cost(sites)
+    expect paths.sum(path => Int(path.cost)) == found.costs[i] and model.connects(paths, sites)
+  }
+}
+
+// The larger costs overflow a byte for some hands, or for all of them.
+test "networks are as cheap as the plain table's, in every shape of row" (seed: u64) {
+  set_time_limit(120s)
+  var rng = random.new(seed)
+  cost_limit = [2, 7, 70, 4000][rng.below(4)]
+  spread = [1, 8, 16][rng.below(3)]
+  trails = model.spread_out(model.draw_board(edit rng, 16, cost_limit), spread)
+  var hands = List<List<Place>>()
+  for _ in 0..3 {
+    count = 2 + rng.below(6)
+    hands.push(model.draw_places(edit rng, 16, count).map(place => place * spread))
+  }
+
+  expect_cheapest(trails, hands)
+}
+
+test "a cost at the edge of a width is exact" {
+  total = each(253, 254, 255, 256, 65_533)
+  legs = [total - 160, 80, 80]
+  spokes = List.filled_by(3, id => Segment { id, from: 3, to: id, cost: u32(legs[id]) })
+  expect_cheapest(Trails { place_count: 4, segments: spokes }, [[1, 2], [0, 1, 2], [0, 3]])
+}
+
+test "a hand that crowds the pruned table goes to the plain one" {
+  set_time_limit(120s)
+  spokes = List.filled_by(11, id => Segment { id, from: 11, to: id, cost: 1 })
+  all: List<Place> = spokes.map(spoke => spoke.to)
+  expect_cheapest(Trails { place_count: 12, segments: spokes }, [[0, 1, 2], all, [3, 4, 5, 11]])
+}
+
+fn game_of(place_count: Size, cost: u32, cards: [List<Place>]) -> Game {
+  Game {
+    place_names: [],
+    segment_names: [],
+    trails: Trails { place_count, segments: [Segment { id: 0, from: 0, to: 1, cost }] },
+    cards: cards.map(sites => Card { name: "", sites }),
+  }
+}
+
+test "the pruned table takes up to 256 places, 16 sites and 16-bit costs" {
+  expect suits(game_of(256, 65_533, [[0, 1]]), 1)
+  expect not suits(game_of(257, 1, [[0, 1]]), 1)
+  expect not suits(game_of(2, 65_534, [[0, 1]]), 1)
+
+  sixteen: List<Place> = List.filled_by(16, place => place)
+  expect suits(game_of(20, 1, [sixteen, [0, 1]]), 2)
+  expect suits(game_of(20, 1, [sixteen, [0, 16]]), 1)
+  expect not suits(game_of(20, 1, [sixteen, [0, 16]]), 2)
+}
