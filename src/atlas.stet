@@ -83,6 +83,16 @@ pub inline fn Atlas.distance(self, from: Place, to: Place) -> u16 {
   @distances[from * @blocks + to / 64][to % 64]
 }
 
+// Names the piece of the map that holds all of the sites by its first place, or returns none if no
+// piece does. A hand is possible just if its cards are in one zone.
+pub fn Atlas.zone_of(self, sites: [Place]) -> Place? {
+  if sites.any(site => @distance(sites[0], site) == unreachable) { return none }
+
+  var first: Place = 0
+  while @distance(sites[0], first) == unreachable { first += 1 }
+  first
+}
+
 // Calls `visit` with each place on the path, from one end to the other.
 pub inline fn Atlas.each_place(self, path: Path, visit: fn(Place)) {
   to = Size(path.to)

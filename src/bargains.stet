@@ -1,7 +1,10 @@
 // Finds the hands that cost least compared with their cards priced one by one.
-import ./game { Game }
+import ./atlas { Atlas }
+import ./game { Card, Game }
 import ./hands { Hand }
+import ./lineup { Lineup }
 import ./pricer { Pricer }
+import ./solver
 
 pub data Bargain { hand: Hand, together: Int, apart: Int } where 0 <= together < apart
 
@@ -10,6 +13,15 @@ pub fn Bargain.saving(self) -> Int { @apart - @together }
 // Returns at most `top` bargains. The largest saving is first, then the cheaper hand, and then the
 // one that's dealt first.
 pub fn best(game: Game, size: Size, top: Int) -> List<Bargain> {
+  if solver.suits(game, size) {
+    best_by_search(game, size, top)
+  } else {
+    best_of_all(game, size, top)
+  }
+}
+
+// The plain way, which prices every hand.
+fn best_of_all(game: Game, size: Size, top: Int) -> List<Bargain> {
   var pricer = Pricer.new(game.trails), kept = List<Bargain>()
   alone = game.cards.map(card => pricer.cost(card.sites))
   hands.each_hand(game.cards.size, size, hand => {
@@ -24,6 +36,67 @@ pub fn best(game: Game, size: Size, top: Int) -> List<Bargain> {
 }
 
 fn keep_best(edit bargains: List<Bargain>, top: Int) {
-  bargains.sort_by(bargain => (-bargain.saving(), bargain.together))
+  bargains.sort_by(bargain => (-bargain.saving(), bargain.together, bargain.hand[..]))
   bargains.truncate(top)
+}
+
+// Adding a card never makes a hand cheaper, so it adds at most its own cost to the saving. Hands
+// are built a card at a time, dearest first, and given up once they can't catch the best so far.
+fn best_by_search(game: Game, size: Size, top: Int) -> List<Bargain> {
+  map = Atlas.new(game.trails)
+  var zones = Map<Size, List<Size>>()
+  for position, card in game.cards {
+    if map.zone_of(card.sites) is some(zone) { zones.get_or_insert(zone, []).push(position) }
+  }
+
+  var search = Search { size, top }
+  for _, cards in zones {
+    alone = solver.costs(map, cards.map(card => Lineup.new(map, game.cards[card].sites)))
+    offers = List.filled_by(cards.size, i => Offer { card: cards[i], alone: alone[i] })
+    search.extend(map, game.cards, offers.sorted_by(offer => -offer.alone), Partial {})
+  }
+
+  keep_best(edit search.kept, top)
+  search.kept
+}
+
+data Offer { card: Size, alone: Int }
+data Partial { hand: Hand = [], together: Int = 0, apart: Int = 0 }
+type Search { size: Size, top: Int, kept: List<Bargain> = [], least_saving: Int = 1 }
+
+// Tries each way to finish the hand from the offers, which are sorted with the dearest first.
+fn Search.extend(edit self, map: Atlas, deck: [Card], offers: [Offer], partial: Partial) {
+  missing = @size - partial.hand.size
+  if missing == 0 { return @keep(partial) }
+  if not @could_win(partial, offers) { return }
+
+  var lineups = List<Lineup>(), hand = partial.hand + [0]
+  while @could_win(partial, offers[lineups.size..]) {
+    hand[partial.hand.size] = offers[lineups.size].card
+    lineups.push(Lineup.of_hand(map, deck, hand))
+  }
+
+  for i, together in solver.costs(map, lineups) {
+    hand[partial.hand.size] = offers[i].card
+    apart = partial.apart + offers[i].alone
+    @extend(map, deck, offers[i + 1..], Partial { hand: copy hand, together, apart })
+  }
+}
+
+// A tie in saving could still win, on cost or on order.
+fn Search.could_win(self, partial: Partial, offers: [Offer]) -> Bool {
+  missing = @size - partial.hand.size
+  missing <= offers.size
+    and partial.apart + offers[..missing].sum(offer => offer.alone) - partial.together
+      >= @least_saving
+}
+
+fn Search.keep(edit self, found: Partial) {
+  if not @could_win(found, []) { return }
+
+  @kept.push(Bargain { hand: found.hand.sorted(), together: found.together, apart: found.apart })
+  if @kept.size / 2 >= @top {
+    keep_best(edit @kept, @top)
+    @least_saving = @kept[@top - 1].saving()
+  }
 }

@@ -17,5 +17,15 @@ test "the best bargains are the model's" (seed: u64) {
   for top in [1, 2, 10] {
     found = best(game, size, top).map(one => (one.together - one.apart, one.together, one.hand))
     expect found == ranked.first_items(top)
+    expect best_of_all(game, size, top) == best(game, size, top)
   }
+}
+
+test "on a board, the search finds what pricing every hand does" (seed: u64) {
+  set_time_limit(120s)
+  var rng = random.new(seed)
+  game = model.draw_board_game(edit rng)
+  size = 1 + rng.below(3)
+  top = 1 + rng.below(5)
+  expect best_by_search(game, size, top) == best_of_all(game, size, top)
 }

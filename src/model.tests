@@ -96,6 +96,23 @@ pub fn draw_game(edit rng: random.Rng) -> Game {
   }
 }
 
+// A few of the board's segments are blocked, which may cut it in pieces.
+pub fn draw_board_game(edit rng: random.Rng, card_count: Size = 8) -> Game {
+  places = 14
+  cost_limit = [2, 7, 7, 90][rng.below(4)]
+  trails = draw_board(edit rng, places, cost_limit)
+  blocked: List<Size> = List.filled_by(3, _ => rng.below(trails.segments.size))
+  Game {
+    place_names: List.filled_by(places, i => "P{i}"),
+    segment_names: trails.segments.map(segment => "S{segment.id}"),
+    trails: trails.without(blocked),
+    cards: List.filled_by(card_count, i => {
+      count = 2 + rng.below(3) / 2
+      Card { name: "C{i}", sites: draw_places(edit rng, places, count) }
+    }),
+  }
+}
+
 // Returns them in dictionary order.
 pub fn all_hands(card_count: Size, size: Size) -> List<List<Size>> {
   var hands: List<List<Size>> = [[]]

@@ -9,7 +9,8 @@ import ./rows { Cell }
 // Says whether the pruned table can take every hand of this size, even after a segment is lost.
 // Other games are priced by the plain table.
 pub fn suits(game: Game, size: Size) -> Bool {
-  if game.trails.place_count > atlas.max_places { return false }
+  // A hand with more cards than sites is mostly repeats, which the plain table does well.
+  if game.trails.place_count > atlas.max_places or size > lineup.max_sites { return false }
   largest_cards = game.cards.map(card => card.sites.size).sorted().last_items(size).sum()
   deck_sites = Set.of(game.cards.flat_map(card => copy card.sites)).size
   min(largest_cards, deck_sites) <= lineup.max_sites
