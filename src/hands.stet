@@ -31,15 +31,20 @@ pub fn each_hand<E>(deck_size: Size, size: Size, visit: fn([Size]) fails E) {
   var hand: Hand = List.filled_by(size, card => card)
   loop {
     visit(hand)
-
-    // Advance the last card that has room to, and put the later ones right after it.
-    var at = size - 1
-    while hand[at] == deck_size - size + at {
-      if at == 0 { return }
-      at -= 1
-    }
-
-    hand[at] += 1
-    for later in at + 1..size { hand[later] = hand[later - 1] + 1 }
+    if not advance(edit hand, deck_size) { return }
   }
+}
+
+// Moves on to the next hand in dictionary order, or returns false if this is the last.
+pub inline fn advance(edit hand: [Size], deck_size: Size) -> Bool {
+  // Advance the last card that has room to, and put the later ones right after it.
+  var at = hand.size - 1
+  while hand[at] == deck_size - hand.size + at {
+    if at == 0 { return false }
+    at -= 1
+  }
+
+  hand[at] += 1
+  for later in at + 1..hand.size { hand[later] = hand[later - 1] + 1 }
+  true
 }

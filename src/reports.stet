@@ -1,4 +1,5 @@
 // The text that each command prints.
+import parallel
 import unicode
 import ./bargains
 import ./game { Game }
@@ -6,6 +7,7 @@ import ./hands
 import ./losses
 import ./network { Network }
 import ./pricer { Pricer }
+import ./prices { Prices }
 
 const impossible = "impossible"
 
@@ -50,10 +52,65 @@ pub fn hand(game: Game, held: [Size]) -> Text {
   "{heading}cost: {network.cost}\n\n{unicode.format_table(rows, [:right])}"
 }
 
-// There may be millions of hands, so each line is passed on as it's made.
-pub fn all_hands<E>(game: Game, size: Size, add: fn([u8]) fails E) {
-  var pricer = Pricer.new(game.trails)
+// Each core makes a page of lines at a time.
+const pages_at_once = 32
+
+// There may be millions of hands, so lines are passed on as they're made.
+pub fn all_hands<E>(game: Game, size: Size, add: fn([u8]) fails E, page_size: Size = 512) {
   add("{"cost".pad_start(impossible.size)}  cards\n")
+  prices = Prices.new(game, size) else return plain_hand_lines(game, size, add)
+  count = prices.deal.count
+  page_count = count.ceil_div(page_size)
+  for first_page in 0..page_count by pages_at_once {
+    pages = parallel.filled_by(min(pages_at_once, page_count - first_page), page => {
+      first = (first_page + page) * page_size
+      hand_lines(prices, first, min(first + page_size, count))
+    })
+
+    for page in pages { add(page) }
+  }
+}
+
+fn hand_lines(prices: Prices, first: Size, end: Size) -> List<u8> {
+  costs = prices.costs(first, end)
+  var lines = List<u8>(), printed = 0, opening = List<u8>(), previous_card = -2
+  prices.deal.each_hand(first, end, held => {
+    // While only the last card moves on, the line opens with the same names.
+    last_card = held[held.size - 1]
+    if last_card != previous_card + 1 {
+      opening.clear()
+      opening.extend("  ")
+      for card in held[..held.size - 1] {
+        opening.extend(prices.deck[card].name)
+        opening.extend(", ")
+      }
+    }
+
+    if costs[printed] is some(cost) { lines.extend(padded(cost)) } else { lines.extend(impossible) }
+    lines.extend(opening)
+    lines.extend(prices.deck[last_card].name)
+    lines.push('\n')
+    previous_card = last_card
+    printed += 1
+  })
+
+  lines
+}
+
+// It's as wide as the word "impossible".
+fn padded(cost: u16) -> [u8; 10] {
+  var text = [u8(' '); 10], left = cost
+  for at in reverse 0..text.size {
+    text[at] = '0' + u8(left % 10)
+    left /= 10
+    if left == 0 { break }
+  }
+
+  text
+}
+
+fn plain_hand_lines<E>(game: Game, size: Size, add: fn([u8]) fails E) {
+  var pricer = Pricer.new(game.trails)
   hands.each_hand(game.cards.size, size, held => {
     cost = pricer.cost(hands.sites_of(game.cards, held))
     price: Text = if cost is some(number) { "{number}" } else { impossible }

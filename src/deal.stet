@@ -1,0 +1,44 @@
+// Numbers the hands of one size in dictionary order, so that cores can share them out.
+import ./hands { Hand }
+
+// `ways[k][n]` is the number of ways to choose k of n cards.
+pub type Deal {
+  pub readonly deck_size: Size,
+  pub readonly size: Size,
+  pub readonly count: Size,
+  ways: List<List<Size>>,
+}
+
+// Returns none if there are too many hands to count.
+pub fn Deal.new(deck_size: Size, size: Size) -> Deal? {
+  var ways: List<List<Size>> = [List.filled(deck_size + 1, Size(1))]
+  for k in 1..=size {
+    var row: List<Size> = [0]
+    for n in 0..deck_size { row.push(try Size.of(row[n] + ways[k - 1][n])) }
+    ways.push(row)
+  }
+
+  Deal { deck_size, size, count: ways[size][deck_size], ways }
+}
+
+// Calls `visit` with the hands whose numbers are in `first..end`.
+pub inline fn Deal.each_hand(self, first: Size, end: Size, visit: fn([Size])) {
+  require first < end <= @count
+
+  var hand = @hand_at(first)
+  for _ in first..end {
+    visit(hand)
+    _ = hands.advance(edit hand, @deck_size)
+  }
+}
+
+fn Deal.hand_at(self, number: Size) -> Hand {
+  var hand: Hand = [], later_hands = @count - 1 - number
+  for left in reverse 1..=@size {
+    later_cards = @ways[left].partition_point(ways => ways <= later_hands) - 1
+    later_hands -= @ways[left][later_cards]
+    hand.push(@deck_size - 1 - later_cards)
+  }
+
+  hand
+}

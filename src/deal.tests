@@ -1,0 +1,20 @@
+import ./model
+
+test "any run of hands is dealt as the model deals it" {
+  deck_size = each(1..6)
+  for size in 1..=deck_size {
+    deal = Deal.new(deck_size, size) else panic("it's small")
+    all = model.all_hands(deck_size, size)
+    expect deal.count == all.size
+    for first in 0..all.size {
+      var dealt = List<Hand>()
+      deal.each_hand(first, all.size, hand => dealt.push(copy hand))
+      expect dealt == all[first..]
+    }
+  }
+}
+
+test "hands beyond counting make no deal" {
+  expect Deal.new(1000, 16) is none
+  expect Deal.new(1000, 3)?.count == 166_167_000
+}
