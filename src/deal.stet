@@ -42,3 +42,23 @@ fn Deal.hand_at(self, number: Size) -> Hand {
 
   hand
 }
+
+// Takes a hand that has one card more than this deal's. For each of its cards, calls `visit` with
+// the number of the hand that's left without it, and the card.
+pub inline fn Deal.each_remainder(self, larger: [Size], visit: fn(Size, Size)) {
+  require larger.size == @size + 1
+
+  var number = @count - 1
+  for at in 1..larger.size { number -= @later_hands(at - 1, larger[at]) }
+  for at in 0..@size {
+    visit(number, larger[at])
+    number += @later_hands(at, larger[at + 1]) - @later_hands(at, larger[at])
+  }
+
+  visit(number, larger[@size])
+}
+
+// Counts the hands that match a hand before this position, and have a later card at it.
+inline fn Deal.later_hands(self, position: Size, card: Size) -> Int {
+  @ways[@size - position][@deck_size - 1 - card]
+}

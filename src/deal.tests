@@ -18,3 +18,14 @@ test "hands beyond counting make no deal" {
   expect Deal.new(1000, 16) is none
   expect Deal.new(1000, 3)?.count == 166_167_000
 }
+
+test "a hand without one of its cards is found by its number" {
+  size = each(1..5)
+  deal = Deal.new(6, size) else panic("it's small")
+  all = model.all_hands(6, size)
+  for larger in model.all_hands(6, size + 1) {
+    var found = List<(Hand, Size)>()
+    deal.each_remainder(larger, (number, card) => found.push((all[number], card)))
+    expect found == larger.map(card => (larger.filter(other => other != card), card))
+  }
+}

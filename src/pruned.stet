@@ -37,6 +37,18 @@ pub fn Pruned.new() -> Pruned<T, blocks> {
 // exact unless it's infinite, and then the true cost is at least infinity less one.
 pub inline fn Pruned.cost(self, place: Place) -> T { @rows[@whole][place] }
 
+// Adds a row of `cost` for every place, where one that's infinite is the least that it could be.
+pub simd fn Pruned.add_costs(self, edit costs: List<Block<u16>>) {
+  for block in 0..blocks {
+    var cells = [u16(0); 64]
+    for k in 0..64 {
+      cells[k] = u16(min(@cost(block * 64 + k), T.largest()).cost())
+    }
+
+    costs.push(cells)
+  }
+}
+
 // Fills the table for the first `bits` sites, which have to be connected. If that's all of the
 // sites, `cost` is good for any place. If the root is left out, which is quicker, it's good only
 // for the root. After a failure, the table can't be used again.

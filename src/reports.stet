@@ -81,14 +81,14 @@ fn hand_lines(prices: Prices, first: Size, end: Size) -> List<u8> {
       opening.clear()
       opening.extend("  ")
       for card in held[..held.size - 1] {
-        opening.extend(prices.deck[card].name)
+        opening.extend(prices.board.deck[card].name)
         opening.extend(", ")
       }
     }
 
     if costs[printed] is some(cost) { lines.extend(padded(cost)) } else { lines.extend(impossible) }
     lines.extend(opening)
-    lines.extend(prices.deck[last_card].name)
+    lines.extend(prices.board.deck[last_card].name)
     lines.push('\n')
     previous_card = last_card
     printed += 1

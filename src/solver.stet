@@ -27,28 +27,37 @@ pub inline fn Networks.paths_of(self, hand: Size) -> [Path] {
 }
 
 // Each lineup's sites have to be connected, here and below.
-pub fn costs(map: Atlas, lineups: [Lineup]) -> List<u16> { solve(map, lineups, :costs).costs }
-
-pub fn networks(map: Atlas, lineups: [Lineup]) -> Networks { solve(map, lineups, :networks) }
-
-type Goal = costs | networks
-
-fn solve(map: Atlas, lineups: [Lineup], goal: Goal) -> Networks {
-  var found = Networks.new()
-  match map.blocks {
-    1 => solve_in_blocks<1>(map, lineups, goal, edit found)
-    2 => solve_in_blocks<2>(map, lineups, goal, edit found)
-    else => solve_in_blocks<4>(map, lineups, goal, edit found)
-  }
-
-  found
+pub fn costs(map: Atlas, lineups: [Lineup]) -> List<u16> {
+  solve(map, lineups, :costs).networks.costs
 }
 
-fn solve_in_blocks<blocks>(map: Atlas, lineups: [Lineup], goal: Goal, edit found: Networks) {
-  solve_while_they_fit<u8, blocks>(map, map.narrow_distances, lineups, goal, edit found)
-  rest = lineups[found.costs.size..]
-  solve_while_they_fit<u16, blocks>(map, map.distances, rest, goal, edit found)
-  if found.costs.size < lineups.size { panic("a connected hand's cost fits in 16 bits") }
+pub fn networks(map: Atlas, lineups: [Lineup]) -> Networks {
+  solve(map, lineups, :networks).networks
+}
+
+// `floors` has a row for each hand, which says what it costs at least with each place added.
+pub data Solved { networks: Networks, floors: List<Block<u16>> }
+
+pub fn networks_and_floors(map: Atlas, lineups: [Lineup]) -> Solved { solve(map, lineups, :floors) }
+
+type Goal = costs | networks | floors
+
+fn solve(map: Atlas, lineups: [Lineup], goal: Goal) -> Solved {
+  var solved = Solved { networks: Networks.new(), floors: [] }
+  match map.blocks {
+    1 => solve_in_blocks<1>(map, lineups, goal, edit solved)
+    2 => solve_in_blocks<2>(map, lineups, goal, edit solved)
+    else => solve_in_blocks<4>(map, lineups, goal, edit solved)
+  }
+
+  solved
+}
+
+fn solve_in_blocks<blocks>(map: Atlas, lineups: [Lineup], goal: Goal, edit solved: Solved) {
+  solve_while_they_fit<u8, blocks>(map, map.narrow_distances, lineups, goal, edit solved)
+  rest = lineups[solved.networks.costs.size..]
+  solve_while_they_fit<u16, blocks>(map, map.distances, rest, goal, edit solved)
+  if solved.networks.costs.size < lineups.size { panic("a connected hand's cost fits in 16 bits") }
 }
 
 fn solve_while_they_fit<T: Cell, blocks>(
@@ -56,16 +65,21 @@ fn solve_while_they_fit<T: Cell, blocks>(
   distances: [Block<T>],
   lineups: [Lineup],
   goal: Goal,
-  edit found: Networks,
+  edit solved: Solved,
 ) {
   if lineups.is_empty() { return }
 
+  edit found = solved.networks
   var pruned = Pruned<T, blocks>.new(), plain: Pricer? = none
   for line in lineups {
-    pruned.fill(distances, line, line.size - 1) catch _ {
+    pruned.fill(distances, line, if goal is :floors { line.size } else { line.size - 1 }) catch _ {
       pruned = Pruned<T, blocks>.new()
       if plain is none { plain = Pricer.new(map.trails, shared_bytes: 1 << 20) }
       if edit plain is some(fallback) { solve_plainly(edit fallback, line, edit found) }
+      if goal is :floors {
+        solved.floors.grow_by(blocks, [found.costs[found.costs.size - 1]; 64])
+      }
+
       continue
     }
 
@@ -75,6 +89,7 @@ fn solve_while_they_fit<T: Cell, blocks>(
     if goal is :costs { continue }
     pruned.trace(distances, line, edit found.paths)
     found.ends.push(u32(found.paths.size))
+    if goal is :floors { pruned.add_costs(edit solved.floors) }
   }
 }
 

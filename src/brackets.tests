@@ -1,0 +1,23 @@
+import random
+import ./hands
+import ./model
+import ./pricer { Pricer }
+
+test "a hand's cost is inside its bracket" (seed: u64) {
+  set_time_limit(120s)
+  var rng = random.new(seed)
+  game = model.draw_board_game(edit rng)
+  board = Board.new(game.trails, game.cards)
+  size = 2 + rng.below(2)
+  deal = Deal.new(game.cards.size, size) else panic("it's small")
+  brackets = Brackets.new(board, deal)
+  var plain = Pricer.new(game.trails)
+  for hand in model.all_hands(game.cards.size, size) {
+    cost = plain.cost(hands.sites_of(game.cards, hand))
+    expect board.is_possible(hand) == (cost is not none)
+    if cost is some(exact) {
+      bracket = brackets.around(hand)
+      expect bracket.low <= exact <= bracket.high and bracket.high < unreachable
+    }
+  }
+}
