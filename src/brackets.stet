@@ -7,8 +7,9 @@ import parallel
 import ./atlas { Atlas, Block, Path, unreachable }
 import ./board { Board }
 import ./deal { Deal }
+import ./detours { Detours }
 import ./lineup { Lineup }
-import ./solver
+import ./solver { Networks }
 
 pub data Bracket { low: u16, high: u16 }
 
@@ -16,8 +17,11 @@ const unknown = Bracket { low: 0, high: unreachable }
 const page_size = 64
 const max_brackets = 1 << 23
 
-// A page has a bracket for each of its smaller hands with each card.
-pub type Brackets { smaller: Deal?, pages: List<List<Bracket>> }
+pub type Brackets { smaller: Deal?, pages: List<Page> }
+
+// A page has a bracket for each of its smaller hands with each card. The smaller hands that were
+// priced are at `positions`, and the brackets of the others are unknown.
+type Page { brackets: List<Bracket>, positions: List<Size>, networks: Networks }
 
 // It knows nothing if there are too many smaller hands for it to pay, or to fit in memory.
 pub fn Brackets.new(board: Board, deal: Deal) -> Brackets {
@@ -28,16 +32,33 @@ pub fn Brackets.new(board: Board, deal: Deal) -> Brackets {
   }
 
   pages = parallel.filled_by(smaller.count.ceil_div(page_size), page => {
-    fill_page(board, smaller, page * page_size)
+    Page.new(board, smaller, page * page_size, u64.max_value())
   })
 
   Brackets { smaller, pages }
 }
 
-fn fill_page(board: Board, smaller: Deal, first: Size) -> List<Bracket> {
+// Returns brackets for the board that's left after a loss. A smaller hand that can do without the
+// segment says little about the hands that can't, so it isn't priced again.
+pub fn Brackets.after_loss(self, after: Board, detours: Detours) -> Brackets {
+  smaller = @smaller else return self
+  pages = parallel.filled_by(@pages.size, page => {
+    var wanted: u64 = 0
+    for i, extra in detours.extras_of(@pages[page].networks) {
+      wanted |= u64(Int(extra > 0)) << @pages[page].positions[i]
+    }
+
+    Page.new(after, smaller, page * page_size, wanted)
+  })
+
+  Brackets { smaller, pages }
+}
+
+// `wanted` has a bit for each position.
+fn Page.new(board: Board, smaller: Deal, first: Size, wanted: u64) -> Page {
   var positions = List<Size>(), lineups = List<Lineup>(), position = 0
   smaller.each_hand(first, min(first + page_size, smaller.count), hand => {
-    if board.is_possible(hand) {
+    if (wanted >> position) & 1 == 1 and board.is_possible(hand) {
       positions.push(position)
       lineups.push(board.lineup(hand))
     }
@@ -63,7 +84,7 @@ fn fill_page(board: Board, smaller: Deal, first: Size) -> List<Bracket> {
     }
   }
 
-  page
+  Page { brackets: page, positions, networks: solved.networks }
 }
 
 // Finds how far each place is from a network.
@@ -86,7 +107,7 @@ pub inline fn Brackets.around(self, hand: [Size]) -> Bracket {
   smaller = @smaller else return unknown
   var tightest = unknown
   smaller.each_remainder(hand, (number, card) => {
-    bracket = @pages[number / page_size][number % page_size * smaller.deck_size + card]
+    bracket = @pages[number / page_size].brackets[number % page_size * smaller.deck_size + card]
     tightest = Bracket {
       low: max(tightest.low, bracket.low),
       high: min(tightest.high, bracket.high),

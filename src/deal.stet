@@ -21,6 +21,9 @@ pub fn Deal.new(deck_size: Size, size: Size) -> Deal? {
   Deal { deck_size, size, count: ways[size][deck_size], ways }
 }
 
+// Counts the hands that can be made from this many of the cards.
+pub fn Deal.hands_among(self, cards: Size) -> Size { @ways[@size][cards] }
+
 // Calls `visit` with the hands whose numbers are in `first..end`.
 pub inline fn Deal.each_hand(self, first: Size, end: Size, visit: fn([Size])) {
   require first < end <= @count

@@ -1,10 +1,12 @@
 // Works out how much the loss of each segment would hurt, over every possible hand.
-//
-// A hand keeps its price if its cheapest network doesn't use the lost segment. So each hand is
-// traced once, and priced again only without each of the segments that it uses.
+import parallel
+import ./atlas { Atlas }
+import ./board { Board }
 import ./game { Game }
 import ./hands
 import ./pricer { Pricer }
+import ./prices { Prices }
+import ./survey { Survey }
 import ./trails { Place, Segment, Trails }
 
 // Each hand is counted as impossible or as dearer, or not at all. The extra costs are those of the
@@ -17,9 +19,94 @@ pub data Loss {
   worst_extra: Int = 0,
 }
 
-// Returns the losses that hurt. The one that makes the most hands impossible is first, then the one
-// that adds the most cost, and then the first in the file. `batch_size` only bounds the memory.
-pub fn ranked(game: Game, size: Size, batch_size: Size = 1 << 18) -> List<Loss> {
+// Returns at most `top` of the losses that hurt. The one that makes the most hands impossible is
+// first, then the one that adds the most cost, and then the first in the file. `batch_size` only
+// bounds the memory.
+pub fn worst(game: Game, size: Size, top: Int, batch_size: Size = 1 << 21) -> List<Loss> {
+  prices = Prices.new(game, size) else return copy ranked(game, size).first_items(top)
+  count = prices.deal.count
+  var losses = game.trails.segments.map(segment => Loss { segment })
+  for first in 0..count by batch_size {
+    // One batch among several can't tell which losses will be at the top.
+    needed = if count <= batch_size { top } else { losses.size }
+    add_losses(
+      prices,
+      Survey.new(prices, first, min(first + batch_size, count)),
+      needed,
+      edit losses,
+    )
+  }
+
+  rank(edit losses)
+  losses.truncate(top)
+  losses
+}
+
+fn rank(edit losses: List<Loss>) {
+  losses.retain(loss => loss.impossible > 0 or loss.dearer > 0)
+  losses.sort_by(loss => (-loss.impossible, -loss.total_extra))
+}
+
+// A loss that cuts the map makes hands impossible, and none dearer. Any other does the opposite.
+type Outlook = cuts(impossible: Int) | adds_at_most(Int)
+
+// Adds the survey's hands to the losses, but leaves out those that can't be among the worst `top`.
+fn add_losses(prices: Prices, survey: Survey, top: Int, edit losses: [Loss]) {
+  outlooks = parallel.map(losses, loss => outlook(prices, survey, loss.segment))
+  var places_left = top, candidates = List<(Int, Size)>()
+  for i, found in outlooks {
+    match found {
+      :cuts(impossible) => {
+        losses[i].impossible = impossible
+        places_left -= Int(impossible > 0)
+      }
+      :adds_at_most(extra) => candidates.push((extra, i))
+    }
+  }
+
+  if places_left <= 0 { return }
+
+  var totals = List<i128>()
+  for (most_extra, i) in reverse candidates.sorted() {
+    least_extra = if totals.size < places_left {
+      i128(1)
+    } else {
+      totals[totals.size - places_left]
+    }
+
+    if most_extra < least_extra { break }
+    segment = losses[i].segment
+    after = Board.new(prices.board.map.trails.without([segment.id]), copy prices.board.deck)
+    found = survey.loss(segment, after, least_extra) else continue
+    losses[i].add(found)
+    totals.push(max(found.total_extra, 1))
+    totals.sort()
+  }
+}
+
+fn outlook(prices: Prices, survey: Survey, segment: Segment) -> Outlook {
+  after = Atlas.new(prices.board.map.trails.without([segment.id]))
+  if after.zone_of([segment.from, segment.to]) is not none {
+    return :adds_at_most(survey.most_extra(after))
+  }
+
+  // This counts the whole deal's hands: those on this piece of the map, less those on one side.
+  zone = prices.board.map.zone_of([segment.from])
+  var impossible = prices.deal.hands_among(prices.board.zones.count(other => other == zone))
+  for end in [segment.from, segment.to] {
+    side = after.zone_of([end])
+    impossible -= prices.deal.hands_among(
+      prices.board.deck.count(card => after.zone_of(card.sites) == side)
+    )
+  }
+
+  :cuts(impossible)
+}
+
+// The plain way, which returns every loss that hurts. A hand keeps its price if its cheapest
+// network doesn't use the lost segment. So each hand is traced once, and priced again only without
+// each of the segments that it uses.
+fn ranked(game: Game, size: Size, batch_size: Size = 1 << 18) -> List<Loss> {
   var pricer = Pricer.new(game.trails), batch = Batch.new(game.segment_names.size)
   var losses = game.trails.segments.map(segment => Loss { segment })
   hands.each_hand(game.cards.size, size, hand => {
@@ -31,8 +118,7 @@ pub fn ranked(game: Game, size: Size, batch_size: Size = 1 << 18) -> List<Loss> 
   })
 
   batch.settle(game.trails, edit losses)
-  losses.retain(loss => loss.impossible > 0 or loss.dearer > 0)
-  losses.sort_by(loss => (-loss.impossible, -loss.total_extra))
+  rank(edit losses)
   losses
 }
 
@@ -60,7 +146,14 @@ fn Batch.settle(edit self, trails: Trails, edit losses: [Loss]) {
   self = Batch.new(@users.size)
 }
 
-fn Loss.count(edit self, before: Int, after: Int?) {
+pub fn Loss.add(edit self, other: Loss) {
+  @impossible += other.impossible
+  @dearer += other.dearer
+  @total_extra += other.total_extra
+  @worst_extra = max(@worst_extra, other.worst_extra)
+}
+
+pub fn Loss.count(edit self, before: Int, after: Int?) {
   require if after is some(cost) { 0 <= before <= cost }
 
   // An impossible hand is counted as one, and adds no price.

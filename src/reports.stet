@@ -132,11 +132,11 @@ pub fn best_bargains(game: Game, size: Size, top: Int) -> Text {
 }
 
 pub fn worst_losses(game: Game, size: Size, top: Int) -> Text {
-  found = losses.ranked(game, size)
+  found = losses.worst(game, size, top)
   if found.is_empty() { return "No segment's loss changes the price of a hand.\n" }
 
   var rows: List<List<Text>> = [["impossible", "dearer", "total extra", "worst extra", "segment"]]
-  for loss in found.first_items(top) {
+  for loss in found {
     // A 0 here could be read as the price of the impossible hands.
     (total, worst): (Text, Text) = if loss.dearer == 0 {
       ("-", "-")

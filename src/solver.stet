@@ -18,7 +18,12 @@ pub fn suits(game: Game, size: Size) -> Bool {
 }
 
 // A cheapest network for each of a list of hands, as paths that meet at their ends.
-pub type Networks { pub readonly costs: List<u16>, pub readonly paths: List<Path>, ends: List<u32> }
+// Those of hand i are `paths[ends[i]..ends[i + 1]]`.
+pub type Networks {
+  pub readonly costs: List<u16>,
+  pub readonly paths: List<Path>,
+  pub readonly ends: List<u32>,
+}
 
 pub fn Networks.new() -> Networks { Networks { costs: [], paths: [], ends: [0] } }
 
