@@ -2,7 +2,7 @@
 import ./atlas { Atlas }
 import ./game { Card }
 import ./lineup { Lineup }
-import ./trails { Place, Trails }
+import ./trails { Place, Segment, Trails }
 
 pub type Board {
   pub readonly map: Atlas,
@@ -16,6 +16,10 @@ pub fn Board.new(take trails: Trails, take deck: List<Card>) -> Board {
   zones = deck.map(card => map.zone_of(card.sites))
   is_one_zone = zones.all(zone => zone is not none and zone == zones[0])
   Board { map, deck, zones, is_one_zone }
+}
+
+pub fn Board.without(self, segment: Segment) -> Board {
+  Board.new(@map.trails.without([segment.id]), @deck)
 }
 
 pub inline fn Board.is_possible(self, hand: [Size]) -> Bool {

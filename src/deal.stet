@@ -28,22 +28,24 @@ pub fn Deal.hands_among(self, cards: Size) -> Size { @ways[@size][cards] }
 pub inline fn Deal.each_hand(self, first: Size, end: Size, visit: fn([Size])) {
   require first < end <= @count
 
-  var hand = @hand_at(first)
+  var hand: Hand = List.filled(@size, Size(0))
+  @find_hand(first, edit hand)
   for _ in first..end {
     visit(hand)
     _ = hands.advance(edit hand, @deck_size)
   }
 }
 
-fn Deal.hand_at(self, number: Size) -> Hand {
-  var hand: Hand = [], later_hands = @count - 1 - number
-  for left in reverse 1..=@size {
-    later_cards = @ways[left].partition_point(ways => ways <= later_hands) - 1
-    later_hands -= @ways[left][later_cards]
-    hand.push(@deck_size - 1 - later_cards)
-  }
+pub fn Deal.find_hand(self, number: Size, edit hand: [Size]) {
+  require number < @count, hand.size == @size
 
-  hand
+  var later_hands = @count - 1 - number
+  for position, edit card in hand {
+    ways = @ways[@size - position]
+    later_cards = ways.partition_point(count => count <= later_hands) - 1
+    later_hands -= ways[later_cards]
+    card = @deck_size - 1 - later_cards
+  }
 }
 
 // Takes a hand that has one card more than this deal's. For each of its cards, calls `visit` with

@@ -1,12 +1,11 @@
 // Works out how much the loss of each segment would hurt, over every possible hand.
 import parallel
 import ./atlas { Atlas }
-import ./board { Board }
 import ./game { Game }
 import ./hands
 import ./pricer { Pricer }
 import ./prices { Prices }
-import ./survey { Survey }
+import ./survey { Estimate, Survey }
 import ./trails { Place, Segment, Trails }
 
 // Each hand is counted as impossible or as dearer, or not at all. The extra costs are those of the
@@ -52,36 +51,42 @@ type Outlook = cuts(impossible: Int) | adds_at_most(Int)
 
 // Adds the survey's hands to the losses, but leaves out those that can't be among the worst `top`.
 fn add_losses(prices: Prices, survey: Survey, top: Int, edit losses: [Loss]) {
-  outlooks = parallel.map(losses, loss => outlook(prices, survey, loss.segment))
-  var places_left = top, candidates = List<(Int, Size)>()
-  for i, found in outlooks {
+  var places_left = top, candidates = List<Candidate>()
+  for i, found in parallel.map(losses, loss => outlook(prices, survey, loss.segment)) {
     match found {
       :cuts(impossible) => {
         losses[i].impossible = impossible
         places_left -= Int(impossible > 0)
       }
-      :adds_at_most(extra) => candidates.push((extra, i))
+      :adds_at_most(extra) => candidates.push(Candidate { position: i, most_extra: extra })
     }
   }
 
-  if places_left <= 0 { return }
+  // Always look closer at the loss that could be the worst. If that one is exact, it is the worst.
+  while places_left > 0 {
+    leader =
+      candidates.find_min_by(candidate => (-candidate.most_extra, candidate.position)) else return
+    edit candidate = candidates[leader]
+    if candidate.most_extra == 0 { return }
 
-  var totals = List<i128>()
-  for (most_extra, i) in reverse candidates.sorted() {
-    least_extra = if totals.size < places_left {
-      i128(1)
-    } else {
-      totals[totals.size - places_left]
+    edit loss = losses[candidate.position]
+    match candidate.estimate {
+      none => candidate.revise(survey.estimate(loss.segment))
+      some(estimate) if not estimate.is_exact() => candidate.revise(survey.finish(estimate))
+      some(estimate) => {
+        loss.add(estimate.settled)
+        candidates.swap_remove(leader)
+        places_left -= 1
+      }
     }
-
-    if most_extra < least_extra { break }
-    segment = losses[i].segment
-    after = Board.new(prices.board.map.trails.without([segment.id]), copy prices.board.deck)
-    found = survey.loss(segment, after, least_extra) else continue
-    losses[i].add(found)
-    totals.push(max(found.total_extra, 1))
-    totals.sort()
   }
+}
+
+type Candidate { position: Size, most_extra: i128, estimate: Estimate? = none }
+
+fn Candidate.revise(edit self, take estimate: Estimate) {
+  @most_extra = estimate.most_extra()
+  @estimate = estimate
 }
 
 fn outlook(prices: Prices, survey: Survey, segment: Segment) -> Outlook {

@@ -1,7 +1,6 @@
 // A cheapest network for each of a run of hands, and from those, what a lost segment adds to them.
 import parallel
 import ./atlas { Atlas }
-import ./board { Board }
 import ./brackets { Brackets }
 import ./detours { Detours, Traffic }
 import ./lineup { Lineup }
@@ -11,11 +10,12 @@ import ./solver { Networks }
 import ./trails { Segment }
 
 const page_size = 512
+const open_hands_at_once = 160
 
 // It has a network for each possible hand in `first..end`. `positions` count from `first`.
 type Page { first: Size, end: Size, positions: List<u16>, networks: Networks }
 
-pub type Survey { prices: read Prices, pages: List<Page>, traffic: Traffic }
+pub type Survey { prices: read Prices, first: Size, pages: List<Page>, traffic: Traffic }
 
 pub fn Survey.new(prices: Prices, first: Size, end: Size) -> Survey {
   pages = parallel.filled_by((end - first).ceil_div(page_size), page => {
@@ -30,7 +30,7 @@ pub fn Survey.new(prices: Prices, first: Size, end: Size) -> Survey {
     (edit traffic, page) => traffic.count(pages[page].networks),
     (edit traffic, take other) => traffic.add(other),
   )
-  Survey { prices, pages, traffic }
+  Survey { prices, first, pages, traffic }
 }
 
 fn Page.new(prices: Prices, first: Size, end: Size) -> Page {
@@ -47,62 +47,86 @@ fn Page.new(prices: Prices, first: Size, end: Size) -> Page {
   Page { first, end, positions, networks: solver.networks(prices.board.map, lineups) }
 }
 
-// Returns a quick upper bound on what a loss adds in all. `after` is the map without the segment,
-// and mustn't have been cut by that, here or below.
+// Returns a quick upper bound on what a loss adds in all. `after` is the map without the segment.
+// Here and below, the loss mustn't cut the map.
 pub fn Survey.most_extra(self, after: Atlas) -> Int {
   @traffic.total_extra(Detours.new(@prices.board.map, after))
 }
 
-// Returns none if the loss turns out to add less than `least_extra` in all.
-pub fn Survey.loss(self, segment: Segment, after: Board, least_extra: i128) -> Loss? {
+// `settled` counts the hands whose bounds meet after a loss. The others are open, and need tables.
+pub type Estimate { pub readonly settled: Loss, open: List<Open>, most_open_extra: Int }
+
+// `offset` counts from the survey's first hand.
+data Open { offset: u32, cost_before: u16 }
+
+pub fn Estimate.is_exact(self) -> Bool { @open.is_empty() }
+
+pub fn Estimate.most_extra(self) -> i128 { @settled.total_extra + @most_open_extra }
+
+fn Estimate.new(segment: Segment) -> Estimate {
+  Estimate { settled: Loss { segment }, open: [], most_open_extra: 0 }
+}
+
+// Gets a much closer bound than `most_extra`, from the brackets of the board that's left.
+pub fn Survey.estimate(self, segment: Segment) -> Estimate {
+  after = @prices.board.without(segment)
   detours = Detours.new(@prices.board.map, after.map)
   brackets = @prices.brackets.after_loss(after, detours)
-  drafts = parallel.map(@pages, page => page.draft(@prices, segment, detours, brackets, after))
-  if drafts.sum(draft => draft.loss.total_extra + draft.most_open_extra) < least_extra {
-    return none
+  var whole = Estimate.new(segment)
+  for part in parallel.map(@pages, page => @estimate_page(page, segment, detours, brackets)) {
+    whole.settled.add(part.settled)
+    whole.open.extend(part.open)
+    whole.most_open_extra += part.most_open_extra
   }
 
-  var whole = Loss { segment }
-  for part in parallel.map(drafts, draft => draft.finish(after.map)) { whole.add(part) }
   whole
 }
 
-// `loss` counts the hands whose bounds meet. The others are open, and need tables.
-type Draft { loss: Loss, open: List<Lineup>, costs_before: List<u16>, most_open_extra: Int }
-
-fn Page.draft(
+fn Survey.estimate_page(
   self,
-  prices: Prices,
+  page: Page,
   segment: Segment,
   detours: Detours,
   brackets: Brackets,
-  after: Board,
-) -> Draft {
-  var known = List.filled(@end - @first, (u16(0), 0))
-  for i, extra in detours.extras_of(@networks) {
-    known[@positions[i]] = (@networks.costs[i], extra)
+) -> Estimate {
+  var known = [(u16(0), 0); page_size]
+  for i, extra in detours.extras_of(page.networks) {
+    known[page.positions[i]] = (page.networks.costs[i], extra)
   }
 
-  var draft = Draft { loss: Loss { segment }, open: [], costs_before: [], most_open_extra: 0 }
-  var position = 0
-  prices.deal.each_hand(@first, @end, hand => {
-    (before, extra) = known[position]
+  var estimate = Estimate.new(segment), position = -1
+  @prices.deal.each_hand(page.first, page.end, hand => {
     position += 1
+    (cost_before, extra) = known[position]
     if extra == 0 { return }
 
     bracket = brackets.around(hand)
-    most = min(Int(bracket.high), before + extra)
-    if most == max(bracket.low, before) { return draft.loss.count(before, most) }
-    draft.open.push(after.lineup(hand))
-    draft.costs_before.push(before)
-    draft.most_open_extra += most - before
+    most = min(Int(bracket.high), cost_before + extra)
+    if most == max(bracket.low, cost_before) { return estimate.settled.count(cost_before, most) }
+    estimate.open.push(Open { offset: u32(page.first - @first + position), cost_before })
+    estimate.most_open_extra += most - cost_before
   })
 
-  draft
+  estimate
 }
 
-fn Draft.finish(self, after: Atlas) -> Loss {
-  var loss = copy @loss
-  for i, cost in solver.costs(after, @open) { loss.count(@costs_before[i], Int(cost)) }
-  loss
+// Prices the open hands, which makes the estimate exact.
+pub fn Survey.finish(self, estimate: Estimate) -> Estimate {
+  segment = estimate.settled.segment
+  after = @prices.board.without(segment)
+  parts = parallel.map(estimate.open.chunks(open_hands_at_once).list(), open => {
+    var hand = List.filled(@prices.deal.size, Size(0)), part = Loss { segment }
+    var lineups = List<Lineup>()
+    for one in open {
+      @prices.deal.find_hand(@first + one.offset, edit hand)
+      lineups.push(after.lineup(hand))
+    }
+
+    for i, cost in solver.costs(after.map, lineups) { part.count(open[i].cost_before, Int(cost)) }
+    part
+  })
+
+  var exact = Estimate { ..Estimate.new(segment), settled: estimate.settled }
+  for part in parts { exact.settled.add(part) }
+  exact
 }
