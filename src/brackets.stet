@@ -9,7 +9,8 @@ import ./board { Board }
 import ./deal { Deal }
 import ./detours { Detours }
 import ./lineup { Lineup }
-import ./solver { Networks }
+import ./networks { Networks }
+import ./solver
 
 pub data Bracket { low: u16, high: u16 }
 
@@ -17,7 +18,7 @@ const unknown = Bracket { low: 0, high: unreachable }
 const page_size = 64
 const max_brackets = 1 << 23
 
-pub type Brackets { smaller: Deal?, pages: List<Page> }
+pub type Brackets { smaller: Deal?, deck_size: Size, pages: List<Page> }
 
 // A page has a bracket for each of its smaller hands with each card. The smaller hands that were
 // priced are at `positions`, and the brackets of the others are unknown.
@@ -25,7 +26,7 @@ type Page { brackets: List<Bracket>, positions: List<Size>, networks: Networks }
 
 // It knows nothing if there are too many smaller hands for it to pay, or to fit in memory.
 pub fn Brackets.new(board: Board, deal: Deal) -> Brackets {
-  nothing = Brackets { smaller: none, pages: [] }
+  nothing = Brackets { smaller: none, deck_size: deal.deck_size, pages: [] }
   smaller = Deal.new(deal.deck_size, deal.size - 1) else return nothing
   if smaller.size == 0 or smaller.count > min(deal.count / 2, max_brackets / deal.deck_size) {
     return nothing
@@ -35,7 +36,7 @@ pub fn Brackets.new(board: Board, deal: Deal) -> Brackets {
     Page.new(board, smaller, page * page_size, u64.max_value())
   })
 
-  Brackets { smaller, pages }
+  Brackets { smaller, deck_size: smaller.deck_size, pages }
 }
 
 // Returns brackets for the board that's left after a loss. A smaller hand that can do without the
@@ -51,7 +52,7 @@ pub fn Brackets.after_loss(self, after: Board, detours: Detours) -> Brackets {
     Page.new(after, smaller, page * page_size, wanted)
   })
 
-  Brackets { smaller, pages }
+  Brackets { smaller, deck_size: smaller.deck_size, pages }
 }
 
 // `wanted` has a bit for each position.
@@ -107,7 +108,7 @@ pub inline fn Brackets.around(self, hand: [Size]) -> Bracket {
   smaller = @smaller else return unknown
   var tightest = unknown
   smaller.each_remainder(hand, (number, card) => {
-    bracket = @pages[number / page_size].brackets[number % page_size * smaller.deck_size + card]
+    bracket = @get(number, card)
     tightest = Bracket {
       low: max(tightest.low, bracket.low),
       high: min(tightest.high, bracket.high),
@@ -115,4 +116,31 @@ pub inline fn Brackets.around(self, hand: [Size]) -> Bracket {
   })
 
   tightest
+}
+
+// Tries to make a cheapest network for a possible hand from that of a smaller one. If that works,
+// it leaves the network in `paths`, and returns its cost.
+pub fn Brackets.extend_network(self, board: Board, hand: [Size], edit paths: List<Path>) -> u16? {
+  tightest = @around(hand)
+  if tightest.low != tightest.high { return none }
+
+  var source = (Size(0), Size(0))
+  (try @smaller).each_remainder(hand, (number, card) => {
+    if @get(number, card).high == tightest.high { source = (number, card) }
+  })
+
+  (number, card) = source
+  page = @pages[number / page_size]
+  at = page.positions.partition_point(position => position < number % page_size)
+  paths.clear()
+  paths.extend(page.networks.paths_of(at))
+  var cost = Int(page.networks.costs[at])
+  for site in board.deck[card].sites { cost += networks.attach(board.map, edit paths, site) }
+
+  // Attaching one site can move a path away from the next.
+  if cost == tightest.low { tightest.low } else { none }
+}
+
+inline fn Brackets.get(self, number: Size, card: Size) -> Bracket {
+  @pages[number / page_size].brackets[number % page_size * @deck_size + card]
 }

@@ -3,7 +3,7 @@ import ./hands
 import ./model
 import ./pricer { Pricer }
 
-test "a hand's cost is inside its bracket" (seed: u64) {
+test "a hand's cost is inside its bracket, and an extended network is a cheapest one" (seed: u64) {
   set_time_limit(120s)
   var rng = random.new(seed)
   game = model.draw_board_game(edit rng)
@@ -18,6 +18,12 @@ test "a hand's cost is inside its bracket" (seed: u64) {
     if cost is some(exact) {
       bracket = brackets.around(hand)
       expect bracket.low <= exact <= bracket.high and bracket.high < unreachable
+
+      var paths = List<Path>()
+      if brackets.extend_network(board, hand, edit paths) is some(extended) {
+        expect extended == exact
+        expect model.path_cost(board.map, paths, hands.sites_of(game.cards, hand)) == exact
+      }
     }
   }
 }

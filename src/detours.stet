@@ -1,7 +1,7 @@
 // What it costs to send each path of a network around a lost segment. The network that results
 // still connects its sites, so that's an upper bound on what the loss adds to the hand's cost.
 import ./atlas { Atlas, Block, Path }
-import ./solver { Networks }
+import ./networks { Networks }
 
 pub type Detours { blocks: Size, extras: List<Block<u16>> }
 

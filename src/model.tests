@@ -1,5 +1,6 @@
 // A slow and obvious pricer, written from the spec's words, and small maps to try it on.
 import random
+import ./atlas { Atlas, Path }
 import ./game { Card, Game }
 import ./trails { Place, Segment, Trails }
 
@@ -30,6 +31,16 @@ pub fn connects(segments: [Segment], sites: [Place]) -> Bool {
   }
 
   sites.all(site => reached.has(site))
+}
+
+// Returns what the paths cost in all, or none unless they connect the sites through their ends.
+pub fn path_cost(map: Atlas, paths: [Path], sites: [Place]) -> Int? {
+  links = paths.map(path => {
+    (from, to) = (Size(path.from), Size(path.to))
+    Segment { id: 0, from, to, cost: map.distance(from, to) }
+  })
+
+  if connects(links, sites) { links.sum(link => Int(link.cost)) } else { none }
 }
 
 pub const place_count = 6

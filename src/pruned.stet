@@ -14,6 +14,7 @@ import masks
 import ./atlas { Block, Path }
 import ./ledger { Ledger, Subset }
 import ./lineup { Lineup, max_sites }
+import ./networks { Networks }
 import ./rows { Cell }
 import ./trails { Place }
 
@@ -108,16 +109,16 @@ fn Pruned.make_room(edit self, size: Size) {
   @scratch.grow_to(size.ceil_div(64), [T.infinity(); 64])
 }
 
-// Adds the paths of a cheapest network for the lineup that was filled last, whose cost is finite.
-pub simd fn Pruned.trace(self, distances: [Block<T>], lineup: Lineup, edit paths: List<Path>) {
+// Adds a cheapest network for the lineup that was filled last, whose cost is finite.
+pub simd fn Pruned.trace(self, distances: [Block<T>], lineup: Lineup, edit networks: Networks) {
+  cost = u16(@cost(Size(lineup.root())).cost())
+  if @whole == 1 {
+    return networks.add(cost, [Path { from: lineup.sites[0], to: lineup.root() }])
+  }
+
   // These are the branches with several sites that are still to trace, and the places they end at.
   var subsets = [@whole; max_sites + 1], ends = [lineup.root(); max_sites + 1]
   var found = [Path { from: 0, to: 0 }; 2 * max_sites], found_count = 0, count = 1
-  if @whole == 1 {
-    paths.push(Path { from: lineup.sites[0], to: lineup.root() })
-    return
-  }
-
   var next = 0
   while next < count {
     (one, other, fork) = @find_fork(distances, subsets[next], Size(ends[next]))
@@ -134,7 +135,7 @@ pub simd fn Pruned.trace(self, distances: [Block<T>], lineup: Lineup, edit paths
     }
   }
 
-  paths.extend(found[..found_count])
+  networks.add(cost, found[..found_count])
 }
 
 // Returns the two parts behind a cell, and the place where they join.

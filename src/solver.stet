@@ -2,6 +2,7 @@
 import ./atlas { Atlas, Block, Path }
 import ./game { Game }
 import ./lineup { Lineup }
+import ./networks { Networks }
 import ./pricer { Pricer }
 import ./pruned { Pruned }
 import ./rows { Cell }
@@ -15,20 +16,6 @@ pub fn suits(game: Game, size: Size) -> Bool {
   deck_sites = Set.of(game.cards.flat_map(card => copy card.sites)).size
   min(largest_cards, deck_sites) <= lineup.max_sites
     and pricer.cost_bound(game.trails) < atlas.unreachable - 1
-}
-
-// A cheapest network for each of a list of hands, as paths that meet at their ends.
-// Those of hand i are `paths[ends[i]..ends[i + 1]]`.
-pub type Networks {
-  pub readonly costs: List<u16>,
-  pub readonly paths: List<Path>,
-  pub readonly ends: List<u32>,
-}
-
-pub fn Networks.new() -> Networks { Networks { costs: [], paths: [], ends: [0] } }
-
-pub inline fn Networks.paths_of(self, hand: Size) -> [Path] {
-  @paths[Size(@ends[hand])..Size(@ends[hand + 1])]
 }
 
 // Each lineup's sites have to be connected, here and below.
@@ -90,10 +77,12 @@ fn solve_while_they_fit<T: Cell, blocks>(
 
     cost = pruned.cost(Size(line.root()))
     if cost == T.infinity() { return }
-    found.costs.push(u16(cost.cost()))
-    if goal is :costs { continue }
-    pruned.trace(distances, line, edit found.paths)
-    found.ends.push(u32(found.paths.size))
+    if goal is :costs {
+      found.add(u16(cost.cost()), [])
+    } else {
+      pruned.trace(distances, line, edit found)
+    }
+
     if goal is :floors { pruned.add_costs(edit solved.floors) }
   }
 }
@@ -101,10 +90,6 @@ fn solve_while_they_fit<T: Cell, blocks>(
 fn solve_plainly(edit plain: Pricer, line: Lineup, edit found: Networks) {
   traced = plain.network(line.places()) catch _ { panic("a lineup has few enough sites") }
   network = traced else panic("a lineup's sites are connected")
-  found.costs.push(u16(network.cost))
-  for segment in network.segments {
-    found.paths.push(Path { from: u8(segment.from), to: u8(segment.to) })
-  }
-
-  found.ends.push(u32(found.paths.size))
+  paths = network.segments.map(segment => Path { from: u8(segment.from), to: u8(segment.to) })
+  found.add(u16(network.cost), paths)
 }

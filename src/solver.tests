@@ -10,13 +10,8 @@ fn expect_cheapest(trails: Trails, hands: [List<Place>]) {
   expect costs(map, lineups) == found.costs
   var plain = Pricer.new(trails)
   for i, sites in hands {
-    paths = found.paths_of(i).map(path => {
-      (from, to) = (Size(path.from), Size(path.to))
-      Segment { id: 0, from, to, cost: map.distance(from, to) }
-    })
-
     expect Int(found.costs[i]) == plain.cost(sites)
-    expect paths.sum(path => Int(path.cost)) == found.costs[i] and model.connects(paths, sites)
+    expect model.path_cost(map, found.paths_of(i), sites) == plain.cost(sites)
   }
 }
 

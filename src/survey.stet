@@ -1,12 +1,13 @@
 // A cheapest network for each of a run of hands, and from those, what a lost segment adds to them.
 import parallel
-import ./atlas { Atlas }
+import ./atlas { Atlas, Path }
 import ./brackets { Brackets }
 import ./detours { Detours, Traffic }
 import ./lineup { Lineup }
 import ./losses { Loss }
+import ./networks { Networks }
 import ./prices { Prices }
-import ./solver { Networks }
+import ./solver
 import ./trails { Segment }
 
 const page_size = 512
@@ -34,17 +35,25 @@ pub fn Survey.new(prices: Prices, first: Size, end: Size) -> Survey {
 }
 
 fn Page.new(prices: Prices, first: Size, end: Size) -> Page {
-  var positions = List<u16>(), lineups = List<Lineup>(), position: u16 = 0
+  var page = Page { first, end, positions: [], networks: Networks.new() }
+  var open = List<u16>(), lineups = List<Lineup>(), paths = List<Path>(), position = -1
   prices.deal.each_hand(first, end, hand => {
-    if prices.board.is_possible(hand) {
-      positions.push(position)
+    position += 1
+    if not prices.board.is_possible(hand) { return }
+
+    if prices.brackets.extend_network(prices.board, hand, edit paths) is some(cost) {
+      page.positions.push(u16(position))
+      page.networks.add(cost, paths)
+    } else {
+      open.push(u16(position))
       lineups.push(prices.board.lineup(hand))
     }
-
-    position += 1
   })
 
-  Page { first, end, positions, networks: solver.networks(prices.board.map, lineups) }
+  solved = solver.networks(prices.board.map, lineups)
+  page.positions.extend(open)
+  for i, cost in solved.costs { page.networks.add(cost, solved.paths_of(i)) }
+  page
 }
 
 // Returns a quick upper bound on what a loss adds in all. `after` is the map without the segment.

@@ -1,0 +1,62 @@
+// A cheapest network for each of a list of hands, as paths that meet at their ends. These are never
+// printed, so unlike a Network they list no segments.
+import ./atlas { Atlas, Path }
+import ./trails { Place }
+
+// The paths of hand i are `paths[ends[i]..ends[i + 1]]`.
+pub type Networks {
+  pub readonly costs: List<u16>,
+  pub readonly paths: List<Path>,
+  pub readonly ends: List<u32>,
+}
+
+pub fn Networks.new() -> Networks { Networks { costs: [], paths: [], ends: [0] } }
+
+pub inline fn Networks.add(edit self, cost: u16, paths: [Path]) {
+  @costs.push(cost)
+  @paths.extend(paths)
+  @ends.push(u32(@paths.size))
+}
+
+pub inline fn Networks.paths_of(self, hand: Size) -> [Path] {
+  @paths[Size(@ends[hand])..Size(@ends[hand + 1])]
+}
+
+// Adds a site to a network by a path to its nearest place, and returns the cost of that. The path
+// that it meets is cut in two there, so that either piece can be rerouted without stranding the
+// site.
+pub fn attach(map: Atlas, edit paths: List<Path>, site: Place) -> u16 {
+  // Most sites are on the way already, and those need no walk along the paths.
+  passing = paths.find_where(path => {
+    (from, to) = (Size(path.from), Size(path.to))
+    Int(map.distance(site, from)) + map.distance(site, to) == map.distance(from, to)
+  })
+
+  (gap, position, place) = if passing is some(at) {
+    (u16(0), at, site)
+  } else {
+    nearest(map, paths, site)
+  }
+
+  met = paths[position]
+  if place != met.from and place != met.to {
+    paths[position].to = u8(place)
+    paths.push(Path { from: u8(place), to: met.to })
+  }
+
+  if place != site { paths.push(Path { from: u8(place), to: u8(site) }) }
+  gap
+}
+
+// Returns the distance to the nearest place on the paths, its path's position, and that place.
+fn nearest(map: Atlas, paths: [Path], site: Place) -> (u16, Size, Place) {
+  // The three are packed in one number, so that choosing the least needs no branch.
+  var least = Int.max_value()
+  for position, path in paths {
+    map.each_place(path, place => {
+      least = min(least, (Int(map.distance(site, place)) << 32) + (position << 8) + place)
+    })
+  }
+
+  (u16(least >> 32), (least >> 8) % (1 << 24), least % 256)
+}
