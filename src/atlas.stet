@@ -11,22 +11,25 @@ pub const unreachable = u16.max_value()
 // distances have a row for every cell, even the spare ones.
 pub type Block<T> = [T; 64]
 
+pub type Blocks = Int where 1 <= it <= 4
+
 // A cheapest path, known by its ends.
 pub data Path { from: u8, to: u8 }
 
 pub type Atlas {
   pub readonly trails: Trails,
-  pub readonly blocks: Size,  // in a row: 1, 2 or 4
+  pub readonly blocks: Blocks,  // in a row: 1, 2 or 4
   pub readonly distances: List<Block<u16>>,
   pub readonly narrow_distances: List<Block<u8>>,  // These stop at 255.
-  first_steps: List<Block<u16>>,
+  flat_distances: List<u16>,  // the same again, which is quicker to read a cell at a time
+  first_steps: List<u16>,
 }
 
 pub fn Atlas.new(take trails: Trails) -> Atlas {
   require trails.place_count <= max_places
 
   places = trails.place_count
-  blocks: Size = if places <= 64 { 1 } else if places <= 128 { 2 } else { 4 }
+  blocks: Blocks = if places <= 64 { 1 } else if places <= 128 { 2 } else { 4 }
   var distances = List.filled(64 * blocks * blocks, [unreachable; 64])
   var first_steps = List.filled(places * blocks, [u16(0); 64])
   for place in 0..places { distances[place * blocks + place / 64][place % 64] = 0 }
@@ -39,7 +42,14 @@ pub fn Atlas.new(take trails: Trails) -> Atlas {
   }
 
   allow_detours(edit distances, edit first_steps, places, blocks)
-  Atlas { trails, blocks, narrow_distances: narrowed(distances), distances, first_steps }
+  Atlas {
+    trails,
+    blocks,
+    narrow_distances: narrowed(distances),
+    flat_distances: flattened(distances[..places * blocks]),
+    distances,
+    first_steps: flattened(first_steps[..places * blocks]),
+  }
 }
 
 // This is the Floyd-Warshall method.
@@ -79,9 +89,18 @@ simd fn narrowed(rows: [Block<u16>]) -> List<Block<u8>> {
   narrow
 }
 
-pub inline fn Atlas.distance(self, from: Place, to: Place) -> u16 {
-  @distances[from * @blocks + to / 64][to % 64]
+fn flattened(rows: [Block<u16>]) -> List<u16> {
+  var cells = List<u16>()
+  cells.reserve(rows.size * 64)
+  for block in rows { cells.extend(block) }
+  cells
 }
+
+pub inline fn Atlas.distances_from(self, place: Place) -> [u16] {
+  @flat_distances.chunk(place, @blocks * 64)
+}
+
+pub inline fn Atlas.distance(self, from: Place, to: Place) -> u16 { @distances_from(from)[to] }
 
 // Names the piece of the map that holds all of the sites by its first place, or returns none if no
 // piece does. A hand is possible just if its cards are in one zone.
@@ -100,6 +119,6 @@ pub inline fn Atlas.each_place(self, path: Path, visit: fn(Place)) {
   loop {
     visit(place)
     if place == to { break }
-    place = Size(@first_steps[place * @blocks + to / 64][to % 64])
+    place = Size(@first_steps[place * @blocks * 64 + to])
   }
 }

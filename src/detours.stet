@@ -1,22 +1,19 @@
 // What it costs to send each path of a network around a lost segment. The network that results
 // still connects its sites, so that's an upper bound on what the loss adds to the hand's cost.
-import ./atlas { Atlas, Block, Path }
+import ./atlas { Atlas, max_places }
 import ./networks { Networks }
 
-pub type Detours { blocks: Size, extras: List<Block<u16>> }
+pub type Detours { extras: List<[u16; max_places]> }
 
-// The loss mustn't cut the map.
+// The loss mustn't cut the map, here or below.
 pub simd fn Detours.new(before: Atlas, after: Atlas) -> Detours {
-  var extras = copy after.distances
-  for i, edit block in extras {
-    for k in 0..64 { block[k] -= before.distances[i][k] }
+  var extras = List.filled(before.trails.place_count, [u16(0); max_places])
+  for from, edit row in extras {
+    shorter = before.distances_from(from)
+    for to, longer in after.distances_from(from) { row[to] = longer - shorter[to] }
   }
 
-  Detours { blocks: before.blocks, extras }
-}
-
-inline fn Detours.extra(self, path: Path) -> u16 {
-  @extras[Size(path.from) * @blocks + path.to / 64][path.to % 64]
+  Detours { extras }
 }
 
 // Returns the extra cost of each network.
@@ -24,7 +21,7 @@ pub fn Detours.extras_of(self, networks: Networks) -> List<Int> {
   // A running total needs no branch at the end of each network.
   var totals = List.filled(networks.paths.size + 1, 0), total = 0
   for i, path in networks.paths {
-    total += @extra(path)
+    total += @extras[path.from][path.to]
     totals[i + 1] = total
   }
 
@@ -47,11 +44,12 @@ pub fn Traffic.add(edit self, other: Traffic) {
   for i, count in other.counts { @counts[i] += count }
 }
 
-pub fn Traffic.total_extra(self, detours: Detours) -> Int {
+pub fn Traffic.total_extra(self, before: Atlas, after: Atlas) -> Int {
   var total = 0
   for from in 0..@places {
+    (shorter, longer) = (before.distances_from(from), after.distances_from(from))
     for to, count in @counts.chunk(from, @places) {
-      total += Int(count) * detours.extra(Path { from: u8(from), to: u8(to) })
+      total += Int(count) * (longer[to] - shorter[to])
     }
   }
 

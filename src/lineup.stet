@@ -20,17 +20,18 @@ pub fn Lineup.new(atlas: Atlas, places: [Place]) -> Lineup {
   var central = Int.max_value()
   for i, place in places {
     sites[i] = u8(place)
-    var total = 0
-    for other in places { total += atlas.distance(place, other) }
-    central = min(central, total * max_sites + i)
+    distances = atlas.distances_from(place)
+    var squares = 0
+    for other in places { squares += Int(distances[other]) * distances[other] }
+    central = min(central, squares * max_sites + i)
   }
 
   sites.swap(central % max_sites, places.size - 1)
   for joined in reverse 1..places.size {
-    from = Size(sites[joined])
+    distances = atlas.distances_from(Size(sites[joined]))
     var nearest = Int.max_value()
     for i in 0..joined {
-      links[i] = min(links[i], atlas.distance(from, Size(sites[i])))
+      links[i] = min(links[i], distances[sites[i]])
       nearest = min(nearest, Int(links[i]) * max_sites + i)
     }
 

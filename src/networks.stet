@@ -27,9 +27,10 @@ pub inline fn Networks.paths_of(self, hand: Size) -> [Path] {
 // site.
 pub fn attach(map: Atlas, edit paths: List<Path>, site: Place) -> u16 {
   // Most sites are on the way already, and those need no walk along the paths.
+  distances = map.distances_from(site)
   passing = paths.find_where(path => {
     (from, to) = (Size(path.from), Size(path.to))
-    Int(map.distance(site, from)) + map.distance(site, to) == map.distance(from, to)
+    Int(distances[from]) + distances[to] == map.distance(from, to)
   })
 
   (gap, position, place) = if passing is some(at) {
@@ -52,9 +53,10 @@ pub fn attach(map: Atlas, edit paths: List<Path>, site: Place) -> u16 {
 fn nearest(map: Atlas, paths: [Path], site: Place) -> (u16, Size, Place) {
   // The three are packed in one number, so that choosing the least needs no branch.
   var least = Int.max_value()
+  distances = map.distances_from(site)
   for position, path in paths {
     map.each_place(path, place => {
-      least = min(least, (Int(map.distance(site, place)) << 32) + (position << 8) + place)
+      least = min(least, (Int(distances[place]) << 32) + (position << 8) + place)
     })
   }
 

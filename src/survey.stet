@@ -59,7 +59,7 @@ fn Page.new(prices: Prices, first: Size, end: Size) -> Page {
 // Returns a quick upper bound on what a loss adds in all. `after` is the map without the segment.
 // Here and below, the loss mustn't cut the map.
 pub fn Survey.most_extra(self, after: Atlas) -> Int {
-  @traffic.total_extra(Detours.new(@prices.board.map, after))
+  @traffic.total_extra(@prices.board.map, after)
 }
 
 // `settled` counts the hands whose bounds meet after a loss. The others are open, and need tables.
