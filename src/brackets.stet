@@ -2,15 +2,17 @@
 // fewer of those, and for most hands the bounds meet, so that they need no table of their own.
 //
 // A smaller hand's last row says what it costs with any one site added, and a whole card can't cost
-// less. Nor can it cost more than a path from each of its sites to the smaller hand's network.
+// less. Nor can it cost more than a path from each of its sites to the smaller hand's network, or
+// than that row's cost for one site, plus a path from each other site to a site of the smaller
+// hand.
 import parallel
-import ./atlas { Atlas, Block, Path, unreachable }
+import ./atlas { Atlas, Path, max_places, unreachable }
 import ./board { Board }
 import ./deal { Deal }
 import ./detours { Detours }
 import ./lineup { Lineup }
 import ./networks { Networks }
-import ./solver
+import ./solver { Solved }
 
 pub data Bracket { low: u16, high: u16 }
 
@@ -67,40 +69,69 @@ fn Page.new(board: Board, smaller: Deal, first: Size, wanted: u64) -> Page {
     position += 1
   })
 
-  solved = solver.networks_and_floors(board.map, lineups)
+  solved = solver.networks_and_extensions(board.map, lineups)
   var page = List.filled(position * board.deck.size, unknown)
-  var gaps = List.filled(board.map.blocks, [u16(0); 64])
+  var surroundings = Surroundings {}
   for i, at in positions {
-    floors = solved.floors.chunk(i, board.map.blocks)
-    measure_gaps(board.map, solved.networks.paths_of(i), lineups[i].root(), edit gaps)
+    surroundings.measure(board.map, solved, i, lineups[i])
     edit brackets = page.chunk(at, board.deck.size)
-    for card, adding in board.deck {
-      var low: u16 = 0, high = solved.networks.costs[i]
-      for site in adding.sites {
-        low = max(low, floors[site / 64][site % 64])
-        high = high.saturating_add(gaps[site / 64][site % 64])
-      }
-
-      brackets[card] = Bracket { low, high }
-    }
+    for card, adding in board.deck { brackets[card] = surroundings.bracket(adding.sites) }
   }
 
   Page { brackets: page, positions, networks: solved.networks }
 }
 
-// Finds how far each place is from a network.
-simd fn measure_gaps(map: Atlas, paths: [Path], root: u8, edit gaps: [Block<u16>]) {
-  for block, edit gap in gaps {
-    var least = copy map.distances[Size(root) * map.blocks + block]
-    for path in paths {
+// What a smaller hand says about each place.
+type Surroundings {
+  cost: u16 = 0,
+  floors: [u16; max_places] = [0; max_places],  // the least that it costs with the place added
+  to_network: [u16; max_places] = [0; max_places],
+  to_sites: [u16; max_places] = [0; max_places],
+  surcharges: [u16; max_places] = [0; max_places],  // its cost with the place, less `to_sites`
+}
+
+simd fn Surroundings.measure(edit self, map: Atlas, solved: Solved, hand: Size, line: Lineup) {
+  cost = solved.networks.costs[hand]
+  @cost = cost
+  for block in 0..map.blocks {
+    var to_sites = [unreachable; 64]
+    for site in line.sites[..line.size] {
+      distances = map.distances[Size(site) * map.blocks + block]
+      for k in 0..64 { to_sites[k] = min(to_sites[k], distances[k]) }
+    }
+
+    var to_network = copy to_sites
+    for path in solved.networks.paths_of(hand) {
       map.each_place(path, place => {
         distances = map.distances[place * map.blocks + block]
-        for k in 0..64 { least[k] = min(least[k], distances[k]) }
+        for k in 0..64 { to_network[k] = min(to_network[k], distances[k]) }
       })
     }
 
-    gap = least
+    var floors = copy solved.extended[hand * map.blocks + block], surcharges = [unreachable; 64]
+    for k in 0..64 {
+      is_known = floors[k] != unreachable
+      surcharges[k] = floors[k] - if is_known { to_sites[k] } else { 0 }
+      floors[k] = if is_known { floors[k] } else { cost }
+    }
+
+    @floors.chunk(block, 64).copy_from(floors)
+    @to_network.chunk(block, 64).copy_from(to_network)
+    @to_sites.chunk(block, 64).copy_from(to_sites)
+    @surcharges.chunk(block, 64).copy_from(surcharges)
   }
+}
+
+inline fn Surroundings.bracket(self, sites: [Size]) -> Bracket {
+  var low: u16 = 0, spurs = Int(@cost), ties = 0, surcharge = unreachable
+  for site in sites {
+    low = max(low, @floors[site])
+    spurs += @to_network[site]
+    ties += @to_sites[site]
+    surcharge = min(surcharge, @surcharges[site])
+  }
+
+  Bracket { low, high: u16(min(min(spurs, ties + surcharge), unreachable)) }
 }
 
 // The hand has to be possible.

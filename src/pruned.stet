@@ -11,7 +11,7 @@
 //
 // A subset gets a row only if two of its parts both have a cell at some place.
 import masks
-import ./atlas { Block, Path }
+import ./atlas { Block, Path, unreachable }
 import ./ledger { Ledger, Subset }
 import ./lineup { Lineup, max_sites }
 import ./networks { Networks }
@@ -38,12 +38,13 @@ pub fn Pruned.new() -> Pruned<T, blocks> {
 // exact unless it's infinite, and then the true cost is at least infinity less one.
 pub inline fn Pruned.cost(self, place: Place) -> T { @rows[@whole][place] }
 
-// Adds a row of `cost` for every place, where one that's infinite is the least that it could be.
+// Adds a row of `cost` for every place, in which `unreachable` stands for infinity.
 pub simd fn Pruned.add_costs(self, edit costs: List<Block<u16>>) {
   for block in 0..blocks {
     var cells = [u16(0); 64]
     for k in 0..64 {
-      cells[k] = u16(min(@cost(block * 64 + k), T.largest()).cost())
+      cost = @cost(block * 64 + k)
+      cells[k] = if cost == T.infinity() { unreachable } else { u16(cost.cost()) }
     }
 
     costs.push(cells)

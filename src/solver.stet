@@ -1,6 +1,7 @@
 // Prices many hands with the pruned table, in the narrowest cells that hold their costs.
-import ./atlas { Atlas, Block, Path }
+import ./atlas { Atlas, Block, Path, unreachable }
 import ./game { Game }
+import ./ledger { Crowded }
 import ./lineup { Lineup }
 import ./networks { Networks }
 import ./pricer { Pricer }
@@ -15,7 +16,7 @@ pub fn suits(game: Game, size: Size) -> Bool {
   largest_cards = game.cards.map(card => card.sites.size).sorted().last_items(size).sum()
   deck_sites = Set.of(game.cards.flat_map(card => copy card.sites)).size
   min(largest_cards, deck_sites) <= lineup.max_sites
-    and pricer.cost_bound(game.trails) < atlas.unreachable - 1
+    and pricer.cost_bound(game.trails) < unreachable - 1
 }
 
 // Each lineup's sites have to be connected, here and below.
@@ -27,15 +28,18 @@ pub fn networks(map: Atlas, lineups: [Lineup]) -> Networks {
   solve(map, lineups, :networks).networks
 }
 
-// `floors` has a row for each hand, which says what it costs at least with each place added.
-pub data Solved { networks: Networks, floors: List<Block<u16>> }
+// `extended` has a row for each hand, with its exact cost if each place is added. A cell is
+// `unreachable` where that isn't known.
+pub data Solved { networks: Networks, extended: List<Block<u16>> }
 
-pub fn networks_and_floors(map: Atlas, lineups: [Lineup]) -> Solved { solve(map, lineups, :floors) }
+pub fn networks_and_extensions(map: Atlas, lineups: [Lineup]) -> Solved {
+  solve(map, lineups, :extensions)
+}
 
-type Goal = costs | networks | floors
+type Goal = costs | networks | extensions
 
 fn solve(map: Atlas, lineups: [Lineup], goal: Goal) -> Solved {
-  var solved = Solved { networks: Networks.new(), floors: [] }
+  var solved = Solved { networks: Networks.new(), extended: [] }
   match map.blocks {
     1 => solve_in_blocks<1>(map, lineups, goal, edit solved)
     2 => solve_in_blocks<2>(map, lineups, goal, edit solved)
@@ -64,13 +68,12 @@ fn solve_while_they_fit<T: Cell, blocks>(
   edit found = solved.networks
   var pruned = Pruned<T, blocks>.new(), plain: Pricer? = none
   for line in lineups {
-    pruned.fill(distances, line, if goal is :floors { line.size } else { line.size - 1 }) catch _ {
+    bits = if goal is :extensions { line.size } else { line.size - 1 }
+    pruned.fill(distances, line, bits) catch Crowded(_) {
       pruned = Pruned<T, blocks>.new()
       if plain is none { plain = Pricer.new(map.trails, shared_bytes: 1 << 20) }
       if edit plain is some(fallback) { solve_plainly(edit fallback, line, edit found) }
-      if goal is :floors {
-        solved.floors.grow_by(blocks, [found.costs[found.costs.size - 1]; 64])
-      }
+      if goal is :extensions { solved.extended.grow_by(blocks, [unreachable; 64]) }
 
       continue
     }
@@ -83,7 +86,7 @@ fn solve_while_they_fit<T: Cell, blocks>(
       pruned.trace(distances, line, edit found)
     }
 
-    if goal is :floors { pruned.add_costs(edit solved.floors) }
+    if goal is :extensions { pruned.add_costs(edit solved.extended) }
   }
 }
 

@@ -8,8 +8,15 @@ fn expect_cheapest(trails: Trails, hands: [List<Place>]) {
   lineups = hands.map(sites => Lineup.new(map, sites))
   found = networks(map, lineups)
   expect costs(map, lineups) == found.costs
+  solved = networks_and_extensions(map, lineups)
+  expect solved.networks.costs == found.costs
   var plain = Pricer.new(trails)
   for i, sites in hands {
+    for place in 0..trails.place_count {
+      cost = solved.extended[i * map.blocks + place / 64][place % 64]
+      expect cost == unreachable or Int(cost) == plain.cost(sites + [place])
+    }
+
     expect Int(found.costs[i]) == plain.cost(sites)
     expect model.path_cost(map, found.paths_of(i), sites) == plain.cost(sites)
   }
