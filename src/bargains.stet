@@ -4,6 +4,7 @@ import ./game { Card, Game }
 import ./hands { Hand }
 import ./lineup { Lineup }
 import ./pricer { Pricer }
+import ./prices { Prices }
 import ./solver
 
 pub data Bargain { hand: Hand, together: Int, apart: Int } where 0 <= together < apart
@@ -13,11 +14,54 @@ pub fn Bargain.saving(self) -> Int { @apart - @together }
 // Returns at most `top` bargains. The largest saving is first, then the cheaper hand, and then the
 // one that's dealt first.
 pub fn best(game: Game, size: Size, top: Int) -> List<Bargain> {
-  if solver.suits(game, size) {
-    best_by_search(game, size, top)
-  } else {
-    best_of_all(game, size, top)
+  if top <= most_to_search_for and solver.suits(game, size) {
+    return best_by_search(game, size, top)
   }
+
+  match Prices.new(game, size) {
+    some(prices) => best_of_pages(prices, top)
+    none => best_of_all(game, size, top)
+  }
+}
+
+// A search has one core, and for a longer list it would price too many of the hands anyway.
+const most_to_search_for = 1000
+
+// Prices every hand on all cores.
+fn best_of_pages(prices: Prices, top: Int, page_size: Size = 512) -> List<Bargain> {
+  board = prices.board
+  alone = List.filled_by(board.deck.size, card => {
+    if board.is_possible([card]) {
+      solver.costs(board.map, [board.lineup([card])]).first()
+    } else {
+      none
+    }
+  })
+
+  var kept = List<Bargain>()
+  prices.each_page(
+    page_size,
+    (first, end) => {
+      costs = prices.costs(first, end)
+      var found = List<Bargain>(), position = -1
+      prices.deal.each_hand(first, end, hand => {
+        position += 1
+        together = Int(costs[position] else return)
+        apart =
+          hand.sum(card => Int(alone[card] else panic("a possible hand has only possible cards")))
+        if together < apart { found.push(Bargain { hand: copy hand, together, apart }) }
+      })
+
+      found
+    },
+    found => {
+      kept.extend(found)
+      if kept.size / 2 > top { keep_best(edit kept, top) }
+    },
+  )
+
+  keep_best(edit kept, top)
+  kept
 }
 
 // The plain way, which prices every hand.

@@ -21,11 +21,15 @@ test "the best bargains are the model's" (seed: u64) {
   }
 }
 
-test "on a board, the search finds what pricing every hand does" (seed: u64) {
+test "on a board, the quick ways find what the plain one does" (seed: u64) {
   set_time_limit(120s)
   var rng = random.new(seed)
   game = model.draw_board_game(edit rng)
   size = 1 + rng.below(3)
   top = 1 + rng.below(5)
-  expect best_by_search(game, size, top) == best_of_all(game, size, top)
+  expected = best_of_all(game, size, top)
+  expect best_by_search(game, size, top) == expected
+  if Prices.new(game, size) is some(prices) {
+    expect best_of_pages(prices, top, page_size: 1 + rng.below(20)) == expected
+  }
 }

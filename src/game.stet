@@ -16,6 +16,9 @@ pub data Game {
   cards: List<Card>,
 }
 
+// Counts the places that are on some card.
+pub fn Game.site_count(self) -> Size { Set.of(@cards.flat_map(card => copy card.sites)).size }
+
 pub data BadLine { number: Int, problem: Problem }
 
 pub type Problem =

@@ -1,4 +1,5 @@
 // Prices runs of a deal's hands. Cores can do so at the same time, since they only read this.
+import parallel
 import ./board { Board }
 import ./brackets { Brackets }
 import ./deal { Deal }
@@ -12,11 +13,15 @@ pub type Prices {
   pub readonly brackets: Brackets,
 }
 
-// Returns none if the game needs the plain table.
+// Returns none if the game needs the plain table, or is quicker with it.
 pub fn Prices.new(game: Game, size: Size) -> Prices? {
   if not solver.suits(game, size) { return none }
 
   deal = try Deal.new(game.cards.size, size)
+
+  // With few sites and many hands, one plain table for the whole deck costs less than the hands do.
+  if 3.checked_pow(game.site_count()) is some(splits) and splits / 16 < deal.count { return none }
+
   board = Board.new(game.trails, game.cards)
   Prices { brackets: Brackets.new(board, deal), deal, board }
 }
@@ -39,4 +44,25 @@ pub fn Prices.costs(self, first: Size, end: Size) -> List<u16?> {
 
   for i, cost in solver.costs(@board.map, lineups) { costs[open[i]] = cost }
   costs
+}
+
+const pages_at_once = 32
+
+// Has the cores `make` something from each page of hands, `first..end`, and passes those on in
+// order.
+pub inline fn Prices.each_page<T, E>(
+  self,
+  page_size: Size,
+  make: pure fn(Size, Size) -> T,
+  pass_on: fn(T) fails E,
+) {
+  page_count = @deal.count.ceil_div(page_size)
+  for first_page in 0..page_count by pages_at_once {
+    pages = parallel.filled_by(min(pages_at_once, page_count - first_page), page => {
+      first = (first_page + page) * page_size
+      make(first, min(first + page_size, @deal.count))
+    })
+
+    for page in pages { pass_on(page) }
+  }
 }

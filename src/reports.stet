@@ -1,5 +1,4 @@
 // The text that each command prints.
-import parallel
 import unicode
 import ./bargains
 import ./game { Game }
@@ -52,23 +51,11 @@ pub fn hand(game: Game, held: [Size]) -> Text {
   "{heading}cost: {network.cost}\n\n{unicode.format_table(rows, [:right])}"
 }
 
-// Each core makes a page of lines at a time.
-const pages_at_once = 32
-
 // There may be millions of hands, so lines are passed on as they're made.
 pub fn all_hands<E>(game: Game, size: Size, add: fn([u8]) fails E, page_size: Size = 512) {
   add("{"cost".pad_start(impossible.size)}  cards\n")
   prices = Prices.new(game, size) else return plain_hand_lines(game, size, add)
-  count = prices.deal.count
-  page_count = count.ceil_div(page_size)
-  for first_page in 0..page_count by pages_at_once {
-    pages = parallel.filled_by(min(pages_at_once, page_count - first_page), page => {
-      first = (first_page + page) * page_size
-      hand_lines(prices, first, min(first + page_size, count))
-    })
-
-    for page in pages { add(page) }
-  }
+  prices.each_page(page_size, (first, end) => hand_lines(prices, first, end), lines => add(lines))
 }
 
 fn hand_lines(prices: Prices, first: Size, end: Size) -> List<u8> {

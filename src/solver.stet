@@ -14,8 +14,7 @@ pub fn suits(game: Game, size: Size) -> Bool {
   // A hand with more cards than sites is mostly repeats, which the plain table does well.
   if game.trails.place_count > atlas.max_places or size > lineup.max_sites { return false }
   largest_cards = game.cards.map(card => card.sites.size).sorted().last_items(size).sum()
-  deck_sites = Set.of(game.cards.flat_map(card => copy card.sites)).size
-  min(largest_cards, deck_sites) <= lineup.max_sites
+  min(largest_cards, game.site_count()) <= lineup.max_sites
     and pricer.cost_bound(game.trails) < unreachable - 1
 }
 
@@ -72,7 +71,7 @@ fn solve_while_they_fit<T: Cell, blocks>(
     pruned.fill(distances, line, bits) catch Crowded(_) {
       pruned = Pruned<T, blocks>.new()
       if plain is none { plain = Pricer.new(map.trails, shared_bytes: 1 << 20) }
-      if edit plain is some(fallback) { solve_plainly(edit fallback, line, edit found) }
+      if edit plain is some(fallback) { solve_plainly(edit fallback, line, goal, edit found) }
       if goal is :extensions { solved.extended.grow_by(blocks, [unreachable; 64]) }
 
       continue
@@ -90,9 +89,16 @@ fn solve_while_they_fit<T: Cell, blocks>(
   }
 }
 
-fn solve_plainly(edit plain: Pricer, line: Lineup, edit found: Networks) {
-  traced = plain.network(line.places()) catch _ { panic("a lineup has few enough sites") }
-  network = traced else panic("a lineup's sites are connected")
-  paths = network.segments.map(segment => Path { from: u8(segment.from), to: u8(segment.to) })
-  found.add(u16(network.cost), paths)
+fn solve_plainly(edit plain: Pricer, line: Lineup, goal: Goal, edit found: Networks) {
+  {
+    if goal is :costs {
+      return found.add(u16(plain.cost(line.places()) else panic("its sites are connected")), [])
+    }
+
+    network = plain.network(line.places()) else panic("its sites are connected")
+    paths = network.segments.map(segment => Path { from: u8(segment.from), to: u8(segment.to) })
+    found.add(u16(network.cost), paths)
+  } catch _ {
+    panic("a lineup has few enough sites")
+  }
 }

@@ -1,0 +1,17 @@
+import ./game { Card }
+import ./trails { Segment, Trails }
+
+fn game_with(place_count: Size, card_count: Size) -> Game {
+  segments = List.filled_by(place_count - 1, id => Segment { id, from: id, to: id + 1, cost: 1 })
+  cards = List.filled_by(card_count, i => {
+    Card { name: "", sites: [i % place_count, (i + 1) % place_count] }
+  })
+
+  Game { place_names: [], segment_names: [], trails: Trails { place_count, segments }, cards }
+}
+
+test "a deck with few sites and many hands is left to the plain table" {
+  expect Prices.new(game_with(6, 12), 3) is none
+  prices = Prices.new(game_with(12, 12), 2) else panic("it has many sites")
+  expect prices.costs(0, 3) == [2, 3, 4] and prices.costs(65, 66) == [11]
+}
