@@ -24,7 +24,7 @@ pub type Brackets { smaller: Deal?, deck_size: Size, pages: List<Page> }
 
 // A page has a bracket for each of its smaller hands with each card. The smaller hands that were
 // priced are at `positions`, and the brackets of the others are unknown.
-type Page { brackets: List<Bracket>, positions: List<Size>, networks: Networks }
+type Page { brackets: List<Bracket>, positions: List<u8>, networks: Networks }
 
 // It knows nothing if there are too many smaller hands for it to pay, or to fit in memory.
 pub fn Brackets.new(board: Board, deal: Deal) -> Brackets {
@@ -51,7 +51,12 @@ pub fn Brackets.after_loss(self, after: Board, detours: Detours) -> Brackets {
       wanted |= u64(Int(extra > 0)) << @pages[page].positions[i]
     }
 
-    Page.new(after, smaller, page * page_size, wanted)
+    // No network is extended after a loss, so only the brackets are kept.
+    Page {
+      ..Page.new(after, smaller, page * page_size, wanted),
+      positions: [],
+      networks: Networks.new(),
+    }
   })
 
   Brackets { smaller, deck_size: smaller.deck_size, pages }
@@ -59,10 +64,10 @@ pub fn Brackets.after_loss(self, after: Board, detours: Detours) -> Brackets {
 
 // `wanted` has a bit for each position.
 fn Page.new(board: Board, smaller: Deal, first: Size, wanted: u64) -> Page {
-  var positions = List<Size>(), lineups = List<Lineup>(), position = 0
+  var positions = List<u8>(), lineups = List<Lineup>(), position = 0
   smaller.each_hand(first, min(first + page_size, smaller.count), hand => {
     if (wanted >> position) & 1 == 1 and board.is_possible(hand) {
-      positions.push(position)
+      positions.push(u8(position))
       lineups.push(board.lineup(hand))
     }
 
@@ -74,7 +79,7 @@ fn Page.new(board: Board, smaller: Deal, first: Size, wanted: u64) -> Page {
   var surroundings = Surroundings {}
   for i, at in positions {
     surroundings.measure(board.map, solved, i, lineups[i])
-    edit brackets = page.chunk(at, board.deck.size)
+    edit brackets = page.chunk(Size(at), board.deck.size)
     for card, adding in board.deck { brackets[card] = surroundings.bracket(adding.sites) }
   }
 

@@ -18,6 +18,12 @@ pub inline fn Networks.add(edit self, cost: u16, paths: [Path]) {
   @ends.push(u32(@paths.size))
 }
 
+// Gives back spare room, for networks that will be kept.
+pub fn Networks.shrink(edit self) {
+  @paths.shrink_to_fit()
+  @ends.shrink_to_fit()
+}
+
 pub inline fn Networks.paths_of(self, hand: Size) -> [Path] {
   @paths[Size(@ends[hand])..Size(@ends[hand + 1])]
 }

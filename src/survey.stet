@@ -53,6 +53,7 @@ fn Page.new(prices: Prices, first: Size, end: Size) -> Page {
   solved = solver.networks(prices.board.map, lineups)
   page.positions.extend(open)
   for i, cost in solved.costs { page.networks.add(cost, solved.paths_of(i)) }
+  page.networks.shrink()
   page
 }
 
