@@ -52,6 +52,20 @@ test "a hand that crowds the pruned table goes to the plain one" {
   expect_cheapest(Trails { place_count: 12, segments: spokes }, [[0, 1, 2], all, [3, 4, 5, 11]])
 }
 
+test "the most sites are priced on the most places" {
+  set_time_limit(120s)
+  line = List.filled_by(255, id => Segment { id, from: id, to: id + 1, cost: 1 })
+  map = Atlas.new(Trails { place_count: 256, segments: line })
+  sites: List<Place> = List.filled_by(16, i => 255 - i * 16)
+  lineups = [Lineup.new(map, sites), Lineup.new(map, [255, 0])]
+  solved = networks_and_extensions(map, lineups)
+  expect costs(map, lineups) == [240, 255] and solved.networks.costs == [240, 255]
+  expect model.path_cost(map, solved.networks.paths_of(0), sites) == 240
+
+  // With its toll, 254 no longer fits under a byte's ceiling, so that cell is unknown.
+  expect solved.extended[0][2] == 253 and solved.extended[0][1] == unreachable
+}
+
 fn game_of(place_count: Size, cost: u32, cards: [List<Place>]) -> Game {
   Game {
     place_names: [],
