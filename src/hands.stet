@@ -1,8 +1,38 @@
 // Hands of cards. A hand is a list of positions in the deck.
+import ./cheapest { price }
 import ./game { Card }
-import ./trails { Place }
+import ./trails { Place, Trails }
 
 pub type Hand = List<Size>
+
+// The sites on a hand's cards, with repeats. A hand's price is the price of these.
+pub spec fn sites_on(deck: [Card], hand: [Size]) -> [Place] {
+  opaque
+
+  claim every card in hand {
+    if card < deck.size {
+      every site in deck[card].sites { result.has(site) }
+    }
+  }
+
+  claim every site in result {
+    any card in hand { card < deck.size and deck[card].sites.has(site) }
+  }
+
+  card = hand.last() else return []
+  sites_on(deck, hand[..hand.size - 1]) + if card < deck.size { deck[card].sites } else { [] }
+}
+
+// Adding cards never makes a hand cheaper, and never makes an impossible one possible.
+pub proof fn more_cards_cost_no_less(trails: Trails, deck: [Card], fewer: [Size], more: [Size]) {
+  require every card in fewer { more.has(card) }
+
+  claim if price(trails, sites_on(deck, more)) is some(cost) {
+    price(trails, sites_on(deck, fewer)) is some(less) and less <= cost
+  }
+
+  cheapest.more_sites_cost_no_less(trails, sites_on(deck, fewer), sites_on(deck, more))
+}
 
 // Returns the sites that a hand's network has to connect.
 pub fn sites_of(deck: [Card], hand: [Size]) -> List<Place> {
@@ -14,6 +44,8 @@ pub fn sites_of(deck: [Card], hand: [Size]) -> List<Place> {
   claim every site in result {
     any card in hand { deck[card].sites.has(site) }
   }
+
+  claim cheapest.same_sites(result, sites_on(deck, hand))
 
   var sites = List<Place>()
   for card in hand {

@@ -1,0 +1,55 @@
+// What it means for segments to connect places. This is only for claims, and none of it runs.
+import ./trails { Place, Segment }
+
+// Names the piece that a place is in. Every place starts as a piece of its own, and each segment
+// merges the pieces at its two ends.
+pub spec fn piece(route: [Segment], place: Place) -> Place {
+  last = route.last() else return place
+  earlier = route[..route.size - 1]
+  before = piece(earlier, place)
+  if before == piece(earlier, last.to) { piece(earlier, last.from) } else { before }
+}
+
+pub spec fn joins(route: [Segment], one: Place, other: Place) -> Bool {
+  piece(route, one) == piece(route, other)
+}
+
+pub spec fn connects(route: [Segment], sites: [Place]) -> Bool {
+  every one in sites {
+    every other in sites { joins(route, one, other) }
+  }
+}
+
+// This lemma and the next pin `piece` down. A route joins the ends of each of its segments.
+pub proof fn ends_are_joined(route: [Segment]) {
+  claim every segment in route { joins(route, segment.from, segment.to) }
+
+  if route.size > 0 { ends_are_joined(route[..route.size - 1]) }
+}
+
+// And it joins nothing else: if places are sorted into sides, and no segment goes from one side to
+// another, then each piece is on one side.
+pub proof fn no_line_divides(route: [Segment], side: fn(Place) -> Int) {
+  require every segment in route { side(segment.from) == side(segment.to) }
+
+  claim every place: Place { side(piece(route, place)) == side(place) }
+
+  if route.size > 0 { no_line_divides(route[..route.size - 1], side) }
+}
+
+pub proof fn more_segments_join_more(fewer: [Segment], more: [Segment]) {
+  require every segment in fewer { joins(more, segment.from, segment.to) }
+
+  claim every place: Place { joins(more, piece(fewer, place), place) }
+
+  no_line_divides(fewer, place => piece(more, place))
+}
+
+pub proof fn larger_route_joins_more(fewer: [Segment], more: [Segment]) {
+  require every segment in fewer { more.has(segment) }
+
+  claim every place: Place { joins(more, piece(fewer, place), place) }
+
+  ends_are_joined(more)
+  more_segments_join_more(fewer, more)
+}
