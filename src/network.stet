@@ -1,5 +1,6 @@
 // A network of segments. Only this module can make one, so whatever the solver does, a network
 // that's reported is in one piece and is priced at what its segments cost.
+import ./pieces { connects, joins }
 import ./trails { Place, Segment }
 
 pub type Network {
@@ -58,6 +59,27 @@ pub proof fn no_line_divides(network: Network, inside: [Place], place: Place) {
   claim inside.has(place) == inside.has(network.start)
 
   first_segments_stay(network, inside, network.segments.size)
+}
+
+// A network connects any of the places that it visits.
+pub proof fn connects_what_it_visits(network: Network, sites: [Place]) {
+  require every site in sites { visits(network.start, network.segments, site) }
+
+  claim connects(network.segments, sites)
+
+  pieces.ends_are_joined(network.segments)
+  first_segments_are_joined(network, network.segments.size)
+}
+
+proof fn first_segments_are_joined(network: Network, count: Int) {
+  require every segment in network.segments { joins(network.segments, segment.from, segment.to) }
+  require 0 <= count <= network.segments.size
+
+  claim every i in 0..count {
+    joins(network.segments, network.segments[i].from, network.start)
+  }
+
+  if count > 0 { first_segments_are_joined(network, count - 1) }
 }
 
 proof fn first_segments_stay(network: Network, inside: [Place], count: Int) {

@@ -1,5 +1,6 @@
 // A table whose cells are the narrowest integers that the map's costs allow. Halving their width
 // halves the memory and about doubles the speed.
+import ./cheapest { lies_on }
 import ./network { Network }
 import ./subsets { Table }
 import ./trails { Place, Trails }
@@ -10,8 +11,20 @@ pub type Pricer =
   | bits32(Table<u32, 16>)
   | bits64(Table<u64, 8>)
 
+// The map that it prices.
+pub spec fn Pricer.trails(self) -> Trails {
+  match self {
+    :bits8(costs) => costs.trails
+    :bits16(costs) => costs.trails
+    :bits32(costs) => costs.trails
+    :bits64(costs) => costs.trails
+  }
+}
+
 // The table only grows past `shared_bytes` for a single hand that needs more.
 pub fn Pricer.new(trails: Trails, shared_bytes: Size = 64 << 20) -> Pricer {
+  claim result.trails() == trails
+
   bound = cost_bound(trails)
   if bound < u8.max_value() {
     :bits8(Table<u8, 64>.new(trails, shared_bits(trails, 1, shared_bytes)))
@@ -37,6 +50,8 @@ fn shared_bits(trails: Trails, cell_bytes: Int, shared_bytes: Size) -> Size {
 
 // Returns none if the sites can't be connected.
 pub fn Pricer.cost(edit self, sites: [Place]) -> Int? {
+  claim @trails() == (old self).trails()
+
   match edit self {
     :bits8(costs) => costs.cost(sites)
     :bits16(costs) => costs.cost(sites)
@@ -50,6 +65,9 @@ pub fn Pricer.network(edit self, sites: [Place]) -> Network? {
   claim if succeeds and result is some(found) {
     every site in sites { network.visits(found.start, found.segments, site) }
   }
+
+  claim if succeeds and result is some(found) { lies_on(@trails(), found.segments) }
+  claim @trails() == (old self).trails()
 
   match edit self {
     :bits8(costs) => costs.network(sites)

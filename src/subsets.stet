@@ -4,6 +4,7 @@
 //
 // A row is filled when a hand first needs it, and later hands reuse it. A deck may have more sites
 // than any table could cover, so when the bits run out, the table starts afresh.
+import ./cheapest { lies_on }
 import ./network { Network }
 import ./rows { Cell, Distances, Rows }
 import ./trails { Place, Segment, Trails }
@@ -16,6 +17,7 @@ pub data TooManySites { count: Int }
 type Subset = Size
 
 pub type Table<T: Cell, lanes> {
+  pub readonly trails: ProofOnly<Trails>,
   exits: List<List<Segment>>,  // by place
   distances: Distances<T, lanes>,
   costs: Rows<T, lanes>,
@@ -23,10 +25,15 @@ pub type Table<T: Cell, lanes> {
   sites: List<Place>,  // sites[i] has bit i.
   shared_bits: Size,   // The table only grows past this for a single hand that needs more.
 }
+  claim every leading in @exits { lies_on(@trails, leading) }
+  claim every method { @trails == old @trails }
 
 // Every network without a loop has to cost less than T's infinity.
 pub fn Table.new(trails: Trails, shared_bits: Size) -> Table<T, lanes> {
+  claim result.trails == trails
+
   Table {
+    trails: proof_only(trails),
     exits: trails.exits(),
     distances: Distances<T, lanes>.new(trails),
     costs: Rows<T, lanes>.new(trails.place_count),
@@ -47,6 +54,8 @@ pub fn Table.network(edit self, sites: [Place]) -> Network? {
   claim if succeeds and result is some(found) {
     every site in sites { network.visits(found.start, found.segments, site) }
   }
+
+  claim if succeeds and result is some(found) { lies_on(@trails, found.segments) }
 
   (subset, root) = try @solve(sites)
   var route = List<Segment>()
@@ -113,6 +122,9 @@ fn Table.fill(edit self, subset: Subset) {
 // Adds the segments behind a filled cell to the route, from the place outward. The table stores no
 // choices, which keeps it narrow, so they're found again from the costs.
 fn Table.trace(self, subset: Subset, place: Place, edit route: List<Segment>) {
+  proved require lies_on(@trails, route)
+  claim lies_on(@trails, route)
+
   var seen: List<Place> = [place]
   if not @trace_walk(subset, place, edit seen, edit route) { panic("every cell has a source") }
 }
@@ -126,6 +138,9 @@ fn Table.trace_walk(
   edit seen: List<Place>,
   edit route: List<Segment>,
 ) -> Bool {
+  proved require lies_on(@trails, route)
+  claim lies_on(@trails, route)
+
   if subset.is_power_of_two() and @sites[subset.trailing_zeros()] == place { return true }
   if @find_split(subset, place) is some(part) {
     @trace(part, place, edit route)

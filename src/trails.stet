@@ -15,6 +15,10 @@ pub fn Segment.other_end(self, place: Place) -> Place {
 
 // Lists the segments that end at each place.
 pub fn Trails.exits(self) -> List<List<Segment>> {
+  claim every leading in result {
+    every segment in leading { @segments.has(segment) }
+  }
+
   var exits = List.filled(@place_count, List<Segment>())
   for segment in @segments {
     exits[segment.from].push(segment)
