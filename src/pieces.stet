@@ -37,19 +37,27 @@ pub proof fn no_line_divides(route: [Segment], side: fn(Place) -> Int) {
   if route.size > 0 { no_line_divides(route[..route.size - 1], side) }
 }
 
-pub proof fn more_segments_join_more(fewer: [Segment], more: [Segment]) {
-  require every segment in fewer { joins(more, segment.from, segment.to) }
-
-  claim every place: Place { joins(more, piece(fewer, place), place) }
-
-  no_line_divides(fewer, place => piece(more, place))
-}
-
 pub proof fn larger_route_joins_more(fewer: [Segment], more: [Segment]) {
   require every segment in fewer { more.has(segment) }
 
   claim every place: Place { joins(more, piece(fewer, place), place) }
 
   ends_are_joined(more)
-  more_segments_join_more(fewer, more)
+  no_line_divides(fewer, place => piece(more, place))
+}
+
+// The segments of a route that are in the same piece as the place.
+pub spec fn around(route: [Segment], place: Place) -> [Segment] {
+  route.filter(segment => joins(route, segment.from, place))
+}
+
+pub proof fn a_piece_joins_itself(route: [Segment], place: Place) {
+  claim every other: Place {
+    if joins(route, other, place) { joins(around(route, place), other, place) }
+  }
+
+  own = around(route, place)
+  ends_are_joined(route)
+  ends_are_joined(own)
+  no_line_divides(route, other => if joins(route, other, place) { piece(own, other) } else { -1 })
 }

@@ -8,6 +8,7 @@ pub type Cost = u32
 pub data Segment { id: Size, from: Place, to: Place, cost: Cost }
 
 pub data Trails { place_count: Size, segments: List<Segment> }
+  where every segment in segments { segment.from < place_count and segment.to < place_count }
 
 pub fn Segment.other_end(self, place: Place) -> Place {
   if place == @from { @to } else { @from }
