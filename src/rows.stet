@@ -1,5 +1,7 @@
 // Rows of costs with one cell for each place, and the vector loops that do nearly all the work.
 // A row is made of blocks of `lanes` cells, and a block is meant to be one 64-byte vector.
+import ./capped { distance }
+import ./floyd { direct, through }
 import ./trails { Place, Trails }
 
 // An unsigned integer whose largest value stands for "can't be reached". Sums stop at that value,
@@ -11,7 +13,10 @@ pub trait Cell: Plain + Ordered {
   capped(cost: u16) -> Self  // infinity, if it doesn't fit
   cost(self) -> Int
   plus(self, other: Self) -> Self
+  spec exact(self) -> u64
 }
+
+pub spec fn cap<T: Cell>() -> u64 { T.infinity().exact() }
 
 pub u8 is Cell {
   fn infinity() -> u8 { u8.max_value() }
@@ -20,6 +25,7 @@ pub u8 is Cell {
   fn capped(cost: u16) -> u8 { u8(min(cost, 255)) }
   fn cost(self) -> Int { Int(self) }
   fn plus(self, other: u8) -> u8 { @saturating_add(other) }
+  spec fn exact(self) -> u64 { self }
 }
 
 pub u16 is Cell {
@@ -29,6 +35,7 @@ pub u16 is Cell {
   fn capped(cost: u16) -> u16 { cost }
   fn cost(self) -> Int { Int(self) }
   fn plus(self, other: u16) -> u16 { @saturating_add(other) }
+  spec fn exact(self) -> u64 { self }
 }
 
 pub u32 is Cell {
@@ -38,6 +45,7 @@ pub u32 is Cell {
   fn capped(cost: u16) -> u32 { u32(cost) }
   fn cost(self) -> Int { Int(self) }
   fn plus(self, other: u32) -> u32 { @saturating_add(other) }
+  spec fn exact(self) -> u64 { self }
 }
 
 pub u64 is Cell {
@@ -47,27 +55,86 @@ pub u64 is Cell {
   fn capped(cost: u16) -> u64 { u64(cost) }
   fn cost(self) -> Int { Int(self) }
   fn plus(self, other: u64) -> u64 { @saturating_add(other) }
+  spec fn exact(self) -> u64 { self }
 }
 
 // The cost of the cheapest path between each two places. It's stored as strips that are one block
 // wide and have a block for each place, so that the loops below read straight through memory.
 pub type Distances<T: Cell, lanes> { strips: List<List<[T; lanes]>> }
 
+// Each cell, even a spare one, has the cost of the cheapest path.
+pub spec fn Distances.are_of(self, trails: Trails) -> Bool {
+  @hold(trails.place_count, (from, to) => distance(trails, from, to, cap<T>()))
+}
+
+spec fn Distances.hold(self, places: Size, cost: fn(Place, Place) -> Int) -> Bool {
+  @strips.size == places.ceil_div(lanes) and every block in 0..@strips.size {
+    strip_holds<T, lanes>(@strips[block], block, places, cost)
+  }
+}
+
+spec fn strip_holds<T: Cell, lanes>(
+  strip: [[T; lanes]],
+  block: Int,
+  places: Size,
+  cost: fn(Place, Place) -> Int,
+) -> Bool {
+  0 <= block < places.ceil_div(lanes) and strip.size == places and every from in 0..places {
+    every k in 0..lanes { strip[from][k].exact() == cost(from, block * lanes + k) }
+  }
+}
+
 pub fn Distances.new(trails: Trails) -> Distances<T, lanes> {
+  claim result.are_of(trails)
+
+  spec places = trails.place_count
   strip = List.filled(trails.place_count, [T.infinity(); lanes])
   var distances = Distances { strips: List.filled(trails.place_count.ceil_div(lanes), strip) }
-  for place in 0..trails.place_count { distances.lower(place, place, T.from_cost(0)) }
-  for segment in trails.segments {
+  for place in 0..trails.place_count {
+    invariant distances.hold(places, (from, to) => if from == to and to < place {
+      0
+    } else {
+      cap<T>()
+    })
+
+    distances.lower(place, place, T.from_cost(0))
+  }
+
+  for at, segment in trails.segments {
+    invariant distances.hold(
+      places,
+      (from, to) => direct(trails.segments[..at], from, to, cap<T>()),
+    )
+
     distances.lower(segment.from, segment.to, T.from_cost(segment.cost))
     distances.lower(segment.to, segment.from, T.from_cost(segment.cost))
   }
 
   // This is the Floyd-Warshall method.
+  proof floyd.starts(trails, cap<T>())
   for via in 0..trails.place_count {
+    invariant distances.hold(places, (from, to) => through(trails, via, from, to, cap<T>()))
+
     leads = List.filled_by(trails.place_count, from => distances.get(from, via))
-    for edit blocks in distances.strips { allow_detours<T, lanes>(edit blocks, via, leads) }
+    proof floyd.takes_a_round(trails, via, cap<T>())
+    spec before = distances.strips
+    for block, edit blocks in distances.strips {
+      invariant distances.strips.size == before.size
+      invariant every later in block..before.size { distances.strips[later] == before[later] }
+      invariant every done in 0..block {
+        strip_holds<T, lanes>(
+          distances.strips[done],
+          done,
+          places,
+          (from, to) => through(trails, via + 1, from, to, cap<T>()),
+        )
+      }
+
+      allow_detours<T, lanes>(edit blocks, via, leads)
+    }
   }
 
+  proof floyd.ends(trails, cap<T>())
   distances
 }
 
@@ -82,6 +149,12 @@ fn Distances.lower(edit self, from: Place, to: Place, cost: T) {
 // `leads` has the cost from each place to `via`.
 simd fn allow_detours<T: Cell, lanes>(edit strip: [[T; lanes]], via: Place, leads: [T]) {
   require leads.size == strip.size
+  claim strip.size == old strip.size and via < strip.size and every from in 0..strip.size {
+    every k in 0..lanes {
+      strip[from][k].exact()
+        == min((old strip)[from][k].exact(), leads[from].exact() + (old strip)[via][k].exact())
+    }
+  }
 
   onward = strip[via]
   for from, lead in leads {
