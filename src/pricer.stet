@@ -1,6 +1,7 @@
 // A table whose cells are the narrowest integers that the map's costs allow. Halving their width
 // halves the memory and about doubles the speed.
 import ./cheapest { lies_on }
+import ./forest { fits }
 import ./network { Network }
 import ./subsets { Table }
 import ./trails { Place, Trails }
@@ -39,7 +40,10 @@ pub fn Pricer.new(trails: Trails, shared_bytes: Size = 64 << 20) -> Pricer {
 
 // No network without a loop costs more than this, since it has fewer segments than places.
 pub fn cost_bound(trails: Trails) -> Int {
+  claim fits(trails, result + 1)
+
   costs = trails.segments.map(segment => Int(segment.cost)).sorted()
+  proof forest.costs_at_most_the_dearest(trails, costs, max(trails.place_count - 1, 0))
   costs.last_items(max(trails.place_count - 1, 0)).sum()
 }
 

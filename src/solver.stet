@@ -1,5 +1,6 @@
 // Prices many hands with the pruned table, in the narrowest cells that hold their costs.
 import ./atlas { Atlas, Block, Path, unreachable }
+import ./forest { fits }
 import ./game { Game }
 import ./ledger { Crowded }
 import ./lineup { Lineup }
@@ -11,6 +12,8 @@ import ./rows { Cell }
 // Says whether the pruned table can take every hand of this size, even after a segment is lost.
 // Other games are priced by the plain table.
 pub fn suits(game: Game, size: Size) -> Bool {
+  claim if result { fits(game.trails, unreachable - 1) }
+
   // A hand with more cards than sites is mostly repeats, which the plain table does well.
   if game.trails.place_count > atlas.max_places or size > lineup.max_sites { return false }
   largest_cards = game.cards.map(card => card.sites.size).sorted().last_items(size).sum()

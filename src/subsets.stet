@@ -5,8 +5,9 @@
 // A row is filled when a hand first needs it, and later hands reuse it. A deck may have more sites
 // than any table could cover, so when the bits run out, the table starts afresh.
 import ./cheapest { lies_on }
+import ./forest { fits }
 import ./network { Network }
-import ./rows { Cell, Distances, Rows }
+import ./rows { Cell, Distances, Rows, cap }
 import ./trails { Place, Segment, Trails }
 
 // Each further site doubles the memory and triples the time, and this many already take minutes.
@@ -26,10 +27,11 @@ pub type Table<T: Cell, lanes> {
   shared_bits: Size,   // The table only grows past this for a single hand that needs more.
 }
   claim every leading in @exits { lies_on(@trails, leading) }
+  claim fits(@trails, cap<T>())
   claim every method { @trails == old @trails }
 
-// Every network without a loop has to cost less than T's infinity.
 pub fn Table.new(trails: Trails, shared_bits: Size) -> Table<T, lanes> {
+  proved require fits(trails, cap<T>())
   claim result.trails == trails
 
   Table {

@@ -1,0 +1,140 @@
+// A limit on every price on a map, which says how wide a table's cells have to be. This is only for
+// claims.
+import ./cheapest { price, total }
+import ./pieces { joins, piece }
+import ./trails { Place, Segment, Trails }
+
+// Leaves out each segment that would close a loop.
+pub spec fn forest(route: [Segment]) -> [Segment] {
+  claim every segment in result { route.has(segment) }
+
+  last = route.last() else return []
+  earlier = forest(route[..route.size - 1])
+  if joins(earlier, last.from, last.to) { earlier } else { earlier + [last] }
+}
+
+// Every price on the map is less than the cap, so a cell never confuses one with "impossible".
+pub spec fn fits(trails: Trails, cap: Int) -> Bool { total(forest(trails.segments)) < cap }
+
+pub proof fn price_fits(trails: Trails, sites: [Place], cap: Int) {
+  require fits(trails, cap)
+
+  claim if price(trails, sites) is some(cost) { 0 <= cost < cap }
+
+  cheapest.price_is_paid(trails, sites)
+  if price(trails, sites) is not none {
+    spanning = forest(trails.segments)
+    joins_as_much(trails.segments)
+    pieces.no_line_divides(trails.segments, place => piece(spanning, place))
+    cheapest.price_is_least(trails, sites, spanning)
+  }
+}
+
+// A forest costs no more than the dearest segments do, one fewer than the places.
+pub proof fn costs_at_most_the_dearest(trails: Trails, costs: [Int], count: Int) {
+  require is_permutation(costs, trails.segments.map(segment => Int(segment.cost)))
+  require every j in 0..costs.size {
+    every i in 0..j { costs[i] <= costs[j] }
+  }
+
+  require count == max(trails.place_count - 1, 0)
+
+  claim total(forest(trails.segments)) <= costs[max(costs.size - count, 0)..].sum()
+
+  // Each segment costs at most the dearest that's left out, plus its own excess over that.
+  first = max(costs.size - count, 0)
+  prove every cost in costs { cost >= 0 }
+  level = if first == 0 { 0 } else { costs[first - 1] }
+  merges_pieces(trails.segments, trails.place_count)
+  prove forest(trails.segments).size <= count
+  pays_by_level(trails.segments, level)
+  prove trails.segments.sum(segment => max(segment.cost - level, 0))
+    == costs.sum(cost => max(cost - level, 0))
+  sum_bounds(costs[..first], cost => max(cost - level, 0), 0, 0)
+  excess_of_the_dear(costs[first..], level)
+  prove costs == costs[..first] + costs[first..]
+  prove forest(trails.segments).size * level <= (costs.size - first) * level
+}
+
+proof fn joins_as_much(route: [Segment]) {
+  claim every segment in route { joins(forest(route), segment.from, segment.to) }
+
+  if route.size > 0 {
+    earlier = route[..route.size - 1]
+    joins_as_much(earlier)
+    pieces.larger_route_joins_more(forest(earlier), forest(route))
+    pieces.ends_are_joined(forest(route))
+  }
+}
+
+// Counts the places that give their name to a piece.
+spec fn piece_count(route: [Segment], places: Size) -> Int {
+  claim result >= 0
+
+  if places == 0 { return 0 }
+  piece_count(route, places - 1) + Int(piece(route, places - 1) == places - 1)
+}
+
+proof fn merges_pieces(route: [Segment], places: Size) {
+  require every segment in route { segment.from < places and segment.to < places }
+
+  claim forest(route).size + piece_count(forest(route), places) == places
+  claim places == 0 or piece_count(forest(route), places) > 0
+
+  if route.last() is some(last) {
+    earlier = forest(route[..route.size - 1])
+    merges_pieces(route[..route.size - 1], places)
+    names_stay_on_the_map(earlier, places)
+    if not joins(earlier, last.from, last.to) { takes_one_name(earlier, last, places) }
+  } else {
+    all_are_apart(places)
+  }
+
+  if places > 0 {
+    names_stay_on_the_map(forest(route), places)
+    counts_a_name(forest(route), piece(forest(route), 0), places)
+  }
+}
+
+proof fn all_are_apart(places: Size) { claim piece_count([], places) == places }
+
+proof fn counts_a_name(route: [Segment], name: Place, places: Size) {
+  require name < places, piece(route, name) == name
+
+  claim piece_count(route, places) > 0
+}
+
+proof fn names_stay_on_the_map(route: [Segment], places: Size) {
+  require every segment in route { segment.from < places and segment.to < places }
+
+  claim every place: Place { (piece(route, place) < places) == (place < places) }
+  claim every place: Place { piece(route, piece(route, place)) == piece(route, place) }
+
+  pieces.no_line_divides(route, place => Int(place < places))
+  pieces.larger_route_joins_more(route, route)
+}
+
+proof fn takes_one_name(route: [Segment], added: Segment, places: Size) {
+  require not joins(route, added.from, added.to)
+
+  claim piece_count(route + [added], places)
+    == piece_count(route, places) - Int(piece(route, added.to) < places)
+
+  pieces.larger_route_joins_more(route, route)
+  prove (route + [added])[..route.size] == route
+  if places > 0 { takes_one_name(route, added, places - 1) }
+}
+
+proof fn pays_by_level(route: [Segment], level: Int) {
+  claim forest(route).size <= route.size
+  claim total(forest(route))
+    <= forest(route).size * level + route.sum(segment => max(segment.cost - level, 0))
+
+  if route.size > 0 { pays_by_level(route[..route.size - 1], level) }
+}
+
+proof fn excess_of_the_dear(costs: [Int], level: Int) {
+  require every cost in costs { cost >= level }
+
+  claim costs.sum(cost => max(cost - level, 0)) == costs.sum() - costs.size * level
+}
