@@ -71,6 +71,12 @@ pub proof fn adds_a_bit(subset: Size, added: Int) {
   }
 }
 
+pub proof fn stays_small(subset: Size, added: Int, count: Int) {
+  require 0 <= added < count <= max_bits, subset < 1 << count
+
+  claim 0 < subset | (1 << added) < 1 << count
+}
+
 pub proof fn holds_one_bit(only: Int) {
   require 0 <= only < max_bits
 

@@ -3,6 +3,7 @@
 import ./cheapest { price, total }
 import ./pieces { joins, piece }
 import ./trails { Place, Segment, Trails }
+import ./capped
 
 // Leaves out each segment that would close a loop.
 pub spec fn forest(route: [Segment]) -> [Segment] {
@@ -28,6 +29,32 @@ pub proof fn price_fits(trails: Trails, sites: [Place], cap: Int) {
     pieces.no_line_divides(trails.segments, place => piece(spanning, place))
     cheapest.price_is_least(trails, sites, spanning)
   }
+}
+
+// Sites can be connected just if each has a path to one of them.
+pub proof fn needs_every_path(trails: Trails, sites: [Place], root: Place, cap: u64) {
+  require fits(trails, cap), sites.has(root)
+
+  claim (price(trails, sites) is not none)
+    == every site in sites { capped.distance(trails, root, site, cap) < cap }
+
+  cheapest.price_is_paid(trails, sites)
+  prove every site in sites {
+    (capped.distance(trails, root, site, cap) < cap) == joins(trails.segments, root, site)
+  } by {
+    path_means_joined(trails, root, site, cap)
+  }
+}
+
+pub proof fn path_means_joined(trails: Trails, from: Place, to: Place, cap: u64) {
+  require fits(trails, cap)
+
+  claim (capped.distance(trails, from, to, cap) < cap) == joins(trails.segments, from, to)
+
+  capped.stops_at_cap(trails, [from, to], cap)
+  price_fits(trails, [from, to], cap)
+  cheapest.price_is_paid(trails, [from, to])
+  prove [from, to].has(from) and [from, to].has(to)
 }
 
 // A forest costs no more than the dearest segments do, one fewer than the places.

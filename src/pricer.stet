@@ -1,9 +1,9 @@
 // A table whose cells are the narrowest integers that the map's costs allow. Halving their width
 // halves the memory and about doubles the speed.
-import ./cheapest { lies_on }
+import ./cheapest { lies_on, price }
 import ./forest { fits }
 import ./network { Network }
-import ./subsets { Table }
+import ./subsets { Table, is_too_large }
 import ./trails { Place, Trails }
 
 pub type Pricer =
@@ -54,6 +54,8 @@ fn shared_bits(trails: Trails, cell_bytes: Int, shared_bytes: Size) -> Size {
 
 // Returns none if the sites can't be connected.
 pub fn Pricer.cost(edit self, sites: [Place]) -> Int? {
+  claim if succeeds { result == price(@trails(), sites) }
+  claim fails == is_too_large(@trails(), sites)
   claim @trails() == (old self).trails()
 
   match edit self {
@@ -71,6 +73,8 @@ pub fn Pricer.network(edit self, sites: [Place]) -> Network? {
   }
 
   claim if succeeds and result is some(found) { lies_on(@trails(), found.segments) }
+  claim if succeeds { result?.cost == price(@trails(), sites) }
+  claim fails == is_too_large(@trails(), sites)
   claim @trails() == (old self).trails()
 
   match edit self {

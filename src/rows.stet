@@ -1,7 +1,9 @@
 // Rows of costs with one cell for each place, and the vector loops that do nearly all the work.
 // A row is made of blocks of `lanes` cells, and a block is meant to be one 64-byte vector.
+import ./bitsets { has_several, max_bits, splits }
 import ./capped { distance }
 import ./floyd { direct, through }
+import ./branches { Fork, Ideal }
 import ./trails { Place, Trails }
 
 // An unsigned integer whose largest value stands for "can't be reached". Sums stop at that value,
@@ -166,19 +168,48 @@ simd fn allow_detours<T: Cell, lanes>(edit strip: [[T; lanes]], via: Place, lead
 
 // All the rows are in one flat list, and a row's number is a bitmask of sites.
 pub type Rows<T: Cell, lanes> {
-  places: Size,
+  pub readonly places: Size,
   blocks_per_row: Size,
   blocks: List<[T; lanes]>,
   joins: List<T>,  // scratch space for one row
 }
+  claim @blocks_per_row == @places.ceil_div(lanes) and @joins.size == @blocks_per_row * lanes
+  claim every method { @places == old @places }
+
+// The row's blocks, or none if the table isn't that large yet.
+pub spec fn Rows.row(self, subset: Size) -> [[T; lanes]] {
+  start = subset * @blocks_per_row
+  if start + @blocks_per_row <= @blocks.size { @blocks[start..start + @blocks_per_row] } else { [] }
+}
+
+// The row has the subset's true price at every place.
+pub spec fn is_exact<T: Cell, lanes>(row: [[T; lanes]], ideal: Ideal, subset: Size) -> Bool {
+  row.size == ideal.trails.place_count.ceil_div(lanes)
+    and every place in 0..ideal.trails.place_count {
+      row[place / lanes][place % lanes].exact() == ideal.cell(subset, place)
+    }
+}
+
+spec fn Rows.are_for(self, ideal: Ideal, distances: Distances<T, lanes>) -> Bool {
+  ideal.cap == cap<T>()
+    and ideal.trails.place_count == @places
+    and ideal.sites.size <= max_bits
+    and distances.are_of(ideal.trails)
+}
 
 pub fn Rows.new(places: Size) -> Rows<T, lanes> {
+  claim result.places == places
+
   blocks_per_row = places.ceil_div(lanes)
   joins = List.filled(blocks_per_row * lanes, T.infinity())
   Rows { places, blocks_per_row, blocks: [], joins }
 }
 
 pub fn Rows.grow_to(edit self, count: Size) {
+  claim every subset: Size {
+    (old self).row(subset).is_empty() or @row(subset) == (old self).row(subset)
+  }
+
   @blocks.grow_to(count * @blocks_per_row, [T.infinity(); lanes])
 }
 
@@ -187,12 +218,46 @@ pub inline fn Rows.get(self, subset: Size, place: Place) -> T {
 }
 
 // Fills the row of a subset that has just one site.
-pub fn Rows.fill_single(edit self, subset: Size, site: Place, distances: Distances<T, lanes>) {
-  for block, strip in distances.strips { @blocks[subset * @blocks_per_row + block] = strip[site] }
+pub fn Rows.fill_single(
+  edit self,
+  subset: Size,
+  site: Place,
+  distances: Distances<T, lanes>,
+  ideal: ProofOnly<Ideal>,
+) {
+  proved require @are_for(ideal, distances)
+  proved require every place: Place { ideal.cell(subset, place) == ideal.distance(site, place) }
+  claim is_exact<T, lanes>(@row(subset), ideal, subset)
+  claim every other: Size { other == subset or @row(other) == (old self).row(other) }
+
+  spec start = subset * @blocks_per_row
+  for block, strip in distances.strips {
+    invariant same_outside<T, lanes>(@blocks, old @blocks, start, start + block)
+    invariant block == 0 or (start + block <= @blocks.size and site < @places)
+    invariant every done in 0..block { @blocks[start + done] == distances.strips[done][site] }
+
+    @blocks[subset * @blocks_per_row + block] = strip[site]
+  }
+
+  proof other_rows_stay(old self, self, subset)
 }
 
 // Fills the row of a larger subset from those of its parts, which is the Dreyfus-Wagner step.
-pub simd fn Rows.fill_from_parts(edit self, subset: Size, distances: Distances<T, lanes>) {
+pub simd fn Rows.fill_from_parts(
+  edit self,
+  subset: Size,
+  distances: Distances<T, lanes>,
+  ideal: ProofOnly<Ideal>,
+) {
+  proved require @are_for(ideal, distances), has_several(subset), subset < 1 << max_bits
+  proved require every part in 1..subset {
+    if part & subset == part { is_exact<T, lanes>(@row(part), ideal, part) }
+  }
+
+  claim is_exact<T, lanes>(@row(subset), ideal, subset)
+  claim every other: Size { other == subset or @row(other) == (old self).row(other) }
+
+  spec places = @places
   stride = @blocks_per_row
   edit blocks = @blocks[..]
 
@@ -200,11 +265,43 @@ pub simd fn Rows.fill_from_parts(edit self, subset: Size, distances: Distances<T
   // lowest bit always stays in the other part, so that each split is tried once.
   movable = subset & (subset - 1)
   for block in 0..stride {
+    invariant @joins.size == stride * lanes
+    invariant every place in 0..min(block * lanes, places) {
+      is_best_join(ideal, subset, place, 0, @joins[place].exact())
+    }
+
     var best = [T.infinity(); lanes], part = movable
     while part != 0 {
+      invariant 0 <= part and part & movable == part
+      invariant every k in 0..lanes {
+        if block * lanes + k < places {
+          is_best_join(ideal, subset, block * lanes + k, part, best[k].exact())
+        }
+      }
+
+      prove splits(subset, part, subset ^ part) and 0 < part < subset and 0 < subset ^ part < subset
+      prove part & subset == part and (subset ^ part) & subset == subset ^ part
+      prove is_exact<T, lanes>((old self).row(part), ideal, part)
+      prove is_exact<T, lanes>((old self).row(subset ^ part), ideal, subset ^ part)
       one = blocks[part * stride + block]
       other = blocks[(subset ^ part) * stride + block]
+      prove every k in 0..lanes {
+        if block * lanes + k < places {
+          one[k].exact() == ideal.cell(part, block * lanes + k)
+            and other[k].exact() == ideal.cell(subset ^ part, block * lanes + k)
+        }
+      }
+
+      spec before = best
       for k in 0..lanes { best[k] = min(best[k], one[k].plus(other[k])) }
+      prove every k in 0..lanes {
+        if block * lanes + k < places {
+          is_best_join(ideal, subset, block * lanes + k, (part - 1) & movable, best[k].exact())
+        }
+      } by {
+        tries_a_part(ideal, subset, part, block * lanes + k, before[k].exact(), best[k].exact())
+      }
+
       part = (part - 1) & movable
     }
 
@@ -213,14 +310,127 @@ pub simd fn Rows.fill_from_parts(edit self, subset: Size, distances: Distances<T
 
   // Then let each place walk to whichever join is cheapest for it, which may be its own.
   joins = @joins[..@places]
+  spec start = subset * stride
   for block, strip in distances.strips {
+    invariant same_outside<T, lanes>(blocks, old @blocks, start, start + block)
+    invariant block == 0 or start + block <= blocks.size
+    invariant every end in 0..min(block * lanes, places) {
+      blocks[start + end / lanes][end % lanes].exact() == ideal.cell(subset, end)
+    }
+
     walks = strip[..joins.size]
     var best = [T.infinity(); lanes]
     for place, join in joins {
+      invariant every k in 0..lanes {
+        if block * lanes + k < places {
+          is_best_walk(ideal, subset, block * lanes + k, place, best[k].exact())
+        }
+      }
+
+      proof tries_a_fork(ideal, subset, place, join.exact())
       walk = walks[place]
       for k in 0..lanes { best[k] = min(best[k], join.plus(walk[k])) }
     }
 
+    prove every k in 0..lanes {
+      if block * lanes + k < places { best[k].exact() == ideal.cell(subset, block * lanes + k) }
+    } by {
+      best_walk_is_exact(ideal, subset, block * lanes + k, best[k].exact())
+    }
+
     blocks[subset * stride + block] = best
+  }
+
+  proof other_rows_stay(old self, self, subset)
+}
+
+spec fn same_outside<T: Cell, lanes>(
+  now: [[T; lanes]],
+  was: [[T; lanes]],
+  start: Int,
+  end: Int,
+) -> Bool {
+  now.size == was.size and every i in 0..now.size { start <= i < end or now[i] == was[i] }
+}
+
+proof fn other_rows_stay<T: Cell, lanes>(was: Rows<T, lanes>, now: Rows<T, lanes>, subset: Size) {
+  require now.places == was.places
+  require same_outside<T, lanes>(
+    now.blocks,
+    was.blocks,
+    subset * now.blocks_per_row,
+    (subset + 1) * now.blocks_per_row,
+  )
+
+  claim every other: Size { other == subset or now.row(other) == was.row(other) }
+}
+
+// The cost is that of a real join at the place, and none is cheaper that has a part above `next`.
+spec fn is_best_join(ideal: Ideal, subset: Size, place: Place, next: Int, cost: Int) -> Bool {
+  ideal.cell(subset, place) <= cost and every part: Size {
+    if part > next and part & (subset & (subset - 1)) == part {
+      cost <= ideal.cell(part, place) + ideal.cell(subset ^ part, place)
+    }
+  }
+}
+
+proof fn tries_a_part(
+  ideal: Ideal,
+  subset: Size,
+  part: Size,
+  place: Place,
+  before: Int,
+  after: Int,
+) {
+  require ideal.sites.size <= max_bits, part != 0, part & (subset & (subset - 1)) == part
+  require is_best_join(ideal, subset, place, part, before)
+  require after == min(before, ideal.cell(part, place) + ideal.cell(subset ^ part, place))
+
+  claim is_best_join(ideal, subset, place, (part - 1) & (subset & (subset - 1)), after)
+
+  branches.parts_can_join(ideal, subset, part, subset ^ part, place)
+  prove every other: Size {
+    if other < part and other & (subset & (subset - 1)) == other {
+      other <= (part - 1) & (subset & (subset - 1))
+    }
+  }
+}
+
+// The cost is that of a real branch, and none is cheaper that forks at one of the first places.
+spec fn is_best_walk(ideal: Ideal, subset: Size, end: Place, forks: Int, cost: Int) -> Bool {
+  ideal.cell(subset, end) <= cost <= ideal.cap and every fork: Fork {
+    if fork.place < forks and splits(subset, fork.one, fork.other) {
+      cost <= ideal.cost_by(fork, end)
+    }
+  }
+}
+
+proof fn tries_a_fork(ideal: Ideal, subset: Size, place: Place, join: Int) {
+  require is_best_join(ideal, subset, place, 0, join)
+
+  claim every end: Place { ideal.cell(subset, end) <= join + ideal.distance(place, end) } by {
+    branches.a_branch_can_walk(ideal, subset, place, end)
+  }
+
+  claim every fork: Fork {
+    if splits(subset, fork.one, fork.other) {
+      join <= ideal.cell(fork.one, place) + ideal.cell(fork.other, place)
+    }
+  } by {
+    prove subset ^ fork.one == fork.other and subset ^ fork.other == fork.one
+    prove fork.one & (subset & (subset - 1)) == fork.one
+      or fork.other & (subset & (subset - 1)) == fork.other
+  }
+}
+
+proof fn best_walk_is_exact(ideal: Ideal, subset: Size, end: Place, cost: Int) {
+  require ideal.sites.size <= max_bits, subset < 1 << max_bits, has_several(subset)
+  require end < ideal.trails.place_count,
+    is_best_walk(ideal, subset, end, ideal.trails.place_count, cost)
+
+  claim cost == ideal.cell(subset, end)
+
+  if ideal.cell(subset, end) < ideal.cap {
+    prove cost <= ideal.cost_by(ideal.best_fork(subset, end), end)
   }
 }

@@ -4,16 +4,23 @@
 //
 // A row is filled when a hand first needs it, and later hands reuse it. A deck may have more sites
 // than any table could cover, so when the bits run out, the table starts afresh.
-import ./cheapest { lies_on }
+import ./bitsets { max_bits, members }
+import ./cheapest { lies_on, price, same_sites }
 import ./forest { fits }
+import ./branches { Ideal }
 import ./network { Network }
-import ./rows { Cell, Distances, Rows, cap }
+import ./rows { Cell, Distances, Rows, cap, is_exact }
 import ./trails { Place, Segment, Trails }
+import ./capped
 
 // Each further site doubles the memory and triples the time, and this many already take minutes.
 pub const max_sites = 24
 
 pub data TooManySites { count: Int }
+
+pub spec fn is_too_large(trails: Trails, sites: [Place]) -> Bool {
+  sites.size > max_sites and price(trails, sites) is not none
+}
 
 type Subset = Size
 
@@ -28,7 +35,40 @@ pub type Table<T: Cell, lanes> {
 }
   claim every leading in @exits { lies_on(@trails, leading) }
   claim fits(@trails, cap<T>())
+  claim @distances.are_of(@trails) and @costs.places == @trails.place_count
+  claim @sites.size <= max_bits and @is_filled.size <= 1 << @sites.size
   claim every method { @trails == old @trails }
+
+  // Whichever hand filled a row, it and the rows of its subsets hold the true prices.
+  claim every subset, is_filled in @is_filled {
+    if is_filled {
+      has_exact_rows<T, lanes>(
+        @costs,
+        Ideal { trails: @trails, sites: @sites, cap: cap<T>() },
+        subset,
+      )
+    }
+  }
+
+spec fn has_exact_rows<T: Cell, lanes>(costs: Rows<T, lanes>, ideal: Ideal, subset: Size) -> Bool {
+  every part in 1..subset + 1 {
+    if part & subset == part { is_exact<T, lanes>(costs.row(part), ideal, part) }
+  }
+}
+
+spec fn keeps_exact_rows<T: Cell, lanes>(
+  was: Rows<T, lanes>,
+  now: Rows<T, lanes>,
+  ideal: Ideal,
+) -> Bool {
+  every subset: Size {
+    if is_exact<T, lanes>(was.row(subset), ideal, subset) {
+      is_exact<T, lanes>(now.row(subset), ideal, subset)
+    }
+  }
+}
+
+spec fn Table.ideal(self) -> Ideal { Ideal { trails: @trails, sites: @sites, cap: cap<T>() } }
 
 pub fn Table.new(trails: Trails, shared_bits: Size) -> Table<T, lanes> {
   proved require fits(trails, cap<T>())
@@ -47,6 +87,9 @@ pub fn Table.new(trails: Trails, shared_bits: Size) -> Table<T, lanes> {
 
 // Returns the cost of the cheapest network that connects the sites, or none if there isn't one.
 pub fn Table.cost(edit self, sites: [Place]) -> Int? {
+  claim if succeeds { result == price(@trails, sites) }
+  claim fails == is_too_large(@trails, sites)
+
   (subset, root) = try @solve(sites)
   @costs.get(subset, root).cost()
 }
@@ -58,6 +101,8 @@ pub fn Table.network(edit self, sites: [Place]) -> Network? {
   }
 
   claim if succeeds and result is some(found) { lies_on(@trails, found.segments) }
+  claim if succeeds { result?.cost == price(@trails, sites) }
+  claim fails == is_too_large(@trails, sites)
 
   (subset, root) = try @solve(sites)
   var route = List<Segment>()
@@ -71,25 +116,59 @@ pub fn Table.network(edit self, sites: [Place]) -> Network? {
 // site serves as the column, so it needs no bit, which saves two thirds of the work.
 fn Table.solve(edit self, sites: [Place]) -> (Subset, Place)? {
   require sites.size >= 2
+  claim if succeeds and result is none { price(@trails, sites) is none }
+  claim if succeeds and result is some((subset, root)) {
+    root < @trails.place_count
+      and is_exact<T, lanes>(@costs.row(subset), @ideal(), subset)
+      and price(@trails, sites) == @ideal().cell(subset, root)
+  }
+
+  claim fails == is_too_large(@trails, sites)
 
   root = sites[sites.size - 1]
+  proof forest.needs_every_path(@trails, sites, root, cap<T>())
   if sites.any(site => @distances.get(root, site) == T.infinity()) { return none }
   if sites.size > max_sites { fail TooManySites { count: sites.size } }
   subset = @assign_bits(sites[..sites.size - 1])
   @fill(subset)
+  proof {
+    prove sites == sites[..sites.size - 1] + [root]
+    branches.cell_is_of(@ideal(), subset, root, sites)
+    capped.stops_at_cap(@trails, sites, cap<T>())
+    forest.price_fits(@trails, sites, cap<T>())
+  }
+
   (subset, root)
 }
 
 fn Table.assign_bits(edit self, sites: [Place]) -> Subset {
+  claim (sites.is_empty() or result > 0) and result < @is_filled.size
+  claim same_sites(members(@sites, result), sites)
+
   new_count = sites.count(site => not @sites.has(site))
   if new_count > 0 and @sites.size + new_count > @shared_bits {
     @sites.clear()
     @is_filled.clear()
   }
 
+  spec kept = @sites
   var subset: Subset = 0
-  for site in sites {
+  proof bitsets.empty_holds_nothing()
+  for at, site in sites {
+    invariant kept.is_prefix_of(@sites)
+    invariant if @sites.size <= max_bits {
+      (at == 0 or subset > 0)
+        and subset < 1 << @sites.size
+        and same_sites(members(@sites, subset), sites[..at])
+    }
+
     bit = @sites.find(site) else @sites.size
+    proof if bit < max_bits and @sites.size <= max_bits {
+      bitsets.adds_a_bit(subset, bit)
+      bitsets.stays_small(subset, bit, max(@sites.size, bit + 1))
+      bitsets.small_has_no_high_bits(subset, @sites.size)
+    }
+
     if bit == @sites.size { @sites.push(site) }
     subset |= 1 << bit
   }
@@ -97,25 +176,54 @@ fn Table.assign_bits(edit self, sites: [Place]) -> Subset {
   // A new bit is always the highest, so the rows that are already filled keep their positions.
   @costs.grow_to(1 << @sites.size)
   @is_filled.grow_to(1 << @sites.size, false)
+  proof branches.later_sites_change_nothing(
+    Ideal { trails: @trails, sites: kept, cap: cap<T>() },
+    @sites,
+  )
   subset
 }
 
 // If a row is filled, so are the rows of all of its subsets.
 fn Table.fill(edit self, subset: Subset) {
+  proved require subset > 0
+  claim @sites == old @sites and @is_filled.size == old @is_filled.size
+  claim subset < @is_filled.size and @is_filled[subset]
+  claim keeps_exact_rows<T, lanes>(old @costs, @costs, @ideal())
+
   if @is_filled[subset] { return }
 
   if subset.is_power_of_two() {
-    @costs.fill_single(subset, @sites[subset.trailing_zeros()], @distances)
+    prove subset == 1 << subset.trailing_zeros()
+    proof branches.one_site_needs_a_path(@ideal(), subset.trailing_zeros())
+    @costs.fill_single(subset, @sites[subset.trailing_zeros()], @distances, proof_only(@ideal()))
   } else {
     var bits = subset
     while bits != 0 {
+      invariant bits & subset == bits
+        and @sites == old @sites
+        and @is_filled.size == old @is_filled.size
+      invariant keeps_exact_rows<T, lanes>(old @costs, @costs, @ideal())
+
+      invariant every part in 1..subset {
+        if part & subset == part and part | bits != subset {
+          is_exact<T, lanes>(@costs.row(part), @ideal(), part)
+        }
+      }
+
       higher = bits & (bits - 1)
       smaller = subset ^ bits ^ higher
       if not @is_filled[smaller] { @fill(smaller) }
+      prove has_exact_rows<T, lanes>(@costs, @ideal(), smaller)
+      prove every part in 1..subset {
+        if part & subset == part and part | higher != subset and part | bits == subset {
+          part & smaller == part and part <= smaller
+        }
+      }
+
       bits = higher
     }
 
-    @costs.fill_from_parts(subset, @distances)
+    @costs.fill_from_parts(subset, @distances, proof_only(@ideal()))
   }
 
   @is_filled[subset] = true

@@ -42,6 +42,20 @@ pub proof fn cell_is_of(ideal: Ideal, subset: Size, end: Place, sites: [Place]) 
   capped.grows(ideal.trails, ideal.branch(subset, end), sites, ideal.cap)
 }
 
+pub proof fn later_sites_change_nothing(ideal: Ideal, longer: [Place]) {
+  require ideal.sites.is_prefix_of(longer), longer.size <= max_bits
+
+  claim every subset in 0..1 << ideal.sites.size {
+    every end: Place {
+      Ideal { ..ideal, sites: longer }.cell(subset, end) == ideal.cell(subset, end)
+    }
+  } by {
+    bitsets.small_has_no_high_bits(subset, ideal.sites.size)
+    cell_is_a_price(ideal, subset, end)
+    cell_is_of(Ideal { ..ideal, sites: longer }, subset, end, ideal.branch(subset, end))
+  }
+}
+
 pub proof fn one_site_needs_a_path(ideal: Ideal, bit: Int) {
   require 0 <= bit < ideal.sites.size <= max_bits
 
