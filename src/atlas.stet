@@ -1,5 +1,10 @@
 // The cheapest path between each two places of a board, laid out for vector loops.
-import ./trails { Place, Trails }
+import ./cheapest { price }
+import ./floyd { direct, through }
+import ./forest { fits }
+import ./pieces { joins }
+import ./trails { Cost, Place, Trails }
+import ./capped
 
 // A place's number has to fit in a byte.
 pub const max_places = 256
@@ -24,24 +29,135 @@ pub type Atlas {
   flat_distances: List<u16>,  // the same again, which is quicker to read a cell at a time
   first_steps: List<u16>,
 }
+  // No price is mistaken for `unreachable`.
+  claim fits(@trails, unreachable - 1)
+  claim @blocks != 3 and @trails.place_count <= 64 * @blocks
+
+  // All three forms of the distances are those of the cheapest paths.
+  claim is_table_of(
+    @distances,
+    @blocks,
+    @trails.place_count,
+    (from, to) => shortest(@trails, from, to),
+  )
+  claim @narrow_distances.size == @distances.size and every i, block in @distances {
+    every k in 0..64 { @narrow_distances[i][k] == min(block[k], 255) }
+  }
+  claim @flat_distances.size == @trails.place_count * @blocks * 64
+  claim is_flat(@flat_distances, @distances)
+
+  // A first step stays on a cheapest path.
+  claim @first_steps.size == @flat_distances.size
+  claim every from in 0..@trails.place_count {
+    every to in 0..@blocks * 64 {
+      leads_on(
+        @trails,
+        from,
+        to,
+        @first_steps[from * @blocks * 64 + to],
+        shortest(@trails, from, to),
+      )
+    }
+  }
+
+// The cost of the cheapest path, or `unreachable`.
+pub spec fn shortest(trails: Trails, from: Place, to: Place) -> Int {
+  capped.distance(trails, from, to, unreachable)
+}
+
+pub spec fn is_table_of(
+  rows: [Block<u16>],
+  blocks: Blocks,
+  places: Size,
+  cost: fn(Place, Place) -> Int,
+) -> Bool {
+  rows.size == 64 * blocks * blocks and every from in 0..64 * blocks {
+    every to in 0..64 * blocks {
+      rows[from * blocks + to / 64][to % 64]
+        == if from < places { cost(from, to) } else { unreachable }
+    }
+  }
+}
+
+spec fn is_flat(cells: [u16], rows: [Block<u16>]) -> Bool {
+  cells.size <= rows.size * 64 and every i in 0..cells.size { cells[i] == rows[i / 64][i % 64] }
+}
+
+// A way that goes by this step costs no more than `cost`.
+spec fn leads_on(trails: Trails, from: Place, to: Place, step: Place, cost: Int) -> Bool {
+  from == to
+    or cost == unreachable
+    or shortest(trails, from, step) + shortest(trails, step, to) <= cost
+}
+
+spec fn steps_lead_on(
+  trails: Trails,
+  steps: [Block<u16>],
+  distances: [Block<u16>],
+  blocks: Blocks,
+) -> Bool {
+  steps.size == trails.place_count * blocks
+    and steps.size <= distances.size
+    and every from in 0..trails.place_count {
+      every to in 0..64 * blocks {
+        at = from * blocks + to / 64
+        leads_on(trails, from, to, steps[at][to % 64], distances[at][to % 64])
+      }
+    }
+}
 
 pub fn Atlas.new(take trails: Trails) -> Atlas {
   require trails.place_count <= max_places
+  proved require fits(trails, unreachable - 1)
+  claim result.trails == trails
 
   places = trails.place_count
   blocks: Blocks = if places <= 64 { 1 } else if places <= 128 { 2 } else { 4 }
   var distances = List.filled(64 * blocks * blocks, [unreachable; 64])
   var first_steps = List.filled(places * blocks, [u16(0); 64])
-  for place in 0..places { distances[place * blocks + place / 64][place % 64] = 0 }
-  for segment in trails.segments {
-    for (from, to) in [(segment.from, segment.to), (segment.to, segment.from)] {
-      edit distance = distances[from * blocks + to / 64][to % 64]
-      distance = min(distance, u16.of(segment.cost) else unreachable)
-      first_steps[from * blocks + to / 64][to % 64] = u16(to)
-    }
+  for place in 0..places {
+    invariant is_table_of(distances, blocks, places, (from, to) => if from == to < place {
+      0
+    } else {
+      unreachable
+    })
+
+    distances[place * blocks + place / 64][place % 64] = 0
   }
 
-  allow_detours(edit distances, edit first_steps, places, blocks)
+  for at, segment in trails.segments {
+    invariant is_table_of(
+      distances,
+      blocks,
+      places,
+      (from, to) => direct(trails.segments[..at], from, to, unreachable),
+    )
+    invariant steps_lead_on(trails, first_steps, distances, blocks)
+
+    proof capped.a_segment_is_a_path(trails, segment, unreachable)
+    add_step(
+      edit distances,
+      edit first_steps,
+      blocks,
+      segment.from,
+      segment.to,
+      segment.cost,
+      proof_only(trails),
+    )
+    add_step(
+      edit distances,
+      edit first_steps,
+      blocks,
+      segment.to,
+      segment.from,
+      segment.cost,
+      proof_only(trails),
+    )
+  }
+
+  proof floyd.starts(trails, unreachable)
+  allow_detours(edit distances, edit first_steps, places, blocks, proof_only(trails))
+  proof floyd.ends(trails, unreachable)
   Atlas {
     trails,
     blocks,
@@ -52,20 +168,96 @@ pub fn Atlas.new(take trails: Trails) -> Atlas {
   }
 }
 
+inline fn add_step(
+  edit distances: [Block<u16>],
+  edit first_steps: [Block<u16>],
+  blocks: Blocks,
+  from: Place,
+  to: Place,
+  cost: Cost,
+  trails: ProofOnly<Trails>,
+) {
+  proved require from < trails.place_count <= 64 * blocks, to < trails.place_count
+  proved require distances.size == 64 * blocks * blocks, shortest(trails, from, to) <= cost
+  proved require steps_lead_on(trails, first_steps, distances, blocks)
+  claim steps_lead_on(trails, first_steps, distances, blocks)
+  claim distances.size == old distances.size and every row in 0..64 * blocks {
+    every column in 0..64 * blocks {
+      was = (old distances)[row * blocks + column / 64][column % 64]
+      distances[row * blocks + column / 64][column % 64]
+        == if (row, column) == (from, to) { min(Int(was), Int(cost)) } else { was }
+    }
+  }
+
+  proof capped.one_place_is_free(trails, [to, to], to, unreachable)
+  proof capped.no_detour_is_shorter(
+    trails,
+    from,
+    first_steps[from * blocks + to / 64][to % 64],
+    to,
+    unreachable,
+  )
+  edit distance = distances[from * blocks + to / 64][to % 64]
+  distance = min(distance, u16.of(cost) else unreachable)
+  first_steps[from * blocks + to / 64][to % 64] = u16(to)
+  proof block_is_of_one_row(blocks, from, to / 64)
+  prove leads_on(trails, from, to, to, distances[from * blocks + to / 64][to % 64])
+}
+
 // This is the Floyd-Warshall method.
 simd fn allow_detours(
   edit distances: [Block<u16>],
   edit first_steps: [Block<u16>],
   places: Size,
-  blocks: Size,
+  blocks: Blocks,
+  trails: ProofOnly<Trails>,
 ) {
+  proved require places == trails.place_count <= 64 * blocks
+  proved require is_under_way(trails, distances, first_steps, blocks, 0, 0)
+  claim is_under_way(trails, distances, first_steps, blocks, places, 0)
+
   for via in 0..places {
+    invariant is_under_way(trails, distances, first_steps, blocks, via, 0)
+
+    proof floyd.takes_a_round(trails, via, unreachable)
     for from in 0..places {
+      invariant is_under_way(trails, distances, first_steps, blocks, via, from * 64 * blocks)
+
       lead = distances[from * blocks + via / 64][via % 64]
       if lead == unreachable { continue }
       first_step = first_steps[from * blocks + via / 64][via % 64]
+      proof goes_by_the_same_step(trails, via, from, first_step)
       for block in 0..blocks {
+        invariant is_under_way(
+          trails,
+          distances,
+          first_steps,
+          blocks,
+          via,
+          (from * blocks + block) * 64,
+        )
+
         onward = distances[via * blocks + block]
+        prove lead == through(trails, via, from, via, unreachable)
+        prove every k in 0..64 {
+          onward[k] == through(trails, via, via, block * 64 + k, unreachable)
+        }
+
+        prove every k in 0..64 {
+          distances[from * blocks + block][k]
+            == through(trails, via, from, block * 64 + k, unreachable)
+        }
+
+        prove every k in 0..64 {
+          leads_on(
+            trails,
+            from,
+            block * 64 + k,
+            first_steps[from * blocks + block][k],
+            distances[from * blocks + block][k],
+          )
+        }
+
         var best = distances[from * blocks + block], steps = first_steps[from * blocks + block]
         for k in 0..64 {
           detour = lead.saturating_add(onward[k])
@@ -73,6 +265,12 @@ simd fn allow_detours(
           best[k] = min(best[k], detour)
         }
 
+        prove every k in 0..64 {
+          best[k] == through(trails, via + 1, from, block * 64 + k, unreachable)
+        }
+
+        prove every k in 0..64 { leads_on(trails, from, block * 64 + k, steps[k], best[k]) }
+        proof block_is_of_one_row(blocks, from, block)
         distances[from * blocks + block] = best
         first_steps[from * blocks + block] = steps
       }
@@ -80,7 +278,56 @@ simd fn allow_detours(
   }
 }
 
+// Paths may pass through the first `vias` places, and in the first `done` cells through one more.
+spec fn is_under_way(
+  trails: Trails,
+  distances: [Block<u16>],
+  steps: [Block<u16>],
+  blocks: Blocks,
+  vias: Size,
+  done: Int,
+) -> Bool {
+  vias <= max_places
+    and steps_lead_on(trails, steps, distances, blocks)
+    and is_table_of(distances, blocks, trails.place_count, (from, to) => {
+      if from * blocks * 64 + to < done {
+        through(trails, vias + 1, from, to, unreachable)
+      } else {
+        through(trails, vias, from, to, unreachable)
+      }
+    })
+}
+
+proof fn block_is_of_one_row(blocks: Blocks, from: Place, block: Int) {
+  require 0 <= block < blocks
+
+  claim every row in 0..64 * blocks {
+    every column in 0..64 * blocks {
+      (row * blocks + column / 64 == from * blocks + block)
+        == (row == from and column / 64 == block)
+    }
+  }
+}
+
+proof fn goes_by_the_same_step(trails: Trails, via: Place, from: Place, step: Place) {
+  spec lead = through(trails, via, from, via, unreachable)
+
+  require lead < unreachable, leads_on(trails, from, via, step, lead)
+
+  claim every to: Place {
+    from == via
+      or leads_on(trails, from, to, step, lead + through(trails, via, via, to, unreachable))
+  } by {
+    floyd.is_a_path(trails, via, via, to, unreachable)
+    capped.no_detour_is_shorter(trails, step, via, to, unreachable)
+  }
+}
+
 simd fn narrowed(rows: [Block<u16>]) -> List<Block<u8>> {
+  claim result.size == rows.size and every i, block in rows {
+    every k in 0..64 { result[i][k] == min(block[k], 255) }
+  }
+
   var narrow = List.filled(rows.size, [u8(0); 64])
   for i, block in rows {
     for k in 0..64 { narrow[i][k] = u8(min(block[k], 255)) }
@@ -90,17 +337,31 @@ simd fn narrowed(rows: [Block<u16>]) -> List<Block<u8>> {
 }
 
 fn flattened(rows: [Block<u16>]) -> List<u16> {
+  claim result.size == rows.size * 64 and is_flat(result, rows)
+
   var cells = List<u16>()
   cells.reserve(rows.size * 64)
-  for block in rows { cells.extend(block) }
+  for i, block in rows {
+    invariant cells.size == i * 64 and is_flat(cells, rows)
+
+    cells.extend(block)
+  }
+
   cells
 }
 
 pub inline fn Atlas.distances_from(self, place: Place) -> [u16] {
+  claim place < @trails.place_count and result.size == @blocks * 64
+  claim every to, distance in result { distance == shortest(@trails, place, to) }
+
   @flat_distances.chunk(place, @blocks * 64)
 }
 
-pub inline fn Atlas.distance(self, from: Place, to: Place) -> u16 { @distances_from(from)[to] }
+pub inline fn Atlas.distance(self, from: Place, to: Place) -> u16 {
+  claim from < @trails.place_count and result == shortest(@trails, from, to)
+
+  @distances_from(from)[to]
+}
 
 // Names the piece of the map that holds all of the sites by its first place, or returns none if no
 // piece does. A hand is possible just if its cards are in one zone.

@@ -1,5 +1,6 @@
 // Finds the hands that cost least compared with their cards priced one by one.
 import ./atlas { Atlas }
+import ./forest { fits }
 import ./game { Card, Game }
 import ./hands { Hand }
 import ./lineup { Lineup }
@@ -87,6 +88,8 @@ fn keep_best(edit bargains: List<Bargain>, top: Int) {
 // Adding a card never makes a hand cheaper, so it adds at most its own cost to the saving. Hands
 // are built a card at a time, dearest first, and given up once they can't catch the best so far.
 fn best_by_search(game: Game, size: Size, top: Int) -> List<Bargain> {
+  proved require fits(game.trails, atlas.unreachable - 1)
+
   map = Atlas.new(game.trails)
   var zones = Map<Size, List<Size>>()
   for position, card in game.cards {

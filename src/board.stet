@@ -1,5 +1,6 @@
 // A map and a deck, ready for pricing hands with the pruned table.
-import ./atlas { Atlas }
+import ./atlas { Atlas, unreachable }
+import ./forest { fits }
 import ./game { Card }
 import ./lineup { Lineup }
 import ./trails { Place, Segment, Trails }
@@ -12,6 +13,9 @@ pub type Board {
 }
 
 pub fn Board.new(take trails: Trails, take deck: List<Card>) -> Board {
+  proved require fits(trails, unreachable - 1)
+  claim result.map.trails == trails and result.deck == deck
+
   map = Atlas.new(trails)
   zones = deck.map(card => map.zone_of(card.sites))
   is_one_zone = zones.all(zone => zone is not none and zone == zones[0])
@@ -19,6 +23,7 @@ pub fn Board.new(take trails: Trails, take deck: List<Card>) -> Board {
 }
 
 pub fn Board.without(self, segment: Segment) -> Board {
+  proof forest.fits_without(@map.trails, [segment.id], unreachable - 1)
   Board.new(@map.trails.without([segment.id]), @deck)
 }
 

@@ -15,7 +15,45 @@ pub spec fn forest(route: [Segment]) -> [Segment] {
 }
 
 // Every price on the map is less than the cap, so a cell never confuses one with "impossible".
-pub spec fn fits(trails: Trails, cap: Int) -> Bool { total(forest(trails.segments)) < cap }
+pub spec fn fits(trails: Trails, cap: Int) -> Bool {
+  opaque
+  any level: u32 { most_cost(trails, level) < cap }
+}
+
+// A forest has fewer segments than places, and each costs at most the level plus its own excess
+// over that. So for any level, no forest costs more than this.
+spec fn most_cost(trails: Trails, level: u32) -> Int {
+  max(trails.place_count - 1, 0) * level + excess(trails.segments, level)
+}
+
+spec fn excess(route: [Segment], level: Int) -> Int {
+  route.sum(segment => max(segment.cost - level, 0))
+}
+
+// Losing segments can make prices higher, but they still fit.
+pub proof fn fits_without(trails: Trails, blocked: [Size], cap: Int) {
+  require fits(trails, cap)
+
+  claim if trails.without(blocked) returns after { fits(after, cap) }
+
+  unfold fits(trails, cap)
+  if trails.without(blocked) returns after {
+    unfold fits(after, cap)
+    prove every level: u32 { most_cost(after, level) <= most_cost(trails, level) }
+  }
+}
+
+pub proof fn fits_wider(trails: Trails, cap: Int) {
+  require fits(trails, cap)
+
+  claim every wider: u64 {
+    if wider >= cap { fits(trails, wider) }
+  } by {
+    unfold fits(trails, wider)
+  }
+
+  unfold fits(trails, cap)
+}
 
 pub proof fn price_fits(trails: Trails, sites: [Place], cap: Int) {
   require fits(trails, cap)
@@ -25,6 +63,13 @@ pub proof fn price_fits(trails: Trails, sites: [Place], cap: Int) {
   cheapest.price_is_paid(trails, sites)
   if price(trails, sites) is not none {
     spanning = forest(trails.segments)
+    unfold fits(trails, cap)
+    merges_pieces(trails.segments, trails.place_count)
+    prove spanning.size <= max(trails.place_count - 1, 0)
+    prove every level: u32 { total(spanning) <= most_cost(trails, level) } by {
+      pays_by_level(trails.segments, level)
+    }
+
     joins_as_much(trails.segments)
     pieces.no_line_divides(trails.segments, place => piece(spanning, place))
     cheapest.price_is_least(trails, sites, spanning)
@@ -57,8 +102,8 @@ pub proof fn path_means_joined(trails: Trails, from: Place, to: Place, cap: u64)
   prove [from, to].has(from) and [from, to].has(to)
 }
 
-// A forest costs no more than the dearest segments do, one fewer than the places.
-pub proof fn costs_at_most_the_dearest(trails: Trails, costs: [Int], count: Int) {
+// No price is more than the dearest segments cost, one fewer than the places.
+pub proof fn dearest_are_a_limit(trails: Trails, costs: [Int], count: Int) {
   require is_permutation(costs, trails.segments.map(segment => Int(segment.cost)))
   require every j in 0..costs.size {
     every i in 0..j { costs[i] <= costs[j] }
@@ -66,21 +111,18 @@ pub proof fn costs_at_most_the_dearest(trails: Trails, costs: [Int], count: Int)
 
   require count == max(trails.place_count - 1, 0)
 
-  claim total(forest(trails.segments)) <= costs[max(costs.size - count, 0)..].sum()
+  claim fits(trails, costs[max(costs.size - count, 0)..].sum() + 1)
 
-  // Each segment costs at most the dearest that's left out, plus its own excess over that.
   first = max(costs.size - count, 0)
-  prove every cost in costs { cost >= 0 }
+  prove every cost in costs { 0 <= cost <= u32.max_value() }
   level = if first == 0 { 0 } else { costs[first - 1] }
-  merges_pieces(trails.segments, trails.place_count)
-  prove forest(trails.segments).size <= count
-  pays_by_level(trails.segments, level)
   prove trails.segments.sum(segment => max(segment.cost - level, 0))
     == costs.sum(cost => max(cost - level, 0))
   sum_bounds(costs[..first], cost => max(cost - level, 0), 0, 0)
   excess_of_the_dear(costs[first..], level)
   prove costs == costs[..first] + costs[first..]
-  prove forest(trails.segments).size * level <= (costs.size - first) * level
+  prove most_cost(trails, u32(level)) == costs[first..].sum()
+  unfold fits(trails, costs[first..].sum() + 1)
 }
 
 proof fn joins_as_much(route: [Segment]) {
@@ -154,8 +196,7 @@ proof fn takes_one_name(route: [Segment], added: Segment, places: Size) {
 
 proof fn pays_by_level(route: [Segment], level: Int) {
   claim forest(route).size <= route.size
-  claim total(forest(route))
-    <= forest(route).size * level + route.sum(segment => max(segment.cost - level, 0))
+  claim total(forest(route)) <= forest(route).size * level + excess(route, level)
 
   if route.size > 0 { pays_by_level(route[..route.size - 1], level) }
 }

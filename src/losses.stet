@@ -7,6 +7,7 @@ import ./pricer { Pricer }
 import ./prices { Prices }
 import ./survey { Estimate, Survey }
 import ./trails { Place, Segment, Trails }
+import ./forest
 
 // Each hand is counted as impossible or as dearer, or not at all. The extra costs are those of the
 // dearer hands alone, since an impossible one has no price.
@@ -90,6 +91,7 @@ fn Candidate.revise(edit self, take estimate: Estimate) {
 }
 
 fn outlook(prices: Prices, survey: Survey, segment: Segment) -> Outlook {
+  proof forest.fits_without(prices.board.map.trails, [segment.id], atlas.unreachable - 1)
   after = Atlas.new(prices.board.map.trails.without([segment.id]))
   if after.zone_of([segment.from, segment.to]) is not none {
     return :adds_at_most(survey.most_extra(after))

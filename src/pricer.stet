@@ -27,6 +27,7 @@ pub fn Pricer.new(trails: Trails, shared_bytes: Size = 64 << 20) -> Pricer {
   claim result.trails() == trails
 
   bound = cost_bound(trails)
+  proof forest.fits_wider(trails, bound + 1)
   if bound < u8.max_value() {
     :bits8(Table<u8, 64>.new(trails, shared_bits(trails, 1, shared_bytes)))
   } else if bound < u16.max_value() {
@@ -40,10 +41,10 @@ pub fn Pricer.new(trails: Trails, shared_bytes: Size = 64 << 20) -> Pricer {
 
 // No network without a loop costs more than this, since it has fewer segments than places.
 pub fn cost_bound(trails: Trails) -> Int {
-  claim fits(trails, result + 1)
+  claim result >= 0 and fits(trails, result + 1)
 
   costs = trails.segments.map(segment => Int(segment.cost)).sorted()
-  proof forest.costs_at_most_the_dearest(trails, costs, max(trails.place_count - 1, 0))
+  proof forest.dearest_are_a_limit(trails, costs, max(trails.place_count - 1, 0))
   costs.last_items(max(trails.place_count - 1, 0)).sum()
 }
 

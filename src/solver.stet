@@ -17,8 +17,9 @@ pub fn suits(game: Game, size: Size) -> Bool {
   // A hand with more cards than sites is mostly repeats, which the plain table does well.
   if game.trails.place_count > atlas.max_places or size > lineup.max_sites { return false }
   largest_cards = game.cards.map(card => card.sites.size).sorted().last_items(size).sum()
-  min(largest_cards, game.site_count()) <= lineup.max_sites
-    and pricer.cost_bound(game.trails) < unreachable - 1
+  bound = pricer.cost_bound(game.trails)
+  proof forest.fits_wider(game.trails, bound + 1)
+  min(largest_cards, game.site_count()) <= lineup.max_sites and bound < unreachable - 1
 }
 
 // Each lineup's sites have to be connected, here and below.
