@@ -1,8 +1,7 @@
 // The cheapest path between each two places of a board, laid out for vector loops.
-import ./cheapest { price }
 import ./floyd { direct, through }
 import ./forest { fits }
-import ./pieces { joins }
+import ./pieces { connects, joins }
 import ./trails { Cost, Place, Trails }
 import ./capped
 
@@ -363,9 +362,28 @@ pub inline fn Atlas.distance(self, from: Place, to: Place) -> u16 {
   @distances_from(from)[to]
 }
 
+// The zone is the first place that all of the sites are joined to, or none if they're apart.
+pub spec fn is_zone_of(trails: Trails, sites: [Place], zone: Place?) -> Bool {
+  first = zone else return not connects(trails.segments, sites)
+  not sites.is_empty()
+    and (every site in sites { joins(trails.segments, site, first) })
+    and (every earlier in 0..first { not joins(trails.segments, earlier, first) })
+}
+
 // Names the piece of the map that holds all of the sites by its first place, or returns none if no
 // piece does. A hand is possible just if its cards are in one zone.
 pub fn Atlas.zone_of(self, sites: [Place]) -> Place? {
+  claim is_zone_of(@trails, sites, result)
+
+  prove every from: Place {
+    every to: Place {
+      (shortest(@trails, from, to) < unreachable) == joins(@trails.segments, from, to)
+    }
+  } by {
+    forest.fits_wider(@trails, unreachable - 1)
+    forest.path_means_joined(@trails, from, to, unreachable)
+  }
+
   if sites.any(site => @distance(sites[0], site) == unreachable) { return none }
 
   var first: Place = 0

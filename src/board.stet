@@ -1,7 +1,9 @@
 // A map and a deck, ready for pricing hands with the pruned table.
-import ./atlas { Atlas, unreachable }
+import ./atlas { Atlas, is_zone_of, unreachable }
+import ./cheapest { price }
 import ./forest { fits }
 import ./game { Card }
+import ./hands { sites_on }
 import ./lineup { Lineup }
 import ./trails { Place, Segment, Trails }
 
@@ -11,6 +13,14 @@ pub type Board {
   pub readonly zones: List<Place?>,  // by card
   is_one_zone: Bool,
 }
+  claim @zones.size == @deck.size
+  claim every i, card in @deck { is_zone_of(@map.trails, card.sites, @zones[i]) }
+  claim if @is_one_zone {
+    every zone in @zones { zone is not none and zone == @zones[0] }
+  }
+
+// What the hand truly costs, or none if it's impossible.
+pub spec fn Board.price(self, hand: [Size]) -> Int? { price(@map.trails, sites_on(@deck, hand)) }
 
 pub fn Board.new(take trails: Trails, take deck: List<Card>) -> Board {
   proved require fits(trails, unreachable - 1)
@@ -23,12 +33,30 @@ pub fn Board.new(take trails: Trails, take deck: List<Card>) -> Board {
 }
 
 pub fn Board.without(self, segment: Segment) -> Board {
+  claim result.deck == @deck and result.map.trails == @map.trails.without([segment.id])
+
   proof forest.fits_without(@map.trails, [segment.id], unreachable - 1)
   Board.new(@map.trails.without([segment.id]), @deck)
 }
 
 pub inline fn Board.is_possible(self, hand: [Size]) -> Bool {
+  claim result == (@price(hand) is not none)
+
+  proof possible_means_one_zone(self, hand)
   @is_one_zone or hand.all(card => @zones[card] is not none and @zones[card] == @zones[hand[0]])
 }
 
 pub fn Board.lineup(self, hand: [Size]) -> Lineup { Lineup.of_hand(@map, @deck, hand) }
+
+pub proof fn possible_means_one_zone(board: Board, hand: [Size]) {
+  claim (board.price(hand) is not none) == every one in hand {
+    every other in hand {
+      if one < board.deck.size and other < board.deck.size {
+        board.zones[one] is not none and board.zones[one] == board.zones[other]
+      }
+    }
+  }
+
+  cheapest.price_is_paid(board.map.trails, sites_on(board.deck, hand))
+  prove every i, card in board.deck { board.zones[i] is none or card.sites.has(card.sites[0]) }
+}
