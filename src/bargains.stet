@@ -98,7 +98,7 @@ fn best_by_search(game: Game, size: Size, top: Int) -> List<Bargain> {
 
   var search = Search { size, top }
   for _, cards in zones {
-    alone = solver.costs(map, cards.map(card => Lineup.new(map, game.cards[card].sites)))
+    alone = solver.costs(map, cards.map(card => Lineup.of_hand(map, game.cards, [card])))
     offers = List.filled_by(cards.size, i => Offer { card: cards[i], alone: alone[i] })
     search.extend(map, game.cards, offers.sorted_by(offer => -offer.alone), Partial {})
   }

@@ -1,6 +1,6 @@
 // A map and a deck, ready for pricing hands with the pruned table.
 import ./atlas { Atlas, is_zone_of, unreachable }
-import ./cheapest { price }
+import ./cheapest { price, same_sites }
 import ./forest { fits }
 import ./game { Card }
 import ./hands { sites_on }
@@ -46,7 +46,14 @@ pub inline fn Board.is_possible(self, hand: [Size]) -> Bool {
   @is_one_zone or hand.all(card => @zones[card] is not none and @zones[card] == @zones[hand[0]])
 }
 
-pub fn Board.lineup(self, hand: [Size]) -> Lineup { Lineup.of_hand(@map, @deck, hand) }
+pub fn Board.lineup(self, hand: [Size]) -> Lineup {
+  claim result.is_on(@map.trails) and price(@map.trails, result.listed()) == @price(hand)
+  claim same_sites(result.listed(), sites_on(@deck, hand))
+
+  line = Lineup.of_hand(@map, @deck, hand)
+  proof cheapest.same_sites_cost_the_same(@map.trails, line.listed(), sites_on(@deck, hand))
+  line
+}
 
 pub proof fn possible_means_one_zone(board: Board, hand: [Size]) {
   claim (board.price(hand) is not none) == every one in hand {

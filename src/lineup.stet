@@ -1,8 +1,10 @@
 // A hand's sites in the order of their bits, and a quick ceiling on what any subset of them costs.
-import ./atlas { Atlas, Block, max_places, unreachable }
+import ./atlas { Atlas, Block, max_places, shortest, unreachable }
+import ./cheapest { same_sites }
 import ./game { Card }
+import ./hands { sites_on }
 import ./rows { Cell }
-import ./trails { Place }
+import ./trails { Place, Trails }
 
 // A subset has to fit in 16 bits.
 pub const max_sites = 16
@@ -12,25 +14,106 @@ pub const max_sites = 16
 // chain with these links has the same bottleneck between any two sites as their spanning tree has.
 pub data Lineup { size: Size, sites: [u8; max_sites], links: [u16; max_sites] }
 
+// The sites that are in use, as places.
+pub spec fn Lineup.listed(self) -> [Place] {
+  opaque
+
+  claim result.size == min(@size, max_sites)
+  claim every i in 0..result.size { result[i] == @sites[i] }
+
+  @sites[..min(@size, max_sites)].map(site => Size(site))
+}
+
+// Its sites are different places on the map, in the order of Prim's method.
+pub spec fn Lineup.is_on(self, trails: Trails) -> Bool {
+  2 <= @size <= max_sites
+    and are_different(@sites[..@size])
+    and (every i in 0..@size { @sites[i] < trails.place_count })
+    and (every i in 0..@size - 1 { is_link(trails, @sites[..@size], i, @links[i]) })
+    and @links[@size - 1] == unreachable
+}
+
+pub spec fn are_different<T: Exact>(sites: [T]) -> Bool {
+  every j in 0..sites.size {
+    every i in 0..j { not identical(sites[i], sites[j]) }
+  }
+}
+
+// The link is a path from its site to a later one, and is the cheapest way across that gap.
+pub spec fn is_link(trails: Trails, sites: [u8], at: Int, link: Int) -> Bool {
+  0 <= at < sites.size
+    and (any later in at + 1..sites.size { link == shortest(trails, sites[later], sites[at]) })
+    and every later in at + 1..sites.size {
+      every earlier in 0..at + 1 { link <= shortest(trails, sites[later], sites[earlier]) }
+    }
+}
+
+// The link is the cheapest path from the site to those that are `joined`, if there are any.
+spec fn is_nearest(trails: Trails, joined: [u8], site: u8, link: Int) -> Bool {
+  (every other in joined { link <= shortest(trails, other, site) })
+    and if joined.is_empty() {
+      link == unreachable
+    } else {
+      any other in joined { link == shortest(trails, other, site) }
+    }
+}
+
 // The most central site goes last. It's the root, and subsets that grow toward it stay small.
 pub fn Lineup.new(atlas: Atlas, places: [Place]) -> Lineup {
   require 2 <= places.size <= max_sites
+  proved require are_different(places)
+  claim result.is_on(atlas.trails) and same_sites(result.listed(), places)
 
+  spec trails = atlas.trails
+  spec size = places.size
   var sites = [u8(0); max_sites], links = [unreachable; max_sites]
   var central = Int.max_value()
   for i, place in places {
+    invariant every j in 0..i { sites[j] == places[j] and places[j] < trails.place_count }
+    invariant if i == 0 {
+      central == Int.max_value()
+    } else {
+      central >= 0 and central % max_sites < i
+    }
+
     sites[i] = u8(place)
     distances = atlas.distances_from(place)
     var squares = 0
-    for other in places { squares += Int(distances[other]) * distances[other] }
+    for other in places {
+      invariant squares >= 0
+
+      squares += Int(distances[other]) * distances[other]
+    }
+
     central = min(central, squares * max_sites + i)
   }
 
+  spec given = sites[..size]
   sites.swap(central % max_sites, places.size - 1)
   for joined in reverse 1..places.size {
+    invariant is_permutation(sites[..size], given) and links[size - 1] == unreachable
+    invariant every i in 0..joined - 1 {
+      is_nearest(trails, sites[joined..size], sites[i], links[i])
+    }
+
+    invariant every i in joined - 1..size - 1 { is_link(trails, sites[..size], i, links[i]) }
+
     distances = atlas.distances_from(Size(sites[joined]))
     var nearest = Int.max_value()
+    spec before = links
     for i in 0..joined {
+      invariant every j in i..max_sites { links[j] == before[j] }
+      invariant every j in 0..i { is_nearest(trails, sites[joined..size], sites[j], links[j]) }
+      invariant if i == 0 {
+        nearest == Int.max_value()
+      } else {
+        nearest >= 0
+          and nearest % max_sites < i
+          and links[nearest % max_sites] == nearest / max_sites
+      }
+
+      invariant every j in 0..i { nearest / max_sites <= links[j] }
+
       links[i] = min(links[i], distances[sites[i]])
       nearest = min(nearest, Int(links[i]) * max_sites + i)
     }
@@ -43,9 +126,18 @@ pub fn Lineup.new(atlas: Atlas, places: [Place]) -> Lineup {
 }
 
 pub fn Lineup.of_hand(atlas: Atlas, deck: [Card], hand: [Size]) -> Lineup {
+  // Its sites are those on the hand's cards, with none left out and none added.
+  claim result.is_on(atlas.trails) and same_sites(result.listed(), sites_on(deck, hand))
+
   var places = [Place(0); max_sites + 1], count = 0, is_seen = [false; max_places]
-  for card in hand {
-    for site in deck[card].sites {
+  for at, card in hand {
+    invariant 0 <= count <= places.size and has_seen(is_seen, places[..count])
+    invariant same_sites(places[..count], sites_on(deck, hand[..at]))
+
+    for i, site in deck[card].sites {
+      invariant 0 <= count <= places.size and has_seen(is_seen, places[..count])
+      invariant same_sites(places[..count], sites_on(deck, hand[..at]) + deck[card].sites[..i])
+
       places[count] = site
       count += Int(not is_seen[site])
       is_seen[site] = true
@@ -53,6 +145,10 @@ pub fn Lineup.of_hand(atlas: Atlas, deck: [Card], hand: [Size]) -> Lineup {
   }
 
   Lineup.new(atlas, places[..count])
+}
+
+spec fn has_seen(is_seen: [Bool], places: [Place]) -> Bool {
+  are_different(places) and every place, is_listed in is_seen { is_listed == places.has(place) }
 }
 
 pub inline fn Lineup.root(self) -> u8 { @sites[@size - 1] }
