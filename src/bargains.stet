@@ -44,10 +44,9 @@ fn best_of_pages(prices: Prices, top: Int, page_size: Size = 512) -> List<Bargai
     page_size,
     (first, end) => {
       costs = prices.costs(first, end)
-      var found = List<Bargain>(), position = -1
-      prices.deal.each_hand(first, end, hand => {
-        position += 1
-        together = Int(costs[position] else return)
+      var found = List<Bargain>()
+      prices.deal.each_hand(first, end, (number, hand) => {
+        together = Int(costs[number - first] else return)
         apart =
           hand.sum(card => Int(alone[card] else panic("a possible hand has only possible cards")))
         if together < apart { found.push(Bargain { hand: copy hand, together, apart }) }

@@ -10,6 +10,7 @@ import ./atlas { Atlas, Path, max_places, unreachable }
 import ./board { Board }
 import ./deal { Deal }
 import ./detours { Detours }
+import ./dictionary { is_hand }
 import ./lineup { Lineup }
 import ./networks { Networks }
 import ./solver { Solved }
@@ -22,12 +23,24 @@ const max_brackets = 1 << 23
 
 pub type Brackets { smaller: Deal?, deck_size: Size, pages: List<Page> }
 
+pub spec fn Brackets.are_for(self, deal: Deal) -> Bool {
+  smaller = @smaller else return true
+  @deck_size == smaller.deck_size == deal.deck_size and smaller.size + 1 == deal.size
+}
+
+pub spec fn Brackets.cover(self, hand: [Size]) -> Bool {
+  smaller = @smaller else return true
+  is_hand(0, smaller.deck_size, smaller.size + 1, hand)
+}
+
 // A page has a bracket for each of its smaller hands with each card. The smaller hands that were
 // priced are at `positions`, and the brackets of the others are unknown.
 type Page { brackets: List<Bracket>, positions: List<u8>, networks: Networks }
 
 // It knows nothing if there are too many smaller hands for it to pay, or to fit in memory.
 pub fn Brackets.new(board: Board, deal: Deal) -> Brackets {
+  claim result.are_for(deal)
+
   nothing = Brackets { smaller: none, deck_size: deal.deck_size, pages: [] }
   smaller = Deal.new(deal.deck_size, deal.size - 1) else return nothing
   if smaller.size == 0 or smaller.count > min(deal.count / 2, max_brackets / deal.deck_size) {
@@ -44,6 +57,10 @@ pub fn Brackets.new(board: Board, deal: Deal) -> Brackets {
 // Returns brackets for the board that's left after a loss. A smaller hand that can do without the
 // segment says little about the hands that can't, so it isn't priced again.
 pub fn Brackets.after_loss(self, after: Board, detours: Detours) -> Brackets {
+  claim every deal: Deal {
+    if @are_for(deal) { result.are_for(deal) }
+  }
+
   smaller = @smaller else return self
   pages = parallel.filled_by(@pages.size, page => {
     var wanted: u64 = 0
@@ -64,18 +81,18 @@ pub fn Brackets.after_loss(self, after: Board, detours: Detours) -> Brackets {
 
 // `wanted` has a bit for each position.
 fn Page.new(board: Board, smaller: Deal, first: Size, wanted: u64) -> Page {
-  var positions = List<u8>(), lineups = List<Lineup>(), position = 0
-  smaller.each_hand(first, min(first + page_size, smaller.count), hand => {
+  var positions = List<u8>(), lineups = List<Lineup>()
+  end = min(first + page_size, smaller.count)
+  smaller.each_hand(first, end, (number, hand) => {
+    position = number - first
     if (wanted >> position) & 1 == 1 and board.is_possible(hand) {
       positions.push(u8(position))
       lineups.push(board.lineup(hand))
     }
-
-    position += 1
   })
 
   solved = solver.networks_and_extensions(board.map, lineups)
-  var page = List.filled(position * board.deck.size, unknown)
+  var page = List.filled((end - first) * board.deck.size, unknown)
   var surroundings = Surroundings {}
   for i, at in positions {
     surroundings.measure(board.map, solved, i, lineups[i])
@@ -141,6 +158,8 @@ inline fn Surroundings.bracket(self, sites: [Size]) -> Bracket {
 
 // The hand has to be possible.
 pub inline fn Brackets.around(self, hand: [Size]) -> Bracket {
+  proved require @cover(hand)
+
   smaller = @smaller else return unknown
   var tightest = unknown
   smaller.each_remainder(hand, (number, card) => {
@@ -157,6 +176,8 @@ pub inline fn Brackets.around(self, hand: [Size]) -> Bracket {
 // Tries to make a cheapest network for a possible hand from that of a smaller one. If that works,
 // it leaves the network in `paths`, and returns its cost.
 pub fn Brackets.extend_network(self, board: Board, hand: [Size], edit paths: List<Path>) -> u16? {
+  proved require @cover(hand)
+
   tightest = @around(hand)
   if tightest.low != tightest.high { return none }
 

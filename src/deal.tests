@@ -8,7 +8,11 @@ test "any run of hands is dealt as the model deals it" {
     expect deal.count == all.size
     for first in 0..all.size {
       var dealt = List<Hand>()
-      deal.each_hand(first, all.size, hand => dealt.push(copy hand))
+      deal.each_hand(first, all.size, (number, hand) => {
+        expect number == first + dealt.size
+        dealt.push(copy hand)
+      })
+
       expect dealt == all[first..]
     }
   }

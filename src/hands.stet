@@ -1,5 +1,6 @@
 // Hands of cards. A hand is a list of positions in the deck.
 import ./cheapest { price }
+import ./dictionary { all_hands, is_hand, number_of, ways }
 import ./game { Card }
 import ./trails { Place, Trails }
 
@@ -59,24 +60,65 @@ pub fn sites_of(deck: [Card], hand: [Size]) -> List<Place> {
 // order share most of their cards, and so most of the table's rows.
 pub fn each_hand<E>(deck_size: Size, size: Size, visit: fn([Size]) fails E) {
   require 1 <= size <= deck_size
+  claim before hand_over(hand, _) {
+    all_hands(0, deck_size, size).get(hand_over.calls.size) == hand
+  }
+
+  claim if succeeds { hand_over.calls.size == ways(deck_size, size) }
 
   var hand: Hand = List.filled_by(size, card => card)
+  proof dictionary.run_comes_first(deck_size, 0, hand)
   loop {
-    visit(hand)
+    invariant is_hand(0, deck_size, size, hand)
+      and number_of(deck_size, hand) == hand_over.calls.size
+
+    proof dictionary.none_is_missing(deck_size, size, hand)
+    hand_over(hand, visit)
     if not advance(edit hand, deck_size) { return }
   }
 }
 
+// A claim can count this function's calls, but not a closure's.
+inline fn hand_over<E>(hand: [Size], visit: fn([Size]) fails E) { visit(hand) }
+
 // Moves on to the next hand in dictionary order, or returns false if this is the last.
 pub inline fn advance(edit hand: [Size], deck_size: Size) -> Bool {
+  proved require is_hand(0, deck_size, hand.size, hand)
+  claim is_hand(0, deck_size, old hand.size, hand)
+  claim if result {
+    number_of(deck_size, hand) == number_of(deck_size, old hand) + 1
+  }
+
+  claim result or number_of(deck_size, old hand) == ways(deck_size, hand.size) - 1
+
   // Advance the last card that has room to, and put the later ones right after it.
   var at = hand.size - 1
   while hand[at] == deck_size - hand.size + at {
+    invariant every i in at + 1..hand.size { hand[i] == deck_size - hand.size + i }
+
+    proof if at == 0 { dictionary.top_run_comes_last(deck_size, hand) }
     if at == 0 { return false }
     at -= 1
   }
 
+  proof {
+    dictionary.leaves_room(deck_size, hand, at)
+    dictionary.later_by_card(deck_size, hand, at)
+    dictionary.top_run_comes_last(deck_size, hand[at + 1..])
+  }
+
   hand[at] += 1
-  for later in at + 1..hand.size { hand[later] = hand[later - 1] + 1 }
+  for later in at + 1..hand.size {
+    invariant hand[..at] == (old hand)[..at]
+    invariant every i in at..later { hand[i] == (old hand)[at] + 1 + i - at }
+
+    hand[later] = hand[later - 1] + 1
+  }
+
+  proof {
+    dictionary.later_adds_up(deck_size, hand.size, hand, at)
+    dictionary.run_comes_first(deck_size, hand[at], hand[at..])
+  }
+
   true
 }

@@ -12,6 +12,7 @@ pub type Prices {
   pub readonly board: Board,
   pub readonly brackets: Brackets,
 }
+  claim @brackets.are_for(@deal) and @deal.deck_size == @board.deck.size
 
 // Returns none if the game needs the plain table, or is quicker with it.
 pub fn Prices.new(game: Game, size: Size) -> Prices? {
@@ -30,7 +31,7 @@ pub fn Prices.new(game: Game, size: Size) -> Prices? {
 // one.
 pub fn Prices.costs(self, first: Size, end: Size) -> List<u16?> {
   var costs = List<u16?>(), open = List<Size>(), lineups = List<Lineup>()
-  @deal.each_hand(first, end, hand => {
+  @deal.each_hand(first, end, (_, hand) => {
     if not @board.is_possible(hand) { return costs.push(none) }
 
     bracket = @brackets.around(hand)

@@ -60,8 +60,8 @@ pub fn all_hands<E>(game: Game, size: Size, add: fn([u8]) fails E, page_size: Si
 
 fn hand_lines(prices: Prices, first: Size, end: Size) -> List<u8> {
   costs = prices.costs(first, end)
-  var lines = List<u8>(), printed = 0, opening = List<u8>(), previous_card = -2
-  prices.deal.each_hand(first, end, held => {
+  var lines = List<u8>(), opening = List<u8>(), previous_card = -2
+  prices.deal.each_hand(first, end, (number, held) => {
     // While only the last card moves on, the line opens with the same names.
     last_card = held[held.size - 1]
     if last_card != previous_card + 1 {
@@ -73,12 +73,16 @@ fn hand_lines(prices: Prices, first: Size, end: Size) -> List<u8> {
       }
     }
 
-    if costs[printed] is some(cost) { lines.extend(padded(cost)) } else { lines.extend(impossible) }
+    if costs[number - first] is some(cost) {
+      lines.extend(padded(cost))
+    } else {
+      lines.extend(impossible)
+    }
+
     lines.extend(opening)
     lines.extend(prices.board.deck[last_card].name)
     lines.push('\n')
     previous_card = last_card
-    printed += 1
   })
 
   lines

@@ -36,9 +36,9 @@ pub fn Survey.new(prices: Prices, first: Size, end: Size) -> Survey {
 
 fn Page.new(prices: Prices, first: Size, end: Size) -> Page {
   var page = Page { first, end, positions: [], networks: Networks.new() }
-  var open = List<u16>(), lineups = List<Lineup>(), paths = List<Path>(), position = -1
-  prices.deal.each_hand(first, end, hand => {
-    position += 1
+  var open = List<u16>(), lineups = List<Lineup>(), paths = List<Path>()
+  prices.deal.each_hand(first, end, (number, hand) => {
+    position = number - first
     if not prices.board.is_possible(hand) { return }
 
     if prices.brackets.extend_network(prices.board, hand, edit paths) is some(cost) {
@@ -99,21 +99,22 @@ fn Survey.estimate_page(
   detours: Detours,
   brackets: Brackets,
 ) -> Estimate {
+  proved require brackets.are_for(@prices.deal)
+
   var known = [(u16(0), 0); page_size]
   for i, extra in detours.extras_of(page.networks) {
     known[page.positions[i]] = (page.networks.costs[i], extra)
   }
 
-  var estimate = Estimate.new(segment), position = -1
-  @prices.deal.each_hand(page.first, page.end, hand => {
-    position += 1
-    (cost_before, extra) = known[position]
+  var estimate = Estimate.new(segment)
+  @prices.deal.each_hand(page.first, page.end, (number, hand) => {
+    (cost_before, extra) = known[number - page.first]
     if extra == 0 { return }
 
     bracket = brackets.around(hand)
     most = min(Int(bracket.high), cost_before + extra)
     if most == max(bracket.low, cost_before) { return estimate.settled.count(cost_before, most) }
-    estimate.open.push(Open { offset: u32(page.first - @first + position), cost_before })
+    estimate.open.push(Open { offset: u32(number - @first), cost_before })
     estimate.most_open_extra += most - cost_before
   })
 

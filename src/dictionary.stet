@@ -1,0 +1,194 @@
+// The possible hands in dictionary order, and how to work out a hand's number in it. This is only
+// for claims.
+
+// It has `size` different cards, in rising order, from those in `first..end`.
+pub spec fn is_hand(first: Int, end: Int, size: Int, hand: [Size]) -> Bool {
+  hand.size == size
+    and (every card in hand { first <= card < end })
+    and (every j in 0..hand.size {
+      every i in 0..j { hand[i] < hand[j] }
+    })
+}
+
+// Those that have the first card come before those that don't.
+pub spec fn all_hands(first: Size, end: Size, size: Size) -> [List<Size>] {
+  opaque
+
+  decreases end - first
+  claim result.size == ways(end - first, size)
+  claim every hand in result { is_hand(first, end, size, hand) }
+
+  if size == 0 { return [[]] }
+  if first >= end { return [] }
+  all_hands(first + 1, end, size - 1).map(rest => [first] + rest) + all_hands(first + 1, end, size)
+}
+
+// The number of ways to choose some of the cards.
+pub spec fn ways(cards: Int, size: Int) -> Int {
+  decreases cards
+  claim result >= 0
+
+  if size <= 0 {
+    1
+  } else if cards <= 0 {
+    0
+  } else {
+    ways(cards - 1, size - 1) + ways(cards - 1, size)
+  }
+}
+
+// Counts the hands that come after all of those that open with these cards.
+pub spec fn later(end: Int, size: Int, opening: [Size]) -> Int {
+  claim result >= 0
+
+  card = opening.last() else return 0
+  later(end, size, opening[..opening.size - 1]) + ways(end - 1 - card, size - opening.size + 1)
+}
+
+pub spec fn number_of(end: Int, hand: [Size]) -> Int {
+  ways(end, hand.size) - 1 - later(end, hand.size, hand)
+}
+
+// Every possible hand is in the list, at its number.
+pub proof fn none_is_missing(end: Size, size: Size, hand: [Size]) {
+  require is_hand(0, end, size, hand)
+
+  claim 0 <= number_of(end, hand) < ways(end, size)
+  claim all_hands(0, end, size)[number_of(end, hand)] == hand
+
+  is_listed(0, end, size, hand)
+}
+
+pub spec fn comes_before(one: [Size], other: [Size]) -> Bool {
+  one.size > 0
+    and other.size > 0
+    and (one[0] < other[0] or (one[0] == other[0] and comes_before(one[1..], other[1..])))
+}
+
+// The list is in dictionary order, and has no hand twice.
+pub proof fn is_in_order(first: Size, end: Size, size: Size, i: Int, j: Int) {
+  require 0 <= i < j < ways(end - first, size)
+  decreases end - first
+
+  claim comes_before(all_hands(first, end, size)[i], all_hands(first, end, size)[j])
+  claim all_hands(first, end, size)[i] != all_hands(first, end, size)[j]
+
+  unfold all_hands(first, end, size)
+  hands = all_hands(first, end, size)
+  with_first = ways(end - first - 1, size - 1)
+  if j < with_first {
+    is_in_order(first + 1, end, size - 1, i, j)
+    prove hands[i][1..] == all_hands(first + 1, end, size - 1)[i]
+    prove hands[j][1..] == all_hands(first + 1, end, size - 1)[j]
+  } else if i >= with_first {
+    is_in_order(first + 1, end, size, i - with_first, j - with_first)
+  } else {
+    prove hands[j] == all_hands(first + 1, end, size)[j - with_first]
+    prove hands[i][0] == first < hands[j][0]
+  }
+}
+
+pub proof fn has_its_number(end: Size, size: Size, number: Int) {
+  require 0 <= number < ways(end, size)
+
+  claim number_of(end, all_hands(0, end, size)[number]) == number
+
+  hand = all_hands(0, end, size)[number]
+  none_is_missing(end, size, hand)
+  found = number_of(end, hand)
+  if found != number {
+    is_in_order(0, end, size, min(found, number), max(found, number))
+  }
+}
+
+proof fn is_listed(first: Size, end: Size, size: Size, hand: [Size]) {
+  require is_hand(first, end, size, hand)
+  decreases end - first
+
+  claim later(end, size, hand) < ways(end - first, size)
+  claim all_hands(first, end, size)[ways(end - first, size) - 1 - later(end, size, hand)] == hand
+
+  unfold all_hands(first, end, size)
+  if size > 0 and hand[0] == first {
+    is_listed(first + 1, end, size - 1, hand[1..])
+    later_adds_up(end, size, hand, 1)
+    prove later(end, size, hand[..1]) == ways(end - 1 - first, size)
+    prove hand == [first] + hand[1..]
+  } else if size > 0 {
+    is_listed(first + 1, end, size, hand)
+  }
+}
+
+pub proof fn later_adds_up(end: Int, size: Int, cards: [Size], at: Int) {
+  require 0 <= at <= cards.size
+
+  claim later(end, size, cards)
+    == later(end, size, cards[..at]) + later(end, size - at, cards[at..])
+
+  if at < cards.size { later_adds_up(end, size, cards[..cards.size - 1], at) }
+}
+
+pub proof fn later_by_card(end: Int, hand: [Size], at: Int) {
+  require 0 <= at < hand.size
+
+  claim later(end, hand.size, hand)
+    == later(end, hand.size, hand[..at])
+      + ways(end - 1 - hand[at], hand.size - at)
+      + later(end, hand.size - at - 1, hand[at + 1..])
+
+  later_adds_up(end, hand.size, hand, at + 1)
+}
+
+pub proof fn more_cards_more_ways(fewer: Int, more: Int, size: Int) {
+  require fewer <= more
+  decreases more - fewer
+
+  claim ways(fewer, size) <= ways(more, size)
+
+  if fewer < more { more_cards_more_ways(fewer, more - 1, size) }
+}
+
+proof fn too_few_cards(cards: Int, size: Int) {
+  require 0 <= cards < size
+
+  claim ways(cards, size) == 0
+
+  if cards > 0 {
+    too_few_cards(cards - 1, size - 1)
+    too_few_cards(cards - 1, size)
+  }
+}
+
+// A run of neighboring cards is the first hand that opens with its lowest.
+pub proof fn run_comes_first(end: Int, first: Int, run: [Size]) {
+  require first + run.size <= end, every i, card in run { card == first + i }
+
+  claim later(end, run.size, run) == ways(end - first, run.size) - 1
+
+  if run.size > 0 {
+    run_comes_first(end, first + 1, run[1..])
+    later_by_card(end, run, 0)
+  }
+}
+
+// And the run of the highest cards is the last hand.
+pub proof fn top_run_comes_last(end: Int, run: [Size]) {
+  require run.size <= end, every i, card in run { card == end - run.size + i }
+
+  claim later(end, run.size, run) == 0
+
+  if run.size > 0 {
+    top_run_comes_last(end, run[1..])
+    later_by_card(end, run, 0)
+    too_few_cards(run.size - 1, run.size)
+  }
+}
+
+pub proof fn leaves_room(end: Int, hand: [Size], at: Int) {
+  require is_hand(0, end, hand.size, hand), 0 <= at < hand.size
+  decreases hand.size - at
+
+  claim hand[at] <= end - hand.size + at
+
+  if at + 1 < hand.size { leaves_room(end, hand, at + 1) }
+}
