@@ -1,9 +1,11 @@
 // A hand's sites in the order of their bits, and a quick ceiling on what any subset of them costs.
 import ./atlas { Atlas, Block, max_places, shortest, unreachable }
+import ./bitsets { holds }
+import ./chain
 import ./cheapest { same_sites }
 import ./game { Card }
 import ./hands { sites_on }
-import ./rows { Cell }
+import ./rows { Cell, cap }
 import ./trails { Place, Trails }
 
 // A subset has to fit in 16 bits.
@@ -23,6 +25,8 @@ pub spec fn Lineup.listed(self) -> [Place] {
 
   @sites[..min(@size, max_sites)].map(site => Size(site))
 }
+
+pub spec fn Lineup.link(self, at: Int) -> Int { @links.get(at) else unreachable }
 
 // Its sites are different places on the map, in the order of Prim's method.
 pub spec fn Lineup.is_on(self, trails: Trails) -> Bool {
@@ -167,10 +171,20 @@ pub inline fn Lineup.fill_ceilings<T: Cell>(
   edit ceilings: [Block<T>],
   edit dearest: [Block<T>],
 ) {
+  proved require bits <= max_sites, cap<T>() <= unreachable
+  claim are_ceilings<T>(ceilings, self, bits)
+
   var paid = [T.from_cost(0); 64], held = [T.infinity(); 64]
   for bit in 0..6 {
+    invariant is_folded<T>(paid, held, self, 0, bit)
+
     link = T.capped(@links[bit])
     for k in 0..64 {
+      invariant every j in 0..64 {
+        follows<T>(paid[j], held[j], self, j, if j < k { bit + 1 } else { bit })
+      }
+
+      proof unfold holds(k, bit)
       open = if (k >> bit) & 1 == 1 { held[k] } else { T.from_cost(0) }
       paid[k] = paid[k].plus(min(open, link))
       held[k] = max(open, link)
@@ -179,10 +193,28 @@ pub inline fn Lineup.fill_ceilings<T: Cell>(
 
   ceilings[0] = paid
   dearest[0] = held
+  spec var folded = 6
   for bit in 6..bits {
+    invariant folded == bit
+    invariant 1 << (bit - 6) <= min(ceilings.size, dearest.size)
+      and every block in 0..1 << (bit - 6) {
+        is_folded<T>(ceilings[block], dearest[block], self, block, bit)
+      }
+
     link = T.capped(@links[bit])
     half = 1 << (bit - 6)
     for block in 0..half {
+      invariant half + block <= min(ceilings.size, dearest.size) and every at in 0..half + block {
+        is_folded<T>(
+          ceilings[at],
+          dearest[at],
+          self,
+          at,
+          if block <= at < half { bit } else { bit + 1 },
+        )
+      }
+
+      proof differs_by_one_bit(self, block, bit)
       paid = ceilings[block]
       held = dearest[block]
       for k in 0..64 {
@@ -190,13 +222,78 @@ pub inline fn Lineup.fill_ceilings<T: Cell>(
         held[k] = max(held[k], link)
       }
 
+      prove is_folded<T>(paid, held, self, half + block, bit + 1)
+      prove is_folded<T>(ceilings[block], [link; 64], self, block, bit + 1)
       ceilings[half + block] = paid
       dearest[half + block] = held
       dearest[block] = [link; 64]
     }
+
+    spec folded += 1
   }
 
-  for edit block in ceilings[..(1 << bits).ceil_div(64)] {
-    for k in 0..64 { block[k] = min(block[k], T.largest()) }
+  prove every subset in 0..1 << bits {
+    ceilings[subset / 64][subset % 64].exact() == min(chain.ceiling(self, subset), Int(cap<T>()))
+  } by {
+    chain.later_links_are_free(self, subset, bits, folded)
+    chain.later_links_are_free(self, subset, bits, max_sites)
+  }
+
+  spec uncapped = ceilings
+  for at, edit block in ceilings[..(1 << bits).ceil_div(64)] {
+    invariant ceilings.size == uncapped.size and every i in 0..ceilings.size {
+      every k in 0..64 {
+        ceilings[i][k] == if i < at { min(uncapped[i][k], T.largest()) } else { uncapped[i][k] }
+      }
+    }
+
+    for k in 0..64 {
+      invariant every j in 0..64 {
+        block[j] == if j < k { min(uncapped[at][j], T.largest()) } else { uncapped[at][j] }
+      }
+
+      block[k] = min(block[k], T.largest())
+    }
+  }
+}
+
+pub spec fn are_ceilings<T: Cell>(ceilings: [Block<T>], line: Lineup, bits: Size) -> Bool {
+  bits <= max_sites and 1 << bits <= ceilings.size * 64 and every subset in 0..1 << bits {
+    ceilings[subset / 64][subset % 64].exact() == min(chain.ceiling(line, subset), cap<T>() - 1)
+  }
+}
+
+// A block's cells have been through the first `count` links.
+spec fn is_folded<T: Cell>(
+  paid: Block<T>,
+  held: Block<T>,
+  line: Lineup,
+  block: Int,
+  count: Int,
+) -> Bool {
+  0 <= block < 1024
+    and every k in 0..64 { follows<T>(paid[k], held[k], line, block * 64 + k, count) }
+}
+
+spec fn follows<T: Cell>(paid: T, held: T, line: Lineup, subset: Size, count: Int) -> Bool {
+  paid.exact() == min(chain.paid(line, subset, count), Int(cap<T>()))
+    and held.exact() == min(chain.held(line, subset, count), Int(cap<T>()))
+}
+
+proof fn differs_by_one_bit(line: Lineup, block: Int, bit: Int) {
+  require 6 <= bit < max_sites, 0 <= block < 1 << (bit - 6)
+
+  claim every k in 0..64 {
+    (low, high) = (block * 64 + k, ((1 << (bit - 6)) + block) * 64 + k)
+    not holds(low, bit)
+      and holds(high, bit)
+      and chain.paid(line, low, bit) == chain.paid(line, high, bit)
+      and chain.held(line, low, bit) == chain.held(line, high, bit)
+  } by {
+    low = block * 64 + k
+    prove low < 1 << bit and ((1 << (bit - 6)) + block) * 64 + k == low | (1 << bit)
+    bitsets.small_has_no_high_bits(low, bit)
+    bitsets.adds_a_bit(low, bit)
+    chain.ignores_later_bits(line, low, low | (1 << bit), bit)
   }
 }

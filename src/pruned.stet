@@ -56,6 +56,7 @@ pub simd fn Pruned.add_costs(self, edit costs: List<Block<u16>>) {
 // for the root. After a failure, the table can't be used again.
 pub simd fn Pruned.fill(edit self, distances: [Block<T>], lineup: Lineup, bits: Size) {
   require distances.size == 64 * blocks * blocks, lineup.size - 1 <= bits <= lineup.size
+  require lineup.size <= max_sites
 
   if 1 << bits > @rows.size { @make_room(1 << bits) }
   @whole = u16((1 << bits) - 1)
