@@ -104,3 +104,31 @@ pub proof fn small_has_no_high_bits(subset: Size, count: Int) {
 
   claim every bit in count..max_bits { not holds(subset, bit) } by { unfold holds(subset, bit) }
 }
+
+// The number of sites in a subset of at most 16.
+pub spec fn level(subset: Size) -> Int {
+  opaque
+
+  claim 0 <= result <= 16
+
+  u16.wrap(subset).count_ones()
+}
+
+pub proof fn level_counts_sites(subset: Size) {
+  require subset < 1 << 16
+
+  claim level(subset) == u16(subset).count_ones()
+  claim (level(subset) == 0) == (subset == 0) and (level(subset) > 1) == has_several(subset)
+
+  unfold level(subset)
+}
+
+pub proof fn levels_add_up(whole: Size, one: Size, other: Size) {
+  require whole < 1 << 16, splits(whole, one, other)
+
+  claim level(whole) == level(one) + level(other) and level(one) > 0 and level(other) > 0
+
+  unfold level(whole)
+  unfold level(one)
+  unfold level(other)
+}
