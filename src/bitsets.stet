@@ -31,6 +31,20 @@ pub spec fn members(sites: [Place], subset: Size) -> [Place] {
   members(sites[..sites.size - 1], subset) + if holds(subset, sites.size - 1) { [last] } else { [] }
 }
 
+// The sites that aren't in the subset.
+pub spec fn outsiders(sites: [Place], subset: Size) -> [Place] {
+  opaque
+
+  claim every bit in 0..sites.size { holds(subset, bit) or result.has(sites[bit]) }
+  claim every site in result {
+    any bit in 0..sites.size { not holds(subset, bit) and sites[bit] == site }
+  }
+
+  last = sites.last() else return []
+  outsiders(sites[..sites.size - 1], subset)
+    + if holds(subset, sites.size - 1) { [] } else { [last] }
+}
+
 // Those of the subset's first `count` bits that are wanted.
 pub spec fn picked(subset: Size, count: Int, is_wanted: fn(Int) -> Bool) -> Size {
   opaque
@@ -57,6 +71,14 @@ pub spec fn picked(subset: Size, count: Int, is_wanted: fn(Int) -> Bool) -> Size
 
 pub proof fn empty_holds_nothing() {
   claim every bit: Int { not holds(0, bit) } by { unfold holds(0, bit) }
+}
+
+pub proof fn full_holds_every_bit(count: Int) {
+  require 0 <= count <= max_bits
+
+  claim every bit in 0..max_bits { holds((1 << count) - 1, bit) == (bit < count) } by {
+    unfold holds((1 << count) - 1, bit)
+  }
 }
 
 pub proof fn adds_a_bit(subset: Size, added: Int) {
