@@ -35,8 +35,76 @@ pub type Ledger<blocks> {
   pub readonly count: Size,
   pub readonly split_count: Int,
 }
+  claim @count <= max_subsets and 1 <= @split_count <= max_splits
+  claim every at in 0..@count { @groups[at / 32].subsets[at % 32] == @subsets[at] }
+  claim every count in @waiting_counts { count <= max_per_level }
+
+// The subsets whose rows are finished.
+pub spec fn Ledger.listed(self) -> [Subset] { @subsets[..@count] }
+
+// The subsets that have waited at a level, whether or not they're finished since.
+pub spec fn Ledger.arrivals(self, level: Int) -> [Subset] {
+  if 0 <= level <= max_sites { @waiting[level][..@waiting_counts[level]] } else { [] }
+}
+
+pub spec fn Ledger.reaches(self, at: Int, place: Int) -> Bool {
+  0 <= at < @count
+    and 0 <= place < 64 * blocks
+    and has_bit32(@groups[at / 32].reaches[place / 32][at % 32], place % 32)
+}
+
+// The subsets at these positions share a place, but no site.
+pub spec fn Ledger.can_join(self, at: Int, other: Int) -> Bool {
+  0 <= other < at < @count
+    and @subsets[at] & @subsets[other] == 0
+    and any place in 0..64 * blocks { @reaches(at, place) and @reaches(other, place) }
+}
+
+pub spec fn Ledger.parts_of(self, split: Int) -> (Subset, Subset) {
+  entry = @splits.get(split) else 0
+  (u16(entry >> 16), @subsets[entry % max_subsets])
+}
+
+// One part is a subset from `start` on, and the other is a finished one that shares no site with
+// it.
+pub spec fn Ledger.is_split_from(self, start: Int, parts: (Subset, Subset)) -> Bool {
+  0 <= start <= @count
+    and @listed()[start..].has(parts.0)
+    and @listed().has(parts.1)
+    and parts.0 & parts.1 == 0
+}
+
+// The number that stands for a split in `splits`.
+spec fn Ledger.entry(self, at: Int, other: Int) -> Int {
+  Int(@subsets.get(at) else 0) * 0x1_0000 + other
+}
+
+// These splits pair subsets from `start` on with their partners. They cover those before `next`,
+// and that one's partners before `next_partner`.
+spec fn Ledger.lists_splits(
+  self,
+  entries: [u32],
+  start: Int,
+  partners_end: Int,
+  next: Int,
+  next_partner: Int,
+) -> Bool {
+  (every entry in entries { @is_entry_from(start, entry) }) and every at in start..next + 1 {
+    every other in 0..partners_end {
+      if (at < next or other < next_partner) and @can_join(at, other) {
+        any entry in entries { entry == @entry(at, other) }
+      }
+    }
+  }
+}
+
+spec fn Ledger.is_entry_from(self, start: Int, entry: u32) -> Bool {
+  @is_split_from(start, (u16(entry >> 16), @subsets[entry % max_subsets]))
+}
 
 pub fn Ledger.new() -> Box<Ledger<blocks>> {
+  claim result.value.count == 0
+
   Box.of(Ledger {
     groups: [Group { reaches: [[0; 32]; 2 * blocks], subsets: [0; 32] }; max_subsets / 32],
     waiting: [[0; max_per_level]; max_sites + 1],
@@ -49,10 +117,19 @@ pub fn Ledger.new() -> Box<Ledger<blocks>> {
   })
 }
 
-pub inline fn Ledger.finished(self) -> [Subset] { @subsets[..@count] }
+pub inline fn Ledger.finished(self) -> [Subset] {
+  claim result == @listed()
+
+  @subsets[..@count]
+}
 
 // Begins a hand, with its single sites waiting.
 pub inline fn Ledger.restart(edit self, bits: Size) {
+  proved require bits <= max_sites
+  claim @count == 0 and @arrivals(1).size == bits
+  claim every bit, subset in @arrivals(1) { subset == 1 << bit }
+  claim every level: Int { level == 1 or @arrivals(level).is_empty() }
+
   @count = 0
   @split_count = 1
   @waiting_counts = [0; max_sites + 1]
@@ -60,51 +137,124 @@ pub inline fn Ledger.restart(edit self, bits: Size) {
   for bit in 0..max_sites { @waiting[1][bit] = u16(1) << bit }
 }
 
-// Has `finish` work out the row of each subset that waits at the level, and return its reach.
-pub inline fn Ledger.finish_level(edit self, level: Size, finish: fn(Subset) -> [u64; blocks]) {
-  start = @count
+// Returns the number of subsets that wait at the level, if there's room to finish them.
+pub inline fn Ledger.open_level(self, level: Size) -> Size {
+  claim if succeeds { result == @arrivals(level).size and @has_room(result) }
+
   arrivals = Size(@waiting_counts[level])
-  if start + arrivals > max_subsets { fail Crowded {} }
-  for i in 0..arrivals {
-    subset = @waiting[level][i]
-    reach = finish(subset)
-    at = start + i
-    @subsets[at] = subset
-    edit group = @groups[at / 32]
-    group.subsets[at % 32] = subset
-    for block in 0..blocks {
-      group.reaches[2 * block][at % 32] = u32.wrap(reach[block])
-      group.reaches[2 * block + 1][at % 32] = u32(reach[block] >> 32)
+  if @count + arrivals > max_subsets { fail Crowded {} }
+  arrivals
+}
+
+pub spec fn Ledger.has_room(self, more: Int) -> Bool { @count + more <= max_subsets }
+
+pub inline fn Ledger.arrival(self, level: Size, i: Size) -> Subset {
+  claim i >= @arrivals(level).size or result == @arrivals(level)[i]
+
+  @waiting[level][i]
+}
+
+// Lists a subset whose row is finished, with its reach.
+pub inline fn Ledger.finish(edit self, subset: Subset, reach: [u64; blocks]) {
+  claim @listed() == (old self).listed() + [subset]
+  claim every at in 0..@count {
+    every place in 0..64 * blocks {
+      @reaches(at, place)
+        == if at == old @count {
+          has_bit(reach[place / 64], place % 64)
+        } else {
+          (old self).reaches(at, place)
+        }
     }
   }
 
-  @count = start + arrivals
+  at = @count
+  @subsets[at] = subset
+  edit group = @groups[at / 32]
+  group.subsets[at % 32] = subset
+  spec before = group.reaches
+  for block in 0..blocks {
+    invariant every piece in 0..2 * blocks {
+      every lane in 0..32 {
+        group.reaches[piece][lane]
+          == if lane == at % 32 and piece < 2 * block {
+            u32.wrap(reach[piece / 2] >> (piece % 2 * 32))
+          } else {
+            before[piece][lane]
+          }
+      }
+    }
+
+    group.reaches[2 * block][at % 32] = u32.wrap(reach[block])
+    group.reaches[2 * block + 1][at % 32] = u32(reach[block] >> 32)
+  }
+
+  @count = at + 1
 }
 
 // Pairs each subset from `start` on with every earlier one that shares a place with it, but no
 // site. None at or after `partners_end` is small enough.
 pub inline fn Ledger.find_splits(edit self, start: Size, partners_end: Size) {
+  spec first = old @split_count
   require @count <= max_subsets
+  proved require start <= @count
+  claim if succeeds {
+    first <= @split_count
+      and every split in first..@split_count { @is_split_from(start, @parts_of(split)) }
+  }
+
+  claim if succeeds {
+    every at in start..@count {
+      every other in 0..partners_end {
+        if @can_join(at, other) {
+          any split in first..@split_count { @parts_of(split) == (@listed()[at], @listed()[other]) }
+        }
+      }
+    }
+  }
 
   var count = @split_count
   for at in start..@count {
+    invariant count >= @split_count
+    invariant count > max_splits
+      or (old self).lists_splits(@splits[@split_count..count], start, partners_end, at, 0)
+
     end = min(at, partners_end)
     var group: Size = 0
     while group * 32 < end {
-      var found = u64(@partners(at, group)) & ((u64(1) << min(end - group * 32, 32)) - 1)
-      var next = count
+      invariant count >= @split_count
+      invariant count > max_splits
+        or (old self).lists_splits(
+          @splits[@split_count..count],
+          start,
+          partners_end,
+          at,
+          group * 32,
+        )
+
+      partners = @partners(at, group)
+      found = u64(partners) & ((u64(1) << min(end - group * 32, 32)) - 1)
+      prove every k in 0..64 {
+        has_bit(found, k) == (has_bit32(partners, k) and group * 32 + k < end)
+      }
+
+      spec before = @splits
+      write_splits(edit @splits, count, (Int(@subsets[at]) << 16) + group * 32, found)
+      spec written = count
       count += found.count_ones()
-      split = (Int(@subsets[at]) << 16) + group * 32
-
-      // Writing four at a time saves a branch that's hard to predict. The spare ones don't count.
-      while next < max_splits {
-        for i in 0..4 {
-          @splits[next + i] = u32.wrap(split + masks.first_set_bit(found))
-          found = masks.clear_first_set_bit(found)
-        }
-
-        next += 4
-        if found == 0 { break }
+      proof if count <= max_splits {
+        prove @splits[@split_count..count]
+          == before[@split_count..written] + @splits[written..count]
+        adds_a_group(
+          old self,
+          before[@split_count..written],
+          @splits[written..count],
+          start,
+          partners_end,
+          at,
+          group,
+          found,
+        )
       }
 
       group += 1
@@ -115,9 +265,107 @@ pub inline fn Ledger.find_splits(edit self, start: Size, partners_end: Size) {
   @split_count = count
 }
 
+// Writes `base + k` for each bit k that's `found`, from the position `first` on, if there's room.
+inline fn write_splits(edit splits: [u32; max_splits + 4], first: Int, base: Int, found: u64) {
+  spec end = first + found.count_ones()
+  proved require first >= 0, 0 <= base < (1 << 32) - 64
+  claim every at in 0..min(first, max_splits) { splits[at] == (old splits)[at] }
+  claim end > max_splits or lists_bits(splits[first..end], base, found, 0)
+
+  // Writing four at a time saves a branch that's hard to predict. The spare ones don't count.
+  var left = found, next = first
+  while next < max_splits {
+    invariant next >= first and next + left.count_ones() == first + found.count_ones()
+    invariant every at in 0..min(first, max_splits) { splits[at] == (old splits)[at] }
+    invariant next > max_splits or lists_bits(splits[first..next], base, found, left)
+
+    for i in 0..4 {
+      spec written = min(next + i, first + found.count_ones())
+
+      invariant written + left.count_ones() == first + found.count_ones()
+      invariant every at in 0..first { splits[at] == (old splits)[at] }
+      invariant lists_bits(splits[first..written], base, found, left)
+
+      splits[next + i] = u32.wrap(base + masks.first_set_bit(left))
+      prove left == 0 or masks.clear_first_set_bit(left).count_ones() == left.count_ones() - 1
+      left = masks.clear_first_set_bit(left)
+    }
+
+    next += 4
+    if left == 0 { break }
+  }
+}
+
+// The entries are `base + k` for the bits k that were found, apart from those that are left.
+spec fn lists_bits(entries: [u32], base: Int, found: u64, left: u64) -> Bool {
+  (every entry in entries { has_bit(found, entry - base) }) and every k in 0..64 {
+    if has_bit(left, k) {
+      has_bit(found, k)
+    } else {
+      not has_bit(found, k) or any entry in entries { entry == base + k }
+    }
+  }
+}
+
+proof fn adds_a_group<blocks>(
+  ledger: Ledger<blocks>,
+  earlier: [u32],
+  added: [u32],
+  start: Int,
+  partners_end: Int,
+  at: Int,
+  group: Size,
+  found: u64,
+) {
+  require 0 <= start <= at < ledger.count
+  require ledger.lists_splits(earlier, start, partners_end, at, group * 32)
+  require lists_bits(added, ledger.entry(at, group * 32), found, 0)
+  require every k in 0..64 {
+    other = group * 32 + k
+    if has_bit(found, k) {
+      other < at and ledger.subsets[at] & ledger.subsets[other] == 0
+    } else {
+      k >= 32 or other >= partners_end or not ledger.can_join(at, other)
+    }
+  }
+
+  claim ledger.lists_splits(earlier + added, start, partners_end, at, group * 32 + 32)
+
+  prove every entry in added { ledger.is_entry_from(start, entry) } by {
+    other = entry - ledger.entry(at, 0)
+    prove has_bit(found, other - group * 32)
+    prove entry >> 16 == ledger.subsets[at] and entry % max_subsets == other
+    prove ledger.listed()[start..][at - start] == ledger.subsets[at]
+      and ledger.listed()[other] == ledger.subsets[other]
+  }
+
+  prove every other in group * 32..min(group * 32 + 32, partners_end) {
+    if ledger.can_join(at, other) { has_bit(found, other - group * 32) }
+  }
+}
+
+// Returns a bit for each subset of the group that this one can be joined to.
 inline fn Ledger.partners(self, at: Size, group: Size) -> u32 {
+  proved require at < @count
+  claim every k in 0..32 {
+    other = group * 32 + k
+    if other < at {
+      if has_bit32(result, k) {
+        @subsets[at] & @subsets[other] == 0
+      } else {
+        not @can_join(at, other)
+      }
+    }
+  }
+
   var shared = [u32(0); 32]
   for piece in 0..2 * blocks {
+    invariant every k in 0..32 {
+      every place in 0..piece * 32 {
+        if @reaches(at, place) and @reaches(group * 32 + k, place) { shared[k] != 0 }
+      }
+    }
+
     reach = @groups[at / 32].reaches[piece][at % 32]
     for k in 0..32 { shared[k] |= @groups[group].reaches[piece][k] & reach }
   }
@@ -128,6 +376,8 @@ inline fn Ledger.partners(self, at: Size, group: Size) -> u32 {
 }
 
 pub inline fn Ledger.parts(self, split: Size) -> (Subset, Subset) {
+  claim result == @parts_of(split)
+
   (u16(@splits[split] >> 16), @subsets[@splits[split] % max_subsets])
 }
 
@@ -136,6 +386,14 @@ pub inline fn Ledger.previous_split(self, split: Size) -> Size { Size(@previous_
 // Links a split to the previous one of the same subset. If it's the first, the subset starts to
 // wait.
 pub inline fn Ledger.link(edit self, split: Size, whole: Subset, previous: u16) {
+  claim if succeeds {
+    every level: Int {
+      @arrivals(level)
+        == (old self).arrivals(level)
+          + if level == whole.count_ones() and previous == 0 { [whole] } else { [] }
+    }
+  }
+
   @previous_splits[split] = previous
   level = whole.count_ones()
   count = @waiting_counts[level]

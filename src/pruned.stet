@@ -75,18 +75,18 @@ pub simd fn Pruned.fill(edit self, distances: [Block<T>], lineup: Lineup, bits: 
   var level_ends = [Size(0); max_sites + 1]
   for level in 1..=bits {
     start = ledger.count
-    if level == 1 {
-      ledger.finish_level(level, subset => {
-        ceiling = ceilings[subset / 64][subset % 64]
+    for i in 0..ledger.open_level(level) {
+      subset = ledger.arrival(level, i)
+      ceiling = ceilings[subset / 64][subset % 64]
+      reach = if level == 1 {
         row = row_of<T, blocks>(distances, Size(lineup.sites[subset.trailing_zeros()]))
         marks.prune(row, ceiling, ceiling, edit rows[subset])
-      })
-    } else {
-      ledger.finish_level(level, subset => {
-        ceiling = ceilings[subset / 64][subset % 64]
+      } else {
         row = marks.walk(rows[subset], subset, ceiling, distances)
         marks.prune(row, marks.least_outside(row, subset), ceiling, edit rows[subset])
-      })
+      }
+
+      ledger.finish(subset, reach)
     }
 
     level_ends[level] = ledger.count
