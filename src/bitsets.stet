@@ -154,3 +154,11 @@ pub proof fn levels_add_up(whole: Size, one: Size, other: Size) {
   unfold level(one)
   unfold level(other)
 }
+
+pub proof fn level_is_at_most(subset: Size, count: Int) {
+  require 0 <= count <= 16, subset < 1 << count
+
+  claim level(subset) <= count
+
+  unfold level(subset)
+}

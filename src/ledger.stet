@@ -74,6 +74,20 @@ pub spec fn Ledger.is_split_from(self, start: Int, parts: (Subset, Subset)) -> B
     and parts.0 & parts.1 == 0
 }
 
+// The splits from `first` on pair each subset from `start` on with all that it can be joined to
+// before `partners_end`.
+pub spec fn Ledger.pairs_up(self, start: Int, partners_end: Int, first: Int) -> Bool {
+  first <= @split_count
+    and (every split in first..@split_count { @is_split_from(start, @parts_of(split)) })
+    and every at in start..@count {
+      every other in 0..partners_end {
+        if @can_join(at, other) {
+          any split in first..@split_count { @parts_of(split) == (@listed()[at], @listed()[other]) }
+        }
+      }
+    }
+}
+
 // The number that stands for a split in `splits`.
 spec fn Ledger.entry(self, at: Int, other: Int) -> Int {
   Int(@subsets.get(at) else 0) * 0x1_0000 + other
@@ -195,23 +209,9 @@ pub inline fn Ledger.finish(edit self, subset: Subset, reach: [u64; blocks]) {
 // Pairs each subset from `start` on with every earlier one that shares a place with it, but no
 // site. None at or after `partners_end` is small enough.
 pub inline fn Ledger.find_splits(edit self, start: Size, partners_end: Size) {
-  spec first = old @split_count
   require @count <= max_subsets
   proved require start <= @count
-  claim if succeeds {
-    first <= @split_count
-      and every split in first..@split_count { @is_split_from(start, @parts_of(split)) }
-  }
-
-  claim if succeeds {
-    every at in start..@count {
-      every other in 0..partners_end {
-        if @can_join(at, other) {
-          any split in first..@split_count { @parts_of(split) == (@listed()[at], @listed()[other]) }
-        }
-      }
-    }
-  }
+  claim if succeeds { @pairs_up(start, partners_end, old @split_count) }
 
   var count = @split_count
   for at in start..@count {

@@ -28,12 +28,16 @@ pub spec fn Task.real(self) -> Ideal {
 
 pub spec fn Task.whole(self) -> Size { (1 << min(@bits, lineup.max_sites)) - 1 }
 
-// The table has to know the whole's price at this place.
-pub spec fn Task.is_target(self, end: Place) -> Bool {
+// If the root has no bit, the table only answers for the root's place.
+pub spec fn Task.is_asked(self, end: Place) -> Bool {
   @is_valid()
     and end < @trails.place_count
     and (@bits == @line.size or end == @line.sites[@line.size - 1])
-    and @real().cell(@whole(), end) + 1 < @cap
+}
+
+// The table has to know the whole's price at this place.
+pub spec fn Task.is_target(self, end: Place) -> Bool {
+  @is_asked(end) and @real().cell(@whole(), end) + 1 < @cap
 }
 
 pub spec fn Task.needs(self, subset: Size, place: Place) -> Bool {
@@ -76,7 +80,20 @@ pub proof fn target_is_needed(task: Task, end: Place) {
 }
 
 // Rules 1 and 2 keep a needed cell.
-pub proof fn cell_is_kept(task: Task, subset: Size, place: Place) {
+pub proof fn cells_are_kept(task: Task, subset: Size) {
+  claim every place: Place {
+    if task.needs(subset, place) {
+      cost = task.real().cell(subset, place)
+      cost + task.toll(place) <= task.ceiling(subset) and every site: Place {
+        if task.is_outside(subset, site, task.line.size) { cost <= task.real().cell(subset, site) }
+      }
+    }
+  } by {
+    cell_is_kept(task, subset, place)
+  }
+}
+
+proof fn cell_is_kept(task: Task, subset: Size, place: Place) {
   spec cost = task.real().cell(subset, place)
 
   require task.needs(subset, place)

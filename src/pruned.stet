@@ -11,12 +11,17 @@
 //
 // A subset gets a row only if two of its parts both have a cell at some place.
 import masks
-import ./atlas { Block, Path, unreachable }
+import ./atlas { Block, Path, max_places, shortest, unreachable }
+import ./bitsets { holds }
 import ./ledger { Ledger, Subset }
-import ./lineup { Lineup, max_sites }
+import ./lineup { Lineup, are_ceilings, are_different, max_sites }
+import ./needs { Task }
 import ./networks { Networks }
-import ./rows { Cell }
-import ./trails { Place }
+import ./rows { Cell, cap }
+import ./trails { Place, Trails }
+import ./branches { Fork }
+
+part proofs/pruned
 
 // The lists are indexed by bitmask. Until a row is finished, it has the cost of joining two parts
 // at each place. Rows that aren't in use are infinite.
@@ -30,6 +35,8 @@ pub type Pruned<T: Cell, blocks> {
 }
 
 pub fn Pruned.new() -> Pruned<T, blocks> {
+  claim result.is_tidy()
+
   ledger = Ledger<blocks>.new()
   Pruned { rows: [], last_splits: [], ceilings: [], scratch: [], ledger, whole: 0 }
 }
@@ -54,57 +61,168 @@ pub simd fn Pruned.add_costs(self, edit costs: List<Block<u16>>) {
 // Fills the table for the first `bits` sites, which have to be connected. If that's all of the
 // sites, `cost` is good for any place. If the root is left out, which is quicker, it's good only
 // for the root. After a failure, the table can't be used again.
-pub simd fn Pruned.fill(edit self, distances: [Block<T>], lineup: Lineup, bits: Size) {
+pub simd fn Pruned.fill(
+  edit self,
+  distances: [Block<T>],
+  lineup: Lineup,
+  bits: Size,
+  trails: ProofOnly<Trails>,
+) {
+  spec task = Task { trails, line: lineup, bits, cap: cap<T>() }
   require distances.size == 64 * blocks * blocks, lineup.size - 1 <= bits <= lineup.size
-  require lineup.size <= max_sites
+  proved require @is_tidy(), lineup.is_on(trails), cap<T>() <= unreachable
+  proved require trails.place_count <= 64 * blocks <= max_places,
+    are_distances<T, blocks>(distances, trails)
+  claim if succeeds { @is_tidy() and @has_prices(task) }
 
   if 1 << bits > @rows.size { @make_room(1 << bits) }
   @whole = u16((1 << bits) - 1)
   edit ledger = @ledger.value
   edit rows = @rows[..]
   edit last_splits = @last_splits[..rows.size]
-  for subset in ledger.finished() {
+  for at, subset in ledger.finished() {
+    invariant every other in 0..rows.size {
+      is_unused<T>(rows[other], last_splits[other])
+        or any later in at..ledger.count { ledger.listed()[later] == other }
+    }
+
     rows[subset] = [T.infinity(); 64 * blocks]
     last_splits[subset] = 0
   }
 
   ledger.restart(bits)
-  marks = Marks<T, blocks>.new(lineup, bits)
+  marks = Marks<T, blocks>.new(lineup, bits, trails)
   lineup.fill_ceilings<T>(bits, edit @ceilings, edit @scratch)
   ceilings = @ceilings[..]
   var level_ends = [Size(0); max_sites + 1]
-  for level in 1..=bits {
+  proof starts_in_order<T, blocks>(rows, last_splits, ledger, marks.task)
+  for level in 1..bits + 1 {
+    invariant is_booked<T, blocks>(rows, last_splits, ledger, marks.task)
+    invariant is_finished<T, blocks>(rows, ledger, marks.task, level - 1)
+    invariant has_joins<T, blocks>(rows, marks.task, level - 1, level - 1)
+    invariant ends_levels(level_ends, ledger.listed(), level - 1)
+
     start = ledger.count
-    for i in 0..ledger.open_level(level) {
-      subset = ledger.arrival(level, i)
-      ceiling = ceilings[subset / 64][subset % 64]
-      reach = if level == 1 {
-        row = row_of<T, blocks>(distances, Size(lineup.sites[subset.trailing_zeros()]))
-        marks.prune(row, ceiling, ceiling, edit rows[subset])
-      } else {
-        row = marks.walk(rows[subset], subset, ceiling, distances)
-        marks.prune(row, marks.least_outside(row, subset), ceiling, edit rows[subset])
-      }
-
-      ledger.finish(subset, reach)
-    }
-
+    marks.finish_level(
+      edit rows,
+      edit ledger,
+      level,
+      lineup,
+      ceilings,
+      distances,
+      proof_only(last_splits),
+    )
     level_ends[level] = ledger.count
+    prove ends_levels(level_ends, ledger.listed(), level) and level_ends[level - 1] == start
     first_split = ledger.split_count
     ledger.find_splits(start, level_ends[min(level, bits - level)])
-    for split in first_split..ledger.split_count {
-      (one, other) = ledger.parts(split)
-      whole = one | other
-      var joins = rows[whole]
-      for k in 0..64 * blocks { joins[k] = min(joins[k], rows[one][k].plus(rows[other][k])) }
-      rows[whole] = joins
-      ledger.link(split, whole, last_splits[whole])
-      last_splits[whole] = u16(split)
+    proof finds_needed_splits<T, blocks>(rows, ledger, marks.task, level, level_ends, first_split)
+    join_splits<T, blocks>(edit rows, edit last_splits, edit ledger, first_split, level, marks.task)
+  }
+
+  proof ends_with_prices<T, blocks>(rows, last_splits, ledger, marks.task)
+}
+
+// Finishes the row of each subset that waits at the level.
+inline fn Marks.finish_level(
+  self,
+  edit rows: [[T; 64 * blocks]],
+  edit ledger: Ledger<blocks>,
+  level: Size,
+  lineup: Lineup,
+  ceilings: [Block<T>],
+  distances: [Block<T>],
+  last_splits: ProofOnly<List<u16>>,
+) {
+  proved require @are_ready(), lineup == @task.line, 1 <= level <= @task.bits
+  proved require are_ceilings<T>(ceilings, lineup, @task.bits),
+    are_distances<T, blocks>(distances, @task.trails)
+  proved require is_booked<T, blocks>(rows, last_splits, ledger, @task)
+  proved require is_finished<T, blocks>(rows, ledger, @task, level - 1),
+    has_joins<T, blocks>(rows, @task, level - 1, level - 1)
+  claim if succeeds {
+    is_booked<T, blocks>(rows, last_splits, ledger, @task)
+      and is_finished<T, blocks>(rows, ledger, @task, level)
+      and has_joins<T, blocks>(rows, @task, level, level - 1)
+      and ledger.listed() == (old ledger).listed() + ledger.arrivals(level)
+      and (every subset in ledger.arrivals(level) { bitsets.level(subset) == level })
+  }
+
+  spec arrivals = ledger.arrivals(level)
+  proof needed_subsets_arrive<T, blocks>(rows, last_splits, ledger, @task, level)
+  for i in 0..ledger.open_level(level) {
+    invariant ledger.listed() == (old ledger).listed() + arrivals[..i]
+    invariant are_sound<T, blocks>(rows, @task)
+      and has_final_rows<T, blocks>(rows, ledger, @task, level)
+    invariant every other in 0..rows.size {
+      rows[other] == (old rows)[other] or any earlier in 0..i { arrivals[earlier] == other }
     }
+
+    subset = ledger.arrival(level, i)
+    prove rows[subset] == (old rows)[subset] and not ledger.listed().has(subset)
+    ceiling = ceilings[subset / 64][subset % 64]
+    reach = if level == 1 {
+      @finish_single(edit rows[subset], subset, lineup, ceiling, distances)
+    } else {
+      @finish_joins(edit rows[subset], subset, ceiling, distances)
+    }
+
+    ledger.finish(subset, reach)
   }
 }
 
+// Joins the two parts of each split from `first` on, at every place.
+inline fn join_splits<T: Cell, blocks>(
+  edit rows: [[T; 64 * blocks]],
+  edit last_splits: [u16],
+  edit ledger: Ledger<blocks>,
+  first: Int,
+  level: Size,
+  task: ProofOnly<Task>,
+) {
+  proved require task.is_valid(),
+    task.cap == cap<T>(),
+    task.trails.place_count <= 64 * blocks,
+    1 <= first <= ledger.split_count
+  proved require is_booked<T, blocks>(rows, last_splits, ledger, task),
+    is_finished<T, blocks>(rows, ledger, task, level)
+  proved require has_joins<T, blocks>(rows, task, level, level - 1),
+    has_needed_splits(ledger, task, level, first)
+  claim if succeeds {
+    is_booked<T, blocks>(rows, last_splits, ledger, task)
+      and is_finished<T, blocks>(rows, ledger, task, level)
+      and has_joins<T, blocks>(rows, task, level, level)
+  }
+
+  for split in first..ledger.split_count {
+    invariant is_booked<T, blocks>(rows, last_splits, ledger, task)
+    invariant every earlier in 0..level + 1 {
+      ledger.arrivals(earlier) == (old ledger).arrivals(earlier)
+    }
+
+    invariant only_lowers<T, blocks>(old rows, rows, level)
+    invariant every earlier in first..split {
+      is_joined<T, blocks>(old rows, rows, ledger.parts_of(earlier))
+    }
+
+    (one, other) = ledger.parts(split)
+    whole = one | other
+    proof joins_are_sound<T, blocks>(rows, task, one, other, level)
+    var joins = rows[whole]
+    for k in 0..64 * blocks { joins[k] = min(joins[k], rows[one][k].plus(rows[other][k])) }
+    prove is_sound(joins, task, whole)
+    rows[whole] = joins
+    ledger.link(split, whole, last_splits[whole])
+    last_splits[whole] = u16(split)
+  }
+
+  proof has_every_join<T, blocks>(old rows, rows, old ledger, task, level, first)
+}
+
 fn Pruned.make_room(edit self, size: Size) {
+  proved require @is_tidy(), size <= 1 << max_sites
+  claim @is_tidy() and @rows.size >= size
+
   @rows.grow_to(size, [T.infinity(); 64 * blocks])
   @last_splits.grow_to(size, 0)
   @ceilings.grow_to(size.ceil_div(64), [T.infinity(); 64])
@@ -168,8 +286,14 @@ inline fn Pruned.find_fork(
 }
 
 inline fn row_of<T: Cell, blocks>(distances: [Block<T>], place: Place) -> [T; 64 * blocks] {
+  claim 0 <= (place + 1) * blocks <= distances.size
+  claim every to in 0..64 * blocks { result[to] == distances[place * blocks + to / 64][to % 64] }
+
   var row = [T.infinity(); 64 * blocks]
   for block in 0..blocks {
+    invariant place * blocks + block <= distances.size or block == 0
+    invariant every to in 0..64 * block { row[to] == distances[place * blocks + to / 64][to % 64] }
+
     cells = distances[place * blocks + block]
     for k in 0..64 { row[block * 64 + k] = cells[k] }
   }
@@ -183,19 +307,113 @@ type Marks<T: Cell, blocks> {
   site_bits: [Subset; 64 * blocks],
   tolls: [T; 64 * blocks],
   with_bits: [u64; blocks],
+  task: ProofOnly<Task>,
 }
 
-inline fn Marks.new(lineup: Lineup, bits: Size) -> Marks<T, blocks> {
-  tolls = [T.from_cost(1); 64 * blocks]
-  var marks = Marks<T, blocks> { site_bits: [0; 64 * blocks], tolls, with_bits: [0; blocks] }
+inline fn Marks.new(lineup: Lineup, bits: Size, trails: ProofOnly<Trails>) -> Marks<T, blocks> {
+  spec task = Task { trails, line: lineup, bits, cap: cap<T>() }
+  claim result.task == task
+  claim if task.is_valid() and trails.place_count <= 64 * blocks { result.are_ready() }
+
+  var marks = Marks<T, blocks> {
+    site_bits: [0; 64 * blocks],
+    tolls: [T.from_cost(1); 64 * blocks],
+    with_bits: [0; blocks],
+    task: proof_only(Task { trails, line: lineup, bits, cap: cap<T>() }),
+  }
+
+  proof zero_has_no_bits()
   for bit in 0..lineup.size {
+    invariant not lineup.is_on(trails) or marks.show(bit)
+
     site = Size(lineup.sites[bit])
     marks.site_bits[site] = u16(1) << bit
     marks.tolls[site] = T.from_cost(0)
     marks.with_bits[site / 64] |= u64(Int(bit < bits)) << (site % 64)
   }
 
+  proof unfold marks.are_ready()
   marks
+}
+
+// These are the cheapest paths on the map, in cells that may be narrower than the atlas's.
+pub spec fn are_distances<T: Cell, blocks>(distances: [Block<T>], trails: Trails) -> Bool {
+  distances.size == 64 * blocks * blocks and every from in 0..64 * blocks {
+    every to in 0..64 * blocks {
+      distances[from * blocks + to / 64][to % 64].exact()
+        == if from < trails.place_count {
+          min(shortest(trails, from, to), Int(cap<T>()))
+        } else {
+          Int(cap<T>())
+        }
+    }
+  }
+}
+
+// Fills the row of a subset that has just one site, and returns its reach.
+inline fn Marks.finish_single(
+  self,
+  edit row: [T; 64 * blocks],
+  subset: Subset,
+  lineup: Lineup,
+  ceiling: T,
+  distances: [Block<T>],
+) -> [u64; blocks] {
+  proved require @can_finish(subset, ceiling, distances),
+    lineup == @task.line,
+    bitsets.level(subset) == 1
+  claim is_sound(row, @task, subset)
+    and is_complete(row, @task, subset)
+    and covers_needs(result, @task, subset)
+
+  bit = subset.trailing_zeros()
+  proof {
+    bitsets.level_counts_sites(subset)
+    prove subset == 1 << bit and bit < lineup.size
+    branches.one_site_needs_a_path(@task.real(), bit)
+    read_marks<T, blocks>(self, subset)
+    needs.cells_are_kept(@task, subset)
+  }
+
+  paths = row_of<T, blocks>(distances, Size(lineup.sites[bit]))
+  @prune(paths, ceiling, ceiling, edit row)
+}
+
+// Turns a larger subset's joins into its row, and returns its reach.
+inline fn Marks.finish_joins(
+  self,
+  edit row: [T; 64 * blocks],
+  subset: Subset,
+  ceiling: T,
+  distances: [Block<T>],
+) -> [u64; blocks] {
+  proved require @can_finish(subset, ceiling, distances),
+    bitsets.level(subset) > 1,
+    is_sound(row, @task, subset)
+  proved require every place: Place {
+    has_join(row, @task, subset, place, bitsets.level(subset) - 1)
+  }
+
+  claim is_sound(row, @task, subset)
+    and is_complete(row, @task, subset)
+    and covers_needs(result, @task, subset)
+
+  walked = @walk(row, subset, ceiling, distances)
+  proof {
+    bitsets.level_counts_sites(subset)
+    read_marks<T, blocks>(self, subset)
+    needs.cells_are_kept(@task, subset)
+    prove every place in 0..64 * blocks {
+      if @task.needs(subset, place) { walked[place].exact() <= @task.real().cell(subset, place) }
+    } by {
+      fork = @task.source(subset, place)
+      bitsets.levels_add_up(subset, fork.one, fork.other)
+      prove has_join(row, @task, subset, place, bitsets.level(subset) - 1)
+      prove @may_fork(row, subset, ceiling, fork.place)
+    }
+  }
+
+  @prune(walked, @least_outside(walked, subset), ceiling, edit row)
 }
 
 // Lets each place walk to whichever join is cheapest for it, of those that rules 2 and 3 allow.
@@ -206,20 +424,59 @@ inline fn Marks.walk(
   ceiling: T,
   distances: [Block<T>],
 ) -> [T; 64 * blocks] {
+  proved require @can_finish(subset, ceiling, distances), is_sound(joins, @task, subset)
+  claim is_sound(result, @task, subset)
+  claim every fork in 0..64 * blocks {
+    if @may_fork(joins, subset, ceiling, fork) {
+      walks_from(result, joins[fork], @task.trails, fork)
+    }
+  }
+
   var row = [T.infinity(); 64 * blocks]
   for block in 0..blocks {
+    invariant is_sound(row, @task, subset)
+    invariant every fork in 0..64 * block {
+      if @may_fork(joins, subset, ceiling, fork) {
+        walks_from(row, joins[fork], @task.trails, fork)
+      }
+    }
+
     at = block * 64
     barred = masks.bitmask_x64(k => @site_bits[at + k] & ~subset != 0) & @with_bits[block]
     var forks = masks.bitmask_x64(k => joins[at + k].plus(@tolls[at + k]) <= ceiling) & ~barred
 
+    prove every k in 0..64 {
+      if @may_fork(joins, subset, ceiling, at + k) { has_bit(forks, k) }
+    }
+
     // Taking four at a time saves a branch that's hard to predict. When the forks run out, the
     // block's first place stands in, and its join is as real as any other.
     loop {
+      invariant is_sound(row, @task, subset)
+      invariant every fork in 0..at + 64 {
+        if @may_fork(joins, subset, ceiling, fork) and not has_bit(forks, fork - at) {
+          walks_from(row, joins[fork], @task.trails, fork)
+        }
+      }
+
       for _ in 0..4 {
+        invariant is_sound(row, @task, subset)
+        invariant every fork in 0..at + 64 {
+          if @may_fork(joins, subset, ceiling, fork) and not has_bit(forks, fork - at) {
+            walks_from(row, joins[fork], @task.trails, fork)
+          }
+        }
+
         fork = at + masks.first_set_bit(forks) % 64
         forks = masks.clear_first_set_bit(forks)
         join = joins[fork]
         walks = row_of<T, blocks>(distances, fork)
+        prove every k in 0..64 * blocks {
+          join.plus(walks[k]).exact() >= min(@task.real().cell(subset, k), Int(@task.cap))
+        } by {
+          branches.a_branch_can_walk(@task.real(), subset, fork, k)
+        }
+
         for k in 0..64 * blocks { row[k] = min(row[k], join.plus(walks[k])) }
       }
 
@@ -232,6 +489,9 @@ inline fn Marks.walk(
 
 // Returns the least that it costs to join the subset to another site.
 inline fn Marks.least_outside(self, row: [T; 64 * blocks], subset: Subset) -> T {
+  claim result == T.infinity()
+    or any k in 0..64 * blocks { @site_bits[k] & ~subset != 0 and result == row[k] }
+
   var least = T.infinity()
   for k in 0..64 * blocks {
     least = min(least, if @site_bits[k] & ~subset != 0 { row[k] } else { T.infinity() })
@@ -248,8 +508,18 @@ inline fn Marks.prune(
   ceiling: T,
   edit kept: [T; 64 * blocks],
 ) -> [u64; blocks] {
+  claim every k in 0..64 * blocks {
+    is_kept = @allows(row, k, limit, ceiling)
+    has_bit(result[k / 64], k % 64) == is_kept
+      and kept[k] == if is_kept { row[k] } else { T.infinity() }
+  }
+
   var reach = [u64(0); blocks], cells = [T.infinity(); 64 * blocks]
   for block in 0..blocks {
+    invariant every k in 0..64 * block {
+      has_bit(reach[k / 64], k % 64) == @allows(row, k, limit, ceiling)
+    }
+
     reach[block] = masks.bitmask_x64(k => @allows(row, block * 64 + k, limit, ceiling))
   }
 
@@ -263,4 +533,28 @@ inline fn Marks.prune(
 
 inline fn Marks.allows(self, row: [T; 64 * blocks], place: Place, limit: T, ceiling: T) -> Bool {
   (row[place] <= limit) & (row[place].plus(@tolls[place]) <= ceiling)
+}
+
+// Between hands, only the rows that the ledger lists are in use.
+pub spec fn Pruned.is_tidy(self) -> Bool {
+  @rows.size == @last_splits.size <= 1 << max_sites and every subset in 0..@rows.size {
+    is_unused<T>(@rows[subset], @last_splits[subset]) or @ledger.value.listed().has(u16(subset))
+  }
+}
+
+// Each cell of the whole's row is its true price, or else is infinite because that's too large.
+pub spec fn Pruned.has_prices(self, task: Task) -> Bool {
+  @whole == task.whole() and @whole < @rows.size and gives_prices<T>(@rows[@whole], task)
+}
+
+spec fn gives_prices<T: Cell>(row: [T], task: Task) -> Bool {
+  every end, cell in row {
+    if task.is_asked(end) {
+      is_price_or_too_large(cell.exact(), task.real().cell(task.whole(), end), task.cap)
+    }
+  }
+}
+
+pub spec fn is_price_or_too_large(cell: Int, price: Int, cap: Int) -> Bool {
+  if cell == cap { price >= cap - 1 } else { cell == price }
 }

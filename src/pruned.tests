@@ -15,7 +15,7 @@ test "one table prices many hands as the plain one does" (seed: u64) {
     count = 2 + rng.below(7)
     sites = model.draw_places(edit rng, 20, count)
     lineup = Lineup.new(atlas, sites)
-    pruned.fill(atlas.narrow_distances, lineup, count - 1)
+    pruned.fill(atlas.narrow_distances, lineup, count - 1, proof_only(atlas.trails))
     expect Int(pruned.cost(Size(lineup.sites[count - 1]))) == plain.cost(sites)
   }
 }
@@ -28,7 +28,7 @@ test "with a bit for every site, the table prices the hand with any other place"
   count = 2 + rng.below(6)
   sites = model.draw_places(edit rng, 20, count)
   var plain = Pricer.new(atlas.trails), pruned = Pruned<u16, 1>.new()
-  pruned.fill(atlas.distances, Lineup.new(atlas, sites), count)
+  pruned.fill(atlas.distances, Lineup.new(atlas, sites), count, proof_only(atlas.trails))
   for place in 0..20 {
     expect Int(pruned.cost(place)) == plain.cost(sites + [place])
   }
@@ -39,5 +39,5 @@ test "a star has too many subsets for the ledger" {
   atlas = Atlas.new(Trails { place_count: 14, segments: spokes })
   var pruned = Pruned<u8, 1>.new()
   lineup = Lineup.new(atlas, spokes.map(spoke => spoke.to))
-  expect pruned.fill(atlas.narrow_distances, lineup, 12) fails Crowded {}
+  expect pruned.fill(atlas.narrow_distances, lineup, 12, proof_only(atlas.trails)) fails Crowded {}
 }

@@ -6,8 +6,8 @@ import ./ledger { Crowded }
 import ./lineup { Lineup }
 import ./networks { Networks }
 import ./pricer { Pricer }
-import ./pruned { Pruned }
-import ./rows { Cell }
+import ./pruned { Pruned, are_distances }
+import ./rows { Cell, cap }
 
 // Says whether the pruned table can take every hand of this size, even after a segment is lost.
 // Other games are priced by the plain table.
@@ -22,12 +22,20 @@ pub fn suits(game: Game, size: Size) -> Bool {
   min(largest_cards, game.site_count()) <= lineup.max_sites and bound < unreachable - 1
 }
 
+pub spec fn are_on(map: Atlas, lineups: [Lineup]) -> Bool {
+  every line in lineups { line.is_on(map.trails) }
+}
+
 // Each lineup's sites have to be connected, here and below.
 pub fn costs(map: Atlas, lineups: [Lineup]) -> List<u16> {
+  proved require are_on(map, lineups)
+
   solve(map, lineups, :costs).networks.costs
 }
 
 pub fn networks(map: Atlas, lineups: [Lineup]) -> Networks {
+  proved require are_on(map, lineups)
+
   solve(map, lineups, :networks).networks
 }
 
@@ -36,12 +44,16 @@ pub fn networks(map: Atlas, lineups: [Lineup]) -> Networks {
 pub data Solved { networks: Networks, extended: List<Block<u16>> }
 
 pub fn networks_and_extensions(map: Atlas, lineups: [Lineup]) -> Solved {
+  proved require are_on(map, lineups)
+
   solve(map, lineups, :extensions)
 }
 
 type Goal = costs | networks | extensions
 
 fn solve(map: Atlas, lineups: [Lineup], goal: Goal) -> Solved {
+  proved require are_on(map, lineups)
+
   var solved = Solved { networks: Networks.new(), extended: [] }
   match map.blocks {
     1 => solve_in_blocks<1>(map, lineups, goal, edit solved)
@@ -53,6 +65,8 @@ fn solve(map: Atlas, lineups: [Lineup], goal: Goal) -> Solved {
 }
 
 fn solve_in_blocks<blocks>(map: Atlas, lineups: [Lineup], goal: Goal, edit solved: Solved) {
+  proved require map.blocks == blocks, are_on(map, lineups)
+
   solve_while_they_fit<u8, blocks>(map, map.narrow_distances, lineups, goal, edit solved)
   rest = lineups[solved.networks.costs.size..]
   solve_while_they_fit<u16, blocks>(map, map.distances, rest, goal, edit solved)
@@ -66,13 +80,18 @@ fn solve_while_they_fit<T: Cell, blocks>(
   goal: Goal,
   edit solved: Solved,
 ) {
+  proved require map.blocks == blocks, are_on(map, lineups)
+  proved require cap<T>() <= unreachable, are_distances<T, blocks>(distances, map.trails)
+
   if lineups.is_empty() { return }
 
   edit found = solved.networks
   var pruned = Pruned<T, blocks>.new(), plain: Pricer? = none
   for line in lineups {
+    invariant pruned.is_tidy()
+
     bits = if goal is :extensions { line.size } else { line.size - 1 }
-    pruned.fill(distances, line, bits) catch Crowded(_) {
+    pruned.fill(distances, line, bits, proof_only(map.trails)) catch Crowded(_) {
       pruned = Pruned<T, blocks>.new()
       if plain is none { plain = Pricer.new(map.trails, shared_bytes: 1 << 20) }
       if edit plain is some(fallback) { solve_plainly(edit fallback, line, goal, edit found) }
