@@ -107,6 +107,15 @@ pub proof fn a_segment_is_a_path(trails: Trails, segment: Segment, cap: u64) {
   goes_both_ways(trails, segment.from, segment.to, cap)
 }
 
+pub proof fn stays_on_the_map(trails: Trails, sites: [Place], cap: u64) {
+  require capped_price(trails, sites, cap) < cap, any site in sites { site < trails.place_count }
+
+  claim every site in sites { site < trails.place_count }
+
+  is_paid(trails, sites, cap)
+  pieces.no_line_divides(cheapest_route(trails, sites), place => Int(place < trails.place_count))
+}
+
 // A route, taken apart at one of its places: a step from there to the `next` place, the segments
 // on the near side of that step, and those on the far side.
 pub spec data Parts { step: Segment, next: Place, near: List<Segment>, far: List<Segment> }

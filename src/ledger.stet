@@ -1,6 +1,7 @@
 // Keeps track of the subsets that a hand's table has in use, and finds the pairs of them that can
 // be joined. Its size is fixed, so that the hot loops reach all of it through one pointer.
 import masks
+import ./bitsets
 import ./lineup { max_sites }
 
 // A board's hand uses some 40 subsets and 60 splits. It takes a map like a star to fill these.
@@ -37,6 +38,7 @@ pub type Ledger<blocks> {
 }
   claim @count <= max_subsets and 1 <= @split_count <= max_splits
   claim every at in 0..@count { @groups[at / 32].subsets[at % 32] == @subsets[at] }
+  claim every split in 1..@split_count { @splits[split] % max_subsets < @count }
   claim every count in @waiting_counts { count <= max_per_level }
 
 // The subsets whose rows are finished.
@@ -63,6 +65,18 @@ pub spec fn Ledger.can_join(self, at: Int, other: Int) -> Bool {
 pub spec fn Ledger.parts_of(self, split: Int) -> (Subset, Subset) {
   entry = @splits.get(split) else 0
   (u16(entry >> 16), @subsets[entry % max_subsets])
+}
+
+// The split shares out the subset's sites, or else it's the end of a chain.
+pub spec fn Ledger.leads_to_parts(self, split: Int, subset: Size, linked: Int) -> Bool {
+  (one, other) = @parts_of(split)
+  split == 0 or (0 < split < linked and bitsets.splits(subset, one, other))
+}
+
+pub spec fn Ledger.previous_of(self, split: Int) -> Int { @previous_splits.get(split) else 0 }
+
+pub spec fn Ledger.keeps_splits_of(self, earlier: Ledger<blocks>) -> Bool {
+  every split in 1..earlier.split_count { @parts_of(split) == earlier.parts_of(split) }
 }
 
 // One part is a subset from `start` on, and the other is a finished one that shares no site with
@@ -113,7 +127,8 @@ spec fn Ledger.lists_splits(
 }
 
 spec fn Ledger.is_entry_from(self, start: Int, entry: u32) -> Bool {
-  @is_split_from(start, (u16(entry >> 16), @subsets[entry % max_subsets]))
+  entry % max_subsets < @count
+    and @is_split_from(start, (u16(entry >> 16), @subsets[entry % max_subsets]))
 }
 
 pub fn Ledger.new() -> Box<Ledger<blocks>> {
@@ -140,7 +155,7 @@ pub inline fn Ledger.finished(self) -> [Subset] {
 // Begins a hand, with its single sites waiting.
 pub inline fn Ledger.restart(edit self, bits: Size) {
   proved require bits <= max_sites
-  claim @count == 0 and @arrivals(1).size == bits
+  claim @count == 0 and @split_count == 1 and @arrivals(1).size == bits
   claim every bit, subset in @arrivals(1) { subset == 1 << bit }
   claim every level: Int { level == 1 or @arrivals(level).is_empty() }
 
@@ -170,7 +185,7 @@ pub inline fn Ledger.arrival(self, level: Size, i: Size) -> Subset {
 
 // Lists a subset whose row is finished, with its reach.
 pub inline fn Ledger.finish(edit self, subset: Subset, reach: [u64; blocks]) {
-  claim @listed() == (old self).listed() + [subset]
+  claim @listed() == (old self).listed() + [subset] and @keeps_splits_of(old self)
   claim every at in 0..@count {
     every place in 0..64 * blocks {
       @reaches(at, place)
@@ -211,18 +226,20 @@ pub inline fn Ledger.finish(edit self, subset: Subset, reach: [u64; blocks]) {
 pub inline fn Ledger.find_splits(edit self, start: Size, partners_end: Size) {
   require @count <= max_subsets
   proved require start <= @count
-  claim if succeeds { @pairs_up(start, partners_end, old @split_count) }
+  claim if succeeds {
+    @pairs_up(start, partners_end, old @split_count) and @keeps_splits_of(old self)
+  }
 
   var count = @split_count
   for at in start..@count {
-    invariant count >= @split_count
+    invariant count >= @split_count and @splits[..@split_count] == (old @splits)[..@split_count]
     invariant count > max_splits
       or (old self).lists_splits(@splits[@split_count..count], start, partners_end, at, 0)
 
     end = min(at, partners_end)
     var group: Size = 0
     while group * 32 < end {
-      invariant count >= @split_count
+      invariant count >= @split_count and @splits[..@split_count] == (old @splits)[..@split_count]
       invariant count > max_splits
         or (old self).lists_splits(
           @splits[@split_count..count],
@@ -381,11 +398,20 @@ pub inline fn Ledger.parts(self, split: Size) -> (Subset, Subset) {
   (u16(@splits[split] >> 16), @subsets[@splits[split] % max_subsets])
 }
 
-pub inline fn Ledger.previous_split(self, split: Size) -> Size { Size(@previous_splits[split]) }
+pub inline fn Ledger.previous_split(self, split: Size) -> Size {
+  claim result == @previous_of(split)
+
+  Size(@previous_splits[split])
+}
 
 // Links a split to the previous one of the same subset. If it's the first, the subset starts to
 // wait.
 pub inline fn Ledger.link(edit self, split: Size, whole: Subset, previous: u16) {
+  claim every other: Int {
+    @previous_of(other)
+      == if other == split { Int(previous) } else { (old self).previous_of(other) }
+  }
+
   claim if succeeds {
     every level: Int {
       @arrivals(level)

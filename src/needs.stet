@@ -28,6 +28,23 @@ pub spec fn Task.real(self) -> Ideal {
 
 pub spec fn Task.whole(self) -> Size { (1 << min(@bits, lineup.max_sites)) - 1 }
 
+// The price of the lineup's sites.
+pub spec fn Task.price(self) -> Int { capped_price(@trails, @line.listed(), unreachable) }
+
+pub proof fn root_has_the_price(task: Task) {
+  require task.is_valid()
+
+  claim task.real().cell(task.whole(), task.line.sites[task.line.size - 1]) == task.price()
+
+  bitsets.full_holds_every_bit(task.bits)
+  branches.cell_is_of(
+    task.real(),
+    task.whole(),
+    task.line.sites[task.line.size - 1],
+    task.line.listed(),
+  )
+}
+
 // If the root has no bit, the table only answers for the root's place.
 pub spec fn Task.is_asked(self, end: Place) -> Bool {
   @is_valid()

@@ -9,10 +9,29 @@ pub type Networks {
   pub readonly paths: List<Path>,
   pub readonly ends: List<u32>,
 }
+  claim @ends.size == @costs.size + 1 and @ends[@costs.size] == @paths.size
+  claim every hand in 0..@costs.size { @ends[hand] <= @ends[hand + 1] <= @paths.size }
 
-pub fn Networks.new() -> Networks { Networks { costs: [], paths: [], ends: [0] } }
+pub spec fn Networks.paths_at(self, hand: Int) -> [Path] {
+  if 0 <= hand < @costs.size { @paths[@ends[hand]..@ends[hand + 1]] } else { [] }
+}
+
+// These are the earlier networks, and one more.
+pub spec fn Networks.follow(self, earlier: Networks) -> Bool {
+  @costs.size == earlier.costs.size + 1 and every hand, cost in earlier.costs {
+    @costs[hand] == cost and @paths_at(hand) == earlier.paths_at(hand)
+  }
+}
+
+pub fn Networks.new() -> Networks {
+  claim result.costs.is_empty()
+
+  Networks { costs: [], paths: [], ends: [0] }
+}
 
 pub inline fn Networks.add(edit self, cost: u16, paths: [Path]) {
+  claim @follow(old self) and @costs.last() == cost and @paths_at(@costs.size - 1) == paths
+
   @costs.push(cost)
   @paths.extend(paths)
   @ends.push(u32(@paths.size))
@@ -20,11 +39,15 @@ pub inline fn Networks.add(edit self, cost: u16, paths: [Path]) {
 
 // Gives back spare room, for networks that will be kept.
 pub fn Networks.shrink(edit self) {
+  claim self == old self
+
   @paths.shrink_to_fit()
   @ends.shrink_to_fit()
 }
 
 pub inline fn Networks.paths_of(self, hand: Size) -> [Path] {
+  claim hand < @costs.size and result == @paths_at(hand)
+
   @paths[Size(@ends[hand])..Size(@ends[hand + 1])]
 }
 

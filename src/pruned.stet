@@ -17,11 +17,12 @@ import ./ledger { Ledger, Subset }
 import ./lineup { Lineup, are_ceilings, are_different, max_sites }
 import ./needs { Task }
 import ./networks { Networks }
+import ./paths { is_network }
 import ./rows { Cell, cap }
 import ./trails { Place, Trails }
 import ./branches { Fork }
 
-part proofs/pruned
+part proofs/pruned, proofs/trace
 
 // The lists are indexed by bitmask. Until a row is finished, it has the cost of joining two parts
 // at each place. Rows that aren't in use are infinite.
@@ -43,7 +44,17 @@ pub fn Pruned.new() -> Pruned<T, blocks> {
 
 // Returns the cost of the cheapest network that connects the sites with bits and the place. It's
 // exact unless it's infinite, and then the true cost is at least infinity less one.
-pub inline fn Pruned.cost(self, place: Place) -> T { @rows[@whole][place] }
+pub inline fn Pruned.cost(self, place: Place) -> T {
+  claim result.exact() == @whole_cell(place)
+
+  @rows[@whole][place]
+}
+
+pub spec fn Pruned.whole_cell(self, place: Place) -> Int { @cell(@whole, place) }
+
+spec fn Pruned.cell(self, subset: Size, place: Place) -> Int {
+  if subset < @rows.size and place < 64 * blocks { @rows[subset][place].exact() } else { cap<T>() }
+}
 
 // Adds a row of `cost` for every place, in which `unreachable` stands for infinity.
 pub simd fn Pruned.add_costs(self, edit costs: List<Block<u16>>) {
@@ -73,7 +84,7 @@ pub simd fn Pruned.fill(
   proved require @is_tidy(), lineup.is_on(trails), cap<T>() <= unreachable
   proved require trails.place_count <= 64 * blocks <= max_places,
     are_distances<T, blocks>(distances, trails)
-  claim if succeeds { @is_tidy() and @has_prices(task) }
+  claim if succeeds { @is_tidy() and @has_prices(task) and @can_trace(task) }
 
   if 1 << bits > @rows.size { @make_room(1 << bits) }
   @whole = u16((1 << bits) - 1)
@@ -100,6 +111,7 @@ pub simd fn Pruned.fill(
     invariant is_booked<T, blocks>(rows, last_splits, ledger, marks.task)
     invariant is_finished<T, blocks>(rows, ledger, marks.task, level - 1)
     invariant has_joins<T, blocks>(rows, marks.task, level - 1, level - 1)
+    invariant is_chained(last_splits, ledger, ledger.split_count)
     invariant ends_levels(level_ends, ledger.listed(), level - 1)
 
     start = ledger.count
@@ -144,6 +156,7 @@ inline fn Marks.finish_level(
     is_booked<T, blocks>(rows, last_splits, ledger, @task)
       and is_finished<T, blocks>(rows, ledger, @task, level)
       and has_joins<T, blocks>(rows, @task, level, level - 1)
+      and ledger.keeps_splits_of(old ledger)
       and ledger.listed() == (old ledger).listed() + ledger.arrivals(level)
       and (every subset in ledger.arrivals(level) { bitsets.level(subset) == level })
   }
@@ -152,6 +165,7 @@ inline fn Marks.finish_level(
   proof needed_subsets_arrive<T, blocks>(rows, last_splits, ledger, @task, level)
   for i in 0..ledger.open_level(level) {
     invariant ledger.listed() == (old ledger).listed() + arrivals[..i]
+      and ledger.keeps_splits_of(old ledger)
     invariant are_sound<T, blocks>(rows, @task)
       and has_final_rows<T, blocks>(rows, ledger, @task, level)
     invariant every other in 0..rows.size {
@@ -188,8 +202,10 @@ inline fn join_splits<T: Cell, blocks>(
     is_finished<T, blocks>(rows, ledger, task, level)
   proved require has_joins<T, blocks>(rows, task, level, level - 1),
     has_needed_splits(ledger, task, level, first)
+  proved require is_chained(last_splits, ledger, first)
   claim if succeeds {
     is_booked<T, blocks>(rows, last_splits, ledger, task)
+      and is_chained(last_splits, ledger, ledger.split_count)
       and is_finished<T, blocks>(rows, ledger, task, level)
       and has_joins<T, blocks>(rows, task, level, level)
   }
@@ -200,6 +216,7 @@ inline fn join_splits<T: Cell, blocks>(
       ledger.arrivals(earlier) == (old ledger).arrivals(earlier)
     }
 
+    invariant is_chained(last_splits, ledger, split)
     invariant only_lowers<T, blocks>(old rows, rows, level)
     invariant every earlier in first..split {
       is_joined<T, blocks>(old rows, rows, ledger.parts_of(earlier))
@@ -229,33 +246,91 @@ fn Pruned.make_room(edit self, size: Size) {
   @scratch.grow_to(size.ceil_div(64), [T.infinity(); 64])
 }
 
+// A subset's branch, and the place where it ends.
+data Branch { subset: Subset, end: u8 }
+
 // Adds a cheapest network for the lineup that was filled last, whose cost is finite.
-pub simd fn Pruned.trace(self, distances: [Block<T>], lineup: Lineup, edit networks: Networks) {
+pub simd fn Pruned.trace(
+  self,
+  distances: [Block<T>],
+  lineup: Lineup,
+  edit networks: Networks,
+  task: ProofOnly<Task>,
+) {
+  proved require task.is_valid(), task.line == lineup, task.cap == cap<T>(), @can_trace(task)
+  proved require task.trails.place_count <= 64 * blocks,
+    are_distances<T, blocks>(distances, task.trails)
+  proved require @whole_cell(lineup.root()) == task.price(), task.price() < task.cap
+
+  // The paths reach every site, and add up to just the price.
+  claim networks.follow(old networks) and networks.costs[old networks.costs.size] == task.price()
+  claim is_network(
+    task.trails,
+    networks.paths_at(old networks.costs.size),
+    lineup.listed(),
+    task.price(),
+  )
+
   cost = u16(@cost(Size(lineup.root())).cost())
   if @whole == 1 {
+    proof one_path_is_a_network(task)
     return networks.add(cost, [Path { from: lineup.sites[0], to: lineup.root() }])
   }
 
-  // These are the branches with several sites that are still to trace, and the places they end at.
-  var subsets = [@whole; max_sites + 1], ends = [lineup.root(); max_sites + 1]
-  var found = [Path { from: 0, to: 0 }; 2 * max_sites], found_count = 0, count = 1
-  var next = 0
+  // The branches with several sites that are still to trace are `open[next..count]`.
+  var open = [Branch { subset: @whole, end: lineup.root() }; max_sites + 1], next = 0, count = 1
+  var found = [Path { from: 0, to: 0 }; 2 * max_sites], found_count = 0
+  proof starts_tracing<T, blocks>(self, task)
+  prove open[..1] == [Branch { subset: @whole, end: lineup.root() }]
   while next < count {
-    (one, other, fork) = @find_fork(distances, subsets[next], Size(ends[next]))
-    found[found_count] = Path { from: ends[next], to: fork }
-    found_count += Int(ends[next] != fork)
+    invariant 0 <= next <= count <= open.size and 0 <= found_count <= found.size
+    invariant @is_tracing(task, found[..found_count], open[next..count])
+
+    branch = open[next]
+    (one, other, fork) = @find_fork(distances, branch.subset, Size(branch.end))
+    parts = [Branch { subset: one, end: fork }, Branch { subset: other, end: fork }]
+    proof traces_a_fork<T, blocks>(self, task, found[..found_count], open[next..count], parts)
+    add_path(edit found, edit found_count, branch.end, fork, true)
     next += 1
-    for part in [one, other] {
-      site = lineup.sites[part.trailing_zeros()]
-      is_single = part.count_ones() == 1
-      found[found_count] = Path { from: fork, to: site }
-      found_count += Int(is_single & (site != fork))
-      (subsets[count], ends[count]) = (part, fork)
+    for i, part in parts {
+      invariant 0 <= next <= count <= open.size and 0 <= found_count <= found.size
+      invariant @is_tracing(task, found[..found_count], parts[i..] + open[next..count])
+
+      site = lineup.sites[part.subset.trailing_zeros()]
+      is_single = part.subset.count_ones() == 1
+      spec others = parts[i + 1..] + open[next..count]
+      prove parts[i..] + open[next..count] == [part] + others
+      proof traces_a_part<T, blocks>(self, task, found[..found_count], part, others)
+      add_path(edit found, edit found_count, fork, site, is_single)
+      open[count] = part
       count += Int(not is_single)
+      prove parts[i + 1..] + open[next..count] == if is_single { others } else { others + [part] }
     }
   }
 
+  proof ends_with_a_network<T, blocks>(self, task, found[..found_count])
   networks.add(cost, found[..found_count])
+}
+
+// It always writes, and then counts the path only if it's wanted and leads somewhere. That saves a
+// branch that's hard to predict.
+inline fn add_path(
+  edit paths: [Path; 2 * max_sites],
+  edit count: Int,
+  from: u8,
+  to: u8,
+  is_wanted: Bool,
+) {
+  claim 0 <= old count <= count <= paths.size
+  claim paths[..count]
+    == if is_wanted {
+      with_path((old paths)[..old count], from, to)
+    } else {
+      (old paths)[..old count]
+    }
+
+  paths[count] = Path { from, to }
+  count += Int(is_wanted & (from != to))
 }
 
 // Returns the two parts behind a cell, and the place where they join.
@@ -265,10 +340,22 @@ inline fn Pruned.find_fork(
   subset: Subset,
   end: Place,
 ) -> (Subset, Subset, u8) {
+  proved require is_chained(@last_splits, @ledger.value, @ledger.value.split_count)
+  claim bitsets.splits(subset, result.0, result.1) and result.2 < 64 * blocks
+  claim 0 <= (end + 1) * blocks <= distances.size
+  claim @cell(subset, end) == min(
+    @cell(result.0, result.2)
+      + @cell(result.1, result.2)
+      + distances[end * blocks + result.2 / 64][result.2 % 64].exact(),
+    Int(cap<T>()),
+  )
+
   cost = @rows[subset][end]
   walks = row_of<T, blocks>(distances, end)
   var split = Size(@last_splits[subset])
   while split != 0 {
+    invariant @ledger.value.leads_to_parts(split, subset, @ledger.value.split_count)
+
     (one, other) = @ledger.parts(split)
     for block in 0..blocks {
       at = block * 64
@@ -557,4 +644,11 @@ spec fn gives_prices<T: Cell>(row: [T], task: Task) -> Bool {
 
 pub spec fn is_price_or_too_large(cell: Int, price: Int, cap: Int) -> Bool {
   if cell == cap { price >= cap - 1 } else { cell == price }
+}
+
+// No cell is too low, and each subset leads to its own splits.
+pub spec fn Pruned.can_trace(self, task: Task) -> Bool {
+  @whole == task.whole()
+    and are_sound<T, blocks>(@rows, task)
+    and is_chained(@last_splits, @ledger.value, @ledger.value.split_count)
 }

@@ -4,6 +4,7 @@ import ./forest { fits }
 import ./game { Game }
 import ./ledger { Crowded }
 import ./lineup { Lineup }
+import ./needs { Task }
 import ./networks { Networks }
 import ./pricer { Pricer }
 import ./pruned { Pruned, are_distances }
@@ -91,6 +92,7 @@ fn solve_while_they_fit<T: Cell, blocks>(
     invariant pruned.is_tidy()
 
     bits = if goal is :extensions { line.size } else { line.size - 1 }
+    task: ProofOnly<Task> = proof_only(Task { trails: map.trails, line, bits, cap: cap<T>() })
     pruned.fill(distances, line, bits, proof_only(map.trails)) catch Crowded(_) {
       pruned = Pruned<T, blocks>.new()
       if plain is none { plain = Pricer.new(map.trails, shared_bytes: 1 << 20) }
@@ -101,11 +103,12 @@ fn solve_while_they_fit<T: Cell, blocks>(
     }
 
     cost = pruned.cost(Size(line.root()))
+    proof needs.root_has_the_price(task)
     if cost == T.infinity() { return }
     if goal is :costs {
       found.add(u16(cost.cost()), [])
     } else {
-      pruned.trace(distances, line, edit found)
+      pruned.trace(distances, line, edit found, task)
     }
 
     if goal is :extensions { pruned.add_costs(edit solved.extended) }
