@@ -4,6 +4,7 @@ import ./forest { fits }
 import ./pieces { connects, joins }
 import ./trails { Cost, Place, Trails }
 import ./capped
+import ./cheapest
 
 // A place's number has to fit in a byte.
 pub const max_places = 256
@@ -62,6 +63,19 @@ pub type Atlas {
 // The cost of the cheapest path, or `unreachable`.
 pub spec fn shortest(trails: Trails, from: Place, to: Place) -> Int {
   capped.distance(trails, from, to, unreachable)
+}
+
+// On an atlas's map, a price stops short of the cap unless it's impossible.
+pub proof fn price_is_exact(map: Atlas, sites: [Place]) {
+  spec cost = capped.capped_price(map.trails, sites, unreachable)
+  claim if cheapest.price(map.trails, sites) is some(exact) {
+    cost == exact and cost < unreachable - 1
+  } else {
+    cost == unreachable
+  }
+
+  capped.stops_at_cap(map.trails, sites, unreachable)
+  forest.price_fits(map.trails, sites, unreachable - 1)
 }
 
 pub spec fn is_table_of(

@@ -157,7 +157,11 @@ spec fn has_seen(is_seen: [Bool], places: [Place]) -> Bool {
 
 pub inline fn Lineup.root(self) -> u8 { @sites[@size - 1] }
 
-pub fn Lineup.places(self) -> List<Place> { @sites[..@size].map(site => Size(site)) }
+pub fn Lineup.places(self) -> List<Place> {
+  claim result == @listed()
+
+  @sites[..@size].map(site => Size(site))
+}
 
 // Works out, for each subset of the first `bits` sites, the least that it costs to tie its sites to
 // the others by paths that only run from site to site. The chain makes that easy: each run of the

@@ -45,6 +45,18 @@ pub proof fn root_has_the_price(task: Task) {
   )
 }
 
+pub proof fn whole_has_every_site(task: Task) {
+  require task.is_valid(), task.bits == task.line.size
+
+  claim every end: Place {
+    task.real().cell(task.whole(), end)
+      == capped_price(task.trails, task.line.listed() + [end], unreachable)
+  } by {
+    bitsets.full_holds_every_bit(task.bits)
+    branches.cell_is_of(task.real(), task.whole(), end, task.line.listed() + [end])
+  }
+}
+
 // If the root has no bit, the table only answers for the root's place.
 pub spec fn Task.is_asked(self, end: Place) -> Bool {
   @is_valid()

@@ -1,7 +1,9 @@
 // A cheapest network for each of a list of hands, as paths that meet at their ends. These are never
 // printed, so unlike a Network they list no segments.
 import ./atlas { Atlas, Path }
-import ./trails { Place }
+import ./cheapest { price }
+import ./paths { is_network }
+import ./trails { Place, Trails }
 
 // The paths of hand i are `paths[ends[i]..ends[i + 1]]`.
 pub type Networks {
@@ -14,6 +16,14 @@ pub type Networks {
 
 pub spec fn Networks.paths_at(self, hand: Int) -> [Path] {
   if 0 <= hand < @costs.size { @paths[@ends[hand]..@ends[hand + 1]] } else { [] }
+}
+
+// The hand's paths reach all of the sites, their costs add up to the hand's, and no network is
+// cheaper.
+pub spec fn Networks.is_cheapest(self, hand: Int, trails: Trails, sites: [Place]) -> Bool {
+  0 <= hand < @costs.size
+    and is_network(trails, @paths_at(hand), sites, @costs[hand])
+    and price(trails, sites) == Int(@costs[hand])
 }
 
 // These are the earlier networks, and one more.

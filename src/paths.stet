@@ -3,6 +3,7 @@
 import ./atlas { Path, shortest, unreachable }
 import ./capped { capped_price }
 import ./cheapest { cheapest_route, lies_on, total }
+import ./network { Network }
 import ./pieces { joins, piece }
 import ./trails { Place, Segment, Trails }
 
@@ -85,6 +86,45 @@ pub proof fn cost_at_least_the_price(trails: Trails, paths: [Path], sites: [Plac
   if length(trails, paths) < unreachable {
     route_joins_as_much(paths, route_of(trails, paths))
     capped.is_least(trails, sites, route_of(trails, paths), unreachable)
+  }
+}
+
+// A cheapest network's own segments can serve as its paths.
+pub proof fn stand_for_segments(trails: Trails, found: Network, paths: [Path], sites: [Place]) {
+  require lies_on(trails, found.segments),
+    cheapest.price(trails, sites) == found.cost,
+    found.cost <= unreachable
+  require sites.size >= 2, sites[0] != sites[1]
+  require every site in sites { network.visits(found.start, found.segments, site) }
+  require paths.size == found.segments.size
+  require every i, segment in found.segments {
+    paths[i].from == segment.from and paths[i].to == segment.to
+  }
+
+  claim is_network(trails, paths, sites, found.cost)
+
+  prove sites.has(sites[0]) and sites.has(sites[1]) and not paths.is_empty()
+
+  visited = sites + found.segments.map(segment => segment.from)
+  network.connects_what_it_visits(found, visited)
+  ends_are_tied(paths)
+  pieces.no_line_divides(found.segments, place => piece(links(paths), place))
+  prove every i, path in paths { visited[sites.size + i] == path.from }
+  prove reach(paths, sites)
+  cost_at_least_the_price(trails, paths, sites)
+  capped.stops_at_cap(trails, sites, unreachable)
+  cost_at_most_their_segments(trails, found.segments, paths)
+}
+
+proof fn cost_at_most_their_segments(trails: Trails, route: [Segment], paths: [Path]) {
+  require lies_on(trails, route), paths.size == route.size
+  require every i, segment in route { paths[i].from == segment.from and paths[i].to == segment.to }
+
+  claim length(trails, paths) <= total(route)
+
+  if route.last() is some(last) {
+    capped.a_segment_is_a_path(trails, last, unreachable)
+    cost_at_most_their_segments(trails, route[..route.size - 1], paths[..route.size - 1])
   }
 }
 

@@ -58,7 +58,20 @@ spec fn Pruned.cell(self, subset: Size, place: Place) -> Int {
 
 // Adds a row of `cost` for every place, in which `unreachable` stands for infinity.
 pub simd fn Pruned.add_costs(self, edit costs: List<Block<u16>>) {
+  spec start = old costs.size
+  claim costs.size == start + blocks and costs[..start] == old costs
+  claim every place in 0..64 * blocks {
+    costs[start + place / 64][place % 64]
+      == if @whole_cell(place) == cap<T>() { Int(unreachable) } else { @whole_cell(place) }
+  }
+
   for block in 0..blocks {
+    invariant costs.size == old costs.size + block and costs[..old costs.size] == old costs
+    invariant every place in 0..64 * block {
+      costs[old costs.size + place / 64][place % 64]
+        == if @whole_cell(place) == cap<T>() { Int(unreachable) } else { @whole_cell(place) }
+    }
+
     var cells = [u16(0); 64]
     for k in 0..64 {
       cost = @cost(block * 64 + k)

@@ -1,5 +1,7 @@
 // Prices many hands with the pruned table, in the narrowest cells that hold their costs.
 import ./atlas { Atlas, Block, Path, unreachable }
+import ./capped { capped_price }
+import ./cheapest { price }
 import ./forest { fits }
 import ./game { Game }
 import ./ledger { Crowded }
@@ -9,6 +11,8 @@ import ./networks { Networks }
 import ./pricer { Pricer }
 import ./pruned { Pruned, are_distances }
 import ./rows { Cell, cap }
+import ./trails { Place }
+import ./paths
 
 // Says whether the pruned table can take every hand of this size, even after a segment is lost.
 // Other games are priced by the plain table.
@@ -30,12 +34,16 @@ pub spec fn are_on(map: Atlas, lineups: [Lineup]) -> Bool {
 // Each lineup's sites have to be connected, here and below.
 pub fn costs(map: Atlas, lineups: [Lineup]) -> List<u16> {
   proved require are_on(map, lineups)
+  claim result.size == lineups.size
+  claim every i, line in lineups { price(map.trails, line.listed()) == Int(result[i]) }
 
   solve(map, lineups, :costs).networks.costs
 }
 
 pub fn networks(map: Atlas, lineups: [Lineup]) -> Networks {
   proved require are_on(map, lineups)
+  claim result.costs.size == lineups.size
+  claim every i, line in lineups { result.is_cheapest(i, map.trails, line.listed()) }
 
   solve(map, lineups, :networks).networks
 }
@@ -44,16 +52,44 @@ pub fn networks(map: Atlas, lineups: [Lineup]) -> Networks {
 // `unreachable` where that isn't known.
 pub data Solved { networks: Networks, extended: List<Block<u16>> }
 
+pub spec fn Solved.extends(self, hand: Int, map: Atlas, sites: [Place]) -> Bool {
+  0 <= hand
+    and (hand + 1) * map.blocks <= @extended.size
+    and every place in 0..map.trails.place_count {
+      cost = @extended[hand * map.blocks + place / 64][place % 64]
+      cost == unreachable or cost == capped_price(map.trails, sites + [place], unreachable)
+    }
+}
+
 pub fn networks_and_extensions(map: Atlas, lineups: [Lineup]) -> Solved {
   proved require are_on(map, lineups)
+  claim result.networks.costs.size == lineups.size
+  claim every i, line in lineups {
+    result.networks.is_cheapest(i, map.trails, line.listed())
+      and result.extends(i, map, line.listed())
+  }
 
   solve(map, lineups, :extensions)
 }
 
 type Goal = costs | networks | extensions
 
+// It has all that the goal asks for, for some of the first lineups.
+spec fn Solved.answers(self, map: Atlas, lineups: [Lineup], goal: Goal) -> Bool {
+  count = @networks.costs.size
+  count <= lineups.size
+    and (goal is not :extensions or @extended.size == count * map.blocks)
+    and every i in 0..count {
+      sites = lineups[i].listed()
+      price(map.trails, sites) == Int(@networks.costs[i])
+        and (goal is :costs or @networks.is_cheapest(i, map.trails, sites))
+        and (goal is not :extensions or @extends(i, map, sites))
+    }
+}
+
 fn solve(map: Atlas, lineups: [Lineup], goal: Goal) -> Solved {
   proved require are_on(map, lineups)
+  claim result.networks.costs.size == lineups.size and result.answers(map, lineups, goal)
 
   var solved = Solved { networks: Networks.new(), extended: [] }
   match map.blocks {
@@ -62,18 +98,27 @@ fn solve(map: Atlas, lineups: [Lineup], goal: Goal) -> Solved {
     else => solve_in_blocks<4>(map, lineups, goal, edit solved)
   }
 
+  if solved.networks.costs.size < lineups.size { panic("a hand's sites are connected") }
   solved
 }
 
 fn solve_in_blocks<blocks>(map: Atlas, lineups: [Lineup], goal: Goal, edit solved: Solved) {
-  proved require map.blocks == blocks, are_on(map, lineups)
+  proved require map.blocks == blocks, are_on(map, lineups), solved.answers(map, lineups, goal)
+  claim solved.answers(map, lineups, goal)
+
+  // The cells are wide enough, so it only stops at a hand that can't be connected.
+  claim if lineups.get(solved.networks.costs.size) is some(line) {
+    price(map.trails, line.listed()) is none
+  }
 
   solve_while_they_fit<u8, blocks>(map, map.narrow_distances, lineups, goal, edit solved)
-  rest = lineups[solved.networks.costs.size..]
-  solve_while_they_fit<u16, blocks>(map, map.distances, rest, goal, edit solved)
-  if solved.networks.costs.size < lineups.size { panic("a connected hand's cost fits in 16 bits") }
+  solve_while_they_fit<u16, blocks>(map, map.distances, lineups, goal, edit solved)
+  proof if lineups.get(solved.networks.costs.size) is some(line) {
+    atlas.price_is_exact(map, line.listed())
+  }
 }
 
+// Goes on from the first lineup that isn't solved yet.
 fn solve_while_they_fit<T: Cell, blocks>(
   map: Atlas,
   distances: [Block<T>],
@@ -81,16 +126,23 @@ fn solve_while_they_fit<T: Cell, blocks>(
   goal: Goal,
   edit solved: Solved,
 ) {
-  proved require map.blocks == blocks, are_on(map, lineups)
+  proved require map.blocks == blocks, are_on(map, lineups), solved.answers(map, lineups, goal)
   proved require cap<T>() <= unreachable, are_distances<T, blocks>(distances, map.trails)
+  claim solved.answers(map, lineups, goal)
+  claim if lineups.get(solved.networks.costs.size) is some(line) {
+    capped_price(map.trails, line.listed(), unreachable) >= cap<T>() - 1
+  }
 
-  if lineups.is_empty() { return }
+  first = solved.networks.costs.size
+  if first == lineups.size { return }
 
   edit found = solved.networks
   var pruned = Pruned<T, blocks>.new(), plain: Pricer? = none
-  for line in lineups {
-    invariant pruned.is_tidy()
+  for i in first..lineups.size {
+    invariant pruned.is_tidy() and (if plain is some(fallback) { fallback.trails() == map.trails })
+    invariant found.costs.size == i and solved.answers(map, lineups, goal)
 
+    line = lineups[i]
     bits = if goal is :extensions { line.size } else { line.size - 1 }
     task: ProofOnly<Task> = proof_only(Task { trails: map.trails, line, bits, cap: cap<T>() })
     pruned.fill(distances, line, bits, proof_only(map.trails)) catch Crowded(_) {
@@ -104,6 +156,7 @@ fn solve_while_they_fit<T: Cell, blocks>(
 
     cost = pruned.cost(Size(line.root()))
     proof needs.root_has_the_price(task)
+    proof atlas.price_is_exact(map, line.listed())
     if cost == T.infinity() { return }
     if goal is :costs {
       found.add(u16(cost.cost()), [])
@@ -111,19 +164,32 @@ fn solve_while_they_fit<T: Cell, blocks>(
       pruned.trace(distances, line, edit found, task)
     }
 
-    if goal is :extensions { pruned.add_costs(edit solved.extended) }
+    if goal is :extensions {
+      proof needs.whole_has_every_site(task)
+      pruned.add_costs(edit solved.extended)
+    }
   }
 }
 
 fn solve_plainly(edit plain: Pricer, line: Lineup, goal: Goal, edit found: Networks) {
+  spec hand = old found.costs.size
+  proved require line.is_on(plain.trails())
+  claim plain.trails() == (old plain).trails() and found.follow(old found)
+  claim price(plain.trails(), line.listed()) == Int(found.costs[hand])
+  claim goal is :costs or found.is_cheapest(hand, plain.trails(), line.listed())
+
   {
     if goal is :costs {
       return found.add(u16(plain.cost(line.places()) else panic("its sites are connected")), [])
     }
 
     network = plain.network(line.places()) else panic("its sites are connected")
-    paths = network.segments.map(segment => Path { from: u8(segment.from), to: u8(segment.to) })
-    found.add(u16(network.cost), paths)
+    steps = network.segments.map(segment => Path { from: u8(segment.from), to: u8(segment.to) })
+    proof if network.cost <= unreachable {
+      paths.stand_for_segments(plain.trails(), network, steps, line.listed())
+    }
+
+    found.add(u16(network.cost), steps)
   } catch _ {
     panic("a lineup has few enough sites")
   }
