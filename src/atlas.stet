@@ -406,12 +406,20 @@ pub fn Atlas.zone_of(self, sites: [Place]) -> Place? {
 }
 
 // Calls `visit` with each place on the path, from one end to the other.
-pub inline fn Atlas.each_place(self, path: Path, visit: fn(Place)) {
+pub inline fn Atlas.each_place(self, path: Path, visit: fn(Int)) {
   to = Size(path.to)
   var place = Size(path.from)
   loop {
     visit(place)
     if place == to { break }
-    place = Size(@first_steps[place * @blocks * 64 + to])
+    place = @first_step(place, to)
   }
+}
+
+inline fn Atlas.first_step(self, from: Place, to: Place) -> Place {
+  claim if from < @trails.place_count and to < @trails.place_count {
+    leads_on(@trails, from, to, result, shortest(@trails, from, to))
+  }
+
+  Size(@first_steps[from * @blocks * 64 + to])
 }

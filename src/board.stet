@@ -46,9 +46,15 @@ pub inline fn Board.is_possible(self, hand: [Size]) -> Bool {
   @is_one_zone or hand.all(card => @zones[card] is not none and @zones[card] == @zones[hand[0]])
 }
 
+// The lineup has just the sites on the hand's cards, and so has the hand's price.
+pub spec fn Board.lines_up(self, line: Lineup, hand: [Size]) -> Bool {
+  line.is_on(@map.trails)
+    and same_sites(line.listed(), sites_on(@deck, hand))
+    and price(@map.trails, line.listed()) == @price(hand)
+}
+
 pub fn Board.lineup(self, hand: [Size]) -> Lineup {
-  claim result.is_on(@map.trails) and price(@map.trails, result.listed()) == @price(hand)
-  claim same_sites(result.listed(), sites_on(@deck, hand))
+  claim @lines_up(result, hand)
 
   line = Lineup.of_hand(@map, @deck, hand)
   proof cheapest.same_sites_cost_the_same(@map.trails, line.listed(), sites_on(@deck, hand))

@@ -6,32 +6,45 @@
 // than that row's cost for one site, plus a path from each other site to a site of the smaller
 // hand.
 import parallel
-import ./atlas { Atlas, Path, max_places, unreachable }
+import ./atlas { Atlas, Path, max_places, shortest, unreachable }
 import ./board { Board }
+import ./capped { capped_price }
 import ./deal { Deal }
 import ./detours { Detours }
 import ./dictionary { is_hand }
+import ./hands { sites_on }
 import ./lineup { Lineup }
 import ./networks { Networks }
+import ./paths { is_network }
 import ./solver { Solved }
+import ./trails { Place, Trails }
+import ./cheapest
+
+part proofs/brackets
 
 pub data Bracket { low: u16, high: u16 }
+
+// If the hand has a price, it's between the two ends.
+pub spec fn Bracket.holds(self, price: Int?) -> Bool {
+  if price is some(cost) { @low <= cost <= @high } else { true }
+}
 
 const unknown = Bracket { low: 0, high: unreachable }
 const page_size = 64
 const max_brackets = 1 << 23
 
-pub type Brackets { smaller: Deal?, deck_size: Size, pages: List<Page> }
-
-pub spec fn Brackets.are_for(self, deal: Deal) -> Bool {
-  smaller = @smaller else return true
-  @deck_size == smaller.deck_size == deal.deck_size and smaller.size + 1 == deal.size
+pub type Brackets {
+  pub readonly board: ProofOnly<Board>,
+  pub readonly size: ProofOnly<Size>,  // of the hands that it bounds
+  smaller: Deal?,
+  deck_size: Size,
+  pages: List<Page>,
 }
-
-pub spec fn Brackets.cover(self, hand: [Size]) -> Bool {
-  smaller = @smaller else return true
-  is_hand(0, smaller.deck_size, smaller.size + 1, hand)
-}
+  claim if @smaller is some(smaller) {
+    @deck_size == smaller.deck_size == @board.deck.size
+      and smaller.size + 1 == @size
+      and every at, page in @pages { page.is_for(@board, smaller, at * page_size) }
+  }
 
 // A page has a bracket for each of its smaller hands with each card. The smaller hands that were
 // priced are at `positions`, and the brackets of the others are unknown.
@@ -39,9 +52,17 @@ type Page { brackets: List<Bracket>, positions: List<u8>, networks: Networks }
 
 // It knows nothing if there are too many smaller hands for it to pay, or to fit in memory.
 pub fn Brackets.new(board: Board, deal: Deal) -> Brackets {
-  claim result.are_for(deal)
+  proved require deal.deck_size == board.deck.size
+  claim result.board == board and result.size == deal.size
 
-  nothing = Brackets { smaller: none, deck_size: deal.deck_size, pages: [] }
+  nothing = Brackets {
+    board: proof_only(board),
+    size: proof_only(deal.size),
+    smaller: none,
+    deck_size: deal.deck_size,
+    pages: [],
+  }
+
   smaller = Deal.new(deal.deck_size, deal.size - 1) else return nothing
   if smaller.size == 0 or smaller.count > min(deal.count / 2, max_brackets / deal.deck_size) {
     return nothing
@@ -51,17 +72,24 @@ pub fn Brackets.new(board: Board, deal: Deal) -> Brackets {
     Page.new(board, smaller, page * page_size, u64.max_value())
   })
 
-  Brackets { smaller, deck_size: smaller.deck_size, pages }
+  Brackets { ..nothing, smaller, pages }
 }
 
 // Returns brackets for the board that's left after a loss. A smaller hand that can do without the
 // segment says little about the hands that can't, so it isn't priced again.
 pub fn Brackets.after_loss(self, after: Board, detours: Detours) -> Brackets {
-  claim every deal: Deal {
-    if @are_for(deal) { result.are_for(deal) }
+  proved require after.deck == @board.deck
+  claim result.board == after and result.size == @size
+
+  nothing = Brackets {
+    board: proof_only(after),
+    size: @size,
+    smaller: none,
+    deck_size: @deck_size,
+    pages: [],
   }
 
-  smaller = @smaller else return self
+  smaller = @smaller else return nothing
   pages = parallel.filled_by(@pages.size, page => {
     var wanted: u64 = 0
     for i, extra in detours.extras_of(@pages[page].networks) {
@@ -76,14 +104,19 @@ pub fn Brackets.after_loss(self, after: Board, detours: Detours) -> Brackets {
     }
   })
 
-  Brackets { smaller, deck_size: smaller.deck_size, pages }
+  Brackets { ..nothing, smaller, pages }
 }
 
 // `wanted` has a bit for each position.
 fn Page.new(board: Board, smaller: Deal, first: Size, wanted: u64) -> Page {
+  claim result.is_for(board, smaller, first)
+
   var positions = List<u8>(), lineups = List<Lineup>()
   end = min(first + page_size, smaller.count)
   smaller.each_hand(first, end, (number, hand) => {
+    invariant positions.size == lineups.size
+      and every i, line in lineups { board.lines_up(line, smaller.hand(first + positions[i])) }
+
     position = number - first
     if (wanted >> position) & 1 == 1 and board.is_possible(hand) {
       positions.push(u8(position))
@@ -94,10 +127,34 @@ fn Page.new(board: Board, smaller: Deal, first: Size, wanted: u64) -> Page {
   solved = solver.networks_and_extensions(board.map, lineups)
   var page = List.filled((end - first) * board.deck.size, unknown)
   var surroundings = Surroundings {}
+  proof unknown_holds_any(board, smaller, first, page)
   for i, at in positions {
+    invariant hold_prices(page, board, smaller, first)
+
     surroundings.measure(board.map, solved, i, lineups[i])
-    edit brackets = page.chunk(Size(at), board.deck.size)
-    for card, adding in board.deck { brackets[card] = surroundings.bracket(adding.sites) }
+    for card, adding in board.deck {
+      invariant hold_prices(page, board, smaller, first)
+
+      bracket = surroundings.bracket(
+        adding.sites,
+        proof_only(board.map.trails),
+        proof_only(lineups[i].listed()),
+      )
+      proof holds_the_hand(board, smaller.hand(first + at), card, lineups[i].listed(), bracket)
+      prove (at * board.deck.size + card) / board.deck.size == at
+        and (at * board.deck.size + card) % board.deck.size == card
+      page[Size(at) * board.deck.size + card] = bracket
+    }
+  }
+
+  prove every i, at in positions {
+    solved.networks.is_cheapest(i, board.map.trails, sites_on(board.deck, smaller.hand(first + at)))
+  } by {
+    cheapest.same_sites_cost_the_same(
+      board.map.trails,
+      lineups[i].listed(),
+      sites_on(board.deck, smaller.hand(first + at)),
+    )
   }
 
   Page { brackets: page, positions, networks: solved.networks }
@@ -106,6 +163,7 @@ fn Page.new(board: Board, smaller: Deal, first: Size, wanted: u64) -> Page {
 // What a smaller hand says about each place.
 type Surroundings {
   cost: u16 = 0,
+  passed: List<Place> = [],                     // the places on its network
   floors: [u16; max_places] = [0; max_places],  // the least that it costs with the place added
   to_network: [u16; max_places] = [0; max_places],
   to_sites: [u16; max_places] = [0; max_places],
@@ -113,28 +171,72 @@ type Surroundings {
 }
 
 simd fn Surroundings.measure(edit self, map: Atlas, solved: Solved, hand: Size, line: Lineup) {
+  proved require line.is_on(map.trails), solved.extends(hand, map, line.listed())
+  proved require solved.networks.is_cheapest(hand, map.trails, line.listed())
+  claim @are_of(map.trails, line.listed())
+
+  spec (trails, sites) = (map.trails, line.listed())
   cost = solved.networks.costs[hand]
   @cost = cost
+  proof atlas.price_is_exact(map, sites)
+  networks.list_places(map, solved.networks.paths_of(hand), edit @passed, proof_only(sites))
   for block in 0..map.blocks {
+    invariant every place in 0..min(block * 64, trails.place_count) { @know(trails, sites, place) }
+
     var to_sites = [unreachable; 64]
     for site in line.sites[..line.size] {
+      invariant every k in 0..64 { is_near(trails, sites, block * 64 + k, to_sites[k]) }
+
+      prove sites.has(site)
       distances = map.distances[Size(site) * map.blocks + block]
       for k in 0..64 { to_sites[k] = min(to_sites[k], distances[k]) }
     }
 
     var to_network = copy to_sites
-    for path in solved.networks.paths_of(hand) {
-      map.each_place(path, place => {
-        distances = map.distances[place * map.blocks + block]
-        for k in 0..64 { to_network[k] = min(to_network[k], distances[k]) }
-      })
+    for place in @passed {
+      invariant every k in 0..64 {
+        is_near(trails, sites + @passed, block * 64 + k, to_network[k])
+      }
+
+      distances = map.distances[place * map.blocks + block]
+      prove (sites + @passed).has(place)
+      prove every k in 0..64 {
+        distances[k] == unreachable or distances[k] == shortest(trails, place, block * 64 + k)
+      }
+
+      for k in 0..64 { to_network[k] = min(to_network[k], distances[k]) }
     }
 
     var floors = copy solved.extended[hand * map.blocks + block], surcharges = [unreachable; 64]
     for k in 0..64 {
+      invariant every j in 0..64 {
+        extended = solved.extended[hand * map.blocks + block][j]
+        if j >= k {
+          floors[j] == extended
+        } else if extended == unreachable {
+          floors[j] == cost and surcharges[j] == unreachable
+        } else {
+          floors[j] == extended and surcharges[j] + to_sites[j] == extended
+        }
+      }
+
       is_known = floors[k] != unreachable
       surcharges[k] = floors[k] - if is_known { to_sites[k] } else { 0 }
       floors[k] = if is_known { floors[k] } else { cost }
+    }
+
+    prove every k in 0..64 {
+      cost <= capped_price(trails, sites + [block * 64 + k], unreachable)
+    } by {
+      capped.grows(trails, sites, sites + [block * 64 + k], unreachable)
+    }
+
+    prove every k in 0..min(64, trails.place_count - block * 64) {
+      floors[k]
+        <= capped_price(trails, sites + [block * 64 + k], unreachable)
+        <= surcharges[k] + to_sites[k]
+    } by {
+      prove (block * 64 + k) / 64 == block and (block * 64 + k) % 64 == k
     }
 
     @floors.chunk(block, 64).copy_from(floors)
@@ -144,13 +246,31 @@ simd fn Surroundings.measure(edit self, map: Atlas, solved: Solved, hand: Size, 
   }
 }
 
-inline fn Surroundings.bracket(self, sites: [Size]) -> Bracket {
+inline fn Surroundings.bracket(
+  self,
+  added: [Size],
+  trails: ProofOnly<Trails>,
+  sites: ProofOnly<List<Place>>,
+) -> Bracket {
+  proved require @are_of(trails, sites)
+  claim result.bounds(trails, sites, added)
+
   var low: u16 = 0, spurs = Int(@cost), ties = 0, surcharge = unreachable
-  for site in sites {
+  for i, site in added {
+    invariant spurs == @cost + sum_at(@to_network, added[..i])
+      and ties == sum_at(@to_sites, added[..i])
+    invariant low == 0 or any one in added { one < max_places and low == @floors[one] }
+    invariant surcharge == unreachable
+      or any one in added { one < max_places and surcharge == @surcharges[one] }
+
     low = max(low, @floors[site])
     spurs += @to_network[site]
     ties += @to_sites[site]
     surcharge = min(surcharge, @surcharges[site])
+  }
+
+  proof if every site in added { site < trails.place_count } {
+    bounds_the_price(self, trails, sites, added, low, surcharge)
   }
 
   Bracket { low, high: u16(min(min(spurs, ties + surcharge), unreachable)) }
@@ -158,46 +278,100 @@ inline fn Surroundings.bracket(self, sites: [Size]) -> Bracket {
 
 // The hand has to be possible.
 pub inline fn Brackets.around(self, hand: [Size]) -> Bracket {
-  proved require @cover(hand)
+  proved require is_hand(0, @board.deck.size, @size, hand)
+  claim result.holds(@board.price(hand))
 
+  proof atlas.price_is_exact(@board.map, sites_on(@board.deck, hand))
   smaller = @smaller else return unknown
   var tightest = unknown
   smaller.each_remainder(hand, (number, card) => {
+    invariant tightest.holds(@board.price(hand))
+
     bracket = @get(number, card)
+    proof remainder_and_card_make_the_hand(@board, smaller, hand, number, card)
     tightest = Bracket {
       low: max(tightest.low, bracket.low),
       high: min(tightest.high, bracket.high),
     }
   })
 
+  if tightest.low > tightest.high { panic("a possible hand's price is inside its bracket") }
   tightest
 }
 
 // Tries to make a cheapest network for a possible hand from that of a smaller one. If that works,
 // it leaves the network in `paths`, and returns its cost.
 pub fn Brackets.extend_network(self, board: Board, hand: [Size], edit paths: List<Path>) -> u16? {
-  proved require @cover(hand)
+  proved require board == @board, is_hand(0, board.deck.size, @size, hand)
+  proved require board.price(hand) is not none
+  claim if result is some(cost) {
+    board.price(hand) == Int(cost)
+      and is_network(board.map.trails, paths, sites_on(board.deck, hand), cost)
+  }
 
   tightest = @around(hand)
   if tightest.low != tightest.high { return none }
 
-  var source = (Size(0), Size(0))
-  (try @smaller).each_remainder(hand, (number, card) => {
+  smaller = try @smaller
+  var source: (Size, Size)? = none
+  smaller.each_remainder(hand, (number, card) => {
+    invariant if source is some(found) { smaller.is_remainder(hand, found.0, found.1) }
+
     if @get(number, card).high == tightest.high { source = (number, card) }
   })
 
-  (number, card) = source
+  (number, card) = source else panic("some smaller hand gave the bound")
   page = @pages[number / page_size]
   at = page.positions.partition_point(position => position < number % page_size)
+  if page.positions[at] != number % page_size {
+    panic("a smaller hand that gives a bound has a network")
+  }
+
   paths.clear()
   paths.extend(page.networks.paths_of(at))
   var cost = Int(page.networks.costs[at])
-  for site in board.deck[card].sites { cost += networks.attach(board.map, edit paths, site) }
+  spec sites = sites_on(board.deck, smaller.hand(number))
+  proof atlas.price_is_exact(board.map, sites)
+  proof atlas.price_is_exact(board.map, sites_on(board.deck, hand))
+  for i, site in board.deck[card].sites {
+    invariant cost < unreachable
+      and is_network(board.map.trails, paths, sites + board.deck[card].sites[..i], cost)
 
-  // Attaching one site can move a path away from the next.
+    cost += networks.attach(
+      board.map,
+      edit paths,
+      site,
+      proof_only(sites + board.deck[card].sites[..i]),
+    )
+
+    // Attaching one site can move a path away from the next.
+    if cost > tightest.low { return none }
+  }
+
+  proof remainder_and_card_make_the_hand(board, smaller, hand, number, card)
   if cost == tightest.low { tightest.low } else { none }
 }
 
 inline fn Brackets.get(self, number: Size, card: Size) -> Bracket {
+  claim if @smaller is some(smaller) and card < @deck_size {
+    result.holds(@board.price(smaller.hand(number) + [card]))
+  }
+
+  prove card >= @deck_size
+    or ((number % page_size * @deck_size + card) / @deck_size == number % page_size
+      and (number % page_size * @deck_size + card) % @deck_size == card)
   @pages[number / page_size].brackets[number % page_size * @deck_size + card]
+}
+
+spec fn Page.is_for(self, board: Board, smaller: Deal, first: Int) -> Bool {
+  hold_prices(@brackets, board, smaller, first) and every i, position in @positions {
+    @networks.is_cheapest(i, board.map.trails, sites_on(board.deck, smaller.hand(first + position)))
+  }
+}
+
+// Each holds the price of its smaller hand with its card.
+spec fn hold_prices(brackets: [Bracket], board: Board, smaller: Deal, first: Int) -> Bool {
+  board.deck.is_empty() or every i, bracket in brackets {
+    bracket.holds(board.price(smaller.hand(first + i / board.deck.size) + [i % board.deck.size]))
+  }
 }

@@ -1,9 +1,13 @@
 // A cheapest network for each of a list of hands, as paths that meet at their ends. These are never
 // printed, so unlike a Network they list no segments.
-import ./atlas { Atlas, Path }
+import ./atlas { Atlas, Path, shortest, unreachable }
+import ./capped { capped_price }
 import ./cheapest { price }
-import ./paths { is_network }
-import ./trails { Place, Trails }
+import ./paths { are_on_map, is_network, length, ties }
+import ./pieces { joins }
+import ./trails { Place, Segment, Trails }
+
+part proofs/networks
 
 // The paths of hand i are `paths[ends[i]..ends[i + 1]]`.
 pub type Networks {
@@ -64,7 +68,16 @@ pub inline fn Networks.paths_of(self, hand: Size) -> [Path] {
 // Adds a site to a network by a path to its nearest place, and returns the cost of that. The path
 // that it meets is cut in two there, so that either piece can be rerouted without stranding the
 // site.
-pub fn attach(map: Atlas, edit paths: List<Path>, site: Place) -> u16 {
+pub fn attach(
+  map: Atlas,
+  edit paths: List<Path>,
+  site: Place,
+  sites: ProofOnly<List<Place>>,
+) -> u16 {
+  spec cost = length(map.trails, old paths)
+  proved require is_network(map.trails, paths, sites, cost), cost < unreachable
+  claim is_network(map.trails, paths, sites + [site], cost + result)
+
   // Most sites are on the way already, and those need no walk along the paths.
   distances = map.distances_from(site)
   passing = paths.find_where(path => {
@@ -79,25 +92,81 @@ pub fn attach(map: Atlas, edit paths: List<Path>, site: Place) -> u16 {
   }
 
   met = paths[position]
+  proof capped.goes_both_ways(map.trails, site, met.from, unreachable)
+  proof capped.one_place_is_free(map.trails, [site, site], site, unreachable)
+  prove is_between(map.trails, met, place) and gap == shortest(map.trails, site, place)
   if place != met.from and place != met.to {
     paths[position].to = u8(place)
     paths.push(Path { from: u8(place), to: met.to })
   }
 
+  proof cuts_a_path(map.trails, old paths, paths, position, place, sites)
+  spec cut = paths
   if place != site { paths.push(Path { from: u8(place), to: u8(site) }) }
+  proof adds_a_spur(map.trails, cut, paths, place, site, sites)
   gap
 }
 
 // Returns the distance to the nearest place on the paths, its path's position, and that place.
 fn nearest(map: Atlas, paths: [Path], site: Place) -> (u16, Size, Place) {
+  require paths.size <= 1 << 24
+  proved require are_on_map(map.trails, paths), length(map.trails, paths) < unreachable
+  claim is_way_in(map.trails, paths, site, result.0, result.1, result.2)
+
   // The three are packed in one number, so that choosing the least needs no branch.
   var least = Int.max_value()
   distances = map.distances_from(site)
   for position, path in paths {
+    invariant least == Int.max_value()
+      or is_way_in(map.trails, paths, site, least >> 32, (least >> 8) % (1 << 24), least % 256)
+
+    proof capped.one_place_is_free(map.trails, [path.from, path.from], path.from, unreachable)
     map.each_place(path, place => {
+      invariant least == Int.max_value()
+        or is_way_in(map.trails, paths, site, least >> 32, (least >> 8) % (1 << 24), least % 256)
+      invariant is_between(map.trails, path, place)
+
+      proof steps_stay_between(map.trails, path, place)
       least = min(least, (Int(distances[place]) << 32) + (position << 8) + place)
     })
   }
 
   (u16(least >> 32), (least >> 8) % (1 << 24), least % 256)
+}
+
+// Lists the places that a network's paths pass through.
+pub inline fn list_places(
+  map: Atlas,
+  paths: [Path],
+  edit places: List<Place>,
+  sites: ProofOnly<List<Place>>,
+) {
+  spec cost = length(map.trails, paths)
+  proved require is_network(map.trails, paths, sites, cost), cost < unreachable
+
+  // They could all be sites, at no extra cost.
+  claim capped_price(map.trails, sites + places, unreachable) <= cost
+
+  places.clear()
+  spec var route: [Segment] = []
+  for i, path in paths {
+    invariant follows_paths(map.trails, route, paths[..i], places)
+
+    spec earlier = places
+    proof capped.one_place_is_free(map.trails, [path.from], path.from, unreachable)
+    map.each_place(path, place => {
+      invariant earlier.is_prefix_of(places)
+        and has_walked(map.trails, path, places[earlier.size..], place)
+
+      proof walks_on(map.trails, path, places[earlier.size..], place)
+      places.push(place)
+    })
+
+    spec walked = places[earlier.size..]
+    prove places == earlier + walked and paths[..i + 1] == paths[..i] + [path]
+    proof follows_one_more(map.trails, route, paths[..i], earlier, path, walked)
+    spec route += cheapest.cheapest_route(map.trails, walked)
+  }
+
+  proof connects_the_places(map.trails, route, paths, sites, places)
 }

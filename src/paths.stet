@@ -128,6 +128,11 @@ proof fn cost_at_most_their_segments(trails: Trails, route: [Segment], paths: [P
   }
 }
 
+// A path that leads nowhere is left out.
+pub spec fn with_path(paths: [Path], from: u8, to: u8) -> [Path] {
+  if from == to { paths } else { paths + [Path { from, to }] }
+}
+
 pub spec fn visits(start: Place, paths: [Path], place: Place) -> Bool {
   place == start or any path in paths { path.to == place }
 }

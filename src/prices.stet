@@ -12,10 +12,21 @@ pub type Prices {
   pub readonly board: Board,
   pub readonly brackets: Brackets,
 }
-  claim @brackets.are_for(@deal) and @deal.deck_size == @board.deck.size
+  claim @brackets.board == @board
+    and @brackets.size == @deal.size
+    and @deal.deck_size == @board.deck.size
+
+// What the hand with this number truly costs, or none if it's impossible.
+pub spec fn Prices.price(self, number: Int) -> Int? { @board.price(@deal.hand(number)) }
 
 // Returns none if the game needs the plain table, or is quicker with it.
 pub fn Prices.new(game: Game, size: Size) -> Prices? {
+  claim if result is some(prices) {
+    prices.board.map.trails == game.trails
+      and prices.board.deck == game.cards
+      and prices.deal.size == size
+  }
+
   if not solver.suits(game, size) { return none }
 
   deal = try Deal.new(game.cards.size, size)
@@ -30,8 +41,20 @@ pub fn Prices.new(game: Game, size: Size) -> Prices? {
 // Returns the costs of the hands whose numbers are in `first..end`, with none for an impossible
 // one.
 pub fn Prices.costs(self, first: Size, end: Size) -> List<u16?> {
+  claim result.size == end - first
+  claim every i, cost in result { cost.map(narrow => Int(narrow)) == @price(first + i) }
+
   var costs = List<u16?>(), open = List<Size>(), lineups = List<Lineup>()
-  @deal.each_hand(first, end, (_, hand) => {
+  @deal.each_hand(first, end, (number, hand) => {
+    invariant costs.size == number - first and open.size == lineups.size
+    invariant every j, at in open {
+      at < costs.size and @board.lines_up(lineups[j], @deal.hand(first + at))
+    }
+
+    invariant every i, cost in costs {
+      open.has(i) or cost.map(narrow => Int(narrow)) == @price(first + i)
+    }
+
     if not @board.is_possible(hand) { return costs.push(none) }
 
     bracket = @brackets.around(hand)
@@ -43,7 +66,14 @@ pub fn Prices.costs(self, first: Size, end: Size) -> List<u16?> {
     costs.push(bracket.low)
   })
 
-  for i, cost in solver.costs(@board.map, lineups) { costs[open[i]] = cost }
+  for j, solved in solver.costs(@board.map, lineups) {
+    invariant costs.size == end - first and every i, cost in costs {
+      open[j..].has(i) or cost.map(narrow => Int(narrow)) == @price(first + i)
+    }
+
+    costs[open[j]] = solved
+  }
+
   costs
 }
 

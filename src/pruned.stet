@@ -17,7 +17,7 @@ import ./ledger { Ledger, Subset }
 import ./lineup { Lineup, are_ceilings, are_different, max_sites }
 import ./needs { Task }
 import ./networks { Networks }
-import ./paths { is_network }
+import ./paths { is_network, with_path }
 import ./rows { Cell, cap }
 import ./trails { Place, Trails }
 import ./branches { Fork }

@@ -99,7 +99,7 @@ fn Survey.estimate_page(
   detours: Detours,
   brackets: Brackets,
 ) -> Estimate {
-  proved require brackets.are_for(@prices.deal)
+  proved require brackets.size == @prices.deal.size, brackets.board.deck == @prices.board.deck
 
   var known = [(u16(0), 0); page_size]
   for i, extra in detours.extras_of(page.networks) {

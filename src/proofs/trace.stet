@@ -12,10 +12,6 @@ spec fn is_chained<blocks>(last_splits: [u16], ledger: Ledger<blocks>, linked: I
     }
 }
 
-spec fn with_path(found: [Path], from: u8, to: u8) -> [Path] {
-  if from == to { found } else { found + [Path { from, to }] }
-}
-
 // The paths so far grow from the root. Each site is on them, or is in an open branch that ends on
 // them, and together they cost no more than the price.
 spec fn Pruned.is_tracing(self, task: Task, found: [Path], open: [Branch]) -> Bool {
