@@ -53,7 +53,7 @@ pub inline fn Networks.add(edit self, cost: u16, paths: [Path]) {
 
 // Gives back spare room, for networks that will be kept.
 pub fn Networks.shrink(edit self) {
-  claim self == old self
+  claim identical(self, old self)
 
   @paths.shrink_to_fit()
   @ends.shrink_to_fit()

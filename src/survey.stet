@@ -3,6 +3,7 @@ import parallel
 import ./atlas { Atlas, Path }
 import ./brackets { Brackets }
 import ./detours { Detours, Traffic }
+import ./hands { sites_on }
 import ./lineup { Lineup }
 import ./losses { Loss }
 import ./networks { Networks }
@@ -16,9 +17,48 @@ const open_hands_at_once = 160
 // It has a network for each possible hand in `first..end`. `positions` count from `first`.
 type Page { first: Size, end: Size, positions: List<u16>, networks: Networks }
 
-pub type Survey { prices: read Prices, first: Size, pages: List<Page>, traffic: Traffic }
+// Each network reaches every site on its hand's cards, costs the exact sum of its paths, and is a
+// cheapest one. No possible hand is left out.
+spec fn Page.is_for(self, prices: Prices) -> Bool {
+  @first <= @end <= min(prices.deal.count, @first + page_size)
+    and @positions.size == @networks.costs.size
+    and has_networks(prices, @first, @end, @positions, @networks)
+    and every number in @first..@end {
+      prices.price(number) is none or @positions.has(u16(number - @first))
+    }
+}
+
+spec fn has_networks(
+  prices: Prices,
+  first: Size,
+  end: Int,
+  positions: [u16],
+  found: Networks,
+) -> Bool {
+  every i, position in positions {
+    sites = sites_on(prices.board.deck, prices.deal.hand(first + position))
+    first + position < end and found.is_cheapest(i, prices.board.map.trails, sites)
+  }
+}
+
+pub type Survey {
+  pub readonly prices: read Prices,
+  pub readonly first: Size,
+  pub readonly end: Size,
+  pages: List<Page>,
+  traffic: Traffic,
+}
+  claim @first <= @end and @pages.size == (@end - @first).ceil_div(page_size)
+  claim every at, page in @pages {
+    page.is_for(@prices)
+      and page.first == @first + at * page_size
+      and page.end == min(page.first + page_size, @end)
+  }
 
 pub fn Survey.new(prices: Prices, first: Size, end: Size) -> Survey {
+  require first <= end
+  claim result.prices == prices and result.first == first and result.end == end
+
   pages = parallel.filled_by((end - first).ceil_div(page_size), page => {
     start = first + page * page_size
     Page.new(prices, start, min(start + page_size, end))
@@ -31,13 +71,28 @@ pub fn Survey.new(prices: Prices, first: Size, end: Size) -> Survey {
     (edit traffic, page) => traffic.count(pages[page].networks),
     (edit traffic, take other) => traffic.add(other),
   )
-  Survey { prices, first, pages, traffic }
+  Survey { prices, first, end, pages, traffic }
 }
 
 fn Page.new(prices: Prices, first: Size, end: Size) -> Page {
+  proved require end <= first + page_size
+  claim result.is_for(prices) and result.first == first and result.end == end
+
   var page = Page { first, end, positions: [], networks: Networks.new() }
   var open = List<u16>(), lineups = List<Lineup>(), paths = List<Path>()
   prices.deal.each_hand(first, end, (number, hand) => {
+    invariant page.positions.size == page.networks.costs.size and open.size == lineups.size
+    invariant has_networks(prices, first, end, page.positions, page.networks)
+    invariant every i, line in lineups {
+      first + open[i] < end and prices.board.lines_up(line, prices.deal.hand(first + open[i]))
+    }
+
+    invariant every earlier in first..number {
+      prices.price(earlier) is none
+        or page.positions.has(u16(earlier - first))
+        or open.has(u16(earlier - first))
+    }
+
     position = number - first
     if not prices.board.is_possible(hand) { return }
 
@@ -51,8 +106,16 @@ fn Page.new(prices: Prices, first: Size, end: Size) -> Page {
   })
 
   solved = solver.networks(prices.board.map, lineups)
-  page.positions.extend(open)
-  for i, cost in solved.costs { page.networks.add(cost, solved.paths_of(i)) }
+  spec extended = page.positions
+  for i, cost in solved.costs {
+    invariant page.positions == extended + open[..i]
+      and page.positions.size == page.networks.costs.size
+    invariant has_networks(prices, first, end, page.positions, page.networks)
+
+    page.positions.push(open[i])
+    page.networks.add(cost, solved.paths_of(i))
+  }
+
   page.networks.shrink()
   page
 }
