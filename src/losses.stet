@@ -1,6 +1,7 @@
 // Works out how much the loss of each segment would hurt, over every possible hand.
 import parallel
 import ./atlas { Atlas }
+import ./cuts
 import ./game { Game }
 import ./hands
 import ./pricer { Pricer }
@@ -91,23 +92,14 @@ fn Candidate.revise(edit self, take estimate: Estimate) {
 }
 
 fn outlook(prices: Prices, survey: Survey, segment: Segment) -> Outlook {
+  require prices.board.map.trails.segments.has(segment)
+
   proof forest.fits_without(prices.board.map.trails, [segment.id], atlas.unreachable - 1)
   after = Atlas.new(prices.board.map.trails.without([segment.id]))
-  if after.zone_of([segment.from, segment.to]) is not none {
-    return :adds_at_most(survey.most_extra(after))
+  match cuts.count_lost_hands(prices.board, prices.deal, segment, after) {
+    some(impossible) => :cuts(impossible)
+    none => :adds_at_most(survey.most_extra(after))
   }
-
-  // This counts the whole deal's hands: those on this piece of the map, less those on one side.
-  zone = prices.board.map.zone_of([segment.from])
-  var impossible = prices.deal.hands_among(prices.board.zones.count(other => other == zone))
-  for end in [segment.from, segment.to] {
-    side = after.zone_of([end])
-    impossible -= prices.deal.hands_among(
-      prices.board.deck.count(card => after.zone_of(card.sites) == side)
-    )
-  }
-
-  :cuts(impossible)
 }
 
 // The plain way, which returns every loss that hurts. A hand keeps its price if its cheapest

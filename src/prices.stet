@@ -15,12 +15,14 @@ pub type Prices {
   claim @brackets.board == @board
     and @brackets.size == @deal.size
     and @deal.deck_size == @board.deck.size
+  claim @deal.size > 0
 
 // What the hand with this number truly costs, or none if it's impossible.
 pub spec fn Prices.price(self, number: Int) -> Int? { @board.price(@deal.hand(number)) }
 
 // Returns none if the game needs the plain table, or is quicker with it.
 pub fn Prices.new(game: Game, size: Size) -> Prices? {
+  require size > 0
   claim if result is some(prices) {
     prices.board.map.trails == game.trails
       and prices.board.deck == game.cards

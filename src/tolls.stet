@@ -33,7 +33,12 @@ pub spec fn weight(real: Ideal, from: Place, to: Place) -> Int {
 }
 
 pub spec fn path(real: Ideal, from: Place, to: Place) -> Segment {
-  Segment { id: 0, from, to, cost: u32(weight(real, from, to)) }
+  Segment {
+    id: from % max_places * max_places + to % max_places,
+    from,
+    to,
+    cost: u32(weight(real, from, to)),
+  }
 }
 
 // The same hand's ideal table on the second map.
@@ -68,7 +73,8 @@ spec fn first_paths(real: Ideal, count: Size) -> [Segment] {
 
   require is_small(real), count <= places * max_places
 
-  claim result.size <= count
+  claim result.size <= count and every segment in result { segment.id < count }
+  claim every i in 1..result.size { result[i - 1].id < result[i].id }
   claim every segment in result {
     segment.from < places
       and segment.to < places

@@ -8,7 +8,8 @@ pub type Cost = u32
 pub data Segment { id: Size, from: Place, to: Place, cost: Cost }
 
 pub data Trails { place_count: Size, segments: List<Segment> }
-  where every segment in segments { segment.from < place_count and segment.to < place_count }
+  where every segment in segments { segment.from < place_count and segment.to < place_count },
+    every i in 1..segments.size { segments[i - 1].id < segments[i].id }
 
 pub fn Segment.other_end(self, place: Place) -> Place {
   if place == @from { @to } else { @from }
