@@ -20,6 +20,17 @@ pub data Loss {
   worst_extra: Int = 0,
 }
 
+// The loss counts hands that stay possible, and that cost these `extras` more. It leaves out those
+// that are still `open`.
+pub spec fn Loss.tallies(self, extras: [Int], open: [Int]) -> Bool {
+  @impossible == 0
+    and @dearer + open.count(extra => extra > 0) == extras.count(extra => extra > 0)
+    and @total_extra + open.sum() == extras.sum()
+    and (every extra in extras { extra <= @worst_extra or open.has(extra) })
+    and (every extra in open { extras.has(extra) })
+    and (@worst_extra == 0 or (@worst_extra > 0 and extras.has(@worst_extra)))
+}
+
 // Returns at most `top` of the losses that hurt. The one that makes the most hands impossible is
 // first, then the one that adds the most cost, and then the first in the file. `batch_size` only
 // bounds the memory.

@@ -2,6 +2,9 @@
 import parallel
 import ./atlas { Atlas, Path }
 import ./brackets { Brackets }
+import ./board { Board }
+import ./cheapest { price }
+import ./cuts { cuts_map, is_loss }
 import ./detours { Detours, Traffic }
 import ./hands { sites_on }
 import ./lineup { Lineup }
@@ -9,7 +12,10 @@ import ./losses { Loss }
 import ./networks { Networks }
 import ./prices { Prices }
 import ./solver
-import ./trails { Segment }
+import ./trails { Segment, Trails }
+import ./paths
+
+part proofs/survey
 
 const page_size = 512
 const open_hands_at_once = 160
@@ -136,20 +142,72 @@ pub fn Estimate.is_exact(self) -> Bool { @open.is_empty() }
 
 pub fn Estimate.most_extra(self) -> i128 { @settled.total_extra + @most_open_extra }
 
+// What a hand truly costs more on the map that's left.
+spec fn extra_of(prices: Prices, after: Trails, number: Int) -> Int {
+  opaque
+  (price(after, sites_on(prices.board.deck, prices.deal.hand(number))) else 0)
+    - (prices.price(number) else 0)
+}
+
+spec fn extras_of(prices: Prices, after: Trails, first: Int, end: Int) -> [Int] {
+  range_list(first, end).map(number => extra_of(prices, after, number))
+}
+
+spec fn Survey.open_extras(self, after: Trails, open: [Open]) -> [Int] {
+  open.map(one => extra_of(@prices, after, @first + one.offset))
+}
+
+// The estimate has the true extra cost of each hand in `first..end` that isn't open, and its bound
+// on the open ones holds.
+spec fn Survey.covers(self, estimate: Estimate, after: Trails, first: Int, end: Int) -> Bool {
+  estimate.settled.tallies(
+    extras_of(@prices, after, first, end),
+    @open_extras(after, estimate.open),
+  )
+    and @open_extras(after, estimate.open).sum() <= estimate.most_open_extra
+    and every one in estimate.open { @prices.price(@first + one.offset) == Int(one.cost_before) }
+}
+
+// It's right about the loss of its segment, over all of the survey's hands.
+pub spec fn Survey.bears_out(self, estimate: Estimate) -> Bool {
+  if @prices.board.map.trails.without([estimate.settled.segment.id]) returns after {
+    @covers(estimate, after, @first, @end)
+  }
+}
+
 fn Estimate.new(segment: Segment) -> Estimate {
   Estimate { settled: Loss { segment }, open: [], most_open_extra: 0 }
 }
 
 // Gets a much closer bound than `most_extra`, from the brackets of the board that's left.
 pub fn Survey.estimate(self, segment: Segment) -> Estimate {
+  require @prices.board.map.trails.segments.has(segment)
+  claim result.settled.segment == segment and @bears_out(result)
+
   after = @prices.board.without(segment)
+  prove [segment.from, segment.to].has(segment.from) and [segment.from, segment.to].has(segment.to)
+  if after.map.zone_of([segment.from, segment.to]) is none { panic("the loss leaves a way around") }
   detours = Detours.new(@prices.board.map, after.map)
   brackets = @prices.brackets.after_loss(after, detours)
   var whole = Estimate.new(segment)
-  for part in parallel.map(@pages, page => @estimate_page(page, segment, detours, brackets)) {
+  for at, part in parallel.map(@pages, page => @estimate_page(page, segment, detours, brackets)) {
+    spec done = min(@first + at * page_size, @end)
+
+    invariant whole.settled.segment == segment and @covers(whole, after.map.trails, @first, done)
+
+    spec earlier = whole
     whole.settled.add(part.settled)
     whole.open.extend(part.open)
     whole.most_open_extra += part.most_open_extra
+    proof estimates_add_up(
+      self,
+      after.map.trails,
+      earlier,
+      part,
+      whole,
+      @pages[at].first,
+      @pages[at].end,
+    )
   }
 
   whole
@@ -162,23 +220,53 @@ fn Survey.estimate_page(
   detours: Detours,
   brackets: Brackets,
 ) -> Estimate {
+  proved require page.is_for(@prices), page.first >= @first
   proved require brackets.size == @prices.deal.size, brackets.board.deck == @prices.board.deck
+  proved require detours.before == @prices.board.map.trails,
+    detours.after == brackets.board.map.trails
+  proved require is_loss(detours.before, segment, detours.after),
+    not cuts_map(segment, detours.after)
+  claim @covers(result, detours.after, page.first, page.end)
 
   var known = [(u16(0), 0); page_size]
   for i, extra in detours.extras_of(page.networks) {
+    invariant every at, entry in known {
+      if page.positions[..i].has(u16(at)) {
+        is_bound(@prices, detours.after, page.first + at, entry.0, entry.1)
+      } else {
+        entry.1 == 0
+      }
+    }
+
+    proof detour_is_a_bound(@prices, segment, brackets.board, page, i)
     known[page.positions[i]] = (page.networks.costs[i], extra)
   }
 
   var estimate = Estimate.new(segment)
   @prices.deal.each_hand(page.first, page.end, (number, hand) => {
+    invariant @covers(estimate, detours.after, page.first, number)
+
+    proof goes_on_to(@prices, segment, detours.after, page.first, number)
     (cost_before, extra) = known[number - page.first]
+    prove if @prices.price(number) is none {
+      extra == 0
+    } else {
+      is_bound(@prices, detours.after, number, cost_before, extra)
+    }
+
+    spec truth = extra_of(@prices, detours.after, number)
+    prove extra != 0 or truth == 0
     if extra == 0 { return }
 
     bracket = brackets.around(hand)
     most = min(Int(bracket.high), cost_before + extra)
+    prove max(bracket.low, cost_before) <= cost_before + truth <= most
     if most == max(bracket.low, cost_before) { return estimate.settled.count(cost_before, most) }
+
+    spec pending = @open_extras(detours.after, estimate.open)
     estimate.open.push(Open { offset: u32(number - @first), cost_before })
     estimate.most_open_extra += most - cost_before
+    prove @open_extras(detours.after, estimate.open) == pending + [truth]
   })
 
   estimate
@@ -186,21 +274,75 @@ fn Survey.estimate_page(
 
 // Prices the open hands, which makes the estimate exact.
 pub fn Survey.finish(self, estimate: Estimate) -> Estimate {
+  claim result.open.is_empty()
+    and result.most_open_extra == 0
+    and result.settled.segment == estimate.settled.segment
+  claim if @bears_out(estimate) { @bears_out(result) }
+
   segment = estimate.settled.segment
   after = @prices.board.without(segment)
-  parts = parallel.map(estimate.open.chunks(open_hands_at_once).list(), open => {
-    var hand = List.filled(@prices.deal.size, Size(0)), part = Loss { segment }
-    var lineups = List<Lineup>()
-    for one in open {
-      @prices.deal.find_hand(@first + one.offset, edit hand)
-      lineups.push(after.lineup(hand))
-    }
-
-    for i, cost in solver.costs(after.map, lineups) { part.count(open[i].cost_before, Int(cost)) }
-    part
+  open = estimate.open
+  parts = parallel.filled_by(open.size.ceil_div(open_hands_at_once), part => {
+    start = part * open_hands_at_once
+    @price_open(after, segment, open[start..min(start + open_hands_at_once, open.size)])
   })
 
   var exact = Estimate { ..Estimate.new(segment), settled: estimate.settled }
-  for part in parts { exact.settled.add(part) }
+  spec all = extras_of(@prices, after.map.trails, @first, @end)
+  spec is_right = @covers(estimate, after.map.trails, @first, @end)
+  for at, part in parts {
+    invariant exact.settled.segment == segment
+    invariant if is_right {
+      exact.settled.tallies(
+        all,
+        @open_extras(after.map.trails, open[min(at * open_hands_at_once, open.size)..]),
+      )
+    }
+
+    spec (start, end) = (at * open_hands_at_once, min((at + 1) * open_hands_at_once, open.size))
+    prove @open_extras(after.map.trails, open[start..])
+      == @open_extras(after.map.trails, open[start..end])
+        + @open_extras(after.map.trails, open[end..])
+    prove if is_right {
+      part.tallies(@open_extras(after.map.trails, open[start..end]), [])
+    }
+
+    exact.settled.add(part)
+  }
+
   exact
+}
+
+fn Survey.price_open(self, after: Board, segment: Segment, open: [Open]) -> Loss {
+  spec knows_costs = every one in open {
+    @prices.price(@first + one.offset) == Int(one.cost_before)
+  }
+
+  proved require after.deck == @prices.board.deck
+  claim if knows_costs { result.tallies(@open_extras(after.map.trails, open), []) }
+
+  var hand = List.filled(@prices.deal.size, Size(0)), lineups = List<Lineup>()
+  for at, one in open {
+    invariant lineups.size == at and every i, line in lineups {
+      after.lines_up(line, @prices.deal.hand(@first + open[i].offset))
+    }
+
+    @prices.deal.find_hand(@first + one.offset, edit hand)
+    lineups.push(after.lineup(hand))
+  }
+
+  var loss = Loss { segment }
+  for i, cost in solver.costs(after.map, lineups) {
+    invariant if every one in open { @prices.price(@first + one.offset) == Int(one.cost_before) } {
+      loss.tallies(@open_extras(after.map.trails, open[..i]), [])
+    }
+
+    proof unfold extra_of(@prices, after.map.trails, @first + open[i].offset)
+    prove @open_extras(after.map.trails, open[..i + 1])
+      == @open_extras(after.map.trails, open[..i])
+        + [extra_of(@prices, after.map.trails, @first + open[i].offset)]
+    loss.count(open[i].cost_before, Int(cost))
+  }
+
+  loss
 }
