@@ -1,20 +1,42 @@
 // Finds the hands that cost least compared with their cards priced one by one.
-import ./atlas { Atlas }
+import ./atlas
+import ./board { Board }
+import ./cheapest { price }
+import ./dictionary { is_hand }
 import ./forest { fits }
 import ./game { Card, Game }
-import ./hands { Hand }
+import ./hands { Hand, sites_on }
 import ./lineup { Lineup }
 import ./pricer { Pricer }
 import ./prices { Prices }
 import ./solver
+import ./trails { Trails }
 
 pub data Bargain { hand: Hand, together: Int, apart: Int } where 0 <= together < apart
 
 pub fn Bargain.saving(self) -> Int { @apart - @together }
 
+// Each has the true price of its hand, and the sum of the true prices of its cards.
+pub spec fn are_true(bargains: [Bargain], trails: Trails, deck: [Card]) -> Bool {
+  every bargain in bargains {
+    price(trails, sites_on(deck, bargain.hand)) == bargain.together
+      and bargain.apart == price_apart(trails, deck, bargain.hand)
+  }
+}
+
+pub spec fn price_apart(trails: Trails, deck: [Card], hand: [Size]) -> Int {
+  hand.sum(card => price_alone(trails, deck, card))
+}
+
+pub spec fn price_alone(trails: Trails, deck: [Card], card: Size) -> Int {
+  price(trails, sites_on(deck, [card])) else 0
+}
+
 // Returns at most `top` bargains. The largest saving is first, then the cheaper hand, and then the
 // one that's dealt first.
 pub fn best(game: Game, size: Size, top: Int) -> List<Bargain> {
+  claim if succeeds { are_true(result, game.trails, game.cards) }
+
   if top <= most_to_search_for and solver.suits(game, size) {
     return best_by_search(game, size, top)
   }
@@ -30,31 +52,17 @@ const most_to_search_for = 1000
 
 // Prices every hand on all cores.
 fn best_of_pages(prices: Prices, top: Int, page_size: Size = 512) -> List<Bargain> {
-  board = prices.board
-  alone = List.filled_by(board.deck.size, card => {
-    if board.is_possible([card]) {
-      solver.costs(board.map, [board.lineup([card])]).first()
-    } else {
-      none
-    }
-  })
+  claim are_true(result, prices.board.map.trails, prices.board.deck)
 
+  board = prices.board
+  alone = List.filled_by(board.deck.size, card => cost_alone(board, card))
   var kept = List<Bargain>()
   prices.each_page(
     page_size,
-    (first, end) => {
-      costs = prices.costs(first, end)
-      var found = List<Bargain>()
-      prices.deal.each_hand(first, end, (number, hand) => {
-        together = Int(costs[number - first] else return)
-        apart =
-          hand.sum(card => Int(alone[card] else panic("a possible hand has only possible cards")))
-        if together < apart { found.push(Bargain { hand: copy hand, together, apart }) }
-      })
-
-      found
-    },
+    (first, end) => bargains_among(prices, alone, first, end),
     found => {
+      invariant are_true(kept, board.map.trails, board.deck)
+
       kept.extend(found)
       if kept.size / 2 > top { keep_best(edit kept, top) }
     },
@@ -64,13 +72,57 @@ fn best_of_pages(prices: Prices, top: Int, page_size: Size = 512) -> List<Bargai
   kept
 }
 
+fn cost_alone(board: Board, card: Size) -> Int? {
+  claim result == board.price([card])
+
+  if not board.is_possible([card]) { return none }
+  Int(solver.costs(board.map, [board.lineup([card])])[0])
+}
+
+// `alone` has the cost of each card.
+fn bargains_among(prices: Prices, alone: [Int?], first: Size, end: Size) -> List<Bargain> {
+  proved require every card, cost in alone { cost == prices.board.price([card]) }
+  claim are_true(result, prices.board.map.trails, prices.board.deck)
+
+  costs = prices.costs(first, end)
+  var found = List<Bargain>()
+  prices.deal.each_hand(first, end, (number, hand) => {
+    invariant are_true(found, prices.board.map.trails, prices.board.deck)
+
+    together = Int(costs[number - first] else return)
+    apart = cost_apart(alone, hand)
+    if together < apart { found.push(Bargain { hand: copy hand, together, apart }) }
+  })
+
+  found
+}
+
+inline fn cost_apart(alone: [Int?], hand: [Size]) -> Int {
+  claim every card in hand { card < alone.size }
+  claim result == hand.sum(card => (alone.get(card) else none) else 0)
+
+  hand.sum(card => alone[card] else panic("a possible hand has only possible cards"))
+}
+
 // The plain way, which prices every hand.
 fn best_of_all(game: Game, size: Size, top: Int) -> List<Bargain> {
-  var pricer = Pricer.new(game.trails), kept = List<Bargain>()
-  alone = game.cards.map(card => pricer.cost(card.sites))
+  claim if succeeds { are_true(result, game.trails, game.cards) }
+
+  var pricer = Pricer.new(game.trails), alone = List<Int?>(), kept = List<Bargain>()
+  for card in 0..game.cards.size {
+    invariant pricer.trails() == game.trails and alone.size == card
+    invariant every earlier, cost in alone {
+      cost == price(game.trails, sites_on(game.cards, [earlier]))
+    }
+
+    alone.push(pricer.hand_cost(game.cards, [card]))
+  }
+
   hands.each_hand(game.cards.size, size, hand => {
-    together = pricer.cost(hands.sites_of(game.cards, hand)) else return
-    apart = hand.sum(card => alone[card] else panic("a possible hand has only possible cards"))
+    invariant pricer.trails() == game.trails and are_true(kept, game.trails, game.cards)
+
+    together = pricer.hand_cost(game.cards, hand) else return
+    apart = cost_apart(alone, hand)
     if together < apart { kept.push(Bargain { hand: copy hand, together, apart }) }
     if kept.size / 2 > top { keep_best(edit kept, top) }
   })
@@ -80,6 +132,8 @@ fn best_of_all(game: Game, size: Size, top: Int) -> List<Bargain> {
 }
 
 fn keep_best(edit bargains: List<Bargain>, top: Int) {
+  claim every bargain in bargains { (old bargains).has(bargain) }
+
   bargains.sort_by(bargain => (-bargain.saving(), bargain.together, bargain.hand[..]))
   bargains.truncate(top)
 }
@@ -87,62 +141,179 @@ fn keep_best(edit bargains: List<Bargain>, top: Int) {
 // Adding a card never makes a hand cheaper, so it adds at most its own cost to the saving. Hands
 // are built a card at a time, dearest first, and given up once they can't catch the best so far.
 fn best_by_search(game: Game, size: Size, top: Int) -> List<Bargain> {
+  require size > 0
   proved require fits(game.trails, atlas.unreachable - 1)
+  claim are_true(result, game.trails, game.cards)
 
-  map = Atlas.new(game.trails)
+  board = Board.new(game.trails, game.cards)
   var zones = Map<Size, List<Size>>()
-  for position, card in game.cards {
-    if map.zone_of(card.sites) is some(zone) { zones.get_or_insert(zone, []).push(position) }
+  for card, found in board.zones {
+    if found is some(zone) { zones.get_or_insert(zone, []).push(card) }
   }
 
-  var search = Search { size, top }
+  var search = Search { board, size, top }
   for _, cards in zones {
-    alone = solver.costs(map, cards.map(card => Lineup.of_hand(map, game.cards, [card])))
+    invariant search.board == board and search.size == size
+
+    alone = solver.costs(board.map, cards.map(card => board.lineup([card])))
     offers = List.filled_by(cards.size, i => Offer { card: cards[i], alone: alone[i] })
-    search.extend(map, game.cards, offers.sorted_by(offer => -offer.alone), Partial {})
+    search.extend(offers.sorted_by(offer => -offer.alone), Partial {})
   }
 
-  keep_best(edit search.kept, top)
-  search.kept
+  var kept = copy search.kept
+  keep_best(edit kept, top)
+  kept
 }
 
 data Offer { card: Size, alone: Int }
 data Partial { hand: Hand = [], together: Int = 0, apart: Int = 0 }
-type Search { size: Size, top: Int, kept: List<Bargain> = [], least_saving: Int = 1 }
 
-// Tries each way to finish the hand from the offers, which are sorted with the dearest first.
-fn Search.extend(edit self, map: Atlas, deck: [Card], offers: [Offer], partial: Partial) {
+type Search {
+  board: read Board,
+  size: Size,
+  top: Int,
+  kept: List<Bargain> = [],
+  least_saving: Int = 1,
+}
+  claim are_true(@kept, @board.map.trails, @board.deck)
+  claim every method { @board == old @board and @size == old @size }
+
+// The offers have their cards' true prices, with the dearest first.
+spec fn are_offers(board: Board, offers: [Offer]) -> Bool {
+  (every offer in offers { board.price([offer.card]) == offer.alone })
+    and every j in 0..offers.size {
+      every i in 0..j { offers[i].alone >= offers[j].alone }
+    }
+}
+
+spec fn Partial.is_true(self, board: Board) -> Bool {
+  @apart == price_apart(board.map.trails, board.deck, @hand)
+    and if @hand.is_empty() { @together == 0 } else { board.price(@hand) == @together }
+}
+
+// Tries each way to finish the hand from the offers.
+fn Search.extend(edit self, offers: [Offer], partial: Partial) {
+  proved require are_offers(@board, offers),
+    partial.is_true(@board),
+    partial.hand.size <= @size,
+    @size > 0
+
   missing = @size - partial.hand.size
   if missing == 0 { return @keep(partial) }
   if not @could_win(partial, offers) { return }
 
   var lineups = List<Lineup>(), hand = partial.hand + [0]
   while @could_win(partial, offers[lineups.size..]) {
+    invariant hand.size == partial.hand.size + 1
+      and partial.hand.is_prefix_of(hand)
+      and lineups.size <= offers.size
+    invariant every i, line in lineups { @board.lines_up(line, partial.hand + [offers[i].card]) }
+
     hand[partial.hand.size] = offers[lineups.size].card
-    lineups.push(Lineup.of_hand(map, deck, hand))
+    prove hand == partial.hand + [offers[lineups.size].card]
+    lineups.push(@board.lineup(hand))
   }
 
-  for i, together in solver.costs(map, lineups) {
+  for i, together in solver.costs(@board.map, lineups) {
+    invariant @board == old @board and @size == old @size
+    invariant hand.size == partial.hand.size + 1 and partial.hand.is_prefix_of(hand)
+
     hand[partial.hand.size] = offers[i].card
+    prove hand == partial.hand + [offers[i].card]
     apart = partial.apart + offers[i].alone
-    @extend(map, deck, offers[i + 1..], Partial { hand: copy hand, together, apart })
+    @extend(offers[i + 1..], Partial { hand: copy hand, together, apart })
   }
 }
 
 // A tie in saving could still win, on cost or on order.
 fn Search.could_win(self, partial: Partial, offers: [Offer]) -> Bool {
+  proved require are_offers(@board, offers), partial.is_true(@board), partial.hand.size <= @size
+
+  // If it gives up, then however the hand is finished from the offers, it saves too little.
+  claim result or every picks: List<Size> {
+    if is_hand(0, offers.size, @size - partial.hand.size, picks) {
+      saves_less(@board, finished(partial, offers, picks), @least_saving)
+    }
+  }
+
   missing = @size - partial.hand.size
+  prove every picks: List<Size> {
+    if is_hand(0, offers.size, missing, picks) {
+      missing <= offers.size
+        and saves_less(
+          @board,
+          finished(partial, offers, picks),
+          partial.apart + offers[..missing].sum(offer => offer.alone) - partial.together + 1,
+        )
+    }
+  } by {
+    cards_save_at_most_their_cost(@board, partial, offers, picks)
+  }
+
   missing <= offers.size
     and partial.apart + offers[..missing].sum(offer => offer.alone) - partial.together
       >= @least_saving
 }
 
 fn Search.keep(edit self, found: Partial) {
+  proved require found.is_true(@board), found.hand.size == @size, @size > 0
+
   if not @could_win(found, []) { return }
 
-  @kept.push(Bargain { hand: found.hand.sorted(), together: found.together, apart: found.apart })
+  hand = found.hand.sorted()
+  proof {
+    hands.more_cards_cost_no_less(@board.map.trails, @board.deck, hand, found.hand)
+    hands.more_cards_cost_no_less(@board.map.trails, @board.deck, found.hand, hand)
+  }
+
+  @kept.push(Bargain { hand, together: found.together, apart: found.apart })
   if @kept.size / 2 >= @top {
     keep_best(edit @kept, @top)
     @least_saving = @kept[@top - 1].saving()
+  }
+}
+
+// The hand, with the cards of the offers at these positions.
+spec fn finished(partial: Partial, offers: [Offer], picks: [Size]) -> [Size] {
+  partial.hand + picks.map(at => offers.get(at)?.card else 0)
+}
+
+spec fn saves_less(board: Board, hand: [Size], saving: Int) -> Bool {
+  together = board.price(hand) else return true
+  price_apart(board.map.trails, board.deck, hand) - together < saving
+}
+
+proof fn cards_save_at_most_their_cost(
+  board: Board,
+  partial: Partial,
+  offers: [Offer],
+  picks: [Size],
+) {
+  require are_offers(board, offers),
+    partial.is_true(board),
+    is_hand(0, offers.size, picks.size, picks)
+
+  claim picks.size <= offers.size
+    and saves_less(
+      board,
+      finished(partial, offers, picks),
+      partial.apart + offers[..picks.size].sum(offer => offer.alone) - partial.together + 1,
+    )
+
+  hand = finished(partial, offers, picks)
+  hands.more_cards_cost_no_less(board.map.trails, board.deck, partial.hand, hand)
+  cheapest.price_is_paid(board.map.trails, sites_on(board.deck, hand))
+  first_offers_are_dearest(board, offers, picks)
+}
+
+proof fn first_offers_are_dearest(board: Board, offers: [Offer], picks: [Size]) {
+  require are_offers(board, offers), is_hand(0, offers.size, picks.size, picks)
+
+  claim picks.size <= offers.size and (picks.is_empty() or picks[picks.size - 1] >= picks.size - 1)
+  claim price_apart(board.map.trails, board.deck, picks.map(at => offers.get(at)?.card else 0))
+    <= offers[..picks.size].sum(offer => offer.alone)
+
+  if picks.size > 0 {
+    first_offers_are_dearest(board, offers, picks[..picks.size - 1])
   }
 }

@@ -2,6 +2,8 @@
 // halves the memory and about doubles the speed.
 import ./cheapest { lies_on, price }
 import ./forest { fits }
+import ./game { Card }
+import ./hands { sites_on }
 import ./network { Network }
 import ./subsets { Table, is_too_large }
 import ./trails { Place, Trails }
@@ -65,6 +67,16 @@ pub fn Pricer.cost(edit self, sites: [Place]) -> Int? {
     :bits32(costs) => costs.cost(sites)
     :bits64(costs) => costs.cost(sites)
   }
+}
+
+// Returns none if the hand is impossible.
+pub fn Pricer.hand_cost(edit self, deck: [Card], hand: [Size]) -> Int? {
+  claim if succeeds { result == price(@trails(), sites_on(deck, hand)) }
+  claim @trails() == (old self).trails()
+
+  sites = hands.sites_of(deck, hand)
+  proof cheapest.same_sites_cost_the_same(@trails(), sites, sites_on(deck, hand))
+  @cost(sites)
 }
 
 // Returns none if the sites can't be connected.

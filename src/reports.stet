@@ -103,7 +103,7 @@ fn padded(cost: u16) -> [u8; 10] {
 fn plain_hand_lines<E>(game: Game, size: Size, add: fn([u8]) fails E) {
   var pricer = Pricer.new(game.trails)
   hands.each_hand(game.cards.size, size, held => {
-    cost = pricer.cost(hands.sites_of(game.cards, held))
+    cost = pricer.hand_cost(game.cards, held)
     price: Text = if cost is some(number) { "{number}" } else { impossible }
     add("{price.pad_start(impossible.size)}  {card_names(game, held)}\n")
   })
