@@ -60,6 +60,14 @@ fn run(options: Options, add: fn([u8]) fails io.Error) {
 }
 
 fn load(file: cli.File, blocked_names: [Text]) -> Game {
+  // The map that every command gets has none of the blocked segments.
+  claim if succeeds {
+    every name in blocked_names {
+      result.segment_names.find(name) is some(id)
+        and every segment in result.trails.segments { segment.id != id }
+    }
+  }
+
   var game = Game.parse(io.read(file.path()))
   blocked: List<Size> = blocked_names.map(name => {
     game.segment_names.find(name) else fail BadRequest { message: "no segment is named \"{name}\"" }

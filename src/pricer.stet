@@ -5,6 +5,7 @@ import ./forest { fits }
 import ./game { Card }
 import ./hands { sites_on }
 import ./network { Network }
+import ./pieces { connects }
 import ./subsets { Table, is_too_large }
 import ./trails { Place, Trails }
 
@@ -96,4 +97,25 @@ pub fn Pricer.network(edit self, sites: [Place]) -> Network? {
     :bits32(costs) => costs.network(sites)
     :bits64(costs) => costs.network(sites)
   }
+}
+
+// Returns none if the hand is impossible.
+pub fn Pricer.hand_network(edit self, deck: [Card], hand: [Size]) -> Network? {
+  claim if succeeds { is_answer(@trails(), sites_on(deck, hand), result) }
+  claim @trails() == (old self).trails()
+
+  sites = hands.sites_of(deck, hand)
+  proof cheapest.same_sites_cost_the_same(@trails(), sites, sites_on(deck, hand))
+  found = try @network(sites)
+  proof network.connects_what_it_visits(found, sites_on(deck, hand))
+  found
+}
+
+// There's no network just if the sites can't be connected. Otherwise it connects them by the map's
+// own segments, and no network does so for less.
+pub spec fn is_answer(trails: Trails, sites: [Place], answer: Network?) -> Bool {
+  found = answer else return price(trails, sites) is none
+  lies_on(trails, found.segments)
+    and connects(found.segments, sites)
+    and price(trails, sites) == found.cost
 }

@@ -2,10 +2,10 @@
 import unicode
 import ./bargains
 import ./game { Game }
-import ./hands
+import ./hands { sites_on }
 import ./losses
 import ./network { Network }
-import ./pricer { Pricer }
+import ./pricer { Pricer, is_answer }
 import ./prices { Prices }
 
 const impossible = "impossible"
@@ -13,18 +13,21 @@ const impossible = "impossible"
 pub fn cards(game: Game) -> Text {
   var pricer = Pricer.new(game.trails)
   var rows: List<List<Text>> = [["cost", "card", "network"]]
-  for card in game.cards {
-    found = pricer.network(card.sites)
-    rows.push(
-      if found is some(network) {
-        ["{network.cost}", card.name, sum_text(game, network)]
-      } else {
-        [impossible, card.name]
-      }
-    )
+  for card in 0..game.cards.size {
+    invariant pricer.trails() == game.trails
+
+    rows.push(card_row(game, card, pricer.hand_network(game.cards, [card])))
   }
 
   unicode.format_table(rows, [:right])
+}
+
+fn card_row(game: Game, card: Size, found: Network?) -> List<Text> {
+  proved require is_answer(game.trails, sites_on(game.cards, [card]), found)
+
+  name = game.cards[card].name
+  network = found else return [impossible, name]
+  ["{network.cost}", name, sum_text(game, network)]
 }
 
 fn sum_text(game: Game, network: Network) -> Text {
@@ -33,10 +36,15 @@ fn sum_text(game: Game, network: Network) -> Text {
 
 pub fn hand(game: Game, held: [Size]) -> Text {
   var pricer = Pricer.new(game.trails)
-  sites = hands.sites_of(game.cards, held)
-  site_names = sites.map(site => game.place_names[site]).join(", ")
+  hand_text(game, held, pricer.hand_network(game.cards, held))
+}
+
+fn hand_text(game: Game, held: [Size], found: Network?) -> Text {
+  proved require is_answer(game.trails, sites_on(game.cards, held), found)
+
+  site_names = hands.sites_of(game.cards, held).map(site => game.place_names[site]).join(", ")
   heading = "cards: {card_names(game, held)}\nsites: {site_names}\n"
-  network = pricer.network(sites) else return "{heading}cost: {impossible}\n"
+  network = found else return "{heading}cost: {impossible}\n"
 
   var rows: List<List<Text>> = [["cost", "segment", "from", "to"]]
   for segment in network.segments {
