@@ -15,7 +15,7 @@ import ./dictionary { is_hand }
 import ./hands { sites_on }
 import ./lineup { Lineup }
 import ./networks { Networks }
-import ./paths { is_network }
+import ./paths { cost_at_least_the_price, is_network }
 import ./solver { Solved }
 import ./trails { Place, Trails }
 import ./cheapest
@@ -334,6 +334,7 @@ pub fn Brackets.extend_network(self, board: Board, hand: [Size], edit paths: Lis
   proof atlas.price_is_exact(board.map, sites)
   proof atlas.price_is_exact(board.map, sites_on(board.deck, hand))
   for i, site in board.deck[card].sites {
+    invariant i == 0 or cost <= tightest.low
     invariant cost < unreachable
       and is_network(board.map.trails, paths, sites + board.deck[card].sites[..i], cost)
 
@@ -349,7 +350,8 @@ pub fn Brackets.extend_network(self, board: Board, hand: [Size], edit paths: Lis
   }
 
   proof remainder_and_card_make_the_hand(board, smaller, hand, number, card)
-  if cost == tightest.low { tightest.low } else { none }
+  proof cost_at_least_the_price(board.map.trails, paths, sites_on(board.deck, hand))
+  tightest.low
 }
 
 inline fn Brackets.get(self, number: Size, card: Size) -> Bracket {
