@@ -1,5 +1,7 @@
 import random
 import ./model
+import ./solver
+import ./trails { Segment }
 
 test "the list of hands is the model's" (seed: u64) {
   var rng = random.new(seed)
@@ -26,6 +28,40 @@ test "on a board, the pages hold the plain table's lines" (seed: u64) {
   plain_hand_lines(game, size, line => expected.extend(line))
   all_hands(game, size, page => printed.extend(page), page_size: 1 + rng.below(20))
   expect printed.utf8_lossy() == expected.utf8_lossy()
+}
+
+fn listings(game: Game, size: Size, top: Int) -> List<Text> {
+  var printed = List<u8>()
+  all_hands(game, size, page => printed.extend(page))
+  [printed.utf8_lossy(), best_bargains(game, size, top), worst_losses(game, size, top)]
+}
+
+// The change is too much for the pruned table, and is no use to any hand.
+fn expect_same_listings(game: Game, changed: Game, size: Size, top: Int) {
+  expect solver.suits(game, size) and not solver.suits(changed, size)
+  expect listings(changed, size, top) == listings(game, size, top)
+}
+
+test "a dear segment that no hand can use changes nothing that's printed" (seed: u64) {
+  set_time_limit(120s)
+  var rng = random.new(seed)
+  game = model.draw_board_game(edit rng, card_count: 5)
+  var changed = copy game
+  (id, from) = (game.segment_names.size, game.trails.place_count)
+  changed.trails.place_count += 2
+  changed.trails.segments.push(Segment { id, from, to: from + 1, cost: 65_534 })
+  changed.segment_names.push("Far Away")
+  size = 1 + rng.below(2)
+  expect_same_listings(game, changed, size, 1 + rng.below(5))
+}
+
+test "nor do spare places, beyond the pruned table's 256" {
+  set_time_limit(120s)
+  var rng = random.new(1)
+  game = model.draw_board_game(edit rng, card_count: 4)
+  var changed = copy game
+  changed.trails.place_count = 257
+  expect_same_listings(game, changed, 2, 3)
 }
 
 expect padded(0).utf8_lossy() == "         0" and padded(65_533).utf8_lossy() == "     65533"
