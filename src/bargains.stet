@@ -1,16 +1,18 @@
 // Finds the hands that cost least compared with their cards priced one by one.
 import ./atlas
 import ./board { Board }
-import ./cheapest { price }
-import ./dictionary { is_hand }
-import ./forest { fits }
 import ./game { Card, Game }
 import ./hands { Hand, sites_on }
 import ./lineup { Lineup }
 import ./pricer { Pricer }
 import ./prices { Prices }
 import ./solver
+import ./theory/cheapest { price }
+import ./theory/dictionary { is_hand }
+import ./theory/forest { fits }
 import ./trails { Trails }
+
+part proofs/bargains
 
 pub data Bargain { hand: Hand, together: Int, apart: Int } where 0 <= together < apart
 
@@ -281,39 +283,4 @@ spec fn finished(partial: Partial, offers: [Offer], picks: [Size]) -> [Size] {
 spec fn saves_less(board: Board, hand: [Size], saving: Int) -> Bool {
   together = board.price(hand) else return true
   price_apart(board.map.trails, board.deck, hand) - together < saving
-}
-
-proof fn cards_save_at_most_their_cost(
-  board: Board,
-  partial: Partial,
-  offers: [Offer],
-  picks: [Size],
-) {
-  require are_offers(board, offers),
-    partial.is_true(board),
-    is_hand(0, offers.size, picks.size, picks)
-
-  claim picks.size <= offers.size
-    and saves_less(
-      board,
-      finished(partial, offers, picks),
-      partial.apart + offers[..picks.size].sum(offer => offer.alone) - partial.together + 1,
-    )
-
-  hand = finished(partial, offers, picks)
-  hands.more_cards_cost_no_less(board.map.trails, board.deck, partial.hand, hand)
-  cheapest.price_is_paid(board.map.trails, sites_on(board.deck, hand))
-  first_offers_are_dearest(board, offers, picks)
-}
-
-proof fn first_offers_are_dearest(board: Board, offers: [Offer], picks: [Size]) {
-  require are_offers(board, offers), is_hand(0, offers.size, picks.size, picks)
-
-  claim picks.size <= offers.size and (picks.is_empty() or picks[picks.size - 1] >= picks.size - 1)
-  claim price_apart(board.map.trails, board.deck, picks.map(at => offers.get(at)?.card else 0))
-    <= offers[..picks.size].sum(offer => offer.alone)
-
-  if picks.size > 0 {
-    first_offers_are_dearest(board, offers, picks[..picks.size - 1])
-  }
 }

@@ -1,10 +1,10 @@
 // A map and a deck, ready for pricing hands with the pruned table.
 import ./atlas { Atlas, is_zone_of, unreachable }
-import ./cheapest { price, same_sites }
-import ./forest { fits }
 import ./game { Card }
 import ./hands { sites_on }
 import ./lineup { Lineup }
+import ./theory/cheapest { price, same_sites }
+import ./theory/forest { fits }
 import ./trails { Place, Segment, Trails }
 
 pub type Board {

@@ -8,17 +8,17 @@
 import parallel
 import ./atlas { Atlas, Path, max_places, shortest, unreachable }
 import ./board { Board }
-import ./capped { capped_price }
 import ./deal { Deal }
 import ./detours { Detours }
-import ./dictionary { is_hand }
 import ./hands { sites_on }
 import ./lineup { Lineup }
 import ./networks { Networks }
-import ./paths { cost_at_least_the_price, is_network }
 import ./solver { Solved }
+import ./theory/capped { capped_price }
+import ./theory/cheapest
+import ./theory/dictionary { is_hand }
+import ./theory/paths { cost_at_least_the_price, is_network }
 import ./trails { Place, Trails }
-import ./cheapest
 
 part proofs/brackets
 

@@ -1,6 +1,6 @@
 // Numbers the hands of one size in dictionary order, so that cores can share them out.
-import ./dictionary { all_hands, is_hand, later, number_of, ways }
 import ./hands { Hand }
+import ./theory/dictionary { all_hands, is_hand, later, number_of, ways }
 
 // `ways[k][n]` is the number of ways to choose k of n cards.
 pub type Deal {

@@ -2,7 +2,7 @@
 // still connects its sites, so that's an upper bound on what the loss adds to the hand's cost.
 import ./atlas { Atlas, Path, max_places, shortest }
 import ./networks { Networks }
-import ./paths { are_on_map, length }
+import ./theory/paths { are_on_map, length }
 import ./trails { Trails }
 
 pub type Detours {

@@ -1,7 +1,7 @@
 // Hands of cards. A hand is a list of positions in the deck.
-import ./cheapest { price }
-import ./dictionary { all_hands, is_hand, number_of, ways }
 import ./game { Card }
+import ./theory/cheapest { price }
+import ./theory/dictionary { all_hands, is_hand, number_of, ways }
 import ./trails { Place, Trails }
 
 pub type Hand = List<Size>

@@ -1,8 +1,10 @@
 // Keeps track of the subsets that a hand's table has in use, and finds the pairs of them that can
 // be joined. Its size is fixed, so that the hot loops reach all of it through one pointer.
 import masks
-import ./bitsets
 import ./lineup { max_sites }
+import ./theory/bitsets
+
+part proofs/ledger
 
 // A board's hand uses some 40 subsets and 60 splits. It takes a map like a star to fill these.
 const max_subsets = 2048
@@ -100,35 +102,6 @@ pub spec fn Ledger.pairs_up(self, start: Int, partners_end: Int, first: Int) -> 
         }
       }
     }
-}
-
-// The number that stands for a split in `splits`.
-spec fn Ledger.entry(self, at: Int, other: Int) -> Int {
-  Int(@subsets.get(at) else 0) * 0x1_0000 + other
-}
-
-// These splits pair subsets from `start` on with their partners. They cover those before `next`,
-// and that one's partners before `next_partner`.
-spec fn Ledger.lists_splits(
-  self,
-  entries: [u32],
-  start: Int,
-  partners_end: Int,
-  next: Int,
-  next_partner: Int,
-) -> Bool {
-  (every entry in entries { @is_entry_from(start, entry) }) and every at in start..next + 1 {
-    every other in 0..partners_end {
-      if (at < next or other < next_partner) and @can_join(at, other) {
-        any entry in entries { entry == @entry(at, other) }
-      }
-    }
-  }
-}
-
-spec fn Ledger.is_entry_from(self, start: Int, entry: u32) -> Bool {
-  entry % max_subsets < @count
-    and @is_split_from(start, (u16(entry >> 16), @subsets[entry % max_subsets]))
 }
 
 pub fn Ledger.new() -> Box<Ledger<blocks>> {
@@ -310,54 +283,6 @@ inline fn write_splits(edit splits: [u32; max_splits + 4], first: Int, base: Int
 
     next += 4
     if left == 0 { break }
-  }
-}
-
-// The entries are `base + k` for the bits k that were found, apart from those that are left.
-spec fn lists_bits(entries: [u32], base: Int, found: u64, left: u64) -> Bool {
-  (every entry in entries { has_bit(found, entry - base) }) and every k in 0..64 {
-    if has_bit(left, k) {
-      has_bit(found, k)
-    } else {
-      not has_bit(found, k) or any entry in entries { entry == base + k }
-    }
-  }
-}
-
-proof fn adds_a_group<blocks>(
-  ledger: Ledger<blocks>,
-  earlier: [u32],
-  added: [u32],
-  start: Int,
-  partners_end: Int,
-  at: Int,
-  group: Size,
-  found: u64,
-) {
-  require 0 <= start <= at < ledger.count
-  require ledger.lists_splits(earlier, start, partners_end, at, group * 32)
-  require lists_bits(added, ledger.entry(at, group * 32), found, 0)
-  require every k in 0..64 {
-    other = group * 32 + k
-    if has_bit(found, k) {
-      other < at and ledger.subsets[at] & ledger.subsets[other] == 0
-    } else {
-      k >= 32 or other >= partners_end or not ledger.can_join(at, other)
-    }
-  }
-
-  claim ledger.lists_splits(earlier + added, start, partners_end, at, group * 32 + 32)
-
-  prove every entry in added { ledger.is_entry_from(start, entry) } by {
-    other = entry - ledger.entry(at, 0)
-    prove has_bit(found, other - group * 32)
-    prove entry >> 16 == ledger.subsets[at] and entry % max_subsets == other
-    prove ledger.listed()[start..][at - start] == ledger.subsets[at]
-      and ledger.listed()[other] == ledger.subsets[other]
-  }
-
-  prove every other in group * 32..min(group * 32 + 32, partners_end) {
-    if ledger.can_join(at, other) { has_bit(found, other - group * 32) }
   }
 }
 

@@ -1,12 +1,14 @@
 // A hand's sites in the order of their bits, and a quick ceiling on what any subset of them costs.
 import ./atlas { Atlas, Block, max_places, shortest, unreachable }
-import ./bitsets { holds }
-import ./chain
-import ./cheapest { same_sites }
 import ./game { Card }
 import ./hands { sites_on }
 import ./rows { Cell, cap }
+import ./theory/bitsets { holds }
+import ./theory/chain
+import ./theory/cheapest { same_sites }
 import ./trails { Place, Trails }
+
+part proofs/lineup
 
 // A subset has to fit in 16 bits.
 pub const max_sites = 16
@@ -49,16 +51,6 @@ pub spec fn is_link(trails: Trails, sites: [u8], at: Int, link: Int) -> Bool {
     and (any later in at + 1..sites.size { link == shortest(trails, sites[later], sites[at]) })
     and every later in at + 1..sites.size {
       every earlier in 0..at + 1 { link <= shortest(trails, sites[later], sites[earlier]) }
-    }
-}
-
-// The link is the cheapest path from the site to those that are `joined`, if there are any.
-spec fn is_nearest(trails: Trails, joined: [u8], site: u8, link: Int) -> Bool {
-  (every other in joined { link <= shortest(trails, other, site) })
-    and if joined.is_empty() {
-      link == unreachable
-    } else {
-      any other in joined { link == shortest(trails, other, site) }
     }
 }
 
@@ -149,10 +141,6 @@ pub fn Lineup.of_hand(atlas: Atlas, deck: [Card], hand: [Size]) -> Lineup {
   }
 
   Lineup.new(atlas, places[..count])
-}
-
-spec fn has_seen(is_seen: [Bool], places: [Place]) -> Bool {
-  are_different(places) and every place, is_listed in is_seen { is_listed == places.has(place) }
 }
 
 pub inline fn Lineup.root(self) -> u8 { @sites[@size - 1] }
@@ -264,40 +252,5 @@ pub inline fn Lineup.fill_ceilings<T: Cell>(
 pub spec fn are_ceilings<T: Cell>(ceilings: [Block<T>], line: Lineup, bits: Size) -> Bool {
   bits <= max_sites and 1 << bits <= ceilings.size * 64 and every subset in 0..1 << bits {
     ceilings[subset / 64][subset % 64].exact() == min(chain.ceiling(line, subset), cap<T>() - 1)
-  }
-}
-
-// A block's cells have been through the first `count` links.
-spec fn is_folded<T: Cell>(
-  paid: Block<T>,
-  held: Block<T>,
-  line: Lineup,
-  block: Int,
-  count: Int,
-) -> Bool {
-  0 <= block < 1024
-    and every k in 0..64 { follows<T>(paid[k], held[k], line, block * 64 + k, count) }
-}
-
-spec fn follows<T: Cell>(paid: T, held: T, line: Lineup, subset: Size, count: Int) -> Bool {
-  paid.exact() == min(chain.paid(line, subset, count), Int(cap<T>()))
-    and held.exact() == min(chain.held(line, subset, count), Int(cap<T>()))
-}
-
-proof fn differs_by_one_bit(line: Lineup, block: Int, bit: Int) {
-  require 6 <= bit < max_sites, 0 <= block < 1 << (bit - 6)
-
-  claim every k in 0..64 {
-    (low, high) = (block * 64 + k, ((1 << (bit - 6)) + block) * 64 + k)
-    not holds(low, bit)
-      and holds(high, bit)
-      and chain.paid(line, low, bit) == chain.paid(line, high, bit)
-      and chain.held(line, low, bit) == chain.held(line, high, bit)
-  } by {
-    low = block * 64 + k
-    prove low < 1 << bit and ((1 << (bit - 6)) + block) * 64 + k == low | (1 << bit)
-    bitsets.small_has_no_high_bits(low, bit)
-    bitsets.adds_a_bit(low, bit)
-    chain.ignores_later_bits(line, low, low | (1 << bit), bit)
   }
 }

@@ -7,8 +7,8 @@ import ./hands
 import ./pricer { Pricer }
 import ./prices { Prices }
 import ./survey { Estimate, Survey }
+import ./theory/forest
 import ./trails { Place, Segment, Trails }
-import ./forest
 
 // Each hand is counted as impossible or as dearer, or not at all. The extra costs are those of the
 // dearer hands alone, since an impossible one has no price.

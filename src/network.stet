@@ -1,6 +1,6 @@
 // A network of segments. Only this module can make one, so whatever the solver does, a network
 // that's reported is in one piece and is priced at what its segments cost.
-import ./pieces { connects, joins }
+import ./theory/pieces { connects, joins }
 import ./trails { Place, Segment }
 
 pub type Network {

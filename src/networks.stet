@@ -1,10 +1,10 @@
 // A cheapest network for each of a list of hands, as paths that meet at their ends. These are never
 // printed, so unlike a Network they list no segments.
 import ./atlas { Atlas, Path, shortest, unreachable }
-import ./capped { capped_price }
-import ./cheapest { price }
-import ./paths { are_on_map, is_network, length, ties }
-import ./pieces { joins }
+import ./theory/capped { capped_price }
+import ./theory/cheapest { price }
+import ./theory/paths { are_on_map, is_network, length, ties }
+import ./theory/pieces { joins }
 import ./trails { Place, Segment, Trails }
 
 part proofs/networks

@@ -1,12 +1,12 @@
 // A table whose cells are the narrowest integers that the map's costs allow. Halving their width
 // halves the memory and about doubles the speed.
-import ./cheapest { lies_on, price }
-import ./forest { fits }
 import ./game { Card }
 import ./hands { sites_on }
 import ./network { Network }
-import ./pieces { connects }
 import ./subsets { Table, is_too_large }
+import ./theory/cheapest { lies_on, price }
+import ./theory/forest { fits }
+import ./theory/pieces { connects }
 import ./trails { Place, Trails }
 
 pub type Pricer =

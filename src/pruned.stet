@@ -12,15 +12,15 @@
 // A subset gets a row only if two of its parts both have a cell at some place.
 import masks
 import ./atlas { Block, Path, max_places, shortest, unreachable }
-import ./bitsets { holds }
 import ./ledger { Ledger, Subset }
 import ./lineup { Lineup, are_ceilings, are_different, max_sites }
-import ./needs { Task }
 import ./networks { Networks }
-import ./paths { is_network, with_path }
 import ./rows { Cell, cap }
+import ./theory/bitsets { holds }
+import ./theory/branches { Fork }
+import ./theory/needs { Task }
+import ./theory/paths { is_network, with_path }
 import ./trails { Place, Trails }
-import ./branches { Fork }
 
 part proofs/pruned, proofs/trace
 

@@ -1,18 +1,18 @@
 // Prices many hands with the pruned table, in the narrowest cells that hold their costs.
 import ./atlas { Atlas, Block, Path, unreachable }
-import ./capped { capped_price }
-import ./cheapest { price }
-import ./forest { fits }
 import ./game { Game }
 import ./ledger { Crowded }
 import ./lineup { Lineup }
-import ./needs { Task }
 import ./networks { Networks }
 import ./pricer { Pricer }
 import ./pruned { Pruned, are_distances }
 import ./rows { Cell, cap }
+import ./theory/capped { capped_price }
+import ./theory/cheapest { price }
+import ./theory/forest { fits }
+import ./theory/needs { Task }
+import ./theory/paths
 import ./trails { Place }
-import ./paths
 
 // Says whether the pruned table can take every hand of this size, even after a segment is lost.
 // Other games are priced by the plain table.

@@ -4,14 +4,14 @@
 //
 // A row is filled when a hand first needs it, and later hands reuse it. A deck may have more sites
 // than any table could cover, so when the bits run out, the table starts afresh.
-import ./bitsets { max_bits, members }
-import ./cheapest { lies_on, price, same_sites }
-import ./forest { fits }
-import ./branches { Ideal }
 import ./network { Network }
 import ./rows { Cell, Distances, Rows, cap, is_exact }
+import ./theory/bitsets { max_bits, members }
+import ./theory/branches { Ideal }
+import ./theory/capped
+import ./theory/cheapest { lies_on, price, same_sites }
+import ./theory/forest { fits }
 import ./trails { Place, Segment, Trails }
-import ./capped
 
 // Each further site doubles the memory and triples the time, and this many already take minutes.
 pub const max_sites = 24

@@ -1,9 +1,8 @@
 // A cheapest network for each of a run of hands, and from those, what a lost segment adds to them.
 import parallel
 import ./atlas { Atlas, Path }
-import ./brackets { Brackets }
 import ./board { Board }
-import ./cheapest { price }
+import ./brackets { Brackets }
 import ./cuts { cuts_map, is_loss }
 import ./detours { Detours, Traffic }
 import ./hands { sites_on }
@@ -12,8 +11,9 @@ import ./losses { Loss }
 import ./networks { Networks }
 import ./prices { Prices }
 import ./solver
+import ./theory/cheapest { price }
+import ./theory/paths
 import ./trails { Segment, Trails }
-import ./paths
 
 part proofs/survey
 

@@ -1,7 +1,7 @@
 // What holds as a network is traced through a pruned table.
 part of pruned
 
-import ../capped
+import ../theory/capped
 
 // Each subset's chain has only its own splits, of those before `linked`.
 spec fn is_chained<blocks>(last_splits: [u16], ledger: Ledger<blocks>, linked: Int) -> Bool {

@@ -1,9 +1,8 @@
-// A limit on every price on a map, which says how wide a table's cells have to be. This is only for
-// claims.
+// A limit on every price on a map, which says how wide a table's cells have to be.
+import ../trails { Place, Segment, Trails }
+import ./capped
 import ./cheapest { price, total }
 import ./pieces { joins, piece }
-import ./trails { Place, Segment, Trails }
-import ./capped
 
 // Leaves out each segment that would close a loop.
 pub spec fn forest(route: [Segment]) -> [Segment] {

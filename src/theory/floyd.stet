@@ -1,8 +1,8 @@
 // The Floyd-Warshall method on exact numbers, and the proof that it finds the cheapest paths. Both
-// tables of distances are proved to follow it. This is only for claims.
+// tables of distances are proved to follow it.
+import ../trails { Place, Segment, Trails }
 import ./capped { distance }
 import ./cheapest { cheapest_route }
-import ./trails { Place, Segment, Trails }
 
 // The cheapest way between two places by one segment at most.
 pub spec fn direct(segments: [Segment], from: Place, to: Place, cap: u64) -> Int {

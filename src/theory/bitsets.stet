@@ -1,5 +1,5 @@
-// Subsets of a list of sites, as bitmasks. This is only for claims.
-import ./trails { Place }
+// Subsets of a list of sites, as bitmasks.
+import ../trails { Place }
 
 // A bitmask is a Size, so it has room for this many sites.
 pub const max_bits = 56

@@ -1,14 +1,14 @@
 // A second map, which breaks ties among a hand's cheapest networks in the way that the pruned table
 // needs. It has a segment for each cheapest path. That costs `scale` times as much, plus a fee of 1
 // for being a path at all, and a larger toll for each end that's away from a site. The fees and
-// tolls of a whole network come to less than `scale`. This is only for claims.
-import ./atlas { max_places, shortest, unreachable }
+// tolls of a whole network come to less than `scale`.
+import ../atlas { max_places, shortest, unreachable }
+import ../lineup { max_sites }
+import ../trails { Place, Segment, Trails }
 import ./bitsets { has_several }
 import ./branches { Ideal }
 import ./capped
 import ./cheapest { cheapest_route }
-import ./lineup { max_sites }
-import ./trails { Place, Segment, Trails }
 
 pub const scale = 4096
 

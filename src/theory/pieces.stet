@@ -1,5 +1,5 @@
-// What it means for segments to connect places. This is only for claims, and none of it runs.
-import ./trails { Place, Segment }
+// What it means for segments to connect places.
+import ../trails { Place, Segment }
 
 // Names the piece that a place is in. Every place starts as a piece of its own, and each segment
 // merges the pieces at its two ends.

@@ -1,5 +1,4 @@
-// The possible hands in dictionary order, and how to work out a hand's number in it. This is only
-// for claims.
+// The possible hands in dictionary order, and how to work out a hand's number in it.
 
 // It has `size` different cards, in rising order, from those in `first..end`.
 pub spec fn is_hand(first: Int, end: Int, size: Int, hand: [Size]) -> Bool {

@@ -1,11 +1,10 @@
 // The table that both solvers aim at, in which each cell is the true price of a subset of the sites
-// and one more place. Here is the proof that the Dreyfus-Wagner step fills it. This is only for
-// claims.
+// and one more place. Here is the proof that the Dreyfus-Wagner step fills it.
+import ../trails { Place, Segment, Trails }
 import ./bitsets { has_several, holds, max_bits, members, splits }
 import ./capped { capped_price }
 import ./cheapest { cheapest_route, lies_on, total }
 import ./pieces { joins }
-import ./trails { Place, Segment, Trails }
 
 pub spec data Ideal { trails: Trails, sites: List<Place>, cap: u64 }
 

@@ -1,11 +1,10 @@
-// What it means for cheapest paths to make a network, by meeting at their ends. This is only for
-// claims.
-import ./atlas { Path, shortest, unreachable }
+// What it means for cheapest paths to make a network, by meeting at their ends.
+import ../atlas { Path, shortest, unreachable }
+import ../network { Network }
+import ../trails { Place, Segment, Trails }
 import ./capped { capped_price }
 import ./cheapest { cheapest_route, lies_on, total }
-import ./network { Network }
 import ./pieces { joins, piece }
-import ./trails { Place, Segment, Trails }
 
 // The paths are in one piece that has every site, and the cost is their exact sum.
 pub spec fn is_network(trails: Trails, paths: [Path], sites: [Place], cost: Int) -> Bool {

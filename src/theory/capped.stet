@@ -1,8 +1,8 @@
 // Prices as a table's cells hold them, and the facts that every solver here relies on. A price
-// stops at `cap`, which also stands for "impossible". This is only for claims.
+// stops at `cap`, which also stands for "impossible".
+import ../trails { Place, Segment, Trails }
 import ./cheapest { cheapest_route, lies_on, price, total }
 import ./pieces { around, connects, joins }
-import ./trails { Place, Segment, Trails }
 
 pub spec fn capped_price(trails: Trails, sites: [Place], cap: u64) -> Int {
   opaque

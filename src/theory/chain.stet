@@ -1,9 +1,9 @@
 // What a lineup's ceilings mean: a subset's sites really can be tied to the others for that much,
-// by paths from site to site. This is only for claims.
-import ./atlas { shortest, unreachable }
+// by paths from site to site.
+import ../atlas { shortest, unreachable }
+import ../lineup { Lineup, is_link, max_sites }
+import ../trails { Trails }
 import ./bitsets { holds }
-import ./lineup { Lineup, is_link, max_sites }
-import ./trails { Trails }
 
 pub spec fn ceiling(line: Lineup, subset: Size) -> Int { paid(line, subset, max_sites) }
 

@@ -1,6 +1,6 @@
-// What a price is, in the spec's words. This is only for claims, and none of it runs.
+// What a price is, in the spec's words.
+import ../trails { Place, Segment, Trails }
 import ./pieces { connects, joins, piece }
-import ./trails { Place, Segment, Trails }
 
 // The least that any set of the map's segments costs, of those sets that connect the sites. It's
 // none if the whole map doesn't connect them.

@@ -1,16 +1,15 @@
 // The three rules of pruned.stet drop no cell that a hand's price needs. A cell is needed if it's a
-// branch of a cheapest network on the second map of tolls.stet, and rule 3 doesn't reshape it. This
-// is only for claims.
-import ./atlas { max_places, unreachable }
+// branch of a cheapest network on the second map of tolls.stet, and rule 3 doesn't reshape it.
+import ../atlas { max_places, unreachable }
+import ../lineup { Lineup }
+import ../trails { Place, Segment, Trails }
 import ./bitsets { has_several, holds, members, splits }
 import ./branches { Fork, Ideal }
 import ./capped { capped_price }
 import ./chain
 import ./cheapest { cheapest_route, total }
-import ./lineup { Lineup }
 import ./pieces { joins }
 import ./tolls { scale, tolled }
-import ./trails { Place, Segment, Trails }
 
 // A table to fill for a lineup's first `bits` sites, in cells whose infinity is `cap`.
 pub spec data Task { trails: Trails, line: Lineup, bits: Size, cap: u64 }
