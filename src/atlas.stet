@@ -76,7 +76,6 @@ pub proof fn price_is_exact(map: Atlas, sites: [Place]) {
     cost == unreachable
   }
 
-  capped.stops_at_cap(map.trails, sites, unreachable)
   forest.price_fits(map.trails, sites, unreachable - 1)
 }
 
@@ -114,15 +113,7 @@ pub fn Atlas.new(take trails: Trails) -> Atlas {
   blocks: Blocks = if places <= 64 { 1 } else if places <= 128 { 2 } else { 4 }
   var distances = List.filled(64 * blocks * blocks, [unreachable; 64])
   var first_steps = List.filled(places * blocks, [u16(0); 64])
-  for place in 0..places {
-    invariant is_table_of(distances, blocks, places, (from, to) => if from == to < place {
-      0
-    } else {
-      unreachable
-    })
-
-    distances[place * blocks + place / 64][place % 64] = 0
-  }
+  for place in 0..places { distances[place * blocks + place / 64][place % 64] = 0 }
 
   for at, segment in trails.segments {
     invariant is_table_of(
@@ -154,7 +145,6 @@ pub fn Atlas.new(take trails: Trails) -> Atlas {
     )
   }
 
-  proof floyd.starts(trails, unreachable)
   allow_detours(edit distances, edit first_steps, places, blocks, proof_only(trails))
   proof floyd.ends(trails, unreachable)
   Atlas {
@@ -264,10 +254,6 @@ simd fn allow_detours(
           best[k] = min(best[k], detour)
         }
 
-        prove every k in 0..64 {
-          best[k] == through(trails, via + 1, from, block * 64 + k, unreachable)
-        }
-
         prove every k in 0..64 { leads_on(trails, from, block * 64 + k, steps[k], best[k]) }
         proof block_is_of_one_row(blocks, from, block)
         distances[from * blocks + block] = best
@@ -295,11 +281,7 @@ fn flattened(rows: [Block<u16>]) -> List<u16> {
 
   var cells = List<u16>()
   cells.reserve(rows.size * 64)
-  for i, block in rows {
-    invariant cells.size == i * 64 and is_flat(cells, rows)
-
-    cells.extend(block)
-  }
+  for block in rows { cells.extend(block) }
 
   cells
 }
@@ -335,7 +317,6 @@ pub fn Atlas.zone_of(self, sites: [Place]) -> Place? {
       (shortest(@trails, from, to) < unreachable) == joins(@trails.segments, from, to)
     }
   } by {
-    forest.fits_wider(@trails, unreachable - 1)
     forest.path_means_joined(@trails, from, to, unreachable)
   }
 

@@ -155,8 +155,6 @@ fn best_by_search(game: Game, size: Size, top: Int) -> List<Bargain> {
 
   var search = Search { board, size, top }
   for _, cards in zones {
-    invariant search.board == board and search.size == size
-
     alone = solver.costs(board.map, cards.map(card => board.lineup([card])))
     offers = List.filled_by(cards.size, i => Offer { card: cards[i], alone: alone[i] })
     search.extend(offers.sorted_by(offer => -offer.alone), Partial {})

@@ -35,7 +35,6 @@ pub fn Board.new(take trails: Trails, take deck: List<Card>) -> Board {
 pub fn Board.without(self, segment: Segment) -> Board {
   claim result.deck == @deck and result.map.trails == @map.trails.without([segment.id])
 
-  proof forest.fits_without(@map.trails, [segment.id], unreachable - 1)
   Board.new(@map.trails.without([segment.id]), @deck)
 }
 

@@ -127,34 +127,21 @@ fn Page.new(board: Board, smaller: Deal, first: Size, wanted: u64) -> Page {
   solved = solver.networks_and_extensions(board.map, lineups)
   var page = List.filled((end - first) * board.deck.size, unknown)
   var surroundings = Surroundings {}
-  proof unknown_holds_any(board, smaller, first, page)
   for i, at in positions {
-    invariant hold_prices(page, board, smaller, first)
-
     surroundings.measure(board.map, solved, i, lineups[i])
     for card, adding in board.deck {
-      invariant hold_prices(page, board, smaller, first)
-
       bracket = surroundings.bracket(
         adding.sites,
         proof_only(board.map.trails),
         proof_only(lineups[i].listed()),
       )
       proof holds_the_hand(board, smaller.hand(first + at), card, lineups[i].listed(), bracket)
-      prove (at * board.deck.size + card) / board.deck.size == at
-        and (at * board.deck.size + card) % board.deck.size == card
       page[Size(at) * board.deck.size + card] = bracket
     }
   }
 
   prove every i, at in positions {
     solved.networks.is_cheapest(i, board.map.trails, sites_on(board.deck, smaller.hand(first + at)))
-  } by {
-    cheapest.same_sites_cost_the_same(
-      board.map.trails,
-      lineups[i].listed(),
-      sites_on(board.deck, smaller.hand(first + at)),
-    )
   }
 
   Page { brackets: page, positions, networks: solved.networks }
@@ -187,7 +174,6 @@ simd fn Surroundings.measure(edit self, map: Atlas, solved: Solved, hand: Size, 
     for site in line.sites[..line.size] {
       invariant every k in 0..64 { is_near(trails, sites, block * 64 + k, to_sites[k]) }
 
-      prove sites.has(site)
       distances = map.distances[Size(site) * map.blocks + block]
       for k in 0..64 { to_sites[k] = min(to_sites[k], distances[k]) }
     }
@@ -199,7 +185,6 @@ simd fn Surroundings.measure(edit self, map: Atlas, solved: Solved, hand: Size, 
       }
 
       distances = map.distances[place * map.blocks + block]
-      prove (sites + @passed).has(place)
       prove every k in 0..64 {
         distances[k] == unreachable or distances[k] == shortest(trails, place, block * 64 + k)
       }
@@ -256,13 +241,7 @@ inline fn Surroundings.bracket(
   claim result.bounds(trails, sites, added)
 
   var low: u16 = 0, spurs = Int(@cost), ties = 0, surcharge = unreachable
-  for i, site in added {
-    invariant spurs == @cost + sum_at(@to_network, added[..i])
-      and ties == sum_at(@to_sites, added[..i])
-    invariant low == 0 or any one in added { one < max_places and low == @floors[one] }
-    invariant surcharge == unreachable
-      or any one in added { one < max_places and surcharge == @surcharges[one] }
-
+  for site in added {
     low = max(low, @floors[site])
     spurs += @to_network[site]
     ties += @to_sites[site]
@@ -285,6 +264,7 @@ pub inline fn Brackets.around(self, hand: [Size]) -> Bracket {
   smaller = @smaller else return unknown
   var tightest = unknown
   smaller.each_remainder(hand, (number, card) => {
+    // Each smaller hand gives a bracket around the same price.
     invariant tightest.holds(@board.price(hand))
 
     bracket = @get(number, card)
@@ -359,9 +339,6 @@ inline fn Brackets.get(self, number: Size, card: Size) -> Bracket {
     result.holds(@board.price(smaller.hand(number) + [card]))
   }
 
-  prove card >= @deck_size
-    or ((number % page_size * @deck_size + card) / @deck_size == number % page_size
-      and (number % page_size * @deck_size + card) % @deck_size == card)
   @pages[number / page_size].brackets[number % page_size * @deck_size + card]
 }
 

@@ -38,7 +38,6 @@ pub fn count_lost_hands(board: Board, deal: Deal, segment: Segment, after: Atlas
   })
 
   proof lost_hands_add_up(board, deal.size, segment, after.trails)
-  prove [segment.from, segment.to].has(segment.from) and [segment.from, segment.to].has(segment.to)
   if after.zone_of([segment.from, segment.to]) is not none { return none }
 
   // They're the hands on this piece of the map, less those on one side of the cut.
@@ -75,7 +74,6 @@ pub proof fn loss_does_one_harm(before: Trails, segment: Segment, after: Trails,
     not becomes_impossible(before, after, sites)
   }
 
-  cheapest.price_is_paid(before, sites)
   cheapest.price_is_paid(after, sites)
   merges_two_pieces(before, segment, after)
   if price(after, sites) is not none {

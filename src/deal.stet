@@ -35,7 +35,6 @@ pub proof fn finds_it_by_number(deal: Deal, hand: [Size]) {
   claim deal.hand(number_of(deal.deck_size, hand)) == hand
 
   dictionary.none_is_missing(deal.deck_size, deal.size, hand)
-  unfold deal.hand(number_of(deal.deck_size, hand))
 }
 
 proof fn has_its_number(deal: Deal, number: Size) {
@@ -44,7 +43,6 @@ proof fn has_its_number(deal: Deal, number: Size) {
   claim number_of(deal.deck_size, deal.hand(number)) == number
 
   dictionary.has_its_number(deal.deck_size, deal.size, number)
-  unfold deal.hand(number)
 }
 
 // Returns none if there are too many hands to count.
@@ -116,7 +114,6 @@ pub fn Deal.find_hand(self, number: Size, edit hand: [Size]) {
   for position, edit card in hand {
     spec cards_left = if position == 0 { @deck_size } else { @deck_size - 1 - hand[position - 1] }
 
-    invariant is_hand(0, @deck_size, position, hand[..position])
     invariant 0 <= later_hands < ways(cards_left, @size - position)
     invariant later(@deck_size, @size, hand[..position]) + later_hands == @count - 1 - number
 
@@ -146,7 +143,6 @@ pub inline fn Deal.each_remainder(self, larger: [Size], visit: fn(Size, Size)) {
     number -= @later_hands(at - 1, larger[at])
   }
 
-  prove larger.without(0) == larger[1..]
   for at in 0..@size {
     invariant number == number_of(@deck_size, larger.without(at))
 
@@ -155,8 +151,6 @@ pub inline fn Deal.each_remainder(self, larger: [Size], visit: fn(Size, Size)) {
     proof {
       dictionary.later_by_card(@deck_size, larger.without(at), at)
       dictionary.later_by_card(@deck_size, larger.without(at + 1), at)
-      prove larger.without(at)[..at] == larger.without(at + 1)[..at]
-      prove larger.without(at)[at + 1..] == larger.without(at + 1)[at + 1..]
     }
 
     number += @later_hands(at, larger[at + 1]) - @later_hands(at, larger[at])

@@ -32,10 +32,6 @@ pub simd fn Detours.new(before: Atlas, after: Atlas) -> Detours {
 
   var extras = List.filled(before.trails.place_count, [u16(0); max_places])
   for from, edit row in extras {
-    invariant every done in 0..from {
-      has_extras(extras[done], before.trails, after.trails, done, extras.size)
-    }
-
     shorter = before.distances_from(from)
     for to, longer in after.distances_from(from) {
       invariant has_extras(row, before.trails, after.trails, from, to)
@@ -70,8 +66,6 @@ pub fn Detours.extras_of(self, networks: Networks) -> List<Int> {
       or totals[networks.ends[i + 1]] - totals[networks.ends[i]]
         == length(@after, own) - length(@before, own)
   } by {
-    prove networks.paths[..networks.ends[i + 1]]
-      == networks.paths[..networks.ends[i]] + networks.paths_at(i)
     sums_the_detours(self, networks.paths_at(i))
   }
 

@@ -94,15 +94,11 @@ pub inline fn advance(edit hand: [Size], deck_size: Size) -> Bool {
   // Advance the last card that has room to, and put the later ones right after it.
   var at = hand.size - 1
   while hand[at] == deck_size - hand.size + at {
-    invariant every i in at + 1..hand.size { hand[i] == deck_size - hand.size + i }
-
-    proof if at == 0 { dictionary.top_run_comes_last(deck_size, hand) }
     if at == 0 { return false }
     at -= 1
   }
 
   proof {
-    dictionary.leaves_room(deck_size, hand, at)
     dictionary.later_by_card(deck_size, hand, at)
     dictionary.top_run_comes_last(deck_size, hand[at + 1..])
   }

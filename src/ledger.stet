@@ -212,7 +212,6 @@ pub inline fn Ledger.find_splits(edit self, start: Size, partners_end: Size) {
     end = min(at, partners_end)
     var group: Size = 0
     while group * 32 < end {
-      invariant count >= @split_count and @splits[..@split_count] == (old @splits)[..@split_count]
       invariant count > max_splits
         or (old self).lists_splits(
           @splits[@split_count..count],
@@ -233,8 +232,6 @@ pub inline fn Ledger.find_splits(edit self, start: Size, partners_end: Size) {
       spec written = count
       count += found.count_ones()
       proof if count <= max_splits {
-        prove @splits[@split_count..count]
-          == before[@split_count..written] + @splits[written..count]
         adds_a_group(
           old self,
           before[@split_count..written],
@@ -266,14 +263,12 @@ inline fn write_splits(edit splits: [u32; max_splits + 4], first: Int, base: Int
   var left = found, next = first
   while next < max_splits {
     invariant next >= first and next + left.count_ones() == first + found.count_ones()
-    invariant every at in 0..min(first, max_splits) { splits[at] == (old splits)[at] }
     invariant next > max_splits or lists_bits(splits[first..next], base, found, left)
 
     for i in 0..4 {
       spec written = min(next + i, first + found.count_ones())
 
       invariant written + left.count_ones() == first + found.count_ones()
-      invariant every at in 0..first { splits[at] == (old splits)[at] }
       invariant lists_bits(splits[first..written], base, found, left)
 
       splits[next + i] = u32.wrap(base + masks.first_set_bit(left))

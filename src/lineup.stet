@@ -75,11 +75,7 @@ pub fn Lineup.new(atlas: Atlas, places: [Place]) -> Lineup {
     sites[i] = u8(place)
     distances = atlas.distances_from(place)
     var squares = 0
-    for other in places {
-      invariant squares >= 0
-
-      squares += Int(distances[other]) * distances[other]
-    }
+    for other in places { squares += Int(distances[other]) * distances[other] }
 
     central = min(central, squares * max_sites + i)
   }
@@ -128,10 +124,8 @@ pub fn Lineup.of_hand(atlas: Atlas, deck: [Card], hand: [Size]) -> Lineup {
   var places = [Place(0); max_sites + 1], count = 0, is_seen = [false; max_places]
   for at, card in hand {
     invariant 0 <= count <= places.size and has_seen(is_seen, places[..count])
-    invariant same_sites(places[..count], sites_on(deck, hand[..at]))
 
     for i, site in deck[card].sites {
-      invariant 0 <= count <= places.size and has_seen(is_seen, places[..count])
       invariant same_sites(places[..count], sites_on(deck, hand[..at]) + deck[card].sites[..i])
 
       places[count] = site
@@ -176,7 +170,6 @@ pub inline fn Lineup.fill_ceilings<T: Cell>(
         follows<T>(paid[j], held[j], self, j, if j < k { bit + 1 } else { bit })
       }
 
-      proof unfold holds(k, bit)
       open = if (k >> bit) & 1 == 1 { held[k] } else { T.from_cost(0) }
       paid[k] = paid[k].plus(min(open, link))
       held[k] = max(open, link)
@@ -187,7 +180,6 @@ pub inline fn Lineup.fill_ceilings<T: Cell>(
   dearest[0] = held
   spec var folded = 6
   for bit in 6..bits {
-    invariant folded == bit
     invariant 1 << (bit - 6) <= min(ceilings.size, dearest.size)
       and every block in 0..1 << (bit - 6) {
         is_folded<T>(ceilings[block], dearest[block], self, block, bit)
@@ -215,7 +207,6 @@ pub inline fn Lineup.fill_ceilings<T: Cell>(
       }
 
       prove is_folded<T>(paid, held, self, half + block, bit + 1)
-      prove is_folded<T>(ceilings[block], [link; 64], self, block, bit + 1)
       ceilings[half + block] = paid
       dearest[half + block] = held
       dearest[block] = [link; 64]

@@ -93,8 +93,6 @@ pub fn attach(
 
   met = paths[position]
   proof capped.goes_both_ways(map.trails, site, met.from, unreachable)
-  proof capped.one_place_is_free(map.trails, [site, site], site, unreachable)
-  prove is_between(map.trails, met, place) and gap == shortest(map.trails, site, place)
   if place != met.from and place != met.to {
     paths[position].to = u8(place)
     paths.push(Path { from: u8(place), to: met.to })
@@ -124,7 +122,6 @@ fn nearest(map: Atlas, paths: [Path], site: Place) -> (u16, Size, Place) {
     map.each_place(path, place => {
       invariant least == Int.max_value()
         or is_way_in(map.trails, paths, site, least >> 32, (least >> 8) % (1 << 24), least % 256)
-      invariant is_between(map.trails, path, place)
 
       proof steps_stay_between(map.trails, path, place)
       least = min(least, (Int(distances[place]) << 32) + (position << 8) + place)
@@ -150,20 +147,17 @@ pub inline fn list_places(
   places.clear()
   spec var route: [Segment] = []
   for i, path in paths {
+    // Real segments pass through the places so far, and cost no more than their paths.
     invariant follows_paths(map.trails, route, paths[..i], places)
 
     spec earlier = places
     proof capped.one_place_is_free(map.trails, [path.from], path.from, unreachable)
     map.each_place(path, place => {
-      invariant earlier.is_prefix_of(places)
-        and has_walked(map.trails, path, places[earlier.size..], place)
-
       proof walks_on(map.trails, path, places[earlier.size..], place)
       places.push(place)
     })
 
     spec walked = places[earlier.size..]
-    prove places == earlier + walked and paths[..i + 1] == paths[..i] + [path]
     proof follows_one_more(map.trails, route, paths[..i], earlier, path, walked)
     spec route += cheapest.cheapest_route(map.trails, walked)
   }

@@ -30,7 +30,6 @@ pub fn Pricer.new(trails: Trails, shared_bytes: Size = 64 << 20) -> Pricer {
   claim result.trails() == trails
 
   bound = cost_bound(trails)
-  proof forest.fits_wider(trails, bound + 1)
   if bound < u8.max_value() {
     :bits8(Table<u8, 64>.new(trails, shared_bits(trails, 1, shared_bytes)))
   } else if bound < u16.max_value() {

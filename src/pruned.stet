@@ -67,10 +67,6 @@ pub simd fn Pruned.add_costs(self, edit costs: List<Block<u16>>) {
 
   for block in 0..blocks {
     invariant costs.size == old costs.size + block and costs[..old costs.size] == old costs
-    invariant every place in 0..64 * block {
-      costs[old costs.size + place / 64][place % 64]
-        == if @whole_cell(place) == cap<T>() { Int(unreachable) } else { @whole_cell(place) }
-    }
 
     var cells = [u16(0); 64]
     for k in 0..64 {
@@ -121,9 +117,10 @@ pub simd fn Pruned.fill(
   var level_ends = [Size(0); max_sites + 1]
   proof starts_in_order<T, blocks>(rows, last_splits, ledger, marks.task)
   for level in 1..bits + 1 {
+    // The lower levels have every needed cell, and the higher ones have every needed join of those.
     invariant is_booked<T, blocks>(rows, last_splits, ledger, marks.task)
-    invariant is_finished<T, blocks>(rows, ledger, marks.task, level - 1)
-    invariant has_joins<T, blocks>(rows, marks.task, level - 1, level - 1)
+      and is_finished<T, blocks>(rows, ledger, marks.task, level - 1)
+      and has_joins<T, blocks>(rows, marks.task, level - 1, level - 1)
     invariant is_chained(last_splits, ledger, ledger.split_count)
     invariant ends_levels(level_ends, ledger.listed(), level - 1)
 
@@ -138,7 +135,6 @@ pub simd fn Pruned.fill(
       proof_only(last_splits),
     )
     level_ends[level] = ledger.count
-    prove ends_levels(level_ends, ledger.listed(), level) and level_ends[level - 1] == start
     first_split = ledger.split_count
     ledger.find_splits(start, level_ends[min(level, bits - level)])
     proof finds_needed_splits<T, blocks>(rows, ledger, marks.task, level, level_ends, first_split)
@@ -224,12 +220,6 @@ inline fn join_splits<T: Cell, blocks>(
   }
 
   for split in first..ledger.split_count {
-    invariant is_booked<T, blocks>(rows, last_splits, ledger, task)
-    invariant every earlier in 0..level + 1 {
-      ledger.arrivals(earlier) == (old ledger).arrivals(earlier)
-    }
-
-    invariant is_chained(last_splits, ledger, split)
     invariant only_lowers<T, blocks>(old rows, rows, level)
     invariant every earlier in first..split {
       is_joined<T, blocks>(old rows, rows, ledger.parts_of(earlier))
@@ -240,7 +230,6 @@ inline fn join_splits<T: Cell, blocks>(
     proof joins_are_sound<T, blocks>(rows, task, one, other, level)
     var joins = rows[whole]
     for k in 0..64 * blocks { joins[k] = min(joins[k], rows[one][k].plus(rows[other][k])) }
-    prove is_sound(joins, task, whole)
     rows[whole] = joins
     ledger.link(split, whole, last_splits[whole])
     last_splits[whole] = u16(split)
@@ -286,7 +275,6 @@ pub simd fn Pruned.trace(
 
   cost = u16(@cost(Size(lineup.root())).cost())
   if @whole == 1 {
-    proof one_path_is_a_network(task)
     return networks.add(cost, [Path { from: lineup.sites[0], to: lineup.root() }])
   }
 
@@ -294,10 +282,11 @@ pub simd fn Pruned.trace(
   var open = [Branch { subset: @whole, end: lineup.root() }; max_sites + 1], next = 0, count = 1
   var found = [Path { from: 0, to: 0 }; 2 * max_sites], found_count = 0
   proof starts_tracing<T, blocks>(self, task)
-  prove open[..1] == [Branch { subset: @whole, end: lineup.root() }]
   while next < count {
-    invariant 0 <= next <= count <= open.size and 0 <= found_count <= found.size
-    invariant @is_tracing(task, found[..found_count], open[next..count])
+    // The paths and the open branches have every site, and together cost no more than the price.
+    invariant 0 <= next <= count <= open.size
+      and 0 <= found_count <= found.size
+      and @is_tracing(task, found[..found_count], open[next..count])
 
     branch = open[next]
     (one, other, fork) = @find_fork(distances, branch.subset, Size(branch.end))
@@ -306,13 +295,11 @@ pub simd fn Pruned.trace(
     add_path(edit found, edit found_count, branch.end, fork, true)
     next += 1
     for i, part in parts {
-      invariant 0 <= next <= count <= open.size and 0 <= found_count <= found.size
       invariant @is_tracing(task, found[..found_count], parts[i..] + open[next..count])
 
       site = lineup.sites[part.subset.trailing_zeros()]
       is_single = part.subset.count_ones() == 1
       spec others = parts[i + 1..] + open[next..count]
-      prove parts[i..] + open[next..count] == [part] + others
       proof traces_a_part<T, blocks>(self, task, found[..found_count], part, others)
       add_path(edit found, edit found_count, fork, site, is_single)
       open[count] = part
@@ -392,7 +379,6 @@ inline fn row_of<T: Cell, blocks>(distances: [Block<T>], place: Place) -> [T; 64
   var row = [T.infinity(); 64 * blocks]
   for block in 0..blocks {
     invariant place * blocks + block <= distances.size or block == 0
-    invariant every to in 0..64 * block { row[to] == distances[place * blocks + to / 64][to % 64] }
 
     cells = distances[place * blocks + block]
     for k in 0..64 { row[block * 64 + k] = cells[k] }
@@ -422,7 +408,6 @@ inline fn Marks.new(lineup: Lineup, bits: Size, trails: ProofOnly<Trails>) -> Ma
     task: proof_only(Task { trails, line: lineup, bits, cap: cap<T>() }),
   }
 
-  proof zero_has_no_bits()
   for bit in 0..lineup.size {
     invariant not lineup.is_on(trails) or marks.show(bit)
 
@@ -432,7 +417,6 @@ inline fn Marks.new(lineup: Lineup, bits: Size, trails: ProofOnly<Trails>) -> Ma
     marks.with_bits[site / 64] |= u64(Int(bit < bits)) << (site % 64)
   }
 
-  proof unfold marks.are_ready()
   marks
 }
 
@@ -468,7 +452,6 @@ inline fn Marks.finish_single(
 
   bit = subset.trailing_zeros()
   proof {
-    bitsets.level_counts_sites(subset)
     prove subset == 1 << bit and bit < lineup.size
     branches.one_site_needs_a_path(@task.real(), bit)
     read_marks<T, blocks>(self, subset)
@@ -508,7 +491,6 @@ inline fn Marks.finish_joins(
     } by {
       fork = @task.source(subset, place)
       bitsets.levels_add_up(subset, fork.one, fork.other)
-      prove has_join(row, @task, subset, place, bitsets.level(subset) - 1)
       prove @may_fork(row, subset, ceiling, fork.place)
     }
   }

@@ -14,8 +14,6 @@ pub fn cards(game: Game) -> Text {
   var pricer = Pricer.new(game.trails)
   var rows: List<List<Text>> = [["cost", "card", "network"]]
   for card in 0..game.cards.size {
-    invariant pricer.trails() == game.trails
-
     rows.push(card_row(game, card, pricer.hand_network(game.cards, [card])))
   }
 

@@ -234,14 +234,10 @@ pub fn Rows.fill_single(
 
   spec start = subset * @blocks_per_row
   for block, strip in distances.strips {
-    invariant same_outside<T, lanes>(@blocks, old @blocks, start, start + block)
     invariant block == 0 or (start + block <= @blocks.size and site < @places)
-    invariant every done in 0..block { @blocks[start + done] == distances.strips[done][site] }
 
     @blocks[subset * @blocks_per_row + block] = strip[site]
   }
-
-  proof other_rows_stay(old self, self, subset)
 }
 
 // Fills the row of a larger subset from those of its parts, which is the Dreyfus-Wagner step.
@@ -267,7 +263,6 @@ pub simd fn Rows.fill_from_parts(
   // lowest bit always stays in the other part, so that each split is tried once.
   movable = subset & (subset - 1)
   for block in 0..stride {
-    invariant @joins.size == stride * lanes
     invariant every place in 0..min(block * lanes, places) {
       is_best_join(ideal, subset, place, 0, @joins[place].exact())
     }
@@ -283,8 +278,6 @@ pub simd fn Rows.fill_from_parts(
 
       prove splits(subset, part, subset ^ part) and 0 < part < subset and 0 < subset ^ part < subset
       prove part & subset == part and (subset ^ part) & subset == subset ^ part
-      prove is_exact<T, lanes>((old self).row(part), ideal, part)
-      prove is_exact<T, lanes>((old self).row(subset ^ part), ideal, subset ^ part)
       one = blocks[part * stride + block]
       other = blocks[(subset ^ part) * stride + block]
       prove every k in 0..lanes {
@@ -314,7 +307,6 @@ pub simd fn Rows.fill_from_parts(
   joins = @joins[..@places]
   spec start = subset * stride
   for block, strip in distances.strips {
-    invariant same_outside<T, lanes>(blocks, old @blocks, start, start + block)
     invariant block == 0 or start + block <= blocks.size
     invariant every end in 0..min(block * lanes, places) {
       blocks[start + end / lanes][end % lanes].exact() == ideal.cell(subset, end)

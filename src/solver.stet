@@ -23,7 +23,6 @@ pub fn suits(game: Game, size: Size) -> Bool {
   if game.trails.place_count > atlas.max_places or size > lineup.max_sites { return false }
   largest_cards = game.cards.map(card => card.sites.size).sorted().last_items(size).sum()
   bound = pricer.cost_bound(game.trails)
-  proof forest.fits_wider(game.trails, bound + 1)
   min(largest_cards, game.site_count()) <= lineup.max_sites and bound < unreachable - 1
 }
 

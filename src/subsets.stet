@@ -132,7 +132,6 @@ fn Table.solve(edit self, sites: [Place]) -> (Subset, Place)? {
   subset = @assign_bits(sites[..sites.size - 1])
   @fill(subset)
   proof {
-    prove sites == sites[..sites.size - 1] + [root]
     branches.cell_is_of(@ideal(), subset, root, sites)
     capped.stops_at_cap(@trails, sites, cap<T>())
     forest.price_fits(@trails, sites, cap<T>())
@@ -153,9 +152,7 @@ fn Table.assign_bits(edit self, sites: [Place]) -> Subset {
 
   spec kept = @sites
   var subset: Subset = 0
-  proof bitsets.empty_holds_nothing()
   for at, site in sites {
-    invariant kept.is_prefix_of(@sites)
     invariant if @sites.size <= max_bits {
       (at == 0 or subset > 0)
         and subset < 1 << @sites.size
@@ -193,17 +190,11 @@ fn Table.fill(edit self, subset: Subset) {
   if @is_filled[subset] { return }
 
   if subset.is_power_of_two() {
-    prove subset == 1 << subset.trailing_zeros()
     proof branches.one_site_needs_a_path(@ideal(), subset.trailing_zeros())
     @costs.fill_single(subset, @sites[subset.trailing_zeros()], @distances, proof_only(@ideal()))
   } else {
     var bits = subset
     while bits != 0 {
-      invariant bits & subset == bits
-        and @sites == old @sites
-        and @is_filled.size == old @is_filled.size
-      invariant keeps_exact_rows<T, lanes>(old @costs, @costs, @ideal())
-
       invariant every part in 1..subset {
         if part & subset == part and part | bits != subset {
           is_exact<T, lanes>(@costs.row(part), @ideal(), part)
@@ -213,7 +204,6 @@ fn Table.fill(edit self, subset: Subset) {
       higher = bits & (bits - 1)
       smaller = subset ^ bits ^ higher
       if not @is_filled[smaller] { @fill(smaller) }
-      prove has_exact_rows<T, lanes>(@costs, @ideal(), smaller)
       prove every part in 1..subset {
         if part & subset == part and part | higher != subset and part | bits == subset {
           part & smaller == part and part <= smaller

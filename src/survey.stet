@@ -88,7 +88,6 @@ fn Page.new(prices: Prices, first: Size, end: Size) -> Page {
   var open = List<u16>(), lineups = List<Lineup>(), paths = List<Path>()
   prices.deal.each_hand(first, end, (number, hand) => {
     invariant page.positions.size == page.networks.costs.size and open.size == lineups.size
-    invariant has_networks(prices, first, end, page.positions, page.networks)
     invariant every i, line in lineups {
       first + open[i] < end and prices.board.lines_up(line, prices.deal.hand(first + open[i]))
     }
@@ -185,7 +184,6 @@ pub fn Survey.estimate(self, segment: Segment) -> Estimate {
   claim result.settled.segment == segment and @bears_out(result)
 
   after = @prices.board.without(segment)
-  prove [segment.from, segment.to].has(segment.from) and [segment.from, segment.to].has(segment.to)
   if after.map.zone_of([segment.from, segment.to]) is none { panic("the loss leaves a way around") }
   detours = Detours.new(@prices.board.map, after.map)
   brackets = @prices.brackets.after_loss(after, detours)

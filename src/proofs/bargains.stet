@@ -20,7 +20,6 @@ proof fn cards_save_at_most_their_cost(
 
   hand = finished(partial, offers, picks)
   hands.more_cards_cost_no_less(board.map.trails, board.deck, partial.hand, hand)
-  cheapest.price_is_paid(board.map.trails, sites_on(board.deck, hand))
   first_offers_are_dearest(board, offers, picks)
 }
 

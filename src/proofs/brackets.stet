@@ -1,24 +1,6 @@
 // Why a bracket holds its hand's price.
 part of brackets
 
-proof fn unknown_holds_any(board: Board, smaller: Deal, first: Int, brackets: [Bracket]) {
-  require every bracket in brackets { bracket == unknown }
-
-  claim hold_prices(brackets, board, smaller, first)
-
-  prove every i, bracket in brackets {
-    board.deck.is_empty()
-      or bracket.holds(
-        board.price(smaller.hand(first + i / board.deck.size) + [i % board.deck.size])
-      )
-  } by {
-    atlas.price_is_exact(
-      board.map,
-      sites_on(board.deck, smaller.hand(first + i / board.deck.size) + [i % board.deck.size]),
-    )
-  }
-}
-
 proof fn holds_the_hand(
   board: Board,
   smaller: [Size],
@@ -33,7 +15,6 @@ proof fn holds_the_hand(
   claim bracket.holds(board.price(smaller + [card]))
 
   all = sites + board.deck[card].sites
-  prove (smaller + [card]).has(card)
   cheapest.same_sites_cost_the_same(board.map.trails, all, sites_on(board.deck, smaller + [card]))
   atlas.price_is_exact(board.map, all)
   if board.price(smaller + [card]) is not none {
@@ -104,7 +85,6 @@ proof fn paths_attach_sites(
     earlier = added[..added.size - 1]
     paths_attach_sites(trails, sites, earlier, costs)
     if sites.first_where(other => shortest(trails, other, last) == costs[last]) is some(other) {
-      prove [other, last].has(other) and [other, last].has(last) and (sites + earlier).has(other)
       capped.adds_up(trails, sites + earlier, [other, last], sites + added, unreachable)
     }
   } else {
@@ -133,7 +113,6 @@ proof fn bounds_the_price(
   claim low <= cost <= around.cost + sum_at(around.to_network, added)
   claim cost <= sum_at(around.to_sites, added) + surcharge
 
-  prove every site in added { around.know(trails, sites, site) }
   if added.first_where(site => low == around.floors[site]) is some(site) {
     capped.grows(trails, sites + [site], sites + added, unreachable)
   }

@@ -20,7 +20,6 @@ proof fn does_without(before: Trails, segment: Segment, after: Trails, sites: [P
       route,
       place => piece(rest, if joins(after.segments, place, home) { place } else { near }),
     )
-    prove sites.is_empty() or sites.has(home)
     cheapest.price_is_least(after, sites, rest)
   }
 }
@@ -75,7 +74,6 @@ proof fn lost_hands_add_up(board: Board, size: Size, segment: Segment, after: Tr
     }
 
   (deck, all) = (board.deck, all_hands(0, board.deck.size, size))
-  prove deck[0..] == deck
   if cuts_map(segment, after) {
     counts_hands_around(board.map.trails, deck, 0, size, segment.from)
     counts_hands_around(after, deck, 0, size, segment.from)
@@ -124,7 +122,6 @@ proof fn is_lost_if_it_straddles(board: Board, segment: Segment, after: Trails, 
   cheapest.price_is_paid(board.map.trails, sites)
   cheapest.price_is_paid(after, sites)
   merges_two_pieces(board.map.trails, segment, after)
-  prove hand.has(hand[0]) and not board.deck[hand[0]].sites.is_empty()
   prove sites.has(board.deck[hand[0]].sites[0])
 }
 
@@ -136,11 +133,9 @@ proof fn counts_hands_around(trails: Trails, deck: [Card], first: Size, size: Si
   claim all_hands(first, deck.size, size).count(hand => hand_lies_around(trails, deck, hand, place))
     == hands_around(trails, deck[first..], size, place)
 
-  unfold all_hands(first, deck.size, size)
   if size > 0 and first < deck.size {
     counts_hands_around(trails, deck, first + 1, size - 1, place)
     counts_hands_around(trails, deck, first + 1, size, place)
-    prove deck[first..] == [deck[first]] + deck[first + 1..]
     counts_with_first(trails, deck, first, place, all_hands(first + 1, deck.size, size - 1))
   }
 }
@@ -163,6 +158,5 @@ proof fn counts_with_first(
 
   if rests.last() is some(last) {
     counts_with_first(trails, deck, first, place, rests[..rests.size - 1])
-    prove ([first] + last).has(first)
   }
 }

@@ -64,16 +64,4 @@ proof fn adds_a_group<blocks>(
   }
 
   claim ledger.lists_splits(earlier + added, start, partners_end, at, group * 32 + 32)
-
-  prove every entry in added { ledger.is_entry_from(start, entry) } by {
-    other = entry - ledger.entry(at, 0)
-    prove has_bit(found, other - group * 32)
-    prove entry >> 16 == ledger.subsets[at] and entry % max_subsets == other
-    prove ledger.listed()[start..][at - start] == ledger.subsets[at]
-      and ledger.listed()[other] == ledger.subsets[other]
-  }
-
-  prove every other in group * 32..min(group * 32 + 32, partners_end) {
-    if ledger.can_join(at, other) { has_bit(found, other - group * 32) }
-  }
 }

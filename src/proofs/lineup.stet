@@ -44,7 +44,6 @@ proof fn differs_by_one_bit(line: Lineup, block: Int, bit: Int) {
   } by {
     low = block * 64 + k
     prove low < 1 << bit and ((1 << (bit - 6)) + block) * 64 + k == low | (1 << bit)
-    bitsets.small_has_no_high_bits(low, bit)
     bitsets.adds_a_bit(low, bit)
     chain.ignores_later_bits(line, low, low | (1 << bit), bit)
   }

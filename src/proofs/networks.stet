@@ -31,7 +31,6 @@ proof fn steps_stay_between(trails: Trails, path: Path, place: Place) {
     }
   } by {
     capped.no_detour_is_shorter(trails, path.from, place, next, unreachable)
-    prove [place, next].has(place) and [place, next].has(next)
     capped.stays_on_the_map(trails, [place, next], unreachable)
   }
 }
@@ -60,12 +59,6 @@ proof fn cuts_a_path(
   capped.no_detour_is_shorter(trails, met.from, place, met.to, unreachable)
   paths.ends_are_tied(now)
   if now != was {
-    prove ties(now, now[position].from, now[position].to)
-      and ties(now, now[was.size].from, now[was.size].to)
-    prove every i, path in was { ties(now, path.from, path.to) } by {
-      prove i == position or now[i] == path
-    }
-
     paths.route_joins_as_much(was, paths.links(now))
     prove every i, path in now { ties(now, path.from, was[0].from) }
   }
@@ -87,11 +80,6 @@ proof fn adds_a_spur(
 
   capped.goes_both_ways(trails, site, place, unreachable)
   capped.one_place_is_free(trails, [site, site], site, unreachable)
-  if place != site {
-    paths.ends_are_tied(now)
-    prove ties(now, now[was.size].from, now[was.size].to) and (sites + [place]).has(place)
-    paths.route_joins_as_much(was, paths.links(now))
-  }
 }
 
 // The places so far cost no more than the way from the path's start to the next place.
@@ -112,7 +100,6 @@ proof fn walks_on(trails: Trails, path: Path, walked: [Place], place: Place) {
       has_walked(trails, path, walked + [place], next)
     }
   } by {
-    prove [place, next].has(place) and [place, next].has(next) and (walked + [place]).has(place)
     capped.adds_up(trails, walked + [place], [place, next], walked + [place] + [next], unreachable)
     capped.stays_on_the_map(trails, [place, next], unreachable)
   }
@@ -152,7 +139,6 @@ proof fn follows_one_more(
   capped.is_paid(trails, walked, unreachable)
   pieces.larger_route_joins_more(route, route + added)
   pieces.larger_route_joins_more(added, route + added)
-  prove (done + [path]).has(path)
 }
 
 proof fn connects_the_places(
@@ -167,6 +153,5 @@ proof fn connects_the_places(
   claim capped_price(trails, sites + places, unreachable) <= length(trails, done)
 
   paths.route_joins_as_much(done, route)
-  prove every place in sites + places { joins(route, place, done[0].from) }
   capped.is_least(trails, sites + places, route, unreachable)
 }

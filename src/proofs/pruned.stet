@@ -59,11 +59,6 @@ proof fn read_marks<T: Cell, blocks>(marks: Marks<T, blocks>, subset: Subset) {
           or marks.task.is_outside(subset, place, marks.task.bits))
     }
   }
-
-  unfold marks.are_ready()
-  prove every bit in 0..max_sites { holds(subset, bit) == (u16(1 << bit) & ~subset == 0) } by {
-    unfold holds(subset, bit)
-  }
 }
 
 // No cell is less than the true price.
@@ -328,7 +323,6 @@ proof fn needed_subsets_arrive<T: Cell, blocks>(
     if level > 1 {
       fork = task.source(subset, place)
       bitsets.levels_add_up(subset, fork.one, fork.other)
-      prove has_join(rows[subset], task, subset, place, level - 1)
       prove rows[subset][fork.place] != T.infinity()
     }
   }
@@ -351,8 +345,6 @@ proof fn finds_needed_splits<T: Cell, blocks>(
 
   prove every split in first..ledger.split_count {
     is_split_at(task, level, ledger.parts_of(split))
-  } by {
-    prove ledger.is_split_from(ends[level - 1], ledger.parts_of(split))
   }
 
   prove every subset in 1..task.whole() + 1 {
@@ -363,9 +355,7 @@ proof fn finds_needed_splits<T: Cell, blocks>(
     }
   } by {
     fork = task.source(subset, place)
-    bitsets.levels_add_up(subset, fork.one, fork.other)
     bitsets.level_is_at_most(subset, task.bits)
-    prove ledger.listed().has(u16(fork.one)) and ledger.listed().has(u16(fork.other))
     if ledger.listed().find(u16(fork.one)) is some(one)
         and ledger.listed().find(u16(fork.other)) is some(other) {
       prove ledger.reaches(one, fork.place) and ledger.reaches(other, fork.place)
@@ -396,9 +386,6 @@ proof fn joins_are_sound<T: Cell, blocks>(
   } by {
     branches.parts_can_join(task.real(), one | other, one, other, k)
   }
-
-  bitsets.levels_add_up(one | other, one, other)
-  bitsets.level_counts_sites(one | other)
 }
 
 proof fn has_every_join<T: Cell, blocks>(
@@ -448,7 +435,6 @@ proof fn ends_with_prices<T: Cell, blocks>(
   claim every subset in 0..rows.size {
     is_unused<T>(rows[subset], last_splits[subset]) or ledger.listed().has(u16(subset))
   } by {
-    prove ledger.arrivals(bitsets.level(subset)).has(u16(subset))
     bitsets.level_is_at_most(subset, task.bits)
   }
 
@@ -457,6 +443,5 @@ proof fn ends_with_prices<T: Cell, blocks>(
     if task.is_target(end) { cell.exact() <= task.real().cell(task.whole(), end) }
   } by {
     needs.target_is_needed(task, end)
-    prove ledger.listed().has(u16(task.whole()))
   }
 }

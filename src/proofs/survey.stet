@@ -23,8 +23,6 @@ proof fn detour_is_a_bound(prices: Prices, segment: Segment, after: Board, page:
   )
 
   sites = sites_on(prices.board.deck, prices.deal.hand(page.first + page.positions[i]))
-  unfold extra_of(prices, after.map.trails, page.first + page.positions[i])
-  cuts.loss_does_one_harm(prices.board.map.trails, segment, after.map.trails, sites)
   paths.cost_at_least_the_price(after.map.trails, page.networks.paths_at(i), sites)
   atlas.price_is_exact(after.map, sites)
 }
@@ -45,7 +43,6 @@ proof fn goes_on_to(prices: Prices, segment: Segment, after: Trails, first: Int,
     extra == 0
   }
 
-  unfold extra_of(prices, after, number)
   cuts.loss_does_one_harm(
     prices.board.map.trails,
     segment,

@@ -38,18 +38,6 @@ spec fn Pruned.cost_of(self, open: [Branch]) -> Int {
   open.sum(branch => @cell(branch.subset, branch.end))
 }
 
-proof fn one_path_is_a_network(task: Task) {
-  spec path = Path { from: task.line.sites[0], to: task.line.sites[task.line.size - 1] }
-
-  require task.is_valid(), task.whole() == 1
-
-  claim is_network(task.trails, [path], task.line.listed(), task.price())
-
-  needs.root_has_the_price(task)
-  branches.one_site_needs_a_path(task.real(), 0)
-  paths.ends_are_tied([Path { from: task.line.sites[0], to: task.line.sites[task.line.size - 1] }])
-}
-
 proof fn starts_tracing<T: Cell, blocks>(table: Pruned<T, blocks>, task: Task) {
   spec root = task.line.sites[task.line.size - 1]
 
@@ -81,7 +69,6 @@ proof fn traces_a_fork<T: Cell, blocks>(
   prove open == [open[0]] + open[1..]
     and paths.length(task.trails, found) >= 0
     and table.cost_of(open[1..]) >= 0
-  prove ends.has(open[0].end) and ends.has(parts[0].end)
   capped.stays_on_the_map(task.trails, ends, unreachable)
 }
 
@@ -124,7 +111,6 @@ proof fn ends_with_a_network<T: Cell, blocks>(table: Pruned<T, blocks>, task: Ta
   claim is_network(task.trails, found, task.line.listed(), task.price())
 
   root = task.line.sites[task.line.size - 1]
-  prove task.line.sites[0] != root and paths.visits(root, found, task.line.sites[0])
   paths.reach_what_they_visit(root, found, task.line.listed())
   paths.cost_at_least_the_price(task.trails, found, task.line.listed())
 }

@@ -70,15 +70,13 @@ pub spec fn picked(subset: Size, count: Int, is_wanted: fn(Int) -> Bool) -> Size
 }
 
 pub proof fn empty_holds_nothing() {
-  claim every bit: Int { not holds(0, bit) } by { unfold holds(0, bit) }
+  claim every bit: Int { not holds(0, bit) }
 }
 
 pub proof fn full_holds_every_bit(count: Int) {
   require 0 <= count <= max_bits
 
-  claim every bit in 0..max_bits { holds((1 << count) - 1, bit) == (bit < count) } by {
-    unfold holds((1 << count) - 1, bit)
-  }
+  claim every bit in 0..max_bits { holds((1 << count) - 1, bit) == (bit < count) }
 }
 
 pub proof fn adds_a_bit(subset: Size, added: Int) {
@@ -87,9 +85,6 @@ pub proof fn adds_a_bit(subset: Size, added: Int) {
   claim 0 <= subset | (1 << added) < 1 << max_bits
   claim every bit in 0..max_bits {
     holds(subset | (1 << added), bit) == (holds(subset, bit) or bit == added)
-  } by {
-    unfold holds(subset | (1 << added), bit)
-    unfold holds(subset, bit)
   }
 }
 
@@ -102,9 +97,7 @@ pub proof fn stays_small(subset: Size, added: Int, count: Int) {
 pub proof fn holds_one_bit(only: Int) {
   require 0 <= only < max_bits
 
-  claim every bit in 0..max_bits { holds(1 << only, bit) == (bit == only) } by {
-    unfold holds(1 << only, bit)
-  }
+  claim every bit in 0..max_bits { holds(1 << only, bit) == (bit == only) }
 }
 
 pub proof fn parts_share_the_bits(whole: Size, one: Size, other: Size) {
@@ -114,17 +107,13 @@ pub proof fn parts_share_the_bits(whole: Size, one: Size, other: Size) {
   claim every bit in 0..max_bits {
     holds(whole, bit) == (holds(one, bit) or holds(other, bit))
       and not (holds(one, bit) and holds(other, bit))
-  } by {
-    unfold holds(whole, bit)
-    unfold holds(one, bit)
-    unfold holds(other, bit)
   }
 }
 
 pub proof fn small_has_no_high_bits(subset: Size, count: Int) {
   require 0 <= count <= max_bits, subset < 1 << count
 
-  claim every bit in count..max_bits { not holds(subset, bit) } by { unfold holds(subset, bit) }
+  claim every bit in count..max_bits { not holds(subset, bit) }
 }
 
 // The number of sites in a subset of at most 16.
@@ -141,24 +130,16 @@ pub proof fn level_counts_sites(subset: Size) {
 
   claim level(subset) == u16(subset).count_ones()
   claim (level(subset) == 0) == (subset == 0) and (level(subset) > 1) == has_several(subset)
-
-  unfold level(subset)
 }
 
 pub proof fn levels_add_up(whole: Size, one: Size, other: Size) {
   require whole < 1 << 16, splits(whole, one, other)
 
   claim level(whole) == level(one) + level(other) and level(one) > 0 and level(other) > 0
-
-  unfold level(whole)
-  unfold level(one)
-  unfold level(other)
 }
 
 pub proof fn level_is_at_most(subset: Size, count: Int) {
   require 0 <= count <= 16, subset < 1 << count
 
   claim level(subset) <= count
-
-  unfold level(subset)
 }

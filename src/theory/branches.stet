@@ -26,8 +26,6 @@ pub spec fn Ideal.distance(self, from: Place, to: Place) -> Int {
 
 pub proof fn cell_is_a_price(ideal: Ideal, subset: Size, end: Place) {
   claim ideal.cell(subset, end) == capped_price(ideal.trails, ideal.branch(subset, end), ideal.cap)
-
-  unfold ideal.cell(subset, end)
 }
 
 // A cell depends only on which sites its subset has.
@@ -36,7 +34,6 @@ pub proof fn cell_is_of(ideal: Ideal, subset: Size, end: Place, sites: [Place]) 
 
   claim ideal.cell(subset, end) == capped_price(ideal.trails, sites, ideal.cap)
 
-  cell_is_a_price(ideal, subset, end)
   capped.grows(ideal.trails, sites, ideal.branch(subset, end), ideal.cap)
   capped.grows(ideal.trails, ideal.branch(subset, end), sites, ideal.cap)
 }
@@ -49,8 +46,6 @@ pub proof fn later_sites_change_nothing(ideal: Ideal, longer: [Place]) {
       Ideal { ..ideal, sites: longer }.cell(subset, end) == ideal.cell(subset, end)
     }
   } by {
-    bitsets.small_has_no_high_bits(subset, ideal.sites.size)
-    cell_is_a_price(ideal, subset, end)
     cell_is_of(Ideal { ..ideal, sites: longer }, subset, end, ideal.branch(subset, end))
   }
 }
@@ -72,10 +67,6 @@ pub proof fn parts_can_join(ideal: Ideal, whole: Size, one: Size, other: Size, f
   claim ideal.cell(whole, fork) <= ideal.cell(one, fork) + ideal.cell(other, fork)
 
   bitsets.parts_share_the_bits(whole, one, other)
-  cell_is_a_price(ideal, whole, fork)
-  cell_is_a_price(ideal, one, fork)
-  cell_is_a_price(ideal, other, fork)
-  prove ideal.branch(one, fork).has(fork) and ideal.branch(other, fork).has(fork)
   capped.adds_up(
     ideal.trails,
     ideal.branch(one, fork),
@@ -88,9 +79,6 @@ pub proof fn parts_can_join(ideal: Ideal, whole: Size, one: Size, other: Size, f
 pub proof fn a_branch_can_walk(ideal: Ideal, subset: Size, fork: Place, end: Place) {
   claim ideal.cell(subset, end) <= ideal.cell(subset, fork) + ideal.distance(fork, end)
 
-  cell_is_a_price(ideal, subset, end)
-  cell_is_a_price(ideal, subset, fork)
-  prove ideal.branch(subset, fork).has(fork) and [fork, end].has(fork)
   capped.adds_up(
     ideal.trails,
     ideal.branch(subset, fork),
@@ -182,6 +170,5 @@ proof fn route_bounds_cell(ideal: Ideal, route: [Segment], subset: Size, end: Pl
 
   claim ideal.cell(subset, end) <= total(route)
 
-  cell_is_a_price(ideal, subset, end)
   capped.is_least(ideal.trails, ideal.branch(subset, end), route, ideal.cap)
 }

@@ -20,8 +20,6 @@ pub spec fn distance(trails: Trails, from: Place, to: Place, cap: u64) -> Int {
 
 pub proof fn stops_at_cap(trails: Trails, sites: [Place], cap: u64) {
   claim capped_price(trails, sites, cap) == min(price(trails, sites) else Int(cap), Int(cap))
-
-  unfold capped_price(trails, sites, cap)
 }
 
 pub proof fn is_paid(trails: Trails, sites: [Place], cap: u64) {
@@ -31,7 +29,6 @@ pub proof fn is_paid(trails: Trails, sites: [Place], cap: u64) {
   claim connects(cheapest_route(trails, sites), sites)
   claim total(cheapest_route(trails, sites)) == capped_price(trails, sites, cap)
 
-  stops_at_cap(trails, sites, cap)
   cheapest.price_is_paid(trails, sites)
 }
 
@@ -40,7 +37,6 @@ pub proof fn is_least(trails: Trails, sites: [Place], route: [Segment], cap: u64
 
   claim capped_price(trails, sites, cap) <= total(route)
 
-  stops_at_cap(trails, sites, cap)
   cheapest.price_is_least(trails, sites, route)
 }
 
@@ -49,8 +45,6 @@ pub proof fn grows(trails: Trails, fewer: [Place], more: [Place], cap: u64) {
 
   claim capped_price(trails, fewer, cap) <= capped_price(trails, more, cap)
 
-  stops_at_cap(trails, fewer, cap)
-  stops_at_cap(trails, more, cap)
   cheapest.more_sites_cost_no_less(trails, fewer, more)
 }
 
@@ -91,8 +85,6 @@ pub proof fn no_detour_is_shorter(trails: Trails, from: Place, via: Place, to: P
   claim distance(trails, from, to, cap)
     <= distance(trails, from, via, cap) + distance(trails, via, to, cap)
 
-  prove [from, via].has(via) and [via, to].has(via)
-
   adds_up(trails, [from, via], [via, to], [from, to], cap)
 }
 
@@ -102,9 +94,7 @@ pub proof fn a_segment_is_a_path(trails: Trails, segment: Segment, cap: u64) {
   claim distance(trails, segment.from, segment.to, cap) <= segment.cost
   claim distance(trails, segment.to, segment.from, cap) <= segment.cost
 
-  pieces.ends_are_joined([segment])
   is_least(trails, [segment.from, segment.to], [segment], cap)
-  goes_both_ways(trails, segment.from, segment.to, cap)
 }
 
 pub proof fn stays_on_the_map(trails: Trails, sites: [Place], cap: u64) {

@@ -41,7 +41,6 @@ pub proof fn later_links_are_free(line: Lineup, subset: Size, bits: Int, count: 
 
   claim paid(line, subset, count) == paid(line, subset, bits)
 
-  bitsets.small_has_no_high_bits(subset, bits)
   if count > bits { later_links_are_free(line, subset, bits, count - 1) }
 }
 

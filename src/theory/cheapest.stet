@@ -38,8 +38,6 @@ pub proof fn price_is_paid(trails: Trails, sites: [Place]) {
     lies_on(trails, route) and connects(route, sites) and total(route) == cost and cost >= 0
   }
 
-  unfold price(trails, sites)
-  unfold cheapest_route(trails, sites)
   best_set_connects([], trails.segments, sites)
 }
 
@@ -49,9 +47,7 @@ pub proof fn price_is_least(trails: Trails, sites: [Place], route: [Segment]) {
 
   claim price(trails, sites) is some(cost) and cost <= total(route)
 
-  unfold price(trails, sites)
   pieces.larger_route_joins_more(route, trails.segments)
-  prove List<Segment>() + route == route
   best_set_is_least([], trails.segments, sites, route)
 }
 
@@ -90,8 +86,6 @@ proof fn best_set_connects(chosen: [Segment], rest: [Segment], sites: [Place]) {
     best_set_connects(chosen + [last], earlier, sites)
     best_set_connects(chosen, earlier, sites)
     pieces.larger_route_joins_more(chosen + rest, chosen + [last] + earlier)
-  } else {
-    prove chosen + rest == chosen
   }
 }
 
@@ -109,13 +103,10 @@ proof fn best_set_is_least(chosen: [Segment], rest: [Segment], sites: [Place], r
       others = route.filter(segment => segment != last)
       pieces.larger_route_joins_more(chosen + route, chosen + [last] + others)
       best_set_is_least(chosen + [last], earlier, sites, others)
-      prove total(others) + last.cost <= total(route)
     } else {
       best_set_is_least(chosen, earlier, sites, route)
       pieces.larger_route_joins_more(chosen + route, chosen + [last] + earlier)
       best_set_connects(chosen + [last], earlier, sites)
     }
-  } else {
-    prove chosen + route == chosen
   }
 }

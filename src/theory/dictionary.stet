@@ -72,18 +72,11 @@ pub proof fn is_in_order(first: Size, end: Size, size: Size, i: Int, j: Int) {
   claim comes_before(all_hands(first, end, size)[i], all_hands(first, end, size)[j])
   claim all_hands(first, end, size)[i] != all_hands(first, end, size)[j]
 
-  unfold all_hands(first, end, size)
-  hands = all_hands(first, end, size)
   with_first = ways(end - first - 1, size - 1)
   if j < with_first {
     is_in_order(first + 1, end, size - 1, i, j)
-    prove hands[i][1..] == all_hands(first + 1, end, size - 1)[i]
-    prove hands[j][1..] == all_hands(first + 1, end, size - 1)[j]
   } else if i >= with_first {
     is_in_order(first + 1, end, size, i - with_first, j - with_first)
-  } else {
-    prove hands[j] == all_hands(first + 1, end, size)[j - with_first]
-    prove hands[i][0] == first < hands[j][0]
   }
 }
 
@@ -107,12 +100,9 @@ proof fn is_listed(first: Size, end: Size, size: Size, hand: [Size]) {
   claim later(end, size, hand) < ways(end - first, size)
   claim all_hands(first, end, size)[ways(end - first, size) - 1 - later(end, size, hand)] == hand
 
-  unfold all_hands(first, end, size)
   if size > 0 and hand[0] == first {
     is_listed(first + 1, end, size - 1, hand[1..])
     later_adds_up(end, size, hand, 1)
-    prove later(end, size, hand[..1]) == ways(end - 1 - first, size)
-    prove hand == [first] + hand[1..]
   } else if size > 0 {
     is_listed(first + 1, end, size, hand)
   }
@@ -134,8 +124,6 @@ pub proof fn later_by_card(end: Int, hand: [Size], at: Int) {
     == later(end, hand.size, hand[..at])
       + ways(end - 1 - hand[at], hand.size - at)
       + later(end, hand.size - at - 1, hand[at + 1..])
-
-  later_adds_up(end, hand.size, hand, at + 1)
 }
 
 pub proof fn more_cards_more_ways(fewer: Int, more: Int, size: Int) {
@@ -164,10 +152,7 @@ pub proof fn run_comes_first(end: Int, first: Int, run: [Size]) {
 
   claim later(end, run.size, run) == ways(end - first, run.size) - 1
 
-  if run.size > 0 {
-    run_comes_first(end, first + 1, run[1..])
-    later_by_card(end, run, 0)
-  }
+  if run.size > 0 { run_comes_first(end, first + 1, run[1..]) }
 }
 
 // And the run of the highest cards is the last hand.
@@ -178,7 +163,6 @@ pub proof fn top_run_comes_last(end: Int, run: [Size]) {
 
   if run.size > 0 {
     top_run_comes_last(end, run[1..])
-    later_by_card(end, run, 0)
     too_few_cards(run.size - 1, run.size)
   }
 }

@@ -32,8 +32,6 @@ pub proof fn starts(trails: Trails, cap: u64) {
     every to: Place {
       through(trails, 0, from, to, cap) == direct(trails.segments, from, to, cap)
     }
-  } by {
-    unfold through(trails, 0, from, to, cap)
   }
 }
 
@@ -45,8 +43,6 @@ pub proof fn takes_a_round(trails: Trails, via: Size, cap: u64) {
       detour = through(trails, via, from, via, cap) + through(trails, via, via, to, cap)
       through(trails, via + 1, from, to, cap) == min(through(trails, via, from, to, cap), detour)
     }
-  } by {
-    goes_on(trails, via, from, to, cap)
   }
 }
 
@@ -58,17 +54,6 @@ pub proof fn ends(trails: Trails, cap: u64) {
   } by {
     finds_the_distance(trails, from, to, cap)
   }
-}
-
-proof fn goes_on(trails: Trails, via: Size, from: Place, to: Place, cap: u64) {
-  require via < trails.place_count
-
-  claim through(trails, via + 1, from, to, cap) == min(
-    through(trails, via, from, to, cap),
-    through(trails, via, from, via, cap) + through(trails, via, via, to, cap),
-  )
-
-  unfold through(trails, via + 1, from, to, cap)
 }
 
 proof fn finds_the_distance(trails: Trails, from: Place, to: Place, cap: u64) {
@@ -89,7 +74,6 @@ proof fn finds_the_distance(trails: Trails, from: Place, to: Place, cap: u64) {
       has_every_detour(trails, all, from, segment.to, segment.from, cap)
     }
 
-    prove [from, to].has(from) and [from, to].has(to)
     capped.pays_for_its_climb(route, place => through(trails, all, from, place, cap), from, to)
   }
 }
@@ -97,7 +81,6 @@ proof fn finds_the_distance(trails: Trails, from: Place, to: Place, cap: u64) {
 pub proof fn is_a_path(trails: Trails, vias: Size, from: Place, to: Place, cap: u64) {
   claim distance(trails, from, to, cap) <= through(trails, vias, from, to, cap)
 
-  unfold through(trails, vias, from, to, cap)
   if vias == 0 {
     direct_is_a_path(trails, trails.segments, from, to, cap)
   } else {
@@ -117,8 +100,6 @@ proof fn direct_is_a_path(trails: Trails, segments: [Segment], from: Place, to: 
   if segments.last() is some(last) {
     direct_is_a_path(trails, segments[..segments.size - 1], from, to, cap)
     capped.a_segment_is_a_path(trails, last, cap)
-  } else if from == to {
-    capped.one_place_is_free(trails, [from, to], from, cap)
   }
 }
 
@@ -143,9 +124,6 @@ proof fn has_every_detour(
     <= through(trails, vias, from, via, cap) + through(trails, vias, via, to, cap)
 
   last = vias - 1
-  goes_on(trails, last, from, to, cap)
-  goes_on(trails, last, from, via, cap)
-  goes_on(trails, last, via, to, cap)
   if via < last {
     has_every_detour(trails, last, from, via, to, cap)
     has_every_detour(trails, last, from, via, last, cap)

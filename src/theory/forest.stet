@@ -34,24 +34,6 @@ pub proof fn fits_without(trails: Trails, blocked: [Size], cap: Int) {
   require fits(trails, cap)
 
   claim if trails.without(blocked) returns after { fits(after, cap) }
-
-  unfold fits(trails, cap)
-  if trails.without(blocked) returns after {
-    unfold fits(after, cap)
-    prove every level: u32 { most_cost(after, level) <= most_cost(trails, level) }
-  }
-}
-
-pub proof fn fits_wider(trails: Trails, cap: Int) {
-  require fits(trails, cap)
-
-  claim every wider: u64 {
-    if wider >= cap { fits(trails, wider) }
-  } by {
-    unfold fits(trails, wider)
-  }
-
-  unfold fits(trails, cap)
 }
 
 pub proof fn price_fits(trails: Trails, sites: [Place], cap: Int) {
@@ -59,12 +41,9 @@ pub proof fn price_fits(trails: Trails, sites: [Place], cap: Int) {
 
   claim if price(trails, sites) is some(cost) { 0 <= cost < cap }
 
-  cheapest.price_is_paid(trails, sites)
   if price(trails, sites) is not none {
     spanning = forest(trails.segments)
-    unfold fits(trails, cap)
     merges_pieces(trails.segments, trails.place_count)
-    prove spanning.size <= max(trails.place_count - 1, 0)
     prove every level: u32 { total(spanning) <= most_cost(trails, level) } by {
       pays_by_level(trails.segments, level)
     }
@@ -82,7 +61,6 @@ pub proof fn needs_every_path(trails: Trails, sites: [Place], root: Place, cap: 
   claim (price(trails, sites) is not none)
     == every site in sites { capped.distance(trails, root, site, cap) < cap }
 
-  cheapest.price_is_paid(trails, sites)
   prove every site in sites {
     (capped.distance(trails, root, site, cap) < cap) == joins(trails.segments, root, site)
   } by {
@@ -95,10 +73,7 @@ pub proof fn path_means_joined(trails: Trails, from: Place, to: Place, cap: u64)
 
   claim (capped.distance(trails, from, to, cap) < cap) == joins(trails.segments, from, to)
 
-  capped.stops_at_cap(trails, [from, to], cap)
   price_fits(trails, [from, to], cap)
-  cheapest.price_is_paid(trails, [from, to])
-  prove [from, to].has(from) and [from, to].has(to)
 }
 
 // No price is more than the dearest segments cost, one fewer than the places.
@@ -119,9 +94,6 @@ pub proof fn dearest_are_a_limit(trails: Trails, costs: [Int], count: Int) {
     == costs.sum(cost => max(cost - level, 0))
   sum_bounds(costs[..first], cost => max(cost - level, 0), 0, 0)
   excess_of_the_dear(costs[first..], level)
-  prove costs == costs[..first] + costs[first..]
-  prove most_cost(trails, u32(level)) == costs[first..].sum()
-  unfold fits(trails, costs[first..].sum() + 1)
 }
 
 proof fn joins_as_much(route: [Segment]) {
@@ -130,8 +102,6 @@ proof fn joins_as_much(route: [Segment]) {
   if route.size > 0 {
     earlier = route[..route.size - 1]
     joins_as_much(earlier)
-    pieces.larger_route_joins_more(forest(earlier), forest(route))
-    pieces.ends_are_joined(forest(route))
   }
 }
 
@@ -159,7 +129,6 @@ proof fn merges_pieces(route: [Segment], places: Size) {
   }
 
   if places > 0 {
-    names_stay_on_the_map(forest(route), places)
     counts_a_name(forest(route), piece(forest(route), 0), places)
   }
 }
@@ -189,7 +158,6 @@ proof fn takes_one_name(route: [Segment], added: Segment, places: Size) {
     == piece_count(route, places) - Int(piece(route, added.to) < places)
 
   pieces.larger_route_joins_more(route, route)
-  prove (route + [added])[..route.size] == route
   if places > 0 { takes_one_name(route, added, places - 1) }
 }
 

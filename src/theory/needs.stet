@@ -103,8 +103,6 @@ pub proof fn target_is_needed(task: Task, end: Place) {
     end,
     u64.max_value(),
   )
-  prove is_tight(task, end, task.whole(), end) and not is_reshaped(task, task.whole(), end)
-  unfold task.needs(task.whole(), end)
 }
 
 // Rules 1 and 2 keep a needed cell.
@@ -258,8 +256,6 @@ proof fn covers_the_whole(task: Task, end: Place, subset: Size, place: Place, si
   claim tolled(task.real()).cell(task.whole(), end) <= tolled_price(task, sites)
 
   second = tolled(task.real())
-  prove rest(task, end, subset, place).has(end)
-  branches.cell_is_a_price(second, task.whole(), end)
   capped.grows(second.trails, second.branch(task.whole(), end), sites, second.cap)
 }
 
@@ -273,8 +269,6 @@ proof fn no_site_is_nearer(task: Task, end: Place, subset: Size, place: Place, s
   is_finite(task, end, subset, place)
   second = tolled(task.real())
   (branch, others) = (second.branch(subset, site), rest(task, end, subset, place))
-  prove branch.has(site) and others.has(site)
-  branches.cell_is_a_price(second, subset, site)
   capped.adds_up(second.trails, branch, others, branch + others, second.cap)
   covers_the_whole(task, end, subset, place, branch + others)
 }
@@ -311,7 +305,6 @@ proof fn stays_under_ceiling(task: Task, end: Place, subset: Size, place: Place)
       )
     }
 
-    branches.cell_is_a_price(second, task.whole(), end)
     capped.is_least(second.trails, second.branch(task.whole(), end), route, second.cap)
   }
 }
@@ -349,7 +342,6 @@ proof fn walk_stays_tight(task: Task, end: Place, subset: Size, place: Place, fo
 
   claim is_tight(task, end, subset, fork)
 
-  prove [fork, place].has(place) and rest(task, end, subset, place).has(place)
   capped.adds_up(
     tolled(task.real()).trails,
     [fork, place],
@@ -375,8 +367,6 @@ proof fn part_stays_tight(
 
   second = tolled(task.real())
   bitsets.parts_share_the_bits(subset, part, other)
-  branches.cell_is_a_price(second, other, fork)
-  prove second.branch(other, fork).has(fork) and rest(task, end, subset, fork).has(fork)
   capped.adds_up(
     second.trails,
     second.branch(other, fork),

@@ -37,11 +37,6 @@ pub spec fn links(paths: [Path]) -> [Segment] {
 
 pub proof fn ends_are_tied(paths: [Path]) {
   claim every path in paths { ties(paths, path.from, path.to) }
-
-  pieces.ends_are_joined(links(paths))
-  prove every i, path in paths {
-    links(paths)[i].from == path.from and links(paths)[i].to == path.to
-  }
 }
 
 // A route that joins the ends of each path joins all that they tie.
@@ -49,8 +44,6 @@ pub proof fn route_joins_as_much(paths: [Path], route: [Segment]) {
   require every path in paths { joins(route, path.from, path.to) }
 
   claim every place: Place { joins(route, piece(links(paths), place), place) }
-
-  pieces.no_line_divides(links(paths), place => piece(route, place))
 }
 
 // The map's own segments along the paths.
@@ -109,7 +102,6 @@ pub proof fn stand_for_segments(trails: Trails, found: Network, paths: [Path], s
   ends_are_tied(paths)
   pieces.no_line_divides(found.segments, place => piece(links(paths), place))
   prove every i, path in paths { visited[sites.size + i] == path.from }
-  prove reach(paths, sites)
   cost_at_least_the_price(trails, paths, sites)
   capped.stops_at_cap(trails, sites, unreachable)
   cost_at_most_their_segments(trails, found.segments, paths)

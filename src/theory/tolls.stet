@@ -111,10 +111,8 @@ pub proof fn distance_is_weight(real: Ideal, from: Place, to: Place) {
     capped.goes_both_ways(real.trails, segment.from, segment.to, unreachable)
     capped.no_detour_is_shorter(real.trails, from, segment.from, segment.to, unreachable)
     capped.no_detour_is_shorter(real.trails, from, segment.to, segment.from, unreachable)
-    capped.one_place_is_free(real.trails, [from, from], from, unreachable)
   }
 
-  prove [from, to].has(from) and [from, to].has(to)
   capped.pays_for_its_climb(route, place => weight(real, from, place), from, to)
 }
 
@@ -134,7 +132,6 @@ pub proof fn adds_little(real: Ideal, subset: Size, end: Place) {
 
   if has_several(subset) {
     fork = real.best_fork(subset, end)
-    bitsets.parts_share_the_bits(subset, fork.one, fork.other)
     bitsets.levels_add_up(subset, fork.one, fork.other)
     adds_little(real, fork.one, fork.place)
     adds_little(real, fork.other, fork.place)
@@ -157,7 +154,6 @@ pub proof fn pays_in_full(real: Ideal, subset: Size, end: Place) {
 
   if has_several(subset) {
     fork = tolled(real).best_fork(subset, end)
-    bitsets.parts_share_the_bits(subset, fork.one, fork.other)
     pays_in_full(real, fork.one, fork.place)
     pays_in_full(real, fork.other, fork.place)
     distance_is_weight(real, fork.place, end)
@@ -178,7 +174,6 @@ proof fn one_site_costs_its_path(real: Ideal, subset: Size, end: Place) {
 
   bit = subset.trailing_zeros()
   prove subset == 1 << bit and bit < real.sites.size
-  bitsets.level_counts_sites(subset)
   branches.one_site_needs_a_path(real, bit)
   branches.one_site_needs_a_path(tolled(real), bit)
   distance_is_weight(real, real.sites[bit], end)
