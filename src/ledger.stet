@@ -156,21 +156,22 @@ pub inline fn Ledger.arrival(self, level: Size, i: Size) -> Subset {
   @waiting[level][i]
 }
 
-// Lists a subset whose row is finished, with its reach.
-pub inline fn Ledger.finish(edit self, subset: Subset, reach: [u64; blocks]) {
+// Lists a subset whose row is finished, with its reach. The caller says where, which is quicker
+// than reading the count back each time.
+pub inline fn Ledger.finish(edit self, at: Size, subset: Subset, reach: [u64; blocks]) {
+  proved require at == @count
   claim @listed() == (old self).listed() + [subset] and @keeps_splits_of(old self)
-  claim every at in 0..@count {
+  claim every other in 0..@count {
     every place in 0..64 * blocks {
-      @reaches(at, place)
-        == if at == old @count {
+      @reaches(other, place)
+        == if other == at {
           has_bit(reach[place / 64], place % 64)
         } else {
-          (old self).reaches(at, place)
+          (old self).reaches(other, place)
         }
     }
   }
 
-  at = @count
   @subsets[at] = subset
   edit group = @groups[at / 32]
   group.subsets[at % 32] = subset

@@ -18,8 +18,8 @@ test "a level that's full refuses one more subset" {
 test "a level isn't opened unless all of its subsets can be finished" {
   var ledger = Ledger<1>.new()
   fill_level(edit ledger.value, 4, 2)
-  for subset in 0..max_subsets - 2 { ledger.finish(u16(subset), [0]) }
+  for subset in 0..max_subsets - 2 { ledger.finish(subset, u16(subset), [0]) }
   expect ledger.open_level(4) == 2
-  ledger.finish(0xffff, [0])
+  ledger.finish(max_subsets - 2, 0xffff, [0])
   expect ledger.open_level(4) fails Crowded {}
 }

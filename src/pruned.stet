@@ -125,15 +125,30 @@ pub simd fn Pruned.fill(
     invariant ends_levels(level_ends, ledger.listed(), level - 1)
 
     start = ledger.count
-    marks.finish_level(
-      edit rows,
-      edit ledger,
-      level,
-      lineup,
-      ceilings,
-      distances,
-      proof_only(last_splits),
-    )
+
+    // The single sites get a loop of their own, which keeps the other one tight.
+    if level == 1 {
+      marks.finish_level(
+        edit rows,
+        edit ledger,
+        1,
+        lineup,
+        ceilings,
+        distances,
+        proof_only(last_splits),
+      )
+    } else {
+      marks.finish_level(
+        edit rows,
+        edit ledger,
+        level,
+        lineup,
+        ceilings,
+        distances,
+        proof_only(last_splits),
+      )
+    }
+
     level_ends[level] = ledger.count
     first_split = ledger.split_count
     ledger.find_splits(start, level_ends[min(level, bits - level)])
@@ -172,6 +187,7 @@ inline fn Marks.finish_level(
 
   spec arrivals = ledger.arrivals(level)
   proof needed_subsets_arrive<T, blocks>(rows, last_splits, ledger, @task, level)
+  start = ledger.count
   for i in 0..ledger.open_level(level) {
     invariant ledger.listed() == (old ledger).listed() + arrivals[..i]
       and ledger.keeps_splits_of(old ledger)
@@ -190,7 +206,7 @@ inline fn Marks.finish_level(
       @finish_joins(edit rows[subset], subset, ceiling, distances)
     }
 
-    ledger.finish(subset, reach)
+    ledger.finish(start + i, subset, reach)
   }
 }
 
