@@ -51,6 +51,10 @@ test "each mistake is refused, with its line" {
   expect problem_with("card D: A") == :too_few_sites
 }
 
+test "a comment doesn't swallow the line after a lone CR" {
+  expect problem_with("# A short cut.\rsegment T: A, B, 0") is not none
+}
+
 test "a cost is a whole number that fits in 32 bits" {
   cost = each("-1", "1.5", "", "4294967296", "99999999999999999999999")
   expect problem_with("segment T: A, B, {cost}") == :bad_cost(cost)
