@@ -70,3 +70,27 @@ test "a damaged file is refused, or names only places that exist" (position: u16
   expect game.trails.segments.all(segment => segment.from < count and segment.to < count)
   expect game.cards.all(card => card.sites.all(site => site < count))
 }
+
+// Whatever an editor may show as the end of a line.
+const line_ends: List<Text> = [
+  "\n",
+  "\r\n",
+  "\r",
+  "\u{b}",
+  "\u{c}",
+  "\u{85}",
+  "\u{2028}",
+  "\u{2029}",
+]
+
+test "however a line ends, the file is refused or is read in full" {
+  lines = (sample + "\n# Another comment.\ncard Stroll: Alder Camp, Bear Hollow").lines()
+  at = each(1..lines.size)
+  file = lines[..at].join("\n") + each(line_ends) + lines[at..].join("\n")
+  game = Game.parse(file) catch e {
+    expect e.number == at
+    return
+  }
+
+  expect game == Game.parse(lines.join("\n"))
+}
