@@ -29,6 +29,7 @@
 - If several networks are cheapest, one is shown, and `cards` and `hand` may show different ones.
 - Names are compared exactly, apart from spaces around them, and can't hold control characters. No two
   places, two segments or two cards share one.
+- A line ends in LF or CR LF. A comment with any other line break inside it, such as a lone CR, is refused.
 - Two segments may join the same places. A segment or a card that names a place twice is refused.
 - One hand with too many sites stops the whole command, and `hands` has by then printed the earlier ones.
 - The exit code is 0 even if hands are impossible. It's 1 for a mistake in the file or too many sites,

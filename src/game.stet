@@ -24,6 +24,7 @@ pub data BadLine { number: Int, problem: Problem }
 pub type Problem =
   | not_utf8
   | unknown_line
+  | break_in_comment
   | empty_name
   | bad_name(Text)
   | repeated(Text)
@@ -36,6 +37,7 @@ pub fn Problem.message(self) -> Text {
   match self {
     :not_utf8 => "this isn't UTF-8 text"
     :unknown_line => `expected "places:", "segment NAME:" or "card NAME:"`
+    :break_in_comment => "this comment has a line break in it that isn't LF or CR LF"
     :empty_name => "a name is missing"
     :bad_name(name) => "\"{name}\" has a comma, a colon or a control character in it"
     :repeated(name) => "\"{name}\" appears twice"
@@ -72,7 +74,8 @@ type Draft {
 
 fn Draft.add_line(edit self, bytes: [u8]) {
   line = unicode.trim(bytes.utf8() else fail Problem.not_utf8)
-  if line.is_empty() or line.starts_with("#") { return }
+  if line.is_empty() { return }
+  if line.starts_with("#") { return check_comment(line) }
 
   (head, some(rest)) = line.cut(':') else fail Problem.unknown_line
   items = rest.split(',').map(item => unicode.trim(item))
@@ -81,6 +84,15 @@ fn Draft.add_line(edit self, bytes: [u8]) {
     ("segment", name) => @add_segment(parse_name(name else ""), items)
     ("card", name) => @add_card(parse_name(name else ""), items)
     else => fail Problem.unknown_line
+  }
+}
+
+// An editor shows what follows a break as a line of its own, which mustn't be skipped unnoticed.
+fn check_comment(comment: Str) {
+  for c in comment.chars {
+    if c is '\r' | '\u{b}' | '\u{c}' | '\u{85}' | '\u{2028}' | '\u{2029}' {
+      fail Problem.break_in_comment
+    }
   }
 }
 

@@ -52,7 +52,7 @@ test "each mistake is refused, with its line" {
 }
 
 test "a comment doesn't swallow the line after a lone CR" {
-  expect problem_with("# A short cut.\rsegment T: A, B, 0") is not none
+  expect problem_with("# A short cut.\rsegment T: A, B, 0") == :break_in_comment
 }
 
 test "a cost is a whole number that fits in 32 bits" {
