@@ -67,6 +67,16 @@ test "an impossible hand has no price and no network" with scenarios {
   )
 }
 
+test "spaces around a name on the command line don't count" with scenarios {
+  (before, after) = each((" ", ""), ("", " "), ("\u{a0}", "\u{a0}"))
+  with_files(() => {
+    expected = run_command("hand valley Castaway --block Boardwalk")
+    expect expected.exit_code == 0
+    expect run_command("hand valley '{before}Castaway{after}' --block Boardwalk") == expected
+    expect run_command("hand valley Castaway --block '{before}Boardwalk{after}'") == expected
+  })
+}
+
 test "hands prices every hand of a size" with scenarios {
   expect_report(
     "hands valley --size 5 --block Ferry",
