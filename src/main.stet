@@ -2,6 +2,7 @@
 import cli
 import io
 import system
+import unicode
 import ./game { BadLine, Game }
 import ./hands { Hand }
 import ./reports
@@ -63,14 +64,15 @@ fn load(file: cli.File, blocked_names: [Text]) -> Game {
   // The map that every command gets has none of the blocked segments.
   claim if succeeds {
     every name in blocked_names {
-      result.segment_names.find(name) is some(id)
+      result.segment_names.find(unicode.trim(name)) is some(id)
         and every segment in result.trails.segments { segment.id != id }
     }
   }
 
   var game = Game.parse(io.read(file.path()))
   blocked: List<Size> = blocked_names.map(name => {
-    game.segment_names.find(name) else fail BadRequest { message: "no segment is named \"{name}\"" }
+    found = game.segment_names.find(unicode.trim(name))
+    found else fail BadRequest { message: "no segment is named \"{name}\"" }
   })
 
   game.trails = game.trails.without(blocked)
@@ -80,7 +82,7 @@ fn load(file: cli.File, blocked_names: [Text]) -> Game {
 fn find_hand(game: Game, names: [Text]) -> Hand {
   var hand: Hand = []
   for name in names {
-    found = game.cards.find_where(card => card.name == name)
+    found = game.cards.find_where(card => card.name == unicode.trim(name))
     card = found else fail BadRequest { message: "no card is named \"{name}\"" }
     if hand.has(card) {
       fail BadRequest { message: "\"{name}\" is in the hand twice" }
