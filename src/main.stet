@@ -61,22 +61,37 @@ fn run(options: Options, add: fn([u8]) fails io.Error) {
 }
 
 fn load(file: cli.File, blocked_names: [Text]) -> Game {
-  // The map that every command gets has none of the blocked segments.
+  claim if succeeds { has_none_of(result, blocked_names) }
+
+  block(Game.parse(io.read(file.path())), blocked_names)
+}
+
+spec fn has_none_of(game: Game, names: [Text]) -> Bool {
+  every name in names {
+    game.segment_names.find(unicode.trim(name)) is some(id)
+      and every segment in game.trails.segments { segment.id != id }
+  }
+}
+
+fn block(game: Game, names: [Text]) -> Game {
+  // The named segments are gone, and nothing else has changed.
+  claim if succeeds { has_none_of(result, names) }
   claim if succeeds {
-    every name in blocked_names {
-      result.segment_names.find(unicode.trim(name)) is some(id)
-        and every segment in result.trails.segments { segment.id != id }
-    }
+    result == Game { ..game, trails: result.trails }
+      and result.trails.place_count == game.trails.place_count
+      and (every segment in result.trails.segments { game.trails.segments.has(segment) })
+      and every segment in game.trails.segments {
+        result.trails.segments.has(segment)
+          or any name in names { game.segment_names.find(unicode.trim(name)) == segment.id }
+      }
   }
 
-  var game = Game.parse(io.read(file.path()))
-  blocked: List<Size> = blocked_names.map(name => {
+  blocked: List<Size> = names.map(name => {
     found = game.segment_names.find(unicode.trim(name))
     found else fail BadRequest { message: "no segment is named \"{name}\"" }
   })
 
-  game.trails = game.trails.without(blocked)
-  game
+  Game { ..game, trails: game.trails.without(blocked) }
 }
 
 fn find_hand(game: Game, names: [Text]) -> Hand {
