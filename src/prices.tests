@@ -1,4 +1,6 @@
+import random
 import ./game { Card }
+import ./model
 import ./trails { Segment, Trails }
 
 fn game_with(place_count: Size, card_count: Size) -> Game {
@@ -14,4 +16,15 @@ test "a deck with few sites and many hands is left to the plain table" {
   expect Prices.new(game_with(6, 12), 3) is none
   prices = Prices.new(game_with(12, 12), 2) else panic("it has many sites")
   expect prices.costs(0, 3) == [2, 3, 4] and prices.costs(65, 66) == [11]
+}
+
+// The deck is the same on both maps. Only on the star do its hands crowd the pruned table.
+test "so is a deck with few sites whose hands would each need a plain table anyway" {
+  set_time_limit(120s)
+  var rng = random.new(1), game = game_with(15, 0)
+  game.cards = List.filled_by(10, _ => Card { name: "", sites: model.draw_places(edit rng, 14, 5) })
+  expect Prices.new(game, 5) is not none
+
+  game.trails.segments = List.filled_by(14, id => Segment { id, from: id, to: 14, cost: 1 })
+  expect Prices.new(game, 5) is none
 }
