@@ -1,6 +1,8 @@
 // Finds the hands that cost least compared with their cards priced one by one.
 import ./atlas
 import ./board { Board }
+import ./deal { Deal }
+import ./forecast
 import ./game { Card, Game }
 import ./hands { Hand, sites_on }
 import ./lineup { Lineup }
@@ -153,7 +155,10 @@ fn best_by_search(game: Game, size: Size, top: Int) -> List<Bargain> {
     if found is some(zone) { zones.get_or_insert(zone, []).push(card) }
   }
 
-  var search = Search { board, size, top }
+  wants_table = Deal.new(game.cards.size, size) is some(deal)
+    and forecast.favors_one_table(board, deal, game.site_count())
+  plain: Pricer? = if wants_table { Pricer.new(game.trails) } else { none }
+  var search = Search { board, size, top, plain }
   for _, cards in zones {
     alone = solver.costs(board.map, cards.map(card => board.lineup([card])))
     offers = List.filled_by(cards.size, i => Offer { card: cards[i], alone: alone[i] })
@@ -172,10 +177,12 @@ type Search {
   board: read Board,
   size: Size,
   top: Int,
+  plain: Pricer?,  // one table for every hand, where that's quicker than pruning
   kept: List<Bargain> = [],
   least_saving: Int = 1,
 }
   claim are_true(@kept, @board.map.trails, @board.deck)
+  claim if @plain is some(plain) { plain.trails() == @board.map.trails }
   claim every method { @board == old @board and @size == old @size }
 
 // The offers have their cards' true prices, with the dearest first.
@@ -214,7 +221,7 @@ fn Search.extend(edit self, offers: [Offer], partial: Partial) {
     lineups.push(@board.lineup(hand))
   }
 
-  for i, together in solver.costs(@board.map, lineups) {
+  for i, together in @costs(lineups) {
     invariant @board == old @board and @size == old @size
     invariant hand.size == partial.hand.size + 1 and partial.hand.is_prefix_of(hand)
 
@@ -223,6 +230,15 @@ fn Search.extend(edit self, offers: [Offer], partial: Partial) {
     apart = partial.apart + offers[i].alone
     @extend(offers[i + 1..], Partial { hand: copy hand, together, apart })
   }
+}
+
+fn Search.costs(edit self, lineups: [Lineup]) -> List<u16> {
+  proved require solver.are_on(@board.map, lineups)
+  claim result.size == lineups.size
+  claim every i, line in lineups { price(@board.map.trails, line.listed()) == Int(result[i]) }
+
+  if edit @plain is some(plain) { return solver.plain_costs(edit plain, lineups) }
+  solver.costs(@board.map, lineups)
 }
 
 // A tie in saving could still win, on cost or on order.

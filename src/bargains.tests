@@ -1,5 +1,6 @@
 import random
 import ./model
+import ./trails { Segment }
 
 test "the best bargains are the model's" (seed: u64) {
   var rng = random.new(seed)
@@ -32,4 +33,16 @@ test "on a board, the quick ways find what the plain one does" (seed: u64) {
   if Prices.new(game, size) is some(prices) {
     expect best_of_pages(prices, top, page_size: 1 + rng.below(20)) == expected
   }
+}
+
+test "on a star, the search finds the same with one table for every hand" {
+  set_time_limit(120s)
+  var rng = random.new(1)
+  spokes = List.filled_by(12, id => Segment { id, from: id, to: 12, cost: u32(2 + id % 2) })
+  cards = List.filled_by(10, _ => Card { name: "", sites: model.draw_places(edit rng, 12, 5) })
+  trails = Trails { place_count: 13, segments: spokes }
+  game = Game { place_names: [], segment_names: [], trails, cards }
+  deal = Deal.new(10, 5) else panic("it's a small deck")
+  expect forecast.favors_one_table(Board.new(trails, cards), deal, game.site_count())
+  expect best_by_search(game, 5, 7) == best_of_all(game, 5, 7)
 }

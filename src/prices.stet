@@ -3,6 +3,7 @@ import parallel
 import ./board { Board }
 import ./brackets { Brackets }
 import ./deal { Deal }
+import ./forecast
 import ./game { Game }
 import ./lineup { Lineup }
 import ./solver
@@ -37,6 +38,8 @@ pub fn Prices.new(game: Game, size: Size) -> Prices? {
   if 3.checked_pow(game.site_count()) is some(splits) and splits / 16 < deal.count { return none }
 
   board = Board.new(game.trails, game.cards)
+  if forecast.favors_one_table(board, deal, game.site_count()) { return none }
+
   Prices { brackets: Brackets.new(board, deal), deal, board }
 }
 

@@ -26,6 +26,28 @@ pub fn suits(game: Game, size: Size) -> Bool {
   min(largest_cards, game.site_count()) <= lineup.max_sites and bound < unreachable - 1
 }
 
+// Says whether the lineup leaves so little to prune that it needs the plain table.
+pub fn gives_up_on(map: Atlas, line: Lineup) -> Bool {
+  proved require line.is_on(map.trails)
+
+  match map.blocks {
+    1 => is_crowded<1>(map, line)
+    2 => is_crowded<2>(map, line)
+    else => is_crowded<4>(map, line)
+  }
+}
+
+fn is_crowded<blocks>(map: Atlas, line: Lineup) -> Bool {
+  proved require map.blocks == blocks, line.is_on(map.trails)
+
+  var pruned = Pruned<u16, blocks>.new()
+  pruned.fill(map.distances, line, line.size - 1, proof_only(map.trails)) catch Crowded(_) {
+    return true
+  }
+
+  false
+}
+
 pub spec fn are_on(map: Atlas, lineups: [Lineup]) -> Bool {
   every line in lineups { line.is_on(map.trails) }
 }
@@ -37,6 +59,24 @@ pub fn costs(map: Atlas, lineups: [Lineup]) -> List<u16> {
   claim every i, line in lineups { price(map.trails, line.listed()) == Int(result[i]) }
 
   solve(map, lineups, :costs).networks.costs
+}
+
+// Returns what `costs` does, from a plain table that the caller keeps.
+pub fn plain_costs(edit plain: Pricer, lineups: [Lineup]) -> List<u16> {
+  claim plain.trails() == (old plain).trails() and result.size == lineups.size
+  claim every i, line in lineups { price(plain.trails(), line.listed()) == Int(result[i]) }
+
+  var found = List<u16>()
+  for line in lineups { found.push(plain_cost(edit plain, line)) }
+  found
+}
+
+fn plain_cost(edit plain: Pricer, line: Lineup) -> u16 {
+  claim plain.trails() == (old plain).trails()
+  claim price(plain.trails(), line.listed()) == Int(result)
+
+  cost = plain.cost(line.places()) catch _ { panic("a lineup has few enough sites") }
+  u16(cost else panic("its sites are connected"))
 }
 
 pub fn networks(map: Atlas, lineups: [Lineup]) -> Networks {
@@ -177,19 +217,14 @@ fn solve_plainly(edit plain: Pricer, line: Lineup, goal: Goal, edit found: Netwo
   claim price(plain.trails(), line.listed()) == Int(found.costs[hand])
   claim goal is :costs or found.is_cheapest(hand, plain.trails(), line.listed())
 
-  {
-    if goal is :costs {
-      return found.add(u16(plain.cost(line.places()) else panic("its sites are connected")), [])
-    }
+  if goal is :costs { return found.add(plain_cost(edit plain, line), []) }
 
-    network = plain.network(line.places()) else panic("its sites are connected")
-    steps = network.segments.map(segment => Path { from: u8(segment.from), to: u8(segment.to) })
-    proof if network.cost <= unreachable {
-      paths.stand_for_segments(plain.trails(), network, steps, line.listed())
-    }
-
-    found.add(u16(network.cost), steps)
-  } catch _ {
-    panic("a lineup has few enough sites")
+  traced = plain.network(line.places()) catch _ { panic("a lineup has few enough sites") }
+  network = traced else panic("its sites are connected")
+  steps = network.segments.map(segment => Path { from: u8(segment.from), to: u8(segment.to) })
+  proof if network.cost <= unreachable {
+    paths.stand_for_segments(plain.trails(), network, steps, line.listed())
   }
+
+  found.add(u16(network.cost), steps)
 }
