@@ -85,3 +85,11 @@ test "the pruned table takes up to 256 places, 16 sites and 16-bit costs" {
   expect suits(game_of(20, 1, [sixteen, [0, 16]]), 1)
   expect not suits(game_of(20, 1, [sixteen, [0, 16]]), 2)
 }
+
+test "sites that cards share, or hands with 17, don't cost the others the pruned table" {
+  from_trailhead: List<List<Place>> =
+    List.filled_by(4, card => { [0] + List.filled_by(5, i => 1 + card * 5 + i) })
+
+  expect suits(game_of(21, 1, from_trailhead), 3)
+  expect suits(game_of(27, 1, from_trailhead + [[21, 22, 23, 24, 25, 26]]), 3)
+}
