@@ -1,8 +1,9 @@
 #!/usr/bin/env python3
-# Looks for games on which the program picks a slow way to price hands. On each, every report has to
-# be the same as the full table's, and can't take much longer.
+# Looks for games on which the program picks a slow way to price hands. No report may take much longer
+# than the full table would, or than the deck's few large hands do by themselves.
 #
 #     slow/cliffs.py PROGRAM
+import itertools
 import os
 import random
 import subprocess
@@ -50,12 +51,12 @@ def game_text(segments, deck):
     return "\n".join(lines) + "\n"
 
 
-def run(report, text, size, limit=None):
+def run(report, text, limit=None):
     """Returns the output and the time, with no output if it's stopped at the limit."""
     with tempfile.NamedTemporaryFile("w") as game:
         game.write(text)
         game.flush()
-        words = [PROGRAM, report[0], game.name, *report[1:], "--size", str(size)]
+        words = [PROGRAM, report[0], game.name, *report[1:]]
         start = time.perf_counter()
         try:
             printed = subprocess.run(words, check=True, stdout=subprocess.PIPE, timeout=limit).stdout
@@ -64,16 +65,38 @@ def run(report, text, size, limit=None):
         return printed, time.perf_counter() - start
 
 
-def compare(name, segments, deck, size):
-    """Returns how many reports were too slow."""
+def note(name, report, printed, seconds, yardstick):
+    """Prints a line of the results, and returns whether the report was too slow."""
+    verdict = "  TOO SLOW" if printed is None else ""
+    print(f"{name:26}{' '.join(report):20}{seconds:7.2f} s{yardstick:7.2f} s{verdict}", flush=True)
+    return printed is None
+
+
+def against_full_table(name, segments, deck, size):
     text, slow = game_text(segments, deck), 0
     for report in REPORTS:
-        expected, full = run(report, text + DETOUR, size)
-        printed, seconds = run(report, text, size, limit=3 * full + 1)
+        expected, full = run([*report, f"--size={size}"], text + DETOUR)
+        printed, seconds = run([*report, f"--size={size}"], text, limit=3 * full + 1)
         assert printed in (None, expected), f"{name}: {report} differs from the full table's"
-        slow += printed is None
-        verdict = "  TOO SLOW" if printed is None else ""
-        print(f"{name:26}{' '.join(report):20}{seconds:7.2f} s{full:7.2f} s{verdict}", flush=True)
+        slow += note(name, report, printed, seconds, full)
+    return slow
+
+
+def against_large_hands(name, segments, deck, size):
+    text, slow, large, lines = game_text(segments, deck), 0, 0, []
+    for hand in itertools.combinations(range(len(deck)), size):
+        if len({site for card in hand for site in deck[card]}) > 16:
+            names = [f"C{card}" for card in hand]
+            printed, seconds = run(["hand", *names], text)
+            large += seconds
+            lines.append(f"{printed.decode().splitlines()[2].split()[1]:>10}  {', '.join(names)}")
+
+    for report in REPORTS:
+        rounds = 20 if report == ["losses"] else 3  # It prices hands again without each segment.
+        printed, seconds = run([*report, f"--size={size}"], text, limit=rounds * (large + 1))
+        if printed and report == ["hands"]:
+            assert set(lines) <= set(printed.decode().splitlines()), f"{name}: a large hand differs"
+        slow += note(name, report, printed, seconds, large)
     return slow
 
 
@@ -82,5 +105,17 @@ print(f"{'game':26}{'report':20}{'time':>9}{'full':>9}")
 maps = {"star": star(16), "wheel": wheel(16), "two hubs": two_hubs(16), "grid": grid(5)}
 for name, segments in maps.items():
     for cards, size in (30, 3), (24, 6), (19, 10):
-        slow += compare(f"{name}, {size} of {cards}", segments, draw_deck(cards, 16, 3, 3), size)
+        deck = draw_deck(cards, 16, 3, 3)
+        slow += against_full_table(f"{name}, {size} of {cards}", segments, deck, size)
+
+print(f"{'game':26}{'report':20}{'time':>9}{'large':>9}")
+for size, each, cards in (3, 5, 30), (5, 3, 22):
+    deck = [[63] + sites for sites in draw_deck(cards, 63, each, each)]
+    slow += against_large_hands(f"one trailhead, {size} of {cards}", grid(8), deck, size)
+for size, each, cards in (3, 5, 30), (4, 4, 24):
+    # The last cards share no site, and have 17 in all.
+    deck = draw_deck(cards - size, 47, 3, each - 1)
+    deck += [list(range(47 + card * each, 47 + (card + 1) * each)) for card in range(size)]
+    deck[-1] += range(47 + size * each, 64)
+    slow += against_large_hands(f"a large hand, {size} of {cards}", grid(8), deck, size)
 sys.exit(f"{slow} reports were too slow" if slow else 0)
