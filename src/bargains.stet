@@ -5,9 +5,9 @@ import ./deal { Deal }
 import ./forecast
 import ./game { Card, Game }
 import ./hands { Hand, sites_on }
-import ./lineup { Lineup }
 import ./pricer { Pricer }
 import ./prices { Prices }
+import ./roster { Roster }
 import ./solver
 import ./theory/cheapest { price }
 import ./theory/dictionary { is_hand }
@@ -80,7 +80,7 @@ fn cost_alone(board: Board, card: Size) -> Int? {
   claim result == board.price([card])
 
   if not board.is_possible([card]) { return none }
-  Int(solver.costs(board.map, [board.lineup([card])])[0])
+  Int(solver.costs(board.map, [board.roster([card])])[0])
 }
 
 // `alone` has the cost of each card.
@@ -160,7 +160,7 @@ fn best_by_search(game: Game, size: Size, top: Int) -> List<Bargain> {
   plain: Pricer? = if wants_table { Pricer.new(game.trails) } else { none }
   var search = Search { board, size, top, plain }
   for _, cards in zones {
-    alone = solver.costs(board.map, cards.map(card => board.lineup([card])))
+    alone = solver.costs(board.map, cards.map(card => board.roster([card])))
     offers = List.filled_by(cards.size, i => Offer { card: cards[i], alone: alone[i] })
     search.extend(offers.sorted_by(offer => -offer.alone), Partial {})
   }
@@ -209,19 +209,21 @@ fn Search.extend(edit self, offers: [Offer], partial: Partial) {
   if missing == 0 { return @keep(partial) }
   if not @could_win(partial, offers) { return }
 
-  var lineups = List<Lineup>(), hand = partial.hand + [0]
-  while @could_win(partial, offers[lineups.size..]) {
+  var rosters = List<Roster>(), hand = partial.hand + [0]
+  while @could_win(partial, offers[rosters.size..]) {
     invariant hand.size == partial.hand.size + 1
       and partial.hand.is_prefix_of(hand)
-      and lineups.size <= offers.size
-    invariant every i, line in lineups { @board.lines_up(line, partial.hand + [offers[i].card]) }
+      and rosters.size <= offers.size
+    invariant every i, roster in rosters {
+      @board.has_roster(roster, partial.hand + [offers[i].card])
+    }
 
-    hand[partial.hand.size] = offers[lineups.size].card
-    prove hand == partial.hand + [offers[lineups.size].card]
-    lineups.push(@board.lineup(hand))
+    hand[partial.hand.size] = offers[rosters.size].card
+    prove hand == partial.hand + [offers[rosters.size].card]
+    rosters.push(@board.roster(hand))
   }
 
-  for i, together in @costs(lineups) {
+  for i, together in @costs(rosters) {
     invariant @board == old @board and @size == old @size
     invariant hand.size == partial.hand.size + 1 and partial.hand.is_prefix_of(hand)
 
@@ -232,13 +234,13 @@ fn Search.extend(edit self, offers: [Offer], partial: Partial) {
   }
 }
 
-fn Search.costs(edit self, lineups: [Lineup]) -> List<u16> {
-  proved require solver.are_on(@board.map, lineups)
-  claim result.size == lineups.size
-  claim every i, line in lineups { price(@board.map.trails, line.listed()) == Int(result[i]) }
+fn Search.costs(edit self, rosters: [Roster]) -> List<u16> {
+  proved require solver.are_on(@board.map, rosters)
+  claim result.size == rosters.size
+  claim every i, roster in rosters { price(@board.map.trails, roster.listed()) == Int(result[i]) }
 
-  if edit @plain is some(plain) { return solver.plain_costs(edit plain, lineups) }
-  solver.costs(@board.map, lineups)
+  if edit @plain is some(plain) { return solver.plain_costs(edit plain, rosters) }
+  solver.costs(@board.map, rosters)
 }
 
 // A tie in saving could still win, on cost or on order.

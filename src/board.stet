@@ -2,7 +2,7 @@
 import ./atlas { Atlas, is_zone_of, unreachable }
 import ./game { Card }
 import ./hands { sites_on }
-import ./lineup { Lineup }
+import ./roster { Roster }
 import ./theory/cheapest { price, same_sites }
 import ./theory/forest { fits }
 import ./trails { Place, Segment, Trails }
@@ -45,19 +45,19 @@ pub inline fn Board.is_possible(self, hand: [Size]) -> Bool {
   @is_one_zone or hand.all(card => @zones[card] is not none and @zones[card] == @zones[hand[0]])
 }
 
-// The lineup has just the sites on the hand's cards, and so has the hand's price.
-pub spec fn Board.lines_up(self, line: Lineup, hand: [Size]) -> Bool {
-  line.is_on(@map.trails)
-    and same_sites(line.listed(), sites_on(@deck, hand))
-    and price(@map.trails, line.listed()) == @price(hand)
+// The roster has just the sites on the hand's cards, and so has the hand's price.
+pub spec fn Board.has_roster(self, roster: Roster, hand: [Size]) -> Bool {
+  roster.is_on(@map.trails)
+    and same_sites(roster.listed(), sites_on(@deck, hand))
+    and price(@map.trails, roster.listed()) == @price(hand)
 }
 
-pub fn Board.lineup(self, hand: [Size]) -> Lineup {
-  claim @lines_up(result, hand)
+pub fn Board.roster(self, hand: [Size]) -> Roster {
+  claim @has_roster(result, hand)
 
-  line = Lineup.of_hand(@map, @deck, hand)
-  proof cheapest.same_sites_cost_the_same(@map.trails, line.listed(), sites_on(@deck, hand))
-  line
+  roster = Roster.of_hand(@map, @deck, hand)
+  proof cheapest.same_sites_cost_the_same(@map.trails, roster.listed(), sites_on(@deck, hand))
+  roster
 }
 
 pub proof fn possible_means_one_zone(board: Board, hand: [Size]) {

@@ -11,8 +11,8 @@ import ./board { Board }
 import ./deal { Deal }
 import ./detours { Detours }
 import ./hands { sites_on }
-import ./lineup { Lineup }
 import ./networks { Networks }
+import ./roster { Roster }
 import ./solver { Solved }
 import ./theory/capped { capped_price }
 import ./theory/cheapest
@@ -111,31 +111,32 @@ pub fn Brackets.after_loss(self, after: Board, detours: Detours) -> Brackets {
 fn Page.new(board: Board, smaller: Deal, first: Size, wanted: u64) -> Page {
   claim result.is_for(board, smaller, first)
 
-  var positions = List<u8>(), lineups = List<Lineup>()
+  var positions = List<u8>(), rosters = List<Roster>()
   end = min(first + page_size, smaller.count)
   smaller.each_hand(first, end, (number, hand) => {
-    invariant positions.size == lineups.size
-      and every i, line in lineups { board.lines_up(line, smaller.hand(first + positions[i])) }
+    invariant positions.size == rosters.size and every i, roster in rosters {
+      board.has_roster(roster, smaller.hand(first + positions[i]))
+    }
 
     position = number - first
     if (wanted >> position) & 1 == 1 and board.is_possible(hand) {
       positions.push(u8(position))
-      lineups.push(board.lineup(hand))
+      rosters.push(board.roster(hand))
     }
   })
 
-  solved = solver.networks_and_extensions(board.map, lineups)
+  solved = solver.networks_and_extensions(board.map, rosters)
   var page = List.filled((end - first) * board.deck.size, unknown)
   var surroundings = Surroundings {}
   for i, at in positions {
-    surroundings.measure(board.map, solved, i, lineups[i])
+    surroundings.measure(board.map, solved, i, rosters[i])
     for card, adding in board.deck {
       bracket = surroundings.bracket(
         adding.sites,
         proof_only(board.map.trails),
-        proof_only(lineups[i].listed()),
+        proof_only(rosters[i].listed()),
       )
-      proof holds_the_hand(board, smaller.hand(first + at), card, lineups[i].listed(), bracket)
+      proof holds_the_hand(board, smaller.hand(first + at), card, rosters[i].listed(), bracket)
       page[Size(at) * board.deck.size + card] = bracket
     }
   }
@@ -157,12 +158,13 @@ type Surroundings {
   surcharges: [u16; max_places] = [0; max_places],  // its cost with the place, less `to_sites`
 }
 
-simd fn Surroundings.measure(edit self, map: Atlas, solved: Solved, hand: Size, line: Lineup) {
-  proved require line.is_on(map.trails), solved.extends(hand, map, line.listed())
-  proved require solved.networks.is_cheapest(hand, map.trails, line.listed())
-  claim @are_of(map.trails, line.listed())
+simd fn Surroundings.measure(edit self, map: Atlas, solved: Solved, hand: Size, roster: Roster) {
+  proved require roster.is_on(map.trails), solved.extends(hand, map, roster.listed())
+  proved require solved.networks.is_cheapest(hand, map.trails, roster.listed())
+  claim @are_of(map.trails, roster.listed())
 
-  spec (trails, sites) = (map.trails, line.listed())
+  spec (trails, sites) = (map.trails, roster.listed())
+  places = roster.places()
   cost = solved.networks.costs[hand]
   @cost = cost
   proof atlas.price_is_exact(map, sites)
@@ -171,10 +173,10 @@ simd fn Surroundings.measure(edit self, map: Atlas, solved: Solved, hand: Size, 
     invariant every place in 0..min(block * 64, trails.place_count) { @know(trails, sites, place) }
 
     var to_sites = [unreachable; 64]
-    for site in line.sites[..line.size] {
+    for site in places {
       invariant every k in 0..64 { is_near(trails, sites, block * 64 + k, to_sites[k]) }
 
-      distances = map.distances[Size(site) * map.blocks + block]
+      distances = map.distances[site * map.blocks + block]
       for k in 0..64 { to_sites[k] = min(to_sites[k], distances[k]) }
     }
 

@@ -23,8 +23,8 @@ pub fn favors_one_table(board: Board, deal: Deal, site_count: Size) -> Bool {
     deal.find_hand(number, edit hand)
     if not board.is_possible(hand) { continue }
 
-    line = board.lineup(hand)
-    if solver.gives_up_on(board.map, line) { work += 3.pow(line.size) }
+    roster = board.roster(hand)
+    if solver.gives_up_on(board.map, roster) { work += 3.pow(roster.places().size) }
     if work > allowance { return true }
   }
 

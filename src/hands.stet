@@ -1,5 +1,6 @@
 // Hands of cards. A hand is a list of positions in the deck.
 import ./game { Card }
+import ./lineup { are_different }
 import ./theory/cheapest { price }
 import ./theory/dictionary { all_hands, is_hand, number_of, ways }
 import ./trails { Place, Trails }
@@ -46,7 +47,7 @@ pub fn sites_of(deck: [Card], hand: [Size]) -> List<Place> {
     any card in hand { deck[card].sites.has(site) }
   }
 
-  claim cheapest.same_sites(result, sites_on(deck, hand))
+  claim cheapest.same_sites(result, sites_on(deck, hand)) and are_different(result)
 
   var sites = List<Place>()
   for card in hand {

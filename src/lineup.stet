@@ -117,9 +117,12 @@ pub fn Lineup.new(atlas: Atlas, places: [Place]) -> Lineup {
   Lineup { size: places.size, sites, links }
 }
 
-pub fn Lineup.of_hand(atlas: Atlas, deck: [Card], hand: [Size]) -> Lineup {
+// Returns none if the hand has too many sites.
+pub fn Lineup.of_hand(atlas: Atlas, deck: [Card], hand: [Size]) -> Lineup? {
   // Its sites are those on the hand's cards, with none left out and none added.
-  claim result.is_on(atlas.trails) and same_sites(result.listed(), sites_on(deck, hand))
+  claim if result is some(line) {
+    line.is_on(atlas.trails) and same_sites(line.listed(), sites_on(deck, hand))
+  }
 
   var places = [Place(0); max_sites + 1], count = 0, is_seen = [false; max_places]
   for at, card in hand {
@@ -131,6 +134,7 @@ pub fn Lineup.of_hand(atlas: Atlas, deck: [Card], hand: [Size]) -> Lineup {
       places[count] = site
       count += Int(not is_seen[site])
       is_seen[site] = true
+      if count > max_sites { return none }
     }
   }
 

@@ -5,7 +5,7 @@ import ./brackets { Brackets }
 import ./deal { Deal }
 import ./forecast
 import ./game { Game }
-import ./lineup { Lineup }
+import ./roster { Roster }
 import ./solver
 
 pub type Prices {
@@ -49,11 +49,11 @@ pub fn Prices.costs(self, first: Size, end: Size) -> List<u16?> {
   claim result.size == end - first
   claim every i, cost in result { cost.map(narrow => Int(narrow)) == @price(first + i) }
 
-  var costs = List<u16?>(), open = List<Size>(), lineups = List<Lineup>()
+  var costs = List<u16?>(), open = List<Size>(), rosters = List<Roster>()
   @deal.each_hand(first, end, (number, hand) => {
-    invariant costs.size == number - first and open.size == lineups.size
+    invariant costs.size == number - first and open.size == rosters.size
     invariant every j, at in open {
-      at < costs.size and @board.lines_up(lineups[j], @deal.hand(first + at))
+      at < costs.size and @board.has_roster(rosters[j], @deal.hand(first + at))
     }
 
     invariant every i, cost in costs {
@@ -65,13 +65,13 @@ pub fn Prices.costs(self, first: Size, end: Size) -> List<u16?> {
     bracket = @brackets.around(hand)
     if bracket.low != bracket.high {
       open.push(costs.size)
-      lineups.push(@board.lineup(hand))
+      rosters.push(@board.roster(hand))
     }
 
     costs.push(bracket.low)
   })
 
-  for j, solved in solver.costs(@board.map, lineups) {
+  for j, solved in solver.costs(@board.map, rosters) {
     invariant costs.size == end - first and every i, cost in costs {
       open[j..].has(i) or cost.map(narrow => Int(narrow)) == @price(first + i)
     }

@@ -6,7 +6,9 @@ import ./lineup { Lineup }
 import ./networks { Networks }
 import ./pricer { Pricer }
 import ./pruned { Pruned, are_distances }
+import ./roster { Roster }
 import ./rows { Cell, cap }
+import ./subsets
 import ./theory/capped { capped_price }
 import ./theory/cheapest { price }
 import ./theory/forest { fits }
@@ -14,8 +16,8 @@ import ./theory/needs { Task }
 import ./theory/paths
 import ./trails { Place }
 
-// Says whether the pruned table can take every hand of this size, even after a segment is lost.
-// Other games are priced by the plain table.
+// Says whether this module can price every hand of this size, even after a segment is lost. Other
+// games are priced by one plain table, which also refuses a hand with too many sites.
 pub fn suits(game: Game, size: Size) -> Bool {
   claim if result { fits(game.trails, unreachable - 1) }
 
@@ -23,13 +25,15 @@ pub fn suits(game: Game, size: Size) -> Bool {
   if game.trails.place_count > atlas.max_places or size > lineup.max_sites { return false }
   largest_cards = game.cards.map(card => card.sites.size).sorted().last_items(size).sum()
   bound = pricer.cost_bound(game.trails)
-  min(largest_cards, game.site_count()) <= lineup.max_sites and bound < unreachable - 1
+  min(largest_cards, game.site_count()) <= subsets.max_sites and bound < unreachable - 1
 }
 
-// Says whether the lineup leaves so little to prune that it needs the plain table.
-pub fn gives_up_on(map: Atlas, line: Lineup) -> Bool {
-  proved require line.is_on(map.trails)
+// Says whether the roster has too many sites for the pruned table, or leaves it too little to
+// prune.
+pub fn gives_up_on(map: Atlas, roster: Roster) -> Bool {
+  proved require roster.is_on(map.trails)
 
+  :few(line) = roster else return true
   match map.blocks {
     1 => is_crowded<1>(map, line)
     2 => is_crowded<2>(map, line)
@@ -48,43 +52,43 @@ fn is_crowded<blocks>(map: Atlas, line: Lineup) -> Bool {
   false
 }
 
-pub spec fn are_on(map: Atlas, lineups: [Lineup]) -> Bool {
-  every line in lineups { line.is_on(map.trails) }
+pub spec fn are_on(map: Atlas, rosters: [Roster]) -> Bool {
+  every roster in rosters { roster.is_on(map.trails) }
 }
 
-// Each lineup's sites have to be connected, here and below.
-pub fn costs(map: Atlas, lineups: [Lineup]) -> List<u16> {
-  proved require are_on(map, lineups)
-  claim result.size == lineups.size
-  claim every i, line in lineups { price(map.trails, line.listed()) == Int(result[i]) }
+// Each roster's sites have to be connected, here and below.
+pub fn costs(map: Atlas, rosters: [Roster]) -> List<u16> {
+  proved require are_on(map, rosters)
+  claim result.size == rosters.size
+  claim every i, roster in rosters { price(map.trails, roster.listed()) == Int(result[i]) }
 
-  solve(map, lineups, :costs).networks.costs
+  solve(map, rosters, :costs).networks.costs
 }
 
 // Returns what `costs` does, from a plain table that the caller keeps.
-pub fn plain_costs(edit plain: Pricer, lineups: [Lineup]) -> List<u16> {
-  claim plain.trails() == (old plain).trails() and result.size == lineups.size
-  claim every i, line in lineups { price(plain.trails(), line.listed()) == Int(result[i]) }
+pub fn plain_costs(edit plain: Pricer, rosters: [Roster]) -> List<u16> {
+  claim plain.trails() == (old plain).trails() and result.size == rosters.size
+  claim every i, roster in rosters { price(plain.trails(), roster.listed()) == Int(result[i]) }
 
   var found = List<u16>()
-  for line in lineups { found.push(plain_cost(edit plain, line)) }
+  for roster in rosters { found.push(plain_cost(edit plain, roster)) }
   found
 }
 
-fn plain_cost(edit plain: Pricer, line: Lineup) -> u16 {
+fn plain_cost(edit plain: Pricer, roster: Roster) -> u16 {
   claim plain.trails() == (old plain).trails()
-  claim price(plain.trails(), line.listed()) == Int(result)
+  claim price(plain.trails(), roster.listed()) == Int(result)
 
-  cost = plain.cost(line.places()) catch _ { panic("a lineup has few enough sites") }
+  cost = plain.cost(roster.places()) catch _ { panic("a roster has few enough sites") }
   u16(cost else panic("its sites are connected"))
 }
 
-pub fn networks(map: Atlas, lineups: [Lineup]) -> Networks {
-  proved require are_on(map, lineups)
-  claim result.costs.size == lineups.size
-  claim every i, line in lineups { result.is_cheapest(i, map.trails, line.listed()) }
+pub fn networks(map: Atlas, rosters: [Roster]) -> Networks {
+  proved require are_on(map, rosters)
+  claim result.costs.size == rosters.size
+  claim every i, roster in rosters { result.is_cheapest(i, map.trails, roster.listed()) }
 
-  solve(map, lineups, :networks).networks
+  solve(map, rosters, :networks).networks
 }
 
 // `extended` has a row for each hand, with its exact cost if each place is added. A cell is
@@ -100,96 +104,96 @@ pub spec fn Solved.extends(self, hand: Int, map: Atlas, sites: [Place]) -> Bool 
     }
 }
 
-pub fn networks_and_extensions(map: Atlas, lineups: [Lineup]) -> Solved {
-  proved require are_on(map, lineups)
-  claim result.networks.costs.size == lineups.size
-  claim every i, line in lineups {
-    result.networks.is_cheapest(i, map.trails, line.listed())
-      and result.extends(i, map, line.listed())
+pub fn networks_and_extensions(map: Atlas, rosters: [Roster]) -> Solved {
+  proved require are_on(map, rosters)
+  claim result.networks.costs.size == rosters.size
+  claim every i, roster in rosters {
+    result.networks.is_cheapest(i, map.trails, roster.listed())
+      and result.extends(i, map, roster.listed())
   }
 
-  solve(map, lineups, :extensions)
+  solve(map, rosters, :extensions)
 }
 
 type Goal = costs | networks | extensions
 
-// It has all that the goal asks for, for some of the first lineups.
-spec fn Solved.answers(self, map: Atlas, lineups: [Lineup], goal: Goal) -> Bool {
+// It has all that the goal asks for, for some of the first rosters.
+spec fn Solved.answers(self, map: Atlas, rosters: [Roster], goal: Goal) -> Bool {
   count = @networks.costs.size
-  count <= lineups.size
+  count <= rosters.size
     and (goal is not :extensions or @extended.size == count * map.blocks)
     and every i in 0..count {
-      sites = lineups[i].listed()
+      sites = rosters[i].listed()
       price(map.trails, sites) == Int(@networks.costs[i])
         and (goal is :costs or @networks.is_cheapest(i, map.trails, sites))
         and (goal is not :extensions or @extends(i, map, sites))
     }
 }
 
-fn solve(map: Atlas, lineups: [Lineup], goal: Goal) -> Solved {
-  proved require are_on(map, lineups)
-  claim result.networks.costs.size == lineups.size and result.answers(map, lineups, goal)
+fn solve(map: Atlas, rosters: [Roster], goal: Goal) -> Solved {
+  proved require are_on(map, rosters)
+  claim result.networks.costs.size == rosters.size and result.answers(map, rosters, goal)
 
   var solved = Solved { networks: Networks.new(), extended: [] }
   match map.blocks {
-    1 => solve_in_blocks<1>(map, lineups, goal, edit solved)
-    2 => solve_in_blocks<2>(map, lineups, goal, edit solved)
-    else => solve_in_blocks<4>(map, lineups, goal, edit solved)
+    1 => solve_in_blocks<1>(map, rosters, goal, edit solved)
+    2 => solve_in_blocks<2>(map, rosters, goal, edit solved)
+    else => solve_in_blocks<4>(map, rosters, goal, edit solved)
   }
 
-  if solved.networks.costs.size < lineups.size { panic("a hand's sites are connected") }
+  if solved.networks.costs.size < rosters.size { panic("a hand's sites are connected") }
   solved
 }
 
-fn solve_in_blocks<blocks>(map: Atlas, lineups: [Lineup], goal: Goal, edit solved: Solved) {
-  proved require map.blocks == blocks, are_on(map, lineups), solved.answers(map, lineups, goal)
-  claim solved.answers(map, lineups, goal)
+fn solve_in_blocks<blocks>(map: Atlas, rosters: [Roster], goal: Goal, edit solved: Solved) {
+  proved require map.blocks == blocks, are_on(map, rosters), solved.answers(map, rosters, goal)
+  claim solved.answers(map, rosters, goal)
 
   // The cells are wide enough, so it only stops at a hand that can't be connected.
-  claim if lineups.get(solved.networks.costs.size) is some(line) {
-    price(map.trails, line.listed()) is none
+  claim if rosters.get(solved.networks.costs.size) is some(roster) {
+    price(map.trails, roster.listed()) is none
   }
 
-  solve_while_they_fit<u8, blocks>(map, map.narrow_distances, lineups, goal, edit solved)
-  solve_while_they_fit<u16, blocks>(map, map.distances, lineups, goal, edit solved)
-  proof if lineups.get(solved.networks.costs.size) is some(line) {
-    atlas.price_is_exact(map, line.listed())
+  solve_while_they_fit<u8, blocks>(map, map.narrow_distances, rosters, goal, edit solved)
+  solve_while_they_fit<u16, blocks>(map, map.distances, rosters, goal, edit solved)
+  proof if rosters.get(solved.networks.costs.size) is some(roster) {
+    atlas.price_is_exact(map, roster.listed())
   }
 }
 
-// Goes on from the first lineup that isn't solved yet.
+// Goes on from the first roster that isn't solved yet.
 fn solve_while_they_fit<T: Cell, blocks>(
   map: Atlas,
   distances: [Block<T>],
-  lineups: [Lineup],
+  rosters: [Roster],
   goal: Goal,
   edit solved: Solved,
 ) {
-  proved require map.blocks == blocks, are_on(map, lineups), solved.answers(map, lineups, goal)
+  proved require map.blocks == blocks, are_on(map, rosters), solved.answers(map, rosters, goal)
   proved require cap<T>() <= unreachable, are_distances<T, blocks>(distances, map.trails)
-  claim solved.answers(map, lineups, goal)
-  claim if lineups.get(solved.networks.costs.size) is some(line) {
-    capped_price(map.trails, line.listed(), unreachable) >= cap<T>() - 1
+  claim solved.answers(map, rosters, goal)
+  claim if rosters.get(solved.networks.costs.size) is some(roster) {
+    capped_price(map.trails, roster.listed(), unreachable) >= cap<T>() - 1
   }
 
   first = solved.networks.costs.size
-  if first == lineups.size { return }
+  if first == rosters.size { return }
 
-  edit found = solved.networks
   var pruned = Pruned<T, blocks>.new(), plain: Pricer? = none
-  for i in first..lineups.size {
+  for i in first..rosters.size {
     invariant pruned.is_tidy() and (if plain is some(fallback) { fallback.trails() == map.trails })
-    invariant found.costs.size == i and solved.answers(map, lineups, goal)
+    invariant solved.networks.costs.size == i and solved.answers(map, rosters, goal)
 
-    line = lineups[i]
+    :few(line) = rosters[i] else {
+      fall_back(map, edit plain, rosters, goal, edit solved)
+      continue
+    }
+
     bits = if goal is :extensions { line.size } else { line.size - 1 }
     task: ProofOnly<Task> = proof_only(Task { trails: map.trails, line, bits, cap: cap<T>() })
     pruned.fill(distances, line, bits, proof_only(map.trails)) catch Crowded(_) {
       pruned = Pruned<T, blocks>.new()
-      if plain is none { plain = Pricer.new(map.trails, shared_bytes: 1 << 20) }
-      if edit plain is some(fallback) { solve_plainly(edit fallback, line, goal, edit found) }
-      if goal is :extensions { solved.extended.grow_by(blocks, [unreachable; 64]) }
-
+      fall_back(map, edit plain, rosters, goal, edit solved)
       continue
     }
 
@@ -198,9 +202,9 @@ fn solve_while_they_fit<T: Cell, blocks>(
     proof atlas.price_is_exact(map, line.listed())
     if cost == T.infinity() { return }
     if goal is :costs {
-      found.add(u16(cost.cost()), [])
+      solved.networks.add(u16(cost.cost()), [])
     } else {
-      pruned.trace(distances, line, edit found, task)
+      pruned.trace(distances, line, edit solved.networks, task)
     }
 
     if goal is :extensions {
@@ -210,20 +214,42 @@ fn solve_while_they_fit<T: Cell, blocks>(
   }
 }
 
-fn solve_plainly(edit plain: Pricer, line: Lineup, goal: Goal, edit found: Networks) {
+// Solves the next roster with a plain table, which is made when it's first needed.
+fn fall_back(map: Atlas, edit plain: Pricer?, rosters: [Roster], goal: Goal, edit solved: Solved) {
+  proved require are_on(map, rosters), solved.answers(map, rosters, goal)
+  proved require if plain is some(fallback) { fallback.trails() == map.trails }
+  claim plain is some(fallback) and fallback.trails() == map.trails
+  claim solved.answers(map, rosters, goal)
+    and solved.networks.costs.size == old solved.networks.costs.size + 1
+
+  roster = rosters[solved.networks.costs.size]
+  if plain is none {
+    // Large hands gain from sharing rows, and others more from a table that stays in the cache.
+    has_large = rosters.any(other => other is :many(_))
+    plain = Pricer.new(map.trails, shared_bytes: if has_large { 64 << 20 } else { 1 << 20 })
+  }
+
+  if edit plain is some(fallback) {
+    solve_plainly(edit fallback, roster, goal, edit solved.networks)
+  }
+
+  if goal is :extensions { solved.extended.grow_by(map.blocks, [unreachable; 64]) }
+}
+
+fn solve_plainly(edit plain: Pricer, roster: Roster, goal: Goal, edit found: Networks) {
   spec hand = old found.costs.size
-  proved require line.is_on(plain.trails())
+  proved require roster.is_on(plain.trails())
   claim plain.trails() == (old plain).trails() and found.follow(old found)
-  claim price(plain.trails(), line.listed()) == Int(found.costs[hand])
-  claim goal is :costs or found.is_cheapest(hand, plain.trails(), line.listed())
+  claim price(plain.trails(), roster.listed()) == Int(found.costs[hand])
+  claim goal is :costs or found.is_cheapest(hand, plain.trails(), roster.listed())
 
-  if goal is :costs { return found.add(plain_cost(edit plain, line), []) }
+  if goal is :costs { return found.add(plain_cost(edit plain, roster), []) }
 
-  traced = plain.network(line.places()) catch _ { panic("a lineup has few enough sites") }
+  traced = plain.network(roster.places()) catch _ { panic("a roster has few enough sites") }
   network = traced else panic("its sites are connected")
   steps = network.segments.map(segment => Path { from: u8(segment.from), to: u8(segment.to) })
   proof if network.cost <= unreachable {
-    paths.stand_for_segments(plain.trails(), network, steps, line.listed())
+    paths.stand_for_segments(plain.trails(), network, steps, roster.listed())
   }
 
   found.add(u16(network.cost), steps)

@@ -3,12 +3,16 @@ import ./game { Card }
 import ./model
 import ./trails { Place, Segment, Trails }
 
-fn expect_cheapest(trails: Trails, hands: [List<Place>]) {
+// The hand at `large` is passed as one with too many sites for a lineup would be.
+fn expect_cheapest(trails: Trails, hands: [List<Place>], large: Int? = none) {
   map = Atlas.new(trails)
-  lineups = hands.map(sites => Lineup.new(map, sites))
-  found = networks(map, lineups)
-  expect costs(map, lineups) == found.costs
-  solved = networks_and_extensions(map, lineups)
+  rosters: List<Roster> = List.filled_by(hands.size, i => {
+    if i == large { Roster.of_many(map, hands[i]) } else { :few(Lineup.new(map, hands[i])) }
+  })
+
+  found = networks(map, rosters)
+  expect costs(map, rosters) == found.costs
+  solved = networks_and_extensions(map, rosters)
   expect solved.networks.costs == found.costs
   var plain = Pricer.new(trails)
   for i, sites in hands {
@@ -36,6 +40,7 @@ test "networks are as cheap as the plain table's, in every shape of row" (seed: 
   }
 
   expect_cheapest(trails, hands)
+  expect_cheapest(trails, hands, large: rng.below(hands.size))
 }
 
 test "a cost at the edge of a width is exact" {
@@ -57,9 +62,9 @@ test "the most sites are priced on the most places" {
   line = List.filled_by(255, id => Segment { id, from: id, to: id + 1, cost: 1 })
   map = Atlas.new(Trails { place_count: 256, segments: line })
   sites: List<Place> = List.filled_by(16, i => 255 - i * 16)
-  lineups = [Lineup.new(map, sites), Lineup.new(map, [255, 0])]
-  solved = networks_and_extensions(map, lineups)
-  expect costs(map, lineups) == [240, 255] and solved.networks.costs == [240, 255]
+  rosters: List<Roster> = [:few(Lineup.new(map, sites)), :few(Lineup.new(map, [255, 0]))]
+  solved = networks_and_extensions(map, rosters)
+  expect costs(map, rosters) == [240, 255] and solved.networks.costs == [240, 255]
   expect model.path_cost(map, solved.networks.paths_of(0), sites) == 240
 
   // With its toll, 254 no longer fits under a byte's ceiling, so that cell is unknown.
@@ -75,15 +80,15 @@ fn game_of(place_count: Size, cost: u32, cards: [List<Place>]) -> Game {
   }
 }
 
-test "the pruned table takes up to 256 places, 16 sites and 16-bit costs" {
+test "the solver takes up to 256 places, 24 sites and 16-bit costs" {
   expect suits(game_of(256, 65_533, [[0, 1]]), 1)
   expect not suits(game_of(257, 1, [[0, 1]]), 1)
   expect not suits(game_of(2, 65_534, [[0, 1]]), 1)
 
-  sixteen: List<Place> = List.filled_by(16, place => place)
-  expect suits(game_of(20, 1, [sixteen, [0, 1]]), 2)
-  expect suits(game_of(20, 1, [sixteen, [0, 16]]), 1)
-  expect not suits(game_of(20, 1, [sixteen, [0, 16]]), 2)
+  most: List<Place> = List.filled_by(24, place => place)
+  expect suits(game_of(30, 1, [most, [0, 1]]), 2)
+  expect suits(game_of(30, 1, [most, [0, 24]]), 1)
+  expect not suits(game_of(30, 1, [most, [0, 24]]), 2)
 }
 
 test "sites that cards share, or hands with 17, don't cost the others the pruned table" {

@@ -6,10 +6,10 @@ import ./brackets { Brackets }
 import ./cuts { cuts_map, is_loss }
 import ./detours { Detours, Traffic }
 import ./hands { sites_on }
-import ./lineup { Lineup }
 import ./losses { Loss }
 import ./networks { Networks }
 import ./prices { Prices }
+import ./roster { Roster }
 import ./solver
 import ./theory/cheapest { price }
 import ./theory/paths
@@ -85,11 +85,11 @@ fn Page.new(prices: Prices, first: Size, end: Size) -> Page {
   claim result.is_for(prices) and result.first == first and result.end == end
 
   var page = Page { first, end, positions: [], networks: Networks.new() }
-  var open = List<u16>(), lineups = List<Lineup>(), paths = List<Path>()
+  var open = List<u16>(), rosters = List<Roster>(), paths = List<Path>()
   prices.deal.each_hand(first, end, (number, hand) => {
-    invariant page.positions.size == page.networks.costs.size and open.size == lineups.size
-    invariant every i, line in lineups {
-      first + open[i] < end and prices.board.lines_up(line, prices.deal.hand(first + open[i]))
+    invariant page.positions.size == page.networks.costs.size and open.size == rosters.size
+    invariant every i, roster in rosters {
+      first + open[i] < end and prices.board.has_roster(roster, prices.deal.hand(first + open[i]))
     }
 
     invariant every earlier in first..number {
@@ -106,11 +106,11 @@ fn Page.new(prices: Prices, first: Size, end: Size) -> Page {
       page.networks.add(cost, paths)
     } else {
       open.push(u16(position))
-      lineups.push(prices.board.lineup(hand))
+      rosters.push(prices.board.roster(hand))
     }
   })
 
-  solved = solver.networks(prices.board.map, lineups)
+  solved = solver.networks(prices.board.map, rosters)
   spec extended = page.positions
   for i, cost in solved.costs {
     invariant page.positions == extended + open[..i]
@@ -319,18 +319,18 @@ fn Survey.price_open(self, after: Board, segment: Segment, open: [Open]) -> Loss
   proved require after.deck == @prices.board.deck
   claim if knows_costs { result.tallies(@open_extras(after.map.trails, open), []) }
 
-  var hand = List.filled(@prices.deal.size, Size(0)), lineups = List<Lineup>()
+  var hand = List.filled(@prices.deal.size, Size(0)), rosters = List<Roster>()
   for at, one in open {
-    invariant lineups.size == at and every i, line in lineups {
-      after.lines_up(line, @prices.deal.hand(@first + open[i].offset))
+    invariant rosters.size == at and every i, roster in rosters {
+      after.has_roster(roster, @prices.deal.hand(@first + open[i].offset))
     }
 
     @prices.deal.find_hand(@first + one.offset, edit hand)
-    lineups.push(after.lineup(hand))
+    rosters.push(after.roster(hand))
   }
 
   var loss = Loss { segment }
-  for i, cost in solver.costs(after.map, lineups) {
+  for i, cost in solver.costs(after.map, rosters) {
     invariant if every one in open { @prices.price(@first + one.offset) == Int(one.cost_before) } {
       loss.tallies(@open_extras(after.map.trails, open[..i]), [])
     }
