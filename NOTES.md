@@ -8,6 +8,9 @@
   hands are priced too high.
 - **Are 24 sites in a hand enough?** SPEC.md gives no limit, but the method's time triples with each
   site, so a hand with more is refused unless it's impossible anyway. A deck may have any number.
+- **Should too many sites be refused at the start?** Today a command stops only when it comes to such a
+  hand, perhaps after hours, and `bargains` and `losses` then print nothing. It could check first, or
+  label that hand and go on.
 - **Is a card's fair reward just its cost?** The reports give costs, and leave turning them into
   points to the designer.
 
@@ -27,8 +30,8 @@
 - Losses go by hands made impossible, then by total extra cost, and then by the file's order. A hand
   that's already impossible isn't counted, and a segment whose loss changes nothing isn't listed.
 - If several networks are cheapest, one is shown, and `cards` and `hand` may show different ones.
-- Names are compared exactly, apart from spaces around them, and can't hold control characters. No two
-  places, two segments or two cards share one.
+- Names are compared exactly, in the file and on the command line, apart from spaces around them. They
+  can't hold control characters, and no two places, two segments or two cards share one.
 - A line ends in LF or CR LF. A comment with any other line break inside it, such as a lone CR, is refused.
 - Two segments may join the same places. A segment or a card that names a place twice is refused.
 - One hand with too many sites stops the whole command, and `hands` has by then printed the earlier ones.
