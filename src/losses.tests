@@ -47,4 +47,7 @@ test "on a board, the worst losses are the first of the plain ranking" (seed: u6
   top = 1 + rng.below(6)
   expect worst(game, size, top) == expected.first_items(top)
   expect worst(game, size, 100, batch_size: 12 + rng.below(30)) == expected
+
+  // One batch's worst losses needn't be the worst in all.
+  expect worst(game, size, top, batch_size: 12 + rng.below(30)) == expected.first_items(top)
 }
