@@ -5,6 +5,7 @@ import system
 import unicode
 import ./game { BadLine, Game }
 import ./hands { Hand }
+import ./limit { TooLarge }
 import ./reports
 import ./subsets { TooManySites }
 
@@ -127,6 +128,7 @@ fn main() -> u8 {
   io.with_stdout(add => run(options, add)) catch e {
     return match e {
       BadLine(bad) => complain(1, "line {bad.number}: {bad.problem.message()}")
+      TooLarge(hand) => complain(1, hand.message())
       TooManySites(hand) =>
         complain(1, "a hand has {hand.count} sites, and at most {subsets.max_sites} can be priced")
       BadRequest(request) => complain(2, request.message)

@@ -155,3 +155,50 @@ test "a count below 1 is refused, and a huge --top lists everything" with scenar
       == run_command("{command} valley --top 100")
   })
 }
+
+// The sites from P`first` to P`last`.
+fn span(first: Int, last: Int) -> Text {
+  List.filled_by(last - first + 1, i => "P{first + i}").join(", ")
+}
+
+// Each of 26 places has its own segment to a hub.
+fn on_a_star(cards: [Text], arguments: Str, expected: CommandResult) {
+  spokes = List.filled_by(26, i => "segment S{i + 1}: Hub, P{i + 1}, 1\n").join("")
+  deck = cards.map(card => "card {card}\n").join("")
+  text = "places: Hub, {span(1, 26)}\n{spokes}{deck}"
+  files: List<(Str, [u8])> = [("star", text)]
+  scenarios.run(main, autostart: false, files: files, () => {
+    expect run_command(arguments) == expected
+  })
+}
+
+fn refusal(site_count: Int, names: Str) -> CommandResult {
+  stderr = "trailcards: a hand has {site_count} sites, and at most 24 can be priced: {names}\n"
+  CommandResult { exit_code: 1, stderr }
+}
+
+const compass: List<Text> = [
+  "North: {span(1, 12)}",
+  "South: {span(13, 24)}",
+  "East: {span(13, 25)}",
+  "West: {span(13, 26)}",
+]
+
+test "hand names the cards of a hand that's too large, in the order given" with scenarios {
+  on_a_star(compass, "hand star West North", refusal(26, "West, North"))
+}
+
+test "hand labels one that can't be connected, however many sites it has" with scenarios {
+  stdout = "cards: North, West\nsites: {span(1, 26)}\ncost: impossible\n"
+  on_a_star(compass, "hand star North West --block S26", CommandResult { stdout })
+}
+
+test "a mistake is reported before a hand that's too large" with scenarios {
+  (extra, arguments, exit_code, message) = each(
+    ("Typo: P1", "hand star West North", u8(1), "line 32: a card needs at least two sites"),
+    ("Pair: P1, P2", "hand star West North Joker", 2, `no card is named "Joker"`),
+    ("Pair: P1, P2", "hand star West North -b Tunnel", 2, `no segment is named "Tunnel"`),
+  )
+  expected = CommandResult { exit_code, stderr: "trailcards: {message}\n" }
+  on_a_star(compass + [extra], arguments, expected)
+}

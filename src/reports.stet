@@ -3,6 +3,7 @@ import unicode
 import ./bargains
 import ./game { Game }
 import ./hands { sites_on }
+import ./limit
 import ./losses
 import ./network { Network }
 import ./pricer { Pricer, is_answer }
@@ -33,6 +34,7 @@ fn sum_text(game: Game, network: Network) -> Text {
 }
 
 pub fn hand(game: Game, held: [Size]) -> Text {
+  limit.check_hand(game, held)
   var pricer = Pricer.new(game.trails)
   hand_text(game, held, pricer.hand_network(game.cards, held))
 }

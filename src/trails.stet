@@ -30,6 +30,21 @@ pub fn Trails.exits(self) -> List<List<Segment>> {
   exits
 }
 
+// Names the piece of the map that each place is in. Unlike a table of distances, this is quick on
+// a map of any size that can be priced.
+pub fn Trails.pieces(self) -> List<Place> {
+  var names: List<Place> = List.filled_by(@place_count, place => place)
+  for segment in @segments {
+    (kept, merged) = (names[segment.from], names[segment.to])
+    if kept == merged { continue }
+    for edit name in names {
+      name = if name == merged { kept } else { name }
+    }
+  }
+
+  names
+}
+
 pub fn Trails.without(self, blocked: [Size]) -> Trails {
   // Just the blocked segments are gone.
   claim every segment in result.segments { @segments.has(segment) and not blocked.has(segment.id) }
