@@ -17,7 +17,9 @@ pub data Game {
 }
 
 // Counts the places that are on some card.
-pub fn Game.site_count(self) -> Size { Set.of(@cards.flat_map(card => copy card.sites)).size }
+pub fn count_sites(cards: [Card]) -> Size { Set.of(cards.flat_map(card => copy card.sites)).size }
+
+pub fn Game.site_count(self) -> Size { count_sites(@cards) }
 
 pub data BadLine { number: Int, problem: Problem }
 

@@ -1,5 +1,5 @@
 // Hands of cards. A hand is a list of positions in the deck.
-import ./game { Card }
+import ./game { Card, count_sites }
 import ./lineup { are_different }
 import ./theory/cheapest { price }
 import ./theory/dictionary { all_hands, is_hand, number_of, ways }
@@ -55,6 +55,12 @@ pub fn sites_of(deck: [Card], hand: [Size]) -> List<Place> {
   }
 
   sites
+}
+
+// No hand of this size has more sites than this.
+pub fn most_sites(deck: [Card], size: Size) -> Int {
+  largest_cards = deck.map(card => card.sites.size).sorted().last_items(size).sum()
+  min(largest_cards, count_sites(deck))
 }
 
 // Calls `visit` with every hand of `size` different cards, in dictionary order. Neighbors in that

@@ -129,8 +129,7 @@ fn main() -> u8 {
     return match e {
       BadLine(bad) => complain(1, "line {bad.number}: {bad.problem.message()}")
       TooLarge(hand) => complain(1, hand.message())
-      TooManySites(hand) =>
-        complain(1, "a hand has {hand.count} sites, and at most {subsets.max_sites} can be priced")
+      TooManySites(_) => panic("a report refuses a hand that's too large before it prices any")
       BadRequest(request) => complain(2, request.message)
       io.Error(reason) => complain(2, "{reason}")
     }

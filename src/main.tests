@@ -130,7 +130,7 @@ test "an empty game has nothing to price" with scenarios {
 
 table Mistake | arguments: Str                  | exit_code: u8 | message: Str {
   typo        | "cards typo"                    | 1             | `line 3: "D" isn't on an earlier "places:" line`
-  crowded     | "cards crowded"                 | 1             | "a hand has 25 sites, and at most 24 can be priced"
+  crowded     | "cards crowded"                 | 1             | "a hand has 25 sites, and at most 24 can be priced: All"
   small_deck  | "hands empty"                   | 2             | "--size is 3, but the deck has 0 cards"
   no_file     | "cards x"                       | 2             | `"x": no such file or folder`
   no_segment  | "cards valley -b Tunnel"        | 2             | `no segment is named "Tunnel"`
@@ -193,11 +193,93 @@ test "hand labels one that can't be connected, however many sites it has" with s
   on_a_star(compass, "hand star North West --block S26", CommandResult { stdout })
 }
 
+test "a report names the first hand that's too large, and prints nothing" with scenarios {
+  command = each("hands", "bargains", "losses")
+  on_a_star(compass, "{command} star --size 2", refusal(25, "North, East"))
+}
+
+test "a site that cards share counts once in a refusal" with scenarios {
+  cards = compass[..2] + ["Pair: P1, P13", "Far: P25, P26"]
+  on_a_star(cards, "bargains star", refusal(26, "North, South, Far"))
+}
+
+test "a refusal passes over a hand that a block makes impossible" with scenarios {
+  cards = compass[..3] + ["West: {span(13, 24)}, P26"]
+  on_a_star(cards, "losses star --size 2 --block S25", refusal(25, "North, West"))
+}
+
+test "cards names the first card that's too large" with scenarios {
+  cards: List<Text> = ["Most: {span(1, 24)}", "All: {span(1, 26)}", "Nearly: {span(1, 25)}"]
+  on_a_star(cards, "cards star", refusal(26, "All"))
+}
+
+test "bargains names a card that's too large alone, but only if no hand is" with scenarios {
+  (with_pair, expected) = each((false, refusal(25, "Big")), (true, refusal(25, "Big, Pair")))
+  var cards: List<Text> = ["Cut: P1, P26", "Big: {span(1, 25)}"]
+  if with_pair { cards.push("Pair: P1, P2") }
+  on_a_star(cards, "bargains star --size 2 --block S26", expected)
+}
+
+test "hands and losses don't price a card alone, so they don't refuse one" with scenarios {
+  (command, stdout) = each(
+    ("hands", "      cost  cards\nimpossible  Cut, Big\n"),
+    ("losses", "No segment's loss changes the price of a hand.\n"),
+  )
+  cards: List<Text> = ["Cut: P1, P26", "Big: {span(1, 25)}"]
+  on_a_star(cards, "{command} star --size 2 --block S26", CommandResult { stdout })
+}
+
+test "hands labels a hand with too many sites that can't be connected" with scenarios {
+  set_time_limit(120s)
+  cards: List<Text> = ["North: {span(1, 13)}", "South: {span(14, 26)}", "Pair: P1, P2"]
+  stdout = """
+          cost  cards
+    impossible  North, South
+            13  North, Pair
+    impossible  South, Pair
+
+    """
+  on_a_star(cards, "hands star --size 2 --block S26", CommandResult { stdout })
+}
+
+test "large cards aren't refused if they share enough sites" with scenarios {
+  set_time_limit(120s)
+  cards: List<Text> = [
+    "Long: {span(1, 13)}",
+    "Twin: {span(1, 12)}, P14",
+    "A: {span(15, 17)}",
+    "B: {span(18, 20)}",
+    "C: {span(21, 23)}",
+    "D: {span(24, 26)}",
+  ]
+  stdout = """
+          cost  cards
+            14  Long, Twin
+            16  Long, A
+            16  Long, B
+            16  Long, C
+            16  Long, D
+            16  Twin, A
+            16  Twin, B
+            16  Twin, C
+            16  Twin, D
+             6  A, B
+             6  A, C
+             6  A, D
+             6  B, C
+             6  B, D
+             6  C, D
+
+    """
+  on_a_star(cards, "hands star --size 2", CommandResult { stdout })
+}
+
 test "a mistake is reported before a hand that's too large" with scenarios {
   (extra, arguments, exit_code, message) = each(
     ("Typo: P1", "hand star West North", u8(1), "line 32: a card needs at least two sites"),
     ("Pair: P1, P2", "hand star West North Joker", 2, `no card is named "Joker"`),
     ("Pair: P1, P2", "hand star West North -b Tunnel", 2, `no segment is named "Tunnel"`),
+    ("Pair: P1, P2", "bargains star --size 6", 2, "--size is 6, but the deck has 5 cards"),
   )
   expected = CommandResult { exit_code, stderr: "trailcards: {message}\n" }
   on_a_star(compass + [extra], arguments, expected)

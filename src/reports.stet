@@ -12,6 +12,7 @@ import ./prices { Prices }
 const impossible = "impossible"
 
 pub fn cards(game: Game) -> Text {
+  limit.check_hands(game, 1)
   var pricer = Pricer.new(game.trails)
   var rows: List<List<Text>> = [["cost", "card", "network"]]
   for card in 0..game.cards.size {
@@ -61,6 +62,7 @@ fn hand_text(game: Game, held: [Size], found: Network?) -> Text {
 
 // There may be millions of hands, so lines are passed on as they're made.
 pub fn all_hands<E>(game: Game, size: Size, add: fn([u8]) fails E, page_size: Size = 512) {
+  limit.check_hands(game, size)
   add("{"cost".pad_start(impossible.size)}  cards\n")
   prices = Prices.new(game, size) else return plain_hand_lines(game, size, add)
   prices.each_page(page_size, (first, end) => hand_lines(prices, first, end), lines => add(lines))
@@ -118,6 +120,8 @@ fn plain_hand_lines<E>(game: Game, size: Size, add: fn([u8]) fails E) {
 }
 
 pub fn best_bargains(game: Game, size: Size, top: Int) -> Text {
+  limit.check_hands(game, size)
+  limit.check_hands(game, 1)  // Each card is priced alone too.
   found = bargains.best(game, size, top)
   if found.is_empty() { return "No hand costs less than its cards do apart.\n" }
 
@@ -131,6 +135,7 @@ pub fn best_bargains(game: Game, size: Size, top: Int) -> Text {
 }
 
 pub fn worst_losses(game: Game, size: Size, top: Int) -> Text {
+  limit.check_hands(game, size)
   found = losses.worst(game, size, top)
   if found.is_empty() { return "No segment's loss changes the price of a hand.\n" }
 

@@ -1,6 +1,7 @@
 // Prices many hands with the pruned table, in the narrowest cells that hold their costs.
 import ./atlas { Atlas, Block, Path, unreachable }
 import ./game { Game }
+import ./hands
 import ./ledger { Crowded }
 import ./lineup { Lineup }
 import ./networks { Networks }
@@ -17,15 +18,14 @@ import ./theory/paths
 import ./trails { Place }
 
 // Says whether this module can price every hand of this size, even after a segment is lost. Other
-// games are priced by one plain table, which also refuses a hand with too many sites.
+// games are priced by one plain table.
 pub fn suits(game: Game, size: Size) -> Bool {
   claim if result { fits(game.trails, unreachable - 1) }
 
   // A hand with more cards than sites is mostly repeats, which the plain table does well.
   if game.trails.place_count > atlas.max_places or size > lineup.max_sites { return false }
-  largest_cards = game.cards.map(card => card.sites.size).sorted().last_items(size).sum()
   bound = pricer.cost_bound(game.trails)
-  min(largest_cards, game.site_count()) <= subsets.max_sites and bound < unreachable - 1
+  hands.most_sites(game.cards, size) <= subsets.max_sites and bound < unreachable - 1
 }
 
 // Says whether the roster has too many sites for the pruned table, or leaves it too little to

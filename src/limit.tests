@@ -1,0 +1,79 @@
+import random
+import ./model
+import ./trails { Segment, Trails }
+
+// The map is two chains of 30 places, which a last segment may join. Most cards lie on one of them.
+fn draw_game(edit rng: random.Rng) -> Game {
+  links = List.filled_by(59, id => Segment { id, from: id, to: id + 1, cost: 1 })
+  blocked: List<Size> = if rng.below(4) == 0 { [] } else { [29] }
+  most = [8, 14, 28][rng.below(3)]
+  cards = List.filled_by(7, i => {
+    (first, places) = [(0, 30), (30, 30), (0, 30), (30, 30), (0, 60)][rng.below(5)]
+    count = most / 2 + rng.below(most / 2)
+    sites: List<Place> = model.draw_places(edit rng, places, count).map(site => first + site)
+    Card { name: "C{i}", sites }
+  })
+
+  trails = Trails { place_count: 60, segments: links }.without(blocked)
+  Game { place_names: [], segment_names: [], trails, cards }
+}
+
+fn model_refusal(game: Game, hand: [Size]) -> TooLarge? {
+  sites = Set.of(hand.flat_map(card => copy game.cards[card].sites)).keys()
+  if sites.size <= 24 or not model.connects(game.trails.segments, sites) { return none }
+  TooLarge { hand: copy hand, card_names: hand.map(card => "C{card}"), site_count: sites.size }
+}
+
+fn refusal_of_hands(game: Game, size: Size) -> TooLarge? {
+  check_hands(game, size) catch refusal { return refusal }
+  none
+}
+
+fn refusal_of_hand(game: Game, hand: [Size]) -> TooLarge? {
+  check_hand(game, hand) catch refusal { return refusal }
+  none
+}
+
+test "the hand that's refused is the model's first" (seed: u64) {
+  set_time_limit(120s)
+  var rng = random.new(seed)
+  game = draw_game(edit rng)
+  size = 1 + rng.below(5)
+  var first: TooLarge? = none
+  for hand in model.all_hands(game.cards.size, size) {
+    expected = model_refusal(game, hand)
+    expect refusal_of_hand(game, hand) == expected
+    if first is none { first = expected }
+  }
+
+  expect refusal_of_hands(game, size) == first
+}
+
+// Each card is a first place and a number of sites. The map has a gap after its first 30 places.
+fn game_of(runs: [(Int, Int)]) -> Game {
+  links = List.filled_by(59, id => Segment { id, from: id, to: id + 1, cost: 1 })
+  cards =
+    runs.map(((first, count)) => Card { name: "", sites: List.filled_by(count, i => first + i) })
+
+  trails = Trails { place_count: 60, segments: links }.without([29])
+  Game { place_names: [], segment_names: [], trails, cards }
+}
+
+test "24 sites are allowed, and 25 aren't" {
+  expect refusal_of_hands(game_of([(0, 13), (11, 13), (5, 2), (23, 2)]), 2) is none
+  expect refusal_of_hand(game_of([(0, 13), (11, 13)]), [0, 1]) is none
+  expect refusal_of_hands(game_of([(0, 13), (12, 13)]), 2)?.site_count == 25
+}
+
+test "the first hand needn't be in the zone that has the first card or the first place" {
+  game = game_of([(0, 2), (30, 13), (0, 13), (13, 13), (43, 13)])
+  expect refusal_of_hands(game, 2)?.hand == [1, 4]
+}
+
+test "a deck with too many hands to try passes if its cards are small, or share their sites" {
+  (runs, size) = each(
+    (List.filled_by(200, i => (i % 28, 2 + Int(i < 8))), 8),
+    (List.filled_by(200, i => (i % 2 * 30 + i % 20, 5)), 50),
+  )
+  expect refusal_of_hands(game_of(runs), size) is none
+}
