@@ -16,10 +16,10 @@ pub data Game {
   cards: List<Card>,
 }
 
-// Counts the places that are on some card.
-pub fn count_sites(cards: [Card]) -> Size { Set.of(cards.flat_map(card => copy card.sites)).size }
+// The places that are on some card.
+pub fn sites_in(cards: [Card]) -> Set<Place> { Set.of(cards.flat_map(card => copy card.sites)) }
 
-pub fn Game.site_count(self) -> Size { count_sites(@cards) }
+pub fn Game.site_count(self) -> Size { sites_in(@cards).size }
 
 pub data BadLine { number: Int, problem: Problem }
 

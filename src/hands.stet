@@ -1,7 +1,8 @@
 // Hands of cards. A hand is a list of positions in the deck.
-import ./game { Card, count_sites }
+import ./game { Card, sites_in }
 import ./lineup { are_different }
 import ./theory/cheapest { price }
+import ./theory/counting { site_count }
 import ./theory/dictionary { all_hands, is_hand, number_of, ways }
 import ./trails { Place, Trails }
 
@@ -59,8 +60,22 @@ pub fn sites_of(deck: [Card], hand: [Size]) -> List<Place> {
 
 // No hand of this size has more sites than this.
 pub fn most_sites(deck: [Card], size: Size) -> Int {
-  largest_cards = deck.map(card => card.sites.size).sorted().last_items(size).sum()
-  min(largest_cards, count_sites(deck))
+  claim every hand: List<Size> {
+    if is_hand(0, deck.size, size, hand) { site_count(deck, hand) <= result }
+  }
+
+  sizes = deck.map(card => Int(card.sites.size)).sorted()
+  all_sites = sites_in(deck)
+  prove every hand: List<Size> {
+    if is_hand(0, deck.size, size, hand) {
+      site_count(deck, hand) <= min(sizes.last_items(size).sum(), all_sites.size)
+    }
+  } by {
+    counting.largest_are_a_limit(deck, sizes, hand)
+    counting.fewer_sites(counting.without_repeats(sites_on(deck, hand)), all_sites.keys())
+  }
+
+  min(sizes.last_items(size).sum(), all_sites.size)
 }
 
 // Calls `visit` with every hand of `size` different cards, in dictionary order. Neighbors in that

@@ -1,10 +1,37 @@
 // Refuses a hand that has too many sites to price, before a report starts on any hand.
 import ./game { Card, Game }
-import ./hands { Hand }
+import ./hands { Hand, sites_on }
+import ./lineup { are_different }
 import ./subsets { max_sites }
-import ./trails { Place }
+import ./theory/cheapest { price }
+import ./theory/counting { site_count }
+import ./theory/dictionary { is_hand, number_of }
+import ./theory/pieces { connects, piece }
+import ./trails { Place, Trails }
+
+part proofs/limit
+
+pub spec fn is_too_large(game: Game, hand: [Size]) -> Bool {
+  site_count(game.cards, hand) > 24 and price(game.trails, sites_on(game.cards, hand)) is not none
+}
+
+pub spec fn has_too_large(game: Game, size: Size) -> Bool {
+  any hand: List<Size> {
+    is_hand(0, game.cards.size, size, hand) and is_too_large(game, hand)
+  }
+}
 
 pub data TooLarge { hand: Hand, card_names: List<Text>, site_count: Size }
+
+// Its hand really is too large, and has these cards and this many sites.
+pub spec fn TooLarge.is_true(self, game: Game) -> Bool {
+  is_too_large(game, @hand)
+    and @site_count == site_count(game.cards, @hand)
+    and @card_names.size == @hand.size
+    and every i, card in @hand {
+      card < game.cards.size and @card_names[i] == game.cards[card].name
+    }
+}
 
 pub fn TooLarge.message(self) -> Text {
   names = @card_names.join(", ")
@@ -12,7 +39,12 @@ pub fn TooLarge.message(self) -> Text {
 }
 
 pub fn check_hand(game: Game, hand: [Size]) {
+  claim fails == is_too_large(game, hand)
+  claim if fails TooLarge(refusal) { refusal.is_true(game) and refusal.hand == hand }
+
   sites = hands.sites_of(game.cards, hand)
+  proof counting.counts_them(game.cards, hand, sites)
+  proof cheapest.price_is_paid(game.trails, sites_on(game.cards, hand))
   if sites.size > max_sites and piece_of(game.trails.pieces(), sites) is not none {
     card_names = hand.map(card => copy game.cards[card].name)
     fail TooLarge { hand: copy hand, card_names, site_count: sites.size }
@@ -23,16 +55,45 @@ pub fn check_hand(game: Game, hand: [Size]) {
 // connected just if its cards are in one zone, so only those hands are tried.
 pub fn check_hands(game: Game, size: Size) {
   require size > 0
+  claim fails == has_too_large(game, size)
+  claim if fails TooLarge(refusal) {
+    refusal.is_true(game) and is_hand(0, game.cards.size, size, refusal.hand)
+  }
 
-  found = zones(game).filter_map(cards => first_in_zone(game, cards, size))
+  var found = List<Hand>()
+  all = zones(game)
+  for name, cards in all {
+    invariant every hand in found {
+      is_hand(0, game.cards.size, size, hand) and is_too_large(game, hand)
+    }
+
+    invariant if found.is_empty() {
+      every earlier in 0..name { has_few_sites(game.cards, all[earlier], size) }
+    }
+
+    hand = first_in_zone(game, cards, size) else continue
+    proof cheapest.price_is_paid(game.trails, sites_on(game.cards, hand))
+    found.push(hand)
+  }
+
+  prove every hand: List<Size> {
+    if found.is_empty() and is_hand(0, game.cards.size, size, hand) { not is_too_large(game, hand) }
+  } by {
+    is_in_a_zone(game, all, size, hand)
+  }
+
   if found.min() is some(hand) { check_hand(game, hand) }
 }
 
 // Groups the cards by the piece of the map that they're in, and leaves out those that are in none.
 fn zones(game: Game) -> List<List<Size>> {
+  claim are_zones(game, result, game.cards.size)
+
   pieces = game.trails.pieces()
   var by_piece = List.filled(pieces.size, List<Size>())
   for at, card in game.cards {
+    invariant are_zones(game, by_piece, at)
+
     if piece_of(pieces, card.sites) is some(piece) { by_piece[piece].push(at) }
   }
 
@@ -47,19 +108,50 @@ fn piece_of(pieces: [Place], sites: [Place]) -> Place? {
 
 // Returns the first hand from these cards that has too many sites.
 fn first_in_zone(game: Game, cards: [Size], size: Size) -> Hand? {
-  if cards.size < size { return none }
-
-  // `bargains` can search a deck with far too many hands to try, but only one that passes this.
-  deck: List<Card> = cards.map(card => game.cards[card])
-  if hands.most_sites(deck, size) <= max_sites { return none }
-
-  var counter = SiteCounter.new(game.trails.place_count)
-  var picks: Hand = List.filled_by(size, at => at)
-  while counter.count(deck, picks) <= max_sites {
-    if not hands.advance(edit picks, deck.size) { return none }
+  proved require is_hand(0, game.cards.size, cards.size, cards)
+  claim if result is some(hand) {
+    is_from(cards, size, hand) and site_count(game.cards, hand) > max_sites
+  } else {
+    has_few_sites(game.cards, cards, size)
   }
 
-  picks.map(at => cards[at])
+  proof if cards.size < size { too_few_for_a_hand(game.cards, cards, size) }
+  if cards.size < size { return none }
+
+  deck: List<Card> = cards.map(card => game.cards[card])
+  found = first_in_deck(deck, size, game.trails.place_count)
+  proof if found is none { has_no_other_hands(game.cards, cards, deck, size) }
+  picks = try found
+  hand = picks.map(at => cards[at])
+  proof has_the_same_sites(game.cards, cards, deck, picks, hand)
+  hand
+}
+
+fn first_in_deck(deck: [Card], size: Size, place_count: Size) -> Hand? {
+  require size <= deck.size
+  claim if result is some(hand) {
+    is_hand(0, deck.size, size, hand) and site_count(deck, hand) > max_sites
+  } else {
+    all_are_small(deck, size)
+  }
+
+  // `bargains` can search a deck with far too many hands to try, but only one that passes this.
+  if hands.most_sites(deck, size) <= max_sites { return none }
+
+  var counter = SiteCounter.new(place_count)
+  var hand: Hand = List.filled_by(size, card => card)
+  proof dictionary.run_comes_first(deck.size, 0, hand)
+  loop {
+    invariant is_hand(0, deck.size, size, hand)
+      and are_small(deck, size, number_of(deck.size, hand))
+
+    if counter.count(deck, hand) > max_sites { return hand }
+    proof one_more_is_small(deck, size, hand)
+    if not hands.advance(edit hand, deck.size) { break }
+  }
+
+  proof none_is_left(deck, size)
+  none
 }
 
 // Counts a hand's different sites much faster than listing them would.
@@ -67,19 +159,32 @@ type SiteCounter {
   turn: Int,
   last_seen: List<Int>,  // by place, the latest turn whose hand had it
 }
+  claim every seen in @last_seen { seen <= @turn }
 
 fn SiteCounter.new(place_count: Size) -> SiteCounter {
   SiteCounter { turn: 0, last_seen: List.filled(place_count, 0) }
 }
 
 fn SiteCounter.count(edit self, deck: [Card], hand: [Size]) -> Int {
+  claim result == site_count(deck, hand)
+
   @turn += 1
   var count = 0
-  for card in hand {
-    for site in deck[card].sites {
+  spec var met: [Place] = []
+  for i, card in hand {
+    invariant met == sites_on(deck, hand[..i]) and has_counted(@last_seen, @turn, met, count)
+
+    for j, site in deck[card].sites {
+      invariant met == sites_on(deck, hand[..i]) + deck[card].sites[..j]
+        and has_counted(@last_seen, @turn, met, count)
+
+      proof counting.one_more_site(met, site)
       count += Int(@last_seen[site] != @turn)
       @last_seen[site] = @turn
+      spec met = met + [site]
     }
+
+    proof one_more_card(deck, hand, i)
   }
 
   count

@@ -1,4 +1,5 @@
 // The map as the solver sees it: numbered places, and the segments that are open between them.
+import ./theory/pieces { piece }
 
 pub type Place = Size
 pub type Cost = u32
@@ -33,8 +34,14 @@ pub fn Trails.exits(self) -> List<List<Segment>> {
 // Names the piece of the map that each place is in. Unlike a table of distances, this is quick on
 // a map of any size that can be priced.
 pub fn Trails.pieces(self) -> List<Place> {
+  claim result.size == @place_count
+    and every place, name in result { name == piece(@segments, place) }
+
   var names: List<Place> = List.filled_by(@place_count, place => place)
-  for segment in @segments {
+  for at, segment in @segments {
+    invariant names.size == @place_count
+      and every place, name in names { name == piece(@segments[..at], place) }
+
     (kept, merged) = (names[segment.from], names[segment.to])
     if kept == merged { continue }
     for edit name in names {

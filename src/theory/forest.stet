@@ -168,7 +168,7 @@ proof fn pays_by_level(route: [Segment], level: Int) {
   if route.size > 0 { pays_by_level(route[..route.size - 1], level) }
 }
 
-proof fn excess_of_the_dear(costs: [Int], level: Int) {
+pub proof fn excess_of_the_dear(costs: [Int], level: Int) {
   require every cost in costs { cost >= level }
 
   claim costs.sum(cost => max(cost - level, 0)) == costs.sum() - costs.size * level
