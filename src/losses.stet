@@ -4,9 +4,13 @@ import ./atlas { Atlas }
 import ./cuts
 import ./game { Game }
 import ./hands
+import ./limit { has_too_large }
 import ./pricer { Pricer }
 import ./prices { Prices }
+import ./subsets
 import ./survey { Estimate, Survey }
+import ./theory/cheapest
+import ./theory/counting
 import ./theory/forest
 import ./trails { Place, Segment, Trails }
 
@@ -35,6 +39,8 @@ pub spec fn Loss.tallies(self, extras: [Int], open: [Int]) -> Bool {
 // first, then the one that adds the most cost, and then the first in the file. `batch_size` only
 // bounds the memory.
 pub fn worst(game: Game, size: Size, top: Int, batch_size: Size = 1 << 21) -> List<Loss> {
+  claim if fails { has_too_large(game, size) }
+
   prices = Prices.new(game, size) else return copy ranked(game, size).first_items(top)
   count = prices.deal.count
   var losses = game.trails.segments.map(segment => Loss { segment })
@@ -117,10 +123,16 @@ fn outlook(prices: Prices, survey: Survey, segment: Segment) -> Outlook {
 // network doesn't use the lost segment. So each hand is traced once, and priced again only without
 // each of the segments that it uses.
 fn ranked(game: Game, size: Size, batch_size: Size = 1 << 18) -> List<Loss> {
+  claim if fails { has_too_large(game, size) }
+
   var pricer = Pricer.new(game.trails), batch = Batch.new(game.segment_names.size)
   var losses = game.trails.segments.map(segment => Loss { segment })
   hands.each_hand(game.cards.size, size, hand => {
+    invariant pricer.trails() == game.trails
+
     sites = hands.sites_of(game.cards, hand)
+    proof counting.counts_them(game.cards, hand, sites)
+    proof cheapest.same_sites_cost_the_same(game.trails, sites, hands.sites_on(game.cards, hand))
     network = pricer.network(sites) else return
     for segment in network.segments { batch.users[segment.id].push(batch.hands.size) }
     batch.hands.push(PricedHand { sites, cost: network.cost })
@@ -136,6 +148,7 @@ data PricedHand { sites: List<Place>, cost: Int }
 
 // `users` has, for each segment's id, the positions of the hands whose networks use it.
 type Batch { hands: List<PricedHand>, users: List<List<Size>> }
+  claim every hand in @hands { hand.sites.size <= subsets.max_sites }
 
 fn Batch.new(segment_count: Size) -> Batch {
   Batch { hands: [], users: List.filled(segment_count, List<Size>()) }
@@ -143,6 +156,8 @@ fn Batch.new(segment_count: Size) -> Batch {
 
 // Adds the batch's hands to the losses, on all cores, and empties it.
 fn Batch.settle(edit self, trails: Trails, edit losses: [Loss]) {
+  claim succeeds
+
   losses.parallel_each((_, edit loss) => {
     users = @users[loss.segment.id]
     if users.is_empty() { return }

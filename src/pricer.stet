@@ -5,6 +5,7 @@ import ./hands { sites_on }
 import ./network { Network }
 import ./subsets { Table, is_too_large }
 import ./theory/cheapest { lies_on, price }
+import ./theory/counting
 import ./theory/forest { fits }
 import ./theory/pieces { connects }
 import ./trails { Place, Trails }
@@ -72,9 +73,13 @@ pub fn Pricer.cost(edit self, sites: [Place]) -> Int? {
 // Returns none if the hand is impossible.
 pub fn Pricer.hand_cost(edit self, deck: [Card], hand: [Size]) -> Int? {
   claim if succeeds { result == price(@trails(), sites_on(deck, hand)) }
+  claim fails
+    == (counting.site_count(deck, hand) > subsets.max_sites
+      and price(@trails(), sites_on(deck, hand)) is not none)
   claim @trails() == (old self).trails()
 
   sites = hands.sites_of(deck, hand)
+  proof counting.counts_them(deck, hand, sites)
   proof cheapest.same_sites_cost_the_same(@trails(), sites, sites_on(deck, hand))
   @cost(sites)
 }
@@ -101,9 +106,13 @@ pub fn Pricer.network(edit self, sites: [Place]) -> Network? {
 // Returns none if the hand is impossible.
 pub fn Pricer.hand_network(edit self, deck: [Card], hand: [Size]) -> Network? {
   claim if succeeds { is_answer(@trails(), sites_on(deck, hand), result) }
+  claim fails
+    == (counting.site_count(deck, hand) > subsets.max_sites
+      and price(@trails(), sites_on(deck, hand)) is not none)
   claim @trails() == (old self).trails()
 
   sites = hands.sites_of(deck, hand)
+  proof counting.counts_them(deck, hand, sites)
   proof cheapest.same_sites_cost_the_same(@trails(), sites, sites_on(deck, hand))
   found = try @network(sites)
   proof network.connects_what_it_visits(found, sites_on(deck, hand))

@@ -3,15 +3,20 @@ import unicode
 import ./bargains
 import ./game { Game }
 import ./hands { sites_on }
-import ./limit
+import ./limit { TooLarge, has_too_large }
 import ./losses
 import ./network { Network }
 import ./pricer { Pricer, is_answer }
 import ./prices { Prices }
+import ./subsets { TooManySites }
 
 const impossible = "impossible"
 
 pub fn cards(game: Game) -> Text {
+  claim (fails TooLarge) == has_too_large(game, 1)
+  claim if fails TooLarge(refusal) { refusal.is_true(game) and Pricer.new never called }
+  claim never fails TooManySites
+
   limit.check_hands(game, 1)
   var pricer = Pricer.new(game.trails)
   var rows: List<List<Text>> = [["cost", "card", "network"]]
@@ -35,6 +40,10 @@ fn sum_text(game: Game, network: Network) -> Text {
 }
 
 pub fn hand(game: Game, held: [Size]) -> Text {
+  claim (fails TooLarge) == limit.is_too_large(game, held)
+  claim if fails TooLarge(refusal) { refusal.is_true(game) and Pricer.new never called }
+  claim never fails TooManySites
+
   limit.check_hand(game, held)
   var pricer = Pricer.new(game.trails)
   hand_text(game, held, pricer.hand_network(game.cards, held))
@@ -62,6 +71,13 @@ fn hand_text(game: Game, held: [Size], found: Network?) -> Text {
 
 // There may be millions of hands, so lines are passed on as they're made.
 pub fn all_hands<E>(game: Game, size: Size, add: fn([u8]) fails E, page_size: Size = 512) {
+  claim (fails TooLarge) == has_too_large(game, size)
+  claim if fails TooLarge(refusal) {
+    refusal.is_true(game) and Prices.new never called and plain_hand_lines never called
+  }
+
+  claim never fails TooManySites
+
   limit.check_hands(game, size)
   add("{"cost".pad_start(impossible.size)}  cards\n")
   prices = Prices.new(game, size) else return plain_hand_lines(game, size, add)
@@ -111,6 +127,8 @@ fn padded(cost: u16) -> [u8; 10] {
 }
 
 fn plain_hand_lines<E>(game: Game, size: Size, add: fn([u8]) fails E) {
+  claim if fails TooManySites(_) { has_too_large(game, size) }
+
   var pricer = Pricer.new(game.trails)
   hands.each_hand(game.cards.size, size, held => {
     cost = pricer.hand_cost(game.cards, held)
@@ -120,6 +138,10 @@ fn plain_hand_lines<E>(game: Game, size: Size, add: fn([u8]) fails E) {
 }
 
 pub fn best_bargains(game: Game, size: Size, top: Int) -> Text {
+  claim (fails TooLarge) == (has_too_large(game, size) or has_too_large(game, 1))
+  claim if fails TooLarge(refusal) { refusal.is_true(game) and bargains.best never called }
+  claim never fails TooManySites
+
   limit.check_hands(game, size)
   limit.check_hands(game, 1)  // Each card is priced alone too.
   found = bargains.best(game, size, top)
@@ -135,6 +157,10 @@ pub fn best_bargains(game: Game, size: Size, top: Int) -> Text {
 }
 
 pub fn worst_losses(game: Game, size: Size, top: Int) -> Text {
+  claim (fails TooLarge) == has_too_large(game, size)
+  claim if fails TooLarge(refusal) { refusal.is_true(game) and losses.worst never called }
+  claim never fails TooManySites
+
   limit.check_hands(game, size)
   found = losses.worst(game, size, top)
   if found.is_empty() { return "No segment's loss changes the price of a hand.\n" }
