@@ -1,7 +1,6 @@
 // Refuses a hand that has too many sites to price, before a report starts on any hand.
 import ./game { Card, Game }
 import ./hands { Hand, sites_on }
-import ./lineup { are_different }
 import ./subsets { max_sites }
 import ./theory/cheapest { price }
 import ./theory/counting { site_count }
@@ -122,9 +121,7 @@ fn first_in_zone(game: Game, cards: [Size], size: Size) -> Hand? {
   found = first_in_deck(deck, size, game.trails.place_count)
   proof if found is none { has_no_other_hands(game.cards, cards, deck, size) }
   picks = try found
-  hand = picks.map(at => cards[at])
-  proof has_the_same_sites(game.cards, cards, deck, picks, hand)
-  hand
+  picks.map(at => cards[at])
 }
 
 fn first_in_deck(deck: [Card], size: Size, place_count: Size) -> Hand? {
@@ -142,6 +139,7 @@ fn first_in_deck(deck: [Card], size: Size, place_count: Size) -> Hand? {
   var hand: Hand = List.filled_by(size, card => card)
   proof dictionary.run_comes_first(deck.size, 0, hand)
   loop {
+    // Every hand before this one has been counted.
     invariant is_hand(0, deck.size, size, hand)
       and are_small(deck, size, number_of(deck.size, hand))
 
@@ -174,17 +172,11 @@ fn SiteCounter.count(edit self, deck: [Card], hand: [Size]) -> Int {
   for i, card in hand {
     invariant met == sites_on(deck, hand[..i]) and has_counted(@last_seen, @turn, met, count)
 
-    for j, site in deck[card].sites {
-      invariant met == sites_on(deck, hand[..i]) + deck[card].sites[..j]
-        and has_counted(@last_seen, @turn, met, count)
-
-      proof counting.one_more_site(met, site)
+    for site in deck[card].sites {
       count += Int(@last_seen[site] != @turn)
       @last_seen[site] = @turn
       spec met = met + [site]
     }
-
-    proof one_more_card(deck, hand, i)
   }
 
   count

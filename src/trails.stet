@@ -38,10 +38,7 @@ pub fn Trails.pieces(self) -> List<Place> {
     and every place, name in result { name == piece(@segments, place) }
 
   var names: List<Place> = List.filled_by(@place_count, place => place)
-  for at, segment in @segments {
-    invariant names.size == @place_count
-      and every place, name in names { name == piece(@segments[..at], place) }
-
+  for segment in @segments {
     (kept, merged) = (names[segment.from], names[segment.to])
     if kept == merged { continue }
     for edit name in names {

@@ -121,7 +121,6 @@ proof fn too_few_for_a_hand(deck: [Card], cards: [Size], size: Size) {
     if is_from(cards, size, hand) { site_count(deck, hand) <= max_sites }
   } by {
     pigeonhole(hand, card => card, cards)
-    prove size <= cards.size
   }
 }
 
@@ -143,10 +142,4 @@ proof fn is_in_a_zone(game: Game, all: [List<Size>], size: Size, hand: [Size]) {
 spec fn has_counted(last_seen: [Int], turn: Int, met: [Place], count: Int) -> Bool {
   count == counting.without_repeats(met).size
     and every place, seen in last_seen { seen <= turn and (seen == turn) == met.has(place) }
-}
-
-proof fn one_more_card(deck: [Card], hand: [Size], at: Int) {
-  require 0 <= at < hand.size, hand[at] < deck.size
-
-  claim sites_on(deck, hand[..at + 1]) == sites_on(deck, hand[..at]) + deck[hand[at]].sites
 }

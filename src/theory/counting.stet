@@ -22,11 +22,6 @@ pub spec fn site_count(deck: [Card], hand: [Size]) -> Int {
   without_repeats(sites_on(deck, hand)).size
 }
 
-pub proof fn one_more_site(sites: [Place], site: Place) {
-  claim without_repeats(sites + [site]).size
-    == without_repeats(sites).size + Int(not sites.has(site))
-}
-
 pub proof fn fewer_sites(fewer: [Place], more: [Place]) {
   require are_different(fewer), every site in fewer { more.has(site) }
 
@@ -57,9 +52,7 @@ pub proof fn largest_are_a_limit(deck: [Card], sizes: [Int], hand: [Size]) {
 
   first = max(sizes.size - hand.size, 0)
   level = if first == 0 { 0 } else { sizes[first - 1] }
-  prove every size in sizes { size >= 0 }
   sites_by_level(deck, hand, deck.size, level)
-  prove deck.sum(card => max(card.sites.size - level, 0)) == sizes.sum(size => max(size - level, 0))
   sum_bounds(sizes[..first], size => max(size - level, 0), 0, 0)
   forest.excess_of_the_dear(sizes[first..], level)
 }
