@@ -17,15 +17,26 @@ None.
    can all be connected once the blocked segments are off the map.
 9. The hand that a refusal names really is too large, and has the number of sites that the message gives.
 10. `--top` only shortens the list of `losses`, and never changes its numbers or their order.
+11. With the fair rewards, before rounding, every card that has hands breaks even exactly.
+12. A hand's profit is exactly its rewards less the cost that `hands` gives it, and an impossible hand
+    never has one.
+13. `--top` only shortens the two lists of `payouts`, and never changes its counts.
 
 ## Other rules
 - A hand is one network through all the sites on its cards, even where separate networks would be cheaper.
-- A cost is not a reward. All five commands report costs.
+- A cost is not a reward. Rewards change no report but those of `rewards` and `payouts`.
 - A possible hand is any `--size` different cards. A size above the deck's is refused, even the default.
 - `hands` lists hands in the order of the file's cards.
 - A bargain saves at least 1. Equal savings go by the cheaper hand, and then by that order.
 - Losses go by hands made impossible, then by total extra cost, and then by the file's order. A hand
   that's already impossible isn't counted, and a segment whose loss changes nothing isn't listed.
+- A fair reward ignores the file's rewards, and can be negative. Cards that have only one hand share its
+  cost equally.
+- `fair` and `profit` in `rewards` are exact values rounded to one decimal, with halves away from zero,
+  and are never `-0.0`.
+- A card's `profit` needs a reward on every card in its hands, and on no other.
+- `payouts` needs a reward on every card, even one that has no hands. Equal profits go in the order of
+  `hands`, and an even hand is never listed.
 - If several networks are cheapest, one is shown, and `cards` and `hand` may show different ones.
 - Names are compared exactly, in the file and on the command line, apart from spaces around them. They
   can't hold control characters, and no two places, two segments or two cards share one.
@@ -34,7 +45,10 @@ None.
 - One hand that's too large refuses the whole command, and isn't labeled. A deck may have any number of sites.
 - A refusal names the first such hand in the order of `hands`, which needn't be the largest. `cards` names
   the first such card in the file, and `hand` names its cards in the order given.
-- `bargains` also prices each card alone. If no hand is too large but a card is, it names the first such card.
-- A mistake in the file or on the command line is reported before a hand that's too large.
-- The exit code is 0 even if hands are impossible. It's 1 for a mistake in the file or too many sites,
-  and 2 for a wrong command line, a file that can't be read or output that can't be written.
+- `bargains` and `rewards` also price each card alone. If no hand is too large but a card is, they name the
+  first such card.
+- A mistake in the file or on the command line is reported first, then the first card whose reward
+  `payouts` lacks, and then a hand that's too large.
+- The exit code is 0 even if hands are impossible. It's 1 for a mistake in the file, a missing reward or
+  too many sites, and 2 for a wrong command line, a file that can't be read or output that can't be
+  written.
