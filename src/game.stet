@@ -4,10 +4,13 @@
 //     places: Alder Camp, Bear Hollow, Summit
 //     segment Pine Walk: Alder Camp, Bear Hollow, 3
 //     card First Steps: Alder Camp, Bear Hollow
+//     reward First Steps: 4
 import unicode
 import ./trails { Cost, Place, Segment, Trails }
 
-pub data Card { name: Text, sites: List<Place> }
+pub type Reward = u32
+
+pub data Card { name: Text, sites: List<Place>, reward: Reward? = none }
 
 pub data Game {
   place_names: List<Text>,
@@ -34,11 +37,14 @@ pub type Problem =
   | bad_segment
   | bad_cost(Text)
   | too_few_sites
+  | unknown_card(Text)
+  | second_reward(Text)
+  | bad_reward(Text)
 
 pub fn Problem.message(self) -> Text {
   match self {
     :not_utf8 => "this isn't UTF-8 text"
-    :unknown_line => `expected "places:", "segment NAME:" or "card NAME:"`
+    :unknown_line => `expected "places:", "segment NAME:", "card NAME:" or "reward NAME:"`
     :break_in_comment => "this comment has a line break in it that isn't LF or CR LF"
     :empty_name => "a name is missing"
     :bad_name(name) => "\"{name}\" has a comma, a colon or a control character in it"
@@ -47,6 +53,9 @@ pub fn Problem.message(self) -> Text {
     :bad_segment => "a segment needs two places and a cost"
     :bad_cost(text) => "the cost \"{text}\" isn't a whole number from 0 to {u32.max_value()}"
     :too_few_sites => "a card needs at least two sites"
+    :unknown_card(name) => "\"{name}\" isn't a card from an earlier line"
+    :second_reward(name) => "\"{name}\" already has a reward"
+    :bad_reward(text) => "the reward \"{text}\" isn't a whole number from 0 to {u32.max_value()}"
   }
 }
 
@@ -85,6 +94,7 @@ fn Draft.add_line(edit self, bytes: [u8]) {
     ("places", none) => for item in items { @add_place(parse_name(item)) }
     ("segment", name) => @add_segment(parse_name(name else ""), items)
     ("card", name) => @add_card(parse_name(name else ""), items)
+    ("reward", name) => @add_reward(parse_name(name else ""), unicode.trim(rest))
     else => fail Problem.unknown_line
   }
 }
@@ -119,6 +129,14 @@ fn Draft.add_card(edit self, name: Str, items: [Str]) {
   if items.size < 2 { fail Problem.too_few_sites }
   sites = @find_places(items)
   @cards[name] = Card { name, sites }
+}
+
+fn Draft.add_reward(edit self, name: Str, digits: Str) {
+  edit card = @cards.get(name) else fail Problem.unknown_card(name)
+  if card.reward is not none { fail Problem.second_reward(name) }
+  number = digits.parse_digits(10) else fail Problem.bad_reward(digits)
+  reward = Reward.of(number) else fail Problem.bad_reward(digits)
+  card.reward = reward
 }
 
 // The places have to be different ones.

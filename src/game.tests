@@ -61,6 +61,19 @@ test "a cost is a whole number that fits in 32 bits" {
   expect problem_with("segment T: A, B, 4294967295") is none
 }
 
+test "a reward goes to its own card, whatever lines come between" {
+  reward: Reward = each(0, 8, 4_294_967_295)
+  more = "card Stroll: Alder Camp, Bear Hollow\nreward  Round Trip :\u{a0}{reward}"
+  expect Game.parse("{sample}\n{more}").cards.map(card => card.reward) == [reward, none]
+}
+
+test "a reward is one whole number that fits in 32 bits, for a card from an earlier line" {
+  reward = each("-1", "+1", "1.5", "", "1, 2", "1,", "4294967296", "99999999999999999999999")
+  expect problem_with("reward C: {reward}") == :bad_reward(reward)
+  expect problem_with("reward D: 1\ncard D: A, B") == :unknown_card("D")
+  expect problem_with("reward: 1") == :empty_name
+}
+
 test "a damaged file is refused, or names only places that exist" (position: u16, byte: u8?) {
   var file = copy sample.bytes
   at = Int(position) % file.size

@@ -3,12 +3,25 @@ import server/scenarios { CommandResult, run_command }
 
 const valley: [u8] = embed "../examples/valley.txt"
 
+// `rewards` are those of the valley's first cards, in order.
+fn valley_paying(rewards: [Int]) -> List<u8> {
+  var file = copy valley
+  for i, reward in rewards {
+    name = ["Peak Bagger", "Lake Day", "Hut to Hut", "Birdwatcher", "Castaway", "High Tour"][i]
+    file.extend("\nreward {name}: {reward}")
+  }
+
+  file
+}
+
 fn with_files(scene: fn()) {
   places = List.filled_by(25, i => "P{i}").join(", ")
   spokes = List.filled_by(25, i => "segment S{i}: Hub, P{i}, 1\n").join("")
   crowded = "places: Hub, {places}\n{spokes}card All: {places}\n"
+  paid = valley_paying([8, 4, 6, 6, 5, 6])
   files: List<(Str, [u8])> = [
     ("valley", valley),
+    ("paid", paid),
     ("empty", ""),
     ("typo", "places: A, B\n\ncard C: A, D\n"),
     ("crowded", crowded),
@@ -283,4 +296,39 @@ test "a mistake is reported before a hand that's too large" with scenarios {
   )
   expected = CommandResult { exit_code, stderr: "trailcards: {message}\n" }
   on_a_star(compass + [extra], arguments, expected)
+}
+
+fn run_on(game: [u8], arguments: Str, expected: CommandResult) {
+  files: List<(Str, [u8])> = [("game", game)]
+  scenarios.run(main, autostart: false, files: files, () => {
+    expect run_command(arguments) == expected
+  })
+}
+
+test "rewards in the file change no report of costs" with scenarios {
+  command = each("cards FILE", "hand FILE Castaway", "hands FILE", "bargains FILE", "losses FILE")
+  with_files(() => {
+    expected = run_command(command.replace("FILE", "valley"))
+    expect expected.exit_code == 0 and run_command(command.replace("FILE", "paid")) == expected
+  })
+}
+
+test "a mistake in a reward is reported with its line" with scenarios {
+  (line, message) = each(
+    ("reward Lake Day: 4", `"Lake Day" already has a reward`),
+    ("reward Joker: 4", `"Joker" isn't a card from an earlier line`),
+    ("rewards Joker: 4", `expected "places:", "segment NAME:", "card NAME:" or "reward NAME:"`),
+  )
+  game = concat([valley_paying([8, 4, 6, 6, 5, 6]), "\n{line}\n"])
+  stderr = "trailcards: line 31: {message}\n"
+  run_on(game, "cards game", CommandResult { exit_code: 1, stderr })
+}
+
+test "a reward of 0 is a reward, and one below that is a mistake" with scenarios {
+  (game, message) = each(
+    (concat([valley_paying([0]), "\nreward Peak Bagger: 0"]), `"Peak Bagger" already has a reward`),
+    (valley_paying([0, -1]), `the reward "-1" isn't a whole number from 0 to 4294967295`),
+  )
+  stderr = "trailcards: line 26: {message}\n"
+  run_on(game, "cards game", CommandResult { exit_code: 1, stderr })
 }
