@@ -102,3 +102,16 @@ pub inline fn Prices.each_page<T, E>(
     for page in pages { pass_on(page) }
   }
 }
+
+// Has the cores price a batch of pages, which begins with the hand that has this number.
+pub fn Prices.next_costs(self, first: Size, page_size: Size) -> List<u16?> {
+  end = min(first + pages_at_once * page_size, @deal.count)
+  pages = parallel.filled_by((end - first).ceil_div(page_size), page => {
+    start = first + page * page_size
+    @costs(start, min(start + page_size, end))
+  })
+
+  var costs = List<u16?>()
+  for page in pages { costs.extend(page) }
+  costs
+}

@@ -1,0 +1,51 @@
+// The cost of every possible hand, for reports that add them up and so needn't keep them. It picks
+// its table as `hands` does.
+import ./game { Game }
+import ./hands { Hand }
+import ./pricer { Pricer }
+import ./prices { Prices }
+
+pub type PriceList { pub readonly game: read Game, pub readonly size: Size, source: Source }
+
+type Source = pruned(Batches) | plain(Pricer)
+
+// `costs` are those of the hands from number `first` on, which the cores priced together.
+type Batches { prices: Prices, page_size: Size, first: Size = 0, costs: List<u16?> = [] }
+
+pub fn PriceList.new(game: Game, size: Size, page_size: Size = 512) -> PriceList {
+  require 1 <= size <= game.cards.size
+
+  source: Source = match Prices.new(game, size) {
+    some(prices) => :pruned(Batches { prices, page_size })
+    none => :plain(Pricer.new(game.trails))
+  }
+
+  PriceList { game, size, source }
+}
+
+// Calls `visit` with each hand's number, its cards and its cost, in the order of `hands`. An
+// impossible hand's cost is none.
+pub inline fn PriceList.each_hand(edit self, visit: fn(Size, [Size], Int?)) {
+  var hand: Hand = List.filled_by(@size, card => card), number: Size = 0
+  loop {
+    visit(number, hand, @cost(number, hand))
+    if not hands.advance(edit hand, @game.cards.size) { return }
+    number += 1
+  }
+}
+
+fn PriceList.cost(edit self, number: Size, hand: [Size]) -> Int? {
+  match edit @source {
+    :pruned(batches) => batches.cost(number)
+    :plain(pricer) => pricer.hand_cost(@game.cards, hand)
+  }
+}
+
+fn Batches.cost(edit self, number: Size) -> Int? {
+  if not (@first <= number < @first + @costs.size) {
+    @costs = @prices.next_costs(number, @page_size)
+    @first = number
+  }
+
+  @costs[number - @first].map(narrow => Int(narrow))
+}
