@@ -134,3 +134,12 @@ pub fn all_hands(card_count: Size, size: Size) -> List<List<Size>> {
 pub fn hand_cost(deck: [Card], segments: [Segment], hand: [Size]) -> Int? {
   cheapest(segments, hand.flat_map(card => copy deck[card].sites))
 }
+
+// They're near enough to the costs of a small map that hands fall on both sides of even, and tie.
+pub fn draw_rewards(edit rng: random.Rng, edit deck: [Card]) {
+  for edit card in deck { card.reward = u32(rng.below(7)) }
+}
+
+pub fn hand_reward(deck: [Card], hand: [Size]) -> Int {
+  hand.sum(card => Int(deck[card].reward else panic("it has a reward")))
+}
