@@ -181,3 +181,32 @@ proof fn leaves_a_remainder(deal: Deal, larger: [Size], at: Int) {
 inline fn Deal.later_hands(self, position: Size, card: Size) -> Int {
   @ways[@size - position][@deck_size - 1 - card]
 }
+
+// Finds a hand by its number. A Deal also counts the smaller hands, and for 99 cards of 100 there
+// are too many of those. So if a hand has most of the deck, this deals the cards that it leaves
+// out.
+pub type HandFinder { size: Size, deal: Deal }
+
+// Returns none if there are too many hands to count.
+pub fn HandFinder.new(deck_size: Size, size: Size) -> HandFinder? {
+  require size <= deck_size
+
+  HandFinder { size, deal: try Deal.new(deck_size, min(size, deck_size - size)) }
+}
+
+pub fn HandFinder.find(self, number: Size) -> Hand {
+  var dealt = List.filled(@deal.size, Size(0))
+  if @deal.size == @size {
+    @deal.find_hand(number, edit dealt)
+    return dealt
+  }
+
+  // What the hands leave out comes in the opposite order.
+  @deal.find_hand(@deal.count - 1 - number, edit dealt)
+  var hand: Hand = []
+  for card in 0..@deal.deck_size {
+    if not dealt.has(card) { hand.push(card) }
+  }
+
+  hand
+}

@@ -33,3 +33,18 @@ test "a hand without one of its cards is found by its number" {
     expect found == larger.map(card => (larger.filter(other => other != card), card))
   }
 }
+
+test "a finder finds every hand by its number" {
+  deck_size = each(1..8)
+  for size in 1..=deck_size {
+    finder = HandFinder.new(deck_size, size) else panic("there are few hands")
+    for number, hand in model.all_hands(deck_size, size) { expect finder.find(number) == hand }
+  }
+}
+
+test "it does so where a deal has too many smaller hands to count" {
+  finder = HandFinder.new(100, 99) else panic("there are only 100 hands")
+  expect Deal.new(100, 99) is none
+  expect finder.find(0) == List.filled_by(99, card => Size(card))
+  expect finder.find(99) == List.filled_by(99, card => Size(card + 1))
+}

@@ -6,6 +6,7 @@ import unicode
 import ./game { BadLine, Game }
 import ./hands { Hand }
 import ./limit { TooLarge }
+import ./payouts { NoReward }
 import ./reports
 import ./subsets { TooManySites }
 
@@ -21,6 +22,7 @@ type Command =
   | hands(file: cli.File, Dealing)         // price every possible hand
   | bargains(file: cli.File, Ranking)      // list the hands whose cards share the most
   | losses(file: cli.File, Ranking)        // list the segments whose loss hurts most
+  | payouts(file: cli.File, Ranking)       // list the hands that the rewards overpay and underpay
 
 data Dealing {
   size: Count = 3,  // cards in a hand
@@ -57,6 +59,10 @@ fn run(options: Options, add: fn([u8]) fails io.Error) {
     :losses(file, ranking) => {
       game = load(file, options.block)
       add(reports.worst_losses(game, hand_size(game, ranking.size), ranking.top))
+    }
+    :payouts(file, ranking) => {
+      game = load(file, options.block)
+      reports.worst_payouts(game, hand_size(game, ranking.size), ranking.top, add)
     }
   }
 }
@@ -128,6 +134,7 @@ fn main() -> u8 {
   io.with_stdout(add => run(options, add)) catch e {
     return match e {
       BadLine(bad) => complain(1, "line {bad.number}: {bad.problem.message()}")
+      NoReward(missing) => complain(1, "\"{missing.card_name}\" has no reward")
       TooLarge(hand) => complain(1, hand.message())
       TooManySites(_) => panic("a report refuses a hand that's too large before it prices any")
       BadRequest(request) => complain(2, request.message)

@@ -332,3 +332,58 @@ test "a reward of 0 is a reward, and one below that is a mistake" with scenarios
   stderr = "trailcards: line 26: {message}\n"
   run_on(game, "cards game", CommandResult { exit_code: 1, stderr })
 }
+
+test "payouts counts every hand, and lists the most overpaid and underpaid" with scenarios {
+  expect_report(
+    "payouts paid --size 2 --top 2 --block Ferry",
+    """
+      hands: 2 overpaid, 3 even, 5 underpaid, 5 impossible
+
+      profit  reward  cost  cards
+           1      14    13  Peak Bagger, High Tour
+           1      10     9  Lake Day, Birdwatcher
+          -3      10    13  Lake Day, High Tour
+          -2      12    14  Peak Bagger, Lake Day
+      """,
+  )
+}
+
+test "payouts prints only the count if there's no hand to list" with scenarios {
+  (options, stdout) = each(
+    ("--size 1", "hands: 0 overpaid, 6 even, 0 underpaid, 0 impossible\n"),
+    ("--size 6 -b Ferry", "hands: 0 overpaid, 0 even, 0 underpaid, 1 impossible\n"),
+  )
+  run_on(valley_paying([12, 4, 6, 9, 7, 6]), "payouts game {options}", CommandResult { stdout })
+}
+
+test "payouts needs a reward even for a card that has no hands" with scenarios {
+  expected = CommandResult { exit_code: 1, stderr: "trailcards: \"Castaway\" has no reward\n" }
+  run_on(valley_paying([8, 4, 6, 6]), "payouts game -b Ferry", expected)
+}
+
+test "a missing reward comes after a mistake, and before a hand that's too large" with scenarios {
+  (options, exit_code, message) = each(
+    ("--size 4", u8(2), "--size is 4, but the deck has 3 cards"),
+    ("--size 2 -b Tunnel", 2, `no segment is named "Tunnel"`),
+    ("--size 2", 1, `"East" has no reward`),
+  )
+  cards: List<Text> = [
+    "North: {span(1, 13)}",
+    "East: {span(14, 25)}",
+    "Short: P1, P2\nreward North: 13",
+  ]
+  expected = CommandResult { exit_code, stderr: "trailcards: {message}\n" }
+  on_a_star(cards, "payouts star {options}", expected)
+}
+
+// Gives each card a reward of 1, on the line after it.
+fn rewarded(cards: [Text]) -> List<Text> {
+  cards.map(card => "{card}\nreward {card.cut(':').0}: 1")
+}
+
+test "payouts refuses a hand that's too large, but not a card" with scenarios {
+  big: List<Text> = ["Cut: P1, P26", "Big: {span(1, 25)}"]
+  stdout = "hands: 0 overpaid, 0 even, 0 underpaid, 1 impossible\n"
+  (cards, expected) = each((compass, refusal(25, "North, East")), (big, CommandResult { stdout }))
+  on_a_star(rewarded(cards), "payouts star --size 2 --block S26", expected)
+}

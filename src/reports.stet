@@ -1,11 +1,13 @@
 // The text that each command prints.
 import unicode
 import ./bargains
+import ./deal { HandFinder }
 import ./game { Game }
 import ./hands { sites_on }
 import ./limit { TooLarge, has_too_large }
 import ./losses
 import ./network { Network }
+import ./payouts { Payout }
 import ./pricer { Pricer, is_answer }
 import ./prices { Prices }
 import ./subsets { TooManySites }
@@ -180,6 +182,43 @@ pub fn worst_losses(game: Game, size: Size, top: Int) -> Text {
 
   unicode.format_table(rows, [:right, :right, :right, :right])
 }
+
+pub fn worst_payouts<E>(game: Game, size: Size, top: Int, add: fn([u8]) fails E) {
+  payouts.check_rewards(game.cards)
+  limit.check_hands(game, size)
+  found = payouts.find(game, size, top)
+  add("hands: {found.overpaid.count} overpaid, {found.even} even, ")
+  add("{found.underpaid.count} underpaid, {found.impossible} impossible\n")
+  payout_lines(game, size, [found.overpaid.kept[..], found.underpaid.kept[..]], add)
+}
+
+// Lays them out as `format_table` would, but a line at a time, since there may be millions.
+fn payout_lines<E>(game: Game, size: Size, lists: [[Payout]], add: fn([u8]) fails E) {
+  if lists.all(list => list.is_empty()) { return }
+
+  headings = ["profit", "reward", "cost"]
+  var widths = headings.map(heading => heading.size)
+  for list in lists {
+    for payout in list {
+      for i, number in columns_of(payout) { widths[i] = max(widths[i], "{number}".size) }
+    }
+  }
+
+  var line = "\n"
+  for i, heading in headings { line.add("{heading.pad_start(widths[i])}  ") }
+  add("{line}cards\n")
+
+  finder = HandFinder.new(game.cards.size, size) else panic("the hands have all been counted")
+  for list in lists {
+    for payout in list {
+      line.clear()
+      for i, number in columns_of(payout) { line.add("{"{number}".pad_start(widths[i])}  ") }
+      add("{line}{card_names(game, finder.find(payout.number))}\n")
+    }
+  }
+}
+
+fn columns_of(payout: Payout) -> [Int; 3] { [payout.profit(), payout.reward, payout.cost] }
 
 fn card_names(game: Game, held: [Size]) -> Text {
   held.map(card => game.cards[card].name).join(", ")

@@ -65,3 +65,24 @@ test "nor do spare places, beyond the pruned table's 256" {
 }
 
 expect padded(0).utf8_lossy() == "         0" and padded(65_533).utf8_lossy() == "     65533"
+
+// Costs and rewards of every length make the columns wider than their headings, or not.
+test "the table of payouts is laid out like the others" (seed: u64) {
+  var rng = random.new(seed)
+  var game = model.draw_game(edit rng)
+  for edit segment in game.trails.segments { segment.cost *= u32(10.pow(rng.below(9))) }
+  for edit card in game.cards { card.reward = u32(rng.below(10.pow(rng.below(10)))) }
+  (size, top) = (1 + rng.below(model.deck_size), 1 + rng.below(4))
+  hands = model.all_hands(model.deck_size, size)
+  found = payouts.find(game, size, top)
+  var rows: List<List<Text>> = [["profit", "reward", "cost", "cards"]]
+  for payout in found.overpaid.kept + found.underpaid.kept {
+    (reward, cost, names) = (payout.reward, payout.cost, card_names(game, hands[payout.number]))
+    rows.push(["{reward - cost}", "{reward}", "{cost}", names])
+  }
+
+  listing = unicode.format_table(rows, [:right, :right, :right])
+  var printed = List<u8>()
+  worst_payouts(game, size, top, lines => printed.extend(lines))
+  expect printed.utf8_lossy().cut('\n').1 == if rows.size == 1 { "" } else { "\n{listing}" }
+}
