@@ -6,7 +6,7 @@ import ./theory/cheapest { price }
 import ./theory/counting { site_count }
 import ./theory/dictionary { is_hand, number_of }
 import ./theory/pieces { connects, piece }
-import ./trails { Place, Trails }
+import ./trails { Place, Trails, piece_of }
 
 part proofs/limit
 
@@ -97,12 +97,6 @@ fn zones(game: Game) -> List<List<Size>> {
   }
 
   by_piece
-}
-
-// Returns the piece of the map that holds all of the sites, or none if they can't be connected.
-fn piece_of(pieces: [Place], sites: [Place]) -> Place? {
-  piece = pieces[sites[0]]
-  if sites.all(site => pieces[site] == piece) { piece } else { none }
 }
 
 // Returns the first hand from these cards that has too many sites.

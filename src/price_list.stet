@@ -1,9 +1,12 @@
 // The cost of every possible hand, for reports that add them up and so needn't keep them. It picks
 // its table as `hands` does.
-import ./game { Game }
+import ./board { Board }
+import ./game { Card, Game }
 import ./hands { Hand }
 import ./pricer { Pricer }
 import ./prices { Prices }
+import ./roster { Roster }
+import ./solver
 
 pub type PriceList { pub readonly game: read Game, pub readonly size: Size, source: Source }
 
@@ -48,4 +51,32 @@ fn Batches.cost(edit self, number: Size) -> Int? {
   }
 
   @costs[number - @first].map(narrow => Int(narrow))
+}
+
+// Returns each card's cost alone. It uses the hands' table, since a new one can take minutes to set
+// up.
+pub fn PriceList.card_costs(edit self) -> List<Int?> {
+  match edit @source {
+    :pruned(batches) => pruned_card_costs(batches.prices.board)
+    :plain(pricer) => plain_card_costs(edit pricer, @game.cards)
+  }
+}
+
+fn pruned_card_costs(board: Board) -> List<Int?> {
+  var possible = List<Size>(), rosters = List<Roster>()
+  for card in 0..board.deck.size {
+    if not board.is_possible([card]) { continue }
+    possible.push(card)
+    rosters.push(board.roster([card]))
+  }
+
+  var costs = List<Int?>.filled(board.deck.size, none)
+  for i, cost in solver.costs(board.map, rosters) { costs[possible[i]] = Int(cost) }
+  costs
+}
+
+fn plain_card_costs(edit pricer: Pricer, deck: [Card]) -> List<Int?> {
+  var costs = List<Int?>()
+  for card in 0..deck.size { costs.push(pricer.hand_cost(deck, [card])) }
+  costs
 }

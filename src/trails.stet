@@ -49,6 +49,12 @@ pub fn Trails.pieces(self) -> List<Place> {
   names
 }
 
+// Returns the piece of the map that holds all of the sites, or none if they can't be connected.
+pub fn piece_of(pieces: [Place], sites: [Place]) -> Place? {
+  piece = pieces[sites[0]]
+  if sites.all(site => pieces[site] == piece) { piece } else { none }
+}
+
 pub fn Trails.without(self, blocked: [Size]) -> Trails {
   // Just the blocked segments are gone.
   claim every segment in result.segments { @segments.has(segment) and not blocked.has(segment.id) }
