@@ -22,6 +22,7 @@ type Command =
   | hands(file: cli.File, Dealing)         // price every possible hand
   | bargains(file: cli.File, Ranking)      // list the hands whose cards share the most
   | losses(file: cli.File, Ranking)        // list the segments whose loss hurts most
+  | rewards(file: cli.File, Dealing)       // work out each card's fair reward
   | payouts(file: cli.File, Ranking)       // list the hands that the rewards overpay and underpay
 
 data Dealing {
@@ -59,6 +60,10 @@ fn run(options: Options, add: fn([u8]) fails io.Error) {
     :losses(file, ranking) => {
       game = load(file, options.block)
       add(reports.worst_losses(game, hand_size(game, ranking.size), ranking.top))
+    }
+    :rewards(file, dealing) => {
+      game = load(file, options.block)
+      add(reports.fair_rewards(game, hand_size(game, dealing.size)))
     }
     :payouts(file, ranking) => {
       game = load(file, options.block)

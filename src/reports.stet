@@ -10,6 +10,7 @@ import ./network { Network }
 import ./payouts { Payout }
 import ./pricer { Pricer, is_answer }
 import ./prices { Prices }
+import ./rewards
 import ./subsets { TooManySites }
 
 const impossible = "impossible"
@@ -181,6 +182,24 @@ pub fn worst_losses(game: Game, size: Size, top: Int) -> Text {
   }
 
   unicode.format_table(rows, [:right, :right, :right, :right])
+}
+
+pub fn fair_rewards(game: Game, size: Size) -> Text {
+  limit.check_hands(game, size)
+  limit.check_hands(game, 1)  // Each card is priced alone too.
+  var rows: List<List<Text>> = [["cost", "hands", "fair", "reward", "profit", "card"]]
+  for card, found in rewards.appraise(game, size) {
+    rows.push([
+      found.cost.map(cost => "{cost}") else impossible,
+      "{found.hands}",
+      found.fair?.with_one_decimal() else "-",
+      game.cards[card].reward.map(reward => "{reward}") else "-",
+      found.profit?.with_one_decimal() else "-",
+      game.cards[card].name,
+    ])
+  }
+
+  unicode.format_table(rows, [:right, :right, :right, :right, :right])
 }
 
 pub fn worst_payouts<E>(game: Game, size: Size, top: Int, add: fn([u8]) fails E) {
