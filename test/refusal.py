@@ -16,10 +16,11 @@ def expect_refusal(name, places, deck, size, hand):
             print(f"segment S{p}: Hub, P{p}, 1", file=game)
         for i, sites in enumerate(deck):
             print(f"card C{i}:", ", ".join(f"P{p}" for p in sites), file=game)
+            print(f"reward C{i}: 1", file=game)
 
     names = ", ".join(f"C{card}" for card in hand)
     message = f"trailcards: a hand has 25 sites, and at most 24 can be priced: {names}\n"
-    for command in "hands", "bargains", "losses":
+    for command in "hands", "bargains", "losses", "rewards", "payouts":
         words = [os.environ["PROGRAM"], command, "game", "--size", str(size)]
         start = time.perf_counter()
         run = subprocess.run(words, capture_output=True, text=True, timeout=LIMIT)
