@@ -1,5 +1,5 @@
 // Hands of cards. A hand is a list of positions in the deck.
-import ./game { Card, sites_in }
+import ./game { Card, Game, sites_in }
 import ./lineup { are_different }
 import ./theory/cheapest { price }
 import ./theory/counting { site_count }
@@ -24,6 +24,11 @@ pub spec fn sites_on(deck: [Card], hand: [Size]) -> [Place] {
 
   card = hand.last() else return []
   sites_on(deck, hand[..hand.size - 1]) + if card < deck.size { deck[card].sites } else { [] }
+}
+
+// What the hand truly costs, or none if it's impossible.
+pub spec fn hand_price(game: Game, hand: [Size]) -> Int? {
+  price(game.trails, sites_on(game.cards, hand))
 }
 
 // Adding cards never makes a hand cheaper, and never makes an impossible one possible.

@@ -1,22 +1,37 @@
 // The cost of every possible hand, for reports that add them up and so needn't keep them. It picks
 // its table as `hands` does.
 import ./board { Board }
+import ./deal
 import ./game { Card, Game }
-import ./hands { Hand }
+import ./hands { Hand, hand_price, sites_on }
+import ./limit { has_too_large }
 import ./pricer { Pricer }
 import ./prices { Prices }
 import ./roster { Roster }
 import ./solver
+import ./theory/cheapest { price }
+import ./theory/dictionary { all_hands, is_hand, number_of, ways }
+import ./trails { Trails }
 
 pub type PriceList { pub readonly game: read Game, pub readonly size: Size, source: Source }
+  claim 1 <= @size <= @game.cards.size
+  claim match @source {
+    :pruned(batches) => batches.prices.board.map.trails == @game.trails
+      and batches.prices.board.deck == @game.cards
+      and batches.prices.deal.size == @size
+    :plain(pricer) => pricer.trails() == @game.trails
+  }
+  claim every method { @game == old @game and @size == old @size }
 
 type Source = pruned(Batches) | plain(Pricer)
 
 // `costs` are those of the hands from number `first` on, which the cores priced together.
 type Batches { prices: Prices, page_size: Size, first: Size = 0, costs: List<u16?> = [] }
+  claim every i, cost in @costs { cost.map(narrow => Int(narrow)) == @prices.price(@first + i) }
 
 pub fn PriceList.new(game: Game, size: Size, page_size: Size = 512) -> PriceList {
   require 1 <= size <= game.cards.size
+  claim result.game == game and result.size == size
 
   source: Source = match Prices.new(game, size) {
     some(prices) => :pruned(Batches { prices, page_size })
@@ -29,15 +44,27 @@ pub fn PriceList.new(game: Game, size: Size, page_size: Size = 512) -> PriceList
 // Calls `visit` with each hand's number, its cards and its cost, in the order of `hands`. An
 // impossible hand's cost is none.
 pub inline fn PriceList.each_hand(edit self, visit: fn(Size, [Size], Int?)) {
-  var hand: Hand = List.filled_by(@size, card => card), number: Size = 0
-  loop {
+  var hand: Hand = List.filled_by(@size, card => card), number: Size = 0, has_more = true
+  proof dictionary.run_comes_first(@game.cards.size, 0, hand)
+  while has_more {
+    invariant @game == old @game and @size == old @size
+    invariant is_hand(0, @game.cards.size, @size, hand)
+    invariant number
+      == if has_more { number_of(@game.cards.size, hand) } else { ways(@game.cards.size, @size) }
+
+    proof dictionary.none_is_missing(@game.cards.size, @size, hand)
     visit(number, hand, @cost(number, hand))
-    if not hands.advance(edit hand, @game.cards.size) { return }
+    has_more = hands.advance(edit hand, @game.cards.size)
     number += 1
   }
 }
 
 fn PriceList.cost(edit self, number: Size, hand: [Size]) -> Int? {
+  proved require is_hand(0, @game.cards.size, @size, hand)
+  proved require number == number_of(@game.cards.size, hand)
+  claim if succeeds { result == hand_price(@game, hand) } else { limit.is_too_large(@game, hand) }
+
+  proof if @source is :pruned(batches) { deal.finds_it_by_number(batches.prices.deal, hand) }
   match edit @source {
     :pruned(batches) => batches.cost(number)
     :plain(pricer) => pricer.hand_cost(@game.cards, hand)
@@ -45,6 +72,8 @@ fn PriceList.cost(edit self, number: Size, hand: [Size]) -> Int? {
 }
 
 fn Batches.cost(edit self, number: Size) -> Int? {
+  claim result == @prices.price(number) and @prices == old @prices
+
   if not (@first <= number < @first + @costs.size) {
     @costs = @prices.next_costs(number, @page_size)
     @first = number
@@ -56,27 +85,62 @@ fn Batches.cost(edit self, number: Size) -> Int? {
 // Returns each card's cost alone. It uses the hands' table, since a new one can take minutes to set
 // up.
 pub fn PriceList.card_costs(edit self) -> List<Int?> {
+  claim if succeeds {
+    are_card_costs(@game.trails, @game.cards, result)
+  } else {
+    has_too_large(@game, 1)
+  }
+
   match edit @source {
     :pruned(batches) => pruned_card_costs(batches.prices.board)
-    :plain(pricer) => plain_card_costs(edit pricer, @game.cards)
+    :plain(pricer) => plain_card_costs(edit pricer, @game)
   }
 }
 
+pub spec fn are_card_costs(trails: Trails, deck: [Card], costs: [Int?]) -> Bool {
+  costs.size == deck.size
+    and every card, cost in costs { cost == price(trails, sites_on(deck, [card])) }
+}
+
 fn pruned_card_costs(board: Board) -> List<Int?> {
+  claim are_card_costs(board.map.trails, board.deck, result)
+
   var possible = List<Size>(), rosters = List<Roster>()
   for card in 0..board.deck.size {
+    invariant possible.size == rosters.size
+      and every i, one in possible { one < card and board.has_roster(rosters[i], [one]) }
+    invariant every earlier in 0..card { possible.has(earlier) or board.price([earlier]) is none }
+
     if not board.is_possible([card]) { continue }
     possible.push(card)
     rosters.push(board.roster([card]))
   }
 
   var costs = List<Int?>.filled(board.deck.size, none)
-  for i, cost in solver.costs(board.map, rosters) { costs[possible[i]] = Int(cost) }
+  for i, cost in solver.costs(board.map, rosters) {
+    invariant costs.size == board.deck.size
+      and every card, known in costs { possible[i..].has(card) or known == board.price([card]) }
+
+    costs[possible[i]] = Int(cost)
+  }
+
   costs
 }
 
-fn plain_card_costs(edit pricer: Pricer, deck: [Card]) -> List<Int?> {
+fn plain_card_costs(edit pricer: Pricer, game: Game) -> List<Int?> {
+  proved require pricer.trails() == game.trails
+  claim pricer.trails() == game.trails
+  claim if succeeds {
+    are_card_costs(game.trails, game.cards, result)
+  } else {
+    has_too_large(game, 1)
+  }
+
   var costs = List<Int?>()
-  for card in 0..deck.size { costs.push(pricer.hand_cost(deck, [card])) }
+  for card in 0..game.cards.size {
+    prove is_hand(0, game.cards.size, 1, [card])
+    costs.push(pricer.hand_cost(game.cards, [card]))
+  }
+
   costs
 }

@@ -105,6 +105,9 @@ pub inline fn Prices.each_page<T, E>(
 
 // Has the cores price a batch of pages, which begins with the hand that has this number.
 pub fn Prices.next_costs(self, first: Size, page_size: Size) -> List<u16?> {
+  require first < @deal.count, page_size > 0
+  claim every i, cost in result { cost.map(narrow => Int(narrow)) == @price(first + i) }
+
   end = min(first + pages_at_once * page_size, @deal.count)
   pages = parallel.filled_by((end - first).ceil_div(page_size), page => {
     start = first + page * page_size
@@ -112,6 +115,12 @@ pub fn Prices.next_costs(self, first: Size, page_size: Size) -> List<u16?> {
   })
 
   var costs = List<u16?>()
-  for page in pages { costs.extend(page) }
+  for at, page in pages {
+    invariant costs.size == min(at * page_size, end - first)
+    invariant every i, cost in costs { cost.map(narrow => Int(narrow)) == @price(first + i) }
+
+    costs.extend(page)
+  }
+
   costs
 }
