@@ -1,11 +1,20 @@
 // Finds the hands that the deck's rewards overpay and underpay most.
 import ./game { Card, Game }
+import ./hands { hand_price }
+import ./limit { has_too_large }
 import ./price_list { PriceList }
+import ./theory/dictionary { all_hands }
+import ./theory/profit { has_rewards, rewards_on, true_profit }
 
 // `payouts` needs a reward for every card, and this is the first that has none.
 pub data NoReward { card_name: Text }
 
 pub fn check_rewards(deck: [Card]) {
+  claim fails == deck.any(card => card.reward is none)
+  claim if fails NoReward(missing) {
+    deck.first_where(card => card.reward is none)?.name == missing.card_name
+  }
+
   for card in deck {
     if card.reward is none { fail NoReward { card_name: card.name } }
   }
@@ -13,6 +22,12 @@ pub fn check_rewards(deck: [Card]) {
 
 // Adds up a hand's rewards, or returns none if one of its cards has no reward.
 pub fn reward_of(deck: [Card], hand: [Size]) -> Int? {
+  claim if result is some(total) {
+    has_rewards(deck, hand) and total == rewards_on(deck, hand)
+  } else {
+    not has_rewards(deck, hand)
+  }
+
   var total = 0
   for card in hand { total += try deck[card].reward }
   total
@@ -53,32 +68,51 @@ fn Shortlist.trim(edit self) {
   }
 }
 
-pub data Payouts { overpaid: Shortlist, even: Int, underpaid: Shortlist, impossible: Int }
+pub data Payouts { overpaid: Shortlist, even: Int = 0, underpaid: Shortlist, impossible: Int = 0 }
+
+spec fn Payouts.counts(self, game: Game, hands: [List<Size>]) -> Bool {
+  @overpaid.count == hands.count(hand => true_profit(game, hand) is some(profit) and profit > 0)
+    and @even == hands.count(hand => true_profit(game, hand) == 0)
+    and @underpaid.count
+      == hands.count(hand => true_profit(game, hand) is some(profit) and profit < 0)
+    and @impossible == hands.count(hand => hand_price(game, hand) is none)
+}
 
 // Every card has to have a reward.
 pub fn find(game: Game, size: Size, top: Int) -> Payouts {
   require top > 0
+  claim if succeeds {
+    result.counts(game, all_hands(0, game.cards.size, size))
+  } else {
+    has_too_large(game, size)
+  }
 
   var list = PriceList.new(game, size)
-  var overpaid = Shortlist { top }, even = 0, underpaid = Shortlist { top }, impossible = 0
-  list.each_hand((number, hand, price) => {
-    cost = price else {
-      impossible += 1
-      return
-    }
+  var found = Payouts { overpaid: Shortlist { top }, underpaid: Shortlist { top } }
+  list.each_hand((number, hand, cost) => {
+    invariant found.counts(game, all_hands(0, game.cards.size, size)[..number])
 
-    reward = reward_of(game.cards, hand) else panic("every card has a reward")
-    payout = Payout { number, reward, cost }
-    if reward > cost {
-      overpaid.add(payout)
-    } else if reward < cost {
-      underpaid.add(payout)
-    } else {
-      even += 1
-    }
+    found.add(game.cards, number, hand, cost)
   })
 
-  overpaid.trim()
-  underpaid.trim()
-  Payouts { overpaid, even, underpaid, impossible }
+  found.overpaid.trim()
+  found.underpaid.trim()
+  found
+}
+
+fn Payouts.add(edit self, deck: [Card], number: Size, hand: [Size], price: Int?) {
+  cost = price else {
+    @impossible += 1
+    return
+  }
+
+  reward = reward_of(deck, hand) else panic("every card has a reward")
+  payout = Payout { number, reward, cost }
+  if reward > cost {
+    @overpaid.add(payout)
+  } else if reward < cost {
+    @underpaid.add(payout)
+  } else {
+    @even += 1
+  }
 }

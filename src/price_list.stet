@@ -43,7 +43,7 @@ pub fn PriceList.new(game: Game, size: Size, page_size: Size = 512) -> PriceList
 
 // Calls `visit` with each hand's number, its cards and its cost, in the order of `hands`. An
 // impossible hand's cost is none.
-pub inline fn PriceList.each_hand(edit self, visit: fn(Size, [Size], Int?)) {
+pub inline fn PriceList.each_hand(edit self, visit: fn(Int, [Size], Int?)) {
   var hand: Hand = List.filled_by(@size, card => card), number: Size = 0, has_more = true
   proof dictionary.run_comes_first(@game.cards.size, 0, hand)
   while has_more {

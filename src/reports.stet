@@ -7,7 +7,7 @@ import ./hands { sites_on }
 import ./limit { TooLarge, has_too_large }
 import ./losses
 import ./network { Network }
-import ./payouts { Payout }
+import ./payouts { NoReward, Payout }
 import ./pricer { Pricer, is_answer }
 import ./prices { Prices }
 import ./rewards
@@ -203,6 +203,11 @@ pub fn fair_rewards(game: Game, size: Size) -> Text {
 }
 
 pub fn worst_payouts<E>(game: Game, size: Size, top: Int, add: fn([u8]) fails E) {
+  claim (fails NoReward) == game.cards.any(card => card.reward is none)
+  claim if not (fails NoReward) { (fails TooLarge) == has_too_large(game, size) }
+  claim if fails TooLarge(refusal) { refusal.is_true(game) and payouts.find never called }
+  claim never fails TooManySites
+
   payouts.check_rewards(game.cards)
   limit.check_hands(game, size)
   found = payouts.find(game, size, top)
