@@ -13,15 +13,28 @@ import ./theory/cheapest { price }
 import ./theory/dictionary { all_hands, is_hand, number_of, ways }
 import ./trails { Trails }
 
-pub type PriceList { pub readonly game: read Game, pub readonly size: Size, source: Source }
-  claim 1 <= @size <= @game.cards.size
+// It's at one hand at a time, in the order of `hands`, until it's done.
+pub type PriceList {
+  pub readonly game: read Game,
+  pub readonly size: Size,
+  pub readonly number: Size = 0,
+  pub readonly hand: Hand,
+  pub readonly is_done: Bool = false,
+  source: Source,
+}
+  claim @size > 0 and is_hand(0, @game.cards.size, @size, @hand)
+  claim if @is_done {
+    @number == ways(@game.cards.size, @size)
+  } else {
+    @number == number_of(@game.cards.size, @hand)
+      and all_hands(0, @game.cards.size, @size).get(@number) == @hand
+  }
   claim match @source {
     :pruned(batches) => batches.prices.board.map.trails == @game.trails
       and batches.prices.board.deck == @game.cards
       and batches.prices.deal.size == @size
     :plain(pricer) => pricer.trails() == @game.trails
   }
-  claim every method { @game == old @game and @size == old @size }
 
 type Source = pruned(Batches) | plain(Pricer)
 
@@ -31,44 +44,39 @@ type Batches { prices: Prices, page_size: Size, first: Size = 0, costs: List<u16
 
 pub fn PriceList.new(game: Game, size: Size, page_size: Size = 512) -> PriceList {
   require 1 <= size <= game.cards.size
-  claim result.game == game and result.size == size
+  claim result.game == game and result.size == size and result.number == 0
 
   source: Source = match Prices.new(game, size) {
     some(prices) => :pruned(Batches { prices, page_size })
     none => :plain(Pricer.new(game.trails))
   }
 
-  PriceList { game, size, source }
+  hand: Hand = List.filled_by(size, card => card)
+  proof dictionary.run_comes_first(game.cards.size, 0, hand)
+  proof dictionary.none_is_missing(game.cards.size, size, hand)
+  PriceList { game, size, hand, source }
 }
 
-// Calls `visit` with each hand's number, its cards and its cost, in the order of `hands`. An
-// impossible hand's cost is none.
-pub inline fn PriceList.each_hand(edit self, visit: fn(Int, [Size], Int?)) {
-  var hand: Hand = List.filled_by(@size, card => card), number: Size = 0, has_more = true
-  proof dictionary.run_comes_first(@game.cards.size, 0, hand)
-  while has_more {
-    invariant @game == old @game and @size == old @size
-    invariant is_hand(0, @game.cards.size, @size, hand)
-    invariant number
-      == if has_more { number_of(@game.cards.size, hand) } else { ways(@game.cards.size, @size) }
+// Returns the cost of the hand that it's at, or none if that's impossible.
+pub fn PriceList.cost(edit self) -> Int? {
+  proved require not @is_done
+  claim self == PriceList { ..old self, source: @source }
+  claim if succeeds { result == hand_price(@game, @hand) } else { has_too_large(@game, @size) }
 
-    proof dictionary.none_is_missing(@game.cards.size, @size, hand)
-    visit(number, hand, @cost(number, hand))
-    has_more = hands.advance(edit hand, @game.cards.size)
-    number += 1
-  }
-}
-
-fn PriceList.cost(edit self, number: Size, hand: [Size]) -> Int? {
-  proved require is_hand(0, @game.cards.size, @size, hand)
-  proved require number == number_of(@game.cards.size, hand)
-  claim if succeeds { result == hand_price(@game, hand) } else { limit.is_too_large(@game, hand) }
-
-  proof if @source is :pruned(batches) { deal.finds_it_by_number(batches.prices.deal, hand) }
+  proof if @source is :pruned(batches) { deal.finds_it_by_number(batches.prices.deal, @hand) }
   match edit @source {
-    :pruned(batches) => batches.cost(number)
-    :plain(pricer) => pricer.hand_cost(@game.cards, hand)
+    :pruned(batches) => batches.cost(@number)
+    :plain(pricer) => pricer.hand_cost(@game.cards, @hand)
   }
+}
+
+pub fn PriceList.advance(edit self) {
+  proved require not @is_done
+  claim @game == old @game and @size == old @size and @number == old @number + 1
+
+  @is_done = not hands.advance(edit @hand, @game.cards.size)
+  @number += 1
+  proof dictionary.none_is_missing(@game.cards.size, @size, @hand)
 }
 
 fn Batches.cost(edit self, number: Size) -> Int? {

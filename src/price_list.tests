@@ -3,10 +3,12 @@ import ./model
 
 fn listed(game: Game, size: Size, page_size: Size) -> List<(Hand, Int?)> {
   var list = PriceList.new(game, size, page_size), found = List<(Hand, Int?)>()
-  list.each_hand((number, hand, cost) => {
-    expect number == found.size
-    found.push((copy hand, cost))
-  })
+  while not list.is_done {
+    expect list.number == found.size
+    cost = list.cost()
+    found.push((copy list.hand, cost))
+    list.advance()
+  }
 
   found
 }

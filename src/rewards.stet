@@ -11,7 +11,7 @@ pub data Appraisal { cost: Int?, hands: Int, fair: Fraction?, profit: Fraction? 
 // Returns one for each card, in the deck's order.
 pub fn appraise(game: Game, size: Size) -> List<Appraisal> {
   var list = PriceList.new(game, size)
-  tallies = tally_hands(edit list)
+  tallies = tally_hands(game.cards, edit list)
   fair = fair_rewards(game, size, tallies)
 
   // A hand of one card has been priced already, which may have taken minutes.
@@ -43,14 +43,16 @@ fn Tally.average(self) -> Fraction? {
   Fraction { numerator: try @profit, denominator: @hands }
 }
 
-fn tally_hands(edit list: PriceList) -> List<Tally> {
-  deck = list.game.cards
+fn tally_hands(deck: [Card], edit list: PriceList) -> List<Tally> {
   var tallies = List.filled(deck.size, Tally {})
-  list.each_hand((_, hand, price) => {
-    cost = price else return
-    reward = reward_of(deck, hand)
-    for card in hand { tallies[card].add(cost, reward) }
-  })
+  while not list.is_done {
+    if list.cost() is some(cost) {
+      reward = reward_of(deck, list.hand)
+      for card in list.hand { tallies[card].add(cost, reward) }
+    }
+
+    list.advance()
+  }
 
   tallies
 }
