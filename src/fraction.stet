@@ -4,6 +4,14 @@ pub data Fraction { numerator: i128, denominator: i128 } where denominator > 0
 
 // Rounds to the nearest tenth, with halves away from zero.
 fn Fraction.tenths(self) -> i128 {
+  spec twice_the_error = 2 * (result * @denominator - 10 * @numerator)
+
+  claim if @numerator >= 0 {
+    -@denominator < twice_the_error <= @denominator
+  } else {
+    -@denominator <= twice_the_error < @denominator
+  }
+
   (10 * @numerator).div_round(@denominator, :half_up) else never
 }
 

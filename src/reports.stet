@@ -185,6 +185,10 @@ pub fn worst_losses(game: Game, size: Size, top: Int) -> Text {
 }
 
 pub fn fair_rewards(game: Game, size: Size) -> Text {
+  claim (fails TooLarge) == (has_too_large(game, size) or has_too_large(game, 1))
+  claim if fails TooLarge(refusal) { refusal.is_true(game) and rewards.appraise never called }
+  claim never fails TooManySites
+
   limit.check_hands(game, size)
   limit.check_hands(game, 1)  // Each card is priced alone too.
   var rows: List<List<Text>> = [["cost", "hands", "fair", "reward", "profit", "card"]]

@@ -2,20 +2,44 @@
 // card's hands are the possible ones that hold it.
 import ./fraction { Fraction }
 import ./game { Card, Game }
+import ./hands { hand_price }
+import ./limit { has_too_large }
 import ./payouts { reward_of }
-import ./price_list { PriceList }
+import ./price_list { PriceList, are_card_costs }
+import ./theory/dictionary { all_hands, is_hand }
+import ./theory/profit { cost_for, count_for, has_rewards, is_its_hand, profit_for, rewards_on }
 import ./trails { Place, piece_of }
+
+part proofs/rewards
 
 pub data Appraisal { cost: Int?, hands: Int, fair: Fraction?, profit: Fraction? }
 
+// It has the card's true price, the number of its hands and their true average profit.
+spec fn Appraisal.is_true(self, game: Game, card: Size, hands: [List<Size>]) -> Bool {
+  @cost == hand_price(game, [card])
+    and @hands == count_for(game, card, hands)
+    and if @hands > 0 and profit_for(game, card, hands) is some(total) {
+      @profit is some(average) and average.numerator == total and average.denominator == @hands
+    } else {
+      @profit is none
+    }
+}
+
 // Returns one for each card, in the deck's order.
 pub fn appraise(game: Game, size: Size) -> List<Appraisal> {
+  spec all = all_hands(0, game.cards.size, size)
+
+  claim if fails { has_too_large(game, size) or has_too_large(game, 1) }
+  claim if succeeds {
+    result.size == game.cards.size and every card, one in result { one.is_true(game, card, all) }
+  }
+
   var list = PriceList.new(game, size)
-  tallies = tally_hands(game.cards, edit list)
+  tallies = tally_hands(game, edit list)
   fair = fair_rewards(game, size, tallies)
 
   // A hand of one card has been priced already, which may have taken minutes.
-  alone = if size == 1 { tallies.map(tally => tally.only_cost()) } else { list.card_costs() }
+  alone = if size == 1 { only_costs(game, tallies) } else { list.card_costs() }
   List.filled_by(game.cards.size, card => {
     tally = tallies[card]
     Appraisal { cost: alone[card], hands: tally.hands, fair: fair[card], profit: tally.average() }
@@ -34,27 +58,66 @@ fn Tally.add(edit self, cost: Int, reward: Int?) {
   }
 }
 
-fn Tally.only_cost(self) -> Int? {
-  if @hands == 0 { none } else { Int(@cost) }
-}
-
 fn Tally.average(self) -> Fraction? {
   if @hands <= 0 { return none }
   Fraction { numerator: try @profit, denominator: @hands }
 }
 
-fn tally_hands(deck: [Card], edit list: PriceList) -> List<Tally> {
-  var tallies = List.filled(deck.size, Tally {})
+fn tally_hands(game: Game, edit list: PriceList) -> List<Tally> {
+  spec all = all_hands(0, game.cards.size, (old list).size)
+
+  proved require list.game == game, list.number == 0
+  claim list.game == game
+  claim if succeeds { add_up(result, game, all) } else { has_too_large(game, old list.size) }
+
+  var tallies = List.filled(game.cards.size, Tally {})
   while not list.is_done {
-    if list.cost() is some(cost) {
-      reward = reward_of(deck, list.hand)
-      for card in list.hand { tallies[card].add(cost, reward) }
+    invariant list.game == game
+      and list.size == old list.size
+      and add_up(tallies, game, all[..list.number])
+
+    spec earlier = tallies
+    reward = reward_of(game.cards, list.hand)
+    if list.cost() is some(cost) { add_hand(edit tallies, list.hand, cost, reward) }
+    prove every card, tally in tallies { tally.adds_up(game, card, all[..list.number + 1]) } by {
+      one_more_hand(game, card, all, list.number, earlier[card], tally, reward)
     }
 
     list.advance()
   }
 
   tallies
+}
+
+fn add_hand(edit tallies: [Tally], hand: [Size], cost: Int, reward: Int?) {
+  proved require is_hand(0, tallies.size, hand.size, hand)
+  claim every card, tally in tallies {
+    if hand.has(card) {
+      tally.follows((old tallies)[card], cost, reward)
+    } else {
+      tally == (old tallies)[card]
+    }
+  }
+
+  for card in hand { tallies[card].add(cost, reward) }
+}
+
+// The tallies are those of hands of one card.
+fn only_costs(game: Game, tallies: [Tally]) -> List<Int?> {
+  proved require add_up(tallies, game, all_hands(0, game.cards.size, 1))
+  claim are_card_costs(game.trails, game.cards, result)
+
+  prove every card, tally in tallies {
+    if hand_price(game, [card]) is some(cost) {
+      tally.hands == 1 and tally.cost == cost
+    } else {
+      tally.hands == 0
+    }
+  } by {
+    alone_is_its_hand(game, card, 0)
+  }
+
+  tallies.map(tally => if tally.hands == 0 { none } else { Int(tally.cost) })
 }
 
 // The cards that lie in one piece of the map. Any of them make a possible hand together, and none
