@@ -2,12 +2,16 @@
 // card's hands are the possible ones that hold it.
 import ./fraction { Fraction }
 import ./game { Card, Game }
-import ./hands { hand_price }
+import ./hands { hand_price, sites_on }
 import ./limit { has_too_large }
 import ./payouts { reward_of }
 import ./price_list { PriceList, are_card_costs }
 import ./theory/dictionary { all_hands, is_hand }
+import ./theory/cheapest
+import ./theory/fairness { breaks_even, is_formula, is_zone }
+import ./theory/pieces { connects, piece }
 import ./theory/profit { cost_for, count_for, has_rewards, is_its_hand, profit_for, rewards_on }
+import ./theory/shares
 import ./trails { Place, piece_of }
 
 part proofs/rewards
@@ -25,6 +29,17 @@ spec fn Appraisal.is_true(self, game: Game, card: Size, hands: [List<Size>]) -> 
     }
 }
 
+// Just the cards that have hands have a reward, and each of those breaks even.
+spec fn are_fair(rewards: [Fraction?], game: Game, hands: [List<Size>]) -> Bool {
+  rewards.size == game.cards.size and every card, reward in rewards {
+    if count_for(game, card, hands) > 0 {
+      breaks_even(game, card, rewards, hands)
+    } else {
+      reward is none
+    }
+  }
+}
+
 // Returns one for each card, in the deck's order.
 pub fn appraise(game: Game, size: Size) -> List<Appraisal> {
   spec all = all_hands(0, game.cards.size, size)
@@ -34,16 +49,21 @@ pub fn appraise(game: Game, size: Size) -> List<Appraisal> {
     result.size == game.cards.size and every card, one in result { one.is_true(game, card, all) }
   }
 
+  claim if succeeds { are_fair(result.map(one => one.fair), game, all) }
+
   var list = PriceList.new(game, size)
   tallies = tally_hands(game, edit list)
   fair = fair_rewards(game, size, tallies)
 
   // A hand of one card has been priced already, which may have taken minutes.
   alone = if size == 1 { only_costs(game, tallies) } else { list.card_costs() }
-  List.filled_by(game.cards.size, card => {
+  appraisals = List.filled_by(game.cards.size, card => {
     tally = tallies[card]
     Appraisal { cost: alone[card], hands: tally.hands, fair: fair[card], profit: tally.average() }
   })
+
+  prove appraisals.map(one => one.fair) == fair
+  appraisals
 }
 
 // One card's hands, added up. `profit` is none if a card in one of them has no reward.
@@ -125,21 +145,54 @@ fn only_costs(game: Game, tallies: [Tally]) -> List<Int?> {
 data Zone { cards: Int = 0, cost: i128 = 0 }
 
 fn fair_rewards(game: Game, size: Size, tallies: [Tally]) -> List<Fraction?> {
+  spec all = all_hands(0, game.cards.size, size)
+
+  proved require size > 0, add_up(tallies, game, all)
+  claim are_fair(result, game, all)
+
+  homes = homes_of(game)
+  zones = zones_of(homes, tallies, game.trails.place_count)
+  fair =
+    List.filled_by(homes.size, card => fair_reward(size, tallies[card], zones[try homes[card]]))
+  prove every card, reward in fair {
+    if count_for(game, card, all) > 0 { breaks_even(game, card, fair, all) } else { reward is none }
+  } by {
+    is_fair(game, size, homes, tallies, zones, fair, card)
+  }
+
+  fair
+}
+
+// Returns the piece of the map that each card lies in, or none for a card that's impossible.
+fn homes_of(game: Game) -> List<Place?> {
+  claim are_homes(game, result)
+
   pieces = game.trails.pieces()
-  homes = game.cards.map(card => piece_of(pieces, card.sites))
-  var zones = List.filled(pieces.size, Zone {})
+  game.cards.map(card => piece_of(pieces, card.sites))
+}
+
+fn zones_of(homes: [Place?], tallies: [Tally], place_count: Size) -> List<Zone> {
+  proved require homes.size == tallies.size
+  claim are_zones(result, homes, tallies, homes.size)
+
+  var zones = List.filled(place_count, Zone {})
   for card, home in homes {
+    invariant are_zones(zones, homes, tallies, card)
+
     edit zone = zones[home else continue]
     zone.cards += 1
     zone.cost += tallies[card].cost
   }
 
-  List.filled_by(homes.size, card => fair_reward(size, tallies[card], zones[try homes[card]]))
+  zones
 }
 
 // Breaking even gives one equation for each card of the zone. Every two of its cards share equally
 // many hands, so those solve to this formula, with no search.
 fn fair_reward(size: Size, tally: Tally, zone: Zone) -> Fraction? {
+  proved require tally.hands >= 0
+  claim is_formula(result, size, tally.hands, tally.cost, zone.cards, zone.cost)
+
   if tally.hands == 0 { return none }
   if zone.cards == size { return Fraction { numerator: tally.cost, denominator: size } }
 

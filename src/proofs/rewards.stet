@@ -1,4 +1,4 @@
-// Why the tallies hold each card's hands.
+// Why the tallies hold each card's hands, and the zones are those that the formula needs.
 part of rewards
 
 spec fn Tally.adds_up(self, game: Game, card: Size, hands: [List<Size>]) -> Bool {
@@ -64,4 +64,109 @@ proof fn alone_is_its_hand(game: Game, card: Size, first: Size) {
     alone_is_its_hand(game, card, first + 1)
     prove hands == [[first]] + all_hands(first + 1, game.cards.size, 1)
   }
+}
+
+spec fn are_homes(game: Game, homes: [Place?]) -> Bool {
+  homes.size == game.cards.size and every card, home in homes {
+    sites = game.cards[card].sites
+    not sites.is_empty()
+      and home
+        == if connects(game.trails.segments, sites) {
+          piece(game.trails.segments, sites[0])
+        } else {
+          none
+        }
+  }
+}
+
+// What the hands of each card before `end` cost, or 0 if it isn't in this zone.
+spec fn costs_in(homes: [Place?], tallies: [Tally], name: Int, end: Int) -> [Int] {
+  claim if 0 <= end <= homes.size == tallies.size {
+    result.size == end and every card, cost in result {
+      cost == if homes[card] == name { tallies[card].cost } else { 0 }
+    }
+  }
+
+  if not (0 < end <= homes.size == tallies.size) { return [] }
+  costs_in(homes, tallies, name, end - 1)
+    + [if homes[end - 1] == name { tallies[end - 1].cost } else { 0 }]
+}
+
+// They add up the cards before `end`.
+spec fn are_zones(zones: [Zone], homes: [Place?], tallies: [Tally], end: Int) -> Bool {
+  0 <= end <= homes.size
+    and (every home in homes[..end] { home is not some(name) or name < zones.size })
+    and every name, zone in zones {
+      zone.cards == homes[..end].count(home => home == name)
+        and zone.cost == costs_in(homes, tallies, name, end).sum()
+    }
+}
+
+proof fn is_fair(
+  game: Game,
+  size: Size,
+  homes: [Place?],
+  tallies: [Tally],
+  zones: [Zone],
+  fair: [Fraction?],
+  card: Size,
+) {
+  spec all = all_hands(0, game.cards.size, size)
+
+  require size > 0, card < fair.size == game.cards.size, add_up(tallies, game, all)
+  require are_homes(game, homes), are_zones(zones, homes, tallies, homes.size)
+  require every other, reward in fair {
+    if homes[other] is some(name) {
+      (tally, zone) = (tallies[other], zones[name])
+      is_formula(reward, size, tally.hands, tally.cost, zone.cards, zone.cost)
+    } else {
+      reward is none
+    }
+  }
+
+  claim if count_for(game, card, all) > 0 {
+    breaks_even(game, card, fair, all)
+  } else {
+    fair[card] is none
+  }
+
+  if homes[card] is some(name) {
+    inside = homes.map(home => home == name)
+    prove every hand in all {
+      every one in hand {
+        if inside.get(one) == true {
+          (hand_price(game, hand) is not none) == shares.lies_inside(inside, hand)
+        }
+      }
+    } by {
+      needs_one_home(game, homes, hand)
+    }
+
+    prove inside.count(is_inside => is_inside) == zones[name].cards
+    if count_for(game, card, all) > 0 {
+      fairness.formula_breaks_even(
+        game,
+        size,
+        inside,
+        costs_in(homes, tallies, name, homes.size),
+        fair,
+        card,
+      )
+    }
+  } else {
+    prove every hand in all { not is_its_hand(game, card, hand) } by {
+      needs_one_home(game, homes, hand)
+    }
+  }
+}
+
+proof fn needs_one_home(game: Game, homes: [Place?], hand: [Size]) {
+  require are_homes(game, homes), every card in hand { card < homes.size }
+
+  claim (hand_price(game, hand) is not none) == every one in hand {
+    every other in hand { homes[one] is not none and homes[one] == homes[other] }
+  }
+
+  cheapest.price_is_paid(game.trails, sites_on(game.cards, hand))
+  prove every card in game.cards { card.sites.has(card.sites[0]) }
 }

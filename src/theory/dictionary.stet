@@ -146,6 +146,17 @@ proof fn too_few_cards(cards: Int, size: Int) {
   }
 }
 
+pub proof fn all_cards_one_way(cards: Int) {
+  require cards >= 0
+
+  claim ways(cards, cards) == 1 and (cards == 0 or ways(cards - 1, cards) == 0)
+
+  if cards > 0 {
+    all_cards_one_way(cards - 1)
+    too_few_cards(cards - 1, cards)
+  }
+}
+
 // A run of neighboring cards is the first hand that opens with its lowest.
 pub proof fn run_comes_first(end: Int, first: Int, run: [Size]) {
   require first + run.size <= end, every i, card in run { card == first + i }
