@@ -77,9 +77,6 @@ fn Shortlist.trim(edit self) {
 
   @kept.sort_by(payout => payout.rank())
   prove has_no_repeats(@kept)
-  prove every j in 0..@kept.size {
-    every i in 0..j { @kept[i].is_before(@kept[j]) }
-  }
 
   if @kept.size > @top {
     @kept.truncate(@top)

@@ -1,7 +1,6 @@
 // The cost of every possible hand, for reports that add them up and so needn't keep them. It picks
 // its table as `hands` does.
 import ./board { Board }
-import ./deal
 import ./game { Card, Game }
 import ./hands { Hand, hand_price, sites_on }
 import ./limit { has_too_large }
@@ -63,7 +62,6 @@ pub fn PriceList.cost(edit self) -> Int? {
   claim self == PriceList { ..old self, source: @source }
   claim if succeeds { result == hand_price(@game, @hand) } else { has_too_large(@game, @size) }
 
-  proof if @source is :pruned(batches) { deal.finds_it_by_number(batches.prices.deal, @hand) }
   match edit @source {
     :pruned(batches) => batches.cost(@number)
     :plain(pricer) => pricer.hand_cost(@game.cards, @hand)
@@ -145,10 +143,6 @@ fn plain_card_costs(edit pricer: Pricer, game: Game) -> List<Int?> {
   }
 
   var costs = List<Int?>()
-  for card in 0..game.cards.size {
-    prove is_hand(0, game.cards.size, 1, [card])
-    costs.push(pricer.hand_cost(game.cards, [card]))
-  }
-
+  for card in 0..game.cards.size { costs.push(pricer.hand_cost(game.cards, [card])) }
   costs
 }

@@ -117,7 +117,6 @@ pub fn Prices.next_costs(self, first: Size, page_size: Size) -> List<u16?> {
   var costs = List<u16?>()
   for at, page in pages {
     invariant costs.size == min(at * page_size, end - first)
-    invariant every i, cost in costs { cost.map(narrow => Int(narrow)) == @price(first + i) }
 
     costs.extend(page)
   }

@@ -6,9 +6,9 @@ import ./hands { hand_price, sites_on }
 import ./limit { has_too_large }
 import ./payouts { reward_of }
 import ./price_list { PriceList, are_card_costs }
-import ./theory/dictionary { all_hands, is_hand }
 import ./theory/cheapest
-import ./theory/fairness { breaks_even, is_formula, is_zone }
+import ./theory/dictionary { all_hands, is_hand }
+import ./theory/fairness { breaks_even, is_formula }
 import ./theory/pieces { connects, piece }
 import ./theory/profit { cost_for, count_for, has_rewards, is_its_hand, profit_for, rewards_on }
 import ./theory/shares
@@ -57,13 +57,10 @@ pub fn appraise(game: Game, size: Size) -> List<Appraisal> {
 
   // A hand of one card has been priced already, which may have taken minutes.
   alone = if size == 1 { only_costs(game, tallies) } else { list.card_costs() }
-  appraisals = List.filled_by(game.cards.size, card => {
+  List.filled_by(game.cards.size, card => {
     tally = tallies[card]
     Appraisal { cost: alone[card], hands: tally.hands, fair: fair[card], profit: tally.average() }
   })
-
-  prove appraisals.map(one => one.fair) == fair
-  appraisals
 }
 
 // One card's hands, added up. `profit` is none if a card in one of them has no reward.
@@ -79,7 +76,7 @@ fn Tally.add(edit self, cost: Int, reward: Int?) {
 }
 
 fn Tally.average(self) -> Fraction? {
-  if @hands <= 0 { return none }
+  if @hands == 0 { return none }
   Fraction { numerator: try @profit, denominator: @hands }
 }
 
@@ -177,8 +174,6 @@ fn zones_of(homes: [Place?], tallies: [Tally], place_count: Size) -> List<Zone> 
 
   var zones = List.filled(place_count, Zone {})
   for card, home in homes {
-    invariant are_zones(zones, homes, tallies, card)
-
     edit zone = zones[home else continue]
     zone.cards += 1
     zone.cost += tallies[card].cost

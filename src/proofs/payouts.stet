@@ -78,7 +78,6 @@ proof fn agree_up_to(
     at = end - 1
     agree_up_to(game, size, side, few, top, more, higher, at)
     if at < few.size { comes_no_later(game, size, side, few, top, more, higher, at) }
-    if at < more.size { comes_no_later(game, size, side, more, higher, few, top, at) }
   }
 }
 

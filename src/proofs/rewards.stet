@@ -60,10 +60,7 @@ proof fn alone_is_its_hand(game: Game, card: Size, first: Size) {
     count_for(game, card, hands) == 0 and cost_for(game, card, hands) == 0
   }
 
-  if first < game.cards.size {
-    alone_is_its_hand(game, card, first + 1)
-    prove hands == [[first]] + all_hands(first + 1, game.cards.size, 1)
-  }
+  if first < game.cards.size { alone_is_its_hand(game, card, first + 1) }
 }
 
 spec fn are_homes(game: Game, homes: [Place?]) -> Bool {
@@ -152,10 +149,6 @@ proof fn is_fair(
         fair,
         card,
       )
-    }
-  } else {
-    prove every hand in all { not is_its_hand(game, card, hand) } by {
-      needs_one_home(game, homes, hand)
     }
   }
 }

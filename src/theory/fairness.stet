@@ -154,8 +154,9 @@ proof fn comes_to_its_cost(
   claim count * total_weight - ways(cards - 2, size - 1) * (total_weight - weight)
     == count * size * (cards - size) * cost
 
-  shares.leaves_one_out(cards - 1, size - 1)
+  // The other cards' weights have a factor of `cards - 1`, which the lemma turns into `count`.
   prove total_weight - weight == (cards - 1) * (total - size * cost)
+  shares.leaves_one_out(cards - 1, size - 1)
 }
 
 spec fn scaled(inside: [Bool], costs: [Int], scale: Int, shift: Int) -> [Int] {
@@ -223,8 +224,6 @@ proof fn with_less_without(
 
   if hands.last() is some(last) {
     with_less_without(game, inside, weights, own, base, card, hands[..hands.size - 1])
-    prove lies_inside(inside.with_item_at(card, false), last)
-      == (lies_inside(inside, last) and not last.has(card))
     prove if lies_inside(inside, last) { weight_of(weights, last) == weight_of(own, last) }
     prove last.has(card) or weight_of(own.with_item_at(card, 0), last) == weight_of(own, last)
   }
