@@ -23,7 +23,7 @@ type Command =
   | bargains(file: cli.File, Ranking)      // list the hands whose cards share the most
   | losses(file: cli.File, Ranking)        // list the segments whose loss hurts most
   | rewards(file: cli.File, Dealing)       // work out each card's fair reward
-  | payouts(file: cli.File, Ranking)       // list the hands that the rewards overpay and underpay
+  | payouts(file: cli.File, Listing)       // list the hands that the rewards overpay and underpay
 
 data Dealing {
   size: Count = 3,  // cards in a hand
@@ -32,6 +32,12 @@ data Dealing {
 data Ranking {
   size: Count = 3,  // cards in a hand
   top: Count = 10,  // how many lines to list
+}
+
+data Listing {
+  size: Count = 3,  // cards in a hand
+  top: Count = 10,  // how many lines to list
+  distinct: Bool,   // pass over a hand that shares a card with an earlier line
 }
 
 type Count = Int where 1 <= it
@@ -65,9 +71,9 @@ fn run(options: Options, add: fn([u8]) fails io.Error) {
       game = load(file, options.block)
       add(reports.fair_rewards(game, hand_size(game, dealing.size)))
     }
-    :payouts(file, ranking) => {
+    :payouts(file, listing) => {
       game = load(file, options.block)
-      reports.worst_payouts(game, hand_size(game, ranking.size), ranking.top, add)
+      reports.worst_payouts(game, hand_size(game, listing.size), listing.top, listing.distinct, add)
     }
   }
 }

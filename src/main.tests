@@ -389,6 +389,183 @@ test "payouts refuses a hand that's too large, but not a card" with scenarios {
   on_a_star(rewarded(cards), "payouts star --size 2 --block S26", expected)
 }
 
+test "--distinct passes over a hand that shares a card with an earlier line" with scenarios {
+  stdout = """
+    hands: 13 overpaid, 2 even, 0 underpaid, 0 impossible
+
+    profit  reward  cost  cards
+         6      19    13  Peak Bagger, High Tour
+         6      13     7  Lake Day, Castaway
+         3      15    12  Hut to Hut, Birdwatcher
+
+    """
+  game = valley_paying([11, 5, 7, 8, 8, 8])
+  run_on(game, "payouts game --distinct --size 2", CommandResult { stdout })
+}
+
+test "an even hand is never listed in place of one that's passed over" with scenarios {
+  stdout = """
+    hands: 19 overpaid, 1 even, 0 underpaid, 0 impossible
+
+    profit  reward  cost  cards
+        13      28    15  Peak Bagger, Lake Day, Birdwatcher
+
+    """
+  game = valley_paying([12, 6, 6, 10, 7, 6])
+  run_on(game, "payouts game --distinct", CommandResult { stdout })
+}
+
+test "--distinct passes over underpaid hands too, and works with --block" with scenarios {
+  stdout = """
+    hands: 0 overpaid, 0 even, 10 underpaid, 5 impossible
+
+    profit  reward  cost  cards
+       -10       4    14  Peak Bagger, Lake Day
+        -9       4    13  Birdwatcher, High Tour
+
+    """
+  game = valley_paying([3, 1, 2, 2, 9, 2])
+  run_on(game, "payouts game --distinct --size 2 --block Ferry", CommandResult { stdout })
+}
+
+test "with hands of one card, --distinct passes over none" with scenarios {
+  stdout = """
+    hands: 2 overpaid, 2 even, 2 underpaid, 0 impossible
+
+    profit  reward  cost  cards
+         2      14    12  Peak Bagger
+         1      10     9  Birdwatcher
+        -3       3     6  Hut to Hut
+        -2       5     7  Castaway
+
+    """
+  game = valley_paying([14, 4, 3, 10, 5, 6])
+  run_on(game, "payouts game --size 1 --distinct", CommandResult { stdout })
+}
+
+test "--distinct lists both sides, and an impossible hand uses up no card" with scenarios {
+  game = """
+    places: Dock, Dune, Pines, Point, Base, Col, Tarn, Top
+    segment Beach Walk: Dock, Dune, 2
+    segment Sand Track: Dune, Pines, 3
+    segment Cliff Path: Pines, Point, 4
+    segment Zigzag: Base, Col, 5
+    segment Moraine: Col, Tarn, 1
+    segment Ridge: Tarn, Top, 6
+    card Paddle: Dock, Dune
+    card Picnic: Dune, Pines
+    card Sunset: Pines, Point
+    card Coast: Dock, Point
+    card Warm Up: Base, Col
+    card Swim: Col, Tarn
+    card Last Push: Tarn, Top
+    card Ascent: Base, Top
+
+    reward Paddle: 4
+    reward Picnic: 5
+    reward Sunset: 6
+    reward Coast: 9
+    reward Warm Up: 3
+    reward Swim: 1
+    reward Last Push: 4
+    reward Ascent: 6
+    """
+  stdout = """
+    hands: 6 overpaid, 0 even, 6 underpaid, 16 impossible
+
+    profit  reward  cost  cards
+         6      15     9  Sunset, Coast
+         4       9     5  Paddle, Picnic
+        -5       7    12  Warm Up, Last Push
+        -5       7    12  Swim, Ascent
+
+    """
+  run_on(game, "payouts game --distinct --size 2", CommandResult { stdout })
+}
+
+const two_rich_cards: [u8] = embed "../test/two_rich_cards.txt"
+
+test "--distinct looks as far down the order as it has to" with scenarios {
+  stdout = """
+    hands: 2024 overpaid, 0 even, 0 underpaid, 0 impossible
+
+    profit  reward  cost  cards
+       388     410    22  C0, C1, C2
+       169     180    11  C6, C10, C13
+       165     180    15  C15, C20, C22
+       163     180    17  C11, C14, C16
+
+    """
+  run_on(two_rich_cards, "payouts game --distinct --top 4", CommandResult { stdout })
+}
+
+test "an overpaid line uses up its cards for the underpaid ones too" with scenarios {
+  stdout = """
+    hands: 1 overpaid, 1 even, 13 underpaid, 0 impossible
+
+    profit  reward  cost  cards
+         1       8     7  Lake Day, Castaway
+        -5      10    15  Peak Bagger, Birdwatcher
+
+    """
+  game = valley_paying([6, 3, 6, 4, 5, 6])
+  run_on(game, "payouts game --distinct --size 2", CommandResult { stdout })
+}
+
+// If the second line's cards were free, --top 1 would add "Peak Bagger, Hut to Hut" as underpaid.
+test "with --distinct, --top still only shortens the lists" with scenarios {
+  opening = """
+    hands: 3 overpaid, 3 even, 9 underpaid, 0 impossible
+
+    profit  reward  cost  cards
+         2       9     7  Lake Day, Castaway
+    """
+  second = "     1      14    13  Peak Bagger, High Tour"
+  expect_report("payouts paid --distinct --size 2 --top 1", opening)
+  expect_report("payouts paid --distinct --size 2 --top 2", "{opening}\n{second}")
+}
+
+test "with --distinct, the columns fit the lines that are left" with scenarios {
+  game = """
+    places: A, B, C
+    segment Near: A, B, 1
+    segment Far: B, C, 4000000000
+    card Rich: A, B
+    card Poor: A, B
+    card Dear: B, C
+    reward Rich: 2
+    reward Poor: 0
+    reward Dear: 0
+    """
+  stdout = """
+    hands: 1 overpaid, 0 even, 2 underpaid, 0 impossible
+
+    profit  reward  cost  cards
+         1       2     1  Rich, Poor
+
+    """
+  run_on(game, "payouts game --distinct --size 2", CommandResult { stdout })
+}
+
+test "--distinct refuses a missing reward, and a hand that's too large" with scenarios {
+  missing = CommandResult { exit_code: 1, stderr: "trailcards: \"Lake Day\" has no reward\n" }
+  if each(true, false) {
+    run_on(valley_paying([6]), "payouts game --distinct", missing)
+  } else {
+    on_a_star(rewarded(compass), "payouts star --distinct --size 2", refusal(25, "North, East"))
+  }
+}
+
+test "only payouts has --distinct" with scenarios {
+  command = each("cards", "hand", "hands", "bargains", "losses", "rewards")
+  with_files(() => {
+    refused = run_command("{command} paid --distinct")
+    expect refused.exit_code == 2 and refused.stdout == ""
+    expect refused.stderr.contains("unknown option --distinct")
+    expect run_command("payouts --help").stdout.contains("--distinct")
+  })
+}
+
 test "rewards works out what's fair before the file has any" with scenarios {
   expect_report(
     "rewards valley",

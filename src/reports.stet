@@ -12,6 +12,7 @@ import ./pricer { Pricer, is_answer }
 import ./prices { Prices }
 import ./rewards
 import ./subsets { TooManySites }
+import ./variety
 
 const impossible = "impossible"
 
@@ -206,7 +207,13 @@ pub fn fair_rewards(game: Game, size: Size) -> Text {
   unicode.format_table(rows, [:right, :right, :right, :right, :right])
 }
 
-pub fn worst_payouts<E>(game: Game, size: Size, top: Int, add: fn([u8]) fails E) {
+pub fn worst_payouts<E>(
+  game: Game,
+  size: Size,
+  top: Int,
+  is_distinct: Bool,
+  add: fn([u8]) fails E,
+) {
   claim (fails NoReward) == game.cards.any(card => card.reward is none)
   claim if not (fails NoReward) { (fails TooLarge) == has_too_large(game, size) }
   claim if fails TooLarge(refusal) { refusal.is_true(game) and payouts.find never called }
@@ -214,10 +221,16 @@ pub fn worst_payouts<E>(game: Game, size: Size, top: Int, add: fn([u8]) fails E)
 
   payouts.check_rewards(game.cards)
   limit.check_hands(game, size)
-  found = payouts.find(game, size, top)
+  found = payouts.find(game, size, if is_distinct { Int.max_value() } else { top })
   add("hands: {found.overpaid.count} overpaid, {found.even} even, ")
   add("{found.underpaid.count} underpaid, {found.impossible} impossible\n")
-  payout_lines(game, size, [found.overpaid.kept[..], found.underpaid.kept[..]], add)
+  if is_distinct {
+    lines = variety.choose(game, size, found)
+    lists = [lines.overpaid.first_items(top), lines.underpaid.first_items(top)]
+    payout_lines(game, size, lists, add)
+  } else {
+    payout_lines(game, size, [found.overpaid.kept[..], found.underpaid.kept[..]], add)
+  }
 }
 
 // Lays them out as `format_table` would, but a line at a time, since there may be millions.

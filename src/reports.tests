@@ -83,6 +83,6 @@ test "the table of payouts is laid out like the others" (seed: u64) {
 
   listing = unicode.format_table(rows, [:right, :right, :right])
   var printed = List<u8>()
-  worst_payouts(game, size, top, lines => printed.extend(lines))
+  worst_payouts(game, size, top, is_distinct: false, lines => printed.extend(lines))
   expect printed.utf8_lossy().cut('\n').1 == if rows.size == 1 { "" } else { "\n{listing}" }
 }
