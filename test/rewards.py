@@ -74,12 +74,29 @@ paid = [(sum(rewards[card] for card in hand) - cost, cost, hand) for hand, cost 
 over = sorted((one for one in paid if one[0] > 0), key=lambda one: -one[0])
 under = sorted((one for one in paid if one[0] < 0), key=lambda one: one[0])
 even, impossible = len(paid) - len(over) - len(under), len(costs) - len(paid)
-for top in 10, len(costs):
-    assert report("payouts", f"--top={top}") == [
+
+
+def payouts(lines):
+    return [
         f"hands: {len(over)} overpaid, {even} even, {len(under)} underpaid, {impossible} impossible",
         "",
         "profit  reward  cost  cards",
     ] + [
         f"{profit:6}  {profit + cost:6}  {cost:4}  C{', C'.join(map(str, hand))}"
-        for profit, cost, hand in over[:top] + under[:top]
-    ], top
+        for profit, cost, hand in lines
+    ]
+
+
+for top in 10, len(costs):
+    assert report("payouts", f"--top={top}") == payouts(over[:top] + under[:top]), top
+
+# `--distinct` fills the whole table, and then `--top` cuts each list.
+used, lists = set(), ([], [])
+for ranking, lines in zip((over, under), lists):
+    for profit, cost, hand in ranking:
+        if used.isdisjoint(hand):
+            used.update(hand)
+            lines.append((profit, cost, hand))
+assert all(len(lines) > 1 for lines in lists), lists
+for top in 1, len(costs):
+    assert report("payouts", "--distinct", f"--top={top}") == payouts(lists[0][:top] + lists[1][:top]), top
