@@ -1,6 +1,6 @@
 // Numbers the hands of one size in dictionary order, so that cores can share them out.
 import ./hands { Hand }
-import ./theory/dictionary { all_hands, is_hand, later, number_of, ways }
+import ./theory/dictionary { all_hands, are_opposite, is_hand, later, number_of, ways }
 
 // `ways[k][n]` is the number of ways to choose k of n cards.
 pub type Deal {
@@ -185,16 +185,20 @@ inline fn Deal.later_hands(self, position: Size, card: Size) -> Int {
 // Finds a hand by its number. A Deal also counts the smaller hands, and for 99 cards of 100 there
 // are too many of those. So if a hand has most of the deck, this deals the cards that it leaves
 // out.
-pub type HandFinder { size: Size, deal: Deal }
+pub type HandFinder { pub readonly size: Size, pub readonly deal: Deal }
+  claim @deal.size == @size or @deal.size + @size == @deal.deck_size
 
 // Returns none if there are too many hands to count.
 pub fn HandFinder.new(deck_size: Size, size: Size) -> HandFinder? {
   require size <= deck_size
+  claim if result is some(finder) { finder.deal.deck_size == deck_size and finder.size == size }
 
   HandFinder { size, deal: try Deal.new(deck_size, min(size, deck_size - size)) }
 }
 
 pub fn HandFinder.find(self, number: Size) -> Hand {
+  claim all_hands(0, @deal.deck_size, @size).get(number) == result
+
   var dealt = List.filled(@deal.size, Size(0))
   if @deal.size == @size {
     @deal.find_hand(number, edit dealt)
@@ -205,7 +209,15 @@ pub fn HandFinder.find(self, number: Size) -> Hand {
   @deal.find_hand(@deal.count - 1 - number, edit dealt)
   var hand: Hand = []
   for card in 0..@deal.deck_size {
+    invariant is_hand(0, card, hand.size, hand) and are_opposite(0, card, hand, dealt)
+
     if not dealt.has(card) { hand.push(card) }
+  }
+
+  proof {
+    dictionary.as_many_left_out(@deal.deck_size, @size)
+    dictionary.left_out_in_reverse(0, @deal.deck_size, @size, number)
+    dictionary.same_cards(@deal.deck_size, hand, all_hands(0, @deal.deck_size, @size)[number])
   }
 
   hand

@@ -186,3 +186,61 @@ pub proof fn leaves_room(end: Int, hand: [Size], at: Int) {
 
   if at + 1 < hand.size { leaves_room(end, hand, at + 1) }
 }
+
+// Each card in `first..end` is in just one of the two.
+pub spec fn are_opposite(first: Int, end: Int, one: [Size], other: [Size]) -> Bool {
+  every card: Size {
+    if first <= card < end { one.has(card) != other.has(card) }
+  }
+}
+
+pub proof fn as_many_left_out(cards: Int, size: Int) {
+  require 0 <= size <= cards
+  decreases cards
+
+  claim ways(cards, size) == ways(cards, cards - size)
+
+  if 0 < size < cards {
+    as_many_left_out(cards - 1, size - 1)
+    as_many_left_out(cards - 1, size)
+  } else {
+    all_cards_one_way(cards)
+  }
+}
+
+// The cards that the hands leave out are themselves hands, in the opposite order.
+pub proof fn left_out_in_reverse(first: Size, end: Size, size: Size, number: Int) {
+  spec cards = end - first
+
+  require size <= cards, 0 <= number < ways(cards, size)
+  decreases end - first
+
+  claim all_hands(first, end, cards - size).get(ways(cards, size) - 1 - number) is some(left_out)
+    and are_opposite(first, end, all_hands(first, end, size)[number], left_out)
+
+  as_many_left_out(cards, size)
+  all_cards_one_way(cards)
+  with_first = if size == 0 { 0 } else { ways(cards - 1, size - 1) }
+  if number < with_first {
+    as_many_left_out(cards - 1, size - 1)
+    left_out_in_reverse(first + 1, end, size - 1, number)
+  } else if cards > 0 {
+    as_many_left_out(cards - 1, size)
+    left_out_in_reverse(first + 1, end, size, number - with_first)
+  }
+}
+
+// There's only one way to put a hand's cards in rising order.
+pub proof fn same_cards(end: Int, one: [Size], other: [Size]) {
+  require is_hand(0, end, one.size, one), is_hand(0, end, other.size, other)
+  require every card in one { other.has(card) }
+  require every card in other { one.has(card) }
+  decreases one.size
+
+  claim one == other
+
+  if one.size > 0 {
+    prove one[0] == other[0]
+    same_cards(end, one[1..], other[1..])
+  }
+}
