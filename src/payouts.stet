@@ -87,24 +87,24 @@ fn Shortlist.trim(edit self) {
 pub type Side = over | under
 
 // How far the hand's true profit is on this side of even.
-spec fn gap_of(game: Game, hand: [Size], side: Side) -> Int {
+pub spec fn gap_of(game: Game, hand: [Size], side: Side) -> Int {
   profit = true_profit(game, hand) else 0
   if side is :over { profit } else { -profit }
 }
 
-spec fn Payout.gap(self, side: Side) -> Int {
+pub spec fn Payout.gap(self, side: Side) -> Int {
   if side is :over { @reward - @cost } else { @cost - @reward }
 }
 
 // It has its hand's rewards and true price, and is on this side of even.
-spec fn Payout.is_true(self, game: Game, size: Size, side: Side) -> Bool {
+pub spec fn Payout.is_true(self, game: Game, size: Size, side: Side) -> Bool {
   all_hands(0, game.cards.size, size).get(@number) is some(hand)
     and @reward == rewards_on(game.cards, hand)
     and hand_price(game, hand) == @cost
     and @gap(side) > 0
 }
 
-spec fn Payout.outranks(self, gap: Int, number: Int, side: Side) -> Bool {
+pub spec fn Payout.outranks(self, gap: Int, number: Int, side: Side) -> Bool {
   @gap(side) > gap or (@gap(side) == gap and @number < number)
 }
 

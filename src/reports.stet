@@ -218,6 +218,16 @@ pub fn worst_payouts<E>(
   claim if not (fails NoReward) { (fails TooLarge) == has_too_large(game, size) }
   claim if fails TooLarge(refusal) { refusal.is_true(game) and payouts.find never called }
   claim never fails TooManySites
+  claim before payout_lines(_, _, shown, _) {
+    if is_distinct {
+      any whole: variety.Lines {
+        whole.fill_the_table(game, size)
+          and shown.size == 2
+          and shown[0] == whole.overpaid[..min(top, whole.overpaid.size)]
+          and shown[1] == whole.underpaid[..min(top, whole.underpaid.size)]
+      }
+    }
+  }
 
   payouts.check_rewards(game.cards)
   limit.check_hands(game, size)
