@@ -100,3 +100,96 @@ proof fn misses_none(
     keeps_the_order(hands, above, earlier, side)
   }
 }
+
+// So every `--top` cuts the same two lists, and only shortens them.
+pub proof fn there_is_one_table(game: Game, size: Size, one: Lines, other: Lines) {
+  require one.fill_the_table(game, size), other.fill_the_table(game, size)
+
+  claim one == other
+
+  hands = all_hands(0, game.cards.size, size)
+  splits_in_two(hands, one.overpaid, one.underpaid)
+  splits_in_two(hands, other.overpaid, other.underpaid)
+  agree_up_to(
+    game,
+    size,
+    :over,
+    [],
+    one.overpaid,
+    other.overpaid,
+    max(one.overpaid.size, other.overpaid.size),
+  )
+  prove one.overpaid == other.overpaid
+  agree_up_to(
+    game,
+    size,
+    :under,
+    one.overpaid,
+    one.underpaid,
+    other.underpaid,
+    max(one.underpaid.size, other.underpaid.size),
+  )
+}
+
+spec fn are_apart(hands: [List<Size>], above: [Payout], list: [Payout]) -> Bool {
+  have_no_card_twice(hands, list) and every line in list {
+    every earlier in above { not share_a_card(hands, earlier.number, line.number) }
+  }
+}
+
+proof fn splits_in_two(hands: [List<Size>], above: [Payout], list: [Payout]) {
+  require have_no_card_twice(hands, above + list)
+
+  claim are_apart(hands, [], above) and are_apart(hands, above, list)
+
+  prove every i, line in above { (above + list)[i] == line }
+  prove every i, line in list { (above + list)[above.size + i] == line }
+}
+
+proof fn agree_up_to(
+  game: Game,
+  size: Size,
+  side: Side,
+  above: [Payout],
+  one: [Payout],
+  other: [Payout],
+  end: Int,
+) {
+  spec hands = all_hands(0, game.cards.size, size)
+
+  require fill_a_side(one, above, game, size, side), are_apart(hands, above, one)
+  require fill_a_side(other, above, game, size, side), are_apart(hands, above, other)
+  require 0 <= end <= max(one.size, other.size)
+  decreases end
+
+  claim end <= one.size and end <= other.size and every i in 0..end { one[i] == other[i] }
+
+  if end > 0 {
+    at = end - 1
+    agree_up_to(game, size, side, above, one, other, at)
+    if at < one.size { comes_no_later(game, size, side, above, one, other, at) }
+    if at < other.size { comes_no_later(game, size, side, above, other, one, at) }
+  }
+}
+
+// Where two lists first could differ, the other has this one's hand or a worse one.
+proof fn comes_no_later(
+  game: Game,
+  size: Size,
+  side: Side,
+  above: [Payout],
+  one: [Payout],
+  other: [Payout],
+  at: Int,
+) {
+  spec hands = all_hands(0, game.cards.size, size)
+
+  require fill_a_side(one, above, game, size, side), are_apart(hands, above, one)
+  require fill_a_side(other, above, game, size, side)
+  require 0 <= at < one.size, at <= other.size, every i in 0..at { one[i] == other[i] }
+
+  claim at < other.size
+    and (other[at] == one[at] or other[at].outranks(one[at].gap(side), one[at].number, side))
+
+  prove is_listed_or_passed_over(hands, other, above, side, one[at].gap(side), one[at].number)
+}
