@@ -93,14 +93,12 @@ fn take_unused(
   claim result == sifted(hands, above, ranking) and marks_cards(is_used, hands, above, result)
 
   var taken = List<Payout>()
-  for at, payout in ranking {
-    invariant taken == sifted(hands, above, ranking[..at])
+  for payout in ranking {
     invariant marks_cards(is_used, hands, above, taken)
 
     hand = finder.find(payout.number)
     if hand.any(card => is_used[card]) { continue }
 
-    proof marks_one_more(hands, taken, payout)
     use_up(hand, edit is_used)
     taken.push(payout)
   }

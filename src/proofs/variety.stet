@@ -13,13 +13,6 @@ spec fn marks_cards(is_used: [Bool], hands: [List<Size>], above: [Payout], list:
   }
 }
 
-proof fn marks_one_more(hands: [List<Size>], lines: [Payout], line: Payout) {
-  claim every card: Size {
-    hold(hands, lines + [line], card)
-      == (hold(hands, lines, card) or cards_of(hands, line.number).has(card))
-  }
-}
-
 // Those of the ranking that share no card with a line above, or with one that was taken earlier.
 spec fn sifted(hands: [List<Size>], above: [Payout], ranking: [Payout]) -> [Payout] {
   last = ranking.last() else return []
@@ -107,9 +100,6 @@ pub proof fn there_is_one_table(game: Game, size: Size, one: Lines, other: Lines
 
   claim one == other
 
-  hands = all_hands(0, game.cards.size, size)
-  splits_in_two(hands, one.overpaid, one.underpaid)
-  splits_in_two(hands, other.overpaid, other.underpaid)
   agree_up_to(
     game,
     size,
@@ -119,7 +109,6 @@ pub proof fn there_is_one_table(game: Game, size: Size, one: Lines, other: Lines
     other.overpaid,
     max(one.overpaid.size, other.overpaid.size),
   )
-  prove one.overpaid == other.overpaid
   agree_up_to(
     game,
     size,
@@ -135,15 +124,6 @@ spec fn are_apart(hands: [List<Size>], above: [Payout], list: [Payout]) -> Bool 
   have_no_card_twice(hands, list) and every line in list {
     every earlier in above { not share_a_card(hands, earlier.number, line.number) }
   }
-}
-
-proof fn splits_in_two(hands: [List<Size>], above: [Payout], list: [Payout]) {
-  require have_no_card_twice(hands, above + list)
-
-  claim are_apart(hands, [], above) and are_apart(hands, above, list)
-
-  prove every i, line in above { (above + list)[i] == line }
-  prove every i, line in list { (above + list)[above.size + i] == line }
 }
 
 proof fn agree_up_to(

@@ -222,10 +222,8 @@ pub proof fn left_out_in_reverse(first: Size, end: Size, size: Size, number: Int
   all_cards_one_way(cards)
   with_first = if size == 0 { 0 } else { ways(cards - 1, size - 1) }
   if number < with_first {
-    as_many_left_out(cards - 1, size - 1)
     left_out_in_reverse(first + 1, end, size - 1, number)
   } else if cards > 0 {
-    as_many_left_out(cards - 1, size)
     left_out_in_reverse(first + 1, end, size, number - with_first)
   }
 }
@@ -239,8 +237,5 @@ pub proof fn same_cards(end: Int, one: [Size], other: [Size]) {
 
   claim one == other
 
-  if one.size > 0 {
-    prove one[0] == other[0]
-    same_cards(end, one[1..], other[1..])
-  }
+  if one.size > 0 { same_cards(end, one[1..], other[1..]) }
 }
