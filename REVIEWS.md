@@ -55,3 +55,65 @@ for c in range(cards):
 for t in range(tours):
     print(f"card T{t}: P0,", ", ".join(f"P{3 + 3 * t + 15 * k}" for k in range(4)))
 ```
+
+## 2027-01-09, at 72074fc
+
+**I found two bugs, both of minutes where seconds would do, and no wrong answer.** The three gaps above are
+still open. Times are on four cores, and the inputs come from `camps.py SITES CARDS TOURS`, at the end.
+
+What I tried, where the last review didn't:
+- 581 games of 20 to 254 places, on grids, hexes, rings, ladders, trees and hubs, with free and tied segments,
+  and costs at the edges of 8-bit and 16-bit cells. `hands`, `bargains`, `losses` and `rewards` matched the
+  full table, apart from 23 runs where that was too slow to wait for. A separate checker passed 7,694
+  networks from `cards`.
+- `losses` on 2.3 million hands with `--block`, against the full table. One core, and a free chain of 4,000 places.
+- The largest `--top` and `--size`, `--block` on both sides of the command, other spellings of `--distinct`,
+  a link, a file name that isn't UTF-8, a file cut short at every byte, and the 24 given cases.
+- The times of 175 more games, of decks on each side of a jump in time, and of 100 decks in four orders each.
+
+### Bugs, worst first
+
+1. **The order of the cards in the file can turn seconds into minutes.**
+   - Input: `camps.py 20 55 first`, with `rewards --size 5`. It has 144 places, 20 campsites, costs of 1 to 5,
+     and 60 cards, of which five are tours of four or five sites. `camps.py 20 55 last` is the same game with
+     those five cards at the end.
+   - Right: about the same time for both, since they have the same hands. Only 19 of the 5,461,512 have more
+     than 16 sites. README.md gives a whole deck the full table only if that "serves it better", and none of
+     its other reasons applies.
+   - The program takes 7 s with the tours last, and **194 s** with them first, on one core of the four. The
+     rewards are the same. `hands` and `payouts` take the same two times.
+   - It also happens by chance, though rarely. I tried 100 random decks of 40 cards with two to four sites,
+     on 100 places with 20 campsites, with `rewards --size 5`. Two took over 40 s in one of their four orders,
+     and at most 7 s in the others. I ran one to the end: 118 s, against 1.4 s.
+2. **One more card can turn seconds into minutes.**
+   - Input: `camps.py 18 54 none`, with `rewards --size 6`. It has 18 campsites and 54 cards of two sites, so
+     no hand has more than 12.
+   - Right: about 20 s. `camps.py 18 53 none` lacks only the last card, has 89% of the hands, and takes 18 s.
+     Again, one table doesn't serve this deck better, and README.md gives no other reason for it.
+   - The program takes **449 s**, on one core of the four.
+   - On another map of 144 places, 18 campsites and `--size 5`, the jump is from 80 cards (20 s) to 81, which
+     I stopped after 70 s. I saw none with 17 campsites, or on 64 places.
+
+### For the owner to decide
+
+1. **A few large hands make `losses` take minutes.** README.md names this gap. With `camps.py 20 45 last` and
+   `--size 5`, `rewards` takes 3 s and `losses` 120 s, and it prints nothing until then.
+2. **The largest hand needs gigabytes, and README.md gives only its time.** Add a card of 24 sites to
+   `camps.py 20 0 none`, and `cards` takes 2.6 GB within 8 s. On a map of that size with costs in metres it
+   took 4.7 GB, and on 64 places with small costs 1 GB.
+
+```python
+import sys, itertools
+count, short, tours = int(sys.argv[1]), int(sys.argv[2]), sys.argv[3]
+print("places:", ", ".join(f"P{p}" for p in range(144)))
+steps = [(p, p + 1) for p in range(144) if p % 12 < 11] + [(p, p + 12) for p in range(132)]
+for i, (a, b) in enumerate(steps):
+    print(f"segment S{i}: P{a}, P{b}, {1 + i * i % 7}")
+camps = [f"P{c * 31 % 144}" for c in range(count)]
+pairs = list(itertools.combinations(camps, 2))
+deck = [(f"C{c}", pairs[c * 37 % len(pairs)]) for c in range(short)]
+long = [(f"T{t}", camps[3 * t:3 * t + 4 + t // 4]) for t in range(5)]
+for name, sites in {"first": long + deck, "last": deck + long, "none": deck}[tours]:
+    print(f"card {name}:", ", ".join(sites))
+    print(f"reward {name}: 12")
+```
