@@ -499,30 +499,74 @@ test "--distinct looks as far down the order as it has to" with scenarios {
   run_on(two_rich_cards, "payouts game --distinct --top 4", CommandResult { stdout })
 }
 
-test "an overpaid line uses up its cards for the underpaid ones too" with scenarios {
+const thirty_cards: [u8] = embed "../test/thirty_cards.txt"
+
+test "--distinct lists the worst underpaid hands, whatever cards the overpaid ones use"
+    with scenarios {
   stdout = """
-    hands: 1 overpaid, 1 even, 13 underpaid, 0 impossible
+    hands: 1646 overpaid, 494 even, 1920 underpaid, 0 impossible
 
     profit  reward  cost  cards
-         1       8     7  Lake Day, Castaway
-        -5      10    15  Peak Bagger, Birdwatcher
+        17      37    20  C1, C12, C26
+        13      26    13  C9, C10, C28
+        11      29    18  C0, C19, C27
+        11      31    20  C18, C22, C25
+        11      25    14  C21, C24, C29
+        10      40    30  C13, C14, C15
+         7      34    27  C2, C6, C7
+         5      26    21  C3, C5, C11
+         2      32    30  C4, C8, C23
+       -10      31    41  C9, C14, C18
+        -8      30    38  C0, C26, C27
+        -7      33    40  C2, C25, C29
+        -7      28    35  C3, C6, C12
+        -7      31    38  C7, C21, C23
+        -6      30    36  C10, C11, C13
+        -5      35    40  C1, C4, C17
+        -5      32    37  C15, C24, C28
+        -4      29    33  C16, C19, C22
 
     """
-  game = valley_paying([6, 3, 6, 4, 5, 6])
-  run_on(game, "payouts game --distinct --size 2", CommandResult { stdout })
+  run_on(thirty_cards, "payouts game --distinct", CommandResult { stdout })
 }
 
-// If the second line's cards were free, --top 1 would add "Peak Bagger, Hut to Hut" as underpaid.
-test "with --distinct, --top still only shortens the lists" with scenarios {
-  opening = """
-    hands: 3 overpaid, 3 even, 9 underpaid, 0 impossible
+test "with --distinct, a card may be in both lists, and --top only shortens each" with scenarios {
+  expect_report(
+    "payouts paid --distinct --size 2",
+    """
+      hands: 3 overpaid, 3 even, 9 underpaid, 0 impossible
+
+      profit  reward  cost  cards
+           2       9     7  Lake Day, Castaway
+           1      14    13  Peak Bagger, High Tour
+          -5      11    16  Castaway, High Tour
+          -2      12    14  Peak Bagger, Lake Day
+      """,
+  )
+  expect_report(
+    "payouts paid --distinct --size 2 --top 1",
+    """
+      hands: 3 overpaid, 3 even, 9 underpaid, 0 impossible
+
+      profit  reward  cost  cards
+           2       9     7  Lake Day, Castaway
+          -5      11    16  Castaway, High Tour
+      """,
+  )
+}
+
+test "an underpaid line uses up its cards for the later underpaid ones" with scenarios {
+  stdout = """
+    hands: 4 overpaid, 4 even, 2 underpaid, 5 impossible
 
     profit  reward  cost  cards
-         2       9     7  Lake Day, Castaway
+         3      16    13  Peak Bagger, High Tour
+         1      10     9  Lake Day, Birdwatcher
+        -3      10    13  Lake Day, High Tour
+
     """
-  second = "     1      14    13  Peak Bagger, High Tour"
-  expect_report("payouts paid --distinct --size 2 --top 1", opening)
-  expect_report("payouts paid --distinct --size 2 --top 2", "{opening}\n{second}")
+  game = valley_paying([10, 4, 6, 6, 5, 6])
+  run_on(game, "payouts game --distinct --size 2 --block Ferry", CommandResult { stdout })
 }
 
 test "with --distinct, the columns fit the lines that are left" with scenarios {
