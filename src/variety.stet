@@ -9,9 +9,10 @@ part proofs/variety
 pub data Lines { overpaid: List<Payout>, underpaid: List<Payout> }
 
 pub spec fn Lines.fill_the_table(self, game: Game, size: Size) -> Bool {
-  have_no_card_twice(all_hands(0, game.cards.size, size), @overpaid + @underpaid)
+  have_no_card_twice(all_hands(0, game.cards.size, size), @overpaid)
+    and have_no_card_twice(all_hands(0, game.cards.size, size), @underpaid)
     and fill_a_side(@overpaid, [], game, size, :over)
-    and fill_a_side(@underpaid, @overpaid, game, size, :under)
+    and fill_a_side(@underpaid, [], game, size, :under)
 }
 
 spec fn cards_of(hands: [List<Size>], number: Int) -> [Size] { hands.get(number) else [] }
@@ -67,6 +68,10 @@ pub fn choose(game: Game, size: Size, all: Payouts) -> Lines {
   proved require are_worst(all.overpaid.kept, game, size, :over, Int.max_value())
   proved require are_worst(all.underpaid.kept, game, size, :under, Int.max_value())
   claim result.fill_the_table(game, size)
+
+  // The worst hand on each side is never hidden.
+  claim result.overpaid.first() == all.overpaid.kept.first()
+  claim result.underpaid.first() == all.underpaid.kept.first()
 
   finder = HandFinder.new(game.cards.size, size) else panic("the hands have all been counted")
   var is_used = List.filled(game.cards.size, false)

@@ -2,17 +2,11 @@ import random
 import ./model
 import ./payouts
 
-// Fills the table from the top as the ticket says, where only a listed hand uses up its cards.
-fn plain_table(hands: [List<Size>], all: Payouts, top: Int) -> List<Payout> {
+// Takes each hand that shares no card with an earlier line of its own list.
+fn plain_list(hands: [List<Size>], ranking: [Payout]) -> List<Payout> {
   var listed = List<Payout>()
-  for ranking in [all.overpaid.kept, all.underpaid.kept] {
-    var count = 0
-    for payout in ranking {
-      if count < top and not listed.any(line => share(hands, line, payout)) {
-        listed.push(payout)
-        count += 1
-      }
-    }
+  for payout in ranking {
+    if not listed.any(line => share(hands, line, payout)) { listed.push(payout) }
   }
 
   listed
@@ -31,24 +25,13 @@ fn draw_case(seed: u64) -> (Game, Size) {
   (game, if rng.below(2) == 0 { 2 } else { 1 + rng.below(game.cards.size) })
 }
 
-test "the lines are those of the ticket's table, when it has room for all" (seed: u64) {
-  (game, size) = draw_case(seed)
-  all = payouts.find(game, size, Int.max_value())
-  expected = plain_table(model.all_hands(game.cards.size, size), all, Int.max_value())
-  lines = choose(game, size, all)
-  expect lines.overpaid == expected.filter(line => line.reward > line.cost)
-  expect lines.underpaid == expected.filter(line => line.reward < line.cost)
-}
-
-test "cut lists differ from the ticket's table only where that would break rule 13" (seed: u64) {
+test "each list starts with its worst hand, and uses up its own cards" (seed: u64) {
   (game, size) = draw_case(seed)
   hands = model.all_hands(game.cards.size, size)
   all = payouts.find(game, size, Int.max_value())
   lines = choose(game, size, all)
-  whole = plain_table(hands, all, Int.max_value())
-  for top in 1..=3 {
-    expected = plain_table(hands, all, top)
-    expect lines.overpaid.first_items(top) + lines.underpaid.first_items(top) == expected
-      or expected.any(line => not whole.has(line))
-  }
+  expect lines.overpaid.first() == all.overpaid.kept.first()
+  expect lines.underpaid.first() == all.underpaid.kept.first()
+  expect lines.overpaid == plain_list(hands, all.overpaid.kept)
+  expect lines.underpaid == plain_list(hands, all.underpaid.kept)
 }

@@ -90,9 +90,10 @@ def payouts(lines):
 for top in 10, len(costs):
     assert report("payouts", f"--top={top}") == payouts(over[:top] + under[:top]), top
 
-# `--distinct` fills the whole table, and then `--top` cuts each list.
-used, lists = set(), ([], [])
+# With `--distinct`, each list uses up its own cards.
+lists = [], []
 for ranking, lines in zip((over, under), lists):
+    used = set()
     for profit, cost, hand in ranking:
         if used.isdisjoint(hand):
             used.update(hand)

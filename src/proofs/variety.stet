@@ -113,7 +113,7 @@ pub proof fn there_is_one_table(game: Game, size: Size, one: Lines, other: Lines
     game,
     size,
     :under,
-    one.overpaid,
+    [],
     one.underpaid,
     other.underpaid,
     max(one.underpaid.size, other.underpaid.size),
