@@ -1,16 +1,7 @@
 # Notes
 
 ## Open questions
-**With `--distinct`, should an overpaid hand that `--top` cuts off still use up its cards?** For now it does.
-The ticket says that only a listed hand uses up its cards, but then `--top` would change which underpaid
-hands are listed, against rule 13. Give examples/valley.txt the rewards 8, 4, 6, 6, 5 and 6, with `--size 2`:
-`--top 1` would list Peak Bagger and Hut to Hut as underpaid, and `--top 2` no underpaid hand at all.
-
-So the table is filled as if there were no `--top`, and then each list is cut. That's the ticket's table
-unless a hand that's cut off shares a card with one of its underpaid lines. The catch is that on a large deck
-the overpaid hands can use up most of the cards, and leave few underpaid lines or none. There are two other ways:
-- Exempt `--distinct` from rule 13, and follow the ticket to the letter.
-- Let each list use up its own cards. That keeps rules 13 to 15, but a card could be in both lists.
+None.
 
 ## Rules that must always hold
 1. Every network that's shown connects all of its sites.
@@ -32,6 +23,8 @@ the overpaid hands can use up most of the cards, and leave few underpaid lines o
 13. `--top` only shortens the two lists of `payouts`, and never changes its counts.
 14. `--distinct` never changes the counts, or a hand's profit, reward or cost.
 15. With `--distinct`, no two listed overpaid hands share a card, and no two listed underpaid hands do.
+16. With `--distinct`, each list starts with the same hand as without it, and a hand is passed over only
+    for an earlier line of its own list.
 
 ## Other rules
 - A hand is one network through all the sites on its cards, even where separate networks would be cheaper.
@@ -48,9 +41,7 @@ the overpaid hands can use up most of the cards, and leave few underpaid lines o
 - A card's `profit` needs a reward on every card in its hands, and on no other.
 - `payouts` needs a reward on every card, even one that has no hands. Equal profits go in the order of
   `hands`, and an even hand is never listed.
-- `payouts --distinct` goes through all the overpaid hands and then all the underpaid ones, in the usual
-  order, and takes each that shares no card with one already taken, on either side. It lists the first
-  `--top` of each side. The other commands refuse the option.
+- With `payouts --distinct`, a card may be once in each list. The other commands refuse the option.
 - If several networks are cheapest, one is shown, and `cards` and `hand` may show different ones.
 - Names are compared exactly, in the file and on the command line, apart from spaces around them. They
   can't hold control characters, and no two places, two segments or two cards share one.

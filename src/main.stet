@@ -37,7 +37,7 @@ data Ranking {
 data Listing {
   size: Count = 3,  // cards in a hand
   top: Count = 10,  // how many lines to list
-  distinct: Bool,   // pass over a hand that shares a card with an earlier line
+  distinct: Bool,   // pass over a hand that shares a card with an earlier line of its list
 }
 
 type Count = Int where 1 <= it

@@ -578,17 +578,25 @@ test "with --distinct, the columns fit the lines that are left" with scenarios {
     card Poor: A, B
     card Dear: B, C
     reward Rich: 2
-    reward Poor: 0
-    reward Dear: 0
     """
-  stdout = """
+  underpaid = """
     hands: 1 overpaid, 0 even, 2 underpaid, 0 impossible
 
-    profit  reward  cost  cards
-         1       2     1  Rich, Poor
+         profit  reward        cost  cards
+              1       2           1  Rich, Poor
+    -4000000001       0  4000000001  Poor, Dear
 
     """
-  run_on(game, "payouts game --distinct --size 2", CommandResult { stdout })
+  passed_over = """
+    hands: 2 overpaid, 1 even, 0 underpaid, 0 impossible
+
+    profit  reward  cost  cards
+         2       3     1  Rich, Poor
+
+    """
+  (poor, dear, stdout) = each((0, 0, underpaid), (1, 4_000_000_000, passed_over))
+  paid = "{game}\nreward Poor: {poor}\nreward Dear: {dear}"
+  run_on(paid, "payouts game --distinct --size 2", CommandResult { stdout })
 }
 
 test "--distinct refuses a missing reward, and a hand that's too large" with scenarios {

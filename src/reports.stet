@@ -7,7 +7,7 @@ import ./hands { sites_on }
 import ./limit { TooLarge, has_too_large }
 import ./losses
 import ./network { Network }
-import ./payouts { NoReward, Payout }
+import ./payouts { NoReward, Payout, Side }
 import ./pricer { Pricer, is_answer }
 import ./prices { Prices }
 import ./rewards
@@ -220,12 +220,9 @@ pub fn worst_payouts<E>(
   claim never fails TooManySites
   claim before payout_lines(_, _, shown, _) {
     if is_distinct {
-      any whole: variety.Lines {
-        whole.fill_the_table(game, size)
-          and shown.size == 2
-          and shown[0] == whole.overpaid[..min(top, whole.overpaid.size)]
-          and shown[1] == whole.underpaid[..min(top, whole.underpaid.size)]
-      }
+      shown.size == 2
+        and starts_the_list(shown[0], game, size, :over, top)
+        and starts_the_list(shown[1], game, size, :under, top)
     }
   }
 
@@ -235,11 +232,17 @@ pub fn worst_payouts<E>(
   add("hands: {found.overpaid.count} overpaid, {found.even} even, ")
   add("{found.underpaid.count} underpaid, {found.impossible} impossible\n")
   if is_distinct {
-    lines = variety.choose(game, size, found)
-    lists = [lines.overpaid.first_items(top), lines.underpaid.first_items(top)]
-    payout_lines(game, size, lists, add)
+    overpaid = variety.choose(game, size, found.overpaid.kept, proof_only(:over))
+    underpaid = variety.choose(game, size, found.underpaid.kept, proof_only(:under))
+    payout_lines(game, size, [overpaid.first_items(top), underpaid.first_items(top)], add)
   } else {
     payout_lines(game, size, [found.overpaid.kept[..], found.underpaid.kept[..]], add)
+  }
+}
+
+spec fn starts_the_list(shown: [Payout], game: Game, size: Size, side: Side, top: Int) -> Bool {
+  any whole: List<Payout> {
+    variety.are_distinct(whole, game, size, side) and shown == whole[..min(top, whole.size)]
   }
 }
 

@@ -1,19 +1,10 @@
-// Chooses the lines of `payouts --distinct`, so that each one is about cards that no other has.
+// Chooses the lines of one list of `payouts --distinct`, so that no two of them share a card.
 import ./deal { HandFinder }
 import ./game { Game }
-import ./payouts { Payout, Payouts, Side, are_worst, gap_of }
+import ./payouts { Payout, Side, are_worst, gap_of }
 import ./theory/dictionary { all_hands }
 
 part proofs/variety
-
-pub data Lines { overpaid: List<Payout>, underpaid: List<Payout> }
-
-pub spec fn Lines.fill_the_table(self, game: Game, size: Size) -> Bool {
-  have_no_card_twice(all_hands(0, game.cards.size, size), @overpaid)
-    and have_no_card_twice(all_hands(0, game.cards.size, size), @underpaid)
-    and fill_a_side(@overpaid, [], game, size, :over)
-    and fill_a_side(@underpaid, [], game, size, :under)
-}
 
 spec fn cards_of(hands: [List<Size>], number: Int) -> [Size] { hands.get(number) else [] }
 
@@ -27,15 +18,16 @@ spec fn have_no_card_twice(hands: [List<Size>], lines: [Payout]) -> Bool {
   }
 }
 
-// The list is in order, and leaves out a hand on its side only if that shares a card with a line
-// that would come before it. `above` has the lines that come before the whole list.
-spec fn fill_a_side(list: [Payout], above: [Payout], game: Game, size: Size, side: Side) -> Bool {
+// The list is in order, has no card twice, and leaves out a hand on its side only if that shares a
+// card with one of its lines that would come first.
+pub spec fn are_distinct(list: [Payout], game: Game, size: Size, side: Side) -> Bool {
   hands = all_hands(0, game.cards.size, size)
   (every line in list { line.is_true(game, size, side) })
     and are_in_order(list, side)
+    and have_no_card_twice(hands, list)
     and every number, hand in hands {
       gap = gap_of(game, hand, side)
-      gap <= 0 or is_listed_or_passed_over(hands, list, above, side, gap, number)
+      gap <= 0 or is_listed_or_passed_over(hands, list, side, gap, number)
     }
 }
 
@@ -48,58 +40,37 @@ spec fn are_in_order(list: [Payout], side: Side) -> Bool {
 spec fn is_listed_or_passed_over(
   hands: [List<Size>],
   list: [Payout],
-  above: [Payout],
   side: Side,
   gap: Int,
   number: Int,
 ) -> Bool {
-  (any line in list { line.number == number })
-    or (any line in above { share_a_card(hands, line.number, number) })
-    or any line in list {
-      line.outranks(gap, number, side) and share_a_card(hands, line.number, number)
-    }
+  (any line in list { line.number == number }) or any line in list {
+    line.outranks(gap, number, side) and share_a_card(hands, line.number, number)
+  }
 }
 
-// `all` has to list every hand that's overpaid or underpaid, since any may be needed.
-//
-// `--top` cuts the lists afterward. If it stopped the overpaid ones early, that would leave more
-// cards for the underpaid ones, and so change that list and not just shorten it.
-pub fn choose(game: Game, size: Size, all: Payouts) -> Lines {
-  proved require are_worst(all.overpaid.kept, game, size, :over, Int.max_value())
-  proved require are_worst(all.underpaid.kept, game, size, :under, Int.max_value())
-  claim result.fill_the_table(game, size)
+// `ranking` has to list every hand on the side, since any may be needed.
+pub fn choose(game: Game, size: Size, ranking: [Payout], side: ProofOnly<Side>) -> List<Payout> {
+  proved require are_worst(ranking, game, size, side, Int.max_value())
+  claim are_distinct(result, game, size, side)
 
-  // The worst hand on each side is never hidden.
-  claim result.overpaid.first() == all.overpaid.kept.first()
-  claim result.underpaid.first() == all.underpaid.kept.first()
+  // The worst hand is never hidden.
+  claim result.first() == ranking.first()
 
   finder = HandFinder.new(game.cards.size, size) else panic("the hands have all been counted")
-  var is_used = List.filled(game.cards.size, false)
-  overpaid = take_unused(finder, all.overpaid.kept, edit is_used, proof_only([]))
-  underpaid = take_unused(finder, all.underpaid.kept, edit is_used, proof_only(overpaid))
-  proof {
-    fills_its_side(game, size, :over, [], all.overpaid.kept)
-    fills_its_side(game, size, :under, overpaid, all.underpaid.kept)
-  }
-
-  Lines { overpaid, underpaid }
+  proof fills_its_side(game, size, side, ranking)
+  take_unused(finder, ranking)
 }
 
 // Takes each hand in turn that has no used card, and uses up its cards.
-fn take_unused(
-  finder: HandFinder,
-  ranking: [Payout],
-  edit is_used: [Bool],
-  above: ProofOnly<List<Payout>>,
-) -> List<Payout> {
+fn take_unused(finder: HandFinder, ranking: [Payout]) -> List<Payout> {
   spec hands = all_hands(0, finder.deal.deck_size, finder.size)
 
-  proved require is_used.size == finder.deal.deck_size, marks_cards(is_used, hands, above, [])
-  claim result == sifted(hands, above, ranking) and marks_cards(is_used, hands, above, result)
+  claim result == sifted(hands, ranking)
 
-  var taken = List<Payout>()
+  var taken = List<Payout>(), is_used = List.filled(finder.deal.deck_size, false)
   for payout in ranking {
-    invariant marks_cards(is_used, hands, above, taken)
+    invariant is_used.size == finder.deal.deck_size and marks_cards(is_used, hands, taken)
 
     hand = finder.find(payout.number)
     if hand.any(card => is_used[card]) { continue }

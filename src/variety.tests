@@ -29,9 +29,9 @@ test "each list starts with its worst hand, and uses up its own cards" (seed: u6
   (game, size) = draw_case(seed)
   hands = model.all_hands(game.cards.size, size)
   all = payouts.find(game, size, Int.max_value())
-  lines = choose(game, size, all)
-  expect lines.overpaid.first() == all.overpaid.kept.first()
-  expect lines.underpaid.first() == all.underpaid.kept.first()
-  expect lines.overpaid == plain_list(hands, all.overpaid.kept)
-  expect lines.underpaid == plain_list(hands, all.underpaid.kept)
+  for (side, ranking) in [(Side.over, all.overpaid.kept), (Side.under, all.underpaid.kept)] {
+    lines = choose(game, size, ranking, proof_only(side))
+    expect lines.first() == ranking.first()
+    expect lines == plain_list(hands, ranking)
+  }
 }

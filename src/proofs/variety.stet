@@ -1,4 +1,4 @@
-// Why marking the used cards, and going down a whole ranking once, fills the table.
+// Why marking the used cards, and going down a whole ranking once, fills a list.
 part of variety
 
 spec fn hold(hands: [List<Size>], lines: [Payout], card: Int) -> Bool {
@@ -7,80 +7,58 @@ spec fn hold(hands: [List<Size>], lines: [Payout], card: Int) -> Bool {
   }
 }
 
-spec fn marks_cards(is_used: [Bool], hands: [List<Size>], above: [Payout], list: [Payout]) -> Bool {
-  every card, is_marked in is_used {
-    is_marked == (hold(hands, above, card) or hold(hands, list, card))
-  }
+spec fn marks_cards(is_used: [Bool], hands: [List<Size>], list: [Payout]) -> Bool {
+  every card, is_marked in is_used { is_marked == hold(hands, list, card) }
 }
 
-// Those of the ranking that share no card with a line above, or with one that was taken earlier.
-spec fn sifted(hands: [List<Size>], above: [Payout], ranking: [Payout]) -> [Payout] {
+// Those of the ranking that share no card with one that was taken earlier.
+spec fn sifted(hands: [List<Size>], ranking: [Payout]) -> [Payout] {
+  claim result.first() == ranking.first()
+
   last = ranking.last() else return []
-  earlier = sifted(hands, above, ranking[..ranking.size - 1])
-  is_passed_over = any card in cards_of(hands, last.number) {
-    hold(hands, above, card) or hold(hands, earlier, card)
-  }
+  earlier = sifted(hands, ranking[..ranking.size - 1])
+  is_passed_over = any card in cards_of(hands, last.number) { hold(hands, earlier, card) }
 
   if is_passed_over { earlier } else { earlier + [last] }
 }
 
-proof fn fills_its_side(game: Game, size: Size, side: Side, above: [Payout], ranking: [Payout]) {
+proof fn fills_its_side(game: Game, size: Size, side: Side, ranking: [Payout]) {
   spec hands = all_hands(0, game.cards.size, size)
 
   require are_worst(ranking, game, size, side, Int.max_value()), ranking.size < Int.max_value()
-  require have_no_card_twice(hands, above)
 
-  claim fill_a_side(sifted(hands, above, ranking), above, game, size, side)
-  claim have_no_card_twice(hands, above + sifted(hands, above, ranking))
+  claim are_distinct(sifted(hands, ranking), game, size, side)
 
-  keeps_cards_apart(hands, above, ranking)
-  keeps_the_order(hands, above, ranking, side)
+  keeps_cards_apart(hands, ranking)
+  keeps_the_order(hands, ranking, side)
   prove every payout in ranking {
-    is_listed_or_passed_over(
-      hands,
-      sifted(hands, above, ranking),
-      above,
-      side,
-      payout.gap(side),
-      payout.number,
-    )
+    is_listed_or_passed_over(hands, sifted(hands, ranking), side, payout.gap(side), payout.number)
   } by {
-    misses_none(hands, above, ranking, side, payout)
+    misses_none(hands, ranking, side, payout)
   }
 }
 
-proof fn keeps_cards_apart(hands: [List<Size>], above: [Payout], ranking: [Payout]) {
-  require have_no_card_twice(hands, above)
+proof fn keeps_cards_apart(hands: [List<Size>], ranking: [Payout]) {
+  claim have_no_card_twice(hands, sifted(hands, ranking))
 
-  claim have_no_card_twice(hands, above + sifted(hands, above, ranking))
-
-  if ranking.size > 0 { keeps_cards_apart(hands, above, ranking[..ranking.size - 1]) }
+  if ranking.size > 0 { keeps_cards_apart(hands, ranking[..ranking.size - 1]) }
 }
 
-proof fn keeps_the_order(hands: [List<Size>], above: [Payout], ranking: [Payout], side: Side) {
+proof fn keeps_the_order(hands: [List<Size>], ranking: [Payout], side: Side) {
   require are_in_order(ranking, side)
 
-  claim are_in_order(sifted(hands, above, ranking), side)
-  claim every line in sifted(hands, above, ranking) { ranking.has(line) }
+  claim are_in_order(sifted(hands, ranking), side)
+  claim every line in sifted(hands, ranking) { ranking.has(line) }
 
-  if ranking.size > 0 {
-    keeps_the_order(hands, above, ranking[..ranking.size - 1], side)
-  }
+  if ranking.size > 0 { keeps_the_order(hands, ranking[..ranking.size - 1], side) }
 }
 
-proof fn misses_none(
-  hands: [List<Size>],
-  above: [Payout],
-  ranking: [Payout],
-  side: Side,
-  payout: Payout,
-) {
+proof fn misses_none(hands: [List<Size>], ranking: [Payout], side: Side, payout: Payout) {
   require are_in_order(ranking, side), ranking.has(payout)
 
   claim is_listed_or_passed_over(
     hands,
-    sifted(hands, above, ranking),
-    above,
+    sifted(hands, ranking),
     side,
     payout.gap(side),
     payout.number,
@@ -88,57 +66,23 @@ proof fn misses_none(
 
   earlier = ranking[..ranking.size - 1]
   if earlier.has(payout) {
-    misses_none(hands, above, earlier, side, payout)
+    misses_none(hands, earlier, side, payout)
   } else {
-    keeps_the_order(hands, above, earlier, side)
+    keeps_the_order(hands, earlier, side)
   }
 }
 
-// So every `--top` cuts the same two lists, and only shortens them.
-pub proof fn there_is_one_table(game: Game, size: Size, one: Lines, other: Lines) {
-  require one.fill_the_table(game, size), other.fill_the_table(game, size)
+// So every `--top` cuts the same list, and only shortens it.
+pub proof fn there_is_one_list(game: Game, size: Size, side: Side, one: [Payout], other: [Payout]) {
+  require are_distinct(one, game, size, side), are_distinct(other, game, size, side)
 
   claim one == other
 
-  agree_up_to(
-    game,
-    size,
-    :over,
-    [],
-    one.overpaid,
-    other.overpaid,
-    max(one.overpaid.size, other.overpaid.size),
-  )
-  agree_up_to(
-    game,
-    size,
-    :under,
-    [],
-    one.underpaid,
-    other.underpaid,
-    max(one.underpaid.size, other.underpaid.size),
-  )
+  agree_up_to(game, size, side, one, other, max(one.size, other.size))
 }
 
-spec fn are_apart(hands: [List<Size>], above: [Payout], list: [Payout]) -> Bool {
-  have_no_card_twice(hands, list) and every line in list {
-    every earlier in above { not share_a_card(hands, earlier.number, line.number) }
-  }
-}
-
-proof fn agree_up_to(
-  game: Game,
-  size: Size,
-  side: Side,
-  above: [Payout],
-  one: [Payout],
-  other: [Payout],
-  end: Int,
-) {
-  spec hands = all_hands(0, game.cards.size, size)
-
-  require fill_a_side(one, above, game, size, side), are_apart(hands, above, one)
-  require fill_a_side(other, above, game, size, side), are_apart(hands, above, other)
+proof fn agree_up_to(game: Game, size: Size, side: Side, one: [Payout], other: [Payout], end: Int) {
+  require are_distinct(one, game, size, side), are_distinct(other, game, size, side)
   require 0 <= end <= max(one.size, other.size)
   decreases end
 
@@ -146,9 +90,9 @@ proof fn agree_up_to(
 
   if end > 0 {
     at = end - 1
-    agree_up_to(game, size, side, above, one, other, at)
-    if at < one.size { comes_no_later(game, size, side, above, one, other, at) }
-    if at < other.size { comes_no_later(game, size, side, above, other, one, at) }
+    agree_up_to(game, size, side, one, other, at)
+    if at < one.size { comes_no_later(game, size, side, one, other, at) }
+    if at < other.size { comes_no_later(game, size, side, other, one, at) }
   }
 }
 
@@ -157,19 +101,17 @@ proof fn comes_no_later(
   game: Game,
   size: Size,
   side: Side,
-  above: [Payout],
   one: [Payout],
   other: [Payout],
   at: Int,
 ) {
   spec hands = all_hands(0, game.cards.size, size)
 
-  require fill_a_side(one, above, game, size, side), are_apart(hands, above, one)
-  require fill_a_side(other, above, game, size, side)
+  require are_distinct(one, game, size, side), are_distinct(other, game, size, side)
   require 0 <= at < one.size, at <= other.size, every i in 0..at { one[i] == other[i] }
 
   claim at < other.size
     and (other[at] == one[at] or other[at].outranks(one[at].gap(side), one[at].number, side))
 
-  prove is_listed_or_passed_over(hands, other, above, side, one[at].gap(side), one[at].number)
+  prove is_listed_or_passed_over(hands, other, side, one[at].gap(side), one[at].number)
 }
