@@ -1,0 +1,32 @@
+#!/usr/bin/env python3
+# Checks what the built program, $PROGRAM, prints for games that are near a change in the way that
+# hands are priced. slow/jumps.py times them with larger hands.
+import os
+import subprocess
+import sys
+
+sys.dont_write_bytecode = True
+import games
+
+LIMIT = 120  # seconds, with room for a development build on a busy machine
+
+
+def expect_report(text, command, options, lines):
+    with open("game", "w") as game:
+        game.write(text)
+    words = [os.environ["PROGRAM"], command, "game", *options.split()]
+    run = subprocess.run(words, capture_output=True, text=True, timeout=LIMIT)
+    assert (run.returncode, run.stdout.splitlines(), run.stderr) == (0, lines, ""), run
+
+
+expect_report(games.text(games.CAMP_MAP, games.camp_cards(18, 54)), "payouts", "--size 4 --top 3", [
+    "hands: 54862 overpaid, 8210 even, 253179 underpaid, 0 impossible",
+    "",
+    "profit  reward  cost  cards",
+    "    29      48    19  C15, C19, C33, C45",
+    "    28      48    20  C1, C7, C11, C15",
+    "    28      48    20  C1, C7, C11, C19",
+    "   -42      48    90  C0, C12, C23, C24",
+    "   -42      48    90  C5, C21, C24, C27",
+    "   -42      48    90  C9, C21, C23, C24",
+])
