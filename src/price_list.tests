@@ -33,3 +33,27 @@ test "on a board, the batches hold the plain table's costs" (seed: u64) {
     == model.all_hands(game.cards.size, size)
       .map(hand => { (copy hand, pricer.hand_cost(game.cards, hand)) })
 }
+
+fn shared_bits(pricer: Pricer) -> Size {
+  match pricer {
+    :bits8(costs) => costs.shared_bits
+    :bits16(costs) => costs.shared_bits
+    :bits32(costs) => costs.shared_bits
+    :bits64(costs) => costs.shared_bits
+  }
+}
+
+// These decks have billions of hands. A table without room would fill the same rows over and over.
+test "one table that's chosen for a whole deck has room for all of its sites" (seed: u64) {
+  set_time_limit(120s)
+  var rng = random.new(seed)
+  places = 24 + rng.below(120)
+  cost_limit = [2, 7, 90][rng.below(3)]
+  trails = model.draw_board(edit rng, places, cost_limit)
+  site_count = 15 + rng.below(10)
+  cards =
+    List.filled_by(80, _ => Card { name: "", sites: model.draw_places(edit rng, site_count, 2) })
+  game = Game { place_names: [], segment_names: [], trails, cards }
+  expect PriceList.new(game, 8).source is :plain(pricer)
+    and shared_bits(pricer) >= game.site_count()
+}

@@ -31,7 +31,9 @@ pub type Table<T: Cell, lanes> {
   costs: Rows<T, lanes>,
   is_filled: List<Bool>,
   sites: List<Place>,  // sites[i] has bit i.
-  shared_bits: Size,   // The table only grows past this for a single hand that needs more.
+
+  // The table only grows past this for a single hand that needs more.
+  pub readonly shared_bits: Size,
 }
   claim every leading in @exits { lies_on(@trails, leading) }
   claim fits(@trails, cap<T>())
