@@ -6,7 +6,7 @@ import ./forecast
 import ./game { Card, Game }
 import ./hands { Hand, sites_on }
 import ./pricer { Pricer }
-import ./prices { Prices }
+import ./prices { Method, Prices }
 import ./roster { Roster }
 import ./solver
 import ./theory/cheapest { price }
@@ -45,9 +45,9 @@ pub fn best(game: Game, size: Size, top: Int) -> List<Bargain> {
     return best_by_search(game, size, top)
   }
 
-  match Prices.new(game, size) {
-    some(prices) => best_of_pages(prices, top)
-    none => best_of_all(game, size, top)
+  match Method.choose(game, size) {
+    :pruned(prices) => best_of_pages(prices, top)
+    :plain(shared_sites) => best_of_all(game, size, top, shared_sites)
   }
 }
 
@@ -109,10 +109,11 @@ inline fn cost_apart(alone: [Int?], hand: [Size]) -> Int {
 }
 
 // The plain way, which prices every hand.
-fn best_of_all(game: Game, size: Size, top: Int) -> List<Bargain> {
+fn best_of_all(game: Game, size: Size, top: Int, shared_sites: Size = 0) -> List<Bargain> {
   claim if succeeds { are_true(result, game.trails, game.cards) }
 
-  var pricer = Pricer.new(game.trails), alone = List<Int?>(), kept = List<Bargain>()
+  var pricer = Pricer.new(game.trails, shared_sites)
+  var alone = List<Int?>(), kept = List<Bargain>()
   for card in 0..game.cards.size {
     invariant pricer.trails() == game.trails and alone.size == card
     invariant every earlier, cost in alone {
@@ -157,7 +158,7 @@ fn best_by_search(game: Game, size: Size, top: Int) -> List<Bargain> {
 
   wants_table = Deal.new(game.cards.size, size) is some(deal)
     and forecast.favors_one_table(board, deal, game.site_count())
-  plain: Pricer? = if wants_table { Pricer.new(game.trails) } else { none }
+  plain: Pricer? = if wants_table { Pricer.new(game.trails, game.site_count()) } else { none }
   var search = Search { board, size, top, plain }
   for _, cards in zones {
     alone = solver.costs(board.map, cards.map(card => board.roster([card])))

@@ -5,7 +5,7 @@ import ./game { Card, Game }
 import ./hands { Hand, hand_price, sites_on }
 import ./limit { has_too_large }
 import ./pricer { Pricer }
-import ./prices { Prices }
+import ./prices { Method, Prices }
 import ./roster { Roster }
 import ./solver
 import ./theory/cheapest { price }
@@ -45,9 +45,9 @@ pub fn PriceList.new(game: Game, size: Size, page_size: Size = 512) -> PriceList
   require 1 <= size <= game.cards.size
   claim result.game == game and result.size == size and result.number == 0
 
-  source: Source = match Prices.new(game, size) {
-    some(prices) => :pruned(Batches { prices, page_size })
-    none => :plain(Pricer.new(game.trails))
+  source: Source = match Method.choose(game, size) {
+    :pruned(prices) => :pruned(Batches { prices, page_size })
+    :plain(shared_sites) => :plain(Pricer.new(game.trails, shared_sites))
   }
 
   hand: Hand = List.filled_by(size, card => card)

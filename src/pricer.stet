@@ -26,19 +26,20 @@ pub spec fn Pricer.trails(self) -> Trails {
   }
 }
 
-// The table only grows past `shared_bytes` for a single hand that needs more.
-pub fn Pricer.new(trails: Trails, shared_bytes: Size = 64 << 20) -> Pricer {
+// The table starts afresh when it has no room for a hand's sites. It has room for `shared_sites`,
+// or for as many as fit in `shared_bytes`, and only grows past both for a single hand.
+pub fn Pricer.new(trails: Trails, shared_sites: Size = 0, shared_bytes: Size = 64 << 20) -> Pricer {
   claim result.trails() == trails
 
   bound = cost_bound(trails)
   if bound < u8.max_value() {
-    :bits8(Table<u8, 64>.new(trails, shared_bits(trails, 1, shared_bytes)))
+    :bits8(Table<u8, 64>.new(trails, max(shared_sites, shared_bits(trails, 1, shared_bytes))))
   } else if bound < u16.max_value() {
-    :bits16(Table<u16, 32>.new(trails, shared_bits(trails, 2, shared_bytes)))
+    :bits16(Table<u16, 32>.new(trails, max(shared_sites, shared_bits(trails, 2, shared_bytes))))
   } else if bound < u32.max_value() {
-    :bits32(Table<u32, 16>.new(trails, shared_bits(trails, 4, shared_bytes)))
+    :bits32(Table<u32, 16>.new(trails, max(shared_sites, shared_bits(trails, 4, shared_bytes))))
   } else {
-    :bits64(Table<u64, 8>.new(trails, shared_bits(trails, 8, shared_bytes)))
+    :bits64(Table<u64, 8>.new(trails, max(shared_sites, shared_bits(trails, 8, shared_bytes))))
   }
 }
 

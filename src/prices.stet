@@ -7,6 +7,7 @@ import ./forecast
 import ./game { Game }
 import ./roster { Roster }
 import ./solver
+import ./subsets
 
 pub type Prices {
   pub readonly deal: Deal,
@@ -21,26 +22,33 @@ pub type Prices {
 // What the hand with this number truly costs, or none if it's impossible.
 pub spec fn Prices.price(self, number: Int) -> Int? { @board.price(@deal.hand(number)) }
 
-// Returns none if the game needs the plain table, or is quicker with it.
-pub fn Prices.new(game: Game, size: Size) -> Prices? {
+// A plain table that's chosen for its speed has to have room for all of the `shared_sites`, or it
+// would fill the same rows over and over.
+pub type Method = pruned(Prices) | plain(shared_sites: Size)
+
+// It's the plain table if the game needs that, or is quicker with it.
+pub fn Method.choose(game: Game, size: Size) -> Method {
   require size > 0
-  claim if result is some(prices) {
+  claim if result is :pruned(prices) {
     prices.board.map.trails == game.trails
       and prices.board.deck == game.cards
       and prices.deal.size == size
   }
 
-  if not solver.suits(game, size) { return none }
+  if not solver.suits(game, size) { return :plain(0) }
 
-  deal = try Deal.new(game.cards.size, size)
+  deal = Deal.new(game.cards.size, size) else return :plain(0)
 
   // With few sites and many hands, one plain table for the whole deck costs less than the hands do.
-  if 3.checked_pow(game.site_count()) is some(splits) and splits / 16 < deal.count { return none }
+  site_count = game.site_count()
+  if site_count <= subsets.max_sites and 3.pow(site_count) / 16 < deal.count {
+    return :plain(site_count)
+  }
 
   board = Board.new(game.trails, game.cards)
-  if forecast.favors_one_table(board, deal, game.site_count()) { return none }
+  if forecast.favors_one_table(board, deal, site_count) { return :plain(site_count) }
 
-  Prices { brackets: Brackets.new(board, deal), deal, board }
+  :pruned(Prices { brackets: Brackets.new(board, deal), deal, board })
 }
 
 // Returns the costs of the hands whose numbers are in `first..end`, with none for an impossible

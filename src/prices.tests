@@ -13,8 +13,8 @@ fn game_with(place_count: Size, card_count: Size) -> Game {
 }
 
 test "a deck with few sites and many hands is left to the plain table" {
-  expect Prices.new(game_with(6, 12), 3) is none
-  prices = Prices.new(game_with(12, 12), 2) else panic("it has many sites")
+  expect Method.choose(game_with(6, 12), 3) is :plain(6)
+  :pruned(prices) = Method.choose(game_with(12, 12), 2) else panic("it has many sites")
   expect prices.costs(0, 3) == [2, 3, 4] and prices.costs(65, 66) == [11]
 }
 
@@ -23,8 +23,8 @@ test "so is a deck with few sites whose hands would each need a plain table anyw
   set_time_limit(120s)
   var rng = random.new(1), game = game_with(15, 0)
   game.cards = List.filled_by(10, _ => Card { name: "", sites: model.draw_places(edit rng, 14, 5) })
-  expect Prices.new(game, 5) is not none
+  expect Method.choose(game, 5) is :pruned(_)
 
   game.trails.segments = List.filled_by(14, id => Segment { id, from: id, to: 14, cost: 1 })
-  expect Prices.new(game, 5) is none
+  expect Method.choose(game, 5) is :plain(14)
 }

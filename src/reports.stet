@@ -9,7 +9,7 @@ import ./losses
 import ./network { Network }
 import ./payouts { NoReward, Payout, Side }
 import ./pricer { Pricer, is_answer }
-import ./prices { Prices }
+import ./prices { Method, Prices }
 import ./rewards
 import ./subsets { TooManySites }
 import ./variety
@@ -77,15 +77,21 @@ fn hand_text(game: Game, held: [Size], found: Network?) -> Text {
 pub fn all_hands<E>(game: Game, size: Size, add: fn([u8]) fails E, page_size: Size = 512) {
   claim (fails TooLarge) == has_too_large(game, size)
   claim if fails TooLarge(refusal) {
-    refusal.is_true(game) and Prices.new never called and plain_hand_lines never called
+    refusal.is_true(game) and Method.choose never called and plain_hand_lines never called
   }
 
   claim never fails TooManySites
 
   limit.check_hands(game, size)
   add("{"cost".pad_start(impossible.size)}  cards\n")
-  prices = Prices.new(game, size) else return plain_hand_lines(game, size, add)
-  prices.each_page(page_size, (first, end) => hand_lines(prices, first, end), lines => add(lines))
+  match Method.choose(game, size) {
+    :pruned(prices) => prices.each_page(
+      page_size,
+      (first, end) => hand_lines(prices, first, end),
+      lines => add(lines),
+    )
+    :plain(shared_sites) => plain_hand_lines(game, size, add, shared_sites)
+  }
 }
 
 fn hand_lines(prices: Prices, first: Size, end: Size) -> List<u8> {
@@ -130,10 +136,10 @@ fn padded(cost: u16) -> [u8; 10] {
   text
 }
 
-fn plain_hand_lines<E>(game: Game, size: Size, add: fn([u8]) fails E) {
+fn plain_hand_lines<E>(game: Game, size: Size, add: fn([u8]) fails E, shared_sites: Size = 0) {
   claim if fails TooManySites(_) { has_too_large(game, size) }
 
-  var pricer = Pricer.new(game.trails)
+  var pricer = Pricer.new(game.trails, shared_sites)
   hands.each_hand(game.cards.size, size, held => {
     cost = pricer.hand_cost(game.cards, held)
     price: Text = if cost is some(number) { "{number}" } else { impossible }

@@ -1,5 +1,6 @@
 import random
 import ./model
+import ./prices { Method }
 
 // This is what `losses` first goes by to skip a segment, so a bound that's too low would drop a
 // line from the ranking.
@@ -7,7 +8,7 @@ test "over several pages, the quick bound is the cost of every network's detours
   set_time_limit(120s)
   var rng = random.new(seed)
   game = model.draw_board_game(edit rng, card_count: 34)
-  prices = Prices.new(game, 2) else return
+  :pruned(prices) = Method.choose(game, 2) else return
   survey = Survey.new(prices, 0, prices.deal.count)
   expect survey.pages.size == 2
 
