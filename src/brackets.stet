@@ -31,7 +31,6 @@ pub spec fn Bracket.holds(self, price: Int?) -> Bool {
 
 const unknown = Bracket { low: 0, high: unreachable }
 const page_size = 64
-const max_brackets = 1 << 23
 
 pub type Brackets {
   pub readonly board: ProofOnly<Board>,
@@ -50,8 +49,10 @@ pub type Brackets {
 // priced are at `positions`, and the brackets of the others are unknown.
 type Page { brackets: List<Bracket>, positions: List<u8>, networks: Networks }
 
-// It knows nothing if there are too many smaller hands for it to pay, or to fit in memory.
-pub fn Brackets.new(board: Board, deal: Deal) -> Brackets {
+// It knows nothing if there are too many smaller hands for it to pay. If they don't all fit in
+// memory, it leaves some pages blank, so that one more card doesn't cost a deck all of its
+// brackets. Those are spread evenly, so that the order of the cards doesn't matter.
+pub fn Brackets.new(board: Board, deal: Deal, max_brackets: Size = 1 << 23) -> Brackets {
   proved require deal.deck_size == board.deck.size
   claim result.board == board and result.size == deal.size
 
@@ -64,11 +65,11 @@ pub fn Brackets.new(board: Board, deal: Deal) -> Brackets {
   }
 
   smaller = Deal.new(deal.deck_size, deal.size - 1) else return nothing
-  if smaller.size == 0 or smaller.count > min(deal.count / 2, max_brackets / deal.deck_size) {
-    return nothing
-  }
+  room = max_brackets / deal.deck_size
+  if smaller.size == 0 or smaller.count > min(deal.count / 2, 16 * room) { return nothing }
 
   pages = parallel.filled_by(smaller.count.ceil_div(page_size), page => {
+    if page * room % smaller.count >= room { return Page.blank() }
     Page.new(board, smaller, page * page_size, u64.max_value())
   })
 
@@ -91,6 +92,8 @@ pub fn Brackets.after_loss(self, after: Board, detours: Detours) -> Brackets {
 
   smaller = @smaller else return nothing
   pages = parallel.filled_by(@pages.size, page => {
+    if @pages[page].brackets.is_empty() { return Page.blank() }
+
     var wanted: u64 = 0
     for i, extra in detours.extras_of(@pages[page].networks) {
       wanted |= u64(Int(extra > 0)) << @pages[page].positions[i]
@@ -105,6 +108,10 @@ pub fn Brackets.after_loss(self, after: Board, detours: Detours) -> Brackets {
   })
 
   Brackets { ..nothing, smaller, pages }
+}
+
+fn Page.blank() -> Page {
+  Page { brackets: [], positions: [], networks: Networks.new() }
 }
 
 // `wanted` has a bit for each position.
@@ -341,7 +348,13 @@ inline fn Brackets.get(self, number: Size, card: Size) -> Bracket {
     result.holds(@board.price(smaller.hand(number) + [card]))
   }
 
-  @pages[number / page_size].brackets[number % page_size * @deck_size + card]
+  proof if @smaller is some(smaller) {
+    atlas.price_is_exact(@board.map, sites_on(@board.deck, smaller.hand(number) + [card]))
+  }
+
+  page = @pages[number / page_size]
+  if page.brackets.is_empty() { return unknown }
+  page.brackets[number % page_size * @deck_size + card]
 }
 
 spec fn Page.is_for(self, board: Board, smaller: Deal, first: Int) -> Bool {
