@@ -3,6 +3,7 @@
 #
 #     slow/jumps.py PROGRAM
 import os
+import random
 import subprocess
 import sys
 import tempfile
@@ -43,5 +44,15 @@ def compare(change, report, map_lines, deck, changed, factor, slack=0.1):
 for camps, count, size in (18, 54, 6), (18, 81, 5), (20, 48, 5), (20, 34, 6):
     deck = games.camp_cards(camps, count)
     compare(f"card {count} on {camps} campsites", f"rewards --size={size}", games.CAMP_MAP, deck[:-1], deck, 1.6)
+
+# The hands are the same in any order. With 18 campsites and these long tours, one table is quicker.
+long_tours = [(f"L{t}", (games.campsites(18) * 2)[5 * t % 18 :][:6], 12) for t in range(10)]
+for camps, count, tours in (20, 55, games.camp_tours(20)), (19, 40, games.camp_tours(19)), (18, 30, long_tours):
+    short = games.camp_cards(camps, count)
+    shuffled = random.Random(1).sample(short + tours, count + len(tours))
+    orders = [short + tours, tours + short, shuffled]
+    for report in "rewards --size=5", "bargains --size=5":
+        for deck, changed in zip(orders, orders[1:] + orders[:1]):
+            compare(f"the order on {camps} campsites", report, games.CAMP_MAP, deck, changed, 3)
 
 sys.exit(f"the time jumped for: {'; '.join(jumps)}" if jumps else 0)

@@ -29,3 +29,7 @@ def campsites(count):
 def camp_cards(camps, count):
     pairs = list(itertools.combinations(campsites(camps), 2))
     return [(f"C{c}", pairs[c * 37 % len(pairs)], 12) for c in range(count)]
+
+
+def camp_tours(camps, count=5):
+    return [(f"T{t}", campsites(camps)[3 * t : 3 * t + 4 + t // 4], 12) for t in range(count)]

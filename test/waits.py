@@ -30,3 +30,15 @@ expect_report(games.text(games.CAMP_MAP, games.camp_cards(18, 54)), "payouts", "
     "   -42      48    90  C5, C21, C24, C27",
     "   -42      48    90  C9, C21, C23, C24",
 ])
+
+expect_report(games.text(games.CAMP_MAP, games.camp_tours(20) + games.camp_cards(20, 55)), "payouts", "--size 4 --top 3", [
+    "hands: 50318 overpaid, 8660 even, 428657 underpaid, 0 impossible",
+    "",
+    "profit  reward  cost  cards",
+    "    31      48    17  C6, C11, C45, C49",
+    "    30      48    18  C44, C48, C49, C53",
+    "    29      48    19  C5, C19, C24, C48",
+    "   -46      48    94  T0, T2, T4, C18",
+    "   -46      48    94  T1, T2, T4, C41",
+    "   -46      48    94  T2, T4, C0, C18",
+])
