@@ -1,0 +1,49 @@
+import random
+import ./game { Card }
+import ./model
+import ./trails { Segment, Trails }
+
+// The first is for pricing every hand, and the second for a search.
+fn choices(trails: Trails, deck: [Card], size: Size) -> (Bool, Bool) {
+  deal = Deal.new(deck.size, size) else panic("it's a small deck")
+  favors = favors_one_table(Board.new(trails, copy deck), deal, game.sites_in(deck).size)
+  (favors, favors)
+}
+
+fn star(spoke_count: Size) -> Trails {
+  spokes = List.filled_by(spoke_count, id => Segment { id, from: id, to: spoke_count, cost: 1 })
+  Trails { place_count: spoke_count + 1, segments: spokes }
+}
+
+fn draw_cards(edit rng: random.Rng, count: Size, places: Size, sites: Size) -> List<Card> {
+  List.filled_by(count, _ => Card { name: "", sites: model.draw_places(edit rng, places, sites) })
+}
+
+// On a star, the pruned table gives up on a hand of ten sites or more.
+test "the order of the cards doesn't change the choice of table" (seed: u64) {
+  set_time_limit(120s)
+  var rng = random.new(seed)
+  (places, tour_count) = (11 + rng.below(3), 3 + rng.below(4))
+  tours = draw_cards(edit rng, tour_count, places, 6)
+  short = draw_cards(edit rng, 40, places, 2)
+  var shuffled = tours + short
+  rng.shuffle(edit shuffled)
+  expected = choices(star(places), short + tours, 3)
+  expect choices(star(places), tours + short, 3) == expected
+  expect choices(star(places), shuffled, 3) == expected
+}
+
+// The map is a chain, where the pruned table only gives up on a hand of more than 16 sites.
+test "one large hand doesn't choose the table for a deck, and hundreds do" {
+  set_time_limit(120s)
+  var rng = random.new(1)
+  links = List.filled_by(17, id => Segment { id, from: id, to: id + 1, cost: 1 })
+  chain = Trails { place_count: 18, segments: links }
+  tours = List.filled_by(3, i => Card { name: "", sites: List.filled_by(6, k => 6 * i + k) })
+  short = draw_cards(edit rng, 40, 18, 2)
+  expect choices(chain, tours + short, 3) == (false, false)
+
+  // They're one in 110, which is too few for a search to count on meeting.
+  many_tours = List.filled_by(21, i => tours[i % 3])
+  expect choices(chain, short + many_tours, 3) == (true, false)
+}
