@@ -156,9 +156,12 @@ fn best_by_search(game: Game, size: Size, top: Int) -> List<Bargain> {
     if found is some(zone) { zones.get_or_insert(zone, []).push(card) }
   }
 
-  wants_table = Deal.new(game.cards.size, size) is some(deal)
-    and forecast.favors_one_table(board, deal, game.site_count())
-  plain: Pricer? = if wants_table { Pricer.new(game.trails, game.site_count()) } else { none }
+  var plain: Pricer? = none
+  if Deal.new(game.cards.size, size) is some(deal)
+      and forecast.one_table_for_search(board, deal) is some(shared_sites) {
+    plain = Pricer.new(game.trails, shared_sites)
+  }
+
   var search = Search { board, size, top, plain }
   for _, cards in zones {
     alone = solver.costs(board.map, cards.map(card => board.roster([card])))

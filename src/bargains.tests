@@ -43,6 +43,6 @@ test "on a star, the search finds the same with one table for every hand" {
   trails = Trails { place_count: 13, segments: spokes }
   game = Game { place_names: [], segment_names: [], trails, cards }
   deal = Deal.new(10, 5) else panic("it's a small deck")
-  expect forecast.favors_one_table(Board.new(trails, cards), deal, game.site_count())
+  expect forecast.one_table_for_search(Board.new(trails, cards), deal) == 12
   expect best_by_search(game, 5, 7) == best_of_all(game, 5, 7)
 }

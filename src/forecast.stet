@@ -1,32 +1,120 @@
 // Foresees when one plain table for the whole deck would be quicker than pruning each hand's. This
 // only affects the speed.
+//
+// A hand that the pruned table gives up on gets a plain table, whose rows few other hands reuse. A
+// few large hands can be most of that work, and an even sample could meet or miss them by chance.
+// So this counts the sites of every hand, which is quick, and tries the pruned table at even steps
+// of their work.
+import arrays
 import ./board { Board }
 import ./deal { Deal }
+import ./game { sites_in }
 import ./solver
 import ./subsets
+import ./trails { Place }
 
-const sample_size = 256
+// The work of filling a plain table, by its number of sites.
+const work_for: [Int; subsets.max_sites + 1] = arrays.filled_by(sites => 3.pow(sites))
 
-// Brackets and the other cores make up for about this many times the work.
-const head_start = 16
+// Pruning is quicker until the hands that it gives up on are about this many times the one table's
+// work. Where they're the lesser part of the deal's work, brackets settle most of them.
+const head_start = 8
+const head_start_with_brackets = 256
 
-// A hand that the pruned table gives up on gets a plain table, whose rows few other hands reuse.
-// Says whether those would add up to much more work than one table of all the deck's sites, going
-// by hands from all through the deal.
-pub fn favors_one_table(board: Board, deal: Deal, site_count: Size) -> Bool {
-  if site_count > subsets.max_sites { return false }
+const max_trials = 128
 
-  stride = deal.count.ceil_div(sample_size)
-  allowance = head_start * 3.pow(site_count) / stride
-  var hand = List.filled(deal.size, Size(0)), work = 0
-  for number in 0..deal.count by stride {
-    deal.find_hand(number, edit hand)
-    if not board.is_possible(hand) { continue }
+// If one table is the quicker way to price every hand, returns the sites that it needs room for.
+pub fn one_table(board: Board, deal: Deal) -> Size? {
+  census = try Census.new(board, deal, stride: 1)
+  total = census.total_work()
+  table_work = i128(census.table_work)
+  allowance = min(max(total / 2, head_start * table_work), head_start_with_brackets * table_work)
+  if census.gives_up_on_more(allowance, total) { census.site_count } else { none }
+}
 
-    roster = board.roster(hand)
-    if solver.gives_up_on(board.map, roster) { work += 3.pow(roster.places().size) }
-    if work > allowance { return true }
+// A search has no brackets. And it may take milliseconds for billions of hands, so this only counts
+// the sites of a few.
+pub fn one_table_for_search(board: Board, deal: Deal) -> Size? {
+  census = try Census.new(board, deal, stride: deal.count.ceil_div(256))
+  allowance = head_start * census.table_work
+  if census.gives_up_on_more(allowance, census.total_work()) { census.site_count } else { none }
+}
+
+// It looks at one hand in every `stride`.
+type Census {
+  board: Board,  // with its deck sorted, so that the order of the file's cards doesn't matter
+  deal: read Deal,
+  stride: Size,
+  masks: List<Int>,  // by card, with a bit for each of its sites
+  site_count: Size,
+  table_work: Int,
+}
+
+// Returns none if there are too many sites for one table.
+fn Census.new(board: Board, deal: Deal, stride: Size) -> Census? {
+  sites = sites_in(board.deck).keys()
+  if sites.size > subsets.max_sites { return none }
+
+  sorted = Board.new(board.map.trails, board.deck.sorted_by(card => card.sites[..]))
+  masks = sorted.deck.map(card => mask_of(card.sites, sites))
+  table_work = work_for[sites.size]
+  Census { board: sorted, deal, stride, masks, site_count: sites.size, table_work }
+}
+
+fn mask_of(sites: [Place], all: [Place]) -> Int {
+  sites.sum(site => 1 << (all.find(site) else panic("they're among all the sites")))
+}
+
+// The work of giving each hand a plain table of its own.
+fn Census.total_work(self) -> i128 {
+  var total: i128 = 0
+  @each_hand((_, work) => total += work)
+  total
+}
+
+// Says whether the pruned table would give up on more than `allowance` of the `total` work.
+fn Census.gives_up_on_more(self, allowance: i128, total: i128) -> Bool {
+  if total <= allowance { return false }
+
+  step = max(total / max_trials, i128(@table_work))
+  var trials = List<Size>(), since_trial: i128 = 0
+  @each_hand((number, work) => {
+    since_trial += work
+    if since_trial >= step {
+      since_trial -= step
+      trials.push(number)
+    }
+  })
+
+  var hand = List.filled(@deal.size, Size(0)), given_up: i128 = 0
+  for number in trials {
+    @deal.find_hand(number, edit hand)
+    if solver.gives_up_on(@board.map, @board.roster(hand)) { given_up += step }
+    if given_up > allowance { return true }
   }
 
   false
+}
+
+// Calls `visit` with each hand's number, and the work of the hands that it stands for.
+inline fn Census.each_hand(self, visit: fn(Size, Int)) {
+  if @stride == 1 {
+    return @deal.each_hand(0, @deal.count, (number, hand) => visit(number, @work_of(hand)))
+  }
+
+  var hand = List.filled(@deal.size, Size(0))
+  for number in 0..@deal.count by @stride {
+    @deal.find_hand(number, edit hand)
+
+    // It may be a rare hand, so it counts for one table at most, and can't decide by itself.
+    visit(number, Int(min(i128(@work_of(hand)) * @stride, i128(@table_work))))
+  }
+}
+
+inline fn Census.work_of(self, hand: [Size]) -> Int {
+  if not @board.is_possible(hand) { return 0 }
+
+  var mask = 0
+  for card in hand { mask |= @masks[card] }
+  work_for[mask.count_ones()]
 }

@@ -6,8 +6,8 @@ import ./trails { Segment, Trails }
 // The first is for pricing every hand, and the second for a search.
 fn choices(trails: Trails, deck: [Card], size: Size) -> (Bool, Bool) {
   deal = Deal.new(deck.size, size) else panic("it's a small deck")
-  favors = favors_one_table(Board.new(trails, copy deck), deal, game.sites_in(deck).size)
-  (favors, favors)
+  board = Board.new(trails, copy deck)
+  (one_table(board, deal) is not none, one_table_for_search(board, deal) is not none)
 }
 
 fn star(spoke_count: Size) -> Trails {
@@ -23,7 +23,7 @@ fn draw_cards(edit rng: random.Rng, count: Size, places: Size, sites: Size) -> L
 test "the order of the cards doesn't change the choice of table" (seed: u64) {
   set_time_limit(120s)
   var rng = random.new(seed)
-  (places, tour_count) = (11 + rng.below(3), 3 + rng.below(4))
+  (places, tour_count) = (13 + rng.below(2), 3 + rng.below(2))
   tours = draw_cards(edit rng, tour_count, places, 6)
   short = draw_cards(edit rng, 40, places, 2)
   var shuffled = tours + short

@@ -46,7 +46,7 @@ pub fn Method.choose(game: Game, size: Size) -> Method {
   }
 
   board = Board.new(game.trails, game.cards)
-  if forecast.favors_one_table(board, deal, site_count) { return :plain(site_count) }
+  if forecast.one_table(board, deal) is some(shared_sites) { return :plain(shared_sites) }
 
   :pruned(Prices { brackets: Brackets.new(board, deal), deal, board })
 }
