@@ -1,7 +1,6 @@
 // Finds the hands that cost least compared with their cards priced one by one.
 import ./atlas
 import ./board { Board }
-import ./deal { Deal }
 import ./forecast
 import ./game { Card, Game }
 import ./hands { Hand, sites_on }
@@ -156,13 +155,9 @@ fn best_by_search(game: Game, size: Size, top: Int) -> List<Bargain> {
     if found is some(zone) { zones.get_or_insert(zone, []).push(card) }
   }
 
-  var plain: Pricer? = none
-  if Deal.new(game.cards.size, size) is some(deal)
-      and forecast.one_table_for_search(board, deal) is some(shared_sites) {
-    plain = Pricer.new(game.trails, shared_sites)
-  }
-
-  var search = Search { board, size, top, plain }
+  shared_sites = forecast.one_table_for_search(board, size)
+  plain = Pricer.new(game.trails, shared_sites else 0)
+  var search = Search { board, size, top, plain, is_pruned: shared_sites is none }
   for _, cards in zones {
     alone = solver.costs(board.map, cards.map(card => board.roster([card])))
     offers = List.filled_by(cards.size, i => Offer { card: cards[i], alone: alone[i] })
@@ -181,12 +176,13 @@ type Search {
   board: read Board,
   size: Size,
   top: Int,
-  plain: Pricer?,  // one table for every hand, where that's quicker than pruning
+  plain: Pricer?,   // for the hands that can't be pruned
+  is_pruned: Bool,  // If not, it's quicker to give every hand to the plain table.
   kept: List<Bargain> = [],
   least_saving: Int = 1,
 }
   claim are_true(@kept, @board.map.trails, @board.deck)
-  claim if @plain is some(plain) { plain.trails() == @board.map.trails }
+  claim solver.is_for(@plain, @board.map)
   claim every method { @board == old @board and @size == old @size }
 
 // The offers have their cards' true prices, with the dearest first.
@@ -243,8 +239,11 @@ fn Search.costs(edit self, rosters: [Roster]) -> List<u16> {
   claim result.size == rosters.size
   claim every i, roster in rosters { price(@board.map.trails, roster.listed()) == Int(result[i]) }
 
-  if edit @plain is some(plain) { return solver.plain_costs(edit plain, rosters) }
-  solver.costs(@board.map, rosters)
+  if not @is_pruned and edit @plain is some(plain) {
+    return solver.plain_costs(edit plain, rosters)
+  }
+
+  solver.costs_keeping(@board.map, rosters, edit @plain)
 }
 
 // A tie in saving could still win, on cost or on order.

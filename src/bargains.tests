@@ -42,7 +42,6 @@ test "on a star, the search finds the same with one table for every hand" {
   cards = List.filled_by(10, _ => Card { name: "", sites: model.draw_places(edit rng, 12, 5) })
   trails = Trails { place_count: 13, segments: spokes }
   game = Game { place_names: [], segment_names: [], trails, cards }
-  deal = Deal.new(10, 5) else panic("it's a small deck")
-  expect forecast.one_table_for_search(Board.new(trails, cards), deal) == 12
+  expect forecast.one_table_for_search(Board.new(trails, cards), 5) == 12
   expect best_by_search(game, 5, 7) == best_of_all(game, 5, 7)
 }

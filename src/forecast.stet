@@ -34,7 +34,8 @@ pub fn one_table(board: Board, deal: Deal) -> Size? {
 
 // A search has no brackets. And it may take milliseconds for billions of hands, so this only counts
 // the sites of a few.
-pub fn one_table_for_search(board: Board, deal: Deal) -> Size? {
+pub fn one_table_for_search(board: Board, size: Size) -> Size? {
+  deal = try Deal.new(board.deck.size, size)
   census = try Census.new(board, deal, stride: deal.count.ceil_div(256))
   allowance = head_start * census.table_work
   if census.gives_up_on_more(allowance, census.total_work()) { census.site_count } else { none }

@@ -65,6 +65,20 @@ pub fn costs(map: Atlas, rosters: [Roster]) -> List<u16> {
   solve(map, rosters, :costs).networks.costs
 }
 
+// Returns what `costs` does. The hands that can't be pruned go to a plain table that the caller
+// keeps, so that later calls can reuse its rows.
+pub fn costs_keeping(map: Atlas, rosters: [Roster], edit plain: Pricer?) -> List<u16> {
+  proved require are_on(map, rosters), is_for(plain, map)
+  claim result.size == rosters.size and is_for(plain, map)
+  claim every i, roster in rosters { price(map.trails, roster.listed()) == Int(result[i]) }
+
+  solve_keeping(map, rosters, :costs, edit plain).networks.costs
+}
+
+pub spec fn is_for(plain: Pricer?, map: Atlas) -> Bool {
+  if plain is some(fallback) { fallback.trails() == map.trails }
+}
+
 // Returns what `costs` does, from a plain table that the caller keeps.
 pub fn plain_costs(edit plain: Pricer, rosters: [Roster]) -> List<u16> {
   claim plain.trails() == (old plain).trails() and result.size == rosters.size
@@ -134,28 +148,51 @@ fn solve(map: Atlas, rosters: [Roster], goal: Goal) -> Solved {
   proved require are_on(map, rosters)
   claim result.networks.costs.size == rosters.size and result.answers(map, rosters, goal)
 
+  var plain: Pricer? = none
+  solve_keeping(map, rosters, goal, edit plain)
+}
+
+fn solve_keeping(map: Atlas, rosters: [Roster], goal: Goal, edit plain: Pricer?) -> Solved {
+  proved require are_on(map, rosters), is_for(plain, map)
+  claim result.networks.costs.size == rosters.size and result.answers(map, rosters, goal)
+  claim is_for(plain, map)
+
   var solved = Solved { networks: Networks.new(), extended: [] }
   match map.blocks {
-    1 => solve_in_blocks<1>(map, rosters, goal, edit solved)
-    2 => solve_in_blocks<2>(map, rosters, goal, edit solved)
-    else => solve_in_blocks<4>(map, rosters, goal, edit solved)
+    1 => solve_in_blocks<1>(map, rosters, goal, edit plain, edit solved)
+    2 => solve_in_blocks<2>(map, rosters, goal, edit plain, edit solved)
+    else => solve_in_blocks<4>(map, rosters, goal, edit plain, edit solved)
   }
 
   if solved.networks.costs.size < rosters.size { panic("a hand's sites are connected") }
   solved
 }
 
-fn solve_in_blocks<blocks>(map: Atlas, rosters: [Roster], goal: Goal, edit solved: Solved) {
+fn solve_in_blocks<blocks>(
+  map: Atlas,
+  rosters: [Roster],
+  goal: Goal,
+  edit plain: Pricer?,
+  edit solved: Solved,
+) {
   proved require map.blocks == blocks, are_on(map, rosters), solved.answers(map, rosters, goal)
-  claim solved.answers(map, rosters, goal)
+  proved require is_for(plain, map)
+  claim solved.answers(map, rosters, goal) and is_for(plain, map)
 
   // The cells are wide enough, so it only stops at a hand that can't be connected.
   claim if rosters.get(solved.networks.costs.size) is some(roster) {
     price(map.trails, roster.listed()) is none
   }
 
-  solve_while_they_fit<u8, blocks>(map, map.narrow_distances, rosters, goal, edit solved)
-  solve_while_they_fit<u16, blocks>(map, map.distances, rosters, goal, edit solved)
+  solve_while_they_fit<u8, blocks>(
+    map,
+    map.narrow_distances,
+    rosters,
+    goal,
+    edit plain,
+    edit solved,
+  )
+  solve_while_they_fit<u16, blocks>(map, map.distances, rosters, goal, edit plain, edit solved)
   proof if rosters.get(solved.networks.costs.size) is some(roster) {
     atlas.price_is_exact(map, roster.listed())
   }
@@ -167,11 +204,13 @@ fn solve_while_they_fit<T: Cell, blocks>(
   distances: [Block<T>],
   rosters: [Roster],
   goal: Goal,
+  edit plain: Pricer?,
   edit solved: Solved,
 ) {
   proved require map.blocks == blocks, are_on(map, rosters), solved.answers(map, rosters, goal)
   proved require cap<T>() <= unreachable, are_distances<T, blocks>(distances, map.trails)
-  claim solved.answers(map, rosters, goal)
+  proved require is_for(plain, map)
+  claim solved.answers(map, rosters, goal) and is_for(plain, map)
   claim if rosters.get(solved.networks.costs.size) is some(roster) {
     capped_price(map.trails, roster.listed(), unreachable) >= cap<T>() - 1
   }
@@ -179,9 +218,9 @@ fn solve_while_they_fit<T: Cell, blocks>(
   first = solved.networks.costs.size
   if first == rosters.size { return }
 
-  var pruned = Pruned<T, blocks>.new(), plain: Pricer? = none
+  var pruned = Pruned<T, blocks>.new()
   for i in first..rosters.size {
-    invariant pruned.is_tidy() and (if plain is some(fallback) { fallback.trails() == map.trails })
+    invariant pruned.is_tidy() and is_for(plain, map)
     invariant solved.networks.costs.size == i and solved.answers(map, rosters, goal)
 
     :few(line) = rosters[i] else {
@@ -217,7 +256,7 @@ fn solve_while_they_fit<T: Cell, blocks>(
 // Solves the next roster with a plain table, which is made when it's first needed.
 fn fall_back(map: Atlas, edit plain: Pricer?, rosters: [Roster], goal: Goal, edit solved: Solved) {
   proved require are_on(map, rosters), solved.answers(map, rosters, goal)
-  proved require if plain is some(fallback) { fallback.trails() == map.trails }
+  proved require is_for(plain, map)
   claim plain is some(fallback) and fallback.trails() == map.trails
   claim solved.answers(map, rosters, goal)
     and solved.networks.costs.size == old solved.networks.costs.size + 1

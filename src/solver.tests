@@ -12,6 +12,10 @@ fn expect_cheapest(trails: Trails, hands: [List<Place>], large: Int? = none) {
 
   found = networks(map, rosters)
   expect costs(map, rosters) == found.costs
+  var kept: Pricer? = none
+  for _ in 0..2 { expect costs_keeping(map, rosters, edit kept) == found.costs }
+  expect large is none or kept is not none
+
   solved = networks_and_extensions(map, rosters)
   expect solved.networks.costs == found.costs
   var plain = Pricer.new(trails)
