@@ -25,7 +25,7 @@ test "the best bargains are the model's" (seed: u64) {
 test "on a board, the quick ways find what the plain one does" (seed: u64) {
   set_time_limit(120s)
   var rng = random.new(seed)
-  game = model.draw_board_game(edit rng)
+  game = model.draw_board_game(edit rng, card_count: 13)
   size = 1 + rng.below(3)
   top = 1 + rng.below(5)
   expected = best_of_all(game, size, top)

@@ -26,7 +26,7 @@ test "every hand comes in order, with the model's cost" (seed: u64) {
 test "on a board, the batches hold the plain table's costs" (seed: u64) {
   set_time_limit(120s)
   var rng = random.new(seed)
-  game = model.draw_board_game(edit rng)
+  game = model.draw_board_game(edit rng, card_count: 13)
   size = 1 + rng.below(3)
   var pricer = Pricer.new(game.trails)
   expect listed(game, size, 1 + rng.below(3))

@@ -90,7 +90,9 @@ pub fn Prices.costs(self, first: Size, end: Size) -> List<u16?> {
   costs
 }
 
-const pages_at_once = 32
+// A page with a large hand takes far longer than the others. With this many, the other cores have
+// work in the meantime, even if the order of the cards spreads such pages out.
+const pages_at_once = 256
 
 // Has the cores `make` something from each page of hands, `first..end`, and passes those on in
 // order.

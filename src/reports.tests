@@ -22,7 +22,7 @@ test "the list of hands is the model's" (seed: u64) {
 test "on a board, the pages hold the plain table's lines" (seed: u64) {
   set_time_limit(120s)
   var rng = random.new(seed)
-  game = model.draw_board_game(edit rng)
+  game = model.draw_board_game(edit rng, card_count: 13)
   size = 1 + rng.below(3)
   var expected = copy "      cost  cards\n".bytes, printed = List<u8>()
   plain_hand_lines(game, size, line => expected.extend(line))
