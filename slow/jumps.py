@@ -55,4 +55,9 @@ for camps, count, tours in (20, 55, games.camp_tours(20)), (19, 40, games.camp_t
         for deck, changed in zip(orders, orders[1:] + orders[:1]):
             compare(f"the order on {camps} campsites", report, games.CAMP_MAP, deck, changed, 3)
 
+# With the fifth tour, the largest cards add up to more sites than a hand may have, but no hand does.
+for count, report in (35, "bargains --size=5"), (35, "rewards --size=5"), (150, "bargains --size=5"):
+    deck = games.square_cards(count) + games.OVERLAPPING_TOURS
+    compare(f"a fifth tour after {count} cards", report, games.SQUARE_MAP, deck[:-1], deck, 3, slack=1)
+
 sys.exit(f"the time jumped for: {'; '.join(jumps)}" if jumps else 0)

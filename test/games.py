@@ -33,3 +33,19 @@ def camp_cards(camps, count):
 
 def camp_tours(camps, count=5):
     return [(f"T{t}", campsites(camps)[3 * t : 3 * t + 4 + t // 4], 12) for t in range(count)]
+
+
+SQUARE_MAP = grid(8, lambda i: 1 + i % 6)
+
+
+def square_cards(count):
+    def sites(c):
+        return sorted({c % 64, (c * 11 + 29) % 64} | ({(c * 23 + 7) % 64} if c % 2 else set()))
+
+    return [(f"C{c}", sites(c), 12) for c in range(count)]
+
+
+# Their sizes add up to 25, but they have only 8 different sites.
+OVERLAPPING_TOURS = [
+    (f"T{t}", [0, *[3, 18, 33, 48, 6, 21, 36, 3][t : t + 4]], 20) for t in range(5)
+]

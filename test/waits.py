@@ -8,7 +8,7 @@ import sys
 sys.dont_write_bytecode = True
 import games
 
-LIMIT = 120  # seconds, with room for a development build on a busy machine
+LIMIT = 90  # seconds, with room for a development build on a busy machine
 
 
 def expect_report(text, command, options, lines):
@@ -41,4 +41,13 @@ expect_report(games.text(games.CAMP_MAP, games.camp_tours(20) + games.camp_cards
     "   -46      48    94  T0, T2, T4, C18",
     "   -46      48    94  T1, T2, T4, C41",
     "   -46      48    94  T2, T4, C0, C18",
+])
+
+expect_report(games.text(games.SQUARE_MAP, games.square_cards(35) + games.OVERLAPPING_TOURS), "bargains", "--size 5 --top 5", [
+    "saving  cost  apart  cards",
+    "   139    51    190  C1, C25, T1, T2, T3",
+    "   139    51    190  C25, T0, T1, T2, T3",
+    "   137    49    186  T0, T1, T2, T3, T4",
+    "   137    51    188  C25, T1, T2, T3, T4",
+    "   136    52    188  C1, T0, T1, T2, T3",
 ])
