@@ -102,3 +102,14 @@ test "sites that cards share, or hands with 17, don't cost the others the pruned
   expect suits(game_of(21, 1, from_trailhead), 3)
   expect suits(game_of(27, 1, from_trailhead + [[21, 22, 23, 24, 25, 26]]), 3)
 }
+
+// A hand that's too large is refused first, and one that's merely large gets its own plain table.
+test "no deck's cards cost all of its hands the pruned table" (seed: u64) {
+  var rng = random.new(seed)
+  cards = List.filled_by(8, _ => {
+    count = 2 + rng.below(12)
+    model.draw_places(edit rng, 60, count)
+  })
+
+  expect suits(game_of(60, 1, cards), 1 + rng.below(8))
+}
