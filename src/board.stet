@@ -12,6 +12,7 @@ pub type Board {
   pub readonly deck: List<Card>,
   pub readonly zones: List<Place?>,  // by card
   is_one_zone: Bool,
+  card_counts: List<Size>,  // by zone
 }
   claim @zones.size == @deck.size
   claim every i, card in @deck { is_zone_of(@map.trails, card.sites, @zones[i]) }
@@ -29,7 +30,18 @@ pub fn Board.new(take trails: Trails, take deck: List<Card>) -> Board {
   map = Atlas.new(trails)
   zones = deck.map(card => map.zone_of(card.sites))
   is_one_zone = zones.all(zone => zone is not none and zone == zones[0])
-  Board { map, deck, zones, is_one_zone }
+  var card_counts = List.filled(map.trails.place_count, Size(0))
+  for found in zones {
+    if found is some(zone) { card_counts[zone] += 1 }
+  }
+
+  Board { map, deck, zones, is_one_zone, card_counts }
+}
+
+// Returns the card's zone, or none if no possible hand of this size holds the card.
+pub fn Board.zone_with_hands(self, card: Size, size: Size) -> Place? {
+  zone = try @zones[card]
+  if @card_counts[zone] >= size { zone } else { none }
 }
 
 pub fn Board.without(self, segment: Segment) -> Board {

@@ -47,3 +47,19 @@ test "one large hand doesn't choose the table for a deck, and hundreds do" {
   many_tours = List.filled_by(21, i => tours[i % 3])
   expect choices(chain, short + many_tours, 3) == (true, false)
 }
+
+// Together the stars have too many sites for one table, and so has the card that joins them.
+test "one table needs room only for the largest zone that has hands" {
+  set_time_limit(120s)
+  var rng = random.new(1), trails = star(13)
+  trails.place_count *= 2
+  for id in 13..26 {
+    trails.segments.push(Segment { id, from: id + 1, to: 27, cost: 1 })
+  }
+
+  var deck = draw_cards(edit rng, 20, 13, 6)
+  for edit card in deck[10..] { card.sites = card.sites.map(site => site + 14) }
+  deck.push(Card { name: "", sites: List.filled_by(28, place => place) })
+  deal = Deal.new(deck.size, 5) else panic("it's a small deck")
+  expect one_table(Board.new(trails, deck), deal) == 13
+}

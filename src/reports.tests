@@ -1,7 +1,8 @@
 import random
+import ./game { Card }
 import ./model
 import ./solver
-import ./trails { Segment }
+import ./trails { Place, Segment }
 
 test "the list of hands is the model's" (seed: u64) {
   var rng = random.new(seed)
@@ -42,17 +43,41 @@ fn expect_same_listings(game: Game, changed: Game, size: Size, top: Int) {
   expect listings(changed, size, top) == listings(game, size, top)
 }
 
+// It leads to the next place.
+fn add_segment(edit game: Game, from: Place, cost: u32) {
+  id = game.segment_names.size
+  game.trails.segments.push(Segment { id, from, to: from + 1, cost })
+  game.segment_names.push("S{id}")
+}
+
+fn with_dear_segment(take game: Game) -> Game {
+  game.trails.place_count += 2
+  add_segment(edit game, game.trails.place_count - 2, 65_534)
+  game
+}
+
 test "a dear segment that no hand can use changes nothing that's printed" (seed: u64) {
   set_time_limit(120s)
   var rng = random.new(seed)
   game = model.draw_board_game(edit rng, card_count: 5)
-  var changed = copy game
-  (id, from) = (game.segment_names.size, game.trails.place_count)
-  changed.trails.place_count += 2
-  changed.trails.segments.push(Segment { id, from, to: from + 1, cost: 65_534 })
-  changed.segment_names.push("Far Away")
   size = 1 + rng.below(2)
-  expect_same_listings(game, changed, size, 1 + rng.below(5))
+  expect_same_listings(game, with_dear_segment(game), size, 1 + rng.below(5))
+}
+
+test "nor does it if an island's cards are too few for a hand, and have too many sites for one" {
+  set_time_limit(120s)
+  var rng = random.new(each(u64(1), 2, 3))
+  var game = model.draw_board_game(edit rng)
+  first = game.trails.place_count
+  game.trails.place_count += 27
+  for from in first..first + 26 { add_segment(edit game, from, 1) }
+  for card in 0..3 {
+    sites: List<Place> = List.filled_by(9, i => first + card * 9 + i)
+    game.cards.push(Card { name: "Island {card}", sites })
+  }
+
+  expect Method.choose(game, 4) is :pruned(_)
+  expect_same_listings(game, with_dear_segment(game), 4, 5)
 }
 
 test "nor do spare places, beyond the pruned table's 256" {

@@ -1,7 +1,6 @@
 // Prices many hands with the pruned table, in the narrowest cells that hold their costs.
 import ./atlas { Atlas, Block, Path, unreachable }
 import ./game { Game }
-import ./hands
 import ./ledger { Crowded }
 import ./lineup { Lineup }
 import ./networks { Networks }
@@ -9,7 +8,6 @@ import ./pricer { Pricer }
 import ./pruned { Pruned, are_distances }
 import ./roster { Roster }
 import ./rows { Cell, cap }
-import ./subsets
 import ./theory/capped { capped_price }
 import ./theory/cheapest { price }
 import ./theory/forest { fits }
@@ -18,14 +16,13 @@ import ./theory/paths
 import ./trails { Place }
 
 // Says whether this module can price every hand of this size, even after a segment is lost. Other
-// games are priced by one plain table.
+// games are priced by one plain table. limit.stet has already refused any hand that's too large.
 pub fn suits(game: Game, size: Size) -> Bool {
   claim if result { fits(game.trails, unreachable - 1) }
 
   // A hand with more cards than sites is mostly repeats, which the plain table does well.
   if game.trails.place_count > atlas.max_places or size > lineup.max_sites { return false }
-  bound = pricer.cost_bound(game.trails)
-  hands.most_sites(game.cards, size) <= subsets.max_sites and bound < unreachable - 1
+  pricer.cost_bound(game.trails) < unreachable - 1
 }
 
 // Says whether the roster has too many sites for the pruned table, or leaves it too little to

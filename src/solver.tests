@@ -84,15 +84,10 @@ fn game_of(place_count: Size, cost: u32, cards: [List<Place>]) -> Game {
   }
 }
 
-test "the solver takes up to 256 places, 24 sites and 16-bit costs" {
+test "the solver takes up to 256 places and 16-bit costs" {
   expect suits(game_of(256, 65_533, [[0, 1]]), 1)
   expect not suits(game_of(257, 1, [[0, 1]]), 1)
   expect not suits(game_of(2, 65_534, [[0, 1]]), 1)
-
-  most: List<Place> = List.filled_by(24, place => place)
-  expect suits(game_of(30, 1, [most, [0, 1]]), 2)
-  expect suits(game_of(30, 1, [most, [0, 24]]), 1)
-  expect not suits(game_of(30, 1, [most, [0, 24]]), 2)
 }
 
 test "sites that cards share, or hands with 17, don't cost the others the pruned table" {
