@@ -119,31 +119,61 @@ fn first_in_zone(game: Game, cards: [Size], size: Size) -> Hand? {
 }
 
 fn first_in_deck(deck: [Card], size: Size, place_count: Size) -> Hand? {
-  require size <= deck.size
+  require 0 < size <= deck.size
   claim if result is some(hand) {
     is_hand(0, deck.size, size, hand) and site_count(deck, hand) > max_sites
   } else {
-    all_are_small(deck, size)
+    have_at_most(deck, size, max_sites)
   }
 
-  // `bargains` can search a deck with far too many hands to try, but only one that passes this.
   if hands.most_sites(deck, size) <= max_sites { return none }
 
+  // `bargains` can search a deck with far too many hands to try. So this skips all the hands that
+  // open with the same cards, if even the largest cards couldn't make those too large.
+  most_added = most_sites_by_size(deck)
   var counter = SiteCounter.new(place_count)
   var hand: Hand = List.filled_by(size, card => card)
   proof dictionary.run_comes_first(deck.size, 0, hand)
   loop {
-    // Every hand before this one has been counted.
+    // Every hand before this one is small enough.
     invariant is_hand(0, deck.size, size, hand)
       and are_small(deck, size, number_of(deck.size, hand))
 
-    if counter.count(deck, hand) > max_sites { return hand }
-    proof one_more_is_small(deck, size, hand)
+    opening = counter.safe_opening(deck, hand, most_added) else return hand
+    spec first = hand
+    skip_to_last(edit hand, opening, deck.size)
+    proof skipped_hands_are_small(deck, first, hand, opening, most_added[size - opening])
     if not hands.advance(edit hand, deck.size) { break }
   }
 
   proof none_is_left(deck, size)
   none
+}
+
+// Lists the most sites that a hand can have, by its size from 0 up, for as long as that's allowed.
+fn most_sites_by_size(deck: [Card]) -> List<Int> {
+  claim result.first() == 0 and every size, most in result { have_at_most(deck, size, most) }
+
+  var found: List<Int> = [0]
+  for size in 1..deck.size {
+    invariant found.size == size and found[0] == 0
+    invariant every fewer, most in found { have_at_most(deck, fewer, most) }
+
+    most = hands.most_sites(deck, size)
+    if most > max_sites { break }
+    found.push(most)
+  }
+
+  found
+}
+
+// Moves on to the last hand that opens with the same cards.
+fn skip_to_last(edit hand: [Size], opening: Size, deck_size: Size) {
+  proved require is_hand(0, deck_size, hand.size, hand), 0 < opening <= hand.size
+  claim is_hand(0, deck_size, old hand.size, hand) and hand[..opening] == (old hand)[..opening]
+
+  proof dictionary.leaves_room(deck_size, hand, opening - 1)
+  for at in opening..hand.size { hand[at] = deck_size - hand.size + at }
 }
 
 // Counts a hand's different sites much faster than listing them would.
@@ -157,21 +187,35 @@ fn SiteCounter.new(place_count: Size) -> SiteCounter {
   SiteCounter { turn: 0, last_seen: List.filled(place_count, 0) }
 }
 
-fn SiteCounter.count(edit self, deck: [Card], hand: [Size]) -> Int {
-  claim result == site_count(deck, hand)
+// Returns how many of the hand's first cards it takes to show that it's small enough, whatever its
+// other cards are. It's none if the hand has too many sites.
+fn SiteCounter.safe_opening(edit self, deck: [Card], hand: [Size], most_added: [Int]) -> Size? {
+  proved require hand.size > 0, most_added.first() == 0
+  claim if result is some(opening) {
+    0 < opening <= hand.size
+      and most_added.get(hand.size - opening) is some(most)
+      and site_count(deck, hand[..opening]) + most <= max_sites
+  } else {
+    site_count(deck, hand) > max_sites
+  }
 
   @turn += 1
   var count = 0
   spec var met: [Place] = []
   for i, card in hand {
     invariant met == sites_on(deck, hand[..i]) and has_counted(@last_seen, @turn, met, count)
+    invariant i < hand.size or count > max_sites
 
     for site in deck[card].sites {
       count += Int(@last_seen[site] != @turn)
       @last_seen[site] = @turn
       spec met = met + [site]
     }
+
+    if most_added.get(hand.size - 1 - i) is some(most) and count + most <= max_sites {
+      return i + 1
+    }
   }
 
-  count
+  none
 }

@@ -77,3 +77,12 @@ test "a deck with too many hands to try passes if its cards are small, or share 
   )
   expect refusal_of_hands(game_of(runs), size) is none
 }
+
+test "a few long cards among billions of hands are quick to check" {
+  short = List.filled_by(200, i => (i % 28, 2))
+  overlapping = List.filled_by(5, i => (i, 5))
+  expect refusal_of_hands(game_of(each(short + overlapping, overlapping + short)), 6) is none
+
+  apart = List.filled_by(5, i => (5 * i, 5))
+  expect refusal_of_hands(game_of(short + apart), 5)?.hand == [200, 201, 202, 203, 204]
+}

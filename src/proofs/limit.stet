@@ -71,9 +71,9 @@ spec fn has_few_sites(deck: [Card], cards: [Size], size: Size) -> Bool {
   }
 }
 
-spec fn all_are_small(deck: [Card], size: Size) -> Bool {
+spec fn have_at_most(deck: [Card], size: Int, most: Int) -> Bool {
   every hand: List<Size> {
-    if is_hand(0, deck.size, size, hand) { site_count(deck, hand) <= max_sites }
+    if is_hand(0, deck.size, size, hand) { site_count(deck, hand) <= most }
   }
 }
 
@@ -84,13 +84,33 @@ spec fn are_small(deck: [Card], size: Size, count: Int) -> Bool {
   }
 }
 
-proof fn one_more_is_small(deck: [Card], size: Size, hand: [Size]) {
-  require is_hand(0, deck.size, size, hand), site_count(deck, hand) <= max_sites
-  require are_small(deck, size, number_of(deck.size, hand))
+// The hands from `first` to `last` all open with the same cards.
+proof fn skipped_hands_are_small(
+  deck: [Card],
+  first: [Size],
+  last: [Size],
+  opening: Int,
+  most: Int,
+) {
+  spec size = first.size
 
-  claim are_small(deck, size, number_of(deck.size, hand) + 1)
+  require is_hand(0, deck.size, size, first), is_hand(0, deck.size, size, last)
+  require 0 <= opening <= size, first[..opening] == last[..opening]
+  require have_at_most(deck, size - opening, most),
+    site_count(deck, first[..opening]) + most <= max_sites
+  require are_small(deck, size, number_of(deck.size, first))
 
-  dictionary.none_is_missing(deck.size, size, hand)
+  claim are_small(deck, size, number_of(deck.size, last) + 1)
+
+  prove every number, hand in dictionary.all_hands(0, deck.size, size) {
+    if number_of(deck.size, first) <= number <= number_of(deck.size, last) {
+      site_count(deck, hand) <= max_sites
+    }
+  } by {
+    dictionary.between_opens_alike(deck.size, first, last, opening, number)
+    counting.parts_are_a_limit(deck, hand, opening)
+    prove is_hand(0, deck.size, size - opening, hand[opening..])
+  }
 }
 
 proof fn none_is_left(deck: [Card], size: Size) {
@@ -105,7 +125,7 @@ proof fn none_is_left(deck: [Card], size: Size) {
 
 proof fn has_no_other_hands(deck: [Card], cards: [Size], subdeck: [Card], size: Size) {
   require is_hand(0, deck.size, cards.size, cards), is_subdeck(deck, cards, subdeck)
-  require all_are_small(subdeck, size)
+  require have_at_most(subdeck, size, max_sites)
 
   claim every hand: List<Size> {
     if is_from(cards, size, hand) { site_count(deck, hand) <= max_sites }

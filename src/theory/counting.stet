@@ -40,6 +40,17 @@ pub proof fn counts_them(deck: [Card], hand: [Size], sites: [Place]) {
   fewer_sites(without_repeats(sites_on(deck, hand)), sites)
 }
 
+pub proof fn parts_are_a_limit(deck: [Card], hand: [Size], at: Int) {
+  require 0 <= at <= hand.size
+
+  claim site_count(deck, hand) <= site_count(deck, hand[..at]) + site_count(deck, hand[at..])
+
+  fewer_sites(
+    without_repeats(sites_on(deck, hand)),
+    without_repeats(sites_on(deck, hand[..at])) + without_repeats(sites_on(deck, hand[at..])),
+  )
+}
+
 // No hand has more sites than the deck's largest cards add up to.
 pub proof fn largest_are_a_limit(deck: [Card], sizes: [Int], hand: [Size]) {
   require is_hand(0, deck.size, hand.size, hand)

@@ -80,6 +80,40 @@ pub proof fn is_in_order(first: Size, end: Size, size: Size, i: Int, j: Int) {
   }
 }
 
+// A hand that's between two with the same opening has it too.
+pub proof fn between_opens_alike(
+  end: Size,
+  first: [Size],
+  last: [Size],
+  opening: Int,
+  number: Int,
+) {
+  require is_hand(0, end, first.size, first), is_hand(0, end, first.size, last)
+  require 0 <= opening <= first.size, first[..opening] == last[..opening]
+  require number_of(end, first) <= number <= number_of(end, last)
+
+  claim all_hands(0, end, first.size).get(number) is some(hand)
+    and hand[..opening] == first[..opening]
+
+  none_is_missing(end, first.size, first)
+  none_is_missing(end, first.size, last)
+  if number_of(end, first) < number < number_of(end, last) {
+    is_in_order(0, end, first.size, number_of(end, first), number)
+    is_in_order(0, end, first.size, number, number_of(end, last))
+    is_squeezed(first, all_hands(0, end, first.size)[number], last, opening)
+  }
+}
+
+proof fn is_squeezed(first: [Size], hand: [Size], last: [Size], opening: Int) {
+  require comes_before(first, hand), comes_before(hand, last), first.size == hand.size == last.size
+  require 0 <= opening <= first.size, first[..opening] == last[..opening]
+  decreases opening
+
+  claim hand[..opening] == first[..opening]
+
+  if opening > 0 { is_squeezed(first[1..], hand[1..], last[1..], opening - 1) }
+}
+
 pub proof fn has_its_number(end: Size, size: Size, number: Int) {
   require 0 <= number < ways(end, size)
 
