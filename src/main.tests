@@ -596,7 +596,7 @@ test "with --distinct, the columns fit the lines that are left" with scenarios {
     """
   (poor, dear, stdout) = each((0, 0, underpaid), (1, 4_000_000_000, passed_over))
   paid = "{game}\nreward Poor: {poor}\nreward Dear: {dear}"
-  run_on(paid, "payouts game --distinct --size 2", CommandResult { stdout })
+  run_on(paid, "payouts game --distinct --size 2", CommandResult { stdout, stderr: warning })
 }
 
 test "--distinct refuses a missing reward, and a hand that's too large" with scenarios {
@@ -714,7 +714,7 @@ test "rewards treats each island by itself" with scenarios {
     impossible      0             -           -             -  Swimmer
 
     """
-  run_on(islands, "rewards game", CommandResult { stdout })
+  run_on(islands, "rewards game", CommandResult { stdout, stderr: warning })
 }
 
 test "rewards rounds halves away from zero, and never prints -0.0" with scenarios {
@@ -772,4 +772,57 @@ test "in hands of one, a card's fair reward is its cost, and it needs no other's
 
     """
   run_on(valley_paying([8, 4]), "rewards game --size 1 -b Ferry", CommandResult { stdout })
+}
+
+const warning = "trailcards: costs this large can make pricing very slow; try coarser units, so that the numbers are smaller\n"
+
+// No card needs the added segment. With the valley's ten dearest, it adds up to `total`, and those
+// eleven are one fewer than the places.
+fn valley_costing(total: Int) -> List<u8> {
+  concat([
+    valley_paying([8, 4, 6, 6, 5, 6]),
+    "\nplaces: Far, Away, Off\nsegment Dear: Far, Away, {total - 35}",
+  ])
+}
+
+test "large costs get a warning, and the same report" with scenarios {
+  command = each("hands", "bargains", "losses", "rewards", "payouts", "payouts --distinct")
+  (below, at) = (valley_costing(65_533), valley_costing(65_534))
+  files: List<(Str, [u8])> = [("below", below), ("at", at)]
+  scenarios.run(main, autostart: false, files: files, () => {
+    quiet = run_command("{command} below")
+    expect quiet.exit_code == 0 and quiet.stderr == ""
+    expect run_command("{command} at") == CommandResult { ..quiet, stderr: warning }
+    expect run_command("{command} at --block Dear") == quiet
+  })
+}
+
+test "cards and hand never warn of large costs" with scenarios {
+  game = valley_costing(1_000_000)
+  files: List<(Str, [u8])> = [("game", game)]
+  arguments = each("cards game", "hand game Castaway")
+  scenarios.run(main, autostart: false, files: files, () => {
+    found = run_command(arguments)
+    expect found.exit_code == 0 and found.stderr == ""
+  })
+}
+
+test "nor does a command that's refused" with scenarios {
+  dear = "\nsegment Dear: P1, P2, 1000000"
+  big: List<Text> = ["Cut: P1, P26{dear}", "Big: {span(1, 25)}"]
+  command = each("hands", "bargains", "losses", "rewards", "payouts")
+  on_a_star(
+    rewarded(compass + ["Pair: P1, P2{dear}"]),
+    "{command} star --size 2",
+    refusal(25, "North, East"),
+  )
+
+  stderr = "trailcards: --size is 3, but the deck has 2 cards\n"
+  on_a_star(big, "{command} star", CommandResult { exit_code: 2, stderr })
+  if command == "bargains" or command == "rewards" {
+    on_a_star(big, "{command} star --size 2 --block S26", refusal(25, "Big"))
+  } else if command == "payouts" {
+    missing = CommandResult { exit_code: 1, stderr: "trailcards: \"Cut\" has no reward\n" }
+    on_a_star(big, "payouts star --size 2", missing)
+  }
 }

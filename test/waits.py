@@ -11,12 +11,12 @@ import games
 LIMIT = 90  # seconds, with room for a development build on a busy machine
 
 
-def expect_report(text, command, options, lines):
+def expect_report(text, command, options, lines, stderr=""):
     with open("game", "w") as game:
         game.write(text)
     words = [os.environ["PROGRAM"], command, "game", *options.split()]
     run = subprocess.run(words, capture_output=True, text=True, timeout=LIMIT)
-    assert (run.returncode, run.stdout.splitlines(), run.stderr) == (0, lines, ""), run
+    assert (run.returncode, run.stdout.splitlines(), run.stderr) == (0, lines, stderr), run
 
 
 expect_report(games.text(games.CAMP_MAP, games.camp_cards(18, 54)), "payouts", "--size 4 --top 3", [
@@ -51,3 +51,12 @@ expect_report(games.text(games.SQUARE_MAP, games.square_cards(35) + games.OVERLA
     "   137    51    188  C25, T1, T2, T3, T4",
     "   136    52    188  C1, T0, T1, T2, T3",
 ])
+
+metres = games.grid(8, lambda i: 250 * (1 + i % 6))
+warning = "trailcards: costs this large can make pricing very slow; try coarser units, so that the numbers are smaller\n"
+expect_report(games.text(metres, [(*card[:2], 3000) for card in games.square_cards(40)]), "bargains", "--top 3", [
+    "saving   cost  apart  cards",
+    " 13250   9500  22750  C8, C32, C33",
+    " 12500  11750  24250  C8, C33, C39",
+    " 12250   9750  22000  C8, C24, C33",
+], warning)
