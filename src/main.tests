@@ -1,4 +1,5 @@
 // These tests run the real main on a simulated machine.
+import random
 import server/scenarios { CommandResult, run_command }
 
 const valley: [u8] = embed "../examples/valley.txt"
@@ -825,4 +826,27 @@ test "nor does a command that's refused" with scenarios {
     missing = CommandResult { exit_code: 1, stderr: "trailcards: \"Cut\" has no reward\n" }
     on_a_star(big, "payouts star --size 2", missing)
   }
+}
+
+// The maps have more segments than places, or fewer, and their costs add up to about the limit.
+test "a report warns just if the dearest open segments add up to 65,534" (seed: u64)
+    with scenarios {
+  var rng = random.new(seed)
+  places = 3 + rng.below(4)
+  costs = List.filled_by(1 + rng.below(7), _ => rng.below(2 * 65_534 / (places - 1)))
+  var game = "places: {span(1, places)}\ncard Only: P1, P2\nreward Only: 1\n"
+  for i, cost in costs {
+    game.add("segment S{i}: P{1 + i % places}, P{1 + (i + 1) % places}, {cost}\n")
+  }
+
+  blocked = rng.below(costs.size)
+  var open = copy costs
+  open.remove(blocked)
+  dearest = open.sorted_by(cost => -cost).first_items(places - 1).sum()
+  command = ["hands", "bargains", "losses", "rewards", "payouts"][rng.below(5)]
+  files: List<(Str, [u8])> = [("game", game)]
+  scenarios.run(main, autostart: false, files: files, () => {
+    found = run_command("{command} game --size 1 --block S{blocked}")
+    expect found.exit_code == 0 and found.stderr == if dearest >= 65_534 { warning } else { "" }
+  })
 }
