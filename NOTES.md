@@ -54,6 +54,8 @@ None.
   first such card.
 - A mistake in the file or on the command line is reported first, then the first card whose reward
   `payouts` lacks, and then a hand that's too large.
+- The warning about large costs goes by the map alone, so it's given even if no hand uses a dear segment, or
+  the deck is quick to price. If it can't be written, the command carries on.
 - The exit code is 0 even if hands are impossible. It's 1 for a mistake in the file, a missing reward or
   too many sites, and 2 for a wrong command line, a file that can't be read or output that can't be
   written.

@@ -59,7 +59,7 @@ def run(report, text, limit=None):
         words = [PROGRAM, report[0], game.name, *report[1:]]
         start = time.perf_counter()
         try:
-            printed = subprocess.run(words, check=True, stdout=subprocess.PIPE, timeout=limit).stdout
+            printed = subprocess.run(words, check=True, capture_output=True, timeout=limit).stdout
         except subprocess.TimeoutExpired:
             printed = None
         return printed, time.perf_counter() - start

@@ -57,25 +57,31 @@ fn run(options: Options, add: fn([u8]) fails io.Error) {
     }
     :hands(file, dealing) => {
       game = load(file, options.block)
-      reports.all_hands(game, hand_size(game, dealing.size), add)
+      reports.all_hands(game, hand_size(game, dealing.size), warn, add)
     }
     :bargains(file, ranking) => {
       game = load(file, options.block)
-      add(reports.best_bargains(game, hand_size(game, ranking.size), ranking.top))
+      add(reports.best_bargains(game, hand_size(game, ranking.size), ranking.top, warn))
     }
     :losses(file, ranking) => {
       game = load(file, options.block)
-      add(reports.worst_losses(game, hand_size(game, ranking.size), ranking.top))
+      add(reports.worst_losses(game, hand_size(game, ranking.size), ranking.top, warn))
     }
     :rewards(file, dealing) => {
       game = load(file, options.block)
-      add(reports.fair_rewards(game, hand_size(game, dealing.size)))
+      add(reports.fair_rewards(game, hand_size(game, dealing.size), warn))
     }
     :payouts(file, listing) => {
       game = load(file, options.block)
-      reports.worst_payouts(game, hand_size(game, listing.size), listing.top, listing.distinct, add)
+      size = hand_size(game, listing.size)
+      reports.worst_payouts(game, size, listing.top, listing.distinct, warn, add)
     }
   }
+}
+
+fn warn() {
+  advice = "try coarser units, so that the numbers are smaller"
+  io.print_error("trailcards: costs this large can make pricing very slow; {advice}")
 }
 
 fn load(file: cli.File, blocked_names: [Text]) -> Game {

@@ -11,6 +11,7 @@ import ./payouts { NoReward, Payout, Side }
 import ./pricer { Pricer, is_answer }
 import ./prices { Method, Prices }
 import ./rewards
+import ./solver
 import ./subsets { TooManySites }
 import ./variety
 
@@ -73,16 +74,31 @@ fn hand_text(game: Game, held: [Size], found: Network?) -> Text {
   "{heading}cost: {network.cost}\n\n{unicode.format_table(rows, [:right])}"
 }
 
+// Each report over every possible hand calls this once it can't be refused, and before it prices
+// any.
+fn check_costs(game: Game, warn: fn()) {
+  if solver.has_large_costs(game.trails) { warn() }
+}
+
 // There may be millions of hands, so lines are passed on as they're made.
-pub fn all_hands<E>(game: Game, size: Size, add: fn([u8]) fails E, page_size: Size = 512) {
+pub fn all_hands<E>(
+  game: Game,
+  size: Size,
+  warn: fn(),
+  add: fn([u8]) fails E,
+  page_size: Size = 512,
+) {
   claim (fails TooLarge) == has_too_large(game, size)
   claim if fails TooLarge(refusal) {
     refusal.is_true(game) and Method.choose never called and plain_hand_lines never called
   }
 
   claim never fails TooManySites
+  claim check_costs.calls.size == if fails TooLarge { 0 } else { 1 }
+  claim before Method.choose(_, _) { check_costs called }
 
   limit.check_hands(game, size)
+  check_costs(game, warn)
   add("{"cost".pad_start(impossible.size)}  cards\n")
   match Method.choose(game, size) {
     :pruned(prices) => prices.each_page(
@@ -147,13 +163,16 @@ fn plain_hand_lines<E>(game: Game, size: Size, add: fn([u8]) fails E, shared_sit
   })
 }
 
-pub fn best_bargains(game: Game, size: Size, top: Int) -> Text {
+pub fn best_bargains(game: Game, size: Size, top: Int, warn: fn()) -> Text {
   claim (fails TooLarge) == (has_too_large(game, size) or has_too_large(game, 1))
   claim if fails TooLarge(refusal) { refusal.is_true(game) and bargains.best never called }
   claim never fails TooManySites
+  claim check_costs.calls.size == if fails TooLarge { 0 } else { 1 }
+  claim before bargains.best(_, _, _) { check_costs called }
 
   limit.check_hands(game, size)
   limit.check_hands(game, 1)  // Each card is priced alone too.
+  check_costs(game, warn)
   found = bargains.best(game, size, top)
   if found.is_empty() { return "No hand costs less than its cards do apart.\n" }
 
@@ -166,12 +185,15 @@ pub fn best_bargains(game: Game, size: Size, top: Int) -> Text {
   unicode.format_table(rows, [:right, :right, :right])
 }
 
-pub fn worst_losses(game: Game, size: Size, top: Int) -> Text {
+pub fn worst_losses(game: Game, size: Size, top: Int, warn: fn()) -> Text {
   claim (fails TooLarge) == has_too_large(game, size)
   claim if fails TooLarge(refusal) { refusal.is_true(game) and losses.worst never called }
   claim never fails TooManySites
+  claim check_costs.calls.size == if fails TooLarge { 0 } else { 1 }
+  claim before losses.worst(_, _, _, _) { check_costs called }
 
   limit.check_hands(game, size)
+  check_costs(game, warn)
   found = losses.worst(game, size, top)
   if found.is_empty() { return "No segment's loss changes the price of a hand.\n" }
 
@@ -191,13 +213,16 @@ pub fn worst_losses(game: Game, size: Size, top: Int) -> Text {
   unicode.format_table(rows, [:right, :right, :right, :right])
 }
 
-pub fn fair_rewards(game: Game, size: Size) -> Text {
+pub fn fair_rewards(game: Game, size: Size, warn: fn()) -> Text {
   claim (fails TooLarge) == (has_too_large(game, size) or has_too_large(game, 1))
   claim if fails TooLarge(refusal) { refusal.is_true(game) and rewards.appraise never called }
   claim never fails TooManySites
+  claim check_costs.calls.size == if fails TooLarge { 0 } else { 1 }
+  claim before rewards.appraise(_, _) { check_costs called }
 
   limit.check_hands(game, size)
   limit.check_hands(game, 1)  // Each card is priced alone too.
+  check_costs(game, warn)
   var rows: List<List<Text>> = [["cost", "hands", "fair", "reward", "profit", "card"]]
   for card, found in rewards.appraise(game, size) {
     rows.push([
@@ -218,12 +243,15 @@ pub fn worst_payouts<E>(
   size: Size,
   top: Int,
   is_distinct: Bool,
+  warn: fn(),
   add: fn([u8]) fails E,
 ) {
   claim (fails NoReward) == game.cards.any(card => card.reward is none)
   claim if not (fails NoReward) { (fails TooLarge) == has_too_large(game, size) }
   claim if fails TooLarge(refusal) { refusal.is_true(game) and payouts.find never called }
   claim never fails TooManySites
+  claim check_costs.calls.size == if (fails NoReward) or (fails TooLarge) { 0 } else { 1 }
+  claim before payouts.find(_, _, _) { check_costs called }
   claim before payout_lines(_, _, shown, _) {
     if is_distinct {
       shown.size == 2
@@ -234,6 +262,7 @@ pub fn worst_payouts<E>(
 
   payouts.check_rewards(game.cards)
   limit.check_hands(game, size)
+  check_costs(game, warn)
   found = payouts.find(game, size, if is_distinct { Int.max_value() } else { top })
   add("hands: {found.overpaid.count} overpaid, {found.even} even, ")
   add("{found.underpaid.count} underpaid, {found.impossible} impossible\n")

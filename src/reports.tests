@@ -16,7 +16,7 @@ test "the list of hands is the model's" (seed: u64) {
   }
 
   var printed = List<u8>()
-  all_hands(game, size, line => printed.extend(line))
+  all_hands(game, size, () => {}, line => printed.extend(line))
   expect printed.utf8_lossy() == expected
 }
 
@@ -27,14 +27,18 @@ test "on a board, the pages hold the plain table's lines" (seed: u64) {
   size = 1 + rng.below(3)
   var expected = copy "      cost  cards\n".bytes, printed = List<u8>()
   plain_hand_lines(game, size, line => expected.extend(line))
-  all_hands(game, size, page => printed.extend(page), page_size: 1 + rng.below(20))
+  all_hands(game, size, () => {}, page => printed.extend(page), page_size: 1 + rng.below(20))
   expect printed.utf8_lossy() == expected.utf8_lossy()
 }
 
 fn listings(game: Game, size: Size, top: Int) -> List<Text> {
   var printed = List<u8>()
-  all_hands(game, size, page => printed.extend(page))
-  [printed.utf8_lossy(), best_bargains(game, size, top), worst_losses(game, size, top)]
+  all_hands(game, size, () => {}, page => printed.extend(page))
+  [
+    printed.utf8_lossy(),
+    best_bargains(game, size, top, () => {}),
+    worst_losses(game, size, top, () => {}),
+  ]
 }
 
 // The change is too much for the pruned table, and is no use to any hand.
@@ -108,6 +112,6 @@ test "the table of payouts is laid out like the others" (seed: u64) {
 
   listing = unicode.format_table(rows, [:right, :right, :right])
   var printed = List<u8>()
-  worst_payouts(game, size, top, is_distinct: false, lines => printed.extend(lines))
+  worst_payouts(game, size, top, is_distinct: false, () => {}, lines => printed.extend(lines))
   expect printed.utf8_lossy().cut('\n').1 == if rows.size == 1 { "" } else { "\n{listing}" }
 }

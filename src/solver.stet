@@ -13,7 +13,7 @@ import ./theory/cheapest { price }
 import ./theory/forest { fits }
 import ./theory/needs { Task }
 import ./theory/paths
-import ./trails { Place }
+import ./trails { Place, Trails }
 
 // Says whether this module can price every hand of this size, even after a segment is lost. Other
 // games are priced by one plain table. limit.stet has already refused any hand that's too large.
@@ -22,7 +22,14 @@ pub fn suits(game: Game, size: Size) -> Bool {
 
   // A hand with more cards than sites is mostly repeats, which the plain table does well.
   if game.trails.place_count > atlas.max_places or size > lineup.max_sites { return false }
-  pricer.cost_bound(game.trails) < unreachable - 1
+  not has_large_costs(game.trails)
+}
+
+// Says whether a network might cost too much for the pruned table's widest cells.
+pub fn has_large_costs(trails: Trails) -> Bool {
+  claim result or fits(trails, unreachable - 1)
+
+  pricer.cost_bound(trails) >= unreachable - 1
 }
 
 // Says whether the roster has too many sites for the pruned table, or leaves it too little to
