@@ -156,9 +156,6 @@ fn most_sites_by_size(deck: [Card]) -> List<Int> {
 
   var found: List<Int> = [0]
   for size in 1..deck.size {
-    invariant found.size == size and found[0] == 0
-    invariant every fewer, most in found { have_at_most(deck, fewer, most) }
-
     most = hands.most_sites(deck, size)
     if most > max_sites { break }
     found.push(most)

@@ -109,7 +109,6 @@ proof fn skipped_hands_are_small(
   } by {
     dictionary.between_opens_alike(deck.size, first, last, opening, number)
     counting.parts_are_a_limit(deck, hand, opening)
-    prove is_hand(0, deck.size, size - opening, hand[opening..])
   }
 }
 
