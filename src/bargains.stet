@@ -155,9 +155,9 @@ fn best_by_search(game: Game, size: Size, top: Int) -> List<Bargain> {
     if found is some(zone) { zones.get_or_insert(zone, []).push(card) }
   }
 
-  shared_sites = forecast.one_table_for_search(board, size)
-  plain = Pricer.new(game.trails, shared_sites else 0)
-  var search = Search { board, size, top, plain, is_pruned: shared_sites is none }
+  // A search fills too few rows to pay for a table with room for all of the deck's sites.
+  is_pruned = not forecast.search_favors_one_table(board, size)
+  var search = Search { board, size, top, plain: Pricer.new(game.trails), is_pruned }
   for _, cards in zones {
     alone = solver.costs(board.map, cards.map(card => board.roster([card])))
     offers = List.filled_by(cards.size, i => Offer { card: cards[i], alone: alone[i] })

@@ -42,6 +42,6 @@ test "on a star, the search finds the same with one table for every hand" {
   cards = List.filled_by(10, _ => Card { name: "", sites: model.draw_places(edit rng, 12, 5) })
   trails = Trails { place_count: 13, segments: spokes }
   game = Game { place_names: [], segment_names: [], trails, cards }
-  expect forecast.one_table_for_search(Board.new(trails, cards), 5) == 12
+  expect forecast.search_favors_one_table(Board.new(trails, cards), 5)
   expect best_by_search(game, 5, 7) == best_of_all(game, 5, 7)
 }

@@ -31,13 +31,12 @@ pub fn one_table(board: Board, deal: Deal) -> Size? {
   if census.gives_up_on_more(allowance, total) { census.site_count } else { none }
 }
 
-// A search has no brackets. And it may take milliseconds for billions of hands, so this only counts
-// the sites of a few.
-pub fn one_table_for_search(board: Board, size: Size) -> Size? {
-  deal = try Deal.new(board.deck.size, size)
-  census = try Census.new(board, deal, stride: deal.count.ceil_div(256))
-  allowance = head_start * census.table_work
-  if census.gives_up_on_more(allowance, census.total_work()) { census.site_count } else { none }
+// Says whether a search should give every hand to its plain table. It has no brackets, and it may
+// take milliseconds for billions of hands, so this only counts the sites of a few.
+pub fn search_favors_one_table(board: Board, size: Size) -> Bool {
+  deal = Deal.new(board.deck.size, size) else return false
+  census = Census.new(board, deal, stride: deal.count.ceil_div(256)) else return false
+  census.gives_up_on_more(head_start * census.table_work, census.total_work())
 }
 
 // It looks at one hand in every `stride`.

@@ -7,7 +7,7 @@ import ./trails { Segment, Trails }
 fn choices(trails: Trails, deck: [Card], size: Size) -> (Bool, Bool) {
   deal = Deal.new(deck.size, size) else panic("it's a small deck")
   board = Board.new(trails, copy deck)
-  (one_table(board, deal) is not none, one_table_for_search(board, size) is not none)
+  (one_table(board, deal) is not none, search_favors_one_table(board, size))
 }
 
 fn star(spoke_count: Size) -> Trails {
