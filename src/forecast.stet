@@ -5,7 +5,6 @@
 // few large hands can be most of that work, and an even sample could meet or miss them by chance.
 // So this counts the sites of every hand, which is quick, and tries the pruned table at even steps
 // of their work.
-import arrays
 import ./board { Board }
 import ./deal { Deal }
 import ./solver
@@ -13,7 +12,7 @@ import ./subsets
 import ./trails { Place }
 
 // The work of filling a plain table, by its number of sites.
-const work_for: [Int; subsets.max_sites + 1] = arrays.filled_by(sites => 3.pow(sites))
+const work_for: List<Int> = List.filled_by(subsets.max_sites + 1, sites => 3.pow(sites))
 
 // Pruning is quicker until the hands that it gives up on are about this many times the one table's
 // work. Where they're the lesser part of the deal's work, brackets settle most of them.
