@@ -1,8 +1,8 @@
 // The warning about large costs.
 import random
 import server/scenarios { CommandResult }
-import ./games { compass, cut_and_big, paid_star, span, star, valley_costing, with_lines }
-import ./running { complaint, run_on, too_large, with_warning }
+import ./games { compass, cut_and_big, paid_star, span, star, valley, valley_costing, with_lines }
+import ./running { complaint, report, run_on, too_large, with_warning }
 
 test "large costs get a warning, and the same report" with scenarios {
   command = each("hands", "bargains", "losses", "rewards", "payouts", "payouts --distinct")
@@ -10,6 +10,18 @@ test "large costs get a warning, and the same report" with scenarios {
   expect quiet.exit_code == 0 and quiet.stderr == ""
   expect run_on(valley_costing(65_534), "{command} game") == with_warning(quiet)
   expect run_on(valley_costing(65_534), "{command} game --block Dear") == quiet
+}
+
+test "losses is right on a map that gets the warning" with scenarios {
+  game = with_lines(valley, ["places: Far, Away, Off", "segment Dear: Far, Away, 65499"])
+  stdout = """
+    impossible  dearer  total extra  worst extra  segment
+            10       0            -            -  Ferry
+             0      19           68            5  Boardwalk
+             0      17           60            5  Mill Path
+             0      20           56            5  Switchbacks
+    """
+  expect run_on(game, "losses game --top 4") == with_warning(report(stdout))
 }
 
 test "cards and hand never warn of large costs" with scenarios {

@@ -1,7 +1,7 @@
 // What the command line and the file may hold, and which mistake is reported first.
 import server/scenarios
 import ./games { compass, paid_valley, span, star, valley, valley_paying, with_lines }
-import ./running { complaint, run_on, too_large }
+import ./running { complaint, report, run_on, too_large }
 
 test "spaces around a name on the command line don't count" with scenarios {
   (before, after) = each((" ", ""), ("", " "), ("\u{a0}", "\u{a0}"))
@@ -11,9 +11,24 @@ test "spaces around a name on the command line don't count" with scenarios {
   expect run_on(valley, "hand game Castaway --block '{before}Boardwalk{after}'") == expected
 }
 
+test "nor do a byte-order mark and CR LF in the file" with scenarios {
+  game = concat(["\u{feff}", valley.replace("\n", "\r\n")])
+  stdout = """
+          cost  cards
+            21  Peak Bagger, Lake Day, Hut to Hut, Birdwatcher, Castaway
+            20  Peak Bagger, Lake Day, Hut to Hut, Birdwatcher, High Tour
+            21  Peak Bagger, Lake Day, Hut to Hut, Castaway, High Tour
+            20  Peak Bagger, Lake Day, Birdwatcher, Castaway, High Tour
+            21  Peak Bagger, Hut to Hut, Birdwatcher, Castaway, High Tour
+            21  Lake Day, Hut to Hut, Birdwatcher, Castaway, High Tour
+    """
+  expect run_on(game, "hands game --size 5 --block ' Mill Path '") == report(stdout)
+}
+
 test "each mistake on the command line has its message and exit code" with scenarios {
   (game, arguments, message) = each(
     ("".bytes, "hands game", "--size is 3, but the deck has 0 cards"),
+    (valley, "rewards game --size 7", "--size is 7, but the deck has 6 cards"),
     (valley, "cards x", `"x": no such file or folder`),
     (valley, "cards game -b Tunnel", `no segment is named "Tunnel"`),
     (valley, "hand game Joker", `no card is named "Joker"`),
