@@ -1,6 +1,5 @@
 import random
 import ./model
-import ./trails { Segment }
 
 test "the best bargains are the model's" (seed: u64) {
   var rng = random.new(seed)
@@ -38,10 +37,9 @@ test "on a board, the quick ways find what the plain one does" (seed: u64) {
 test "on a star, the search finds the same with one table for every hand" {
   set_time_limit(120s)
   var rng = random.new(1)
-  spokes = List.filled_by(12, id => Segment { id, from: id, to: 12, cost: u32(2 + id % 2) })
-  cards = List.filled_by(10, _ => Card { name: "", sites: model.draw_places(edit rng, 12, 5) })
-  trails = Trails { place_count: 13, segments: spokes }
-  game = Game { place_names: [], segment_names: [], trails, cards }
+  trails = model.star_costing(List.filled_by(12, spoke => u32(2 + spoke % 2)))
+  cards = model.draw_cards(edit rng, 10, 12, 5)
+  game = model.game_of(trails, cards)
   expect forecast.search_favors_one_table(Board.new(trails, cards), 5)
   expect best_by_search(game, 5, 7) == best_of_all(game, 5, 7)
 }

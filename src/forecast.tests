@@ -1,6 +1,6 @@
 import random
 import ./game { Card }
-import ./model
+import ./model { draw_cards, run_of_places, star }
 import ./trails { Segment, Trails }
 
 // The first is for pricing every hand, and the second for a search.
@@ -8,15 +8,6 @@ fn choices(trails: Trails, deck: [Card], size: Size) -> (Bool, Bool) {
   deal = Deal.new(deck.size, size) else panic("it's a small deck")
   board = Board.new(trails, copy deck)
   (one_table(board, deal) is not none, search_favors_one_table(board, size))
-}
-
-fn star(spoke_count: Size) -> Trails {
-  spokes = List.filled_by(spoke_count, id => Segment { id, from: id, to: spoke_count, cost: 1 })
-  Trails { place_count: spoke_count + 1, segments: spokes }
-}
-
-fn draw_cards(edit rng: random.Rng, count: Size, places: Size, sites: Size) -> List<Card> {
-  List.filled_by(count, _ => Card { name: "", sites: model.draw_places(edit rng, places, sites) })
 }
 
 // On a star, the pruned table gives up on a hand of ten sites or more.
@@ -37,9 +28,8 @@ test "the order of the cards doesn't change the choice of table" (seed: u64) {
 test "one large hand doesn't choose the table for a deck, and hundreds do" {
   set_time_limit(120s)
   var rng = random.new(1)
-  links = List.filled_by(17, id => Segment { id, from: id, to: id + 1, cost: 1 })
-  chain = Trails { place_count: 18, segments: links }
-  tours = List.filled_by(3, i => Card { name: "", sites: List.filled_by(6, k => 6 * i + k) })
+  chain = model.chain(18)
+  tours = List.filled_by(3, i => Card { name: "", sites: run_of_places(6 * i, 6) })
   short = draw_cards(edit rng, 40, 18, 2)
   expect choices(chain, tours + short, 3) == (false, false)
 
@@ -53,13 +43,18 @@ test "one table needs room only for the largest zone that has hands" {
   set_time_limit(120s)
   var rng = random.new(1), trails = star(13)
   trails.place_count *= 2
-  for id in 13..26 {
-    trails.segments.push(Segment { id, from: id + 1, to: 27, cost: 1 })
+  for spoke in star(13).segments {
+    trails.segments.push(Segment {
+      ..spoke,
+      id: spoke.id + 13,
+      from: spoke.from + 14,
+      to: spoke.to + 14,
+    })
   }
 
   var deck = draw_cards(edit rng, 20, 13, 6)
   for edit card in deck[10..] { card.sites = card.sites.map(site => site + 14) }
-  deck.push(Card { name: "", sites: List.filled_by(28, place => place) })
+  deck.push(Card { name: "", sites: run_of_places(0, 28) })
   deal = Deal.new(deck.size, 5) else panic("it's a small deck")
   expect one_table(Board.new(trails, deck), deal) == 13
 }

@@ -1,10 +1,8 @@
 import random
 import ./model
-import ./trails { Segment, Trails }
 
 // The map is two chains of 30 places, which a last segment may join. Most cards lie on one of them.
 fn draw_game(edit rng: random.Rng) -> Game {
-  links = List.filled_by(59, id => Segment { id, from: id, to: id + 1, cost: 1 })
   blocked: List<Size> = if rng.below(4) == 0 { [] } else { [29] }
   most = [8, 14, 28][rng.below(3)]
   cards = List.filled_by(7, i => {
@@ -14,8 +12,7 @@ fn draw_game(edit rng: random.Rng) -> Game {
     Card { name: "C{i}", sites }
   })
 
-  trails = Trails { place_count: 60, segments: links }.without(blocked)
-  Game { place_names: [], segment_names: [], trails, cards }
+  model.game_of(model.chain(60).without(blocked), cards)
 }
 
 fn model_refusal(game: Game, hand: [Size]) -> TooLarge? {
@@ -50,23 +47,19 @@ test "the hand that's refused is the model's first" (seed: u64) {
 }
 
 // Each card is a first place and a number of sites. The map has a gap after its first 30 places.
-fn game_of(runs: [(Int, Int)]) -> Game {
-  links = List.filled_by(59, id => Segment { id, from: id, to: id + 1, cost: 1 })
-  cards =
-    runs.map(((first, count)) => Card { name: "", sites: List.filled_by(count, i => first + i) })
-
-  trails = Trails { place_count: 60, segments: links }.without([29])
-  Game { place_names: [], segment_names: [], trails, cards }
+fn game_of_runs(runs: [(Int, Int)]) -> Game {
+  cards = runs.map(((first, count)) => Card { name: "", sites: model.run_of_places(first, count) })
+  model.game_of(model.chain(60).without([29]), cards)
 }
 
 test "24 sites are allowed, and 25 aren't" {
-  expect refusal_of_hands(game_of([(0, 13), (11, 13), (5, 2), (23, 2)]), 2) is none
-  expect refusal_of_hand(game_of([(0, 13), (11, 13)]), [0, 1]) is none
-  expect refusal_of_hands(game_of([(0, 13), (12, 13)]), 2)?.site_count == 25
+  expect refusal_of_hands(game_of_runs([(0, 13), (11, 13), (5, 2), (23, 2)]), 2) is none
+  expect refusal_of_hand(game_of_runs([(0, 13), (11, 13)]), [0, 1]) is none
+  expect refusal_of_hands(game_of_runs([(0, 13), (12, 13)]), 2)?.site_count == 25
 }
 
 test "the first hand needn't be in the zone that has the first card or the first place" {
-  game = game_of([(0, 2), (30, 13), (0, 13), (13, 13), (43, 13)])
+  game = game_of_runs([(0, 2), (30, 13), (0, 13), (13, 13), (43, 13)])
   expect refusal_of_hands(game, 2)?.hand == [1, 4]
 }
 
@@ -75,14 +68,14 @@ test "a deck with too many hands to try passes if its cards are small, or share 
     (List.filled_by(200, i => (i % 28, 2 + Int(i < 8))), 8),
     (List.filled_by(200, i => (i % 2 * 30 + i % 20, 5)), 50),
   )
-  expect refusal_of_hands(game_of(runs), size) is none
+  expect refusal_of_hands(game_of_runs(runs), size) is none
 }
 
 test "a few long cards among billions of hands are quick to check" {
   short = List.filled_by(200, i => (i % 28, 2))
   overlapping = List.filled_by(5, i => (i, 5))
-  expect refusal_of_hands(game_of(each(short + overlapping, overlapping + short)), 6) is none
+  expect refusal_of_hands(game_of_runs(each(short + overlapping, overlapping + short)), 6) is none
 
   apart = List.filled_by(5, i => (5 * i, 5))
-  expect refusal_of_hands(game_of(short + apart), 5)?.hand == [200, 201, 202, 203, 204]
+  expect refusal_of_hands(game_of_runs(short + apart), 5)?.hand == [200, 201, 202, 203, 204]
 }

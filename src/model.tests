@@ -43,6 +43,30 @@ pub fn path_cost(map: Atlas, paths: [Path], sites: [Place]) -> Int? {
   if connects(links, sites) { links.sum(link => Int(link.cost)) } else { none }
 }
 
+// Each place is joined to the next, at a cost of 1.
+pub fn chain(places: Size) -> Trails {
+  links = List.filled_by(places - 1, id => Segment { id, from: id, to: id + 1, cost: 1 })
+  Trails { place_count: places, segments: links }
+}
+
+// Each place but the last has a spoke to the last, which is the hub.
+pub fn star_costing(costs: [u32]) -> Trails {
+  hub = costs.size
+  spokes = List.filled_by(hub, id => Segment { id, from: id, to: hub, cost: costs[id] })
+  Trails { place_count: hub + 1, segments: spokes }
+}
+
+pub fn star(spoke_count: Size) -> Trails { star_costing(List.filled(spoke_count, u32(1))) }
+
+pub fn run_of_places(first: Place, count: Size) -> List<Place> {
+  List.filled_by(count, i => first + i)
+}
+
+// It's for a test that prints nothing, so its places and segments have no names.
+pub fn game_of(take trails: Trails, take cards: List<Card>) -> Game {
+  Game { place_names: [], segment_names: [], trails, cards }
+}
+
 pub const place_count = 6
 
 // Generated lists are mostly too short to connect much, so maps are drawn from a seed. They have
@@ -93,6 +117,10 @@ pub fn draw_places(edit rng: random.Rng, places: Size, count: Size) -> List<Plac
   rng.shuffle(edit drawn)
   drawn.truncate(count)
   drawn
+}
+
+pub fn draw_cards(edit rng: random.Rng, count: Size, places: Size, sites: Size) -> List<Card> {
+  List.filled_by(count, _ => Card { name: "", sites: draw_places(edit rng, places, sites) })
 }
 
 pub const deck_size = 4

@@ -51,9 +51,7 @@ test "one table that's chosen for a whole deck has room for all of its sites" (s
   cost_limit = [2, 7, 90][rng.below(3)]
   trails = model.draw_board(edit rng, places, cost_limit)
   site_count = 15 + rng.below(10)
-  cards =
-    List.filled_by(80, _ => Card { name: "", sites: model.draw_places(edit rng, site_count, 2) })
-  game = Game { place_names: [], segment_names: [], trails, cards }
+  game = model.game_of(trails, model.draw_cards(edit rng, 80, site_count, 2))
   expect PriceList.new(game, 8).source is :plain(pricer)
     and shared_bits(pricer) >= game.site_count()
 }

@@ -3,7 +3,6 @@ import ./atlas { Atlas }
 import ./ledger { Crowded }
 import ./model
 import ./pricer { Pricer }
-import ./trails { Segment, Trails }
 
 test "one table prices many hands as the plain one does" (seed: u64) {
   set_time_limit(120s)
@@ -35,9 +34,8 @@ test "with a bit for every site, the table prices the hand with any other place"
 }
 
 test "a star has too many subsets for the ledger" {
-  spokes = List.filled_by(13, id => Segment { id, from: 13, to: id, cost: 1 })
-  atlas = Atlas.new(Trails { place_count: 14, segments: spokes })
+  atlas = Atlas.new(model.star(13))
   var pruned = Pruned<u8, 1>.new()
-  lineup = Lineup.new(atlas, spokes.map(spoke => spoke.to))
+  lineup = Lineup.new(atlas, model.run_of_places(0, 13))
   expect pruned.fill(atlas.narrow_distances, lineup, 12, proof_only(atlas.trails)) fails Crowded {}
 }

@@ -49,22 +49,17 @@ test "networks are as cheap as the plain table's, in every shape of row" (seed: 
 
 test "a cost at the edge of a width is exact" {
   total = each(253, 254, 255, 256, 65_533)
-  legs = [total - 160, 80, 80]
-  spokes = List.filled_by(3, id => Segment { id, from: 3, to: id, cost: u32(legs[id]) })
-  expect_cheapest(Trails { place_count: 4, segments: spokes }, [[1, 2], [0, 1, 2], [0, 3]])
+  expect_cheapest(model.star_costing([u32(total - 160), 80, 80]), [[1, 2], [0, 1, 2], [0, 3]])
 }
 
 test "a hand that crowds the pruned table goes to the plain one" {
   set_time_limit(120s)
-  spokes = List.filled_by(11, id => Segment { id, from: 11, to: id, cost: 1 })
-  all: List<Place> = spokes.map(spoke => spoke.to)
-  expect_cheapest(Trails { place_count: 12, segments: spokes }, [[0, 1, 2], all, [3, 4, 5, 11]])
+  expect_cheapest(model.star(11), [[0, 1, 2], model.run_of_places(0, 11), [3, 4, 5, 11]])
 }
 
 test "the most sites are priced on the most places" {
   set_time_limit(120s)
-  line = List.filled_by(255, id => Segment { id, from: id, to: id + 1, cost: 1 })
-  map = Atlas.new(Trails { place_count: 256, segments: line })
+  map = Atlas.new(model.chain(256))
   sites: List<Place> = List.filled_by(16, i => 255 - i * 16)
   rosters: List<Roster> = [:few(Lineup.new(map, sites)), :few(Lineup.new(map, [255, 0]))]
   solved = networks_and_extensions(map, rosters)
@@ -76,12 +71,8 @@ test "the most sites are priced on the most places" {
 }
 
 fn game_of(place_count: Size, cost: u32, cards: [List<Place>]) -> Game {
-  Game {
-    place_names: [],
-    segment_names: [],
-    trails: Trails { place_count, segments: [Segment { id: 0, from: 0, to: 1, cost }] },
-    cards: cards.map(sites => Card { name: "", sites }),
-  }
+  trails = Trails { place_count, segments: [Segment { id: 0, from: 0, to: 1, cost }] }
+  model.game_of(trails, cards.map(sites => Card { name: "", sites }))
 }
 
 test "the solver takes up to 256 places and 16-bit costs" {

@@ -1,15 +1,11 @@
 import random
-import ./model
+import ./model { chain }
 import ./trails { Segment }
 
 fn trails_of(place_count: Size, links: [(Place, Place, u32)]) -> Trails {
   var segments = List<Segment>()
   for id, (from, to, cost) in links { segments.push(Segment { id, from, to, cost }) }
   Trails { place_count, segments }
-}
-
-fn chain(place_count: Size) -> Trails {
-  trails_of(place_count, List.filled_by(place_count - 1, i => (Size(i), Size(i + 1), u32(1))))
 }
 
 test "three sites meet at a place that isn't one of them" {
