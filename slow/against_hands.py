@@ -9,6 +9,10 @@ import sys
 import tempfile
 import time
 
+sys.dont_write_bytecode = True
+sys.path.append(os.path.join(os.path.dirname(os.path.abspath(__file__)), "../test"))
+import games
+
 PROGRAM = sys.argv[1] if len(sys.argv) > 1 else os.environ["PROGRAM"]
 rng = random.Random(int(os.environ.get("SEED", 1)))
 
@@ -24,16 +28,10 @@ GAMES = {
 }
 
 
-def write_game(game, width, cards, sites):
-    places = range(width * width)
-    links = [(p, p + 1) for p in places if (p + 1) % width] + [(p - width, p) for p in places[width:]]
-    print("places:", ", ".join(f"P{p}" for p in places), file=game)
-    for i, (a, b) in enumerate(links):
-        print(f"segment S{i}: P{a}, P{b}, {rng.randint(1, 6)}", file=game)
-    for i in range(cards):
-        print(f"card C{i}:", ", ".join(f"P{p}" for p in rng.sample(places, sites)), file=game)
-        print(f"reward C{i}: {rng.randint(5, 25)}", file=game)
-    game.flush()
+def write_game(path, width, cards, sites):
+    grid = games.grid(width, lambda _: rng.randint(1, 6))
+    deck = [(f"C{i}", rng.sample(range(width * width), sites), rng.randint(5, 25)) for i in range(cards)]
+    games.write(path, grid, deck)
 
 
 def measure(words):
@@ -48,7 +46,7 @@ costly = 0
 print(f"{'game':26}{'hands':>17}{'rewards':>17}{'payouts':>17}")
 for name, (width, cards, sites, size) in GAMES.items():
     with tempfile.NamedTemporaryFile("w") as game:
-        write_game(game, width, cards, sites)
+        write_game(game.name, width, cards, sites)
         hands, *others = [
             min(measure([PROGRAM, command, game.name, f"--size={size}"]) for _ in range(3))
             for command in ("hands", "rewards", "payouts")

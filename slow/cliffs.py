@@ -11,6 +11,10 @@ import sys
 import tempfile
 import time
 
+sys.dont_write_bytecode = True
+sys.path.append(os.path.join(os.path.dirname(os.path.abspath(__file__)), "../test"))
+import games
+
 PROGRAM = sys.argv[1] if len(sys.argv) > 1 else os.environ["PROGRAM"]
 REPORTS = [["hands"], ["bargains"], ["bargains", "--top", "2000"], ["losses"]]
 
@@ -34,9 +38,7 @@ def two_hubs(sites):
 
 def grid(width):
     places = rng.sample(range(width * width), width * width)
-    steps = [(at, at + 1) for at in range(len(places)) if (at + 1) % width]
-    steps += [(at, at + width) for at in range(len(places) - width)]
-    return [(places[a], places[b], rng.randint(1, 6)) for a, b in steps]
+    return [(places[a], places[b], rng.randint(1, 6)) for a, b in games.grid_links(width, width)]
 
 
 def draw_deck(cards, sites, fewest, most):
@@ -45,10 +47,7 @@ def draw_deck(cards, sites, fewest, most):
 
 def game_text(segments, deck):
     places = 1 + max(max(a, b) for a, b, _ in segments)
-    lines = ["places: " + ", ".join(f"P{place}" for place in range(places))]
-    lines += [f"segment S{i}: P{a}, P{b}, {cost}" for i, (a, b, cost) in enumerate(segments)]
-    lines += [f"card C{i}: " + ", ".join(f"P{p}" for p in sites) for i, sites in enumerate(deck)]
-    return "\n".join(lines) + "\n"
+    return games.text(games.map_of(range(places), segments), games.deck_of(deck))
 
 
 def run(report, text, limit=None):

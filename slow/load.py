@@ -12,6 +12,10 @@ import sys
 import tempfile
 import time
 
+sys.dont_write_bytecode = True
+sys.path.append(os.path.join(os.path.dirname(os.path.abspath(__file__)), "../test"))
+import games
+
 # Each is the number of places, the number of cards, the most sites on a card and the hand's size.
 GAMES = [(60, 50, 4, 3), (100, 60, 3, 3), (60, 40, 3, 4)]
 rng = random.Random(int(os.environ.get("SEED", 1)))
@@ -33,13 +37,9 @@ def draw_links(places):
 
 
 def write_game(path, places, cards, most_sites):
-    with open(path, "w") as game:
-        print("places:", ", ".join(f"P{p}" for p in range(places)), file=game)
-        for i, (a, b) in enumerate(draw_links(places)):
-            print(f"segment S{i}: P{a}, P{b}, {rng.randint(1, 6)}", file=game)
-        for i in range(cards):
-            sites = rng.sample(range(places), rng.randint(2, most_sites))
-            print(f"card C{i}:", ", ".join(f"P{p}" for p in sites), file=game)
+    segments = [(a, b, rng.randint(1, 6)) for a, b in draw_links(places)]
+    deck = [rng.sample(range(places), rng.randint(2, most_sites)) for _ in range(cards)]
+    games.write(path, games.map_of(range(places), segments), games.deck_of(deck))
 
 
 def best_run(words):

@@ -3,6 +3,10 @@
 # too many for one batch. The worst loss of the second batch isn't the worst in all.
 import os
 import subprocess
+import sys
+
+sys.dont_write_bytecode = True
+import games
 
 COSTS = [1, 1, 1, 3, 2, 6, 6, 3, 3, 5, 2, 5, 1, 5, 6, 2]
 
@@ -19,12 +23,8 @@ b5 53 01 31 0f 05 82 5b 58 06 1c 72 10 b9 34 a7 04 e8 1e 8c cd 47 71 ad 30 ec
 40 d7 8f 57 6c 25 0e f8 2c fe a7 8e e0 29 b2 c4 40 57 c7 92 04 e0 b0 c9 e3 97
 """.split()
 
-with open("game", "w") as game:
-    print("places:", ", ".join(f"P{p}" for p in range(16)), file=game)
-    for i, cost in enumerate(COSTS):
-        print(f"segment S{i}: P{i}, P{(i + 1) % 16}, {cost}", file=game)
-    for i, (a, b) in enumerate(CARDS):
-        print(f"card C{i}: P{int(a, 16)}, P{int(b, 16)}", file=game)
+ring = games.map_of(range(16), [(i, (i + 1) % 16, cost) for i, cost in enumerate(COSTS)])
+games.write("game", ring, games.deck_of([[int(digit, 16) for digit in card] for card in CARDS]))
 
 words = [os.environ["PROGRAM"], "losses", "game", "--top", "1"]
 printed = subprocess.run(words, check=True, capture_output=True, text=True).stdout

@@ -1,21 +1,47 @@
-# Games for the scripts that look for sudden long waits. A game is a map's lines and a list of cards.
+# Writes the game files for the scripts in test/ and slow/, and has the games that several of them use.
+# A game is a map's lines and a deck. A card is its name, its sites and its reward, which may be None.
 import itertools
 
 
+def names(places):
+    """A place is a number, or else a name of its own."""
+    return ", ".join(place if isinstance(place, str) else f"P{place}" for place in places)
+
+
+def map_of(places, segments):
+    """A segment is its two places and its cost."""
+    lines = [f"segment S{i}: {names([a, b])}, {cost}" for i, (a, b, cost) in enumerate(segments)]
+    return [f"places: {names(places)}"] + lines
+
+
+def grid_links(width, height):
+    places = range(width * height)
+    return [(p, p + 1) for p in places if (p + 1) % width] + [(p - width, p) for p in places[width:]]
+
+
 def grid(width, cost):
-    places = range(width * width)
-    steps = [(p, p + 1) for p in places if (p + 1) % width] + [(p - width, p) for p in places[width:]]
-    lines = ["places: " + ", ".join(f"P{p}" for p in places)]
-    return lines + [f"segment S{i}: P{a}, P{b}, {cost(i)}" for i, (a, b) in enumerate(steps)]
+    """`cost` is called with each segment's number in turn."""
+    segments = [(a, b, cost(i)) for i, (a, b) in enumerate(grid_links(width, width))]
+    return map_of(range(width * width), segments)
+
+
+def deck_of(site_lists, rewards=None):
+    """The cards are named C0, C1 and so on."""
+    return [(f"C{i}", sites, rewards[i] if rewards else None) for i, sites in enumerate(site_lists)]
 
 
 def text(map_lines, deck):
-    """A card is its name, its sites and its reward."""
-    cards = [
-        f"card {name}: {', '.join(f'P{p}' for p in sites)}\nreward {name}: {reward}"
-        for name, sites, reward in deck
-    ]
-    return "\n".join(map_lines + cards) + "\n"
+    lines = list(map_lines)
+    for name, sites, reward in deck:
+        lines.append(f"card {name}: {names(sites)}")
+        if reward is not None:
+            lines.append(f"reward {name}: {reward}")
+    return "\n".join(lines) + "\n"
+
+
+def write(path, map_lines, deck):
+    with open(path, "w") as game:
+        game.write(text(map_lines, deck))
 
 
 # The cards on this map name only a few of its places, which are the campsites.

@@ -3,20 +3,19 @@
 # Pricing the hands before those would take hours, so a late refusal runs into the time limit.
 import os
 import subprocess
+import sys
 import time
+
+sys.dont_write_bytecode = True
+import games
 
 LIMIT = 60  # seconds, with room for a development build on a busy machine
 
 
 def expect_refusal(name, places, deck, size, hand):
     """The map is a star, and its last place is cut off."""
-    with open("game", "w") as game:
-        print("places: Hub,", ", ".join(f"P{p}" for p in range(places)), file=game)
-        for p in range(places - 1):
-            print(f"segment S{p}: Hub, P{p}, 1", file=game)
-        for i, sites in enumerate(deck):
-            print(f"card C{i}:", ", ".join(f"P{p}" for p in sites), file=game)
-            print(f"reward C{i}: 1", file=game)
+    star = games.map_of(["Hub", *range(places)], [("Hub", p, 1) for p in range(places - 1)])
+    games.write("game", star, games.deck_of(deck, rewards=[1] * len(deck)))
 
     names = ", ".join(f"C{card}" for card in hand)
     message = f"trailcards: a hand has 25 sites, and at most 24 can be priced: {names}\n"

@@ -7,7 +7,11 @@ import math
 import os
 import random
 import subprocess
+import sys
 from fractions import Fraction
+
+sys.dont_write_bytecode = True
+import games
 
 PLACES, CARDS, SIZE = 16, 72, 4
 rng = random.Random(1)
@@ -19,13 +23,8 @@ for _ in range(6):
 deck.append([0, PLACES])
 links = [(p, (p + 1) % PLACES) for p in range(PLACES)] + [(p, p + 1) for p in range(PLACES, PLACES + 3)]
 rewards = [rng.randint(5, 15) for _ in deck]
-
-with open("game", "w") as game:
-    print("places:", ", ".join(f"P{p}" for p in range(PLACES + 4)), file=game)
-    for i, (a, b) in enumerate(links):
-        print(f"segment S{i}: P{a}, P{b}, {rng.randint(1, 6)}", file=game)
-    for i, (a, b) in enumerate(deck):
-        print(f"card C{i}: P{a}, P{b}\nreward C{i}: {rewards[i]}", file=game)
+segments = [(a, b, rng.randint(1, 6)) for a, b in links]
+games.write("game", games.map_of(range(PLACES + 4), segments), games.deck_of(deck, rewards))
 
 
 def report(command, *options, size=SIZE):

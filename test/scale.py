@@ -13,28 +13,23 @@ import random
 import subprocess
 import sys
 
+sys.dont_write_bytecode = True
+import games
+
 WIDTH, HEIGHT = 10, 7
 CARDS = int(sys.argv[1]) if len(sys.argv) > 1 else 14
 rng = random.Random(1)
 
-links = [(p, p + 1) for p in range(WIDTH * HEIGHT) if (p + 1) % WIDTH]
-links += [(p, p + WIDTH) for p in range(WIDTH * (HEIGHT - 1))]
 cove = WIDTH * HEIGHT  # One more place, at the end of the last segment.
-links.append((0, cove))
-segments = {f"S{i}": (a, b, rng.randint(1, 9)) for i, (a, b) in enumerate(links)}
+links = games.grid_links(WIDTH, HEIGHT) + [(0, cove)]
+segments = [(a, b, rng.randint(1, 9)) for a, b in links]
 ferry = f"S{len(links) - 1}"
 cards = {f"C{i}": rng.sample(range(cove), rng.randint(2, 3)) for i in range(CARDS)}
 cards["C0"].append(cove)
-
-with open("game", "w") as game:
-    print("places:", ", ".join(f"P{p}" for p in range(cove + 1)), file=game)
-    for name, (a, b, cost) in segments.items():
-        print(f"segment {name}: P{a}, P{b}, {cost}", file=game)
-    for name, sites in cards.items():
-        print(f"card {name}:", ", ".join(f"P{p}" for p in sites), file=game)
+games.write("game", games.map_of(range(cove + 1), segments), games.deck_of(cards.values()))
 
 exits = [[] for _ in range(cove + 1)]
-for a, b, cost in segments.values():
+for a, b, cost in segments:
     exits[a].append((b, cost))
     exits[b].append((a, cost))
 

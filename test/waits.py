@@ -11,15 +11,14 @@ import games
 LIMIT = 90  # seconds, with room for a development build on a busy machine
 
 
-def expect_report(text, command, options, lines, stderr=""):
-    with open("game", "w") as game:
-        game.write(text)
+def expect_report(map_lines, deck, command, options, lines, stderr=""):
+    games.write("game", map_lines, deck)
     words = [os.environ["PROGRAM"], command, "game", *options.split()]
     run = subprocess.run(words, capture_output=True, text=True, timeout=LIMIT)
     assert (run.returncode, run.stdout.splitlines(), run.stderr) == (0, lines, stderr), run
 
 
-expect_report(games.text(games.CAMP_MAP, games.camp_cards(18, 54)), "payouts", "--size 4 --top 3", [
+expect_report(games.CAMP_MAP, games.camp_cards(18, 54), "payouts", "--size 4 --top 3", [
     "hands: 54862 overpaid, 8210 even, 253179 underpaid, 0 impossible",
     "",
     "profit  reward  cost  cards",
@@ -31,7 +30,7 @@ expect_report(games.text(games.CAMP_MAP, games.camp_cards(18, 54)), "payouts", "
     "   -42      48    90  C9, C21, C23, C24",
 ])
 
-expect_report(games.text(games.CAMP_MAP, games.camp_tours(20) + games.camp_cards(20, 55)), "payouts", "--size 4 --top 3", [
+expect_report(games.CAMP_MAP, games.camp_tours(20) + games.camp_cards(20, 55), "payouts", "--size 4 --top 3", [
     "hands: 50318 overpaid, 8660 even, 428657 underpaid, 0 impossible",
     "",
     "profit  reward  cost  cards",
@@ -43,7 +42,7 @@ expect_report(games.text(games.CAMP_MAP, games.camp_tours(20) + games.camp_cards
     "   -46      48    94  T2, T4, C0, C18",
 ])
 
-expect_report(games.text(games.SQUARE_MAP, games.square_cards(35) + games.OVERLAPPING_TOURS), "bargains", "--size 5 --top 5", [
+expect_report(games.SQUARE_MAP, games.square_cards(35) + games.OVERLAPPING_TOURS, "bargains", "--size 5 --top 5", [
     "saving  cost  apart  cards",
     "   139    51    190  C1, C25, T1, T2, T3",
     "   139    51    190  C25, T0, T1, T2, T3",
@@ -54,7 +53,7 @@ expect_report(games.text(games.SQUARE_MAP, games.square_cards(35) + games.OVERLA
 
 metres = games.grid(8, lambda i: 250 * (1 + i % 6))
 warning = "trailcards: costs this large can make pricing very slow; try coarser units, so that the numbers are smaller\n"
-expect_report(games.text(metres, [(*card[:2], 3000) for card in games.square_cards(40)]), "bargains", "--top 3", [
+expect_report(metres, [(*card[:2], 3000) for card in games.square_cards(40)], "bargains", "--top 3", [
     "saving   cost  apart  cards",
     " 13250   9500  22750  C8, C32, C33",
     " 12500  11750  24250  C8, C33, C39",
