@@ -299,18 +299,19 @@ pub inline fn Atlas.distance(self, from: Place, to: Place) -> u16 {
   @distances_from(from)[to]
 }
 
-// The zone is the first place that all of the sites are joined to, or none if they're apart.
-pub spec fn is_zone_of(trails: Trails, sites: [Place], zone: Place?) -> Bool {
-  first = zone else return not connects(trails.segments, sites)
+// The name is the first place that all of the sites are joined to, or none if they're apart.
+pub spec fn is_piece_of(trails: Trails, sites: [Place], name: Place?) -> Bool {
+  first = name else return not connects(trails.segments, sites)
   not sites.is_empty()
     and (every site in sites { joins(trails.segments, site, first) })
     and (every earlier in 0..first { not joins(trails.segments, earlier, first) })
 }
 
 // Names the piece of the map that holds all of the sites by its first place, or returns none if no
-// piece does. A hand is possible just if its cards are in one zone.
-pub fn Atlas.zone_of(self, sites: [Place]) -> Place? {
-  claim is_zone_of(@trails, sites, result)
+// piece does. A hand is possible just if its cards are in one piece. `Trails.pieces` finds the same
+// pieces, but may name them by other places.
+pub fn Atlas.piece_of(self, sites: [Place]) -> Place? {
+  claim is_piece_of(@trails, sites, result)
 
   prove every from: Place {
     every to: Place {

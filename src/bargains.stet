@@ -150,15 +150,15 @@ fn best_by_search(game: Game, size: Size, top: Int) -> List<Bargain> {
   claim are_true(result, game.trails, game.cards)
 
   board = Board.new(game.trails, game.cards)
-  var zones = Map<Size, List<Size>>()
-  for card, found in board.zones {
-    if found is some(zone) { zones.get_or_insert(zone, []).push(card) }
+  var pieces = Map<Size, List<Size>>()
+  for card, found in board.pieces {
+    if found is some(piece) { pieces.get_or_insert(piece, []).push(card) }
   }
 
   // A search fills too few rows to pay for a table with room for all of the deck's sites.
   is_pruned = not forecast.search_favors_one_table(board, size)
   var search = Search { board, size, top, plain: Pricer.new(game.trails), is_pruned }
-  for _, cards in zones {
+  for _, cards in pieces {
     alone = solver.costs(board.map, cards.map(card => board.roster([card])))
     offers = List.filled_by(cards.size, i => Offer { card: cards[i], alone: alone[i] })
     search.extend(offers.sorted_by(offer => -offer.alone), Partial {})

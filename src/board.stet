@@ -1,5 +1,5 @@
 // A map and a deck, ready for pricing hands with the pruned table.
-import ./atlas { Atlas, is_zone_of, unreachable }
+import ./atlas { Atlas, is_piece_of, unreachable }
 import ./game { Card }
 import ./hands { sites_on }
 import ./roster { Roster }
@@ -10,14 +10,14 @@ import ./trails { Place, Segment, Trails }
 pub type Board {
   pub readonly map: Atlas,
   pub readonly deck: List<Card>,
-  pub readonly zones: List<Place?>,  // by card
-  is_one_zone: Bool,
-  card_counts: List<Size>,  // by zone
+  pub readonly pieces: List<Place?>,  // by card
+  is_one_piece: Bool,
+  card_counts: List<Size>,  // by piece
 }
-  claim @zones.size == @deck.size
-  claim every i, card in @deck { is_zone_of(@map.trails, card.sites, @zones[i]) }
-  claim if @is_one_zone {
-    every zone in @zones { zone is not none and zone == @zones[0] }
+  claim @pieces.size == @deck.size
+  claim every i, card in @deck { is_piece_of(@map.trails, card.sites, @pieces[i]) }
+  claim if @is_one_piece {
+    every piece in @pieces { piece is not none and piece == @pieces[0] }
   }
 
 // What the hand truly costs, or none if it's impossible.
@@ -28,20 +28,20 @@ pub fn Board.new(take trails: Trails, take deck: List<Card>) -> Board {
   claim result.map.trails == trails and result.deck == deck
 
   map = Atlas.new(trails)
-  zones = deck.map(card => map.zone_of(card.sites))
-  is_one_zone = zones.all(zone => zone is not none and zone == zones[0])
+  pieces = deck.map(card => map.piece_of(card.sites))
+  is_one_piece = pieces.all(piece => piece is not none and piece == pieces[0])
   var card_counts = List.filled(map.trails.place_count, Size(0))
-  for found in zones {
-    if found is some(zone) { card_counts[zone] += 1 }
+  for found in pieces {
+    if found is some(piece) { card_counts[piece] += 1 }
   }
 
-  Board { map, deck, zones, is_one_zone, card_counts }
+  Board { map, deck, pieces, is_one_piece, card_counts }
 }
 
-// Returns the card's zone, or none if no possible hand of this size holds the card.
-pub fn Board.zone_with_hands(self, card: Size, size: Size) -> Place? {
-  zone = try @zones[card]
-  if @card_counts[zone] >= size { zone } else { none }
+// Returns the card's piece, or none if no possible hand of this size holds the card.
+pub fn Board.piece_with_hands(self, card: Size, size: Size) -> Place? {
+  piece = try @pieces[card]
+  if @card_counts[piece] >= size { piece } else { none }
 }
 
 pub fn Board.without(self, segment: Segment) -> Board {
@@ -53,8 +53,8 @@ pub fn Board.without(self, segment: Segment) -> Board {
 pub inline fn Board.is_possible(self, hand: [Size]) -> Bool {
   claim result == (@price(hand) is not none)
 
-  proof possible_means_one_zone(self, hand)
-  @is_one_zone or hand.all(card => @zones[card] is not none and @zones[card] == @zones[hand[0]])
+  proof possible_means_one_piece(self, hand)
+  @is_one_piece or hand.all(card => @pieces[card] is not none and @pieces[card] == @pieces[hand[0]])
 }
 
 // The roster has just the sites on the hand's cards, and so has the hand's price.
@@ -72,15 +72,15 @@ pub fn Board.roster(self, hand: [Size]) -> Roster {
   roster
 }
 
-pub proof fn possible_means_one_zone(board: Board, hand: [Size]) {
+pub proof fn possible_means_one_piece(board: Board, hand: [Size]) {
   claim (board.price(hand) is not none) == every one in hand {
     every other in hand {
       if one < board.deck.size and other < board.deck.size {
-        board.zones[one] is not none and board.zones[one] == board.zones[other]
+        board.pieces[one] is not none and board.pieces[one] == board.pieces[other]
       }
     }
   }
 
   cheapest.price_is_paid(board.map.trails, sites_on(board.deck, hand))
-  prove every i, card in board.deck { board.zones[i] is none or card.sites.has(card.sites[0]) }
+  prove every i, card in board.deck { board.pieces[i] is none or card.sites.has(card.sites[0]) }
 }

@@ -129,7 +129,7 @@ fn Page.new(board: Board, smaller: Deal, first: Size, wanted: u64) -> Page {
     if (wanted >> position) & 1 == 0 { return }
 
     // One that's part of no possible hand is of no use, and may even be too large to price.
-    if board.is_possible(hand) and board.zone_with_hands(hand[0], smaller.size + 1) is not none {
+    if board.is_possible(hand) and board.piece_with_hands(hand[0], smaller.size + 1) is not none {
       positions.push(u8(position))
       rosters.push(board.roster(hand))
     }

@@ -38,7 +38,7 @@ pub fn count_lost_hands(board: Board, deal: Deal, segment: Segment, after: Atlas
   })
 
   proof lost_hands_add_up(board, deal.size, segment, after.trails)
-  if after.zone_of([segment.from, segment.to]) is not none { return none }
+  if after.piece_of([segment.from, segment.to]) is not none { return none }
 
   // They're the hands on this piece of the map, less those on one side of the cut.
   deal.hands_among(count_cards_around(board.map, board.deck, segment.from))
@@ -49,14 +49,14 @@ pub fn count_lost_hands(board: Board, deal: Deal, segment: Segment, after: Atlas
 fn count_cards_around(map: Atlas, deck: [Card], place: Place) -> Size {
   claim result == deck.count(card => lies_around(map.trails, card, place))
 
-  zone = map.zone_of([place])
+  piece = map.piece_of([place])
   var count: Size = 0
   for at, card in deck {
     invariant count == deck[..at].count(earlier => lies_around(map.trails, earlier, place))
 
-    found = map.zone_of(card.sites)
+    found = map.piece_of(card.sites)
     prove [place].has(place) and card.sites.has(card.sites[0])
-    if found == zone { count += 1 }
+    if found == piece { count += 1 }
   }
 
   count

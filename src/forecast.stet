@@ -43,31 +43,32 @@ type Census {
   board: Board,  // with its deck sorted, so that the order of the file's cards doesn't matter
   deal: read Deal,
   stride: Size,
-  masks: List<Int>,  // by card, with a bit for each of its sites, numbered within its zone
-  site_count: Size,  // in the largest zone
+  masks: List<Int>,  // by card, with a bit for each of its sites, numbered within its piece
+  site_count: Size,  // in the largest piece
   table_work: Int,
 }
 
-// Returns none if a zone has too many sites for one table, or if no hand is possible.
+// Returns none if a piece has too many sites for one table, or if no hand is possible.
 fn Census.new(board: Board, deal: Deal, stride: Size) -> Census? {
   var sites = Map<Place, List<Place>>(), turns = List<Place>()
   for at, card in board.deck {
-    zone = board.zone_with_hands(at, deal.size) else continue
-    edit in_zone = sites.get_or_insert(zone, [])
-    for site in card.sites { in_zone.push_unique(site) }
-    if in_zone.size > subsets.max_sites { return none }
-    if turns.last() != zone { turns.push(zone) }
+    piece = board.piece_with_hands(at, deal.size) else continue
+    edit in_piece = sites.get_or_insert(piece, [])
+    for site in card.sites { in_piece.push_unique(site) }
+    if in_piece.size > subsets.max_sites { return none }
+    if turns.last() != piece { turns.push(piece) }
   }
 
-  // Hands come in the order of their first cards, and the table may start afresh for each new zone.
-  site_counts = turns.map(zone => sites[zone].size)
+  // Hands come in the order of their first cards, and the table may start afresh for each new
+  // piece.
+  site_counts = turns.map(piece => sites[piece].size)
   site_count = try site_counts.max()
   table_work = site_counts.sum(count => work_for[count])
 
   sorted = Board.new(board.map.trails, board.deck.sorted_by(card => card.sites[..]))
   masks = List.filled_by(sorted.deck.size, card => {
-    zone = sorted.zone_with_hands(card, deal.size) else return 0
-    mask_of(sorted.deck[card].sites, sites[zone])
+    piece = sorted.piece_with_hands(card, deal.size) else return 0
+    mask_of(sorted.deck[card].sites, sites[piece])
   })
 
   Census { board: sorted, deal, stride, masks, site_count, table_work }

@@ -39,7 +39,7 @@ test "one large hand doesn't choose the table for a deck, and hundreds do" {
 }
 
 // Together the stars have too many sites for one table, and so has the card that joins them.
-test "one table needs room only for the largest zone that has hands" {
+test "one table needs room only for the largest piece that has hands" {
   set_time_limit(120s)
   var rng = random.new(1), trails = star(13)
   trails.place_count *= 2

@@ -18,7 +18,7 @@ pub data Crowded {}
 pub type Subset = u16
 
 // Subsets are stored in groups of 32, a lane each. A subset's reach has a bit for each place where
-// it may be joined to another, and is cut into 32-bit pieces.
+// it may be joined to another, and is cut into 32-bit words.
 type Group<blocks> { reaches: [[u32; 32]; 2 * blocks], subsets: [Subset; 32] }
 
 pub type Ledger<blocks> {
@@ -177,13 +177,13 @@ pub inline fn Ledger.finish(edit self, at: Size, subset: Subset, reach: [u64; bl
   group.subsets[at % 32] = subset
   spec before = group.reaches
   for block in 0..blocks {
-    invariant every piece in 0..2 * blocks {
+    invariant every word in 0..2 * blocks {
       every lane in 0..32 {
-        group.reaches[piece][lane]
-          == if lane == at % 32 and piece < 2 * block {
-            u32.wrap(reach[piece / 2] >> (piece % 2 * 32))
+        group.reaches[word][lane]
+          == if lane == at % 32 and word < 2 * block {
+            u32.wrap(reach[word / 2] >> (word % 2 * 32))
           } else {
-            before[piece][lane]
+            before[word][lane]
           }
       }
     }
@@ -297,15 +297,15 @@ inline fn Ledger.partners(self, at: Size, group: Size) -> u32 {
   }
 
   var shared = [u32(0); 32]
-  for piece in 0..2 * blocks {
+  for word in 0..2 * blocks {
     invariant every k in 0..32 {
-      every place in 0..piece * 32 {
+      every place in 0..word * 32 {
         if @reaches(at, place) and @reaches(group * 32 + k, place) { shared[k] != 0 }
       }
     }
 
-    reach = @groups[at / 32].reaches[piece][at % 32]
-    for k in 0..32 { shared[k] |= @groups[group].reaches[piece][k] & reach }
+    reach = @groups[at / 32].reaches[word][at % 32]
+    for k in 0..32 { shared[k] |= @groups[group].reaches[word][k] & reach }
   }
 
   subset = @subsets[at]

@@ -51,7 +51,7 @@ pub fn check_hand(game: Game, hand: [Size]) {
 }
 
 // Refuses the first hand of this size that's too large, in dictionary order. A hand can be
-// connected just if its cards are in one zone, so only those hands are tried.
+// connected just if its cards are in one piece, so only those hands are tried.
 pub fn check_hands(game: Game, size: Size) {
   require size > 0
   claim fails == has_too_large(game, size)
@@ -60,7 +60,7 @@ pub fn check_hands(game: Game, size: Size) {
   }
 
   var found = List<Hand>()
-  all = zones(game)
+  all = cards_by_piece(game)
   for name, cards in all {
     invariant every hand in found {
       is_hand(0, game.cards.size, size, hand) and is_too_large(game, hand)
@@ -70,7 +70,7 @@ pub fn check_hands(game: Game, size: Size) {
       every earlier in 0..name { has_few_sites(game.cards, all[earlier], size) }
     }
 
-    hand = first_in_zone(game, cards, size) else continue
+    hand = first_in_piece(game, cards, size) else continue
     proof cheapest.price_is_paid(game.trails, sites_on(game.cards, hand))
     found.push(hand)
   }
@@ -78,20 +78,20 @@ pub fn check_hands(game: Game, size: Size) {
   prove every hand: List<Size> {
     if found.is_empty() and is_hand(0, game.cards.size, size, hand) { not is_too_large(game, hand) }
   } by {
-    is_in_a_zone(game, all, size, hand)
+    is_in_a_piece(game, all, size, hand)
   }
 
   if found.min() is some(hand) { check_hand(game, hand) }
 }
 
 // Groups the cards by the piece of the map that they're in, and leaves out those that are in none.
-fn zones(game: Game) -> List<List<Size>> {
-  claim are_zones(game, result, game.cards.size)
+fn cards_by_piece(game: Game) -> List<List<Size>> {
+  claim are_grouped_by_piece(game, result, game.cards.size)
 
   pieces = game.trails.pieces()
   var by_piece = List.filled(pieces.size, List<Size>())
   for at, card in game.cards {
-    invariant are_zones(game, by_piece, at)
+    invariant are_grouped_by_piece(game, by_piece, at)
 
     if piece_of(pieces, card.sites) is some(piece) { by_piece[piece].push(at) }
   }
@@ -100,7 +100,7 @@ fn zones(game: Game) -> List<List<Size>> {
 }
 
 // Returns the first hand from these cards that has too many sites.
-fn first_in_zone(game: Game, cards: [Size], size: Size) -> Hand? {
+fn first_in_piece(game: Game, cards: [Size], size: Size) -> Hand? {
   proved require is_hand(0, game.cards.size, cards.size, cards)
   claim if result is some(hand) {
     is_from(cards, size, hand) and site_count(game.cards, hand) > max_sites

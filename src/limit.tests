@@ -58,7 +58,7 @@ test "24 sites are allowed, and 25 aren't" {
   expect refusal_of_hands(game_of_runs([(0, 13), (12, 13)]), 2)?.site_count == 25
 }
 
-test "the first hand needn't be in the zone that has the first card or the first place" {
+test "the first hand needn't be in the piece that has the first card or the first place" {
   game = game_of_runs([(0, 2), (30, 13), (0, 13), (13, 13), (43, 13)])
   expect refusal_of_hands(game, 2)?.hand == [1, 4]
 }

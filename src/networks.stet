@@ -66,7 +66,7 @@ pub inline fn Networks.paths_of(self, hand: Size) -> [Path] {
 }
 
 // Adds a site to a network by a path to its nearest place, and returns the cost of that. The path
-// that it meets is cut in two there, so that either piece can be rerouted without stranding the
+// that it meets is cut in two there, so that either part can be rerouted without stranding the
 // site.
 pub fn attach(
   map: Atlas,

@@ -139,7 +139,7 @@ fn only_costs(game: Game, tallies: [Tally]) -> List<Int?> {
 
 // The cards that lie in one piece of the map. Any of them make a possible hand together, and none
 // makes one with a card from elsewhere. `cost` adds up their tallies' costs.
-data Zone { cards: Int = 0, cost: i128 = 0 }
+data PieceTotal { cards: Int = 0, cost: i128 = 0 }
 
 fn fair_rewards(game: Game, size: Size, tallies: [Tally]) -> List<Fraction?> {
   spec all = all_hands(0, game.cards.size, size)
@@ -147,52 +147,52 @@ fn fair_rewards(game: Game, size: Size, tallies: [Tally]) -> List<Fraction?> {
   proved require size > 0, add_up(tallies, game, all)
   claim are_fair(result, game, all)
 
-  homes = homes_of(game)
-  zones = zones_of(homes, tallies, game.trails.place_count)
+  pieces = pieces_of_cards(game)
+  totals = totals_by_piece(pieces, tallies, game.trails.place_count)
   fair =
-    List.filled_by(homes.size, card => fair_reward(size, tallies[card], zones[try homes[card]]))
+    List.filled_by(pieces.size, card => fair_reward(size, tallies[card], totals[try pieces[card]]))
   prove every card, reward in fair {
     if count_for(game, card, all) > 0 { breaks_even(game, card, fair, all) } else { reward is none }
   } by {
-    is_fair(game, size, homes, tallies, zones, fair, card)
+    is_fair(game, size, pieces, tallies, totals, fair, card)
   }
 
   fair
 }
 
 // Returns the piece of the map that each card lies in, or none for a card that's impossible.
-fn homes_of(game: Game) -> List<Place?> {
-  claim are_homes(game, result)
+fn pieces_of_cards(game: Game) -> List<Place?> {
+  claim are_pieces_of_cards(game, result)
 
-  pieces = game.trails.pieces()
-  game.cards.map(card => piece_of(pieces, card.sites))
+  by_place = game.trails.pieces()
+  game.cards.map(card => piece_of(by_place, card.sites))
 }
 
-fn zones_of(homes: [Place?], tallies: [Tally], place_count: Size) -> List<Zone> {
-  proved require homes.size == tallies.size
-  claim are_zones(result, homes, tallies, homes.size)
+fn totals_by_piece(pieces: [Place?], tallies: [Tally], place_count: Size) -> List<PieceTotal> {
+  proved require pieces.size == tallies.size
+  claim are_piece_totals(result, pieces, tallies, pieces.size)
 
-  var zones = List.filled(place_count, Zone {})
-  for card, home in homes {
-    edit zone = zones[home else continue]
-    zone.cards += 1
-    zone.cost += tallies[card].cost
+  var totals = List.filled(place_count, PieceTotal {})
+  for card, found in pieces {
+    edit total = totals[found else continue]
+    total.cards += 1
+    total.cost += tallies[card].cost
   }
 
-  zones
+  totals
 }
 
-// Breaking even gives one equation for each card of the zone. Every two of its cards share equally
+// Breaking even gives one equation for each card of the piece. Every two of its cards share equally
 // many hands, so those solve to this formula, with no search.
-fn fair_reward(size: Size, tally: Tally, zone: Zone) -> Fraction? {
+fn fair_reward(size: Size, tally: Tally, total: PieceTotal) -> Fraction? {
   proved require tally.hands >= 0
-  claim is_formula(result, size, tally.hands, tally.cost, zone.cards, zone.cost)
+  claim is_formula(result, size, tally.hands, tally.cost, total.cards, total.cost)
 
   if tally.hands == 0 { return none }
-  if zone.cards == size { return Fraction { numerator: tally.cost, denominator: size } }
+  if total.cards == size { return Fraction { numerator: tally.cost, denominator: size } }
 
   Fraction {
-    numerator: tally.cost * size * (zone.cards - 1) - zone.cost * (size - 1),
-    denominator: i128(tally.hands) * size * (zone.cards - size),
+    numerator: tally.cost * size * (total.cards - 1) - total.cost * (size - 1),
+    denominator: i128(tally.hands) * size * (total.cards - size),
   }
 }

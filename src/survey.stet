@@ -184,7 +184,10 @@ pub fn Survey.estimate(self, segment: Segment) -> Estimate {
   claim result.settled.segment == segment and @bears_out(result)
 
   after = @prices.board.without(segment)
-  if after.map.zone_of([segment.from, segment.to]) is none { panic("the loss leaves a way around") }
+  if after.map.piece_of([segment.from, segment.to]) is none {
+    panic("the loss leaves a way around")
+  }
+
   detours = Detours.new(@prices.board.map, after.map)
   brackets = @prices.brackets.after_loss(after, detours)
   var whole = Estimate.new(segment)

@@ -15,7 +15,7 @@ test "over several pages, the quick bound is the cost of every network's detours
   for _ in 0..2 {
     segment = game.trails.segments[rng.below(game.trails.segments.size)]
     after = prices.board.without(segment).map
-    if after.zone_of([segment.from, segment.to]) is none { continue }
+    if after.piece_of([segment.from, segment.to]) is none { continue }
 
     detours = Detours.new(prices.board.map, after)
     expect survey.most_extra(after)

@@ -31,8 +31,9 @@ pub fn Trails.exits(self) -> List<List<Segment>> {
   exits
 }
 
-// Names the piece of the map that each place is in. Unlike a table of distances, this is quick on
-// a map of any size that can be priced.
+// A piece of the map is a set of places that the open segments join, and is named by one of them.
+// This names the piece that each place is in. Unlike a table of distances, it's quick on a map of
+// any size that can be priced.
 pub fn Trails.pieces(self) -> List<Place> {
   claim result.size == @place_count
     and every place, name in result { name == piece(@segments, place) }

@@ -10,15 +10,15 @@ proof fn does_without(before: Trails, segment: Segment, after: Trails, sites: [P
   cheapest.price_is_paid(before, sites)
   cheapest.price_is_paid(after, sites)
   if price(before, sites) is not none {
-    home = sites.first() else 0
+    first_site = sites.first() else 0
     route = cheapest_route(before, sites)
     rest = route.filter(other => other != segment)
-    near = if joins(after.segments, segment.from, home) { segment.from } else { segment.to }
+    near = if joins(after.segments, segment.from, first_site) { segment.from } else { segment.to }
     pieces.ends_are_joined(after.segments)
     pieces.ends_are_joined(rest)
     pieces.no_line_divides(
       route,
-      place => piece(rest, if joins(after.segments, place, home) { place } else { near }),
+      place => piece(rest, if joins(after.segments, place, first_site) { place } else { near }),
     )
     cheapest.price_is_least(after, sites, rest)
   }

@@ -1,8 +1,8 @@
-// Why trying each zone's hands finds any hand that's too large.
+// Why trying each piece's hands finds any hand that's too large.
 part of limit
 
 // Each piece of the map has those of the cards before `end` that lie in it, in the deck's order.
-spec fn are_zones(game: Game, all: [List<Size>], end: Int) -> Bool {
+spec fn are_grouped_by_piece(game: Game, all: [List<Size>], end: Int) -> Bool {
   end <= game.cards.size
     and (every name, cards in all {
       is_hand(0, end, cards.size, cards)
@@ -33,7 +33,7 @@ spec fn is_subdeck(deck: [Card], cards: [Size], subdeck: [Card]) -> Bool {
     and every i, card in cards { card < deck.size and subdeck[i] == deck[card] }
 }
 
-// Where the hand's cards are among the zone's.
+// Where the hand's cards are among the piece's.
 spec fn positions(cards: [Size], hand: [Size]) -> [Size] {
   hand.map(card => Size.of(cards.find(card) else 0) else 0)
 }
@@ -143,8 +143,10 @@ proof fn too_few_for_a_hand(deck: [Card], cards: [Size], size: Size) {
   }
 }
 
-proof fn is_in_a_zone(game: Game, all: [List<Size>], size: Size, hand: [Size]) {
-  require are_zones(game, all, game.cards.size), size > 0, is_hand(0, game.cards.size, size, hand)
+proof fn is_in_a_piece(game: Game, all: [List<Size>], size: Size, hand: [Size]) {
+  require are_grouped_by_piece(game, all, game.cards.size),
+    size > 0,
+    is_hand(0, game.cards.size, size, hand)
   require every cards in all { has_few_sites(game.cards, cards, size) }
 
   claim not is_too_large(game, hand)

@@ -1,4 +1,4 @@
-// Why the tallies hold each card's hands, and the zones are those that the formula needs.
+// Why the tallies hold each card's hands, and the pieces' totals are those that the formula needs.
 part of rewards
 
 spec fn Tally.adds_up(self, game: Game, card: Size, hands: [List<Size>]) -> Bool {
@@ -63,11 +63,11 @@ proof fn alone_is_its_hand(game: Game, card: Size, first: Size) {
   if first < game.cards.size { alone_is_its_hand(game, card, first + 1) }
 }
 
-spec fn are_homes(game: Game, homes: [Place?]) -> Bool {
-  homes.size == game.cards.size and every card, home in homes {
+spec fn are_pieces_of_cards(game: Game, pieces: [Place?]) -> Bool {
+  pieces.size == game.cards.size and every card, found in pieces {
     sites = game.cards[card].sites
     not sites.is_empty()
-      and home
+      and found
         == if connects(game.trails.segments, sites) {
           piece(game.trails.segments, sites[0])
         } else {
@@ -76,46 +76,51 @@ spec fn are_homes(game: Game, homes: [Place?]) -> Bool {
   }
 }
 
-// What the hands of each card before `end` cost, or 0 if it isn't in this zone.
-spec fn costs_in(homes: [Place?], tallies: [Tally], name: Int, end: Int) -> [Int] {
-  claim if 0 <= end <= homes.size == tallies.size {
+// What the hands of each card before `end` cost, or 0 if it isn't in this piece.
+spec fn costs_in(pieces: [Place?], tallies: [Tally], name: Int, end: Int) -> [Int] {
+  claim if 0 <= end <= pieces.size == tallies.size {
     result.size == end and every card, cost in result {
-      cost == if homes[card] == name { tallies[card].cost } else { 0 }
+      cost == if pieces[card] == name { tallies[card].cost } else { 0 }
     }
   }
 
-  if not (0 < end <= homes.size == tallies.size) { return [] }
-  costs_in(homes, tallies, name, end - 1)
-    + [if homes[end - 1] == name { tallies[end - 1].cost } else { 0 }]
+  if not (0 < end <= pieces.size == tallies.size) { return [] }
+  costs_in(pieces, tallies, name, end - 1)
+    + [if pieces[end - 1] == name { tallies[end - 1].cost } else { 0 }]
 }
 
 // They add up the cards before `end`.
-spec fn are_zones(zones: [Zone], homes: [Place?], tallies: [Tally], end: Int) -> Bool {
-  0 <= end <= homes.size
-    and (every home in homes[..end] { home is not some(name) or name < zones.size })
-    and every name, zone in zones {
-      zone.cards == homes[..end].count(home => home == name)
-        and zone.cost == costs_in(homes, tallies, name, end).sum()
+spec fn are_piece_totals(
+  totals: [PieceTotal],
+  pieces: [Place?],
+  tallies: [Tally],
+  end: Int,
+) -> Bool {
+  0 <= end <= pieces.size
+    and (every found in pieces[..end] { found is not some(name) or name < totals.size })
+    and every name, total in totals {
+      total.cards == pieces[..end].count(found => found == name)
+        and total.cost == costs_in(pieces, tallies, name, end).sum()
     }
 }
 
 proof fn is_fair(
   game: Game,
   size: Size,
-  homes: [Place?],
+  pieces: [Place?],
   tallies: [Tally],
-  zones: [Zone],
+  totals: [PieceTotal],
   fair: [Fraction?],
   card: Size,
 ) {
   spec all = all_hands(0, game.cards.size, size)
 
   require size > 0, card < fair.size == game.cards.size, add_up(tallies, game, all)
-  require are_homes(game, homes), are_zones(zones, homes, tallies, homes.size)
+  require are_pieces_of_cards(game, pieces), are_piece_totals(totals, pieces, tallies, pieces.size)
   require every other, reward in fair {
-    if homes[other] is some(name) {
-      (tally, zone) = (tallies[other], zones[name])
-      is_formula(reward, size, tally.hands, tally.cost, zone.cards, zone.cost)
+    if pieces[other] is some(name) {
+      (tally, total) = (tallies[other], totals[name])
+      is_formula(reward, size, tally.hands, tally.cost, total.cards, total.cost)
     } else {
       reward is none
     }
@@ -127,8 +132,8 @@ proof fn is_fair(
     fair[card] is none
   }
 
-  if homes[card] is some(name) {
-    inside = homes.map(home => home == name)
+  if pieces[card] is some(name) {
+    inside = pieces.map(found => found == name)
     prove every hand in all {
       every one in hand {
         if inside.get(one) == true {
@@ -136,16 +141,16 @@ proof fn is_fair(
         }
       }
     } by {
-      needs_one_home(game, homes, hand)
+      needs_one_piece(game, pieces, hand)
     }
 
-    prove inside.count(is_inside => is_inside) == zones[name].cards
+    prove inside.count(is_inside => is_inside) == totals[name].cards
     if count_for(game, card, all) > 0 {
       fairness.formula_breaks_even(
         game,
         size,
         inside,
-        costs_in(homes, tallies, name, homes.size),
+        costs_in(pieces, tallies, name, pieces.size),
         fair,
         card,
       )
@@ -153,11 +158,11 @@ proof fn is_fair(
   }
 }
 
-proof fn needs_one_home(game: Game, homes: [Place?], hand: [Size]) {
-  require are_homes(game, homes), every card in hand { card < homes.size }
+proof fn needs_one_piece(game: Game, pieces: [Place?], hand: [Size]) {
+  require are_pieces_of_cards(game, pieces), every card in hand { card < pieces.size }
 
   claim (hand_price(game, hand) is not none) == every one in hand {
-    every other in hand { homes[one] is not none and homes[one] == homes[other] }
+    every other in hand { pieces[one] is not none and pieces[one] == pieces[other] }
   }
 
   cheapest.price_is_paid(game.trails, sites_on(game.cards, hand))

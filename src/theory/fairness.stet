@@ -30,7 +30,7 @@ spec fn weight_for(game: Game, card: Size, weights: [Int], hands: [List<Size>]) 
 }
 
 // A hand that has one of the cards that are inside is possible just if it has no others.
-pub spec fn is_zone(game: Game, inside: [Bool], hands: [List<Size>]) -> Bool {
+pub spec fn is_piece(game: Game, inside: [Bool], hands: [List<Size>]) -> Bool {
   inside.size == game.cards.size <= 1 << 48 and every hand in hands {
     every card in hand {
       if inside.get(card) == true {
@@ -40,7 +40,7 @@ pub spec fn is_zone(game: Game, inside: [Bool], hands: [List<Size>]) -> Bool {
   }
 }
 
-// The card's hands have this count and cost, and its zone has these `cards`, whose hands cost
+// The card's hands have this count and cost, and its piece has these `cards`, whose hands cost
 // `total`.
 pub spec fn is_formula(
   reward: Fraction?,
@@ -73,7 +73,7 @@ pub proof fn formula_breaks_even(
   spec cards = inside.count(is_inside => is_inside)
 
   require size > 0,
-    is_zone(game, inside, all),
+    is_piece(game, inside, all),
     weighs_only(inside, costs),
     rewards.size == inside.size
   require inside.get(card) == true, count_for(game, card, all) > 0
@@ -172,7 +172,7 @@ spec fn scaled(inside: [Bool], costs: [Int], scale: Int, shift: Int) -> [Int] {
     + [if inside[at] { scale * costs[at] + shift } else { 0 }]
 }
 
-// A card's hands are those of its zone, less those of the zone without it.
+// A card's hands are those of its piece, less those of the piece without it.
 proof fn its_hands_weigh(
   game: Game,
   size: Size,
@@ -185,7 +185,7 @@ proof fn its_hands_weigh(
   spec cards = inside.count(is_inside => is_inside)
 
   require size > 0,
-    is_zone(game, inside, all),
+    is_piece(game, inside, all),
     inside.get(card) == true,
     agree_inside(inside, weights, own)
 
@@ -216,7 +216,9 @@ proof fn with_less_without(
   card: Size,
   hands: [List<Size>],
 ) {
-  require is_zone(game, inside, hands), inside.get(card) == true, agree_inside(inside, weights, own)
+  require is_piece(game, inside, hands),
+    inside.get(card) == true,
+    agree_inside(inside, weights, own)
 
   claim base * count_for(game, card, hands) + weight_for(game, card, weights, hands)
     == total_inside(inside, own, base, hands)
@@ -229,7 +231,7 @@ proof fn with_less_without(
   }
 }
 
-// In a zone that has just enough cards for one hand, they all have the same hands.
+// In a piece that has just enough cards for one hand, they all have the same hands.
 proof fn share_one_hand(
   game: Game,
   size: Size,
@@ -238,7 +240,7 @@ proof fn share_one_hand(
   other: Size,
   hands: [List<Size>],
 ) {
-  require is_zone(game, inside, hands), inside.count(is_inside => is_inside) == size
+  require is_piece(game, inside, hands), inside.count(is_inside => is_inside) == size
   require inside.get(card) == true, inside.get(other) == true
   require every hand in hands { dictionary.is_hand(0, inside.size, size, hand) }
 
