@@ -1,6 +1,6 @@
 #!/usr/bin/env python3
 # Looks for games on which the program picks a slow way to price hands. No report may take much longer
-# than the full table would, or than the deck's few large hands do by themselves.
+# than the plain table would, or than the deck's few large hands do by themselves.
 #
 #     slow/cliffs.py PROGRAM
 import itertools
@@ -18,7 +18,7 @@ import games
 PROGRAM = sys.argv[1] if len(sys.argv) > 1 else os.environ["PROGRAM"]
 REPORTS = [["hands"], ["bargains"], ["bargains", "--top", "2000"], ["losses"]]
 
-# No hand can use this segment, but its cost leaves the whole game to the full table.
+# No hand can use this segment, but its cost leaves the whole game to the plain table.
 DETOUR = "places: Far, Away\nsegment Dear: Far, Away, 65534\n"
 rng = random.Random(int(os.environ.get("SEED", 1)))
 
@@ -71,13 +71,13 @@ def note(name, report, printed, seconds, yardstick):
     return printed is None
 
 
-def against_full_table(name, segments, deck, size):
+def against_plain_table(name, segments, deck, size):
     text, slow = game_text(segments, deck), 0
     for report in REPORTS:
-        expected, full = run([*report, f"--size={size}"], text + DETOUR)
-        printed, seconds = run([*report, f"--size={size}"], text, limit=3 * full + 1)
-        assert printed in (None, expected), f"{name}: {report} differs from the full table's"
-        slow += note(name, report, printed, seconds, full)
+        expected, plain = run([*report, f"--size={size}"], text + DETOUR)
+        printed, seconds = run([*report, f"--size={size}"], text, limit=3 * plain + 1)
+        assert printed in (None, expected), f"{name}: {report} differs from the plain table's"
+        slow += note(name, report, printed, seconds, plain)
     return slow
 
 
@@ -100,12 +100,12 @@ def against_large_hands(name, segments, deck, size):
 
 
 slow = 0
-print(f"{'game':26}{'report':20}{'time':>9}{'full':>9}")
+print(f"{'game':26}{'report':20}{'time':>9}{'plain':>9}")
 maps = {"star": star(16), "wheel": wheel(16), "two hubs": two_hubs(16), "grid": grid(5)}
 for name, segments in maps.items():
     for cards, size in (30, 3), (24, 6), (19, 10):
         deck = draw_deck(cards, 16, 3, 3)
-        slow += against_full_table(f"{name}, {size} of {cards}", segments, deck, size)
+        slow += against_plain_table(f"{name}, {size} of {cards}", segments, deck, size)
 
 print(f"{'game':26}{'report':20}{'time':>9}{'large':>9}")
 for size, each, cards in (3, 5, 30), (5, 3, 22):

@@ -1,7 +1,7 @@
 // Keeps track of the subsets that a hand's table has in use, and finds the pairs of them that can
 // be joined. Its size is fixed, so that the hot loops reach all of it through one pointer.
 import masks
-import ./lineup { max_sites }
+import ./lineup { max_lineup_size }
 import ./theory/bitsets
 
 part proofs/ledger
@@ -25,8 +25,8 @@ pub type Ledger<blocks> {
   groups: [Group<blocks>; max_subsets / 32],
 
   // A level is a number of sites. These subsets have a split, and wait for their level's turn.
-  waiting: [[Subset; max_per_level]; max_sites + 1],
-  waiting_counts: [u32; max_sites + 1],
+  waiting: [[Subset; max_per_level]; max_lineup_size + 1],
+  waiting_counts: [u32; max_lineup_size + 1],
 
   // The subsets whose rows are finished, by level.
   subsets: [Subset; max_subsets],
@@ -48,7 +48,7 @@ pub spec fn Ledger.listed(self) -> [Subset] { @subsets[..@count] }
 
 // The subsets that have waited at a level, whether or not they're finished since.
 pub spec fn Ledger.arrivals(self, level: Int) -> [Subset] {
-  if 0 <= level <= max_sites { @waiting[level][..@waiting_counts[level]] } else { [] }
+  if 0 <= level <= max_lineup_size { @waiting[level][..@waiting_counts[level]] } else { [] }
 }
 
 pub spec fn Ledger.reaches(self, at: Int, place: Int) -> Bool {
@@ -109,8 +109,8 @@ pub fn Ledger.new() -> Box<Ledger<blocks>> {
 
   Box.of(Ledger {
     groups: [Group { reaches: [[0; 32]; 2 * blocks], subsets: [0; 32] }; max_subsets / 32],
-    waiting: [[0; max_per_level]; max_sites + 1],
-    waiting_counts: [0; max_sites + 1],
+    waiting: [[0; max_per_level]; max_lineup_size + 1],
+    waiting_counts: [0; max_lineup_size + 1],
     subsets: [0; max_subsets],
     splits: [0; max_splits + 4],
     previous_splits: [0; max_splits],
@@ -127,16 +127,16 @@ pub inline fn Ledger.finished(self) -> [Subset] {
 
 // Begins a hand, with its single sites waiting.
 pub inline fn Ledger.restart(edit self, bits: Size) {
-  proved require bits <= max_sites
+  proved require bits <= max_lineup_size
   claim @count == 0 and @split_count == 1 and @arrivals(1).size == bits
   claim every bit, subset in @arrivals(1) { subset == 1 << bit }
   claim every level: Int { level == 1 or @arrivals(level).is_empty() }
 
   @count = 0
   @split_count = 1
-  @waiting_counts = [0; max_sites + 1]
+  @waiting_counts = [0; max_lineup_size + 1]
   @waiting_counts[1] = u32(bits)
-  for bit in 0..max_sites { @waiting[1][bit] = u16(1) << bit }
+  for bit in 0..max_lineup_size { @waiting[1][bit] = u16(1) << bit }
 }
 
 // Returns the number of subsets that wait at the level, if there's room to finish them.

@@ -20,6 +20,7 @@ pub spec fn has_too_large(game: Game, size: Size) -> Bool {
   }
 }
 
+// The refusal that a user sees. It keeps a table from ever failing with `TooManySites`.
 pub data TooLarge { hand: Hand, card_names: List<Text>, site_count: Size }
 
 // Its hand really is too large, and has these cards and this many sites.

@@ -10,29 +10,29 @@ import ./trails { Place, Trails }
 
 part proofs/lineup
 
-// A subset has to fit in 16 bits.
-pub const max_sites = 16
+// The most sites that the pruned table takes, since its subsets have to fit in 16 bits.
+pub const max_lineup_size = 16
 
 // The sites are in the order that Prim's method joins them, starting from the last. `links[i]` is
 // what site i cost to join, which is infinite for the last. The use of that order is that a plain
 // chain with these links has the same bottleneck between any two sites as their spanning tree has.
-pub data Lineup { size: Size, sites: [u8; max_sites], links: [u16; max_sites] }
+pub data Lineup { size: Size, sites: [u8; max_lineup_size], links: [u16; max_lineup_size] }
 
 // The sites that are in use, as places.
 pub spec fn Lineup.listed(self) -> [Place] {
   opaque
 
-  claim result.size == min(@size, max_sites)
+  claim result.size == min(@size, max_lineup_size)
   claim every i in 0..result.size { result[i] == @sites[i] }
 
-  @sites[..min(@size, max_sites)].map(site => Size(site))
+  @sites[..min(@size, max_lineup_size)].map(site => Size(site))
 }
 
 pub spec fn Lineup.link(self, at: Int) -> Int { @links.get(at) else unreachable }
 
 // Its sites are different places on the map, in the order of Prim's method.
 pub spec fn Lineup.is_on(self, trails: Trails) -> Bool {
-  2 <= @size <= max_sites
+  2 <= @size <= max_lineup_size
     and are_different(@sites[..@size])
     and (every i in 0..@size { @sites[i] < trails.place_count })
     and (every i in 0..@size - 1 { is_link(trails, @sites[..@size], i, @links[i]) })
@@ -56,20 +56,20 @@ pub spec fn is_link(trails: Trails, sites: [u8], at: Int, link: Int) -> Bool {
 
 // The most central site goes last. It's the root, and subsets that grow toward it stay small.
 pub fn Lineup.new(atlas: Atlas, places: [Place]) -> Lineup {
-  require 2 <= places.size <= max_sites
+  require 2 <= places.size <= max_lineup_size
   proved require are_different(places)
   claim result.is_on(atlas.trails) and same_sites(result.listed(), places)
 
   spec trails = atlas.trails
   spec size = places.size
-  var sites = [u8(0); max_sites], links = [unreachable; max_sites]
+  var sites = [u8(0); max_lineup_size], links = [unreachable; max_lineup_size]
   var central = Int.max_value()
   for i, place in places {
     invariant every j in 0..i { sites[j] == places[j] and places[j] < trails.place_count }
     invariant if i == 0 {
       central == Int.max_value()
     } else {
-      central >= 0 and central % max_sites < i
+      central >= 0 and central % max_lineup_size < i
     }
 
     sites[i] = u8(place)
@@ -77,11 +77,11 @@ pub fn Lineup.new(atlas: Atlas, places: [Place]) -> Lineup {
     var squares = 0
     for other in places { squares += Int(distances[other]) * distances[other] }
 
-    central = min(central, squares * max_sites + i)
+    central = min(central, squares * max_lineup_size + i)
   }
 
   spec given = sites[..size]
-  sites.swap(central % max_sites, places.size - 1)
+  sites.swap(central % max_lineup_size, places.size - 1)
   for joined in reverse 1..places.size {
     invariant is_permutation(sites[..size], given) and links[size - 1] == unreachable
     invariant every i in 0..joined - 1 {
@@ -94,24 +94,24 @@ pub fn Lineup.new(atlas: Atlas, places: [Place]) -> Lineup {
     var nearest = Int.max_value()
     spec before = links
     for i in 0..joined {
-      invariant every j in i..max_sites { links[j] == before[j] }
+      invariant every j in i..max_lineup_size { links[j] == before[j] }
       invariant every j in 0..i { is_nearest(trails, sites[joined..size], sites[j], links[j]) }
       invariant if i == 0 {
         nearest == Int.max_value()
       } else {
         nearest >= 0
-          and nearest % max_sites < i
-          and links[nearest % max_sites] == nearest / max_sites
+          and nearest % max_lineup_size < i
+          and links[nearest % max_lineup_size] == nearest / max_lineup_size
       }
 
-      invariant every j in 0..i { nearest / max_sites <= links[j] }
+      invariant every j in 0..i { nearest / max_lineup_size <= links[j] }
 
       links[i] = min(links[i], distances[sites[i]])
-      nearest = min(nearest, Int(links[i]) * max_sites + i)
+      nearest = min(nearest, Int(links[i]) * max_lineup_size + i)
     }
 
-    sites.swap(nearest % max_sites, joined - 1)
-    links.swap(nearest % max_sites, joined - 1)
+    sites.swap(nearest % max_lineup_size, joined - 1)
+    links.swap(nearest % max_lineup_size, joined - 1)
   }
 
   Lineup { size: places.size, sites, links }
@@ -124,7 +124,7 @@ pub fn Lineup.of_hand(atlas: Atlas, deck: [Card], hand: [Size]) -> Lineup? {
     line.is_on(atlas.trails) and same_sites(line.listed(), sites_on(deck, hand))
   }
 
-  var places = [Place(0); max_sites + 1], count = 0, is_seen = [false; max_places]
+  var places = [Place(0); max_lineup_size + 1], count = 0, is_seen = [false; max_places]
   for at, card in hand {
     invariant 0 <= count <= places.size and has_seen(is_seen, places[..count])
 
@@ -134,7 +134,7 @@ pub fn Lineup.of_hand(atlas: Atlas, deck: [Card], hand: [Size]) -> Lineup? {
       places[count] = site
       count += Int(not is_seen[site])
       is_seen[site] = true
-      if count > max_sites { return none }
+      if count > max_lineup_size { return none }
     }
   }
 
@@ -161,7 +161,7 @@ pub inline fn Lineup.fill_ceilings<T: Cell>(
   edit ceilings: [Block<T>],
   edit dearest: [Block<T>],
 ) {
-  proved require bits <= max_sites, cap<T>() <= unreachable
+  proved require bits <= max_lineup_size, cap<T>() <= unreachable
   claim are_ceilings<T>(ceilings, self, bits)
 
   var paid = [T.from_cost(0); 64], held = [T.infinity(); 64]
@@ -223,7 +223,7 @@ pub inline fn Lineup.fill_ceilings<T: Cell>(
     ceilings[subset / 64][subset % 64].exact() == min(chain.ceiling(self, subset), Int(cap<T>()))
   } by {
     chain.later_links_are_free(self, subset, bits, folded)
-    chain.later_links_are_free(self, subset, bits, max_sites)
+    chain.later_links_are_free(self, subset, bits, max_lineup_size)
   }
 
   spec uncapped = ceilings
@@ -245,7 +245,7 @@ pub inline fn Lineup.fill_ceilings<T: Cell>(
 }
 
 pub spec fn are_ceilings<T: Cell>(ceilings: [Block<T>], line: Lineup, bits: Size) -> Bool {
-  bits <= max_sites and 1 << bits <= ceilings.size * 64 and every subset in 0..1 << bits {
+  bits <= max_lineup_size and 1 << bits <= ceilings.size * 64 and every subset in 0..1 << bits {
     ceilings[subset / 64][subset % 64].exact() == min(chain.ceiling(line, subset), cap<T>() - 1)
   }
 }

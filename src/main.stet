@@ -153,6 +153,7 @@ fn main() -> u8 {
       BadLine(bad) => complain(1, "line {bad.number}: {bad.problem.message()}")
       NoReward(missing) => complain(1, "\"{missing.card_name}\" has no reward")
       TooLarge(hand) => complain(1, hand.message())
+      // Each report claims that it never fails this way.
       TooManySites(_) => panic("a report refuses a hand that's too large before it prices any")
       BadRequest(request) => complain(2, request.message)
       io.Error(reason) => complain(2, "{reason}")

@@ -3,7 +3,7 @@
 import ./game { Card }
 import ./hands { sites_on }
 import ./network { Network }
-import ./subsets { Table, is_too_large }
+import ./subsets { Table, has_too_many_sites }
 import ./theory/cheapest { lies_on, price }
 import ./theory/counting
 import ./theory/forest { fits }
@@ -60,7 +60,7 @@ fn shared_bits(trails: Trails, cell_bytes: Int, shared_bytes: Size) -> Size {
 // Returns none if the sites can't be connected.
 pub fn Pricer.cost(edit self, sites: [Place]) -> Int? {
   claim if succeeds { result == price(@trails(), sites) }
-  claim fails == is_too_large(@trails(), sites)
+  claim fails == has_too_many_sites(@trails(), sites)
   claim @trails() == (old self).trails()
 
   match edit self {
@@ -93,7 +93,7 @@ pub fn Pricer.network(edit self, sites: [Place]) -> Network? {
 
   claim if succeeds and result is some(found) { lies_on(@trails(), found.segments) }
   claim if succeeds { result?.cost == price(@trails(), sites) }
-  claim fails == is_too_large(@trails(), sites)
+  claim fails == has_too_many_sites(@trails(), sites)
   claim @trails() == (old self).trails()
 
   match edit self {

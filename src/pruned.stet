@@ -13,7 +13,7 @@
 import masks
 import ./atlas { Block, Path, max_places, shortest, unreachable }
 import ./ledger { Ledger, Subset }
-import ./lineup { Lineup, are_ceilings, are_different, max_sites }
+import ./lineup { Lineup, are_ceilings, are_different, max_lineup_size }
 import ./networks { Networks }
 import ./rows { Cell, cap }
 import ./theory/bitsets { holds }
@@ -114,7 +114,7 @@ pub simd fn Pruned.fill(
   marks = Marks<T, blocks>.new(lineup, bits, trails)
   lineup.fill_ceilings<T>(bits, edit @ceilings, edit @scratch)
   ceilings = @ceilings[..]
-  var level_ends = [Size(0); max_sites + 1]
+  var level_ends = [Size(0); max_lineup_size + 1]
   proof starts_in_order<T, blocks>(rows, last_splits, ledger, marks.task)
   for level in 1..bits + 1 {
     // The lower levels have every needed cell, and the higher ones have every needed join of those.
@@ -255,7 +255,7 @@ inline fn join_splits<T: Cell, blocks>(
 }
 
 fn Pruned.make_room(edit self, size: Size) {
-  proved require @is_tidy(), size <= 1 << max_sites
+  proved require @is_tidy(), size <= 1 << max_lineup_size
   claim @is_tidy() and @rows.size >= size
 
   @rows.grow_to(size, [T.infinity(); 64 * blocks])
@@ -295,8 +295,10 @@ pub simd fn Pruned.trace(
   }
 
   // The branches with several sites that are still to trace are `open[next..count]`.
-  var open = [Branch { subset: @whole, end: lineup.root() }; max_sites + 1], next = 0, count = 1
-  var found = [Path { from: 0, to: 0 }; 2 * max_sites], found_count = 0
+  var open = [Branch { subset: @whole, end: lineup.root() }; max_lineup_size + 1]
+  var next = 0
+  var count = 1
+  var found = [Path { from: 0, to: 0 }; 2 * max_lineup_size], found_count = 0
   proof starts_tracing<T, blocks>(self, task)
   while next < count {
     // The paths and the open branches have every site, and together cost no more than the price.
@@ -331,7 +333,7 @@ pub simd fn Pruned.trace(
 // It always writes, and then counts the path only if it's wanted and leads somewhere. That saves a
 // branch that's hard to predict.
 inline fn add_path(
-  edit paths: [Path; 2 * max_sites],
+  edit paths: [Path; 2 * max_lineup_size],
   edit count: Int,
   from: u8,
   to: u8,
@@ -635,7 +637,7 @@ inline fn Marks.allows(self, row: [T; 64 * blocks], place: Place, limit: T, ceil
 
 // Between hands, only the rows that the ledger lists are in use.
 pub spec fn Pruned.is_tidy(self) -> Bool {
-  @rows.size == @last_splits.size <= 1 << max_sites and every subset in 0..@rows.size {
+  @rows.size == @last_splits.size <= 1 << max_lineup_size and every subset in 0..@rows.size {
     is_unused<T>(@rows[subset], @last_splits[subset]) or @ledger.value.listed().has(u16(subset))
   }
 }

@@ -21,7 +21,7 @@ pub fn suits(game: Game, size: Size) -> Bool {
   claim if result { fits(game.trails, unreachable - 1) }
 
   // A hand with more cards than sites is mostly repeats, which the plain table does well.
-  if game.trails.place_count > atlas.max_places or size > lineup.max_sites { return false }
+  if game.trails.place_count > atlas.max_places or size > lineup.max_lineup_size { return false }
   not has_large_costs(game.trails)
 }
 

@@ -1,6 +1,6 @@
-// The Dreyfus-Wagner table. Each site in use has a bit, so a subset of sites is a bitmask. The cell
-// in that row, in a place's column, is the cost of the cheapest network that connects the subset
-// and the place.
+// The plain Dreyfus-Wagner table. Each site in use has a bit, so a subset of sites is a bitmask.
+// The cell in that row, in a place's column, is the cost of the cheapest network that connects the
+// subset and the place.
 //
 // A row is filled when a hand first needs it, and later hands reuse it. A deck may have more sites
 // than any table could cover, so when the bits run out, the table starts afresh.
@@ -16,9 +16,12 @@ import ./trails { Place, Segment, Trails }
 // Each further site doubles the memory and triples the time, and this many already take minutes.
 pub const max_sites = 24
 
+// The table's own failure, which comes in the middle of pricing and knows nothing of cards. A user
+// gets limit.stet's `TooLarge` instead, which names the hand and comes before any is priced. Each
+// report is proved to refuse that way first, so main panics on this one: only a bug could cause it.
 pub data TooManySites { count: Int }
 
-pub spec fn is_too_large(trails: Trails, sites: [Place]) -> Bool {
+pub spec fn has_too_many_sites(trails: Trails, sites: [Place]) -> Bool {
   sites.size > max_sites and price(trails, sites) is not none
 }
 
@@ -90,7 +93,7 @@ pub fn Table.new(trails: Trails, shared_bits: Size) -> Table<T, lanes> {
 // Returns the cost of the cheapest network that connects the sites, or none if there isn't one.
 pub fn Table.cost(edit self, sites: [Place]) -> Int? {
   claim if succeeds { result == price(@trails, sites) }
-  claim fails == is_too_large(@trails, sites)
+  claim fails == has_too_many_sites(@trails, sites)
 
   (subset, root) = try @solve(sites)
   @costs.get(subset, root).cost()
@@ -104,7 +107,7 @@ pub fn Table.network(edit self, sites: [Place]) -> Network? {
 
   claim if succeeds and result is some(found) { lies_on(@trails, found.segments) }
   claim if succeeds { result?.cost == price(@trails, sites) }
-  claim fails == is_too_large(@trails, sites)
+  claim fails == has_too_many_sites(@trails, sites)
 
   (subset, root) = try @solve(sites)
   var route = List<Segment>()
@@ -125,7 +128,7 @@ fn Table.solve(edit self, sites: [Place]) -> (Subset, Place)? {
       and price(@trails, sites) == @ideal().cell(subset, root)
   }
 
-  claim fails == is_too_large(@trails, sites)
+  claim fails == has_too_many_sites(@trails, sites)
 
   root = sites[sites.size - 1]
   proof forest.needs_every_path(@trails, sites, root, cap<T>())

@@ -33,7 +33,7 @@ spec fn follows<T: Cell>(paid: T, held: T, line: Lineup, subset: Size, count: In
 }
 
 proof fn differs_by_one_bit(line: Lineup, block: Int, bit: Int) {
-  require 6 <= bit < max_sites, 0 <= block < 1 << (bit - 6)
+  require 6 <= bit < max_lineup_size, 0 <= block < 1 << (bit - 6)
 
   claim every k in 0..64 {
     (low, high) = (block * 64 + k, ((1 << (bit - 6)) + block) * 64 + k)

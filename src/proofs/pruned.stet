@@ -3,7 +3,7 @@ part of pruned
 
 // The first `count` sites are marked.
 spec fn Marks.show(self, count: Int) -> Bool {
-  0 <= count <= max_sites and every place in 0..64 * blocks {
+  0 <= count <= max_lineup_size and every place in 0..64 * blocks {
     is_marked(
       @task,
       count,
@@ -23,7 +23,7 @@ spec fn is_marked(
   toll: Int,
   has_a_bit: Bool,
 ) -> Bool {
-  require 0 <= count <= max_sites
+  require 0 <= count <= max_lineup_size
 
   if every bit in 0..count { task.line.sites[bit] != place } {
     site_bit == 0 and toll == 1 and not has_a_bit
@@ -134,9 +134,9 @@ spec fn is_booked<T: Cell, blocks>(
   ledger: Ledger<blocks>,
   task: Task,
 ) -> Bool {
-  rows.size == last_splits.size <= 1 << max_sites
+  rows.size == last_splits.size <= 1 << max_lineup_size
     and are_sound<T, blocks>(rows, task)
-    and (every level in 0..max_sites + 1 {
+    and (every level in 0..max_lineup_size + 1 {
       are_arrivals(ledger.arrivals(level), level, last_splits, task)
     })
     and every subset in 0..rows.size {
@@ -279,7 +279,7 @@ proof fn starts_in_order<T: Cell, blocks>(
   require task.is_valid(),
     task.cap == cap<T>(),
     task.whole() < rows.size,
-    rows.size == last_splits.size <= 1 << max_sites
+    rows.size == last_splits.size <= 1 << max_lineup_size
   require every subset in 0..rows.size { is_unused<T>(rows[subset], last_splits[subset]) }
   require ledger.count == 0, ledger.arrivals(1).size == task.bits
   require every bit, subset in ledger.arrivals(1) { subset == 1 << bit }

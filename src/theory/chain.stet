@@ -1,11 +1,11 @@
 // What a lineup's ceilings mean: a subset's sites really can be tied to the others for that much,
 // by paths from site to site.
 import ../atlas { shortest, unreachable }
-import ../lineup { Lineup, is_link, max_sites }
+import ../lineup { Lineup, is_link, max_lineup_size }
 import ../trails { Trails }
 import ./bitsets { holds }
 
-pub spec fn ceiling(line: Lineup, subset: Size) -> Int { paid(line, subset, max_sites) }
+pub spec fn ceiling(line: Lineup, subset: Size) -> Int { paid(line, subset, max_lineup_size) }
 
 // Along the first `count` links, each run of the subset's sites pays for all of the links that
 // touch it, apart from the dearest.
@@ -37,7 +37,7 @@ pub proof fn ignores_later_bits(line: Lineup, one: Size, other: Size, count: Int
 }
 
 pub proof fn later_links_are_free(line: Lineup, subset: Size, bits: Int, count: Int) {
-  require 0 <= bits <= count <= max_sites, subset < 1 << bits
+  require 0 <= bits <= count <= max_lineup_size, subset < 1 << bits
 
   claim paid(line, subset, count) == paid(line, subset, bits)
 
@@ -125,7 +125,7 @@ pub proof fn pays_for_paths(trails: Trails, line: Lineup, subset: Size) {
   claim ceiling(line, subset) == links.sum(at => line.link(at))
   claim every at in links { at < line.size - 1 }
 
-  later_links_are_free(line, subset, line.size, max_sites)
+  later_links_are_free(line, subset, line.size, max_lineup_size)
   pays_or_anchors(line, subset, line.size)
 }
 

@@ -25,7 +25,7 @@ pub spec fn Task.real(self) -> Ideal {
   Ideal { trails: @trails, sites: @line.listed(), cap: unreachable }
 }
 
-pub spec fn Task.whole(self) -> Size { (1 << min(@bits, lineup.max_sites)) - 1 }
+pub spec fn Task.whole(self) -> Size { (1 << min(@bits, lineup.max_lineup_size)) - 1 }
 
 // The price of the lineup's sites.
 pub spec fn Task.price(self) -> Int { capped_price(@trails, @line.listed(), unreachable) }
@@ -86,7 +86,7 @@ pub spec fn Task.ceiling(self, subset: Size) -> Int { min(chain.ceiling(@line, s
 
 // The place is that of a site which the subset lacks, among the first `count`.
 pub spec fn Task.is_outside(self, subset: Size, place: Place, count: Int) -> Bool {
-  any bit in 0..min(count, lineup.max_sites) {
+  any bit in 0..min(count, lineup.max_lineup_size) {
     @line.sites[bit] == place and not holds(subset, bit)
   }
 }
@@ -281,7 +281,7 @@ proof fn stays_under_ceiling(task: Task, end: Place, subset: Size, place: Place)
   claim tolled(task.real()).cell(subset, place) < scale * (task.cap - 1)
   claim chain.ceiling(task.line, subset) >= unreachable
     or tolled(task.real()).cell(subset, place)
-      <= scale * chain.ceiling(task.line, subset) + lineup.max_sites
+      <= scale * chain.ceiling(task.line, subset) + lineup.max_lineup_size
 
   is_finite(task, end, subset, place)
   tolls.pays_in_full(task.real(), subset, place)

@@ -3,7 +3,7 @@
 // for being a path at all, and a larger toll for each end that's away from a site. The fees and
 // tolls of a whole network come to less than `scale`.
 import ../atlas { max_places, shortest, unreachable }
-import ../lineup { max_sites }
+import ../lineup { max_lineup_size }
 import ../trails { Place, Segment, Trails }
 import ./bitsets { has_several }
 import ./branches { Ideal }
@@ -21,7 +21,7 @@ pub spec fn toll(sites: [Place], place: Place) -> Int { Int(not sites.has(place)
 pub spec fn is_small(real: Ideal) -> Bool {
   real.trails.place_count <= max_places
     and real.cap == unreachable
-    and real.sites.size <= max_sites
+    and real.sites.size <= max_lineup_size
     and every site in real.sites { site < real.trails.place_count }
 }
 
