@@ -4,7 +4,7 @@ import ./board { Board }
 import ./forecast
 import ./game { Card, Game }
 import ./hands { Hand, sites_on }
-import ./pricer { Pricer }
+import ./pricer { Pricer, Room }
 import ./prices { Method, Prices }
 import ./roster { Roster }
 import ./solver
@@ -46,7 +46,7 @@ pub fn best(game: Game, size: Size, top: Int) -> List<Bargain> {
 
   match Method.choose(game, size) {
     :pruned(prices) => best_of_pages(prices, top)
-    :plain(shared_sites) => best_of_all(game, size, top, shared_sites)
+    :plain(room) => best_of_all(game, size, top, room)
   }
 }
 
@@ -108,10 +108,10 @@ inline fn cost_apart(alone: [Int?], hand: [Size]) -> Int {
 }
 
 // The plain way, which prices every hand.
-fn best_of_all(game: Game, size: Size, top: Int, shared_sites: Size = 0) -> List<Bargain> {
+fn best_of_all(game: Game, size: Size, top: Int, room: Room) -> List<Bargain> {
   claim if succeeds { are_true(result, game.trails, game.cards) }
 
-  var pricer = Pricer.new(game.trails, shared_sites)
+  var pricer = Pricer.new(game.trails, room)
   var alone = List<Int?>(), kept = List<Bargain>()
   for card in 0..game.cards.size {
     invariant pricer.trails() == game.trails and alone.size == card

@@ -17,7 +17,7 @@ test "the best bargains are the model's" (seed: u64) {
   for top in [1, 2, 10] {
     found = best(game, size, top).map(one => (one.together - one.apart, one.together, one.hand))
     expect found == ranked.first_items(top)
-    expect best_of_all(game, size, top) == best(game, size, top)
+    expect best_of_all(game, size, top, :usual) == best(game, size, top)
   }
 }
 
@@ -27,7 +27,7 @@ test "on a board, the quick ways find what the plain one does" (seed: u64) {
   game = model.draw_board_game(edit rng, card_count: 13)
   size = 1 + rng.below(3)
   top = 1 + rng.below(5)
-  expected = best_of_all(game, size, top)
+  expected = best_of_all(game, size, top, :usual)
   expect best_by_search(game, size, top) == expected
   if Method.choose(game, size) is :pruned(prices) {
     expect best_of_pages(prices, top, page_size: 1 + rng.below(20)) == expected
@@ -41,5 +41,5 @@ test "on a star, the search finds the same with one table for every hand" {
   cards = model.draw_cards(edit rng, 10, 12, 5)
   game = model.game_of(trails, cards)
   expect forecast.search_favors_one_table(Board.new(trails, cards), 5)
-  expect best_by_search(game, 5, 7) == best_of_all(game, 5, 7)
+  expect best_by_search(game, 5, 7) == best_of_all(game, 5, 7, :usual)
 }

@@ -5,7 +5,7 @@ import ./cuts
 import ./game { Game }
 import ./hands
 import ./limit { has_too_large }
-import ./pricer { Pricer }
+import ./pricer { Pricer, Room }
 import ./prices { Method, Prices }
 import ./subsets
 import ./survey { Estimate, Survey }
@@ -43,7 +43,7 @@ pub fn worst(game: Game, size: Size, top: Int, batch_size: Size = 1 << 21) -> Li
 
   match Method.choose(game, size) {
     :pruned(prices) => worst_by_survey(prices, top, batch_size)
-    :plain(shared_sites) => copy ranked(game, size, shared_sites).first_items(top)
+    :plain(room) => copy ranked(game, size, room).first_items(top)
   }
 }
 
@@ -128,15 +128,10 @@ fn outlook(prices: Prices, survey: Survey, segment: Segment) -> Outlook {
 // The plain way, which returns every loss that hurts. A hand keeps its price if its cheapest
 // network doesn't use the lost segment. So each hand is traced once, and priced again only without
 // each of the segments that it uses.
-fn ranked(
-  game: Game,
-  size: Size,
-  shared_sites: Size = 0,
-  batch_size: Size = 1 << 18,
-) -> List<Loss> {
+fn ranked(game: Game, size: Size, room: Room, batch_size: Size = 1 << 18) -> List<Loss> {
   claim if fails { has_too_large(game, size) }
 
-  var pricer = Pricer.new(game.trails, shared_sites), batch = Batch.new(game.segment_names.size)
+  var pricer = Pricer.new(game.trails, room), batch = Batch.new(game.segment_names.size)
   var losses = game.trails.segments.map(segment => Loss { segment })
   hands.each_hand(game.cards.size, size, hand => {
     invariant pricer.trails() == game.trails
@@ -147,10 +142,10 @@ fn ranked(
     network = pricer.network(sites) else return
     for segment in network.segments { batch.users[segment.id].push(batch.hands.size) }
     batch.hands.push(PricedHand { sites, cost: network.cost })
-    if batch.hands.size >= batch_size { batch.settle(game.trails, shared_sites, edit losses) }
+    if batch.hands.size >= batch_size { batch.settle(game.trails, room, edit losses) }
   })
 
-  batch.settle(game.trails, shared_sites, edit losses)
+  batch.settle(game.trails, room, edit losses)
   rank(edit losses)
   losses
 }
@@ -166,14 +161,14 @@ fn Batch.new(segment_count: Size) -> Batch {
 }
 
 // Adds the batch's hands to the losses, on all cores, and empties it.
-fn Batch.settle(edit self, trails: Trails, shared_sites: Size, edit losses: [Loss]) {
+fn Batch.settle(edit self, trails: Trails, room: Room, edit losses: [Loss]) {
   claim succeeds
 
   losses.parallel_each((_, edit loss) => {
     users = @users[loss.segment.id]
     if users.is_empty() { return }
 
-    var pricer = Pricer.new(trails.without([loss.segment.id]), shared_sites)
+    var pricer = Pricer.new(trails.without([loss.segment.id]), room)
     for user in users {
       loss.count(@hands[user].cost, pricer.cost(@hands[user].sites))
     }

@@ -34,7 +34,7 @@ test "the losses are the model's, whatever the batch size" (seed: u64) {
     .map(segment => model_loss(game, size, segment))
     .filter(loss => loss != Loss { segment: loss.segment })
     .sorted_by(loss => (-loss.impossible, -loss.total_extra, loss.segment.id))
-  expect ranked(game, size, batch_size: 1 + rng.below(7)) == expected
+  expect ranked(game, size, :usual, batch_size: 1 + rng.below(7)) == expected
   expect worst(game, size, 100, batch_size: 1 + rng.below(7)) == expected
 }
 
@@ -43,7 +43,7 @@ test "on a board, the worst losses are the first of the plain ranking" (seed: u6
   var rng = random.new(seed)
   game = model.draw_board_game(edit rng, card_count: 7)
   size = 1 + rng.below(3)
-  expected = ranked(game, size)
+  expected = ranked(game, size, :usual)
   top = 1 + rng.below(6)
   expect worst(game, size, top) == expected.first_items(top)
   expect worst(game, size, 100, batch_size: 12 + rng.below(30)) == expected

@@ -47,7 +47,7 @@ pub fn PriceList.new(game: Game, size: Size, page_size: Size = 512) -> PriceList
 
   source: Source = match Method.choose(game, size) {
     :pruned(prices) => :pruned(Batches { prices, page_size })
-    :plain(shared_sites) => :plain(Pricer.new(game.trails, shared_sites))
+    :plain(room) => :plain(Pricer.new(game.trails, room))
   }
 
   hand: Hand = List.filled_by(size, card => card)

@@ -26,20 +26,41 @@ pub spec fn Pricer.trails(self) -> Trails {
   }
 }
 
-// The table starts afresh when it has no room for a hand's sites. It has room for `shared_sites`,
-// or for as many as fit in `shared_bytes`, and only grows past both for a single hand.
-pub fn Pricer.new(trails: Trails, shared_sites: Size = 0, shared_bytes: Size = 64 << 20) -> Pricer {
+// How much a table keeps for later hands. It starts afresh when it has no room for a hand's sites,
+// and only grows past its room for a single hand.
+pub type Room =
+  | in_cache  // little enough to stay in the processor's cache
+  | usual
+  | whole_deck(site_count: Size)  // as usual, or more if these sites need it
+
+const cache_bytes = 1 << 20
+const usual_bytes = 64 << 20
+
+// Returns the number of sites that there's room for, with cells of this width.
+fn Room.sites(self, trails: Trails, cell_bytes: Int) -> Size {
+  row_bytes = max(trails.place_count * cell_bytes, 1).round_up(64)
+  match self {
+    :in_cache => sites_for_rows(cache_bytes / row_bytes)
+    :usual => sites_for_rows(usual_bytes / row_bytes)
+    :whole_deck(site_count) => max(site_count, sites_for_rows(usual_bytes / row_bytes))
+  }
+}
+
+// Each further site doubles the rows.
+fn sites_for_rows(row_count: Size) -> Size { max(row_count.bit_width() - 1, 0) }
+
+pub fn Pricer.new(trails: Trails, room: Room = :usual) -> Pricer {
   claim result.trails() == trails
 
   bound = cost_bound(trails)
   if bound < u8.max_value() {
-    :bits8(Table<u8, 64>.new(trails, max(shared_sites, shared_bits(trails, 1, shared_bytes))))
+    :bits8(Table<u8, 64>.new(trails, room.sites(trails, cell_bytes: 1)))
   } else if bound < u16.max_value() {
-    :bits16(Table<u16, 32>.new(trails, max(shared_sites, shared_bits(trails, 2, shared_bytes))))
+    :bits16(Table<u16, 32>.new(trails, room.sites(trails, cell_bytes: 2)))
   } else if bound < u32.max_value() {
-    :bits32(Table<u32, 16>.new(trails, max(shared_sites, shared_bits(trails, 4, shared_bytes))))
+    :bits32(Table<u32, 16>.new(trails, room.sites(trails, cell_bytes: 4)))
   } else {
-    :bits64(Table<u64, 8>.new(trails, max(shared_sites, shared_bits(trails, 8, shared_bytes))))
+    :bits64(Table<u64, 8>.new(trails, room.sites(trails, cell_bytes: 8)))
   }
 }
 
@@ -50,11 +71,6 @@ pub fn cost_bound(trails: Trails) -> Int {
   costs = trails.segments.map(segment => Int(segment.cost)).sorted()
   proof forest.dearest_are_a_limit(trails, costs, max(trails.place_count - 1, 0))
   costs.last_items(max(trails.place_count - 1, 0)).sum()
-}
-
-fn shared_bits(trails: Trails, cell_bytes: Int, shared_bytes: Size) -> Size {
-  row_bytes = max(trails.place_count * cell_bytes, 1).round_up(64)
-  max((shared_bytes / row_bytes).bit_width() - 1, 0)
 }
 
 // Returns none if the sites can't be connected.

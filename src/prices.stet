@@ -5,6 +5,7 @@ import ./brackets { Brackets }
 import ./deal { Deal }
 import ./forecast
 import ./game { Game }
+import ./pricer { Room }
 import ./roster { Roster }
 import ./solver
 import ./subsets
@@ -22,9 +23,7 @@ pub type Prices {
 // What the hand with this number truly costs, or none if it's impossible.
 pub spec fn Prices.price(self, number: Int) -> Int? { @board.price(@deal.hand(number)) }
 
-// A plain table that's chosen for its speed has to have room for all of the `shared_sites`, or it
-// would fill the same rows over and over.
-pub type Method = pruned(Prices) | plain(shared_sites: Size)
+pub type Method = pruned(Prices) | plain(Room)
 
 // It's the plain table if the game needs that, or is quicker with it.
 pub fn Method.choose(game: Game, size: Size) -> Method {
@@ -35,18 +34,18 @@ pub fn Method.choose(game: Game, size: Size) -> Method {
       and prices.deal.size == size
   }
 
-  if not solver.suits(game, size) { return :plain(0) }
+  if not solver.suits(game, size) { return :plain(:usual) }
 
-  deal = Deal.new(game.cards.size, size) else return :plain(0)
+  deal = Deal.new(game.cards.size, size) else return :plain(:usual)
 
   // With few sites and many hands, one plain table for the whole deck costs less than the hands do.
   site_count = game.site_count()
   if site_count <= subsets.max_sites and 3.pow(site_count) / 16 < deal.count {
-    return :plain(site_count)
+    return :plain(:whole_deck(site_count))
   }
 
   board = Board.new(game.trails, game.cards)
-  if forecast.one_table(board, deal) is some(shared_sites) { return :plain(shared_sites) }
+  if forecast.one_table(board, deal) is some(sites) { return :plain(:whole_deck(sites)) }
 
   :pruned(Prices { brackets: Brackets.new(board, deal), deal, board })
 }

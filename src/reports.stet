@@ -8,7 +8,7 @@ import ./limit { TooLarge, has_too_large }
 import ./losses
 import ./network { Network }
 import ./payouts { NoReward, Payout, Side }
-import ./pricer { Pricer, is_answer }
+import ./pricer { Pricer, Room, is_answer }
 import ./prices { Method, Prices }
 import ./rewards
 import ./solver
@@ -106,7 +106,7 @@ pub fn all_hands<E>(
       (first, end) => hand_lines(prices, first, end),
       lines => add(lines),
     )
-    :plain(shared_sites) => plain_hand_lines(game, size, add, shared_sites)
+    :plain(room) => plain_hand_lines(game, size, room, add)
   }
 }
 
@@ -152,10 +152,10 @@ fn padded(cost: u16) -> [u8; 10] {
   text
 }
 
-fn plain_hand_lines<E>(game: Game, size: Size, add: fn([u8]) fails E, shared_sites: Size = 0) {
+fn plain_hand_lines<E>(game: Game, size: Size, room: Room, add: fn([u8]) fails E) {
   claim if fails TooManySites(_) { has_too_large(game, size) }
 
-  var pricer = Pricer.new(game.trails, shared_sites)
+  var pricer = Pricer.new(game.trails, room)
   hands.each_hand(game.cards.size, size, held => {
     cost = pricer.hand_cost(game.cards, held)
     price: Text = if cost is some(number) { "{number}" } else { impossible }

@@ -26,7 +26,7 @@ test "on a board, the pages hold the plain table's lines" (seed: u64) {
   game = model.draw_board_game(edit rng, card_count: 13)
   size = 1 + rng.below(3)
   var expected = copy "      cost  cards\n".bytes, printed = List<u8>()
-  plain_hand_lines(game, size, line => expected.extend(line))
+  plain_hand_lines(game, size, :usual, line => expected.extend(line))
   all_hands(game, size, () => {}, page => printed.extend(page), page_size: 1 + rng.below(20))
   expect printed.utf8_lossy() == expected.utf8_lossy()
 }

@@ -269,7 +269,7 @@ fn fall_back(map: Atlas, edit plain: Pricer?, rosters: [Roster], goal: Goal, edi
   if plain is none {
     // Large hands gain from sharing rows, and others more from a table that stays in the cache.
     has_large = rosters.any(other => other is :many(_))
-    plain = Pricer.new(map.trails, shared_bytes: if has_large { 64 << 20 } else { 1 << 20 })
+    plain = Pricer.new(map.trails, if has_large { :usual } else { :in_cache })
   }
 
   if edit plain is some(fallback) {
