@@ -1,5 +1,5 @@
 // Finds the hands that cost least compared with their cards priced one by one.
-import ./atlas
+import ./atlas { Atlas }
 import ./board { Board }
 import ./forecast
 import ./game { Card, Game }
@@ -7,7 +7,7 @@ import ./hands { Hand, sites_on }
 import ./pricer { Pricer, Room }
 import ./prices { Method, Prices }
 import ./roster { Roster }
-import ./solver
+import ./solver { Solver }
 import ./theory/cheapest { price }
 import ./theory/dictionary { is_hand }
 import ./theory/forest { fits }
@@ -79,7 +79,7 @@ fn cost_alone(board: Board, card: Size) -> Int? {
   claim result == board.price([card])
 
   if not board.is_possible([card]) { return none }
-  Int(solver.costs(board.map, [board.roster([card])])[0])
+  Int(Solver.new(board.map).costs([board.roster([card])])[0])
 }
 
 // `alone` has the cost of each card.
@@ -155,11 +155,9 @@ fn best_by_search(game: Game, size: Size, top: Int) -> List<Bargain> {
     if found is some(piece) { pieces.get_or_insert(piece, []).push(card) }
   }
 
-  // A search fills too few rows to pay for a table with room for all of the deck's sites.
-  is_pruned = not forecast.search_favors_one_table(board, size)
-  var search = Search { board, size, top, plain: Pricer.new(game.trails), is_pruned }
+  var search = Search { board, size, top, table: SearchTable.choose(board, size) }
   for _, cards in pieces {
-    alone = solver.costs(board.map, cards.map(card => board.roster([card])))
+    alone = Solver.new(board.map).costs(cards.map(card => board.roster([card])))
     offers = List.filled_by(cards.size, i => Offer { card: cards[i], alone: alone[i] })
     search.extend(offers.sorted_by(offer => -offer.alone), Partial {})
   }
@@ -176,13 +174,12 @@ type Search {
   board: read Board,
   size: Size,
   top: Int,
-  plain: Pricer?,   // for the hands that can't be pruned
-  is_pruned: Bool,  // If not, it's quicker to give every hand to the plain table.
+  table: SearchTable,
   kept: List<Bargain> = [],
   least_saving: Int = 1,
 }
   claim are_true(@kept, @board.map.trails, @board.deck)
-  claim solver.is_for(@plain, @board.map)
+  claim @table.is_for(@board.map)
   claim every method { @board == old @board and @size == old @size }
 
 // The offers have their cards' true prices, with the dearest first.
@@ -234,16 +231,34 @@ fn Search.extend(edit self, offers: [Offer], partial: Partial) {
   }
 }
 
+// A search keeps one table for all of its hands.
+type SearchTable = pruned(Solver) | plain(Pricer)
+
+spec fn SearchTable.is_for(self, map: Atlas) -> Bool {
+  match self {
+    :pruned(pruning) => pruning.map == map
+    :plain(plain) => plain.trails() == map.trails
+  }
+}
+
+fn SearchTable.choose(board: Board, size: Size) -> SearchTable {
+  claim result.is_for(board.map)
+
+  // A search fills too few rows to pay for a table with room for all of the deck's sites.
+  plain = Pricer.new(board.map.trails, :usual)
+  if forecast.search_favors_one_table(board, size) { return :plain(plain) }
+  :pruned(Solver.new(board.map, plain))
+}
+
 fn Search.costs(edit self, rosters: [Roster]) -> List<u16> {
   proved require solver.are_on(@board.map, rosters)
   claim result.size == rosters.size
   claim every i, roster in rosters { price(@board.map.trails, roster.listed()) == Int(result[i]) }
 
-  if not @is_pruned and edit @plain is some(plain) {
-    return solver.plain_costs(edit plain, rosters)
+  match edit @table {
+    :pruned(pruning) => pruning.costs(rosters)
+    :plain(plain) => rosters.map(roster => plain.roster_cost(roster))
   }
-
-  solver.costs_keeping(@board.map, rosters, edit @plain)
 }
 
 // A tie in saving could still win, on cost or on order.

@@ -13,7 +13,7 @@ import ./detours { Detours }
 import ./hands { sites_on }
 import ./networks { Networks }
 import ./roster { Roster }
-import ./solver { Solved }
+import ./solver { Solved, Solver }
 import ./theory/capped { capped_price }
 import ./theory/cheapest
 import ./theory/dictionary { is_hand }
@@ -135,7 +135,7 @@ fn Page.new(board: Board, smaller: Deal, first: Size, wanted: u64) -> Page {
     }
   })
 
-  solved = solver.networks_and_extensions(board.map, rosters)
+  solved = Solver.new(board.map).networks_and_extensions(rosters)
   var page = List.filled((end - first) * board.deck.size, unknown)
   var surroundings = Surroundings {}
   for i, at in positions {

@@ -7,7 +7,7 @@ import ./limit { has_too_large }
 import ./pricer { Pricer }
 import ./prices { Method, Prices }
 import ./roster { Roster }
-import ./solver
+import ./solver { Solver }
 import ./theory/cheapest { price }
 import ./theory/dictionary { all_hands, is_hand, number_of, ways }
 import ./trails { Trails }
@@ -123,7 +123,7 @@ fn pruned_card_costs(board: Board) -> List<Int?> {
   }
 
   var costs = List<Int?>.filled(board.deck.size, none)
-  for i, cost in solver.costs(board.map, rosters) {
+  for i, cost in Solver.new(board.map).costs(rosters) {
     invariant costs.size == board.deck.size
       and every card, known in costs { possible[i..].has(card) or known == board.price([card]) }
 

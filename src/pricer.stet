@@ -3,6 +3,7 @@
 import ./game { Card }
 import ./hands { sites_on }
 import ./network { Network }
+import ./roster { Roster }
 import ./subsets { Table, has_too_many_sites }
 import ./theory/cheapest { lies_on, price }
 import ./theory/counting
@@ -99,6 +100,15 @@ pub fn Pricer.hand_cost(edit self, deck: [Card], hand: [Size]) -> Int? {
   proof counting.counts_them(deck, hand, sites)
   proof cheapest.same_sites_cost_the_same(@trails(), sites, sites_on(deck, hand))
   @cost(sites)
+}
+
+// Prices a hand in place of the pruned table, so it has to be possible and not too large.
+pub fn Pricer.roster_cost(edit self, roster: Roster) -> u16 {
+  claim @trails() == (old self).trails()
+  claim price(@trails(), roster.listed()) == Int(result)
+
+  cost = @cost(roster.places()) catch _ { panic("a roster has few enough sites") }
+  u16(cost else panic("its sites are connected"))
 }
 
 // Returns none if the sites can't be connected.

@@ -7,7 +7,7 @@ import ./forecast
 import ./game { Game }
 import ./pricer { Room }
 import ./roster { Roster }
-import ./solver
+import ./solver { Solver }
 import ./subsets
 
 pub type Prices {
@@ -78,7 +78,7 @@ pub fn Prices.costs(self, first: Size, end: Size) -> List<u16?> {
     costs.push(bracket.low)
   })
 
-  for j, solved in solver.costs(@board.map, rosters) {
+  for j, solved in Solver.new(@board.map).costs(rosters) {
     invariant costs.size == end - first and every i, cost in costs {
       open[j..].has(i) or cost.map(narrow => Int(narrow)) == @price(first + i)
     }

@@ -60,53 +60,37 @@ pub spec fn are_on(map: Atlas, rosters: [Roster]) -> Bool {
   every roster in rosters { roster.is_on(map.trails) }
 }
 
+// The hands that it can't prune go to a plain table, which it keeps, so that later ones can reuse
+// the rows.
+pub type Solver {
+  pub readonly map: read Atlas,
+  plain: Pricer?,  // none until a hand needs it, unless the caller gave one
+}
+  claim if @plain is some(fallback) { fallback.trails() == @map.trails }
+  claim every method { @map == old @map }
+
+pub fn Solver.new(map: Atlas, take plain: Pricer? = none) -> Solver {
+  proved require if plain is some(fallback) { fallback.trails() == map.trails }
+  claim result.map == map
+
+  Solver { map, plain }
+}
+
 // Each roster's sites have to be connected, here and below.
-pub fn costs(map: Atlas, rosters: [Roster]) -> List<u16> {
-  proved require are_on(map, rosters)
+pub fn Solver.costs(edit self, rosters: [Roster]) -> List<u16> {
+  proved require are_on(@map, rosters)
   claim result.size == rosters.size
-  claim every i, roster in rosters { price(map.trails, roster.listed()) == Int(result[i]) }
+  claim every i, roster in rosters { price(@map.trails, roster.listed()) == Int(result[i]) }
 
-  solve(map, rosters, :costs).networks.costs
+  @solve(rosters, :costs).networks.costs
 }
 
-// Returns what `costs` does. The hands that can't be pruned go to a plain table that the caller
-// keeps, so that later calls can reuse its rows.
-pub fn costs_keeping(map: Atlas, rosters: [Roster], edit plain: Pricer?) -> List<u16> {
-  proved require are_on(map, rosters), is_for(plain, map)
-  claim result.size == rosters.size and is_for(plain, map)
-  claim every i, roster in rosters { price(map.trails, roster.listed()) == Int(result[i]) }
-
-  solve_keeping(map, rosters, :costs, edit plain).networks.costs
-}
-
-pub spec fn is_for(plain: Pricer?, map: Atlas) -> Bool {
-  if plain is some(fallback) { fallback.trails() == map.trails }
-}
-
-// Returns what `costs` does, from a plain table that the caller keeps.
-pub fn plain_costs(edit plain: Pricer, rosters: [Roster]) -> List<u16> {
-  claim plain.trails() == (old plain).trails() and result.size == rosters.size
-  claim every i, roster in rosters { price(plain.trails(), roster.listed()) == Int(result[i]) }
-
-  var found = List<u16>()
-  for roster in rosters { found.push(plain_cost(edit plain, roster)) }
-  found
-}
-
-fn plain_cost(edit plain: Pricer, roster: Roster) -> u16 {
-  claim plain.trails() == (old plain).trails()
-  claim price(plain.trails(), roster.listed()) == Int(result)
-
-  cost = plain.cost(roster.places()) catch _ { panic("a roster has few enough sites") }
-  u16(cost else panic("its sites are connected"))
-}
-
-pub fn networks(map: Atlas, rosters: [Roster]) -> Networks {
-  proved require are_on(map, rosters)
+pub fn Solver.networks(edit self, rosters: [Roster]) -> Networks {
+  proved require are_on(@map, rosters)
   claim result.costs.size == rosters.size
-  claim every i, roster in rosters { result.is_cheapest(i, map.trails, roster.listed()) }
+  claim every i, roster in rosters { result.is_cheapest(i, @map.trails, roster.listed()) }
 
-  solve(map, rosters, :networks).networks
+  @solve(rosters, :networks).networks
 }
 
 // `extended` has a row for each hand, with its exact cost if each place is added. A cell is
@@ -122,15 +106,15 @@ pub spec fn Solved.extends(self, hand: Int, map: Atlas, sites: [Place]) -> Bool 
     }
 }
 
-pub fn networks_and_extensions(map: Atlas, rosters: [Roster]) -> Solved {
-  proved require are_on(map, rosters)
+pub fn Solver.networks_and_extensions(edit self, rosters: [Roster]) -> Solved {
+  proved require are_on(@map, rosters)
   claim result.networks.costs.size == rosters.size
   claim every i, roster in rosters {
-    result.networks.is_cheapest(i, map.trails, roster.listed())
-      and result.extends(i, map, roster.listed())
+    result.networks.is_cheapest(i, @map.trails, roster.listed())
+      and result.extends(i, @map, roster.listed())
   }
 
-  solve(map, rosters, :extensions)
+  @solve(rosters, :extensions)
 }
 
 type Goal = costs | networks | extensions
@@ -148,75 +132,50 @@ spec fn Solved.answers(self, map: Atlas, rosters: [Roster], goal: Goal) -> Bool 
     }
 }
 
-fn solve(map: Atlas, rosters: [Roster], goal: Goal) -> Solved {
-  proved require are_on(map, rosters)
-  claim result.networks.costs.size == rosters.size and result.answers(map, rosters, goal)
-
-  var plain: Pricer? = none
-  solve_keeping(map, rosters, goal, edit plain)
-}
-
-fn solve_keeping(map: Atlas, rosters: [Roster], goal: Goal, edit plain: Pricer?) -> Solved {
-  proved require are_on(map, rosters), is_for(plain, map)
-  claim result.networks.costs.size == rosters.size and result.answers(map, rosters, goal)
-  claim is_for(plain, map)
+fn Solver.solve(edit self, rosters: [Roster], goal: Goal) -> Solved {
+  proved require are_on(@map, rosters)
+  claim result.networks.costs.size == rosters.size and result.answers(@map, rosters, goal)
 
   var solved = Solved { networks: Networks.new(), extended: [] }
-  match map.blocks {
-    1 => solve_in_blocks<1>(map, rosters, goal, edit plain, edit solved)
-    2 => solve_in_blocks<2>(map, rosters, goal, edit plain, edit solved)
-    else => solve_in_blocks<4>(map, rosters, goal, edit plain, edit solved)
+  match @map.blocks {
+    1 => @solve_in_blocks<1>(rosters, goal, edit solved)
+    2 => @solve_in_blocks<2>(rosters, goal, edit solved)
+    else => @solve_in_blocks<4>(rosters, goal, edit solved)
   }
 
   if solved.networks.costs.size < rosters.size { panic("a hand's sites are connected") }
   solved
 }
 
-fn solve_in_blocks<blocks>(
-  map: Atlas,
-  rosters: [Roster],
-  goal: Goal,
-  edit plain: Pricer?,
-  edit solved: Solved,
-) {
-  proved require map.blocks == blocks, are_on(map, rosters), solved.answers(map, rosters, goal)
-  proved require is_for(plain, map)
-  claim solved.answers(map, rosters, goal) and is_for(plain, map)
+fn Solver.solve_in_blocks<blocks>(edit self, rosters: [Roster], goal: Goal, edit solved: Solved) {
+  proved require @map.blocks == blocks, are_on(@map, rosters), solved.answers(@map, rosters, goal)
+  claim solved.answers(@map, rosters, goal)
 
   // The cells are wide enough, so it only stops at a hand that can't be connected.
   claim if rosters.get(solved.networks.costs.size) is some(roster) {
-    price(map.trails, roster.listed()) is none
+    price(@map.trails, roster.listed()) is none
   }
 
-  solve_while_they_fit<u8, blocks>(
-    map,
-    map.narrow_distances,
-    rosters,
-    goal,
-    edit plain,
-    edit solved,
-  )
-  solve_while_they_fit<u16, blocks>(map, map.distances, rosters, goal, edit plain, edit solved)
+  @solve_while_they_fit<u8, blocks>(@map.narrow_distances, rosters, goal, edit solved)
+  @solve_while_they_fit<u16, blocks>(@map.distances, rosters, goal, edit solved)
   proof if rosters.get(solved.networks.costs.size) is some(roster) {
-    atlas.price_is_exact(map, roster.listed())
+    atlas.price_is_exact(@map, roster.listed())
   }
 }
 
 // Goes on from the first roster that isn't solved yet.
-fn solve_while_they_fit<T: Cell, blocks>(
-  map: Atlas,
+fn Solver.solve_while_they_fit<T: Cell, blocks>(
+  edit self,
   distances: [Block<T>],
   rosters: [Roster],
   goal: Goal,
-  edit plain: Pricer?,
   edit solved: Solved,
 ) {
-  proved require map.blocks == blocks, are_on(map, rosters), solved.answers(map, rosters, goal)
-  proved require cap<T>() <= unreachable, are_distances<T, blocks>(distances, map.trails)
-  proved require is_for(plain, map)
-  claim solved.answers(map, rosters, goal) and is_for(plain, map)
+  proved require @map.blocks == blocks, are_on(@map, rosters), solved.answers(@map, rosters, goal)
+  proved require cap<T>() <= unreachable, are_distances<T, blocks>(distances, @map.trails)
+  claim solved.answers(@map, rosters, goal)
   claim if rosters.get(solved.networks.costs.size) is some(roster) {
-    capped_price(map.trails, roster.listed(), unreachable) >= cap<T>() - 1
+    capped_price(@map.trails, roster.listed(), unreachable) >= cap<T>() - 1
   }
 
   first = solved.networks.costs.size
@@ -224,25 +183,25 @@ fn solve_while_they_fit<T: Cell, blocks>(
 
   var pruned = Pruned<T, blocks>.new()
   for i in first..rosters.size {
-    invariant pruned.is_tidy() and is_for(plain, map)
-    invariant solved.networks.costs.size == i and solved.answers(map, rosters, goal)
+    invariant pruned.is_tidy() and @map == old @map
+    invariant solved.networks.costs.size == i and solved.answers(@map, rosters, goal)
 
     :few(line) = rosters[i] else {
-      fall_back(map, edit plain, rosters, goal, edit solved)
+      @fall_back(rosters, goal, edit solved)
       continue
     }
 
     bits = if goal is :extensions { line.size } else { line.size - 1 }
-    task: ProofOnly<Task> = proof_only(Task { trails: map.trails, line, bits, cap: cap<T>() })
-    pruned.fill(distances, line, bits, proof_only(map.trails)) catch Crowded(_) {
+    task: ProofOnly<Task> = proof_only(Task { trails: @map.trails, line, bits, cap: cap<T>() })
+    pruned.fill(distances, line, bits, proof_only(@map.trails)) catch Crowded(_) {
       pruned = Pruned<T, blocks>.new()
-      fall_back(map, edit plain, rosters, goal, edit solved)
+      @fall_back(rosters, goal, edit solved)
       continue
     }
 
     cost = pruned.cost(Size(line.root()))
     proof needs.root_has_the_price(task)
-    proof atlas.price_is_exact(map, line.listed())
+    proof atlas.price_is_exact(@map, line.listed())
     if cost == T.infinity() { return }
     if goal is :costs {
       solved.networks.add(u16(cost.cost()), [])
@@ -258,25 +217,24 @@ fn solve_while_they_fit<T: Cell, blocks>(
 }
 
 // Solves the next roster with a plain table, which is made when it's first needed.
-fn fall_back(map: Atlas, edit plain: Pricer?, rosters: [Roster], goal: Goal, edit solved: Solved) {
-  proved require are_on(map, rosters), solved.answers(map, rosters, goal)
-  proved require is_for(plain, map)
-  claim plain is some(fallback) and fallback.trails() == map.trails
-  claim solved.answers(map, rosters, goal)
+fn Solver.fall_back(edit self, rosters: [Roster], goal: Goal, edit solved: Solved) {
+  proved require are_on(@map, rosters), solved.answers(@map, rosters, goal)
+  claim @plain is not none
+  claim solved.answers(@map, rosters, goal)
     and solved.networks.costs.size == old solved.networks.costs.size + 1
 
   roster = rosters[solved.networks.costs.size]
-  if plain is none {
+  if @plain is none {
     // Large hands gain from sharing rows, and others more from a table that stays in the cache.
     has_large = rosters.any(other => other is :many(_))
-    plain = Pricer.new(map.trails, if has_large { :usual } else { :in_cache })
+    @plain = Pricer.new(@map.trails, if has_large { :usual } else { :in_cache })
   }
 
-  if edit plain is some(fallback) {
+  if edit @plain is some(fallback) {
     solve_plainly(edit fallback, roster, goal, edit solved.networks)
   }
 
-  if goal is :extensions { solved.extended.grow_by(map.blocks, [unreachable; 64]) }
+  if goal is :extensions { solved.extended.grow_by(@map.blocks, [unreachable; 64]) }
 }
 
 fn solve_plainly(edit plain: Pricer, roster: Roster, goal: Goal, edit found: Networks) {
@@ -286,7 +244,7 @@ fn solve_plainly(edit plain: Pricer, roster: Roster, goal: Goal, edit found: Net
   claim price(plain.trails(), roster.listed()) == Int(found.costs[hand])
   claim goal is :costs or found.is_cheapest(hand, plain.trails(), roster.listed())
 
-  if goal is :costs { return found.add(plain_cost(edit plain, roster), []) }
+  if goal is :costs { return found.add(plain.roster_cost(roster), []) }
 
   traced = plain.network(roster.places()) catch _ { panic("a roster has few enough sites") }
   network = traced else panic("its sites are connected")

@@ -10,13 +10,14 @@ fn expect_cheapest(trails: Trails, hands: [List<Place>], large: Int? = none) {
     if i == large { Roster.of_many(map, hands[i]) } else { :few(Lineup.new(map, hands[i])) }
   })
 
-  found = networks(map, rosters)
-  expect costs(map, rosters) == found.costs
-  var kept: Pricer? = none
-  for _ in 0..2 { expect costs_keeping(map, rosters, edit kept) == found.costs }
-  expect large is none or kept is not none
+  found = Solver.new(map).networks(rosters)
 
-  solved = networks_and_extensions(map, rosters)
+  // The second time, it has the plain table that it kept from the first.
+  var reused = Solver.new(map)
+  for _ in 0..2 { expect reused.costs(rosters) == found.costs }
+  expect large is none or reused.plain is not none
+
+  solved = Solver.new(map).networks_and_extensions(rosters)
   expect solved.networks.costs == found.costs
   var plain = Pricer.new(trails)
   for i, sites in hands {
@@ -62,8 +63,8 @@ test "the most sites are priced on the most places" {
   map = Atlas.new(model.chain(256))
   sites: List<Place> = List.filled_by(16, i => 255 - i * 16)
   rosters: List<Roster> = [:few(Lineup.new(map, sites)), :few(Lineup.new(map, [255, 0]))]
-  solved = networks_and_extensions(map, rosters)
-  expect costs(map, rosters) == [240, 255] and solved.networks.costs == [240, 255]
+  solved = Solver.new(map).networks_and_extensions(rosters)
+  expect Solver.new(map).costs(rosters) == [240, 255] and solved.networks.costs == [240, 255]
   expect model.path_cost(map, solved.networks.paths_of(0), sites) == 240
 
   // With its toll, 254 no longer fits under a byte's ceiling, so that cell is unknown.

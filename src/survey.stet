@@ -10,7 +10,7 @@ import ./losses { Loss }
 import ./networks { Networks }
 import ./prices { Prices }
 import ./roster { Roster }
-import ./solver
+import ./solver { Solver }
 import ./theory/cheapest { price }
 import ./theory/paths
 import ./trails { Segment, Trails }
@@ -110,7 +110,7 @@ fn Page.new(prices: Prices, first: Size, end: Size) -> Page {
     }
   })
 
-  solved = solver.networks(prices.board.map, rosters)
+  solved = Solver.new(prices.board.map).networks(rosters)
   spec extended = page.positions
   for i, cost in solved.costs {
     invariant page.positions == extended + open[..i]
@@ -333,7 +333,7 @@ fn Survey.price_open(self, after: Board, segment: Segment, open: [Open]) -> Loss
   }
 
   var loss = Loss { segment }
-  for i, cost in solver.costs(after.map, rosters) {
+  for i, cost in Solver.new(after.map).costs(rosters) {
     invariant if every one in open { @prices.price(@first + one.offset) == Int(one.cost_before) } {
       loss.tallies(@open_extras(after.map.trails, open[..i]), [])
     }
