@@ -1,11 +1,11 @@
 // Finds the hands that cost least compared with their cards priced one by one.
-import ./atlas { Atlas }
+import ./atlas
 import ./board { Board }
-import ./forecast
 import ./game { Card, Game }
 import ./hands { Hand, sites_on }
+import ./method { BargainMethod, SearchTable }
 import ./pricer { Pricer, Room }
-import ./prices { Method, Prices }
+import ./prices { Prices }
 import ./roster { Roster }
 import ./solver { Solver }
 import ./theory/cheapest { price }
@@ -40,18 +40,12 @@ pub spec fn price_alone(trails: Trails, deck: [Card], card: Size) -> Int {
 pub fn best(game: Game, size: Size, top: Int) -> List<Bargain> {
   claim if succeeds { are_true(result, game.trails, game.cards) }
 
-  if top <= most_to_search_for and solver.suits(game, size) {
-    return best_by_search(game, size, top)
-  }
-
-  match Method.choose(game, size) {
-    :pruned(prices) => best_of_pages(prices, top)
-    :plain(room) => best_of_all(game, size, top, room)
+  match BargainMethod.choose(game, size, top) {
+    :search => best_by_search(game, size, top)
+    :every_hand(:pruned(prices)) => best_of_pages(prices, top)
+    :every_hand(:plain(room)) => best_of_all(game, size, top, room)
   }
 }
-
-// A search has one core, and for a longer list it would price too many of the hands anyway.
-const most_to_search_for = 1000
 
 // Prices every hand on all cores.
 fn best_of_pages(prices: Prices, top: Int, page_size: Size = 512) -> List<Bargain> {
@@ -229,25 +223,6 @@ fn Search.extend(edit self, offers: [Offer], partial: Partial) {
     apart = partial.apart + offers[i].alone
     @extend(offers[i + 1..], Partial { hand: copy hand, together, apart })
   }
-}
-
-// A search keeps one table for all of its hands.
-type SearchTable = pruned(Solver) | plain(Pricer)
-
-spec fn SearchTable.is_for(self, map: Atlas) -> Bool {
-  match self {
-    :pruned(pruning) => pruning.map == map
-    :plain(plain) => plain.trails() == map.trails
-  }
-}
-
-fn SearchTable.choose(board: Board, size: Size) -> SearchTable {
-  claim result.is_for(board.map)
-
-  // A search fills too few rows to pay for a table with room for all of the deck's sites.
-  plain = Pricer.new(board.map.trails, :usual)
-  if forecast.search_favors_one_table(board, size) { return :plain(plain) }
-  :pruned(Solver.new(board.map, plain))
 }
 
 fn Search.costs(edit self, rosters: [Roster]) -> List<u16> {

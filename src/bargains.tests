@@ -1,4 +1,6 @@
 import random
+import ./forecast
+import ./method { Method }
 import ./model
 
 test "the best bargains are the model's" (seed: u64) {

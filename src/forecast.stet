@@ -1,18 +1,23 @@
-// Foresees when one plain table for the whole deck would be quicker than pruning each hand's. This
-// only affects the speed.
+// Foresees when one plain table for the whole deck would be quicker than pruning each hand's.
+// method.stet makes the choice from that.
 //
-// A hand that the pruned table gives up on gets a plain table, whose rows few other hands reuse. A
-// few large hands can be most of that work, and an even sample could meet or miss them by chance.
-// So this counts the sites of every hand, which is quick, and tries the pruned table at even steps
-// of their work.
+// One table pays in two cases. The deck may have so few sites that its whole table is less work
+// than its many hands. Or it may have large hands: a hand that the pruned table gives up on gets a
+// plain table, whose rows few other hands reuse. A few large hands can be most of that work, and an
+// even sample could meet or miss them by chance. So this counts the sites of every hand, which is
+// quick, and tries the pruned table at even steps of their work.
 import ./board { Board }
 import ./deal { Deal }
+import ./game { Game }
 import ./solver
 import ./subsets
 import ./trails { Place }
 
 // The work of filling a plain table, by its number of sites.
 const work_for: List<Int> = List.filled_by(subsets.max_sites + 1, sites => 3.pow(sites))
+
+// About the least work that pruning takes for a hand, in the same units.
+const work_per_hand = 16
 
 // Pruning is quicker until the hands that it gives up on are about this many times the one table's
 // work. Where they're the lesser part of the deal's work, brackets settle most of them.
@@ -21,8 +26,15 @@ const head_start_with_brackets = 256
 
 const max_trials = 128
 
-// If one table is the quicker way to price every hand, returns the sites that it needs room for.
-pub fn one_table(board: Board, deal: Deal) -> Size? {
+// If one table is the quicker way to price every hand, this and the next return the number of sites
+// that it needs room for.
+pub fn one_table_for_many_hands(game: Game, deal: Deal) -> Size? {
+  site_count = game.site_count()
+  table_work = try work_for.get(site_count)
+  if table_work / work_per_hand < deal.count { site_count } else { none }
+}
+
+pub fn one_table_for_large_hands(board: Board, deal: Deal) -> Size? {
   census = try Census.new(board, deal, stride: 1)
   total = census.total_work()
   table_work = i128(census.table_work)

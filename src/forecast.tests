@@ -7,7 +7,7 @@ import ./trails { Segment, Trails }
 fn choices(trails: Trails, deck: [Card], size: Size) -> (Bool, Bool) {
   deal = Deal.new(deck.size, size) else panic("it's a small deck")
   board = Board.new(trails, copy deck)
-  (one_table(board, deal) is not none, search_favors_one_table(board, size))
+  (one_table_for_large_hands(board, deal) is not none, search_favors_one_table(board, size))
 }
 
 // On a star, the pruned table gives up on a hand of ten sites or more.
@@ -56,5 +56,5 @@ test "one table needs room only for the largest piece that has hands" {
   for edit card in deck[10..] { card.sites = card.sites.map(site => site + 14) }
   deck.push(Card { name: "", sites: run_of_places(0, 28) })
   deal = Deal.new(deck.size, 5) else panic("it's a small deck")
-  expect one_table(Board.new(trails, deck), deal) == 13
+  expect one_table_for_large_hands(Board.new(trails, deck), deal) == 13
 }

@@ -5,8 +5,9 @@ import ./cuts
 import ./game { Game }
 import ./hands
 import ./limit { has_too_large }
+import ./method { Method }
 import ./pricer { Pricer, Room }
-import ./prices { Method, Prices }
+import ./prices { Prices }
 import ./subsets
 import ./survey { Estimate, Survey }
 import ./theory/cheapest

@@ -4,8 +4,9 @@ import ./board { Board }
 import ./game { Card, Game }
 import ./hands { Hand, hand_price, sites_on }
 import ./limit { has_too_large }
+import ./method { Method }
 import ./pricer { Pricer }
-import ./prices { Method, Prices }
+import ./prices { Prices }
 import ./roster { Roster }
 import ./solver { Solver }
 import ./theory/cheapest { price }

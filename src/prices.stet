@@ -3,12 +3,8 @@ import parallel
 import ./board { Board }
 import ./brackets { Brackets }
 import ./deal { Deal }
-import ./forecast
-import ./game { Game }
-import ./pricer { Room }
 import ./roster { Roster }
 import ./solver { Solver }
-import ./subsets
 
 pub type Prices {
   pub readonly deal: Deal,
@@ -20,35 +16,15 @@ pub type Prices {
     and @deal.deck_size == @board.deck.size
   claim @deal.size > 0
 
+pub fn Prices.new(take board: Board, take deal: Deal) -> Prices {
+  proved require deal.deck_size == board.deck.size, deal.size > 0
+  claim result.board == board and result.deal == deal
+
+  Prices { brackets: Brackets.new(board, deal), deal, board }
+}
+
 // What the hand with this number truly costs, or none if it's impossible.
 pub spec fn Prices.price(self, number: Int) -> Int? { @board.price(@deal.hand(number)) }
-
-pub type Method = pruned(Prices) | plain(Room)
-
-// It's the plain table if the game needs that, or is quicker with it.
-pub fn Method.choose(game: Game, size: Size) -> Method {
-  require size > 0
-  claim if result is :pruned(prices) {
-    prices.board.map.trails == game.trails
-      and prices.board.deck == game.cards
-      and prices.deal.size == size
-  }
-
-  if not solver.suits(game, size) { return :plain(:usual) }
-
-  deal = Deal.new(game.cards.size, size) else return :plain(:usual)
-
-  // With few sites and many hands, one plain table for the whole deck costs less than the hands do.
-  site_count = game.site_count()
-  if site_count <= subsets.max_sites and 3.pow(site_count) / 16 < deal.count {
-    return :plain(:whole_deck(site_count))
-  }
-
-  board = Board.new(game.trails, game.cards)
-  if forecast.one_table(board, deal) is some(sites) { return :plain(:whole_deck(sites)) }
-
-  :pruned(Prices { brackets: Brackets.new(board, deal), deal, board })
-}
 
 // Returns the costs of the hands whose numbers are in `first..end`, with none for an impossible
 // one.

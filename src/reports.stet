@@ -6,12 +6,12 @@ import ./game { Game }
 import ./hands { sites_on }
 import ./limit { TooLarge, has_too_large }
 import ./losses
+import ./method { Method }
 import ./network { Network }
 import ./payouts { NoReward, Payout, Side }
 import ./pricer { Pricer, Room, is_answer }
-import ./prices { Method, Prices }
+import ./prices { Prices }
 import ./rewards
-import ./solver
 import ./subsets { TooManySites }
 import ./variety
 
@@ -77,7 +77,7 @@ fn hand_text(game: Game, held: [Size], found: Network?) -> Text {
 // Each report over every possible hand calls this once it can't be refused, and before it prices
 // any.
 fn check_costs(game: Game, warn: fn()) {
-  if solver.has_large_costs(game.trails) { warn() }
+  if method.has_large_costs(game.trails) { warn() }
 }
 
 // There may be millions of hands, so lines are passed on as they're made.

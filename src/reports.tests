@@ -1,7 +1,6 @@
 import random
 import ./game { Card }
 import ./model
-import ./solver
 import ./trails { Place, Segment }
 
 test "the list of hands is the model's" (seed: u64) {
@@ -43,7 +42,7 @@ fn listings(game: Game, size: Size, top: Int) -> List<Text> {
 
 // The change is too much for the pruned table, and is no use to any hand.
 fn expect_same_listings(game: Game, changed: Game, size: Size, top: Int) {
-  expect solver.suits(game, size) and not solver.suits(changed, size)
+  expect method.can_prune(game.trails, size) and not method.can_prune(changed.trails, size)
   expect listings(changed, size, top) == listings(game, size, top)
 }
 

@@ -1,6 +1,5 @@
 // Prices many hands with the pruned table, in the narrowest cells that hold their costs.
 import ./atlas { Atlas, Block, Path, unreachable }
-import ./game { Game }
 import ./ledger { Crowded }
 import ./lineup { Lineup }
 import ./networks { Networks }
@@ -10,27 +9,9 @@ import ./roster { Roster }
 import ./rows { Cell, cap }
 import ./theory/capped { capped_price }
 import ./theory/cheapest { price }
-import ./theory/forest { fits }
 import ./theory/needs { Task }
 import ./theory/paths
-import ./trails { Place, Trails }
-
-// Says whether this module can price every hand of this size, even after a segment is lost. Other
-// games are priced by one plain table. limit.stet has already refused any hand that's too large.
-pub fn suits(game: Game, size: Size) -> Bool {
-  claim if result { fits(game.trails, unreachable - 1) }
-
-  // A hand with more cards than sites is mostly repeats, which the plain table does well.
-  if game.trails.place_count > atlas.max_places or size > lineup.max_lineup_size { return false }
-  not has_large_costs(game.trails)
-}
-
-// Says whether a network might cost too much for the pruned table's widest cells.
-pub fn has_large_costs(trails: Trails) -> Bool {
-  claim result or fits(trails, unreachable - 1)
-
-  pricer.cost_bound(trails) >= unreachable - 1
-}
+import ./trails { Place }
 
 // Says whether the roster has too many sites for the pruned table, or leaves it too little to
 // prune.

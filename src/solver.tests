@@ -1,7 +1,6 @@
 import random
-import ./game { Card }
 import ./model
-import ./trails { Place, Segment, Trails }
+import ./trails { Place, Trails }
 
 // The hand at `large` is passed as one with too many sites for a lineup would be.
 fn expect_cheapest(trails: Trails, hands: [List<Place>], large: Int? = none) {
@@ -69,34 +68,4 @@ test "the most sites are priced on the most places" {
 
   // With its toll, 254 no longer fits under a byte's ceiling, so that cell is unknown.
   expect solved.extended[0][2] == 253 and solved.extended[0][1] == unreachable
-}
-
-fn game_of(place_count: Size, cost: u32, cards: [List<Place>]) -> Game {
-  trails = Trails { place_count, segments: [Segment { id: 0, from: 0, to: 1, cost }] }
-  model.game_of(trails, cards.map(sites => Card { name: "", sites }))
-}
-
-test "the solver takes up to 256 places and 16-bit costs" {
-  expect suits(game_of(256, 65_533, [[0, 1]]), 1)
-  expect not suits(game_of(257, 1, [[0, 1]]), 1)
-  expect not suits(game_of(2, 65_534, [[0, 1]]), 1)
-}
-
-test "sites that cards share, or hands with 17, don't cost the others the pruned table" {
-  from_trailhead: List<List<Place>> =
-    List.filled_by(4, card => { [0] + List.filled_by(5, i => 1 + card * 5 + i) })
-
-  expect suits(game_of(21, 1, from_trailhead), 3)
-  expect suits(game_of(27, 1, from_trailhead + [[21, 22, 23, 24, 25, 26]]), 3)
-}
-
-// A hand that's too large is refused first, and one that's merely large gets its own plain table.
-test "no deck's cards cost all of its hands the pruned table" (seed: u64) {
-  var rng = random.new(seed)
-  cards = List.filled_by(8, _ => {
-    count = 2 + rng.below(12)
-    model.draw_places(edit rng, 60, count)
-  })
-
-  expect suits(game_of(60, 1, cards), 1 + rng.below(8))
 }

@@ -1,6 +1,6 @@
 import random
+import ./method { Method }
 import ./model
-import ./prices { Method }
 
 // This is what `losses` first goes by to skip a segment, so a bound that's too low would drop a
 // line from the ranking.

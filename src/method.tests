@@ -1,6 +1,30 @@
 import random
 import ./game { Card }
 import ./model
+import ./trails { Segment }
+
+fn one_segment(place_count: Size, cost: u32) -> Trails {
+  Trails { place_count, segments: [Segment { id: 0, from: 0, to: 1, cost }] }
+}
+
+test "the pruned table takes up to 256 places and 16-bit costs" {
+  expect can_prune(one_segment(256, 65_533), 1)
+  expect not can_prune(one_segment(257, 1), 1)
+  expect not can_prune(one_segment(2, 65_534), 1)
+}
+
+// A hand that's too large is refused first, and one that's merely large gets its own plain table.
+test "long cards don't cost all of a deck's hands the pruned table" (seed: u64) {
+  var rng = random.new(seed)
+  cards = List.filled_by(8, _ => {
+    count = 2 + rng.below(12)
+    Card { name: "", sites: model.draw_places(edit rng, 60, count) }
+  })
+
+  (game, size) = (model.game_of(one_segment(60, 1), cards), 1 + rng.below(8))
+  expect Method.choose(game, size) is :pruned(_)
+  expect BargainMethod.choose(game, size, top: 10) is :search
+}
 
 fn game_with(place_count: Size, card_count: Size) -> Game {
   cards = List.filled_by(card_count, i => {
