@@ -49,9 +49,23 @@ pub type Brackets {
 // priced are at `positions`, and the brackets of the others are unknown.
 type Page { brackets: List<Bracket>, positions: List<u8>, networks: Networks }
 
-// It knows nothing if there are too many smaller hands for it to pay. If they don't all fit in
-// memory, it leaves some pages blank, so that one more card doesn't cost a deck all of its
-// brackets. Those are spread evenly, so that the order of the cards doesn't matter.
+// The smaller hands don't always fit in memory. Then only a share of their pages is kept, so that
+// one more card doesn't cost a deck all of its brackets.
+data Share { hands_that_fit: Size, all_hands: Size }
+
+// Fewer pages than one in this many would settle too few hands to pay.
+const sparsest_share = 16
+
+fn Share.is_too_small(self) -> Bool { @hands_that_fit * sparsest_share < @all_hands }
+
+// The pages that are kept are spread evenly, so that the order of the cards doesn't matter. Each
+// page earns the share of a page, and is kept if that brings the total to another whole one.
+fn Share.keeps(self, page: Size) -> Bool {
+  left_over = page * @hands_that_fit % @all_hands
+  left_over < @hands_that_fit
+}
+
+// It knows nothing if there are too many smaller hands for it to pay.
 pub fn Brackets.new(board: Board, deal: Deal, max_brackets: Size = 1 << 23) -> Brackets {
   proved require deal.deck_size == board.deck.size
   claim result.board == board and result.size == deal.size
@@ -65,11 +79,14 @@ pub fn Brackets.new(board: Board, deal: Deal, max_brackets: Size = 1 << 23) -> B
   }
 
   smaller = Deal.new(deal.deck_size, deal.size - 1) else return nothing
-  room = max_brackets / deal.deck_size
-  if smaller.size == 0 or smaller.count > min(deal.count / 2, 16 * room) { return nothing }
+  if smaller.size == 0 or smaller.count > deal.count / 2 { return nothing }
+
+  // A smaller hand has a bracket for each card.
+  share = Share { hands_that_fit: max_brackets / deal.deck_size, all_hands: smaller.count }
+  if share.is_too_small() { return nothing }
 
   pages = parallel.filled_by(smaller.count.ceil_div(page_size), page => {
-    if page * room % smaller.count >= room { return Page.blank() }
+    if not share.keeps(page) { return Page.blank() }
     Page.new(board, smaller, page * page_size, u64.max_value())
   })
 
