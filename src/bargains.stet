@@ -1,17 +1,18 @@
 // Finds the hands that cost least compared with their cards priced one by one.
 import ./atlas
 import ./board { Board }
+import ./card_costs { are_card_costs }
 import ./game { Card, Game }
 import ./hands { Hand, sites_on }
 import ./method { BargainMethod, SearchTable }
 import ./pricer { Pricer, Room }
 import ./prices { Prices }
 import ./roster { Roster }
-import ./solver { Solver }
+import ./solver
 import ./theory/cheapest { price }
 import ./theory/dictionary { is_hand }
 import ./theory/forest { fits }
-import ./trails { Trails }
+import ./trails { Place, Trails }
 
 part proofs/bargains
 
@@ -52,7 +53,7 @@ fn best_of_pages(prices: Prices, top: Int, page_size: Size = 512) -> List<Bargai
   claim are_true(result, prices.board.map.trails, prices.board.deck)
 
   board = prices.board
-  alone = List.filled_by(board.deck.size, card => cost_alone(board, card))
+  alone = card_costs.by_pruned_table(board)
   var kept = List<Bargain>()
   prices.each_page(
     page_size,
@@ -69,16 +70,8 @@ fn best_of_pages(prices: Prices, top: Int, page_size: Size = 512) -> List<Bargai
   kept
 }
 
-fn cost_alone(board: Board, card: Size) -> Int? {
-  claim result == board.price([card])
-
-  if not board.is_possible([card]) { return none }
-  Int(Solver.new(board.map).costs([board.roster([card])])[0])
-}
-
-// `alone` has the cost of each card.
 fn bargains_among(prices: Prices, alone: [Int?], first: Size, end: Size) -> List<Bargain> {
-  proved require every card, cost in alone { cost == prices.board.price([card]) }
+  proved require are_card_costs(prices.board.map.trails, prices.board.deck, alone)
   claim are_true(result, prices.board.map.trails, prices.board.deck)
 
   costs = prices.costs(first, end)
@@ -106,16 +99,8 @@ fn best_of_all(game: Game, size: Size, top: Int, room: Room) -> List<Bargain> {
   claim if succeeds { are_true(result, game.trails, game.cards) }
 
   var pricer = Pricer.new(game.trails, room)
-  var alone = List<Int?>(), kept = List<Bargain>()
-  for card in 0..game.cards.size {
-    invariant pricer.trails() == game.trails and alone.size == card
-    invariant every earlier, cost in alone {
-      cost == price(game.trails, sites_on(game.cards, [earlier]))
-    }
-
-    alone.push(pricer.hand_cost(game.cards, [card]))
-  }
-
+  alone = card_costs.by_plain_table(edit pricer, game)
+  var kept = List<Bargain>()
   hands.each_hand(game.cards.size, size, hand => {
     invariant pricer.trails() == game.trails and are_true(kept, game.trails, game.cards)
 
@@ -144,21 +129,30 @@ fn best_by_search(game: Game, size: Size, top: Int) -> List<Bargain> {
   claim are_true(result, game.trails, game.cards)
 
   board = Board.new(game.trails, game.cards)
-  var pieces = Map<Size, List<Size>>()
-  for card, found in board.pieces {
-    if found is some(piece) { pieces.get_or_insert(piece, []).push(card) }
-  }
-
   var search = Search { board, size, top, table: SearchTable.choose(board, size) }
-  for _, cards in pieces {
-    alone = Solver.new(board.map).costs(cards.map(card => board.roster([card])))
-    offers = List.filled_by(cards.size, i => Offer { card: cards[i], alone: alone[i] })
+  for _, offers in offers_by_piece(board) {
     search.extend(offers.sorted_by(offer => -offer.alone), Partial {})
   }
 
   var kept = copy search.kept
   keep_best(edit kept, top)
   kept
+}
+
+// A possible hand has all of its cards from one piece of the map.
+fn offers_by_piece(board: Board) -> Map<Place, List<Offer>> {
+  claim every _, offers in result {
+    every offer in offers { board.price([offer.card]) == offer.alone }
+  }
+
+  var by_piece = Map<Place, List<Offer>>()
+  for card, cost in card_costs.by_pruned_table(board) {
+    if board.pieces[card] is some(piece) and cost is some(alone) {
+      by_piece.get_or_insert(piece, []).push(Offer { card, alone })
+    }
+  }
+
+  by_piece
 }
 
 data Offer { card: Size, alone: Int }

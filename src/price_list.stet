@@ -1,17 +1,13 @@
 // The cost of every possible hand, for reports that add them up and so needn't keep them. It picks
 // its table as `hands` does.
-import ./board { Board }
-import ./game { Card, Game }
-import ./hands { Hand, hand_price, sites_on }
+import ./card_costs { are_card_costs }
+import ./game { Game }
+import ./hands { Hand, hand_price }
 import ./limit { has_too_large }
 import ./method { Method }
 import ./pricer { Pricer }
 import ./prices { Prices }
-import ./roster { Roster }
-import ./solver { Solver }
-import ./theory/cheapest { price }
 import ./theory/dictionary { all_hands, is_hand, number_of, ways }
-import ./trails { Trails }
 
 // It's at one hand at a time, in the order of `hands`, until it's done.
 pub type PriceList {
@@ -99,51 +95,7 @@ pub fn PriceList.card_costs(edit self) -> List<Int?> {
   }
 
   match edit @source {
-    :pruned(batches) => pruned_card_costs(batches.prices.board)
-    :plain(pricer) => plain_card_costs(edit pricer, @game)
+    :pruned(batches) => card_costs.by_pruned_table(batches.prices.board)
+    :plain(pricer) => card_costs.by_plain_table(edit pricer, @game)
   }
-}
-
-pub spec fn are_card_costs(trails: Trails, deck: [Card], costs: [Int?]) -> Bool {
-  costs.size == deck.size
-    and every card, cost in costs { cost == price(trails, sites_on(deck, [card])) }
-}
-
-fn pruned_card_costs(board: Board) -> List<Int?> {
-  claim are_card_costs(board.map.trails, board.deck, result)
-
-  var possible = List<Size>(), rosters = List<Roster>()
-  for card in 0..board.deck.size {
-    invariant possible.size == rosters.size
-      and every i, one in possible { one < card and board.has_roster(rosters[i], [one]) }
-    invariant every earlier in 0..card { possible.has(earlier) or board.price([earlier]) is none }
-
-    if not board.is_possible([card]) { continue }
-    possible.push(card)
-    rosters.push(board.roster([card]))
-  }
-
-  var costs = List<Int?>.filled(board.deck.size, none)
-  for i, cost in Solver.new(board.map).costs(rosters) {
-    invariant costs.size == board.deck.size
-      and every card, known in costs { possible[i..].has(card) or known == board.price([card]) }
-
-    costs[possible[i]] = Int(cost)
-  }
-
-  costs
-}
-
-fn plain_card_costs(edit pricer: Pricer, game: Game) -> List<Int?> {
-  proved require pricer.trails() == game.trails
-  claim pricer.trails() == game.trails
-  claim if succeeds {
-    are_card_costs(game.trails, game.cards, result)
-  } else {
-    has_too_large(game, 1)
-  }
-
-  var costs = List<Int?>()
-  for card in 0..game.cards.size { costs.push(pricer.hand_cost(game.cards, [card])) }
-  costs
 }

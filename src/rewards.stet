@@ -1,11 +1,12 @@
 // Each card's fair reward, and the average profit of its hands with the deck's own rewards. A
 // card's hands are the possible ones that hold it.
+import ./card_costs { are_card_costs }
 import ./fraction { Fraction }
 import ./game { Card, Game }
 import ./hands { hand_price, sites_on }
 import ./limit { has_too_large }
 import ./payouts { reward_of }
-import ./price_list { PriceList, are_card_costs }
+import ./price_list { PriceList }
 import ./theory/cheapest
 import ./theory/dictionary { all_hands, is_hand }
 import ./theory/fairness { breaks_even, is_formula }
