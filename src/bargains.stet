@@ -49,14 +49,13 @@ pub fn best(game: Game, size: Size, top: Int) -> List<Bargain> {
 }
 
 // Prices every hand on all cores.
-fn best_of_pages(prices: Prices, top: Int, page_size: Size = 512) -> List<Bargain> {
+fn best_of_pages(prices: Prices, top: Int) -> List<Bargain> {
   claim are_true(result, prices.board.map.trails, prices.board.deck)
 
   board = prices.board
   alone = card_costs.by_pruned_table(board)
   var kept = List<Bargain>()
   prices.each_page(
-    page_size,
     (first, end) => bargains_among(prices, alone, first, end),
     found => {
       invariant are_true(kept, board.map.trails, board.deck)

@@ -31,8 +31,10 @@ test "on a board, the quick ways find what the plain one does" (seed: u64) {
   top = 1 + rng.below(5)
   expected = best_of_all(game, size, top, :usual)
   expect best_by_search(game, size, top) == expected
-  if Method.choose(game, size) is :pruned(prices) {
-    expect best_of_pages(prices, top, page_size: 1 + rng.below(20)) == expected
+  var chosen = Method.choose(game, size)
+  if edit chosen is :pruned(prices) {
+    prices.page_size = 1 + rng.below(20)
+    expect best_of_pages(prices, top) == expected
   }
 }
 

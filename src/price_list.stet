@@ -35,15 +35,15 @@ pub type PriceList {
 type Source = pruned(Batches) | plain(Pricer)
 
 // `costs` are those of the hands from number `first` on, which the cores priced together.
-type Batches { prices: Prices, page_size: Size, first: Size = 0, costs: List<u16?> = [] }
+type Batches { prices: Prices, first: Size = 0, costs: List<u16?> = [] }
   claim every i, cost in @costs { cost.map(narrow => Int(narrow)) == @prices.price(@first + i) }
 
-pub fn PriceList.new(game: Game, size: Size, page_size: Size = 512) -> PriceList {
+pub fn PriceList.new(game: Game, size: Size) -> PriceList {
   require 1 <= size <= game.cards.size
   claim result.game == game and result.size == size and result.number == 0
 
   source: Source = match Method.choose(game, size) {
-    :pruned(prices) => :pruned(Batches { prices, page_size })
+    :pruned(prices) => :pruned(Batches { prices })
     :plain(room) => :plain(Pricer.new(game.trails, room))
   }
 
@@ -78,7 +78,7 @@ fn Batches.cost(edit self, number: Size) -> Int? {
   claim result == @prices.price(number) and @prices == old @prices
 
   if not (@first <= number < @first + @costs.size) {
-    @costs = @prices.next_costs(number, @page_size)
+    @costs = @prices.next_costs(number)
     @first = number
   }
 

@@ -1,8 +1,12 @@
 import random
 import ./model
 
-fn listed(game: Game, size: Size, page_size: Size) -> List<(Hand, Int?)> {
-  var list = PriceList.new(game, size, page_size), found = List<(Hand, Int?)>()
+fn listed(game: Game, size: Size, page_size: Size? = none) -> List<(Hand, Int?)> {
+  var list = PriceList.new(game, size), found = List<(Hand, Int?)>()
+  if page_size is some(small) and edit list.source is :pruned(batches) {
+    batches.prices.page_size = small
+  }
+
   while not list.is_done {
     expect list.number == found.size
     cost = list.cost()
@@ -17,7 +21,7 @@ test "every hand comes in order, with the model's cost" (seed: u64) {
   var rng = random.new(seed)
   game = model.draw_game(edit rng)
   size = 1 + rng.below(model.deck_size)
-  expect listed(game, size, 512) == model.all_hands(model.deck_size, size).map(hand => {
+  expect listed(game, size) == model.all_hands(model.deck_size, size).map(hand => {
     (copy hand, model.hand_cost(game.cards, game.trails.segments, hand))
   })
 }

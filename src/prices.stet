@@ -6,10 +6,13 @@ import ./deal { Deal }
 import ./roster { Roster }
 import ./solver { Solver }
 
+pub type PageSize = Size where it > 0
+
 pub type Prices {
   pub readonly deal: Deal,
   pub readonly board: Board,
   pub readonly brackets: Brackets,
+  pub page_size: PageSize = 512,  // the hands that a core takes at a time
 }
   claim @brackets.board == @board
     and @brackets.size == @deal.size
@@ -69,39 +72,33 @@ pub fn Prices.costs(self, first: Size, end: Size) -> List<u16?> {
 // work in the meantime, even if the order of the cards spreads such pages out.
 const pages_at_once = 256
 
-// Has the cores `make` something from each page of hands, `first..end`, and passes those on in
-// order.
-pub inline fn Prices.each_page<T, E>(
-  self,
-  page_size: Size,
-  make: pure fn(Size, Size) -> T,
-  pass_on: fn(T) fails E,
-) {
-  page_count = @deal.count.ceil_div(page_size)
-  for first_page in 0..page_count by pages_at_once {
-    pages = parallel.filled_by(min(pages_at_once, page_count - first_page), page => {
-      first = (first_page + page) * page_size
-      make(first, min(first + page_size, @deal.count))
-    })
+fn Prices.batch_size(self) -> Size { pages_at_once * @page_size }
 
-    for page in pages { pass_on(page) }
+// Has the cores `make` something from each page of hands, `start..end`, in the batch that begins
+// with the hand that has this number.
+inline fn Prices.make_batch<T>(self, first: Size, make: pure fn(Size, Size) -> T) -> List<T> {
+  end = min(first + @batch_size(), @deal.count)
+  parallel.filled_by((end - first).ceil_div(@page_size), page => {
+    start = first + page * @page_size
+    make(start, min(start + @page_size, end))
+  })
+}
+
+// Makes something from every page, and passes those on in order.
+pub inline fn Prices.each_page<T, E>(self, make: pure fn(Size, Size) -> T, pass_on: fn(T) fails E) {
+  for first in 0..@deal.count by @batch_size() {
+    for page in @make_batch(first, make) { pass_on(page) }
   }
 }
 
-// Has the cores price a batch of pages, which begins with the hand that has this number.
-pub fn Prices.next_costs(self, first: Size, page_size: Size) -> List<u16?> {
-  require first < @deal.count, page_size > 0
+// Prices the batch that begins with the hand that has this number.
+pub fn Prices.next_costs(self, first: Size) -> List<u16?> {
+  require first < @deal.count
   claim every i, cost in result { cost.map(narrow => Int(narrow)) == @price(first + i) }
 
-  end = min(first + pages_at_once * page_size, @deal.count)
-  pages = parallel.filled_by((end - first).ceil_div(page_size), page => {
-    start = first + page * page_size
-    @costs(start, min(start + page_size, end))
-  })
-
   var costs = List<u16?>()
-  for at, page in pages {
-    invariant costs.size == min(at * page_size, end - first)
+  for at, page in @make_batch(first, (start, end) => @costs(start, end)) {
+    invariant costs.size == min(at * @page_size, @deal.count - first)
 
     costs.extend(page)
   }

@@ -81,13 +81,7 @@ fn check_costs(game: Game, warn: fn()) {
 }
 
 // There may be millions of hands, so lines are passed on as they're made.
-pub fn all_hands<E>(
-  game: Game,
-  size: Size,
-  warn: fn(),
-  add: fn([u8]) fails E,
-  page_size: Size = 512,
-) {
+pub fn all_hands<E>(game: Game, size: Size, warn: fn(), add: fn([u8]) fails E) {
   claim (fails TooLarge) == has_too_large(game, size)
   claim if fails TooLarge(refusal) {
     refusal.is_true(game) and Method.choose never called and plain_hand_lines never called
@@ -101,13 +95,13 @@ pub fn all_hands<E>(
   check_costs(game, warn)
   add("{"cost".pad_start(impossible.size)}  cards\n")
   match Method.choose(game, size) {
-    :pruned(prices) => prices.each_page(
-      page_size,
-      (first, end) => hand_lines(prices, first, end),
-      lines => add(lines),
-    )
+    :pruned(prices) => pruned_hand_lines(prices, add)
     :plain(room) => plain_hand_lines(game, size, room, add)
   }
+}
+
+fn pruned_hand_lines<E>(prices: Prices, add: fn([u8]) fails E) {
+  prices.each_page((first, end) => hand_lines(prices, first, end), lines => add(lines))
 }
 
 fn hand_lines(prices: Prices, first: Size, end: Size) -> List<u8> {

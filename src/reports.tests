@@ -24,10 +24,17 @@ test "on a board, the pages hold the plain table's lines" (seed: u64) {
   var rng = random.new(seed)
   game = model.draw_board_game(edit rng, card_count: 13)
   size = 1 + rng.below(3)
-  var expected = copy "      cost  cards\n".bytes, printed = List<u8>()
+  var expected = List<u8>(), printed = List<u8>()
   plain_hand_lines(game, size, :usual, line => expected.extend(line))
-  all_hands(game, size, () => {}, page => printed.extend(page), page_size: 1 + rng.below(20))
-  expect printed.utf8_lossy() == expected.utf8_lossy()
+  all_hands(game, size, () => {}, page => printed.extend(page))
+  expect printed.utf8_lossy() == "      cost  cards\n{expected.utf8_lossy()}"
+
+  var chosen = Method.choose(game, size), in_small_pages = List<u8>()
+  if edit chosen is :pruned(prices) {
+    prices.page_size = 1 + rng.below(20)
+    pruned_hand_lines(prices, page => in_small_pages.extend(page))
+    expect in_small_pages.utf8_lossy() == expected.utf8_lossy()
+  }
 }
 
 fn listings(game: Game, size: Size, top: Int) -> List<Text> {
