@@ -164,6 +164,26 @@ pub fn find(game: Game, size: Size, top: Int) -> Payouts {
   found
 }
 
+// No list is this long, so as a `top` it leaves out no hand.
+const no_limit = Int.max_value()
+
+// The list is in order, and has every hand on its side.
+pub spec fn are_all(list: [Payout], game: Game, size: Size, side: Side) -> Bool {
+  are_worst(list, game, size, side, no_limit)
+}
+
+pub fn find_all(game: Game, size: Size) -> Payouts {
+  claim if succeeds {
+    result.counts(game, all_hands(0, game.cards.size, size))
+      and are_all(result.overpaid.kept, game, size, :over)
+      and are_all(result.underpaid.kept, game, size, :under)
+  } else {
+    has_too_large(game, size)
+  }
+
+  find(game, size, no_limit)
+}
+
 fn Payouts.add(edit self, game: Game, number: Size, hand: [Size], price: Int?) {
   spec all = all_hands(0, game.cards.size, hand.size)
 

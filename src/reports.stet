@@ -8,7 +8,7 @@ import ./limit { TooLarge, has_too_large }
 import ./losses
 import ./method { Method }
 import ./network { Network }
-import ./payouts { NoReward, Payout, Side }
+import ./payouts { NoReward, Payout, Payouts, Side }
 import ./pricer { Pricer, Room, is_answer }
 import ./prices { Prices }
 import ./rewards
@@ -257,16 +257,22 @@ pub fn worst_payouts<E>(
   payouts.check_rewards(game.cards)
   limit.check_hands(game, size)
   check_costs(game, warn)
-  found = payouts.find(game, size, if is_distinct { Int.max_value() } else { top })
-  add("hands: {found.overpaid.count} overpaid, {found.even} even, ")
-  add("{found.underpaid.count} underpaid, {found.impossible} impossible\n")
   if is_distinct {
-    overpaid = variety.choose(game, size, found.overpaid.kept, proof_only(:over))
-    underpaid = variety.choose(game, size, found.underpaid.kept, proof_only(:under))
+    all = payouts.find_all(game, size)
+    overpaid = variety.choose(game, size, all.overpaid.kept, proof_only(:over))
+    underpaid = variety.choose(game, size, all.underpaid.kept, proof_only(:under))
+    add(count_line(all))
     payout_lines(game, size, [overpaid.first_items(top), underpaid.first_items(top)], add)
   } else {
-    payout_lines(game, size, [found.overpaid.kept[..], found.underpaid.kept[..]], add)
+    worst = payouts.find(game, size, top)
+    add(count_line(worst))
+    payout_lines(game, size, [worst.overpaid.kept[..], worst.underpaid.kept[..]], add)
   }
+}
+
+fn count_line(found: Payouts) -> Text {
+  (over, under) = (found.overpaid.count, found.underpaid.count)
+  "hands: {over} overpaid, {found.even} even, {under} underpaid, {found.impossible} impossible\n"
 }
 
 spec fn starts_the_list(shown: [Payout], game: Game, size: Size, side: Side, top: Int) -> Bool {
@@ -279,29 +285,40 @@ spec fn starts_the_list(shown: [Payout], game: Game, size: Size, side: Side, top
 fn payout_lines<E>(game: Game, size: Size, lists: [[Payout]], add: fn([u8]) fails E) {
   if lists.all(list => list.is_empty()) { return }
 
-  headings = ["profit", "reward", "cost"]
-  var widths = headings.map(heading => heading.size)
-  for list in lists {
-    for payout in list {
-      for i, number in columns_of(payout) { widths[i] = max(widths[i], "{number}".size) }
-    }
-  }
-
-  var line = "\n"
-  for i, heading in headings { line.add("{heading.pad_start(widths[i])}  ") }
-  add("{line}cards\n")
-
+  widths = payout_widths(lists)
+  add("\n{table_line(payout_headings, widths, "cards")}")
   finder = HandFinder.new(game.cards.size, size) else panic("the hands have all been counted")
   for list in lists {
     for payout in list {
-      line.clear()
-      for i, number in columns_of(payout) { line.add("{"{number}".pad_start(widths[i])}  ") }
-      add("{line}{card_names(game, finder.find(payout.number))}\n")
+      add(table_line(payout_cells(payout), widths, card_names(game, finder.find(payout.number))))
     }
   }
 }
 
-fn columns_of(payout: Payout) -> [Int; 3] { [payout.profit(), payout.reward, payout.cost] }
+const payout_headings: [Text; 3] = ["profit", "reward", "cost"]
+
+fn payout_cells(payout: Payout) -> [Text; 3] {
+  ["{payout.profit()}", "{payout.reward}", "{payout.cost}"]
+}
+
+fn payout_widths(lists: [[Payout]]) -> List<Int> {
+  var widths = payout_headings.map(heading => heading.size)
+  for list in lists {
+    for payout in list {
+      for i, cell in payout_cells(payout) { widths[i] = max(widths[i], cell.size) }
+    }
+  }
+
+  widths
+}
+
+// The cells are aligned to the right, and the last column isn't padded.
+fn table_line(cells: [Text], widths: [Int], last_column: Str) -> Text {
+  var line = ""
+  for i, cell in cells { line.add("{cell.pad_start(widths[i])}  ") }
+  line.add("{last_column}\n")
+  line
+}
 
 fn card_names(game: Game, held: [Size]) -> Text {
   held.map(card => game.cards[card].name).join(", ")

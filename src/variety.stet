@@ -1,7 +1,7 @@
 // Chooses the lines of one list of `payouts --distinct`, so that no two of them share a card.
 import ./deal { HandFinder }
 import ./game { Game }
-import ./payouts { Payout, Side, are_worst, gap_of }
+import ./payouts { Payout, Side, are_all, gap_of }
 import ./theory/dictionary { all_hands }
 
 part proofs/variety
@@ -51,7 +51,7 @@ spec fn is_listed_or_passed_over(
 
 // `ranking` has to list every hand on the side, since any may be needed.
 pub fn choose(game: Game, size: Size, ranking: [Payout], side: ProofOnly<Side>) -> List<Payout> {
-  proved require are_worst(ranking, game, size, side, Int.max_value())
+  proved require are_all(ranking, game, size, side)
   claim are_distinct(result, game, size, side)
 
   // The worst hand is never hidden.

@@ -28,7 +28,7 @@ fn draw_case(seed: u64) -> (Game, Size) {
 test "each list starts with its worst hand, and uses up its own cards" (seed: u64) {
   (game, size) = draw_case(seed)
   hands = model.all_hands(game.cards.size, size)
-  all = payouts.find(game, size, Int.max_value())
+  all = payouts.find_all(game, size)
   for (side, ranking) in [(Side.over, all.overpaid.kept), (Side.under, all.underpaid.kept)] {
     lines = choose(game, size, ranking, proof_only(side))
     expect lines.first() == ranking.first()

@@ -25,7 +25,7 @@ spec fn sifted(hands: [List<Size>], ranking: [Payout]) -> [Payout] {
 proof fn fills_its_side(game: Game, size: Size, side: Side, ranking: [Payout]) {
   spec hands = all_hands(0, game.cards.size, size)
 
-  require are_worst(ranking, game, size, side, Int.max_value()), ranking.size < Int.max_value()
+  require are_all(ranking, game, size, side), ranking.size < Int.max_value()
 
   claim are_distinct(sifted(hands, ranking), game, size, side)
 
