@@ -76,7 +76,7 @@ fn hand_text(game: Game, held: [Size], found: Network?) -> Text {
 
 // Each report over every possible hand calls this once it can't be refused, and before it prices
 // any.
-fn check_costs(game: Game, warn: fn()) {
+fn warn_of_large_costs(game: Game, warn: fn()) {
   if method.has_large_costs(game.trails) { warn() }
 }
 
@@ -88,11 +88,11 @@ pub fn all_hands<E>(game: Game, size: Size, warn: fn(), add: fn([u8]) fails E) {
   }
 
   claim never fails TooManySites
-  claim check_costs.calls.size == if fails TooLarge { 0 } else { 1 }
-  claim before Method.choose(_, _) { check_costs called }
+  claim warn_of_large_costs.calls.size == if fails TooLarge { 0 } else { 1 }
+  claim before Method.choose(_, _) { warn_of_large_costs called }
 
   limit.check_hands(game, size)
-  check_costs(game, warn)
+  warn_of_large_costs(game, warn)
   add("{"cost".pad_start(impossible.size)}  cards\n")
   match Method.choose(game, size) {
     :pruned(prices) => pruned_hand_lines(prices, add)
@@ -106,12 +106,9 @@ fn pruned_hand_lines<E>(prices: Prices, add: fn([u8]) fails E) {
 
 fn hand_lines(prices: Prices, first: Size, end: Size) -> List<u8> {
   costs = prices.costs(first, end)
-  var lines = List<u8>(), opening = List<u8>(), previous_card = -2
+  var lines = List<u8>(), opening = List<u8>()
   prices.deal.each_hand(first, end, (number, held) => {
-    // While only the last card moves on, the line opens with the same names.
-    last_card = held[held.size - 1]
-    if last_card != previous_card + 1 {
-      opening.clear()
+    if opening.is_empty() {
       opening.extend("  ")
       for card in held[..held.size - 1] {
         opening.extend(prices.board.deck[card].name)
@@ -125,10 +122,13 @@ fn hand_lines(prices: Prices, first: Size, end: Size) -> List<u8> {
       lines.extend(impossible)
     }
 
+    last_card = held[held.size - 1]
     lines.extend(opening)
     lines.extend(prices.board.deck[last_card].name)
     lines.push('\n')
-    previous_card = last_card
+
+    // Lines open with the same names until the last card reaches the end of the deck.
+    if last_card == prices.deal.deck_size - 1 { opening.clear() }
   })
 
   lines
@@ -161,12 +161,12 @@ pub fn best_bargains(game: Game, size: Size, top: Int, warn: fn()) -> Text {
   claim (fails TooLarge) == (has_too_large(game, size) or has_too_large(game, 1))
   claim if fails TooLarge(refusal) { refusal.is_true(game) and bargains.best never called }
   claim never fails TooManySites
-  claim check_costs.calls.size == if fails TooLarge { 0 } else { 1 }
-  claim before bargains.best(_, _, _) { check_costs called }
+  claim warn_of_large_costs.calls.size == if fails TooLarge { 0 } else { 1 }
+  claim before bargains.best(_, _, _) { warn_of_large_costs called }
 
   limit.check_hands(game, size)
   limit.check_hands(game, 1)  // Each card is priced alone too.
-  check_costs(game, warn)
+  warn_of_large_costs(game, warn)
   found = bargains.best(game, size, top)
   if found.is_empty() { return "No hand costs less than its cards do apart.\n" }
 
@@ -183,11 +183,11 @@ pub fn worst_losses(game: Game, size: Size, top: Int, warn: fn()) -> Text {
   claim (fails TooLarge) == has_too_large(game, size)
   claim if fails TooLarge(refusal) { refusal.is_true(game) and losses.worst never called }
   claim never fails TooManySites
-  claim check_costs.calls.size == if fails TooLarge { 0 } else { 1 }
-  claim before losses.worst(_, _, _, _) { check_costs called }
+  claim warn_of_large_costs.calls.size == if fails TooLarge { 0 } else { 1 }
+  claim before losses.worst(_, _, _, _) { warn_of_large_costs called }
 
   limit.check_hands(game, size)
-  check_costs(game, warn)
+  warn_of_large_costs(game, warn)
   found = losses.worst(game, size, top)
   if found.is_empty() { return "No segment's loss changes the price of a hand.\n" }
 
@@ -211,12 +211,12 @@ pub fn fair_rewards(game: Game, size: Size, warn: fn()) -> Text {
   claim (fails TooLarge) == (has_too_large(game, size) or has_too_large(game, 1))
   claim if fails TooLarge(refusal) { refusal.is_true(game) and rewards.appraise never called }
   claim never fails TooManySites
-  claim check_costs.calls.size == if fails TooLarge { 0 } else { 1 }
-  claim before rewards.appraise(_, _) { check_costs called }
+  claim warn_of_large_costs.calls.size == if fails TooLarge { 0 } else { 1 }
+  claim before rewards.appraise(_, _) { warn_of_large_costs called }
 
   limit.check_hands(game, size)
   limit.check_hands(game, 1)  // Each card is priced alone too.
-  check_costs(game, warn)
+  warn_of_large_costs(game, warn)
   var rows: List<List<Text>> = [["cost", "hands", "fair", "reward", "profit", "card"]]
   for card, found in rewards.appraise(game, size) {
     rows.push([
@@ -244,8 +244,8 @@ pub fn worst_payouts<E>(
   claim if not (fails NoReward) { (fails TooLarge) == has_too_large(game, size) }
   claim if fails TooLarge(refusal) { refusal.is_true(game) and payouts.find never called }
   claim never fails TooManySites
-  claim check_costs.calls.size == if (fails NoReward) or (fails TooLarge) { 0 } else { 1 }
-  claim before payouts.find(_, _, _) { check_costs called }
+  claim warn_of_large_costs.calls.size == if (fails NoReward) or (fails TooLarge) { 0 } else { 1 }
+  claim before payouts.find(_, _, _) { warn_of_large_costs called }
   claim before payout_lines(_, _, shown, _) {
     if is_distinct {
       shown.size == 2
@@ -256,7 +256,7 @@ pub fn worst_payouts<E>(
 
   payouts.check_rewards(game.cards)
   limit.check_hands(game, size)
-  check_costs(game, warn)
+  warn_of_large_costs(game, warn)
   if is_distinct {
     all = payouts.find_all(game, size)
     overpaid = variety.choose(game, size, all.overpaid.kept, proof_only(:over))
