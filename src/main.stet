@@ -17,27 +17,31 @@ data Options {
 }
 
 type Command =
-  | cards(file: cli.File)                  // price each card by itself
-  | hand(file: cli.File, card: CardNames)  // show the cheapest network for one hand
-  | hands(file: cli.File, Dealing)         // price every possible hand
-  | bargains(file: cli.File, Ranking)      // list the hands whose cards share the most
-  | losses(file: cli.File, Ranking)        // list the segments whose loss hurts most
-  | rewards(file: cli.File, Dealing)       // work out each card's fair reward
-  | payouts(file: cli.File, Listing)       // list the hands that the rewards overpay and underpay
+  // price each card by itself
+  | cards(file: cli.File)
+  // show the cheapest network for one hand
+  | hand(file: cli.File, card: CardNames)
+  // price every possible hand
+  | hands(file: cli.File, Dealing)
+  // list the hands whose cards share the most
+  | bargains(file: cli.File, Dealing, Ranking)
+  // list the segments whose loss hurts most
+  | losses(file: cli.File, Dealing, Ranking)
+  // work out each card's fair reward
+  | rewards(file: cli.File, Dealing)
+  // list the hands that the rewards overpay and underpay
+  | payouts(file: cli.File, Dealing, Ranking, Variety)
 
 data Dealing {
   size: Count = 3,  // cards in a hand
 }
 
 data Ranking {
-  size: Count = 3,  // cards in a hand
   top: Count = 10,  // how many lines to list
 }
 
-data Listing {
-  size: Count = 3,  // cards in a hand
-  top: Count = 10,  // how many lines to list
-  distinct: Bool,   // pass over a hand that shares a card with an earlier line of its list
+data Variety {
+  distinct: Bool,  // pass over a hand that shares a card with an earlier line of its list
 }
 
 type Count = Int where 1 <= it
@@ -59,22 +63,22 @@ fn run(options: Options, add: fn([u8]) fails io.Error) {
       game = load(file, options.block)
       reports.all_hands(game, hand_size(game, dealing.size), warn, add)
     }
-    :bargains(file, ranking) => {
+    :bargains(file, dealing, ranking) => {
       game = load(file, options.block)
-      add(reports.best_bargains(game, hand_size(game, ranking.size), ranking.top, warn))
+      add(reports.best_bargains(game, hand_size(game, dealing.size), ranking.top, warn))
     }
-    :losses(file, ranking) => {
+    :losses(file, dealing, ranking) => {
       game = load(file, options.block)
-      add(reports.worst_losses(game, hand_size(game, ranking.size), ranking.top, warn))
+      add(reports.worst_losses(game, hand_size(game, dealing.size), ranking.top, warn))
     }
     :rewards(file, dealing) => {
       game = load(file, options.block)
       add(reports.fair_rewards(game, hand_size(game, dealing.size), warn))
     }
-    :payouts(file, listing) => {
+    :payouts(file, dealing, ranking, variety) => {
       game = load(file, options.block)
-      size = hand_size(game, listing.size)
-      reports.worst_payouts(game, size, listing.top, listing.distinct, warn, add)
+      size = hand_size(game, dealing.size)
+      reports.worst_payouts(game, size, ranking.top, variety.distinct, warn, add)
     }
   }
 }
