@@ -189,8 +189,6 @@ inline fn add_step(
   edit distance = distances[from * blocks + to / 64][to % 64]
   distance = min(distance, u16.of(cost) else unreachable)
   first_steps[from * blocks + to / 64][to % 64] = u16(to)
-  proof block_is_of_one_row(blocks, from, to / 64)
-  prove leads_on(trails, from, to, to, distances[from * blocks + to / 64][to % 64])
 }
 
 // This is the Floyd-Warshall method.
@@ -235,16 +233,6 @@ simd fn allow_detours(
         prove every k in 0..64 {
           distances[from * blocks + block][k]
             == through(trails, via, from, block * 64 + k, unreachable)
-        }
-
-        prove every k in 0..64 {
-          leads_on(
-            trails,
-            from,
-            block * 64 + k,
-            first_steps[from * blocks + block][k],
-            distances[from * blocks + block][k],
-          )
         }
 
         var best = distances[from * blocks + block], steps = first_steps[from * blocks + block]

@@ -214,10 +214,6 @@ simd fn Surroundings.measure(edit self, map: Atlas, solved: Solved, hand: Size, 
       }
 
       distances = map.distances[place * map.blocks + block]
-      prove every k in 0..64 {
-        distances[k] == unreachable or distances[k] == shortest(trails, place, block * 64 + k)
-      }
-
       for k in 0..64 { to_network[k] = min(to_network[k], distances[k]) }
     }
 

@@ -237,6 +237,8 @@ inline fn join_splits<T: Cell, blocks>(
 
   for split in first..ledger.split_count {
     invariant only_lowers<T, blocks>(old rows, rows, level)
+
+    // The row of each split so far is no dearer than its two parts together.
     invariant every earlier in first..split {
       is_joined<T, blocks>(old rows, rows, ledger.parts_of(earlier))
     }

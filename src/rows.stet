@@ -269,6 +269,7 @@ pub simd fn Rows.fill_from_parts(
 
     var best = [T.infinity(); lanes], part = movable
     while part != 0 {
+      // It counts down through the subsets of `movable`.
       invariant 0 <= part and part & movable == part
       invariant every k in 0..lanes {
         if block * lanes + k < places {

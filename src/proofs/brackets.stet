@@ -87,8 +87,6 @@ proof fn paths_attach_sites(
     if sites.first_where(other => shortest(trails, other, last) == costs[last]) is some(other) {
       capped.adds_up(trails, sites + earlier, [other, last], sites + added, unreachable)
     }
-  } else {
-    prove sites + added == sites
   }
 }
 

@@ -58,10 +58,7 @@ proof fn cuts_a_path(
   met = was[position]
   capped.no_detour_is_shorter(trails, met.from, place, met.to, unreachable)
   paths.ends_are_tied(now)
-  if now != was {
-    paths.route_joins_as_much(was, paths.links(now))
-    prove every i, path in now { ties(now, path.from, was[0].from) }
-  }
+  if now != was { paths.route_joins_as_much(was, paths.links(now)) }
 }
 
 proof fn adds_a_spur(

@@ -343,10 +343,6 @@ proof fn finds_needed_splits<T: Cell, blocks>(
 
   claim has_needed_splits(ledger, task, level, first)
 
-  prove every split in first..ledger.split_count {
-    is_split_at(task, level, ledger.parts_of(split))
-  }
-
   prove every subset in 1..task.whole() + 1 {
     every place: Place {
       if task.needs(subset, place) and bitsets.has_several(subset) {
@@ -360,8 +356,6 @@ proof fn finds_needed_splits<T: Cell, blocks>(
         and ledger.listed().find(u16(fork.other)) is some(other) {
       prove ledger.reaches(one, fork.place) and ledger.reaches(other, fork.place)
       prove ledger.can_join(max(one, other), min(one, other))
-      prove max(one, other) >= ends[level - 1]
-        and min(one, other) < ends[min(level, task.bits - level)]
     }
   }
 }

@@ -136,7 +136,6 @@ proof fn is_listed(first: Size, end: Size, size: Size, hand: [Size]) {
 
   if size > 0 and hand[0] == first {
     is_listed(first + 1, end, size - 1, hand[1..])
-    later_adds_up(end, size, hand, 1)
   } else if size > 0 {
     is_listed(first + 1, end, size, hand)
   }
