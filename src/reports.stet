@@ -286,11 +286,16 @@ fn payout_lines<E>(game: Game, size: Size, lists: [[Payout]], add: fn([u8]) fail
   if lists.all(list => list.is_empty()) { return }
 
   widths = payout_widths(lists)
-  add("\n{table_line(payout_headings, widths, "cards")}")
+  var line = "\n"
+  add_row(edit line, payout_headings, widths, "cards")
+  add(line)
+
   finder = HandFinder.new(game.cards.size, size) else panic("the hands have all been counted")
   for list in lists {
     for payout in list {
-      add(table_line(payout_cells(payout), widths, card_names(game, finder.find(payout.number))))
+      line.clear()
+      add_row(edit line, payout_cells(payout), widths, card_names(game, finder.find(payout.number)))
+      add(line)
     }
   }
 }
@@ -313,11 +318,13 @@ fn payout_widths(lists: [[Payout]]) -> List<Int> {
 }
 
 // The cells are aligned to the right, and the last column isn't padded.
-fn table_line(cells: [Text], widths: [Int], last_column: Str) -> Text {
-  var line = ""
-  for i, cell in cells { line.add("{cell.pad_start(widths[i])}  ") }
+fn add_row(edit line: Text, cells: [Text], widths: [Int], last_column: Str) {
+  for i, cell in cells {
+    for _ in cell.size..widths[i] { line.push(' ') }
+    line.add("{cell}  ")
+  }
+
   line.add("{last_column}\n")
-  line
 }
 
 fn card_names(game: Game, held: [Size]) -> Text {
