@@ -20,8 +20,7 @@
    count, profit, reward and cost is the same.
 
 ## Other rules
-- `hands` lists hands in the order of the file's cards. That order also settles equal profits in `payouts`,
-  which never lists an even hand.
+- Equal profits in `payouts` go in the order of `hands`, and an even hand is never listed.
 - A bargain saves at least 1. Equal savings go by the cheaper hand, and then by the order of `hands`.
 - Losses go by hands made impossible, then by total extra cost, and then by the file's order. A hand
   that's already impossible isn't counted, and a segment whose loss changes nothing isn't listed.
